@@ -1,0 +1,18 @@
+# Notes
+
+## Open questions
+- **Which solution is "the" answer when switches are redundant?** SPEC.md asks for an exact match
+  with a plain elimination, which has a choice to make. We take the textbook one: go through the
+  switches in order, and never press one whose effect the earlier switches can produce.
+- **What if a switch lists a lamp twice?** It could mean one flip or two, and a wrong guess would
+  give wrong hints, so the board is refused.
+
+## Rules that must always hold
+1. Every puzzle that is dealt can be solved, and isn't solved already.
+2. Wherever the player has wandered, following the hints ends with every lamp off.
+3. Every answer is the one that a plain, bit-by-bit elimination gives. In particular, a position is
+   called impossible only if it is, and always if it is.
+4. A press flips the lamps that its switch is wired to, and no others.
+5. A puzzle is never said to need more presses, or to be solvable in fewer, than is true.
+6. All of this holds, without a wait that a player would notice, for several thousand lamps and
+   switches, however lopsided or redundant the wiring is.
