@@ -1,0 +1,18 @@
+test "a board remembers its wiring" {
+  board = Board.new(70, [[69, 0, 64], [], [1]])
+  expect board.lamp_count == 70 and board.switch_count() == 3
+  expect board.lamps_of(0) == [0, 64, 69]
+  expect board.lamps_of(1).is_empty()
+}
+
+test "a switch can't be wired to a lamp that isn't there" {
+  lamp = each(-1, 3, Int.max_value(), Int.min_value())
+  expect Board.new(3, [[0], [1, lamp]]) fails WiringError.unknown_lamp(1, lamp)
+}
+
+test "a switch can't list a lamp twice" {
+  expect Board.new(3, [[2], [2, 1, 2]]) fails WiringError.repeated_lamp(1, 2)
+}
+
+expect "{WiringError.unknown_lamp(1, 7)}" == "switch 1 lists lamp 7, which isn't on the board"
+expect "{WiringError.repeated_lamp(1, 2)}" == "switch 1 lists lamp 2 twice"
