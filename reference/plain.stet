@@ -1,0 +1,87 @@
+// The slow and obvious versions that the tests compare the package with. They work one Bool at a
+// time, and share no code with it.
+
+// Returns the lamps that are lit after some presses, in ascending order.
+pub fn after_presses(
+  lamp_count: Size,
+  switches: [List<Int>],
+  lit: [Int],
+  presses: [Int],
+) -> List<Int> {
+  var is_lit = List.filled(lamp_count, false)
+  for lamp in lit { is_lit[lamp] = true }
+  for switch in presses {
+    for lamp in switches[switch] { is_lit[lamp] = not is_lit[lamp] }
+  }
+
+  true_positions(is_lit)
+}
+
+// Returns the switches that turn every lamp off, in ascending order, or none if no presses do.
+//
+// This is the textbook's Gaussian elimination. Each lamp has an equation, with a column for each
+// switch and a last one that says whether it's lit. A switch whose column has no pivot isn't
+// pressed.
+pub fn solve(lamp_count: Size, switches: [List<Int>], lit: [Int]) -> List<Int>? {
+  last = switches.size
+  var equations = List.filled(lamp_count, List.filled(last + 1, false))
+  for switch, lamps in switches {
+    for lamp in lamps { equations[lamp][switch] = true }
+  }
+
+  for lamp in lit { equations[lamp][last] = true }
+
+  var pivot_columns = List<Int>()
+  for column in 0..last {
+    top = pivot_columns.size
+    offset = equations[top..].find_where(equation => equation[column]) else continue
+    equations.swap(top, top + offset)
+    pivot = copy equations[top]
+    for edit equation in equations[top + 1..] {
+      if equation[column] { subtract(edit equation[column..], pivot[column..]) }
+    }
+
+    pivot_columns.push(column)
+  }
+
+  // The equations that are left have no switches in them, so they had better ask for no flip.
+  if equations[pivot_columns.size..].any(equation => equation[last]) { return none }
+
+  var is_pressed = List.filled(last, false)
+  for row, column in reverse pivot_columns {
+    var is_needed = equations[row][last]
+    for later in column + 1..last {
+      if equations[row][later] and is_pressed[later] { is_needed = not is_needed }
+    }
+
+    is_pressed[column] = is_needed
+  }
+
+  true_positions(is_pressed)
+}
+
+fn subtract(edit equation: [Bool], other: [Bool]) {
+  require equation.size == other.size
+
+  for at in 0..equation.size { equation[at] = equation[at] != other[at] }
+}
+
+// Returns the length of the shortest solution, by trying every set of switches.
+pub fn fewest_presses(lamp_count: Size, switches: [List<Int>], lit: [Int]) -> Int? {
+  var lengths = List<Int>()
+  for choice in 0..1 << switches.size {
+    presses = true_positions(List.filled_by(switches.size, switch => ((choice >> switch) & 1) == 1))
+    if after_presses(lamp_count, switches, lit, presses).is_empty() { lengths.push(presses.size) }
+  }
+
+  lengths.min()
+}
+
+fn true_positions(flags: [Bool]) -> List<Int> {
+  var positions = List<Int>()
+  for at, flag in flags {
+    if flag { positions.push(at) }
+  }
+
+  positions
+}

@@ -1,0 +1,19 @@
+expect after_presses(3, [[0, 1], [1, 2]], [0], [0, 1, 0]) == [0, 1, 2]
+
+test "the earliest switches are the ones that get pressed" {
+  expect solve(2, [[0], [0], [1], [0, 1]], [0, 1]) == [0, 2]
+}
+
+fn lamps_in(bits: Int) -> List<Int> { [0, 1, 2].filter(lamp => ((bits >> lamp) & 1) == 1) }
+
+test "elimination agrees with trying everything, on every board of three lamps and switches" {
+  for wiring in 0..512 {
+    switches = [lamps_in(wiring), lamps_in(wiring >> 3), lamps_in(wiring >> 6)]
+    for position in 0..8 {
+      lit = lamps_in(position)
+      solution = solve(3, switches, lit)
+      expect (solution is none) == (fewest_presses(3, switches, lit) is none)
+      if solution is some(presses) { expect after_presses(3, switches, lit, presses).is_empty() }
+    }
+  }
+}
