@@ -5,6 +5,7 @@
 pub module
 
 import bitset { BitSet }
+import ./algebra/solver { Solver }
 
 // Why a description of a board was refused.
 pub type WiringError = unknown_lamp(switch: Int, lamp: Int) | repeated_lamp(switch: Int, lamp: Int)
@@ -18,15 +19,28 @@ WiringError is Shown {
   }
 }
 
-// Which switches flip which lamps.
-pub type Board { pub readonly lamp_count: Size, wiring: List<BitSet> }
+// A position listed a lamp that isn't on the board.
+pub data UnknownLamp { lamp: Int }
+
+UnknownLamp is Shown {
+  fn text(self) -> Text { "lamp {@lamp} isn't on the board" }
+}
+
+// Which switches flip which lamps. A board never changes, and its copies share their memory.
+pub type Board {
+  pub readonly lamp_count: Size,
+  wiring: Frozen<List<BitSet>>,
+  solver: Frozen<Solver>,
+}
 
 // Makes a board with a switch for each item of `switches`, which lists the lamps that it flips.
+// This does all of the elimination, so keep the board for as many puzzles as you like.
 pub fn Board.new(lamp_count: Size, switches: [List<Int>]) -> Board fails WiringError {
   var wiring = List<BitSet>()
   for switch, lamps in switches { wiring.push(wire(switch, lamps, lamp_count)) }
 
-  Board { lamp_count, wiring }
+  solver = Solver.new(lamp_count, wiring)
+  Board { lamp_count, wiring: Frozen.of(wiring), solver: Frozen.of(solver) }
 }
 
 fn wire(switch: Int, lamps: [Int], lamp_count: Size) -> BitSet fails WiringError {
@@ -48,6 +62,26 @@ pub fn Board.lamps_of(self, switch: Int) -> List<Int> {
   require 0 <= switch < @switch_count()
 
   numbers_in(@wiring[switch])
+}
+
+// Returns switches that turn these lamps off, in ascending order, or none if that's impossible.
+// They can be pressed in any order.
+pub fn Board.solve(self, lit: [Int]) -> List<Int>? fails UnknownLamp {
+  numbers_in(try @solver.solve(@position(lit)))
+}
+
+pub fn Board.is_solvable(self, lit: [Int]) -> Bool fails UnknownLamp {
+  @solver.solve(@position(lit)) is not none
+}
+
+fn Board.position(self, lit: [Int]) -> BitSet fails UnknownLamp {
+  var position = BitSet.new()
+  for lamp in lit {
+    if not (0 <= lamp < @lamp_count) { fail UnknownLamp { lamp } }
+    position.add(lamp)
+  }
+
+  position
 }
 
 fn numbers_in(set: BitSet) -> List<Int> { set.list().map(number => Int(number)) }

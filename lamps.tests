@@ -16,3 +16,23 @@ test "a switch can't list a lamp twice" {
 
 expect "{WiringError.unknown_lamp(1, 7)}" == "switch 1 lists lamp 7, which isn't on the board"
 expect "{WiringError.repeated_lamp(1, 2)}" == "switch 1 lists lamp 2 twice"
+
+test "a position is solved, or found to be impossible" {
+  board = Board.new(3, [[0, 1], [1, 2]])
+  expect board.solve([2, 0]) == [0, 1] and board.is_solvable([2, 0])
+  expect board.solve([1]) is none and not board.is_solvable([1])
+  expect board.solve([]) is some([])
+}
+
+test "a lamp that a position lists twice is just lit" {
+  expect Board.new(1, [[0]]).solve([0, 0]) == [0]
+}
+
+test "a position can't have a lamp that isn't there" {
+  lamp = each(-1, 3, Int.max_value())
+  board = Board.new(3, [[0]])
+  expect board.solve([0, lamp]) fails UnknownLamp { lamp }
+  expect board.is_solvable([0, lamp]) fails UnknownLamp { lamp }
+}
+
+expect "{UnknownLamp { lamp: 7 }}" == "lamp 7 isn't on the board"

@@ -1,0 +1,59 @@
+// Answers questions about a board from its equations, which are eliminated only once.
+
+import bitset { BitSet }
+import ./bits
+import ./elimination
+
+pub type Solver {
+  // One for each switch, as elimination left them.
+  equations: List<List<u64>>,
+
+  // For each lamp that's a pivot, the switch whose equation was solved for it.
+  pivot_switches: List<Size?>,
+}
+
+// `wiring` has the lamps that each switch flips.
+pub fn Solver.new(lamp_count: Size, wiring: [BitSet]) -> Solver {
+  var equations = wiring.map(lamps => bits.padded(lamps.key(), lamp_count))
+  pivot_switches = elimination.eliminate(edit equations, lamp_count)
+  Solver { equations, pivot_switches }
+}
+
+// Returns the essential switches that turn these lamps off, or none if no presses do.
+pub fn Solver.solve(self, lit: BitSet) -> BitSet? {
+  terms = @substituted(lit)
+  if @leftover_lamp(terms) is none { @switches_in(terms) } else { none }
+}
+
+// Writes a position as a sum of switches and of lamps that aren't pivots.
+fn Solver.substituted(self, lit: BitSet) -> List<u64> {
+  var terms = bits.zeros(@pivot_switches.size)
+  for lamp in lit.iter() {
+    if @pivot_switches[lamp] is some(switch) {
+      bits.xor_into(edit terms, @equations[switch])
+    } else {
+      bits.flip(edit terms, lamp)
+    }
+  }
+
+  terms
+}
+
+// Returns a lamp that's among the terms. No switches add up to a sum that has one.
+fn Solver.leftover_lamp(self, terms: [u64]) -> Size? {
+  for lamp, switch in @pivot_switches {
+    if switch is none and bits.has(terms, lamp) { return lamp }
+  }
+
+  none
+}
+
+// Turns a sum with no lamps left in it into the switches' own numbers.
+fn Solver.switches_in(self, terms: [u64]) -> BitSet {
+  var switches = bits.zeros(@equations.size)
+  bits.each_in_row(terms, column => {
+    bits.flip(edit switches, @pivot_switches[column] else panic("a lamp is left in the sum"))
+  })
+
+  BitSet.of_words(switches)
+}

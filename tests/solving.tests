@@ -1,0 +1,64 @@
+// The package's solutions and verdicts, against those of a plain elimination.
+
+import random
+import ../boards
+import ../lamps { Board }
+import ../reference/plain
+import ../reference/wirings { Style }
+
+type Count = Int where 0 <= it <= 140
+
+fn expect_plain_answers(style: Style, lamp_count: Size, switch_count: Size, seed: Int) {
+  var rng = random.new(seed)
+  switches = wirings.wiring(style, lamp_count, switch_count, edit rng)
+  board = Board.new(lamp_count, switches)
+
+  // One position can be solved, one differs from it by a lamp or so, and one is anything at all.
+  presses = wirings.subset(switch_count, 0.5, edit rng)
+  reachable = plain.after_presses(lamp_count, switches, [], presses)
+  nearly = reachable + wirings.numbers_below(lamp_count, 1, edit rng)
+  expect board.is_solvable(reachable)
+  for lit in [reachable, nearly, wirings.subset(lamp_count, 0.5, edit rng)] {
+    expected = plain.solve(lamp_count, switches, lit)
+    expect board.solve(lit) == expected
+    expect board.is_solvable(lit) == (expected is not none)
+  }
+}
+
+test "random boards get the plain answers" (
+  style: Style,
+  lamps: Count,
+  switches: Count,
+  seed: Int,
+) {
+  expect_plain_answers(style, lamps, switches, seed)
+}
+
+test "boards that end at a word's edge get the plain answers" {
+  expect_plain_answers(each(Style.all), each(0, 1, 63, 64, 65, 128), each(0, 1, 64, 65, 129), 1)
+}
+
+test "long, thin boards that cross a block's edge get the plain answers" {
+  (lamps, switches) = each((1024, 70), (1025, 70), (2100, 20), (70, 1025), (20, 2100))
+  expect_plain_answers(each(Style.all), lamps, switches, 2)
+}
+
+fn lamps_in(bits: Int) -> List<Int> { [0, 1, 2].filter(lamp => ((bits >> lamp) & 1) == 1) }
+
+test "every board of three lamps and four switches gets the plain answers" {
+  for wiring in 0..4096 {
+    switches = [0, 3, 6, 9].map(shift => lamps_in(wiring >> shift))
+    board = Board.new(3, switches)
+    for position in 0..8 {
+      expect board.solve(lamps_in(position)) == plain.solve(3, switches, lamps_in(position))
+    }
+  }
+}
+
+// These are from Anderson and Feil, "Turning Lights Out with Linear Algebra" (1998).
+test "on the classic board, just five lamps can be turned off by themselves" {
+  board = boards.grid(5, 5)
+  all_lamps = List.filled_by(25, lamp => Int(lamp))
+  expect all_lamps.filter(lamp => board.is_solvable([lamp])) == [6, 8, 12, 16, 18]
+  expect board.solve(all_lamps)?.size == 15
+}
