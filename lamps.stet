@@ -26,6 +26,20 @@ UnknownLamp is Shown {
   fn text(self) -> Text { "lamp {@lamp} isn't on the board" }
 }
 
+// A press named a switch that isn't on the board.
+pub data UnknownSwitch { switch: Int }
+
+UnknownSwitch is Shown {
+  fn text(self) -> Text { "switch {@switch} isn't on the board" }
+}
+
+// No presses turn a position's lamps off.
+pub data Impossible {}
+
+Impossible is Shown {
+  fn text(self) -> Text { "no presses turn these lamps off" }
+}
+
 // Which switches flip which lamps. A board never changes, and its copies share their memory.
 pub type Board {
   pub readonly lamp_count: Size,
@@ -74,6 +88,13 @@ pub fn Board.is_solvable(self, lit: [Int]) -> Bool fails UnknownLamp {
   @solver.solve(@position(lit)) is not none
 }
 
+// Starts a game from a position that was made by hand, or saved from `Game.lit_lamps`.
+pub fn Board.start(self, lit: [Int]) -> Game fails UnknownLamp | Impossible {
+  position = @position(lit)
+  solution = @solver.solve(position) else fail Impossible {}
+  Game { board: self, lit: position, solution }
+}
+
 fn Board.position(self, lit: [Int]) -> BitSet fails UnknownLamp {
   var position = BitSet.new()
   for lamp in lit {
@@ -83,5 +104,33 @@ fn Board.position(self, lit: [Int]) -> BitSet fails UnknownLamp {
 
   position
 }
+
+// A puzzle that's being played. It keeps its solution up to date, so a hint needs no elimination.
+pub type Game { pub readonly board: Board, lit: BitSet, solution: BitSet }
+
+// Presses any switch, whether or not it was the hint. A second press undoes the first.
+pub fn Game.press(edit self, switch: Int) fails UnknownSwitch {
+  if not (0 <= switch < @board.switch_count()) { fail UnknownSwitch { switch } }
+
+  @lit.toggle_all(@board.wiring[switch])
+  @board.solver.follow_press(edit @solution, switch)
+}
+
+// Returns the switch to press next, or none if the lamps are all off.
+pub fn Game.hint(self) -> Int? { try @solution.first_from(0) }
+
+// Returns how many hints the player would have to follow to finish.
+pub fn Game.hints_left(self) -> Size { @solution.count() }
+
+pub fn Game.is_solved(self) -> Bool { @lit.is_empty() }
+
+pub fn Game.is_lit(self, lamp: Int) -> Bool {
+  require 0 <= lamp < @board.lamp_count
+
+  @lit.has(lamp)
+}
+
+// Returns the position, in ascending order.
+pub fn Game.lit_lamps(self) -> List<Int> { numbers_in(@lit) }
 
 fn numbers_in(set: BitSet) -> List<Int> { set.list().map(number => Int(number)) }

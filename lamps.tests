@@ -36,3 +36,38 @@ test "a position can't have a lamp that isn't there" {
 }
 
 expect "{UnknownLamp { lamp: 7 }}" == "lamp 7 isn't on the board"
+
+test "hints lead back from a wrong press" {
+  var game = Board.new(3, [[0], [0, 1], [1, 2]]).start([1])
+  expect game.hint() == 0 and game.hints_left() == 2
+  game.press(2)
+  expect game.lit_lamps() == [2] and game.is_lit(2) and not game.is_lit(1)
+  for switch in 0..3 {
+    expect game.hint() == switch and not game.is_solved()
+    game.press(switch)
+  }
+
+  expect game.is_solved() and game.hint() is none
+}
+
+test "a game starts only from a position that can be solved" {
+  board = Board.new(2, [[0, 1]])
+  expect board.start([0]) fails Impossible { .. }
+  expect board.start([2]) fails UnknownLamp { lamp: 2 }
+}
+
+test "pressing a switch that isn't there changes nothing" {
+  switch = each(-1, 1, Int.max_value())
+  var game = Board.new(2, [[0, 1]]).start([0, 1])
+  expect game.press(switch) fails UnknownSwitch { switch }
+  expect game.lit_lamps() == [0, 1] and game.hint() == 0
+}
+
+test "a copy of a game is played separately" {
+  saved = Board.new(1, [[0]]).start([0])
+  var game = copy saved
+  game.press(0)
+  expect game.is_solved() and not saved.is_solved()
+}
+
+expect "{UnknownSwitch { switch: 7 }}" == "switch 7 isn't on the board"

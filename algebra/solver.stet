@@ -10,19 +10,33 @@ pub type Solver {
 
   // For each lamp that's a pivot, the switch whose equation was solved for it.
   pivot_switches: List<Size?>,
+
+  // The switches in `pivot_switches`. No solution uses any other.
+  pub readonly essential: BitSet,
 }
 
 // `wiring` has the lamps that each switch flips.
 pub fn Solver.new(lamp_count: Size, wiring: [BitSet]) -> Solver {
   var equations = wiring.map(lamps => bits.padded(lamps.key(), lamp_count))
   pivot_switches = elimination.eliminate(edit equations, lamp_count)
-  Solver { equations, pivot_switches }
+  essential = BitSet.of(pivot_switches.filter_map(switch => switch))
+  Solver { equations, pivot_switches, essential }
 }
 
 // Returns the essential switches that turn these lamps off, or none if no presses do.
 pub fn Solver.solve(self, lit: BitSet) -> BitSet? {
   terms = @substituted(lit)
   if @leftover_lamp(terms) is none { @switches_in(terms) } else { none }
+}
+
+// Changes a position's solution into that of the position after a press. Solutions add up as
+// positions do, so this gives what `solve` would, from one equation at most.
+pub fn Solver.follow_press(self, edit solution: BitSet, switch: Size) {
+  if not @essential.has(switch) {
+    solution.toggle_all(@switches_in(@equations[switch]))
+  } else if not solution.remove(switch) {
+    solution.add(switch)
+  }
 }
 
 // Writes a position as a sum of switches and of lamps that aren't pivots.

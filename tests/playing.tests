@@ -1,0 +1,48 @@
+// Games on random boards, which a plain list of lamps keeps up with.
+
+import random
+import ../lamps { Board }
+import ../reference/plain
+import ../reference/wirings { Style }
+
+type Count = Int where 1 <= it <= 100
+
+// A number picks a switch, whatever the size of the board.
+type Move = press(u8) | take_hint
+type Moves = List<Move> where it.size <= 20
+
+test "hints are the plain ones wherever the player wanders, and they end with the lamps off" (
+  style: Style,
+  lamp_count: Count,
+  switch_count: Count,
+  moves: Moves,
+  seed: Int,
+) {
+  var rng = random.new(seed)
+  switches = wirings.wiring(style, lamp_count, switch_count, edit rng)
+  scramble = wirings.subset(switch_count, 0.5, edit rng)
+  var lit = plain.after_presses(lamp_count, switches, [], scramble)
+  var game = Board.new(lamp_count, switches).start(lit)
+
+  for move in moves {
+    switch = match move {
+      :press(pick) => Int(pick) % switch_count
+      :take_hint => game.hint() else continue
+    }
+
+    game.press(switch)
+    lit = plain.after_presses(lamp_count, switches, lit, [switch])
+    expect game.lit_lamps() == lit and game.is_solved() == lit.is_empty()
+    solution = plain.solve(lamp_count, switches, lit) else panic("a press made it impossible")
+    expect game.hint() == solution.first() and game.hints_left() == solution.size
+  }
+
+  for _ in 0..game.hints_left() {
+    expect not game.is_solved()
+    switch = game.hint() else panic("the hints ran out")
+    game.press(switch)
+    lit = plain.after_presses(lamp_count, switches, lit, [switch])
+  }
+
+  expect lit.is_empty() and game.is_solved() and game.hint() is none
+}
