@@ -5,6 +5,7 @@
 pub module
 
 import bitset { BitSet }
+import random
 import ./algebra/solver { Solver }
 
 // Why a description of a board was refused.
@@ -38,6 +39,16 @@ pub data Impossible {}
 
 Impossible is Shown {
   fn text(self) -> Text { "no presses turn these lamps off" }
+}
+
+// The board has no unsolved puzzle of the length that was asked for.
+pub data NoSuchPuzzle { presses: Int, max_presses: Size }
+
+NoSuchPuzzle is Shown {
+  fn text(self) -> Text {
+    if @max_presses == 0 { return "can't deal a puzzle, since no switch flips a lamp" }
+    "can't deal a puzzle of {@presses} presses: this board's take from 1 to {@max_presses}"
+  }
 }
 
 // Which switches flip which lamps. A board never changes, and its copies share their memory.
@@ -86,6 +97,27 @@ pub fn Board.solve(self, lit: [Int]) -> List<Int>? fails UnknownLamp {
 
 pub fn Board.is_solvable(self, lit: [Int]) -> Bool fails UnknownLamp {
   @solver.solve(@position(lit)) is not none
+}
+
+// Returns the most hints that any position needs. It's the number of switches, less those whose
+// effect earlier switches can produce.
+pub fn Board.max_presses(self) -> Size { @solver.essential.count() }
+
+// Deals a puzzle that takes exactly `presses` hints to solve, from 1 to `max_presses()`. All such
+// puzzles are equally likely, and the same seed deals the same one again.
+pub fn Board.deal(self, presses: Int, seed: Int) -> Game fails NoSuchPuzzle {
+  // No set of essential switches cancels out, so these can't leave the lamps off.
+  essential = @solver.essential.list()
+  if not (1 <= presses <= essential.size) {
+    fail NoSuchPuzzle { presses, max_presses: essential.size }
+  }
+
+  var rng = random.new(seed)
+  scramble = rng.sample(essential, presses)
+  var lit = BitSet.new()
+  for switch in scramble { lit.toggle_all(@wiring[switch]) }
+
+  Game { board: self, lit, solution: BitSet.of(scramble) }
 }
 
 // Starts a game from a position that was made by hand, or saved from `Game.lit_lamps`.
