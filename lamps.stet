@@ -34,11 +34,12 @@ UnknownSwitch is Shown {
   fn text(self) -> Text { "switch {@switch} isn't on the board" }
 }
 
-// No presses turn a position's lamps off.
-pub data Impossible {}
+// No presses turn a position's lamps off, and `stuck_lamps` shows why. An odd number of them are
+// lit, and every switch flips an even number of them, so at least one will always be lit.
+pub data Impossible { stuck_lamps: List<Int> }
 
 Impossible is Shown {
-  fn text(self) -> Text { "no presses turn these lamps off" }
+  fn text(self) -> Text { "no presses turn off all of the lamps {@stuck_lamps}" }
 }
 
 // The board has no unsolved puzzle of the length that was asked for.
@@ -123,7 +124,8 @@ pub fn Board.deal(self, presses: Int, seed: Int) -> Game fails NoSuchPuzzle {
 // Starts a game from a position that was made by hand, or saved from `Game.lit_lamps`.
 pub fn Board.start(self, lit: [Int]) -> Game fails UnknownLamp | Impossible {
   position = @position(lit)
-  solution = @solver.solve(position) else fail Impossible {}
+  solution = @solver.solve(position)
+    else fail Impossible { stuck_lamps: @solver.stuck_lamps(position) }
   Game { board: self, lit: position, solution }
 }
 

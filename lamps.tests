@@ -52,7 +52,7 @@ test "hints lead back from a wrong press" {
 
 test "a game starts only from a position that can be solved" {
   board = Board.new(2, [[0, 1]])
-  expect board.start([0]) fails Impossible { .. }
+  expect board.start([0]) fails Impossible { stuck_lamps: [0, 1] }
   expect board.start([2]) fails UnknownLamp { lamp: 2 }
 }
 
@@ -71,3 +71,4 @@ test "a copy of a game is played separately" {
 }
 
 expect "{UnknownSwitch { switch: 7 }}" == "switch 7 isn't on the board"
+expect "{Impossible { stuck_lamps: [0, 1] }}" == "no presses turn off all of the lamps [0, 1]"

@@ -29,6 +29,23 @@ pub fn Solver.solve(self, lit: BitSet) -> BitSet? {
   if @leftover_lamp(terms) is none { @switches_in(terms) } else { none }
 }
 
+// For a position that can't be solved, returns some lamps of which an odd number are lit, though
+// every switch flips an even number. They're in ascending order.
+pub fn Solver.stuck_lamps(self, lit: BitSet) -> List<Int> {
+  leftover = @leftover_lamp(@substituted(lit)) else panic("the position can be solved")
+
+  // These are the lamps that each bring `leftover` into a sum.
+  var stuck = List<Int>()
+  for lamp, pivot_switch in @pivot_switches {
+    if lamp == leftover
+        or (pivot_switch is some(switch) and bits.has(@equations[switch], leftover)) {
+      stuck.push(lamp)
+    }
+  }
+
+  stuck
+}
+
 // Changes a position's solution into that of the position after a press. Solutions add up as
 // positions do, so this gives what `solve` would, from one equation at most.
 pub fn Solver.follow_press(self, edit solution: BitSet, switch: Size) {

@@ -66,6 +66,13 @@ fn subtract(edit equation: [Bool], other: [Bool]) {
   for at in 0..equation.size { equation[at] = equation[at] != other[at] }
 }
 
+// Says whether an odd number of the stuck lamps are lit, while each switch flips an even number.
+pub fn shows_impossible(stuck_lamps: [Int], switches: [List<Int>], lit: [Int]) -> Bool {
+  stuck = Set.of(stuck_lamps)
+  Set.of(lit).count(lamp => stuck.has(lamp)) % 2 == 1
+    and switches.all(lamps => lamps.count(lamp => stuck.has(lamp)) % 2 == 0)
+}
+
 // Returns the length of the shortest solution, by trying every set of switches.
 pub fn fewest_presses(lamp_count: Size, switches: [List<Int>], lit: [Int]) -> Int? {
   var lengths = List<Int>()

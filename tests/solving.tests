@@ -2,7 +2,7 @@
 
 import random
 import ../boards
-import ../lamps { Board }
+import ../lamps { Board, Impossible }
 import ../reference/plain
 import ../reference/wirings { Style }
 
@@ -22,7 +22,15 @@ fn expect_plain_answers(style: Style, lamp_count: Size, switch_count: Size, seed
     expected = plain.solve(lamp_count, switches, lit)
     expect board.solve(lit) == expected
     expect board.is_solvable(lit) == (expected is not none)
+    if expected is none {
+      expect plain.shows_impossible(stuck_lamps(board, lit), switches, lit)
+    }
   }
+}
+
+fn stuck_lamps(board: Board, lit: [Int]) -> List<Int> {
+  _ = board.start(lit) catch Impossible(reason) { return reason.stuck_lamps }
+  panic("an impossible game was started")
 }
 
 test "random boards get the plain answers" (
