@@ -156,6 +156,23 @@ pub fn Game.hint(self) -> Int? { try @solution.first_from(0) }
 // Returns how many hints the player would have to follow to finish.
 pub fn Game.hints_left(self) -> Size { @solution.count() }
 
+// The fewest presses that solve a position.
+pub type Difficulty = exactly(Size) | at_most(Size)
+
+// How many redundant switches a search may combine. Each one doubles its time, and an Int can't
+// count the combinations of more than 62.
+pub type Effort = Int where 0 <= it <= 62
+
+// Searches for the shortest solution, which may be shorter than the hints if some switches are
+// redundant. If more than `effort` of those could save a press, the answer is only an upper limit.
+pub fn Game.difficulty(self, effort: Effort = 16) -> Difficulty {
+  if @is_solved() { return :exactly(0) }
+
+  shortcuts = @board.solver.shortcuts()
+  fewest = @board.solver.fewest_presses(@lit, shortcuts.first_items(effort))
+  if shortcuts.size <= effort { :exactly(fewest) } else { :at_most(fewest) }
+}
+
 pub fn Game.is_solved(self) -> Bool { @lit.is_empty() }
 
 pub fn Game.is_lit(self, lamp: Int) -> Bool {

@@ -26,6 +26,13 @@ pub simd fn xor_into(edit target: [u64], source: [u64]) {
   for at in 0..target.size { target[at] ^= source[at] }
 }
 
+// Returns how many bits are set.
+pub simd fn count(row: [u64]) -> Int {
+  var total = 0
+  for word in row { total += word.count_ones() }
+  total
+}
+
 // Calls `visit` with the number of each bit that's set in a word, from the lowest up.
 pub inline fn each_in_word(word: u64, visit: fn(Size)) {
   var left = word

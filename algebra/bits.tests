@@ -12,7 +12,7 @@ fn set_bits(row: [u64]) -> List<Size> {
 test "flipped bits are found again, on both sides of a word's edge" {
   var row = zeros(2000)
   for bit in [1999, 64, 5, 63, 0, 5] { flip(edit row, bit) }
-  expect set_bits(row) == [0, 63, 64, 1999]
+  expect set_bits(row) == [0, 63, 64, 1999] and count(row) == 4
   expect has(row, 63) and not has(row, 5)
 }
 

@@ -56,6 +56,35 @@ pub fn Solver.follow_press(self, edit solution: BitSet, switch: Size) {
   }
 }
 
+// Returns the redundant switches that do the work of two or more essential ones. The others do
+// nothing, or are copies of one, so they never save a press.
+pub fn Solver.shortcuts(self) -> List<Size> {
+  var found = List<Size>()
+  for switch, equation in @equations {
+    if not @essential.has(switch) and bits.count(equation) >= 2 { found.push(switch) }
+  }
+
+  found
+}
+
+// Returns the length of the shortest solution that uses only essential switches and `shortcuts`,
+// by trying every set of those. The position has to be solvable.
+pub fn Solver.fewest_presses(self, lit: BitSet, shortcuts: [Size]) -> Size {
+  require shortcuts.size <= 62
+
+  var essential_presses = @substituted(lit)
+  var fewest = bits.count(essential_presses)
+
+  // In a Gray code's order, each set differs from the one before by a single switch.
+  for step in 1..1 << shortcuts.size {
+    bits.xor_into(edit essential_presses, @equations[shortcuts[step.trailing_zeros()]])
+    chosen = step ^ (step >> 1)
+    fewest = min(fewest, bits.count(essential_presses) + chosen.count_ones())
+  }
+
+  fewest
+}
+
 // Writes a position as a sum of switches and of lamps that aren't pivots.
 fn Solver.substituted(self, lit: BitSet) -> List<u64> {
   var terms = bits.zeros(@pivot_switches.size)

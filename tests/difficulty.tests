@@ -1,0 +1,44 @@
+import random
+import ../boards
+import ../lamps { Board }
+import ../reference/plain
+import ../reference/wirings { Style }
+
+type Count = Int where 0 <= it <= 9
+
+test "difficulty is the length of the shortest solution, or an honest limit on it" (
+  style: Style,
+  lamp_count: Count,
+  switch_count: Count,
+  effort: Count,
+  seed: Int,
+) {
+  var rng = random.new(seed)
+  switches = wirings.wiring(style, lamp_count, switch_count, edit rng)
+  lit = plain.after_presses(lamp_count, switches, [], wirings.subset(switch_count, 0.5, edit rng))
+  fewest = plain.fewest_presses(lamp_count, switches, lit) else panic("it was made by presses")
+  game = Board.new(lamp_count, switches).start(lit)
+
+  expect game.difficulty() == :exactly(fewest)
+  match game.difficulty(effort) {
+    :exactly(presses) => expect presses == fewest
+    :at_most(presses) => expect fewest <= presses <= game.hints_left()
+  }
+}
+
+test "a redundant switch can be a shortcut that the hints don't take" {
+  game = Board.new(3, [[0], [1], [2], [0, 1], [0, 1, 2]]).start([0, 1, 2])
+  expect game.hints_left() == 3
+  expect game.difficulty(0) == :at_most(3)
+  expect game.difficulty(1) == :at_most(2)
+  expect game.difficulty(2) == :exactly(1)
+  expect game.difficulty(62) == :exactly(1)
+}
+
+test "copies of a switch, and switches that do nothing, take no effort" {
+  expect Board.new(2, [[0], [0], [], [1], [1]]).start([0, 1]).difficulty(0) == :exactly(2)
+}
+
+test "no puzzle on the classic board takes more than 15 presses" (seed: Int) {
+  expect boards.grid(5, 5).deal(20, seed).difficulty() is :exactly(1..=15)
+}
