@@ -1,0 +1,67 @@
+// Times each call on boards of thousands of lamps and switches.
+
+import random
+import ../boards
+import ../lamps { Board }
+import ../reference/wirings { Style }
+
+// Returns the best time of five. `work` returns a number so that it can't be optimized away.
+fn best_time<E>(work: fn() -> Int fails E) -> Duration fails E {
+  var best = 1h
+  for _ in 0..5 {
+    start = Clock.monotonic()
+    if work() < 0 { panic("a count was negative") }
+    best = min(best, Clock.monotonic() - start)
+  }
+
+  best
+}
+
+fn print_row(name: Str, cells: [Text]) {
+  Console.print(name.pad_end(32) + cells.map(cell => cell.pad_start(12)).join(""))
+}
+
+fn time_board(name: Str, lamp_count: Size, switches: [List<Int>]) {
+  board = Board.new(lamp_count, switches)
+  length = board.max_presses() / 2
+  var game = board.deal(length, 1)
+  lit = game.lit_lamps()
+  moves = List.filled_by(1000, move => move * switches.size / 1000)  // Each is a press and a hint.
+
+  times = [
+    best_time(() => Board.new(lamp_count, switches).max_presses()),
+    best_time(() => board.deal(length, 2).hints_left()),
+    best_time(() => (board.solve(lit) else panic("a dealt puzzle can't be solved")).size),
+    best_time(() => match game.difficulty() {
+      :exactly(presses) | :at_most(presses) => presses
+    }),
+    best_time(() => {
+      var total = 0
+      for switch in moves {
+        game.press(switch)
+        if game.hint() is some(hint) { total += hint }
+      }
+
+      total
+    }),
+  ]
+
+  print_row("{name} {lamp_count} x {switches.size}", times.map(time => "{time}"))
+}
+
+fn main() {
+  print_row("lamps x switches", ["Board.new", "deal", "solve", "difficulty", "1000 moves"])
+  for side in [5, 71] {
+    grid = boards.grid(side, side)
+    time_board("grid", grid.lamp_count, List.filled_by(side * side, at => grid.lamps_of(at)))
+  }
+
+  var rng = random.new(1)
+  for style in Style.all {
+    time_board(style.name, 5000, wirings.wiring(style, 5000, 5000, edit rng))
+  }
+
+  for (lamp_count, switch_count) in [(10_000, 100), (100, 10_000), (10_000, 10_000)] {
+    time_board("dense", lamp_count, wirings.wiring(:dense, lamp_count, switch_count, edit rng))
+  }
+}
