@@ -70,7 +70,8 @@ pub fn Board.new(lamp_count: Size, switches: [List<Int>]) -> Board fails WiringE
 }
 
 fn wire(switch: Int, lamps: [Int], lamp_count: Size) -> BitSet fails WiringError {
-  var flipped = BitSet.new()
+  // It never has to grow.
+  var flipped = BitSet.of_words(List.filled(lamp_count.ceil_div(64), u64(0)))
   for lamp in lamps {
     if not (0 <= lamp < lamp_count) { fail :unknown_lamp(switch, lamp) }
 

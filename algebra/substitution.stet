@@ -11,6 +11,9 @@ const group_size = 4
 const group_count = 64 / group_size
 const sums_per_group = 1 << group_size
 
+// How many equations ahead `add_sums` asks for memory.
+const prefetch_distance = 16
+
 type Block = [u64; block_words]
 type Table = List<Block> where it.size == group_count * sums_per_group
 
@@ -82,7 +85,12 @@ simd fn fill_table(edit table: Table, equations: [List<u64>], pivots: Pivots, st
 }
 
 simd fn add_sums(edit equations: [List<u64>], targets: [Target], table: Table, start: Size) {
-  for target in targets {
+  for at, target in targets {
+    // The processor can't guess which equation comes next. A block may span three cache lines.
+    if targets.get(at + prefetch_distance) is some(later) {
+      for k in [0, block_words / 2, block_words - 1] { equations[later.switch].prefetch(start + k) }
+    }
+
     edit words = equations[target.switch][start..start + block_words]
     var sum: Block = [0; block_words]
     for k in 0..block_words { sum[k] = words[k] }
