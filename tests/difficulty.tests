@@ -10,7 +10,6 @@ test "difficulty is the length of the shortest solution, or an honest limit on i
   style: Style,
   lamp_count: Count,
   switch_count: Count,
-  effort: Count,
   seed: Int,
 ) {
   var rng = random.new(seed)
@@ -20,9 +19,11 @@ test "difficulty is the length of the shortest solution, or an honest limit on i
   game = Board.new(lamp_count, switches).start(lit)
 
   expect game.difficulty() == :exactly(fewest)
-  match game.difficulty(effort) {
-    :exactly(presses) => expect presses == fewest
-    :at_most(presses) => expect fewest <= presses <= game.hints_left()
+  for effort in 0..=9 {
+    match game.difficulty(effort) {
+      :exactly(presses) => expect presses == fewest
+      :at_most(presses) => expect fewest <= presses <= game.hints_left()
+    }
   }
 }
 
