@@ -62,6 +62,17 @@ pub type Board {
 // Makes a board with a switch for each item of `switches`, which lists the lamps that it flips.
 // This does all of the elimination, so keep the board for as many puzzles as you like.
 pub fn Board.new(lamp_count: Size, switches: [List<Int>]) -> Board fails WiringError {
+  claim succeeds == every lamps in switches { is_wirable(lamps, lamp_count) }
+  claim if succeeds {
+    result.lamp_count == lamp_count and result.switch_count() == switches.size
+  }
+
+  claim if succeeds {
+    every switch, lamps in switches {
+      every lamp: Int { result.flips(switch, lamp) == lamps.has(lamp) }
+    }
+  }
+
   var wiring = List<BitSet>()
   for switch, lamps in switches { wiring.push(wire(switch, lamps, lamp_count)) }
 
@@ -70,7 +81,12 @@ pub fn Board.new(lamp_count: Size, switches: [List<Int>]) -> Board fails WiringE
 }
 
 fn wire(switch: Int, lamps: [Int], lamp_count: Size) -> BitSet fails WiringError {
-  // It never has to grow.
+  claim succeeds == is_wirable(lamps, lamp_count)
+  claim if succeeds {
+    every lamp: Int { result.has(lamp) == lamps.has(lamp) }
+  }
+
+  // With room for every lamp from the start, the set never has to grow.
   var flipped = BitSet.of_words(List.filled(lamp_count.ceil_div(64), u64(0)))
   for lamp in lamps {
     if not (0 <= lamp < lamp_count) { fail :unknown_lamp(switch, lamp) }
@@ -108,6 +124,11 @@ pub fn Board.max_presses(self) -> Size { @solver.essential.count() }
 // Deals a puzzle that takes exactly `presses` hints to solve, from 1 to `max_presses()`. All such
 // puzzles are equally likely, and the same seed deals the same one again.
 pub fn Board.deal(self, presses: Int, seed: Int) -> Game fails NoSuchPuzzle {
+  claim if succeeds { identical(result.board, self) }
+  claim if succeeds {
+    any switches: [Size] { switches.size == presses and result.is_solved_by(switches) }
+  }
+
   // No set of essential switches cancels out, so these can't leave the lamps off.
   essential = @solver.essential.list()
   if not (1 <= presses <= essential.size) {
@@ -116,14 +137,36 @@ pub fn Board.deal(self, presses: Int, seed: Int) -> Game fails NoSuchPuzzle {
 
   var rng = random.new(seed)
   scramble = rng.sample(essential, presses)
-  var lit = BitSet.new()
-  for switch in scramble { lit.toggle_all(@wiring[switch]) }
+  game = Game { board: self, lit: @flipped_by(scramble), solution: BitSet.of(scramble) }
+  prove game.is_solved_by(scramble)
+  game
+}
 
-  Game { board: self, lit, solution: BitSet.of(scramble) }
+fn Board.flipped_by(self, switches: [Size]) -> BitSet {
+  claim every switch in switches { switch < @switch_count() }
+  claim every lamp: Int {
+    result.has(lamp) == (@times_flipped(lamp, switches) % 2 == 1)
+  }
+
+  var flipped = BitSet.new()
+  for at, switch in switches {
+    invariant every lamp: Int {
+      flipped.has(lamp) == (@times_flipped(lamp, switches[..at]) % 2 == 1)
+    }
+
+    flipped.toggle_all(@wiring[switch])
+  }
+
+  flipped
 }
 
 // Starts a game from a position that was made by hand, or saved from `Game.lit_lamps`.
 pub fn Board.start(self, lit: [Int]) -> Game fails UnknownLamp | Impossible {
+  claim if succeeds { identical(result.board, self) }
+  claim if succeeds {
+    every lamp: Int { result.lit.has(lamp) == lit.has(lamp) }
+  }
+
   position = @position(lit)
   solution = @solver.solve(position)
     else fail Impossible { stuck_lamps: @solver.stuck_lamps(position) }
@@ -131,6 +174,10 @@ pub fn Board.start(self, lit: [Int]) -> Game fails UnknownLamp | Impossible {
 }
 
 fn Board.position(self, lit: [Int]) -> BitSet fails UnknownLamp {
+  claim if succeeds {
+    every lamp: Int { result.has(lamp) == lit.has(lamp) }
+  }
+
   var position = BitSet.new()
   for lamp in lit {
     if not (0 <= lamp < @lamp_count) { fail UnknownLamp { lamp } }
@@ -145,6 +192,15 @@ pub type Game { pub readonly board: Board, lit: BitSet, solution: BitSet }
 
 // Presses any switch, whether or not it was the hint. A second press undoes the first.
 pub fn Game.press(edit self, switch: Int) fails UnknownSwitch {
+  claim succeeds == (0 <= switch < @board.switch_count())
+  claim if fails { identical(self, old self) }
+  claim identical(@board, old @board)
+  claim if succeeds {
+    every lamp: Int {
+      @lit.has(lamp) == ((old @lit).has(lamp) != @board.flips(switch, lamp))
+    }
+  }
+
   if not (0 <= switch < @board.switch_count()) { fail UnknownSwitch { switch } }
 
   @lit.toggle_all(@board.wiring[switch])
@@ -183,6 +239,31 @@ pub fn Game.is_lit(self, lamp: Int) -> Bool {
 }
 
 // Returns the position, in ascending order.
-pub fn Game.lit_lamps(self) -> List<Int> { numbers_in(@lit) }
+pub fn Game.lit_lamps(self) -> List<Int> {
+  claim every lamp: Int { result.has(lamp) == @lit.has(lamp) }
+
+  numbers_in(@lit)
+}
 
 fn numbers_in(set: BitSet) -> List<Int> { set.list().map(number => Int(number)) }
+
+// The claims above are written in terms of these definitions, which are never compiled.
+
+spec fn is_wirable(lamps: [Int], lamp_count: Int) -> Bool {
+  every at, lamp in lamps { 0 <= lamp < lamp_count and not lamps[..at].has(lamp) }
+}
+
+spec fn Board.flips(self, switch: Int, lamp: Int) -> Bool {
+  0 <= switch < @wiring.size and @wiring[switch].has(lamp)
+}
+
+spec fn Board.times_flipped(self, lamp: Int, presses: [Size]) -> Int {
+  presses.count(switch => @flips(switch, lamp))
+}
+
+// These presses flip each lit lamp an odd number of times, and each other lamp an even number.
+spec fn Game.is_solved_by(self, presses: [Size]) -> Bool {
+  (every switch in presses { switch < @board.wiring.size }) and every lamp: Int {
+    @lit.has(lamp) == (@board.times_flipped(lamp, presses) % 2 == 1)
+  }
+}
