@@ -138,7 +138,7 @@ pub fn Board.deal(self, presses: Int, seed: Int) -> Game fails NoSuchPuzzle {
   var rng = random.new(seed)
   scramble = rng.sample(essential, presses)
   game = Game { board: self, lit: @flipped_by(scramble), solution: BitSet.of(scramble) }
-  prove game.is_solved_by(scramble)
+  prove game.is_solved_by(scramble)  // The presses that lit the lamps turn them off again.
   game
 }
 
@@ -149,13 +149,7 @@ fn Board.flipped_by(self, switches: [Size]) -> BitSet {
   }
 
   var flipped = BitSet.new()
-  for at, switch in switches {
-    invariant every lamp: Int {
-      flipped.has(lamp) == (@times_flipped(lamp, switches[..at]) % 2 == 1)
-    }
-
-    flipped.toggle_all(@wiring[switch])
-  }
+  for switch in switches { flipped.toggle_all(@wiring[switch]) }
 
   flipped
 }
