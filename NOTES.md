@@ -16,3 +16,13 @@
 5. A puzzle is never said to need more presses, or to be solvable in fewer, than is true.
 6. All of this holds, without a wait that a player would notice, for several thousand lamps and
    switches, however lopsided or redundant the wiring is.
+
+## Other rules
+- A hint is the lowest-numbered switch of the position's solution, so it depends only on which lamps
+  are lit, and not on how the player got there.
+- A position may list its lamps in any order, and one that's listed twice is just lit. One that isn't
+  on the board is refused with `UnknownLamp`.
+- A board may have no lamps or no switches, a switch that flips nothing, or a lamp that no switch
+  flips. If no switch flips anything, there's no puzzle to deal.
+- All puzzles that take the same number of hints are equally likely to be dealt.
+- On a torus or a ring so narrow that a lamp is a neighbor from both sides, it's flipped once.
