@@ -1,6 +1,8 @@
 // The slow and obvious versions that the tests compare the package with. They work one Bool at a
 // time, and share no code with it.
 
+import random
+
 // Returns the lamps that are lit after some presses, in ascending order.
 pub fn after_presses(
   lamp_count: Size,
@@ -82,6 +84,86 @@ pub fn fewest_presses(lamp_count: Size, switches: [List<Int>], lit: [Int]) -> In
   }
 
   lengths.min()
+}
+
+// Returns the length of the shortest solution that adds some of `shortcuts` to the plain one. Each
+// is a redundant switch, given as the switches that do the same.
+pub fn fewest_with(switch_count: Size, solution: [Int], shortcuts: [List<Int>]) -> Int {
+  var is_pressed = List.filled(switch_count, false)
+  for switch in solution { is_pressed[switch] = true }
+
+  // In a Gray code's order, each set of shortcuts differs from the one before by a single one.
+  var presses = solution.size, fewest = solution.size
+  for step in 1..1 << shortcuts.size {
+    for switch in shortcuts[step.trailing_zeros()] {
+      is_pressed[switch] = not is_pressed[switch]
+      presses += if is_pressed[switch] { 1 } else { -1 }
+    }
+
+    fewest = min(fewest, presses + (step ^ (step >> 1)).count_ones())
+  }
+
+  fewest
+}
+
+// For each of `sets`, returns the earlier ones whose sum it is, or none if there are no such. Only
+// sets that got none are used in a sum. Their members are below `limit`.
+pub fn sums_of_earlier(limit: Size, sets: [List<Int>]) -> List<List<Int>?> {
+  // A row has a column for each member, and then one for each set that has been added into it.
+  var pivots = List<(Int, List<Bool>)>(), sums = List<List<Int>?>()
+  for at, members in sets {
+    var row = List.filled(limit + sets.size, false)
+    for member in members { row[member] = true }
+    for (column, pivot) in pivots {
+      if row[column] { subtract(edit row, pivot) }
+    }
+
+    if row[..limit].find(true) is some(column) {
+      row[limit + at] = true
+      pivots.push((column, row))
+      sums.push(none)
+    } else {
+      sums.push(true_positions(row[limit..]))
+    }
+  }
+
+  sums
+}
+
+// Picks out the redundant switches that could save a press, from `sums_of_earlier`.
+pub fn shortcuts(sums: [List<Int>?]) -> List<List<Int>> {
+  sums.filter_map(sum => sum).filter(sum => sum.size >= 2)
+}
+
+// Returns the lamps that a seed's puzzle lights. `sums` is `sums_of_earlier` for the switches.
+pub fn deal(
+  lamp_count: Size,
+  switches: [List<Int>],
+  sums: [List<Int>?],
+  presses: Size,
+  seed: Int,
+) -> List<Int> {
+  var rng = random.new(seed)
+  essential = true_positions(sums.map(sum => sum is none))
+  after_presses(lamp_count, switches, [], rng.sample(essential, presses))
+}
+
+// Finds the first lamp whose equation contradicts earlier ones, and returns it after those. Returns
+// none if there's no contradiction.
+pub fn stuck_lamps(lamp_count: Size, switches: [List<Int>], lit: [Int]) -> List<Int>? {
+  var switches_of = List.filled(lamp_count, List<Int>())
+  for switch, lamps in switches {
+    for lamp in lamps { switches_of[lamp].push(switch) }
+  }
+
+  is_lit = Set.of(lit)
+  for lamp, sum in sums_of_earlier(switches.size, switches_of) {
+    var lamps = sum else continue
+    lamps.push(lamp)
+    if lamps.count(each => is_lit.has(each)) % 2 == 1 { return lamps }
+  }
+
+  none
 }
 
 fn true_positions(flags: [Bool]) -> List<Int> {

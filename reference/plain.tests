@@ -4,6 +4,14 @@ test "the earliest switches are the ones that get pressed" {
   expect solve(2, [[0], [0], [1], [0, 1]], [0, 1]) == [0, 2]
 }
 
+test "a redundant switch is a sum of the earliest ones" {
+  expect sums_of_earlier(2, [[0], [0], [], [1], [0, 1]]) == [none, [0], [], none, [0, 3]]
+}
+
+expect fewest_with(4, [0, 1, 2], [[0, 1]]) == 2
+expect stuck_lamps(4, [[0, 1], [2, 3]], [1, 2]) == [0, 1]
+expect stuck_lamps(4, [[0, 1], [2, 3]], [2, 3]) is none
+
 fn lamps_in(bits: Int) -> List<Int> { [0, 1, 2].filter(lamp => ((bits >> lamp) & 1) == 1) }
 
 test "elimination agrees with trying everything, on every board of three lamps and switches" {

@@ -27,7 +27,8 @@ fn check_game(board: Board, switches: [List<Int>], edit rng: Rng) {
     game.press(switch)
   }
 
-  check(game.is_solved() and game.hint() is none, "the lamps after the hints")
+  check(game.is_solved() and game.hint() is none, "the end of the hints")
+  check(game.lit_lamps().is_empty(), "the lamps after the hints")
 }
 
 // Either verdict comes with its evidence, so this needs no second plain elimination.

@@ -19,8 +19,10 @@ test "a dealt puzzle is unsolved, and has a solution of the length that was aske
   expect (most == 0) == switches.all(lamps => lamps.is_empty())
   if most == 0 { return }
 
+  sums = plain.sums_of_earlier(lamp_count, switches)
   for presses in [1, rng.between(1, most), most] {
     var game = board.deal(presses, seed)
+    expect game.lit_lamps() == plain.deal(lamp_count, switches, sums, presses, seed)
     solution = plain.solve(lamp_count, switches, game.lit_lamps()) else panic("it's impossible")
     expect solution.size == presses and game.hints_left() == presses
     for switch in solution {
@@ -28,7 +30,7 @@ test "a dealt puzzle is unsolved, and has a solution of the length that was aske
       game.press(switch)
     }
 
-    expect game.is_solved()
+    expect game.is_solved() and game.lit_lamps().is_empty()
   }
 }
 

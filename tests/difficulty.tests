@@ -27,6 +27,29 @@ test "difficulty is the length of the shortest solution, or an honest limit on i
   }
 }
 
+type Larger = Int where 1 <= it <= 80
+type Effort = Int where 0 <= it <= 12
+
+test "a limited search finds what a plain one does with the same shortcuts" (
+  style: Style,
+  lamp_count: Larger,
+  switch_count: Larger,
+  effort: Effort,
+  seed: Int,
+) {
+  var rng = random.new(seed)
+  switches = wirings.wiring(style, lamp_count, switch_count, edit rng)
+  presses = wirings.subset(switch_count, rng.float(), edit rng)
+  lit = plain.after_presses(lamp_count, switches, [], presses)
+  solution = plain.solve(lamp_count, switches, lit) else panic("it was made by presses")
+  shortcuts = plain.shortcuts(plain.sums_of_earlier(lamp_count, switches))
+  fewest = plain.fewest_with(switch_count, solution, shortcuts.first_items(effort))
+
+  is_exact = shortcuts.size <= effort or lit.is_empty()
+  expect Board.new(lamp_count, switches).start(lit).difficulty(effort)
+    == if is_exact { :exactly(fewest) } else { :at_most(fewest) }
+}
+
 test "a redundant switch can be a shortcut that the hints don't take" {
   game = Board.new(3, [[0], [1], [2], [0, 1], [0, 1, 2]]).start([0, 1, 2])
   expect game.hints_left() == 3

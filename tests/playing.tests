@@ -44,5 +44,6 @@ test "hints are the plain ones wherever the player wanders, and they end with th
     lit = plain.after_presses(lamp_count, switches, lit, [switch])
   }
 
-  expect lit.is_empty() and game.is_solved() and game.hint() is none
+  expect lit.is_empty() and game.lit_lamps().is_empty()
+  expect game.is_solved() and game.hint() is none
 }

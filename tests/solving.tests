@@ -23,7 +23,9 @@ fn expect_plain_answers(style: Style, lamp_count: Size, switch_count: Size, seed
     expect board.solve(lit) == expected
     expect board.is_solvable(lit) == (expected is not none)
     if expected is none {
-      expect plain.shows_impossible(stuck_lamps(board, lit), switches, lit)
+      stuck = stuck_lamps(board, lit)
+      expect plain.shows_impossible(stuck, switches, lit)
+      expect stuck == plain.stuck_lamps(lamp_count, switches, lit)
     }
   }
 }
