@@ -5,8 +5,11 @@
 pub module
 
 import bitset { BitSet }
+import parallel
 import random
+import ./algebra/bits
 import ./algebra/solver { Solver }
+import ./algebra/wires { Wires }
 
 // Why a description of a board was refused.
 pub type WiringError = unknown_lamp(switch: Int, lamp: Int) | repeated_lamp(switch: Int, lamp: Int)
@@ -55,47 +58,56 @@ NoSuchPuzzle is Shown {
 // Which switches flip which lamps. A board never changes, and its copies share their memory.
 pub type Board {
   pub readonly lamp_count: Size,
-  wiring: Frozen<List<BitSet>>,
+  wiring: Frozen<List<Wires>>,
   solver: Frozen<Solver>,
 }
+
+// Reading less wiring than this is quicker than waking other cores to help.
+const least_lamps_to_share = 10_000
 
 // Makes a board with a switch for each item of `switches`, which lists the lamps that it flips.
 // This does all of the elimination, so keep the board for as many puzzles as you like.
 pub fn Board.new(lamp_count: Size, switches: [List<Int>]) -> Board fails WiringError {
-  claim succeeds == every lamps in switches { is_wirable(lamps, lamp_count) }
-  claim if succeeds {
+  tested claim succeeds == every lamps in switches { is_wirable(lamps, lamp_count) }
+  tested claim if succeeds {
     result.lamp_count == lamp_count and result.switch_count() == switches.size
   }
 
-  claim if succeeds {
+  tested claim if succeeds {
     every switch, lamps in switches {
       every lamp: Int { result.flips(switch, lamp) == lamps.has(lamp) }
     }
   }
 
-  var wiring = List<BitSet>()
-  for switch, lamps in switches { wiring.push(wire(switch, lamps, lamp_count)) }
+  wiring = if switches.sum(lamps => lamps.size + 1) < least_lamps_to_share {
+    List.filled_by(switches.size, switch => wire(switch, switches[switch], lamp_count))
+  } else {
+    parallel.filled_by(switches.size, switch => wire(switch, switches[switch], lamp_count))
+  }
 
   solver = Solver.new(lamp_count, wiring)
   Board { lamp_count, wiring: Frozen.of(wiring), solver: Frozen.of(solver) }
 }
 
-fn wire(switch: Int, lamps: [Int], lamp_count: Size) -> BitSet fails WiringError {
-  claim succeeds == is_wirable(lamps, lamp_count)
-  claim if succeeds {
+fn wire(switch: Int, lamps: [Int], lamp_count: Size) -> Wires fails WiringError {
+  tested claim succeeds == is_wirable(lamps, lamp_count)
+  tested claim if succeeds {
     every lamp: Int { result.has(lamp) == lamps.has(lamp) }
   }
 
-  // With room for every lamp from the start, the set never has to grow.
-  var flipped = BitSet.of_words(List.filled(lamp_count.ceil_div(64), u64(0)))
+  Wires.of(lamps, lamp_count) else fail first_mistake(switch, lamps, lamp_count)
+}
+
+fn first_mistake(switch: Int, lamps: [Int], lamp_count: Size) -> WiringError {
+  var seen = Set<Int>()
   for lamp in lamps {
-    if not (0 <= lamp < lamp_count) { fail :unknown_lamp(switch, lamp) }
+    if not (0 <= lamp < lamp_count) { return :unknown_lamp(switch, lamp) }
 
     // A repeat could mean one flip or two, and the wrong guess would give wrong hints.
-    if not flipped.add(lamp) { fail :repeated_lamp(switch, lamp) }
+    if not seen.add(lamp) { return :repeated_lamp(switch, lamp) }
   }
 
-  flipped
+  panic("wiring with no mistake was refused")
 }
 
 pub fn Board.switch_count(self) -> Size { @wiring.size }
@@ -104,13 +116,13 @@ pub fn Board.switch_count(self) -> Size { @wiring.size }
 pub fn Board.lamps_of(self, switch: Int) -> List<Int> {
   require 0 <= switch < @switch_count()
 
-  numbers_in(@wiring[switch])
+  @wiring[switch].lamps()
 }
 
 // Returns switches that turn these lamps off, in ascending order, or none if that's impossible.
 // They can be pressed in any order.
 pub fn Board.solve(self, lit: [Int]) -> List<Int>? fails UnknownLamp {
-  numbers_in(try @solver.solve(@position(lit)))
+  bits.numbers_in((try @solver.solve(@position(lit))).key())
 }
 
 pub fn Board.is_solvable(self, lit: [Int]) -> Bool fails UnknownLamp {
@@ -124,8 +136,8 @@ pub fn Board.max_presses(self) -> Size { @solver.essential.count() }
 // Deals a puzzle that takes exactly `presses` hints to solve, from 1 to `max_presses()`. All such
 // puzzles are equally likely, and the same seed deals the same one again.
 pub fn Board.deal(self, presses: Int, seed: Int) -> Game fails NoSuchPuzzle {
-  claim if succeeds { identical(result.board, self) }
-  claim if succeeds {
+  tested claim if succeeds { identical(result.board, self) }
+  tested claim if succeeds {
     any switches: [Size] { switches.size == presses and result.is_solved_by(switches) }
   }
 
@@ -142,23 +154,23 @@ pub fn Board.deal(self, presses: Int, seed: Int) -> Game fails NoSuchPuzzle {
   game
 }
 
-fn Board.flipped_by(self, switches: [Size]) -> BitSet {
-  claim every switch in switches { switch < @switch_count() }
-  claim every lamp: Int {
-    result.has(lamp) == (@times_flipped(lamp, switches) % 2 == 1)
+fn Board.flipped_by(self, switches: [Size]) -> List<u64> {
+  tested claim every switch in switches { switch < @switch_count() }
+  tested claim every lamp: Int {
+    bits.holds(result, lamp) == (@times_flipped(lamp, switches) % 2 == 1)
   }
 
-  var flipped = BitSet.new()
-  for switch in switches { flipped.toggle_all(@wiring[switch]) }
+  var flipped = bits.zeros(@lamp_count)
+  for switch in switches { @wiring[switch].flip_in(edit flipped) }
 
   flipped
 }
 
 // Starts a game from a position that was made by hand, or saved from `Game.lit_lamps`.
 pub fn Board.start(self, lit: [Int]) -> Game fails UnknownLamp | Impossible {
-  claim if succeeds { identical(result.board, self) }
-  claim if succeeds {
-    every lamp: Int { result.lit.has(lamp) == lit.has(lamp) }
+  tested claim if succeeds { identical(result.board, self) }
+  tested claim if succeeds {
+    every lamp: Int { bits.holds(result.lit, lamp) == lit.has(lamp) }
   }
 
   position = @position(lit)
@@ -167,37 +179,34 @@ pub fn Board.start(self, lit: [Int]) -> Game fails UnknownLamp | Impossible {
   Game { board: self, lit: position, solution }
 }
 
-fn Board.position(self, lit: [Int]) -> BitSet fails UnknownLamp {
-  claim if succeeds {
-    every lamp: Int { result.has(lamp) == lit.has(lamp) }
+fn Board.position(self, lit: [Int]) -> List<u64> fails UnknownLamp {
+  tested claim if succeeds {
+    every lamp: Int { bits.holds(result, lamp) == lit.has(lamp) }
   }
 
-  var position = BitSet.new()
-  for lamp in lit {
-    if not (0 <= lamp < @lamp_count) { fail UnknownLamp { lamp } }
-    position.add(lamp)
+  bits.row_of(lit, @lamp_count) else {
+    lamp = lit.first_where(lamp => not (0 <= lamp < @lamp_count)) else panic("all are on the board")
+    fail UnknownLamp { lamp }
   }
-
-  position
 }
 
 // A puzzle that's being played. It keeps its solution up to date, so a hint needs no elimination.
-pub type Game { pub readonly board: Board, lit: BitSet, solution: BitSet }
+pub type Game { pub readonly board: Board, lit: List<u64>, solution: BitSet }
 
 // Presses any switch, whether or not it was the hint. A second press undoes the first.
 pub fn Game.press(edit self, switch: Int) fails UnknownSwitch {
-  claim succeeds == (0 <= switch < @board.switch_count())
-  claim if fails { identical(self, old self) }
-  claim identical(@board, old @board)
-  claim if succeeds {
+  tested claim succeeds == (0 <= switch < @board.switch_count())
+  tested claim if fails { identical(self, old self) }
+  tested claim identical(@board, old @board)
+  tested claim if succeeds {
     every lamp: Int {
-      @lit.has(lamp) == ((old @lit).has(lamp) != @board.flips(switch, lamp))
+      bits.holds(@lit, lamp) == (bits.holds(old @lit, lamp) != @board.flips(switch, lamp))
     }
   }
 
   if not (0 <= switch < @board.switch_count()) { fail UnknownSwitch { switch } }
 
-  @lit.toggle_all(@board.wiring[switch])
+  @board.wiring[switch].flip_in(edit @lit)
   @board.solver.follow_press(edit @solution, switch)
 }
 
@@ -224,22 +233,20 @@ pub fn Game.difficulty(self, effort: Effort = 16) -> Difficulty {
   if shortcuts.size <= effort { :exactly(fewest) } else { :at_most(fewest) }
 }
 
-pub fn Game.is_solved(self) -> Bool { @lit.is_empty() }
+pub fn Game.is_solved(self) -> Bool { @lit.all(word => word == 0) }
 
 pub fn Game.is_lit(self, lamp: Int) -> Bool {
   require 0 <= lamp < @board.lamp_count
 
-  @lit.has(lamp)
+  bits.has(@lit, lamp)
 }
 
 // Returns the position, in ascending order.
 pub fn Game.lit_lamps(self) -> List<Int> {
-  claim every lamp: Int { result.has(lamp) == @lit.has(lamp) }
+  tested claim every lamp: Int { result.has(lamp) == bits.holds(@lit, lamp) }
 
-  numbers_in(@lit)
+  bits.numbers_in(@lit)
 }
-
-fn numbers_in(set: BitSet) -> List<Int> { set.list().map(number => Int(number)) }
 
 // The claims above are written in terms of these definitions, which are never compiled.
 
@@ -258,6 +265,6 @@ spec fn Board.times_flipped(self, lamp: Int, presses: [Size]) -> Int {
 // These presses flip each lit lamp an odd number of times, and each other lamp an even number.
 spec fn Game.is_solved_by(self, presses: [Size]) -> Bool {
   (every switch in presses { switch < @board.wiring.size }) and every lamp: Int {
-    @lit.has(lamp) == (@board.times_flipped(lamp, presses) % 2 == 1)
+    bits.holds(@lit, lamp) == (@board.times_flipped(lamp, presses) % 2 == 1)
   }
 }

@@ -14,6 +14,17 @@ test "a switch can't list a lamp twice" {
   expect Board.new(3, [[2], [2, 1, 2]]) fails WiringError.repeated_lamp(1, 2)
 }
 
+test "of the mistakes on a large board, the first is the one that's reported" {
+  var switches = List.filled(120, List.filled_by(100, lamp => Int(lamp)))
+  switches[119][0] = -1
+  switches[40][90] = each(100, 7)
+  switches[40][50] = 60
+  expect Board.new(100, switches) fails WiringError.repeated_lamp(40, 60)
+
+  switches[40][55] = 100
+  expect Board.new(100, switches) fails WiringError.unknown_lamp(40, 100)
+}
+
 expect "{WiringError.unknown_lamp(1, 7)}" == "switch 1 lists lamp 7, which isn't on the board"
 expect "{WiringError.repeated_lamp(1, 2)}" == "switch 1 lists lamp 2 twice"
 

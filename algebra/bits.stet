@@ -1,5 +1,8 @@
 // Rows of bits, packed 64 to a word. Bit n is bit n % 64 of word n / 64.
 
+import masks
+import cpu/simd512
+
 // Vector code takes a row in blocks of this many words, which is 1,024 bits.
 pub const block_words = 16
 
@@ -8,12 +11,58 @@ pub fn zeros(bit_count: Size) -> List<u64> {
   List.filled(bit_count.ceil_div(64).round_up(block_words), u64(0))
 }
 
-// Returns a copy of `words`, with zeros added to make it the size of `zeros(bit_count)`.
-pub fn padded(words: [u64], bit_count: Size) -> List<u64> {
+// Returns a row like `zeros(bit_count)` with these bits set, or none if one is out of range. They
+// may come in any order, and may repeat.
+//
+// Setting a bit has to wait for the last change to its word, but storing a byte waits for nothing.
+// So each number marks a byte, and then the bytes are packed, 64 at a time.
+pub simd fn row_of(numbers: [Int], bit_count: Size) -> List<u64>? {
+  simd512.enable()
+  var marks = List.filled(bit_count.round_up(64), u8(0))
+  if not mark_all(edit marks[..bit_count], numbers) { return none }
+
   var row = zeros(bit_count)
-  row[..words.size].copy_from(words)
+  for at in 0..marks.size / 64 {
+    word = marks[at * 64..at * 64 + 64]
+    row[at] = masks.bitmask_x64(bit => word[bit] != 0)
+  }
+
   row
 }
+
+// Returns false if a number is out of range.
+inline fn mark_all(edit marks: [u8], numbers: [Int]) -> Bool {
+  // The inner loop is unrolled, and takes one cache line of a list that's seldom in the cache.
+  var at: Size = 0
+  while at + 8 <= numbers.size {
+    numbers.prefetch(at + 256)
+    for k in 0..8 {
+      number = numbers[at + k]
+      if not (0 <= number < marks.size) { return false }
+      marks[number] = 1
+    }
+
+    at += 8
+  }
+
+  for number in numbers[at..] {
+    if not (0 <= number < marks.size) { return false }
+    marks[number] = 1
+  }
+
+  true
+}
+
+// Returns the numbers of the bits that are set, in ascending order.
+pub fn numbers_in(row: [u64]) -> List<Int> {
+  var numbers = List<Int>()
+  numbers.reserve(count(row))
+  each_in_row(row, bit => numbers.push(bit))
+  numbers
+}
+
+// Like `has`, for claims about any number at all.
+pub spec fn holds(row: [u64], bit: Int) -> Bool { 0 <= bit < row.size * 64 and has(row, bit) }
 
 pub inline fn has(row: [u64], bit: Size) -> Bool { ((row[bit / 64] >> (bit % 64)) & 1) == 1 }
 
@@ -23,11 +72,13 @@ pub inline fn flip(edit row: [u64], bit: Size) { row[bit / 64] ^= u64(1) << (bit
 pub simd fn xor_into(edit target: [u64], source: [u64]) {
   require target.size == source.size
 
+  simd512.enable()
   for at in 0..target.size { target[at] ^= source[at] }
 }
 
 // Returns how many bits are set.
 pub simd fn count(row: [u64]) -> Int {
+  simd512.enable()
   var total = 0
   for word in row { total += word.count_ones() }
   total

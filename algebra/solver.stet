@@ -3,6 +3,7 @@
 import bitset { BitSet }
 import ./bits
 import ./elimination
+import ./wires { Wires }
 
 pub type Solver {
   // One for each switch, as elimination left them.
@@ -16,22 +17,27 @@ pub type Solver {
 }
 
 // `wiring` has the lamps that each switch flips.
-pub fn Solver.new(lamp_count: Size, wiring: [BitSet]) -> Solver {
-  var equations = wiring.map(lamps => bits.padded(lamps.key(), lamp_count))
+pub fn Solver.new(lamp_count: Size, wiring: [Wires]) -> Solver {
+  var equations = wiring.map(wires => {
+    var equation = bits.zeros(lamp_count)
+    wires.flip_in(edit equation)
+    equation
+  })
+
   pivot_switches = elimination.eliminate(edit equations, lamp_count)
   essential = BitSet.of(pivot_switches.filter_map(switch => switch))
   Solver { equations, pivot_switches, essential }
 }
 
 // Returns the essential switches that turn these lamps off, or none if no presses do.
-pub fn Solver.solve(self, lit: BitSet) -> BitSet? {
+pub fn Solver.solve(self, lit: [u64]) -> BitSet? {
   terms = @substituted(lit)
   if @leftover_lamp(terms) is none { @switches_in(terms) } else { none }
 }
 
 // For a position that can't be solved, returns some lamps of which an odd number are lit, though
 // every switch flips an even number. They're in ascending order.
-pub fn Solver.stuck_lamps(self, lit: BitSet) -> List<Int> {
+pub fn Solver.stuck_lamps(self, lit: [u64]) -> List<Int> {
   leftover = @leftover_lamp(@substituted(lit)) else panic("the position can be solved")
 
   // These are the lamps that each bring `leftover` into a sum.
@@ -69,7 +75,7 @@ pub fn Solver.shortcuts(self) -> List<Size> {
 
 // Returns the length of the shortest solution that uses only essential switches and `shortcuts`,
 // by trying every set of those. The position has to be solvable.
-pub fn Solver.fewest_presses(self, lit: BitSet, shortcuts: [Size]) -> Size {
+pub fn Solver.fewest_presses(self, lit: [u64], shortcuts: [Size]) -> Size {
   require shortcuts.size <= 62
 
   var essential_presses = @substituted(lit)
@@ -86,9 +92,9 @@ pub fn Solver.fewest_presses(self, lit: BitSet, shortcuts: [Size]) -> Size {
 }
 
 // Writes a position as a sum of switches and of lamps that aren't pivots.
-fn Solver.substituted(self, lit: BitSet) -> List<u64> {
+fn Solver.substituted(self, lit: [u64]) -> List<u64> {
   var terms = bits.zeros(@pivot_switches.size)
-  for lamp in lit.iter() {
+  for lamp in bits.numbers_in(lit) {
     if @pivot_switches[lamp] is some(switch) {
       bits.xor_into(edit terms, @equations[switch])
     } else {

@@ -1,0 +1,50 @@
+// The lamps that one switch flips.
+
+import ./bits
+
+// With its count and its tag, a list of this many takes 32 bytes.
+const most_listed = 6
+
+type ListSize = u8 where it <= most_listed
+
+// A few lamps are listed, so that a press touches only those. More take a row of bits.
+pub type Wires = listed(count: ListSize, lamps: [u32; most_listed]) | packed(List<u64>)
+
+// Returns none if a lamp is repeated, or isn't below `lamp_count`.
+pub fn Wires.of(lamps: [Int], lamp_count: Size) -> Wires? {
+  if lamps.size > most_listed or lamp_count > u32.max_value() {
+    row = try bits.row_of(lamps, lamp_count)
+    return if bits.count(row) == lamps.size { :packed(row) } else { none }
+  }
+
+  var listed = [u32(0); most_listed]
+  for at, lamp in lamps {
+    if not (0 <= lamp < lamp_count) or lamps[..at].has(lamp) { return none }
+    listed[at] = u32(lamp)
+  }
+
+  :listed(u8(lamps.size), listed)
+}
+
+// Flips these lamps in a row that has a bit for each of the board's.
+pub inline fn Wires.flip_in(self, edit row: [u64]) {
+  match self {
+    :listed(count, lamps) => for at in 0..count { bits.flip(edit row, lamps[at]) }
+    :packed(flipped) => bits.xor_into(edit row, flipped)
+  }
+}
+
+// Returns the lamps in ascending order.
+pub fn Wires.lamps(self) -> List<Int> {
+  match self {
+    :listed(count, lamps) => lamps[..count].map(lamp => Int(lamp)).sorted()
+    :packed(flipped) => bits.numbers_in(flipped)
+  }
+}
+
+pub spec fn Wires.has(self, lamp: Int) -> Bool {
+  match self {
+    :listed(count, lamps) => any at in 0..count { lamps[at] == lamp }
+    :packed(flipped) => bits.holds(flipped, lamp)
+  }
+}
