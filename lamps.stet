@@ -4,7 +4,6 @@
 
 pub module
 
-import bitset { BitSet }
 import parallel
 import random
 import ./algebra/bits
@@ -61,6 +60,7 @@ pub type Board {
   wiring: Frozen<List<Wires>>,
   solver: Frozen<Solver>,
 }
+  tested claim every wires in @wiring.value { wires.fits(@lamp_count) }
 
 // Reading less wiring than this is quicker than waking other cores to help.
 const least_lamps_to_share = 10_000
@@ -122,16 +122,17 @@ pub fn Board.lamps_of(self, switch: Int) -> List<Int> {
 // Returns switches that turn these lamps off, in ascending order, or none if that's impossible.
 // They can be pressed in any order.
 pub fn Board.solve(self, lit: [Int]) -> List<Int>? fails UnknownLamp {
-  bits.numbers_in((try @solver.solve(@position(lit))).key())
+  solution = try @solver.solve(@position(lit))
+  bits.numbers_in(solution).map(rank => Int(@solver.essential[rank]))
 }
 
 pub fn Board.is_solvable(self, lit: [Int]) -> Bool fails UnknownLamp {
-  @solver.solve(@position(lit)) is not none
+  @solver.is_solvable(@position(lit))
 }
 
 // Returns the most hints that any position needs. It's the number of switches, less those whose
 // effect earlier switches can produce.
-pub fn Board.max_presses(self) -> Size { @solver.essential.count() }
+pub fn Board.max_presses(self) -> Size { @solver.essential.size }
 
 // Deals a puzzle that takes exactly `presses` hints to solve, from 1 to `max_presses()`. All such
 // puzzles are equally likely, and the same seed deals the same one again.
@@ -142,14 +143,17 @@ pub fn Board.deal(self, presses: Int, seed: Int) -> Game fails NoSuchPuzzle {
   }
 
   // No set of essential switches cancels out, so these can't leave the lamps off.
-  essential = @solver.essential.list()
+  essential = @solver.essential
   if not (1 <= presses <= essential.size) {
     fail NoSuchPuzzle { presses, max_presses: essential.size }
   }
 
   var rng = random.new(seed)
   scramble = rng.sample(essential, presses)
-  game = Game { board: self, lit: @flipped_by(scramble), solution: BitSet.of(scramble) }
+  var solution = bits.zeros(essential.size)
+  for switch in scramble { @solver.follow_press(edit solution, switch) }
+
+  game = Game { board: self, lit: @flipped_by(scramble), solution }
   prove game.is_solved_by(scramble)  // The presses that lit the lamps turn them off again.
   game
 }
@@ -191,7 +195,7 @@ fn Board.position(self, lit: [Int]) -> List<u64> fails UnknownLamp {
 }
 
 // A puzzle that's being played. It keeps its solution up to date, so a hint needs no elimination.
-pub type Game { pub readonly board: Board, lit: List<u64>, solution: BitSet }
+pub type Game { pub readonly board: Board, lit: List<u64>, solution: List<u64> }
 
 // Presses any switch, whether or not it was the hint. A second press undoes the first.
 pub fn Game.press(edit self, switch: Int) fails UnknownSwitch {
@@ -211,10 +215,13 @@ pub fn Game.press(edit self, switch: Int) fails UnknownSwitch {
 }
 
 // Returns the switch to press next, or none if the lamps are all off.
-pub fn Game.hint(self) -> Int? { try @solution.first_from(0) }
+pub fn Game.hint(self) -> Int? {
+  word = try @solution.find_where(presses => presses != 0)
+  @board.solver.essential[word * 64 + @solution[word].trailing_zeros()]
+}
 
 // Returns how many hints the player would have to follow to finish.
-pub fn Game.hints_left(self) -> Size { @solution.count() }
+pub fn Game.hints_left(self) -> Size { bits.count(@solution) }
 
 // The fewest presses that solve a position.
 pub type Difficulty = exactly(Size) | at_most(Size)
@@ -229,7 +236,7 @@ pub fn Game.difficulty(self, effort: Effort = 16) -> Difficulty {
   if @is_solved() { return :exactly(0) }
 
   shortcuts = @board.solver.shortcuts()
-  fewest = @board.solver.fewest_presses(@lit, shortcuts.first_items(effort))
+  fewest = @board.solver.fewest_presses(@solution, shortcuts.first_items(effort))
   if shortcuts.size <= effort { :exactly(fewest) } else { :at_most(fewest) }
 }
 

@@ -3,12 +3,15 @@
 import masks
 import cpu/simd512
 
-// Vector code takes a row in blocks of this many words, which is 1,024 bits.
-pub const block_words = 16
+// Vector code takes a row in lines of 512 bits, which is a cache line and the widest vector.
+pub const line_words = 8
+pub const line_bits = line_words * 64
+pub type Line = [u64; line_words]
+pub const blank_line: Line = [0; line_words]
 
-// Returns a row of zeros with room for this many bits. It's a whole number of blocks.
+// Returns a row of zeros with room for this many bits. It's a whole number of lines.
 pub fn zeros(bit_count: Size) -> List<u64> {
-  List.filled(bit_count.ceil_div(64).round_up(block_words), u64(0))
+  List.filled(bit_count.ceil_div(line_bits) * line_words, u64(0))
 }
 
 // Returns a row like `zeros(bit_count)` with these bits set, or none if one is out of range. They
@@ -96,4 +99,49 @@ pub inline fn each_in_word(word: u64, visit: fn(Size)) {
 // Calls `visit` with the number of each bit that's set in a row, from the lowest up.
 pub inline fn each_in_row(row: [u64], visit: fn(Size)) {
   for at, word in row { each_in_word(word, bit => visit(at * 64 + bit)) }
+}
+
+pub inline fn line_at(row: [u64], at: Size) -> Line {
+  words = row.chunk(at, line_words)
+  var line = blank_line
+  for k in 0..line_words { line[k] = words[k] }
+  line
+}
+
+pub inline fn xor_line_at(edit row: [u64], at: Size, line: Line) {
+  edit words = row.chunk(at, line_words)
+  for k in 0..line_words { words[k] ^= line[k] }
+}
+
+pub inline fn xor_line(edit target: Line, source: Line) {
+  for k in 0..line_words { target[k] ^= source[k] }
+}
+
+pub inline fn masked(line: Line, mask: Line) -> Line {
+  var kept = line
+  for k in 0..line_words { kept[k] &= mask[k] }
+  kept
+}
+
+pub inline fn is_blank(line: Line) -> Bool {
+  var seen: u64 = 0
+  for word in line { seen |= word }
+  seen == 0
+}
+
+pub simd fn are_blank(lines: [Line; 64]) -> Bool {
+  simd512.enable()
+  var seen = blank_line
+  for line in lines {
+    for k in 0..line_words { seen[k] |= line[k] }
+  }
+
+  is_blank(seen)
+}
+
+// Returns 1 if an odd number of bits are set, and otherwise 0.
+pub inline fn parity(line: Line) -> u64 {
+  var folded: u64 = 0
+  for word in line { folded ^= word }
+  u64(folded.count_ones() % 2)
 }

@@ -1,5 +1,5 @@
-test "a row is a whole number of blocks" {
-  expect [0, 1, 1024, 1025].map(bit_count => zeros(bit_count).size) == [0, 16, 16, 32]
+test "a row is a whole number of lines" {
+  expect [0, 1, 512, 513].map(bit_count => zeros(bit_count).size) == [0, 8, 8, 16]
 }
 
 type Number = Int where 0 <= it < 130

@@ -1,81 +1,180 @@
-// Gauss-Jordan elimination over bits, done in place.
+// Gaussian elimination over bits, which leaves its record in place. echelon.stet says how to read
+// the result.
 //
-// Each switch starts with an equation, such as "switch 4 = lamp 1 + lamp 2", which is a row with a
-// bit for each lamp. Since + is exclusive-or, solving that for lamp 1 gives "lamp 1 = switch 4 +
-// lamp 2". That's the same row, if lamp 1's column now stands for switch 4. Lamp 1 has become a
-// *pivot*, and it's substituted out of every other equation. So the rows record which switches they
-// combine, with no second matrix beside them.
+// Each switch starts with an equation, which is a row with a bit for each lamp that it flips. Lamps
+// are eliminated a word at a time: up to 64 equations become that word's *pivots*, and are added
+// into the other unsolved equations to cancel their lamps there.
 //
-// A switch is *essential* if its equation was solved for a lamp. Otherwise it's *redundant*, and
-// its equation ends up listing the essential switches that have the same effect.
-//
-// Lamps are eliminated a word at a time: up to 64 pivots are found, and then they're all
-// substituted in one pass over the other equations.
+// The equations are stored in *strips*. A strip has one line of each, so it fits a core's own
+// cache, and the pivots of its eight words can be found without looking at any other. Then all the
+// other strips repeat its steps, each on whichever core is free.
 
-import ./bits
-import ./substitution { Pivots, Substituter }
+import masks
+import cpu/simd512
+import ./bits { Line, blank_line, line_words }
+import ./echelon { Echelon }
+import ./sums { Target, Targets }
+import ./wires { Wires }
 
-// Eliminates as many lamps as it can, and returns the switch that each lamp's column now stands
-// for, or none for a lamp that didn't become a pivot.
-//
-// A pivot always comes from the first equation that has one to give. That makes a switch redundant
-// exactly when earlier switches can do what it does, as in a plain elimination.
-pub fn eliminate(edit equations: [List<u64>], lamp_count: Size) -> List<Size?> {
-  var pivot_switches = List<Size?>.filled(lamp_count, none)
-  var is_solved = List.filled(equations.size, false)
-  var substituter = Substituter.new()
-  for word in 0..lamp_count.ceil_div(64) {
-    pivots = find_pivots(edit equations, is_solved, word)
-    bits.each_in_word(pivots.mask, bit => {
-      pivot_switches[word * 64 + bit] = pivots.switches[bit]
-      is_solved[pivots.switches[bit]] = true
+// What was done to eliminate one word's lamps.
+data Step {
+  word: Size,
+
+  // The lamps that became pivots, and for each of those bits, the switch whose equation it took.
+  mask: u64,
+  switches: [Size; 64],
+
+  // How the pivots' equations are added to each other, so that each has just one of those lamps.
+  mixing: Targets,
+
+  // The other equations that had any of those lamps.
+  others: Targets,
+}
+
+// `steps` has a strip's own steps, from when they're found until the others take them.
+data Strip { lines: List<Line> = [], steps: List<Step> = [] }
+
+// A pivot always comes from the first equation that has one to give, and is its lowest lamp. That
+// makes a switch redundant exactly when earlier ones can do what it does, as in a plain
+// elimination.
+pub fn eliminate(lamp_count: Size, wiring: [Wires]) -> Echelon {
+  var pivot_lamps = bits.zeros(lamp_count)
+  var pivot_switches = List<Size>.filled(lamp_count, 0)
+  var is_solved = List.filled(wiring.size, false)
+  var strips = List.filled(pivot_lamps.size / line_words, Strip {})
+
+  // In each round, every strip repeats the last round's steps, and the leader goes on to find its
+  // own. That way the other cores have work while it does.
+  var steps = List<Step>()
+  for leader in 0..=strips.size {
+    strips.parallel_each((at, edit strip) => {
+      if leader == 0 { strip.lines = lines_of(wiring, at) }
+      if at != leader - 1 {
+        for step in steps { step.apply(edit strip.lines, at) }
+      }
+
+      if at == leader {
+        strip.steps = eliminate_strip(edit strip.lines, at, is_solved)
+      }
     })
 
-    substituter.substitute(edit equations, pivots)
-  }
+    if leader == strips.size { break }
 
-  pivot_switches
-}
-
-// Solves equations for as many of a word's lamps as possible, and substitutes those into each
-// other. Every other equation is left as it was.
-fn find_pivots(edit equations: [List<u64>], is_solved: [Bool], word: Size) -> Pivots {
-  var pivots = Pivots { word, mask: 0, switches: [0; 64] }
-  for switch in 0..equations.size {
-    if is_solved[switch] { continue }
-
-    // One word is enough to tell whether substitution would leave a lamp to solve for.
-    var lamps = equations[switch][word]
-    bits.each_in_word(lamps & pivots.mask, bit => lamps ^= equations[pivots.switches[bit]][word])
-    lamps &= ~pivots.mask
-    if lamps == 0 { continue }
-
-    add_pivot(edit equations, edit pivots, switch, lamps.trailing_zeros())
-    if pivots.mask == u64.max_value() { break }
-  }
-
-  pivots
-}
-
-fn add_pivot(edit equations: [List<u64>], edit pivots: Pivots, switch: Size, bit: Size) {
-  // All of these are cleared first, since the equations that are added reuse their columns.
-  earlier = equations[switch][pivots.word] & pivots.mask
-  equations[switch][pivots.word] ^= earlier
-  bits.each_in_word(earlier, other => add_equation(edit equations, switch, pivots.switches[other]))
-
-  lamp = pivots.word * 64 + bit
-  bits.each_in_word(pivots.mask, other => {
-    other_switch = pivots.switches[other]
-    if bits.has(equations[other_switch], lamp) {
-      bits.flip(edit equations[other_switch], lamp)
-      add_equation(edit equations, other_switch, switch)
+    steps = strips[leader].steps.take()
+    for step in steps {
+      pivot_lamps[step.word] = step.mask
+      bits.each_in_word(step.mask, bit => {
+        pivot_switches[step.word * 64 + bit] = step.switches[bit]
+        is_solved[step.switches[bit]] = true
+      })
     }
+  }
+
+  var finished = List<List<Line>>()
+  for strip in take strips { finished.push(take strip.lines) }
+
+  Echelon { strips: finished, pivot_lamps, pivot_switches }
+}
+
+simd fn lines_of(wiring: [Wires], strip: Size) -> List<Line> {
+  simd512.enable()
+  var lines = List.filled(wiring.size, blank_line)
+  for switch, wires in wiring { wires.flip_in_line(edit lines[switch], strip) }
+
+  lines
+}
+
+// Eliminates a strip's lamps within that strip, and returns the steps that it took.
+simd fn eliminate_strip(edit lines: [Line], strip: Size, was_solved: [Bool]) -> List<Step> {
+  simd512.enable()
+  var is_solved = was_solved.list(), steps = List<Step>()
+  var unsolved = List.filled(lines.size, Size(0)), kept: Size = 0
+  for row, line in lines {
+    unsolved[kept] = row
+    kept += Int((not is_solved[row]) & (not bits.is_blank(line)))
+  }
+
+  unsolved.truncate(kept)
+  for k in 0..line_words {
+    candidates = Targets.among(unsolved, row => if is_solved[row] { 0 } else { lines[row][k] })
+    if candidates.list.is_empty() { continue }
+
+    step = plan_step(strip * line_words + k, candidates)
+    step.apply(edit lines, strip)
+    bits.each_in_word(step.mask, bit => is_solved[step.switches[bit]] = true)
+    steps.push(step)
+  }
+
+  steps
+}
+
+// Each candidate is an unsolved equation, whose picks are its lamps in this word.
+simd fn plan_step(word: Size, take candidates: Targets) -> Step {
+  simd512.enable()
+  var mask: u64 = 0, switches = [Size(0); 64]
+
+  // Each pivot's word, solved for its lamp. A column that's in `mask` no longer stands for its
+  // lamp, but for the equation that its pivot started as.
+  var solved = [u64(0); 64]
+
+  // Each lamp that's still free has a set of lamps, of which every pivot has an even number. A
+  // candidate with an odd number is no sum of the pivots, and would be left with that lamp.
+  var tests = [u64(0); 64], free = candidates.picked
+  bits.each_in_word(free, bit => tests[bit] = u64(1) << bit)
+
+  var others = candidates
+  for at in 0..others.list.size {
+    Target { row, picks } = others.list[at]
+    left = masks.bitmask_x64(bit => ((picks & tests[bit]).count_ones() & 1) == 1)
+    if left == 0 { continue }
+
+    pivot = left.trailing_zeros()
+    test_of_pivot = tests[pivot]
+    for bit in 0..64 {
+      tests[bit] ^= if ((left >> bit) & 1) == 1 { test_of_pivot } else { 0 }
+    }
+
+    var equation = picks & ~mask
+    for bit in 0..64 {
+      equation ^= if ((picks >> bit) & 1) == 1 { solved[bit] } else { 0 }
+    }
+
+    rest = equation ^ (u64(1) << pivot)
+    for bit in 0..64 {
+      solved[bit] ^= if ((solved[bit] >> pivot) & 1) == 1 { rest } else { 0 }
+    }
+
+    solved[pivot] = equation
+    switches[pivot] = row
+    mask |= u64(1) << pivot
+    others.skip(at)
+    if mask == free { break }
+  }
+
+  mixing = Targets.of_bits(mask, bit => {
+    Target { row: switches[bit], picks: (solved[bit] & mask) ^ (u64(1) << bit) }
   })
 
-  pivots.mask |= u64(1) << bit
-  pivots.switches[bit] = switch
+  Step { word, mask, switches, mixing, others }
 }
 
-fn add_equation(edit equations: [List<u64>], target: Size, source: Size) {
-  equations.edit_two(target, source, (edit sum, edit added) => bits.xor_into(edit sum, added))
+// Does the step in one strip.
+simd fn Step.apply(self, edit lines: [Line], strip: Size) {
+  simd512.enable()
+  var sources = [blank_line; 64]
+  bits.each_in_word(@mixing.picked, bit => sources[bit] = lines[@switches[bit]])
+  @mixing.add_to(edit lines, sources)
+  if strip < @word / line_words { return }
+
+  // The other equations keep their bits in the pivots' columns, as a record of what was added.
+  ahead = echelon.columns_ahead(@word, @mask, strip)
+  bits.each_in_word(@mask, bit => sources[bit] = bits.masked(lines[@switches[bit]], ahead))
+  @others.add_to(edit lines, sources)
+
+  if strip == @word / line_words {
+    for pivot in @mixing.list {
+      edit word = lines[pivot.row][@word % line_words]
+      word = (word & ~@mask) | pivot.picks
+    }
+  }
 }

@@ -1,6 +1,6 @@
 // The lamps that one switch flips.
 
-import ./bits
+import ./bits { Line, line_bits }
 
 // With its count and its tag, a list of this many takes 32 bytes.
 const most_listed = 6
@@ -34,6 +34,16 @@ pub inline fn Wires.flip_in(self, edit row: [u64]) {
   }
 }
 
+// Does the same in just one line of such a row.
+pub inline fn Wires.flip_in_line(self, edit line: Line, at: Size) {
+  match self {
+    :listed(count, lamps) => for lamp in lamps[..count] {
+      if lamp / line_bits == at { bits.flip(edit line, lamp % line_bits) }
+    }
+    :packed(flipped) => bits.xor_line(edit line, bits.line_at(flipped, at))
+  }
+}
+
 // Returns the lamps in ascending order.
 pub fn Wires.lamps(self) -> List<Int> {
   match self {
@@ -46,5 +56,15 @@ pub spec fn Wires.has(self, lamp: Int) -> Bool {
   match self {
     :listed(count, lamps) => any at in 0..count { lamps[at] == lamp }
     :packed(flipped) => bits.holds(flipped, lamp)
+  }
+}
+
+// This is true of whatever `Wires.of` returns.
+pub spec fn Wires.fits(self, lamp_count: Size) -> Bool {
+  match self {
+    :listed(count, lamps) => every at in 0..count {
+      lamps[at] < lamp_count and not lamps[..at].has(lamps[at])
+    }
+    :packed(flipped) => flipped.size == bits.zeros(lamp_count).size
   }
 }

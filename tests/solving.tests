@@ -48,8 +48,8 @@ test "boards that end at a word's edge get the plain answers" {
   expect_plain_answers(each(Style.all), each(0, 1, 63, 64, 65, 128), each(0, 1, 64, 65, 129), 1)
 }
 
-test "long, thin boards that cross a block's edge get the plain answers" {
-  (lamps, switches) = each((1024, 70), (1025, 70), (2100, 20), (70, 1025), (20, 2100))
+test "long, thin boards that cross a strip's edge get the plain answers" {
+  (lamps, switches) = each((513, 70), (1024, 70), (1025, 70), (2100, 20), (70, 1025), (20, 2100))
   expect_plain_answers(each(Style.all), lamps, switches, 2)
 }
 

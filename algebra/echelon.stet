@@ -1,0 +1,135 @@
+// A board's equations after elimination, and the substitutions that answer questions from them.
+//
+// A pivot's row has two parts. The columns *ahead* of it are those of later words, and those of its
+// own word that aren't pivots. They and its own lamp are its *reduced equation*, which is a set of
+// lamps that some switches flip together. The other columns are *behind* it, and say which: its own
+// switch, the switches of the pivots that they mark in its own word, and the reduced equations of
+// those that they mark in earlier words.
+//
+// A switch is *essential* if it has a pivot. Otherwise it's *redundant*, and its row marks the
+// pivots whose reduced equations add up to its lamps.
+
+import cpu/simd512
+import ./bits { Line, blank_line, line_words }
+import ./sums { Targets }
+
+pub data Echelon {
+  // `strips[at][switch]` is one line of a switch's row.
+  strips: List<List<Line>>,
+
+  // A row that marks the lamps that are pivots, and for each of those lamps, whose row it has.
+  pivot_lamps: List<u64>,
+  pivot_switches: List<Size>,
+}
+
+// Returns a mask of the columns in a strip that are ahead of a word's pivots.
+pub inline fn columns_ahead(word: Size, pivots: u64, strip: Size) -> Line {
+  var ahead = blank_line
+  for k in 0..line_words {
+    at = strip * line_words + k
+    ahead[k] = if at < word { 0 } else if at == word { ~pivots } else { u64.max_value() }
+  }
+
+  ahead
+}
+
+// Rewrites a position as a sum of reduced equations, marked by their pivots. If it isn't one, this
+// stops, and returns the lowest lamp that's left over.
+pub simd fn Echelon.reduce(self, edit terms: [u64]) -> Size? {
+  simd512.enable()
+  for word, pivots in @pivot_lamps {
+    picks = terms[word] & pivots
+    if picks != 0 {
+      for strip in word / line_words..@strips.size {
+        sum = bits.masked(@sum_of(word, picks, strip), columns_ahead(word, pivots, strip))
+        bits.xor_line_at(edit terms, strip, sum)
+      }
+    }
+
+    leftover = terms[word] & ~pivots
+    if leftover != 0 { return word * 64 + leftover.trailing_zeros() }
+  }
+
+  none
+}
+
+// Rewrites a sum of reduced equations as a sum of essential switches, marked by their pivots.
+pub simd fn Echelon.expand(self, edit terms: [u64]) {
+  simd512.enable()
+  for word in reverse 0..terms.size {
+    picks = terms[word]
+    if picks == 0 { continue }
+
+    for strip in 0..=word / line_words {
+      bits.xor_line_at(edit terms, strip, @behind(@sum_of(word, picks, strip), word, strip))
+    }
+  }
+}
+
+// Does what `expand` does for the rows of many redundant switches, and returns them as strips.
+pub simd fn Echelon.expand_all(self, switches: [Size]) -> List<List<Line>> {
+  simd512.enable()
+  var expanded = @strips.map(lines => switches.map(switch => lines[switch]))
+  rows = List.filled_by(switches.size, row => Size(row))
+  var sources = [blank_line; 64]
+  for word in reverse 0..@pivot_lamps.size {
+    if @pivot_lamps[word] == 0 { continue }
+
+    own_lines = expanded[word / line_words]
+    targets = Targets.among(rows, row => own_lines[row][word % line_words])
+    if targets.list.is_empty() { continue }
+
+    for strip in 0..=word / line_words {
+      bits.each_in_word(targets.picked, bit => {
+        sources[bit] = @behind(@pivot_line(word * 64 + bit, strip), word, strip)
+      })
+
+      targets.add_to(edit expanded[strip], sources)
+    }
+  }
+
+  expanded
+}
+
+// For a lamp that isn't a pivot, returns a row with it and some lower pivots, of which every switch
+// flips an even number. There's just one such set.
+pub simd fn Echelon.parity_set(self, lamp: Size) -> List<u64> {
+  simd512.enable()
+  var set = List.filled(@pivot_lamps.size, u64(0))
+  bits.flip(edit set, lamp)
+  for word in reverse 0..=lamp / 64 {
+    // So far the set has only lamps that are ahead of this word's pivots.
+    var odd: u64 = 0
+    bits.each_in_word(@pivot_lamps[word], bit => {
+      var shared = blank_line
+      for strip in word / line_words..=lamp / 64 / line_words {
+        line = @pivot_line(word * 64 + bit, strip)
+        bits.xor_line(edit shared, bits.masked(line, bits.line_at(set, strip)))
+      }
+
+      odd |= bits.parity(shared) << bit
+    })
+
+    set[word] |= odd
+  }
+
+  set
+}
+
+inline fn Echelon.pivot_line(self, lamp: Size, strip: Size) -> Line {
+  @strips[strip][@pivot_switches[lamp]]
+}
+
+// Adds up one strip's lines of the pivots that are picked from a word.
+inline fn Echelon.sum_of(self, word: Size, picks: u64, strip: Size) -> Line {
+  var sum = blank_line
+  bits.each_in_word(picks, bit => bits.xor_line(edit sum, @pivot_line(word * 64 + bit, strip)))
+  sum
+}
+
+// Keeps the part of a strip's line that's behind a word's pivots.
+inline fn Echelon.behind(self, line: Line, word: Size, strip: Size) -> Line {
+  var kept = line
+  bits.xor_line(edit kept, bits.masked(line, columns_ahead(word, @pivot_lamps[word], strip)))
+  kept
+}

@@ -1,0 +1,103 @@
+// Adds sums of 64 lines into many others. This is where nearly all of elimination's time goes.
+
+import cpu/simd512
+import ./bits { Line, blank_line }
+
+const group_size = 4
+const group_count = 64 / group_size
+const sums_per_group = 1 << group_size
+
+// A row whose line is to have sources added to it, one for each bit of `picks`.
+pub data Target { row: Size, picks: u64 }
+
+pub type Targets {
+  pub readonly list: List<Target>,
+
+  // The sources that some target picks, and how many picks there are in all.
+  pub readonly picked: u64,
+  pick_count: Int,
+}
+
+// Returns those of `rows` that pick anything.
+pub inline fn Targets.among(rows: [Size], picks_of: fn(Size) -> u64) -> Targets {
+  var list = List.filled(rows.size, Target { row: 0, picks: 0 })
+  var kept: Size = 0, picked: u64 = 0, pick_count = 0
+  for row in rows {
+    // A branch here would be hard to predict, so every row is stored, and some are overwritten.
+    picks = picks_of(row)
+    list[kept] = Target { row, picks }
+    kept += Int(picks != 0)
+    picked |= picks
+    pick_count += picks.count_ones()
+  }
+
+  list.truncate(kept)
+  Targets { list, picked, pick_count }
+}
+
+// Returns a target for each bit that's set in a word, even if it picks nothing.
+pub inline fn Targets.of_bits(word: u64, target_of: fn(Size) -> Target) -> Targets {
+  var targets = Targets { list: [], picked: 0, pick_count: 0 }
+  targets.list.reserve(word.count_ones())
+  bits.each_in_word(word, bit => {
+    target = target_of(bit)
+    targets.list.push(target)
+    targets.picked |= target.picks
+    targets.pick_count += target.picks.count_ones()
+  })
+
+  targets
+}
+
+// Has nothing be added to the target at this position in the list.
+pub fn Targets.skip(edit self, at: Size) {
+  @pick_count -= @list[at].picks.count_ones()
+  @list[at].picks = 0
+}
+
+// Adds to each target's line the sources that it picks.
+pub fn Targets.add_to(self, edit lines: [Line], sources: [Line; 64]) {
+  // On a board such as a grid, most lines are still blank when their turn comes.
+  if bits.are_blank(sources) { return }
+
+  // Filling the table takes as long as some 400 picks, and then a target takes as long as 3.
+  if @pick_count < 400 + 3 * @list.size {
+    add_one_by_one(edit lines, @list, sources)
+  } else {
+    add_by_table(edit lines, @list, sources)
+  }
+}
+
+simd fn add_one_by_one(edit lines: [Line], targets: [Target], sources: [Line; 64]) {
+  simd512.enable()
+  for target in targets {
+    var line = lines[target.row]
+    bits.each_in_word(target.picks, bit => bits.xor_line(edit line, sources[bit]))
+    lines[target.row] = line
+  }
+}
+
+// The Method of Four Russians. The sources are split into small groups, and every sum of a group
+// is put in a table that fits the fastest cache. A target then takes one lookup for each group.
+simd fn add_by_table(edit lines: [Line], targets: [Target], sources: [Line; 64]) {
+  simd512.enable()
+  var table = [[blank_line; sums_per_group]; group_count]
+  for group in 0..group_count {
+    // In a Gray code's order, each sum differs from the one before by a single source.
+    var sum = blank_line
+    for step in 1..sums_per_group {
+      bits.xor_line(edit sum, sources[group * group_size + step.trailing_zeros()])
+      table[group][step ^ (step >> 1)] = sum
+    }
+  }
+
+  for target in targets {
+    var line = lines[target.row]
+    for group in 0..group_count {
+      choice = Int((target.picks >> (group * group_size)) & (sums_per_group - 1))
+      bits.xor_line(edit line, table[group][choice])
+    }
+
+    lines[target.row] = line
+  }
+}

@@ -1,0 +1,20 @@
+import arrays
+import random
+
+test "a target gets the sources that it picks, whether or not a table is worth filling" {
+  var rng = random.new(1)
+  sources = arrays.map([0; 64], _ => arrays.map(blank_line, _ => rng.next()))
+  picks = List.filled_by(each(1, 5, 40), row => if row % 4 == 3 { 0 } else { rng.next() })
+  targets = Targets.among(List.filled_by(picks.size, row => Size(row)), row => picks[row])
+
+  var lines = List.filled(picks.size, sources[0])
+  targets.add_to(edit lines, sources)
+  for row, line in lines {
+    var expected = copy sources[0]
+    for bit in 0..64 {
+      if bits.has(picks, row * 64 + bit) { bits.xor_line(edit expected, sources[bit]) }
+    }
+
+    expect line == expected
+  }
+}
