@@ -235,9 +235,9 @@ pub type Effort = Int where 0 <= it <= 62
 pub fn Game.difficulty(self, effort: Effort = 16) -> Difficulty {
   if @is_solved() { return :exactly(0) }
 
-  shortcuts = @board.solver.shortcuts()
-  fewest = @board.solver.fewest_presses(@solution, shortcuts.first_items(effort))
-  if shortcuts.size <= effort { :exactly(fewest) } else { :at_most(fewest) }
+  shortcuts = @board.solver.shortcuts
+  fewest = shortcuts.fewest_presses(@solution, effort)
+  if shortcuts.are_within(effort) { :exactly(fewest) } else { :at_most(fewest) }
 }
 
 pub fn Game.is_solved(self) -> Bool { @lit.all(word => word == 0) }

@@ -87,6 +87,16 @@ pub simd fn count(row: [u64]) -> Int {
   total
 }
 
+// Returns how many bits are set in both rows.
+pub simd fn count_shared(first: [u64], second: [u64]) -> Int {
+  require first.size == second.size
+
+  simd512.enable()
+  var total = 0
+  for at in 0..first.size { total += (first[at] & second[at]).count_ones() }
+  total
+}
+
 // Calls `visit` with the number of each bit that's set in a word, from the lowest up.
 pub inline fn each_in_word(word: u64, visit: fn(Size)) {
   var left = word

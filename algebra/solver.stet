@@ -8,6 +8,7 @@ import ./bits
 import ./echelon { Echelon }
 import ./elimination
 import ./reorder
+import ./shortcuts { Shortcuts }
 import ./wires { Wires }
 
 // What a press does to a solution. A redundant switch has the essential ones that do the same.
@@ -22,6 +23,7 @@ pub type Solver {
 
   // One for each switch.
   effects: List<Effect>,
+  pub readonly shortcuts: Shortcuts,
 }
 
 // `wiring` has the lamps that each switch flips.
@@ -42,11 +44,11 @@ pub fn Solver.new(lamp_count: Size, wiring: [Wires]) -> Solver {
     }
   }
 
-  for at, row in take equivalents(echelon, redundant, pivots) {
-    effects[redundant[at]] = :redundant(row)
-  }
+  rows = equivalents(echelon, redundant, pivots)
+  shortcuts = Shortcuts.among(rows)
+  for at, row in take rows { effects[redundant[at]] = :redundant(row) }
 
-  Solver { echelon, essential, pivots, effects }
+  Solver { echelon, essential, pivots, effects, shortcuts }
 }
 
 // Returns the essential switches that do the same as each redundant one.
@@ -99,33 +101,4 @@ pub fn Solver.follow_press(self, edit solution: [u64], switch: Size) {
     :essential(rank) => bits.flip(edit solution, rank)
     :redundant(equivalent) => bits.xor_into(edit solution, equivalent)
   }
-}
-
-// Returns the redundant switches that do the work of two or more essential ones. The others do
-// nothing, or are copies of one, so they never save a press.
-pub fn Solver.shortcuts(self) -> List<Size> {
-  var found = List<Size>()
-  for switch, effect in @effects {
-    if effect is :redundant(equivalent) and bits.count(equivalent) >= 2 { found.push(switch) }
-  }
-
-  found
-}
-
-// Returns the length of the shortest solution that uses only essential switches and `shortcuts`,
-// by trying every set of those.
-pub fn Solver.fewest_presses(self, solution: [u64], shortcuts: [Size]) -> Size {
-  require shortcuts.size <= 62
-
-  var essential_presses = solution.list()
-  var fewest = bits.count(essential_presses)
-
-  // In a Gray code's order, each set differs from the one before by a single switch.
-  for step in 1..1 << shortcuts.size {
-    @follow_press(edit essential_presses, shortcuts[step.trailing_zeros()])
-    chosen = step ^ (step >> 1)
-    fewest = min(fewest, bits.count(essential_presses) + chosen.count_ones())
-  }
-
-  fewest
 }
