@@ -14,6 +14,10 @@ import ./wires { Wires }
 // What a press does to a solution. A redundant switch has the essential ones that do the same.
 type Effect = essential(rank: Size) | redundant(List<u64>)
 
+// Each parity set catches about half of the impossible positions that the others miss, and takes
+// one pass over the equations to find.
+const most_parity_sets = 8
+
 pub type Solver {
   echelon: Echelon,
 
@@ -24,6 +28,10 @@ pub type Solver {
   // One for each switch.
   effects: List<Effect>,
   pub readonly shortcuts: Shortcuts,
+
+  // Sets of lamps of which every switch flips an even number, for the first lamps that aren't
+  // pivots. If there's one for every such lamp, they alone tell which positions can be solved.
+  parity_sets: List<List<u64>>,
 }
 
 // `wiring` has the lamps that each switch flips.
@@ -48,7 +56,18 @@ pub fn Solver.new(lamp_count: Size, wiring: [Wires]) -> Solver {
   shortcuts = Shortcuts.among(rows)
   for at, row in take rows { effects[redundant[at]] = :redundant(row) }
 
-  Solver { echelon, essential, pivots, effects, shortcuts }
+  parity_sets = first_parity_sets(echelon, lamp_count)
+  Solver { echelon, essential, pivots, effects, shortcuts, parity_sets }
+}
+
+fn first_parity_sets(echelon: Echelon, lamp_count: Size) -> List<List<u64>> {
+  var lamps = List<Size>()
+  for lamp in 0..lamp_count {
+    if lamps.size == most_parity_sets { break }
+    if not bits.has(echelon.pivot_lamps, lamp) { lamps.push(lamp) }
+  }
+
+  parallel.map(lamps, lamp => echelon.parity_set(lamp))
 }
 
 // Returns the essential switches that do the same as each redundant one.
@@ -82,6 +101,9 @@ pub fn Solver.solve(self, lit: [u64]) -> List<u64>? {
 }
 
 pub fn Solver.is_solvable(self, take lit: List<u64>) -> Bool {
+  if @parity_sets.any(set => bits.count_shared(set, lit) % 2 == 1) { return false }
+  if @parity_sets.size == @echelon.pivot_switches.size - @pivots.size { return true }
+
   var terms = lit
   @echelon.reduce(edit terms) is none
 }

@@ -53,6 +53,13 @@ test "long, thin boards that cross a strip's edge get the plain answers" {
   expect_plain_answers(each(Style.all), lamps, switches, 2)
 }
 
+// Only the first few lamps that no switch flips have their parity sets kept.
+test "a lamp that no switch flips is impossible to turn off, however many there are" {
+  lamp_count = each(2..=12)
+  board = Board.new(lamp_count, [[0]])
+  for lamp in 0..lamp_count { expect board.is_solvable([lamp]) == (lamp == 0) }
+}
+
 fn lamps_in(bits: Int) -> List<Int> { [0, 1, 2].filter(lamp => ((bits >> lamp) & 1) == 1) }
 
 test "every board of three lamps and four switches gets the plain answers" {
