@@ -7,6 +7,7 @@ pub module
 import parallel
 import random
 import ./algebra/bits
+import ./algebra/solution { Solution }
 import ./algebra/solver { Solver }
 import ./algebra/wires { Wires }
 
@@ -123,7 +124,7 @@ pub fn Board.lamps_of(self, switch: Int) -> List<Int> {
 // They can be pressed in any order.
 pub fn Board.solve(self, lit: [Int]) -> List<Int>? fails UnknownLamp {
   solution = try @solver.solve(@position(lit))
-  bits.numbers_in(solution).map(rank => Int(@solver.essential[rank]))
+  bits.numbers_in(solution.presses).map(rank => Int(@solver.essential[rank]))
 }
 
 pub fn Board.is_solvable(self, lit: [Int]) -> Bool fails UnknownLamp {
@@ -148,12 +149,16 @@ pub fn Board.deal(self, presses: Int, seed: Int) -> Game fails NoSuchPuzzle {
     fail NoSuchPuzzle { presses, max_presses: essential.size }
   }
 
-  var rng = random.new(seed)
-  scramble = rng.sample(essential, presses)
-  var solution = bits.zeros(essential.size)
-  for switch in scramble { @solver.follow_press(edit solution, switch) }
+  // This is the start of a Fisher-Yates shuffle, which picks what `Rng.sample` would, but faster.
+  var rng = random.new(seed), ranks = List.filled_by(essential.size, rank => Size(rank))
+  var chosen = bits.zeros(essential.size)
+  for at in 0..presses {
+    ranks.swap(at, at + rng.below(essential.size - at))
+    bits.flip(edit chosen, ranks[at])
+  }
 
-  game = Game { board: self, lit: @flipped_by(scramble), solution }
+  scramble = ranks[..presses].map(rank => essential[rank])
+  game = Game { board: self, lit: @flipped_by(scramble), solution: Solution.of(chosen) }
   prove game.is_solved_by(scramble)  // The presses that lit the lamps turn them off again.
   game
 }
@@ -165,7 +170,10 @@ fn Board.flipped_by(self, switches: [Size]) -> List<u64> {
   }
 
   var flipped = bits.zeros(@lamp_count)
-  for switch in switches { @wiring[switch].flip_in(edit flipped) }
+  for at, switch in switches {
+    if switches.get(at + 6) is some(later) { @wiring[later].prefetch() }
+    @wiring[switch].flip_in(edit flipped)
+  }
 
   flipped
 }
@@ -195,7 +203,7 @@ fn Board.position(self, lit: [Int]) -> List<u64> fails UnknownLamp {
 }
 
 // A puzzle that's being played. It keeps its solution up to date, so a hint needs no elimination.
-pub type Game { pub readonly board: Board, lit: List<u64>, solution: List<u64> }
+pub type Game { pub readonly board: Board, lit: List<u64>, solution: Solution }
 
 // Presses any switch, whether or not it was the hint. A second press undoes the first.
 pub fn Game.press(edit self, switch: Int) fails UnknownSwitch {
@@ -215,13 +223,10 @@ pub fn Game.press(edit self, switch: Int) fails UnknownSwitch {
 }
 
 // Returns the switch to press next, or none if the lamps are all off.
-pub fn Game.hint(self) -> Int? {
-  word = try @solution.find_where(presses => presses != 0)
-  @board.solver.essential[word * 64 + @solution[word].trailing_zeros()]
-}
+pub fn Game.hint(self) -> Int? { @board.solver.essential[try @solution.first] }
 
 // Returns how many hints the player would have to follow to finish.
-pub fn Game.hints_left(self) -> Size { bits.count(@solution) }
+pub fn Game.hints_left(self) -> Size { bits.count(@solution.presses) }
 
 // The fewest presses that solve a position.
 pub type Difficulty = exactly(Size) | at_most(Size)
@@ -236,11 +241,11 @@ pub fn Game.difficulty(self, effort: Effort = 16) -> Difficulty {
   if @is_solved() { return :exactly(0) }
 
   shortcuts = @board.solver.shortcuts
-  fewest = shortcuts.fewest_presses(@solution, effort)
+  fewest = shortcuts.fewest_presses(@solution.presses, effort)
   if shortcuts.are_within(effort) { :exactly(fewest) } else { :at_most(fewest) }
 }
 
-pub fn Game.is_solved(self) -> Bool { @lit.all(word => word == 0) }
+pub fn Game.is_solved(self) -> Bool { @solution.first is none }
 
 pub fn Game.is_lit(self, lamp: Int) -> Bool {
   require 0 <= lamp < @board.lamp_count

@@ -79,6 +79,15 @@ pub simd fn xor_into(edit target: [u64], source: [u64]) {
   for at in 0..target.size { target[at] ^= source[at] }
 }
 
+// Returns the lowest bit that's set in this word of a row or a later one.
+pub inline fn first_from(row: [u64], word: Size) -> Size? {
+  for at in word..row.size {
+    if row[at] != 0 { return at * 64 + row[at].trailing_zeros() }
+  }
+
+  none
+}
+
 // Returns how many bits are set.
 pub simd fn count(row: [u64]) -> Int {
   simd512.enable()

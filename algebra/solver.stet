@@ -9,6 +9,7 @@ import ./echelon { Echelon }
 import ./elimination
 import ./reorder
 import ./shortcuts { Shortcuts }
+import ./solution { Solution }
 import ./wires { Wires }
 
 // What a press does to a solution. A redundant switch has the essential ones that do the same.
@@ -85,19 +86,19 @@ fn equivalents(echelon: Echelon, redundant: [Size], pivots: [Size]) -> List<List
 }
 
 // Returns the solution that turns these lamps off, or none if no presses do.
-pub fn Solver.solve(self, lit: [u64]) -> List<u64>? {
+pub fn Solver.solve(self, lit: [u64]) -> Solution? {
   var terms = lit.list()
   if @echelon.reduce(edit terms) is not none { return none }
 
   @echelon.expand(edit terms)
-  var solution = bits.zeros(@pivots.size)
-  for word, edit presses in solution[..@pivots.size.ceil_div(64)] {
+  var by_rank = bits.zeros(@pivots.size)
+  for word, edit presses in by_rank[..@pivots.size.ceil_div(64)] {
     for bit, lamp in @pivots.chunk_up_to(word, 64) {
       presses |= u64(Int(bits.has(terms, lamp))) << bit
     }
   }
 
-  solution
+  Solution.of(by_rank)
 }
 
 pub fn Solver.is_solvable(self, take lit: List<u64>) -> Bool {
@@ -118,9 +119,9 @@ pub fn Solver.stuck_lamps(self, lit: [u64]) -> List<Int> {
 
 // Changes a position's solution into that of the position after a press. Solutions add up as
 // positions do, so this gives what `solve` would.
-pub fn Solver.follow_press(self, edit solution: [u64], switch: Size) {
+pub inline fn Solver.follow_press(self, edit solution: Solution, switch: Size) {
   match @effects[switch] {
-    :essential(rank) => bits.flip(edit solution, rank)
-    :redundant(equivalent) => bits.xor_into(edit solution, equivalent)
+    :essential(rank) => solution.toggle(rank)
+    :redundant(equivalent) => solution.toggle_all(equivalent)
   }
 }

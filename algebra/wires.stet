@@ -1,6 +1,6 @@
 // The lamps that one switch flips.
 
-import ./bits { Line, line_bits }
+import ./bits { Line, line_bits, line_words }
 
 // With its count and its tag, a list of this many takes 32 bytes.
 const most_listed = 6
@@ -41,6 +41,13 @@ pub inline fn Wires.flip_in_line(self, edit line: Line, at: Size) {
       if lamp / line_bits == at { bits.flip(edit line, lamp % line_bits) }
     }
     :packed(flipped) => bits.xor_line(edit line, bits.line_at(flipped, at))
+  }
+}
+
+// Asks for the memory that `flip_in` will read.
+pub inline fn Wires.prefetch(self) {
+  if self is :packed(flipped) {
+    for at in 0..flipped.size by line_words { flipped.prefetch(at) }
   }
 }
 

@@ -1,0 +1,26 @@
+// The presses that turn a position's lamps off. It has a bit for each essential switch, by rank.
+
+import ./bits
+
+// `first` is the lowest bit that's set, so that a hint needs no search.
+pub type Solution { pub readonly presses: List<u64>, pub readonly first: Size? }
+
+pub fn Solution.of(take presses: List<u64>) -> Solution {
+  first = bits.first_from(presses, 0)
+  Solution { presses, first }
+}
+
+// Adds a press, or cancels it if it's already there.
+pub inline fn Solution.toggle(edit self, rank: Size) {
+  bits.flip(edit @presses, rank)
+  match @first {
+    some(first) if first < rank => {}
+    some(first) if first == rank => @first = bits.first_from(@presses, rank / 64)
+    else => @first = rank
+  }
+}
+
+pub fn Solution.toggle_all(edit self, presses: [u64]) {
+  bits.xor_into(edit @presses, presses)
+  @first = bits.first_from(@presses, 0)
+}
