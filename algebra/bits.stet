@@ -40,17 +40,18 @@ inline fn mark_all(edit marks: [u8], numbers: [Int]) -> Bool {
   while at + 8 <= numbers.size {
     numbers.prefetch(at + 256)
     for k in 0..8 {
-      number = numbers[at + k]
-      if not (0 <= number < marks.size) { return false }
-      marks[number] = 1
+      // A negative number becomes a huge one, so a single comparison refuses both kinds.
+      number = u64.wrap(numbers[at + k])
+      if number >= u64(marks.size) { return false }
+      marks[Int(number)] = 1
     }
 
     at += 8
   }
 
   for number in numbers[at..] {
-    if not (0 <= number < marks.size) { return false }
-    marks[number] = 1
+    edit mark = marks.get(number) else return false
+    mark = 1
   }
 
   true

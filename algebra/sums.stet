@@ -1,10 +1,10 @@
 // Adds sums of 64 lines into many others. This is where nearly all of elimination's time goes.
 
 import cpu/simd512
-import ./bits { Line, blank_line }
+import ./bits { Line, blank_line, line_words }
 
-const group_size = 4
-const group_count = 64 / group_size
+const group_size = 5
+const group_count = (64 + group_size - 1) / group_size
 const sums_per_group = 1 << group_size
 
 // A row whose line is to have sources added to it, one for each bit of `picks`.
@@ -81,21 +81,27 @@ simd fn add_one_by_one(edit lines: [Line], targets: [Target], sources: [Line; 64
 // is put in a table that fits the fastest cache. A target then takes one lookup for each group.
 simd fn add_by_table(edit lines: [Line], targets: [Target], sources: [Line; 64]) {
   simd512.enable()
-  var table = [[blank_line; sums_per_group]; group_count]
+  var table = [u64(0); group_count * sums_per_group * line_words]
   for group in 0..group_count {
     // In a Gray code's order, each sum differs from the one before by a single source.
     var sum = blank_line
     for step in 1..sums_per_group {
-      bits.xor_line(edit sum, sources[group * group_size + step.trailing_zeros()])
-      table[group][step ^ (step >> 1)] = sum
+      source = group * group_size + step.trailing_zeros()
+      if source < 64 { bits.xor_line(edit sum, sources[source]) }
+      start = (group * sums_per_group + (step ^ (step >> 1))) * line_words
+      for k in 0..line_words { table[start + k] = sum[k] }
     }
   }
 
   for target in targets {
     var line = lines[target.row]
     for group in 0..group_count {
-      choice = Int((target.picks >> (group * group_size)) & (sums_per_group - 1))
-      bits.xor_line(edit line, table[group][choice])
+      // This is the group's bits times `line_words`, in two instructions. The last group is short,
+      // so a bit comes round into it from the other end, but that one stands for no source.
+      offset = target.picks.rotate_right((group * group_size + 61) % 64)
+        & ((sums_per_group - 1) * line_words)
+      start = group * sums_per_group * line_words + Int(offset)
+      for k in 0..line_words { line[k] ^= table[start + k] }
     }
 
     lines[target.row] = line
