@@ -84,7 +84,7 @@ pub simd fn Echelon.expand_all(self, switches: [Size]) -> List<List<Line>> {
         sources[bit] = @behind(@pivot_line(word * 64 + bit, strip), word, strip)
       })
 
-      targets.add_to(edit expanded[strip], sources)
+      if not bits.are_blank(sources) { targets.add_to(edit expanded[strip], sources) }
     }
   }
 

@@ -13,7 +13,7 @@ import masks
 import cpu/simd512
 import ./bits { Line, blank_line, line_words }
 import ./echelon { Echelon }
-import ./sums { Target, Targets }
+import ./sums { Batch, Target, Targets }
 import ./wires { Wires }
 
 // What was done to eliminate one word's lamps.
@@ -28,7 +28,7 @@ data Step {
   mixing: Targets,
 
   // The other equations that had any of those lamps.
-  others: Targets,
+  others: Batch,
 }
 
 // `steps` has a strip's own steps, from when they're found until the others take them.
@@ -125,7 +125,15 @@ simd fn plan_step(word: Size, take candidates: Targets) -> Step {
   var others = candidates
   for at in 0..others.list.size {
     Target { row, picks } = others.list[at]
-    left = masks.bitmask_x64(bit => ((picks & tests[bit]).count_ones() & 1) == 1)
+
+    // If a lamp can't be a pivot, this goes through every candidate, so it has a quick way for
+    // that.
+    if (free ^ mask).count_ones() <= 2 {
+      (low, high) = ((free ^ mask).trailing_zeros(), (free ^ mask).bit_width() - 1)
+      if not (is_odd(picks & tests[low]) | is_odd(picks & tests[high])) { continue }
+    }
+
+    left = masks.bitmask_x64(bit => is_odd(picks & tests[bit]))
     if left == 0 { continue }
 
     pivot = left.trailing_zeros()
@@ -155,14 +163,20 @@ simd fn plan_step(word: Size, take candidates: Targets) -> Step {
     Target { row: switches[bit], picks: (solved[bit] & mask) ^ (u64(1) << bit) }
   })
 
-  Step { word, mask, switches, mixing, others }
+  Step { word, mask, switches, mixing, others: Batch.of(others) }
 }
+
+inline fn is_odd(lamps: u64) -> Bool { (lamps.count_ones() & 1) == 1 }
 
 // Does the step in one strip.
 simd fn Step.apply(self, edit lines: [Line], strip: Size) {
   simd512.enable()
   var sources = [blank_line; 64]
-  bits.each_in_word(@mixing.picked, bit => sources[bit] = lines[@switches[bit]])
+  bits.each_in_word(@mask, bit => sources[bit] = lines[@switches[bit]])
+
+  // On a board such as a grid, most lines are blank.
+  if bits.are_blank(sources) { return }
+
   @mixing.add_to(edit lines, sources)
   if strip < @word / line_words { return }
 

@@ -57,14 +57,62 @@ pub fn Targets.skip(edit self, at: Size) {
 
 // Adds to each target's line the sources that it picks.
 pub fn Targets.add_to(self, edit lines: [Line], sources: [Line; 64]) {
-  // On a board such as a grid, most lines are still blank when their turn comes.
-  if bits.are_blank(sources) { return }
-
-  // Filling the table takes as long as some 400 picks, and then a target takes as long as 3.
-  if @pick_count < 400 + 3 * @list.size {
+  if @are_sparse() {
     add_one_by_one(edit lines, @list, sources)
   } else {
     add_by_table(edit lines, @list, sources)
+  }
+}
+
+// Filling a table takes as long as some 400 picks. It pays if targets often have more than one,
+// because a loop over those is hard to predict.
+fn Targets.are_sparse(self) -> Bool { @pick_count < 400 + @list.size * 5 / 4 }
+
+// Targets, arranged to be added to many times. On a board with a regular pattern, thousands of them
+// pick the same few sums, which are then made only once.
+pub type Batch = separate(Targets) | alike(sums: Targets, uses: List<Use>)
+
+data Use { row: Size, sum: Size }
+
+const most_alike_sums = 128
+const slot_bits = 10
+
+pub fn Batch.of(take targets: Targets) -> Batch {
+  if targets.list.size < 2 * most_alike_sums or targets.are_sparse() { return :separate(targets) }
+
+  // This is a hash table of the sums so far. The first sum is of nothing, and marks a free slot.
+  var slots = [u8(0); 1 << slot_bits], sums = [u64(0); most_alike_sums], sum_count: Size = 1
+  var uses = List<Use>()
+  uses.reserve(targets.list.size)
+  for target in targets.list {
+    var slot = Int((target.picks *% 0x9e37_79b9_7f4a_7c15) >> (64 - slot_bits))
+    while sums[slots[slot]] != target.picks {
+      if slots[slot] != 0 {
+        slot = (slot + 1) % slots.size
+        continue
+      }
+
+      if sum_count == most_alike_sums { return :separate(targets) }
+      slots[slot] = u8(sum_count)
+      sums[sum_count] = target.picks
+      sum_count += 1
+    }
+
+    uses.push(Use { row: target.row, sum: slots[slot] })
+  }
+
+  :alike(Targets.among(List.filled_by(sum_count, sum => Size(sum)), sum => sums[sum]), uses)
+}
+
+pub simd fn Batch.add_to(self, edit lines: [Line], sources: [Line; 64]) {
+  simd512.enable()
+  match self {
+    :separate(targets) => targets.add_to(edit lines, sources)
+    :alike(sums, uses) => {
+      var made = [blank_line; most_alike_sums]
+      sums.add_to(edit made, sources)
+      for use in uses { bits.xor_line(edit lines[use.row], made[use.sum]) }
+    }
   }
 }
 

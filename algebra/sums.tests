@@ -1,14 +1,13 @@
 import arrays
 import random
 
-test "a target gets the sources that it picks, whether or not a table is worth filling" {
+fn expect_picked_sources(picks: [u64]) {
   var rng = random.new(1)
   sources = arrays.map([0; 64], _ => arrays.map(blank_line, _ => rng.next()))
-  picks = List.filled_by(each(1, 5, 40), row => if row % 4 == 3 { 0 } else { rng.next() })
   targets = Targets.among(List.filled_by(picks.size, row => Size(row)), row => picks[row])
 
   var lines = List.filled(picks.size, sources[0])
-  targets.add_to(edit lines, sources)
+  Batch.of(targets).add_to(edit lines, sources)
   for row, line in lines {
     var expected = copy sources[0]
     for bit in 0..64 {
@@ -17,4 +16,19 @@ test "a target gets the sources that it picks, whether or not a table is worth f
 
     expect line == expected
   }
+}
+
+test "a target gets the sources that it picks, whether or not a table is worth filling" {
+  var rng = random.new(2)
+  expect_picked_sources(List.filled_by(each(1, 5, 40), row => if row % 4 == 3 {
+    0
+  } else {
+    rng.next()
+  }))
+}
+
+test "so do targets that pick alike, whether or not there's room for all of their sums" {
+  var rng = random.new(3)
+  kinds = List.filled_by(each(1, 127, 128), _ => rng.next())
+  expect_picked_sources(List.filled_by(300, row => kinds[row % kinds.size]))
 }
