@@ -32,7 +32,7 @@ data Step {
 }
 
 // `steps` has a strip's own steps, from when they're found until the others take them.
-data Strip { lines: List<Line> = [], steps: List<Step> = [] }
+data Strip { at: Size, lines: List<Line> = [], steps: List<Step> = [] }
 
 // A pivot always comes from the first equation that has one to give, and is its lowest lamp. That
 // makes a switch redundant exactly when earlier ones can do what it does, as in a plain
@@ -41,13 +41,14 @@ pub fn eliminate(lamp_count: Size, wiring: [Wires]) -> Echelon {
   var pivot_lamps = bits.zeros(lamp_count)
   var pivot_switches = List<Size>.filled(lamp_count, 0)
   var is_solved = List.filled(wiring.size, false)
-  var strips = List.filled(pivot_lamps.size / line_words, Strip {})
+  var strips = List.filled_by(pivot_lamps.size / line_words, at => Strip { at })
 
   // In each round, every strip repeats the last round's steps, and the leader goes on to find its
   // own. That way the other cores have work while it does.
   var steps = List<Step>()
   for leader in 0..=strips.size {
-    strips.parallel_each((at, edit strip) => {
+    strips.parallel_each((_, edit strip) => {
+      at = strip.at
       if leader == 0 { strip.lines = lines_of(wiring, at) }
       if at != leader - 1 {
         for step in steps { step.apply(edit strip.lines, at) }
@@ -60,7 +61,8 @@ pub fn eliminate(lamp_count: Size, wiring: [Wires]) -> Echelon {
 
     if leader == strips.size { break }
 
-    steps = strips[leader].steps.take()
+    steps = strips[0].steps.take()
+    strips.rotate_left(1)
     for step in steps {
       pivot_lamps[step.word] = step.mask
       bits.each_in_word(step.mask, bit => {
