@@ -124,19 +124,14 @@ simd fn plan_step(word: Size, take candidates: Targets) -> Step {
   var tests = [u64(0); 64], free = candidates.picked
   bits.each_in_word(free, bit => tests[bit] = u64(1) << bit)
 
-  var others = candidates
-  for at in 0..others.list.size {
+  var others = candidates, at: Size = 0
+  while at < others.list.size and mask != free {
     Target { row, picks } = others.list[at]
-
-    // If a lamp can't be a pivot, this goes through every candidate, so it has a quick way for
-    // that.
-    if (free ^ mask).count_ones() <= 2 {
-      (low, high) = ((free ^ mask).trailing_zeros(), (free ^ mask).bit_width() - 1)
-      if not (is_odd(picks & tests[low]) | is_odd(picks & tests[high])) { continue }
+    left = masks.bitmask_x64(bit => (picks & tests[bit]).count_ones() % 2 == 1)
+    if left == 0 {
+      at += count_passing(others.list[at..], tests, free ^ mask)
+      continue
     }
-
-    left = masks.bitmask_x64(bit => is_odd(picks & tests[bit]))
-    if left == 0 { continue }
 
     pivot = left.trailing_zeros()
     test_of_pivot = tests[pivot]
@@ -158,7 +153,7 @@ simd fn plan_step(word: Size, take candidates: Targets) -> Step {
     switches[pivot] = row
     mask |= u64(1) << pivot
     others.skip(at)
-    if mask == free { break }
+    at += 1
   }
 
   mixing = Targets.of_bits(mask, bit => {
@@ -168,7 +163,33 @@ simd fn plan_step(word: Size, take candidates: Targets) -> Step {
   Step { word, mask, switches, mixing, others: Batch.of(others) }
 }
 
-inline fn is_odd(lamps: u64) -> Bool { (lamps.count_ones() & 1) == 1 }
+// Returns how many candidates in a row have an even number in each test. If some lamp can't be a
+// pivot, that's all the rest, so this packs the `open` tests together to run only those.
+simd fn count_passing(candidates: [Target], tests: [u64; 64], open: u64) -> Size {
+  simd512.enable()
+  var packed = [blank_line; 64 / line_words], count: Size = 0
+  bits.each_in_word(open, bit => {
+    packed[count / line_words][count % line_words] = tests[bit]
+    count += 1
+  })
+
+  for at, candidate in candidates {
+    for some_tests in packed[..count.ceil_div(line_words)] {
+      var odd: u8 = 0
+      for k in 0..line_words {
+        odd |= if ((candidate.picks & some_tests[k]).count_ones() & 1) == 1 {
+          u8(1) << k
+        } else {
+          0
+        }
+      }
+
+      if odd != 0 { return at }
+    }
+  }
+
+  candidates.size
+}
 
 // Does the step in one strip.
 simd fn Step.apply(self, edit lines: [Line], strip: Size) {

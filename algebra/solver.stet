@@ -43,6 +43,9 @@ pub fn Solver.new(lamp_count: Size, wiring: [Wires]) -> Solver {
 
   var essential = List<Size>(), pivots = List<Size>(), redundant = List<Size>()
   var effects = List<Effect>()
+  essential.reserve(wiring.size)
+  pivots.reserve(wiring.size)
+  effects.reserve(wiring.size)
   for switch, pivot in pivot_of {
     effects.push(:essential(essential.size))
     if pivot is some(lamp) {
@@ -53,11 +56,14 @@ pub fn Solver.new(lamp_count: Size, wiring: [Wires]) -> Solver {
     }
   }
 
-  rows = equivalents(echelon, redundant, pivots)
+  (rows, parity_sets) = parallel.both_complete(
+    () => equivalents(echelon, redundant, pivots),
+    () => first_parity_sets(echelon, lamp_count),
+  )
+
   shortcuts = Shortcuts.among(rows)
   for at, row in take rows { effects[redundant[at]] = :redundant(row) }
 
-  parity_sets = first_parity_sets(echelon, lamp_count)
   Solver { echelon, essential, pivots, effects, shortcuts, parity_sets }
 }
 
@@ -74,7 +80,7 @@ fn first_parity_sets(echelon: Echelon, lamp_count: Size) -> List<List<u64>> {
 // Returns the essential switches that do the same as each redundant one.
 fn equivalents(echelon: Echelon, redundant: [Size], pivots: [Size]) -> List<List<u64>> {
   // A batch shares its tables, so it should be large, but there should be enough to go round.
-  batch_size = redundant.size.ceil_div(8).round_up(64).clamp(64, 1024)
+  batch_size = redundant.size.ceil_div(4).round_up(64).clamp(64, 1024)
   batches = parallel.map(redundant.chunks(batch_size).list(), batch => {
     reorder.columns(echelon.expand_all(batch), batch.size, pivots)
   })
