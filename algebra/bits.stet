@@ -33,27 +33,41 @@ pub simd fn row_of(numbers: [Int], bit_count: Size) -> List<u64>? {
   row
 }
 
+// A long list is seldom in the cache, and memory is quicker with several streams than with one. So
+// the list is read in parts, a cache line of each in turn, and asked for this many items ahead.
+const stream_count = 4
+const numbers_per_line = 8
+const lead = 128
+
 // Returns false if a number is out of range.
 inline fn mark_all(edit marks: [u8], numbers: [Int]) -> Bool {
-  // The inner loop is unrolled, and takes one cache line of a list that's seldom in the cache.
-  var at: Size = 0
-  while at + 8 <= numbers.size {
-    numbers.prefetch(at + 256)
-    for k in 0..8 {
-      // A negative number becomes a huge one, so a single comparison refuses both kinds.
-      number = u64.wrap(numbers[at + k])
-      if number >= u64(marks.size) { return false }
-      marks[Int(number)] = 1
+  part_size = (numbers.size / stream_count).round_down(numbers_per_line)
+  for at in 0..min(lead, part_size) by numbers_per_line {
+    for stream in 0..stream_count { numbers.prefetch(stream * part_size + at) }
+  }
+
+  for at in 0..part_size by numbers_per_line {
+    for stream in 0..stream_count {
+      start = stream * part_size + at
+      numbers.prefetch(start + lead)
+      for number in numbers[start..start + numbers_per_line] {
+        if not mark(edit marks, number) { return false }
+      }
     }
-
-    at += 8
   }
 
-  for number in numbers[at..] {
-    edit mark = marks.get(number) else return false
-    mark = 1
+  for number in numbers[stream_count * part_size..] {
+    if not mark(edit marks, number) { return false }
   }
 
+  true
+}
+
+inline fn mark(edit marks: [u8], number: Int) -> Bool {
+  // A negative number becomes a huge one, so a single comparison refuses both kinds.
+  unsigned = u64.wrap(number)
+  if unsigned >= u64(marks.size) { return false }
+  marks[Int(unsigned)] = 1
   true
 }
 

@@ -11,8 +11,8 @@ test "a row has the numbers that it's made of, in any order" (numbers: List<Numb
 }
 
 test "a number that's out of range is noticed wherever it is in the list" {
-  var numbers = List.filled(19, 0)
-  numbers[each(0..19)] = each(-1, 130, Int.min_value(), Int.max_value())
+  var numbers = List.filled(70, 0)
+  numbers[each(0..70)] = each(-1, 130, Int.min_value(), Int.max_value())
   expect row_of(numbers, 130) is none
 }
 
