@@ -12,11 +12,13 @@ pub fn Solution.of(take presses: List<u64>) -> Solution {
 
 // Adds a press, or cancels it if it's already there.
 pub inline fn Solution.toggle(edit self, rank: Size) {
-  bits.flip(edit @presses, rank)
-  match @first {
-    some(first) if first < rank => {}
-    some(first) if first == rank => @first = bits.first_from(@presses, rank / 64)
-    else => @first = rank
+  if @first is some(first) and first == rank {
+    // `first` is at hand before `rank` has been looked up, so using it lets hints overlap.
+    bits.flip(edit @presses, first)
+    @first = bits.first_from(@presses, first / 64)
+  } else {
+    bits.flip(edit @presses, rank)
+    @first = min(@first else rank, rank)
   }
 }
 
