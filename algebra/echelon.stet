@@ -13,9 +13,20 @@ import cpu/simd512
 import ./bits { Line, blank_line, line_words }
 import ./sums { Targets }
 
+// One line of each switch's row. On a board such as a grid most lines are blank, so this also has
+// a range of words, outside of which no pivot has anything here.
+pub data Strip { lines: List<Line> = [], first_word: Size = 0, end_word: Size = 0 }
+
+// Words have to be marked in ascending order.
+pub fn Strip.mark_used_by(edit self, word: Size) {
+  if @end_word == 0 { @first_word = word }
+  @end_word = word + 1
+}
+
+fn Strip.is_used_by(self, word: Size) -> Bool { @first_word <= word < @end_word }
+
 pub data Echelon {
-  // `strips[at][switch]` is one line of a switch's row.
-  strips: List<List<Line>>,
+  strips: List<Strip>,
 
   // A row that marks the lamps that are pivots, and for each of those lamps, whose row it has.
   pivot_lamps: List<u64>,
@@ -41,6 +52,8 @@ pub simd fn Echelon.reduce(self, edit terms: [u64]) -> Size? {
     picks = terms[word] & pivots
     if picks != 0 {
       for strip in word / line_words..@strips.size {
+        if not @strips[strip].is_used_by(word) { continue }
+
         sum = bits.masked(@sum_of(word, picks, strip), columns_ahead(word, pivots, strip))
         bits.xor_line_at(edit terms, strip, sum)
       }
@@ -61,6 +74,8 @@ pub simd fn Echelon.expand(self, edit terms: [u64]) {
     if picks == 0 { continue }
 
     for strip in 0..=word / line_words {
+      if not @strips[strip].is_used_by(word) { continue }
+
       bits.xor_line_at(edit terms, strip, @behind(@sum_of(word, picks, strip), word, strip))
     }
   }
@@ -69,7 +84,7 @@ pub simd fn Echelon.expand(self, edit terms: [u64]) {
 // Does what `expand` does for the rows of many redundant switches, and returns them as strips.
 pub simd fn Echelon.expand_all(self, switches: [Size]) -> List<List<Line>> {
   simd512.enable()
-  var expanded = @strips.map(lines => switches.map(switch => lines[switch]))
+  var expanded = @strips.map(strip => switches.map(switch => strip.lines[switch]))
   rows = List.filled_by(switches.size, row => Size(row))
   var sources = [blank_line; 64]
   for word in reverse 0..@pivot_lamps.size {
@@ -80,6 +95,8 @@ pub simd fn Echelon.expand_all(self, switches: [Size]) -> List<List<Line>> {
     if targets.list.is_empty() { continue }
 
     for strip in 0..=word / line_words {
+      if not @strips[strip].is_used_by(word) { continue }
+
       bits.each_in_word(targets.picked, bit => {
         sources[bit] = @behind(@pivot_line(word * 64 + bit, strip), word, strip)
       })
@@ -97,27 +114,30 @@ pub simd fn Echelon.parity_set(self, lamp: Size) -> List<u64> {
   simd512.enable()
   var set = List.filled(@pivot_lamps.size, u64(0))
   bits.flip(edit set, lamp)
+  var shared = [blank_line; 64]
   for word in reverse 0..=lamp / 64 {
     // So far the set has only lamps that are ahead of this word's pivots.
-    var odd: u64 = 0
-    bits.each_in_word(@pivot_lamps[word], bit => {
-      var shared = blank_line
-      for strip in word / line_words..=lamp / 64 / line_words {
-        line = @pivot_line(word * 64 + bit, strip)
-        bits.xor_line(edit shared, bits.masked(line, bits.line_at(set, strip)))
-      }
+    pivots = @pivot_lamps[word]
+    if pivots == 0 { continue }
 
-      odd |= bits.parity(shared) << bit
-    })
+    bits.each_in_word(pivots, bit => shared[bit] = blank_line)
+    for strip in word / line_words..=lamp / 64 / line_words {
+      if not @strips[strip].is_used_by(word) { continue }
 
-    set[word] |= odd
+      members = bits.line_at(set, strip)
+      bits.each_in_word(pivots, bit => {
+        bits.xor_line(edit shared[bit], bits.masked(@pivot_line(word * 64 + bit, strip), members))
+      })
+    }
+
+    bits.each_in_word(pivots, bit => set[word] |= bits.parity(shared[bit]) << bit)
   }
 
   set
 }
 
 inline fn Echelon.pivot_line(self, lamp: Size, strip: Size) -> Line {
-  @strips[strip][@pivot_switches[lamp]]
+  @strips[strip].lines[@pivot_switches[lamp]]
 }
 
 // Adds up one strip's lines of the pivots that are picked from a word.

@@ -12,7 +12,7 @@
 import masks
 import cpu/simd512
 import ./bits { Line, blank_line, line_words }
-import ./echelon { Echelon }
+import ./echelon { Echelon, Strip }
 import ./sums { Batch, Target, Targets }
 import ./wires { Wires }
 
@@ -31,8 +31,8 @@ data Step {
   others: Batch,
 }
 
-// `steps` has a strip's own steps, from when they're found until the others take them.
-data Strip { at: Size, lines: List<Line> = [], steps: List<Step> = [] }
+// A strip that's being worked on. It has its own steps from when they're found until they're taken.
+data Job { at: Size, strip: Strip = Strip {}, steps: List<Step> = [] }
 
 // A pivot always comes from the first equation that has one to give, and is its lowest lamp. That
 // makes a switch redundant exactly when earlier ones can do what it does, as in a plain
@@ -41,28 +41,28 @@ pub fn eliminate(lamp_count: Size, wiring: [Wires]) -> Echelon {
   var pivot_lamps = bits.zeros(lamp_count)
   var pivot_switches = List<Size>.filled(lamp_count, 0)
   var is_solved = List.filled(wiring.size, false)
-  var strips = List.filled_by(pivot_lamps.size / line_words, at => Strip { at })
+
+  // Cores take jobs from the front, so the long ones go there: first the leader's, and then those
+  // of later strips. A strip's lamps are all eliminated once it has led, so it has little to do.
+  count = pivot_lamps.size / line_words
+  var jobs = List.filled_by(count, place => Job { at: count - 1 - place })
 
   // In each round, every strip repeats the last round's steps, and the leader goes on to find its
   // own. That way the other cores have work while it does.
   var steps = List<Step>()
-  for leader in 0..=strips.size {
-    strips.parallel_each((_, edit strip) => {
-      at = strip.at
-      if leader == 0 { strip.lines = lines_of(wiring, at) }
-      if at != leader - 1 {
-        for step in steps { step.apply(edit strip.lines, at) }
-      }
-
-      if at == leader {
-        strip.steps = eliminate_strip(edit strip.lines, at, is_solved)
+  for leader in 0..count {
+    jobs.swap(0, count - 1 - leader)
+    busy_count = if leader > 0 and steps.is_empty() { 1 } else { count }
+    jobs[..busy_count].parallel_each((_, edit job) => {
+      if leader == 0 { job.strip.lines = lines_of(wiring, job.at) }
+      job.repeat(steps)
+      if job.at == leader {
+        job.steps = eliminate_strip(edit job.strip, job.at, is_solved)
       }
     })
 
-    if leader == strips.size { break }
-
-    steps = strips[0].steps.take()
-    strips.rotate_left(1)
+    steps = jobs[0].steps.take()
+    jobs.swap(0, count - 1 - leader)
     for step in steps {
       pivot_lamps[step.word] = step.mask
       bits.each_in_word(step.mask, bit => {
@@ -72,10 +72,19 @@ pub fn eliminate(lamp_count: Size, wiring: [Wires]) -> Echelon {
     }
   }
 
-  var finished = List<List<Line>>()
-  for strip in take strips { finished.push(take strip.lines) }
+  jobs.parallel_each((_, edit job) => job.repeat(steps))
 
-  Echelon { strips: finished, pivot_lamps, pivot_switches }
+  var strips = List<Strip>()
+  while jobs.pop() is some(job) { strips.push(job.strip) }
+
+  Echelon { strips, pivot_lamps, pivot_switches }
+}
+
+// Does steps that were found in another strip.
+fn Job.repeat(edit self, steps: [Step]) {
+  for step in steps {
+    if step.word / line_words != @at { step.apply(edit @strip, @at) }
+  }
 }
 
 simd fn lines_of(wiring: [Wires], strip: Size) -> List<Line> {
@@ -87,22 +96,23 @@ simd fn lines_of(wiring: [Wires], strip: Size) -> List<Line> {
 }
 
 // Eliminates a strip's lamps within that strip, and returns the steps that it took.
-simd fn eliminate_strip(edit lines: [Line], strip: Size, was_solved: [Bool]) -> List<Step> {
+simd fn eliminate_strip(edit strip: Strip, at: Size, was_solved: [Bool]) -> List<Step> {
   simd512.enable()
   var is_solved = was_solved.list(), steps = List<Step>()
-  var unsolved = List.filled(lines.size, Size(0)), kept: Size = 0
-  for row, line in lines {
+  var unsolved = List.filled(strip.lines.size, Size(0)), kept: Size = 0
+  for row, line in strip.lines {
     unsolved[kept] = row
     kept += Int((not is_solved[row]) & (not bits.is_blank(line)))
   }
 
   unsolved.truncate(kept)
   for k in 0..line_words {
+    lines = strip.lines[..]
     candidates = Targets.among(unsolved, row => if is_solved[row] { 0 } else { lines[row][k] })
     if candidates.list.is_empty() { continue }
 
-    step = plan_step(strip * line_words + k, candidates)
-    step.apply(edit lines, strip)
+    step = plan_step(at * line_words + k, candidates)
+    step.apply(edit strip, at)
     bits.each_in_word(step.mask, bit => is_solved[step.switches[bit]] = true)
     steps.push(step)
   }
@@ -192,23 +202,25 @@ simd fn count_passing(candidates: [Target], tests: [u64; 64], open: u64) -> Size
 }
 
 // Does the step in one strip.
-simd fn Step.apply(self, edit lines: [Line], strip: Size) {
+simd fn Step.apply(self, edit strip: Strip, at: Size) {
   simd512.enable()
   var sources = [blank_line; 64]
-  bits.each_in_word(@mask, bit => sources[bit] = lines[@switches[bit]])
+  bits.each_in_word(@mask, bit => sources[bit] = strip.lines[@switches[bit]])
 
   // On a board such as a grid, most lines are blank.
   if bits.are_blank(sources) { return }
 
+  strip.mark_used_by(@word)
+  edit lines = strip.lines[..]
   @mixing.add_to(edit lines, sources)
-  if strip < @word / line_words { return }
+  if at < @word / line_words { return }
 
   // The other equations keep their bits in the pivots' columns, as a record of what was added.
-  ahead = echelon.columns_ahead(@word, @mask, strip)
+  ahead = echelon.columns_ahead(@word, @mask, at)
   bits.each_in_word(@mask, bit => sources[bit] = bits.masked(lines[@switches[bit]], ahead))
   @others.add_to(edit lines, sources)
 
-  if strip == @word / line_words {
+  if at == @word / line_words {
     for pivot in @mixing.list {
       edit word = lines[pivot.row][@word % line_words]
       word = (word & ~@mask) | pivot.picks

@@ -71,7 +71,12 @@ pub fn Shortcuts.among(equivalents: [List<u64>]) -> Shortcuts {
 
   patterns = patterns_of(useful[..count], touched.size)
   var shortcuts = Shortcuts { equivalents: useful, patterns, touched }
-  shortcuts.least_changed = shortcuts.best_change(no_presses, count)
+
+  // This takes as long as a search, which on a small board is longer than all the rest of loading.
+  if no_presses.size > bits.line_words {
+    shortcuts.least_changed = shortcuts.best_change(no_presses, count)
+  }
+
   shortcuts
 }
 

@@ -39,5 +39,5 @@ test "more shortcuts than can be combined are never all tried" {
 // Each shortcut stands for five switches of its own, so it saves a press once four are pressed.
 test "a search isn't skipped when it could only just save a press" {
   sums = List.filled_by(8, shortcut => List.filled_by(5, at => shortcut * 5 + at))
-  expect_plain_search(40, sums[2].first_items(each(0..=5)), sums, 16)
+  expect_plain_search(600, sums[2].first_items(each(0..=5)), sums, 16)
 }
