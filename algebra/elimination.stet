@@ -31,8 +31,9 @@ data Step {
   others: Batch,
 }
 
-// A strip that's being worked on. It has its own steps from when they're found until they're taken.
-data Job { at: Size, strip: Strip = Strip {}, steps: List<Step> = [] }
+// A strip that's being worked on. It has its own steps from when they're found until they're taken,
+// and `rooms` has memory for their targets.
+data Job { at: Size, strip: Strip, steps: List<Step> = [], rooms: List<List<Target>> = [] }
 
 // A pivot always comes from the first equation that has one to give, and is its lowest lamp. That
 // makes a switch redundant exactly when earlier ones can do what it does, as in a plain
@@ -45,22 +46,27 @@ pub fn eliminate(lamp_count: Size, wiring: [Wires]) -> Echelon {
   // Cores take jobs from the front, so the long ones go there: first the leader's, and then those
   // of later strips. A strip's lamps are all eliminated once it has led, so it has little to do.
   count = pivot_lamps.size / line_words
-  var jobs = List.filled_by(count, place => Job { at: count - 1 - place })
+  var jobs = List.filled_by(count, place => {
+    Job { at: count - 1 - place, strip: Strip { lines: room_for<Line>(wiring.size) } }
+  })
 
   // In each round, every strip repeats the last round's steps, and the leader goes on to find its
   // own. That way the other cores have work while it does.
   var steps = List<Step>()
   for leader in 0..count {
     jobs.swap(0, count - 1 - leader)
+    jobs[0].rooms =
+      List.filled_by(min(line_words, lamp_count.ceil_div(64)), _ => room_for<Target>(wiring.size))
     busy_count = if leader > 0 and steps.is_empty() { 1 } else { count }
     jobs[..busy_count].parallel_each((_, edit job) => {
-      if leader == 0 { job.strip.lines = lines_of(wiring, job.at) }
+      if leader == 0 { fill(edit job.strip.lines, wiring, job.at) }
       job.repeat(steps)
       if job.at == leader {
-        job.steps = eliminate_strip(edit job.strip, job.at, is_solved)
+        job.steps = eliminate_strip(edit job.strip, job.at, is_solved, edit job.rooms)
       }
     })
 
+    jobs[0].rooms.clear()
     steps = jobs[0].steps.take()
     jobs.swap(0, count - 1 - leader)
     for step in steps {
@@ -80,6 +86,14 @@ pub fn eliminate(lamp_count: Size, wiring: [Wires]) -> Echelon {
   Echelon { strips, pivot_lamps, pivot_switches }
 }
 
+// Each thread keeps the memory that it has had, for its own later use. So the large lists all come
+// from the caller's thread, whichever one fills them.
+fn room_for<T: Owned>(count: Size) -> List<T> {
+  var list = List<T>()
+  list.reserve_exact(count)
+  list
+}
+
 // Does steps that were found in another strip.
 fn Job.repeat(edit self, steps: [Step]) {
   for step in steps {
@@ -87,16 +101,19 @@ fn Job.repeat(edit self, steps: [Step]) {
   }
 }
 
-simd fn lines_of(wiring: [Wires], strip: Size) -> List<Line> {
+simd fn fill(edit lines: List<Line>, wiring: [Wires], strip: Size) {
   simd512.enable()
-  var lines = List.filled(wiring.size, blank_line)
+  lines.grow_to(wiring.size, blank_line)
   for switch, wires in wiring { wires.flip_in_line(edit lines[switch], strip) }
-
-  lines
 }
 
 // Eliminates a strip's lamps within that strip, and returns the steps that it took.
-simd fn eliminate_strip(edit strip: Strip, at: Size, was_solved: [Bool]) -> List<Step> {
+simd fn eliminate_strip(
+  edit strip: Strip,
+  at: Size,
+  was_solved: [Bool],
+  edit rooms: List<List<Target>>,
+) -> List<Step> {
   simd512.enable()
   var is_solved = was_solved.list(), steps = List<Step>()
   var unsolved = List.filled(strip.lines.size, Size(0)), kept: Size = 0
@@ -108,7 +125,11 @@ simd fn eliminate_strip(edit strip: Strip, at: Size, was_solved: [Bool]) -> List
   unsolved.truncate(kept)
   for k in 0..line_words {
     lines = strip.lines[..]
-    candidates = Targets.among(unsolved, row => if is_solved[row] { 0 } else { lines[row][k] })
+    candidates = Targets.among(
+      unsolved,
+      row => if is_solved[row] { 0 } else { lines[row][k] },
+      rooms.pop() else [],
+    )
     if candidates.list.is_empty() { continue }
 
     step = plan_step(at * line_words + k, candidates)

@@ -18,9 +18,14 @@ pub type Targets {
   pick_count: Int,
 }
 
-// Returns those of `rows` that pick anything.
-pub inline fn Targets.among(rows: [Size], picks_of: fn(Size) -> u64) -> Targets {
-  var list = List.filled(rows.size, Target { row: 0, picks: 0 })
+// Returns those of `rows` that pick anything. They're put in `room`'s memory, if it's enough.
+pub inline fn Targets.among(
+  rows: [Size],
+  picks_of: fn(Size) -> u64,
+  take room: List<Target> = [],
+) -> Targets {
+  var list = room
+  list.grow_to(rows.size, Target { row: 0, picks: 0 })
   var kept: Size = 0, picked: u64 = 0, pick_count = 0
   for row in rows {
     // A branch here would be hard to predict, so every row is stored, and some are overwritten.
@@ -70,21 +75,27 @@ fn Targets.are_sparse(self) -> Bool { @pick_count < 400 + @list.size * 5 / 4 }
 
 // Targets, arranged to be added to many times. On a board with a regular pattern, thousands of them
 // pick the same few sums, which are then made only once.
-pub type Batch = separate(Targets) | alike(sums: Targets, uses: List<Use>)
+pub type Batch { targets: Targets, alike: Alike? = none }
 
-data Use { row: Size, sum: Size }
+// The different sums that are picked, and for each target, which of them is its own.
+data Alike { sums: Targets, sum_of: List<u8> }
 
 const most_alike_sums = 128
 const slot_bits = 10
 
 pub fn Batch.of(take targets: Targets) -> Batch {
-  if targets.list.size < 2 * most_alike_sums or targets.are_sparse() { return :separate(targets) }
+  alike = Alike.of(targets)
+  Batch { targets, alike }
+}
+
+// Returns none if there would be too little to gain.
+fn Alike.of(targets: Targets) -> Alike? {
+  if targets.list.size < 2 * most_alike_sums or targets.are_sparse() { return none }
 
   // This is a hash table of the sums so far. The first sum is of nothing, and marks a free slot.
   var slots = [u8(0); 1 << slot_bits], sums = [u64(0); most_alike_sums], sum_count: Size = 1
-  var uses = List<Use>()
-  uses.reserve(targets.list.size)
-  for target in targets.list {
+  var sum_of = List.filled(targets.list.size, u8(0))
+  for at, target in targets.list {
     var slot = Int((target.picks *% 0x9e37_79b9_7f4a_7c15) >> (64 - slot_bits))
     while sums[slots[slot]] != target.picks {
       if slots[slot] != 0 {
@@ -92,27 +103,29 @@ pub fn Batch.of(take targets: Targets) -> Batch {
         continue
       }
 
-      if sum_count == most_alike_sums { return :separate(targets) }
+      if sum_count == most_alike_sums { return none }
       slots[slot] = u8(sum_count)
       sums[sum_count] = target.picks
       sum_count += 1
     }
 
-    uses.push(Use { row: target.row, sum: slots[slot] })
+    sum_of[at] = slots[slot]
   }
 
-  :alike(Targets.among(List.filled_by(sum_count, sum => Size(sum)), sum => sums[sum]), uses)
+  Alike {
+    sums: Targets.among(List.filled_by(sum_count, sum => Size(sum)), sum => sums[sum]),
+    sum_of,
+  }
 }
 
 pub simd fn Batch.add_to(self, edit lines: [Line], sources: [Line; 64]) {
   simd512.enable()
-  match self {
-    :separate(targets) => targets.add_to(edit lines, sources)
-    :alike(sums, uses) => {
-      var made = [blank_line; most_alike_sums]
-      sums.add_to(edit made, sources)
-      for use in uses { bits.xor_line(edit lines[use.row], made[use.sum]) }
-    }
+  alike = @alike else return @targets.add_to(edit lines, sources)
+
+  var made = [blank_line; most_alike_sums]
+  alike.sums.add_to(edit made, sources)
+  for at, target in @targets.list {
+    bits.xor_line(edit lines[target.row], made[alike.sum_of[at]])
   }
 }
 
