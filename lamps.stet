@@ -61,7 +61,6 @@ pub type Board {
   wiring: Frozen<List<Wires>>,
   solver: Frozen<Solver>,
 }
-  tested claim every wires in @wiring.value { wires.fits(@lamp_count) }
 
 // Reading less wiring than this is quicker than waking other cores to help.
 const least_lamps_to_share = 10_000
@@ -69,34 +68,32 @@ const least_lamps_to_share = 10_000
 // Makes a board with a switch for each item of `switches`, which lists the lamps that it flips.
 // This does all of the elimination, so keep the board for as many puzzles as you like.
 pub fn Board.new(lamp_count: Size, switches: [List<Int>]) -> Board fails WiringError {
+  // To prove this takes showing that a repeated lamp is just what makes `Wires.of` count too few.
   tested claim succeeds == every lamps in switches { is_wirable(lamps, lamp_count) }
-  tested claim if succeeds {
+  claim if succeeds {
     result.lamp_count == lamp_count and result.switch_count() == switches.size
   }
 
-  tested claim if succeeds {
+  claim if succeeds {
     every switch, lamps in switches {
       every lamp: Int { result.flips(switch, lamp) == lamps.has(lamp) }
     }
   }
 
-  wiring = if switches.sum(lamps => lamps.size + 1) < least_lamps_to_share {
-    List.filled_by(switches.size, switch => wire(switch, switches[switch], lamp_count))
+  accepted = if switches.sum(lamps => lamps.size + 1) < least_lamps_to_share {
+    switches.map(lamps => Wires.of(lamps, lamp_count))
   } else {
-    parallel.filled_by(switches.size, switch => wire(switch, switches[switch], lamp_count))
+    parallel.map(switches, lamps => Wires.of(lamps, lamp_count))
+  }
+
+  var wiring = List<Wires>()
+  wiring.reserve_exact(switches.size)
+  for switch, wires in take accepted {
+    wiring.push(wires else fail first_mistake(switch, switches[switch], lamp_count))
   }
 
   solver = Solver.new(lamp_count, wiring)
   Board { lamp_count, wiring: Frozen.of(wiring), solver: Frozen.of(solver) }
-}
-
-fn wire(switch: Int, lamps: [Int], lamp_count: Size) -> Wires fails WiringError {
-  tested claim succeeds == is_wirable(lamps, lamp_count)
-  tested claim if succeeds {
-    every lamp: Int { result.has(lamp) == lamps.has(lamp) }
-  }
-
-  Wires.of(lamps, lamp_count) else fail first_mistake(switch, lamps, lamp_count)
 }
 
 fn first_mistake(switch: Int, lamps: [Int], lamp_count: Size) -> WiringError {
@@ -138,8 +135,8 @@ pub fn Board.max_presses(self) -> Size { @solver.essential.size }
 // Deals a puzzle that takes exactly `presses` hints to solve, from 1 to `max_presses()`. All such
 // puzzles are equally likely, and the same seed deals the same one again.
 pub fn Board.deal(self, presses: Int, seed: Int) -> Game fails NoSuchPuzzle {
-  tested claim if succeeds { identical(result.board, self) }
-  tested claim if succeeds {
+  claim if succeeds { identical(result.board, self) }
+  claim if succeeds {
     any switches: [Size] { switches.size == presses and result.is_solved_by(switches) }
   }
 
@@ -164,8 +161,8 @@ pub fn Board.deal(self, presses: Int, seed: Int) -> Game fails NoSuchPuzzle {
 }
 
 fn Board.flipped_by(self, switches: [Size]) -> List<u64> {
-  tested claim every switch in switches { switch < @switch_count() }
-  tested claim every lamp: Int {
+  claim every switch in switches { switch < @switch_count() }
+  claim every lamp: Int {
     bits.holds(result, lamp) == (@times_flipped(lamp, switches) % 2 == 1)
   }
 
@@ -180,8 +177,8 @@ fn Board.flipped_by(self, switches: [Size]) -> List<u64> {
 
 // Starts a game from a position that was made by hand, or saved from `Game.lit_lamps`.
 pub fn Board.start(self, lit: [Int]) -> Game fails UnknownLamp | Impossible {
-  tested claim if succeeds { identical(result.board, self) }
-  tested claim if succeeds {
+  claim if succeeds { identical(result.board, self) }
+  claim if succeeds {
     every lamp: Int { bits.holds(result.lit, lamp) == lit.has(lamp) }
   }
 
@@ -192,7 +189,7 @@ pub fn Board.start(self, lit: [Int]) -> Game fails UnknownLamp | Impossible {
 }
 
 fn Board.position(self, lit: [Int]) -> List<u64> fails UnknownLamp {
-  tested claim if succeeds {
+  claim if succeeds {
     every lamp: Int { bits.holds(result, lamp) == lit.has(lamp) }
   }
 
@@ -207,10 +204,10 @@ pub type Game { pub readonly board: Board, lit: List<u64>, solution: Solution }
 
 // Presses any switch, whether or not it was the hint. A second press undoes the first.
 pub fn Game.press(edit self, switch: Int) fails UnknownSwitch {
-  tested claim succeeds == (0 <= switch < @board.switch_count())
-  tested claim if fails { identical(self, old self) }
-  tested claim identical(@board, old @board)
-  tested claim if succeeds {
+  claim succeeds == (0 <= switch < @board.switch_count())
+  claim if fails { identical(self, old self) }
+  claim identical(@board, old @board)
+  claim if succeeds {
     every lamp: Int {
       bits.holds(@lit, lamp) == (bits.holds(old @lit, lamp) != @board.flips(switch, lamp))
     }
@@ -255,7 +252,7 @@ pub fn Game.is_lit(self, lamp: Int) -> Bool {
 
 // Returns the position, in ascending order.
 pub fn Game.lit_lamps(self) -> List<Int> {
-  tested claim every lamp: Int { result.has(lamp) == bits.holds(@lit, lamp) }
+  claim every lamp: Int { result.has(lamp) == bits.holds(@lit, lamp) }
 
   bits.numbers_in(@lit)
 }

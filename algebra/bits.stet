@@ -11,6 +11,8 @@ pub const blank_line: Line = [0; line_words]
 
 // Returns a row of zeros with room for this many bits. It's a whole number of lines.
 pub fn zeros(bit_count: Size) -> List<u64> {
+  claim every bit: Int { not holds(result, bit) }
+
   List.filled(bit_count.ceil_div(line_bits) * line_words, u64(0))
 }
 
@@ -20,12 +22,18 @@ pub fn zeros(bit_count: Size) -> List<u64> {
 // Setting a bit has to wait for the last change to its word, but storing a byte waits for nothing.
 // So each number marks a byte, and then the bytes are packed, 64 at a time.
 pub simd fn row_of(numbers: [Int], bit_count: Size) -> List<u64>? {
+  claim if result is some(row) {
+    every bit: Int { holds(row, bit) == numbers.has(bit) }
+  }
+
   simd512.enable()
   var marks = List.filled(bit_count.round_up(64), u8(0))
   if not mark_all(edit marks[..bit_count], numbers) { return none }
 
   var row = zeros(bit_count)
   for at in 0..marks.size / 64 {
+    invariant every bit: Int { holds(row, bit) == (0 <= bit < at * 64 and marks[bit] != 0) }
+
     word = marks[at * 64..at * 64 + 64]
     row[at] = masks.bitmask_x64(bit => word[bit] != 0)
   }
@@ -41,12 +49,33 @@ const lead = 128
 
 // Returns false if a number is out of range.
 inline fn mark_all(edit marks: [u8], numbers: [Int]) -> Bool {
+  claim if result {
+    every number: Int {
+      is_marked(marks, number) == (is_marked(old marks, number) or numbers.has(number))
+    }
+  }
+
   part_size = (numbers.size / stream_count).round_down(numbers_per_line)
   for at in 0..min(lead, part_size) by numbers_per_line {
     for stream in 0..stream_count { numbers.prefetch(stream * part_size + at) }
   }
 
-  for at in 0..part_size by numbers_per_line {
+  for line in 0..part_size / numbers_per_line {
+    invariant every number: Int {
+      if is_marked(marks, number) {
+        is_marked(old marks, number) or numbers.has(number)
+      } else {
+        not is_marked(old marks, number)
+      }
+    }
+
+    invariant every stream in 0..stream_count {
+      every i in stream * part_size..stream * part_size + line * numbers_per_line {
+        is_marked(marks, numbers[i])
+      }
+    }
+
+    at = line * numbers_per_line
     for stream in 0..stream_count {
       start = stream * part_size + at
       numbers.prefetch(start + lead)
@@ -63,7 +92,15 @@ inline fn mark_all(edit marks: [u8], numbers: [Int]) -> Bool {
   true
 }
 
+spec fn is_marked(marks: [u8], number: Int) -> Bool {
+  0 <= number < marks.size and marks[number] != 0
+}
+
 inline fn mark(edit marks: [u8], number: Int) -> Bool {
+  claim every other: Int {
+    is_marked(marks, other) == (is_marked(old marks, other) or (result and other == number))
+  }
+
   // A negative number becomes a huge one, so a single comparison refuses both kinds.
   unsigned = u64.wrap(number)
   if unsigned >= u64(marks.size) { return false }
@@ -73,22 +110,57 @@ inline fn mark(edit marks: [u8], number: Int) -> Bool {
 
 // Returns the numbers of the bits that are set, in ascending order.
 pub fn numbers_in(row: [u64]) -> List<Int> {
+  claim every bit: Int { result.has(bit) == holds(row, bit) }
+
   var numbers = List<Int>()
   numbers.reserve(count(row))
-  each_in_row(row, bit => numbers.push(bit))
+  for at, word in row {
+    invariant every bit: Int { numbers.has(bit) == (bit < at * 64 and holds(row, bit)) }
+
+    var left = word
+    while left != 0 {
+      invariant every k in 0..64 {
+        if has_bit(left, k) { has_bit(word, k) }
+      }
+
+      invariant every bit: Int {
+        numbers.has(bit)
+          == (bit < at * 64 + 64 and holds(row, bit) and not has_bit(left, bit - at * 64))
+      }
+
+      numbers.push(at * 64 + masks.first_set_bit(left))
+      left = masks.clear_first_set_bit(left)
+    }
+  }
+
   numbers
 }
 
 // Like `has`, for claims about any number at all.
-pub spec fn holds(row: [u64], bit: Int) -> Bool { 0 <= bit < row.size * 64 and has(row, bit) }
+pub spec fn holds(row: [u64], bit: Int) -> Bool {
+  0 <= bit < row.size * 64 and has_bit(row[bit / 64], bit % 64)
+}
 
-pub inline fn has(row: [u64], bit: Size) -> Bool { ((row[bit / 64] >> (bit % 64)) & 1) == 1 }
+pub inline fn has(row: [u64], bit: Size) -> Bool {
+  claim result == holds(row, bit)
 
-pub inline fn flip(edit row: [u64], bit: Size) { row[bit / 64] ^= u64(1) << (bit % 64) }
+  ((row[bit / 64] >> (bit % 64)) & 1) == 1
+}
+
+pub inline fn flip(edit row: [u64], bit: Size) {
+  claim every other: Int {
+    holds(row, other) == (holds(old row, other) != (other == bit))
+  }
+
+  row[bit / 64] ^= u64(1) << (bit % 64)
+}
 
 // Exclusive-ors one row into another, with vector instructions.
 pub simd fn xor_into(edit target: [u64], source: [u64]) {
   require target.size == source.size
+  claim every bit: Int {
+    holds(target, bit) == (holds(old target, bit) != holds(source, bit))
+  }
 
   simd512.enable()
   for at in 0..target.size { target[at] ^= source[at] }
@@ -128,11 +200,6 @@ pub inline fn each_in_word(word: u64, visit: fn(Size)) {
     visit(left.trailing_zeros())
     left &= left - 1
   }
-}
-
-// Calls `visit` with the number of each bit that's set in a row, from the lowest up.
-pub inline fn each_in_row(row: [u64], visit: fn(Size)) {
-  for at, word in row { each_in_word(word, bit => visit(at * 64 + bit)) }
 }
 
 pub inline fn line_at(row: [u64], at: Size) -> Line {

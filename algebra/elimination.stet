@@ -239,7 +239,7 @@ simd fn Step.apply(self, edit strip: Strip, at: Size) {
   // The other equations keep their bits in the pivots' columns, as a record of what was added.
   ahead = echelon.columns_ahead(@word, @mask, at)
   bits.each_in_word(@mask, bit => sources[bit] = bits.masked(lines[@switches[bit]], ahead))
-  @others.add_to(edit lines, sources)
+  if not bits.are_blank(sources) { @others.add_to(edit lines, sources) }
 
   if at == @word / line_words {
     for pivot in @mixing.list {

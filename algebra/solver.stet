@@ -39,7 +39,7 @@ pub type Solver {
 pub fn Solver.new(lamp_count: Size, wiring: [Wires]) -> Solver {
   echelon = elimination.eliminate(lamp_count, wiring)
   var pivot_of = List<Size?>.filled(wiring.size, none)
-  bits.each_in_row(echelon.pivot_lamps, lamp => pivot_of[echelon.pivot_switches[lamp]] = lamp)
+  for lamp in bits.numbers_in(echelon.pivot_lamps) { pivot_of[echelon.pivot_switches[lamp]] = lamp }
 
   var essential = List<Size>(), pivots = List<Size>(), redundant = List<Size>()
   var effects = List<Effect>()

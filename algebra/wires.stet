@@ -12,6 +12,10 @@ pub type Wires = listed(count: ListSize, lamps: [u32; most_listed]) | packed(Lis
 
 // Returns none if a lamp is repeated, or isn't below `lamp_count`.
 pub fn Wires.of(lamps: [Int], lamp_count: Size) -> Wires? {
+  claim if result is some(wires) {
+    every lamp: Int { wires.has(lamp) == lamps.has(lamp) }
+  }
+
   if lamps.size > most_listed or lamp_count > u32.max_value() {
     row = try bits.row_of(lamps, lamp_count)
     return if bits.count(row) == lamps.size { :packed(row) } else { none }
@@ -19,6 +23,10 @@ pub fn Wires.of(lamps: [Int], lamp_count: Size) -> Wires? {
 
   var listed = [u32(0); most_listed]
   for at, lamp in lamps {
+    invariant every other: Int {
+      listed[..at].count(each => each == other) == Int(lamps[..at].has(other))
+    }
+
     if not (0 <= lamp < lamp_count) or lamps[..at].has(lamp) { return none }
     listed[at] = u32(lamp)
   }
@@ -28,8 +36,19 @@ pub fn Wires.of(lamps: [Int], lamp_count: Size) -> Wires? {
 
 // Flips these lamps in a row that has a bit for each of the board's.
 pub inline fn Wires.flip_in(self, edit row: [u64]) {
+  claim every lamp: Int {
+    bits.holds(row, lamp) == (bits.holds(old row, lamp) != @has(lamp))
+  }
+
   match self {
-    :listed(count, lamps) => for at in 0..count { bits.flip(edit row, lamps[at]) }
+    :listed(count, lamps) => for at in 0..count {
+      invariant every lamp: Int {
+        bits.holds(row, lamp)
+          == (bits.holds(old row, lamp) != (lamps[..at].count(listed => listed == lamp) % 2 == 1))
+      }
+
+      bits.flip(edit row, lamps[at])
+    }
     :packed(flipped) => bits.xor_into(edit row, flipped)
   }
 }
@@ -59,19 +78,10 @@ pub fn Wires.lamps(self) -> List<Int> {
   }
 }
 
+// `Wires.of` never lists a lamp twice, but counting spares the proofs from knowing that.
 pub spec fn Wires.has(self, lamp: Int) -> Bool {
   match self {
-    :listed(count, lamps) => any at in 0..count { lamps[at] == lamp }
+    :listed(count, lamps) => lamps[..count].count(listed => listed == lamp) % 2 == 1
     :packed(flipped) => bits.holds(flipped, lamp)
-  }
-}
-
-// This is true of whatever `Wires.of` returns.
-pub spec fn Wires.fits(self, lamp_count: Size) -> Bool {
-  match self {
-    :listed(count, lamps) => every at in 0..count {
-      lamps[at] < lamp_count and not lamps[..at].has(lamps[at])
-    }
-    :packed(flipped) => flipped.size == bits.zeros(lamp_count).size
   }
 }
