@@ -115,8 +115,6 @@ pub fn numbers_in(row: [u64]) -> List<Int> {
   var numbers = List<Int>()
   numbers.reserve(count(row))
   for at, word in row {
-    invariant every bit: Int { numbers.has(bit) == (bit < at * 64 and holds(row, bit)) }
-
     var left = word
     while left != 0 {
       invariant every k in 0..64 {

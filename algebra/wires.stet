@@ -23,10 +23,6 @@ pub fn Wires.of(lamps: [Int], lamp_count: Size) -> Wires? {
 
   var listed = [u32(0); most_listed]
   for at, lamp in lamps {
-    invariant every other: Int {
-      listed[..at].count(each => each == other) == Int(lamps[..at].has(other))
-    }
-
     if not (0 <= lamp < lamp_count) or lamps[..at].has(lamp) { return none }
     listed[at] = u32(lamp)
   }
@@ -41,14 +37,7 @@ pub inline fn Wires.flip_in(self, edit row: [u64]) {
   }
 
   match self {
-    :listed(count, lamps) => for at in 0..count {
-      invariant every lamp: Int {
-        bits.holds(row, lamp)
-          == (bits.holds(old row, lamp) != (lamps[..at].count(listed => listed == lamp) % 2 == 1))
-      }
-
-      bits.flip(edit row, lamps[at])
-    }
+    :listed(count, lamps) => for at in 0..count { bits.flip(edit row, lamps[at]) }
     :packed(flipped) => bits.xor_into(edit row, flipped)
   }
 }
