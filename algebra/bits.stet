@@ -1,4 +1,7 @@
 // Rows of bits, packed 64 to a word. Bit n is bit n % 64 of word n / 64.
+//
+// Here and in the other modules, `simd512.enable()` gives a function a version for AVX-512. The
+// versions for other processors do just the same.
 
 import masks
 import cpu/simd512

@@ -101,6 +101,7 @@ fn Job.repeat(edit self, steps: [Step]) {
   }
 }
 
+// Writes one strip of the switches' equations.
 simd fn fill(edit lines: List<Line>, wiring: [Wires], strip: Size) {
   simd512.enable()
   lines.grow_to(wiring.size, blank_line)
@@ -116,6 +117,8 @@ simd fn eliminate_strip(
 ) -> List<Step> {
   simd512.enable()
   var is_solved = was_solved.list(), steps = List<Step>()
+
+  // An equation that's blank here stays so, and needn't be looked at for each word.
   var unsolved = List.filled(strip.lines.size, Size(0)), kept: Size = 0
   for row, line in strip.lines {
     unsolved[kept] = row
@@ -157,10 +160,12 @@ simd fn plan_step(word: Size, take candidates: Targets) -> Step {
 
   var others = candidates, at: Size = 0
   while at < others.list.size and mask != free {
+    decreases others.list.size - at
+
     Target { row, picks } = others.list[at]
     left = masks.bitmask_x64(bit => (picks & tests[bit]).count_ones() % 2 == 1)
     if left == 0 {
-      at += count_passing(others.list[at..], tests, free ^ mask)
+      at += 1 + count_passing(others.list[at + 1..], tests, free ^ mask)
       continue
     }
 
@@ -170,6 +175,7 @@ simd fn plan_step(word: Size, take candidates: Targets) -> Step {
       tests[bit] ^= if ((left >> bit) & 1) == 1 { test_of_pivot } else { 0 }
     }
 
+    // Substitute the earlier pivots into this equation, and then this one into them.
     var equation = picks & ~mask
     for bit in 0..64 {
       equation ^= if ((picks >> bit) & 1) == 1 { solved[bit] } else { 0 }
@@ -241,6 +247,8 @@ simd fn Step.apply(self, edit strip: Strip, at: Size) {
   bits.each_in_word(@mask, bit => sources[bit] = bits.masked(lines[@switches[bit]], ahead))
   if not bits.are_blank(sources) { @others.add_to(edit lines, sources) }
 
+  // In the pivots' own columns, each now has just its own bit. The mixing is recorded there
+  // instead.
   if at == @word / line_words {
     for pivot in @mixing.list {
       edit word = lines[pivot.row][@word % line_words]

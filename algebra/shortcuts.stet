@@ -48,7 +48,8 @@ pub type Shortcuts {
   patterns: List<u16> = [],
   touched: List<u64> = [],
 
-  // No set of the transform's shortcuts changes fewer switches than this, counting its own.
+  // No set of the transform's shortcuts changes fewer switches than this, counting its own. It's
+  // left at 0 on a small board.
   least_changed: Int = 0,
 }
 
@@ -169,6 +170,7 @@ simd fn Shortcuts.best_change(self, solution: [u64], count: Size) -> Int {
   (empty_score - best_after_last_pass(scores)) / 2
 }
 
+// Shortcuts that are beyond this search are dropped from the pattern.
 inline fn add_switch(edit scores: [Scores], pattern: u16, pressed: u64) {
   added = signs[Int(pattern % lanes) + Int(pressed) * lanes]
   edit sums = scores[Int(pattern / lanes) & (scores.size - 1)]
@@ -196,6 +198,7 @@ inline fn best_after_last_pass(scores: [Scores]) -> Int {
       group[0][lane] = if first + lane == 0 { -F32.infinity() } else { group[0][lane] }
     }
 
+    // As a tournament, these don't each wait for the one before.
     for at in reverse 1..16 { keep_higher(edit group[(at - 1) / 2], copy group[at]) }
     keep_higher(edit best, group[0])
   }

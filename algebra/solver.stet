@@ -47,7 +47,7 @@ pub fn Solver.new(lamp_count: Size, wiring: [Wires]) -> Solver {
   pivots.reserve(wiring.size)
   effects.reserve(wiring.size)
   for switch, pivot in pivot_of {
-    effects.push(:essential(essential.size))
+    effects.push(:essential(essential.size))  // If it's redundant, this is replaced below.
     if pivot is some(lamp) {
       essential.push(switch)
       pivots.push(lamp)

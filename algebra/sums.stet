@@ -54,7 +54,7 @@ pub inline fn Targets.of_bits(word: u64, target_of: fn(Size) -> Target) -> Targe
   targets
 }
 
-// Has nothing be added to the target at this position in the list.
+// Leaves out the target at this position in the list, by having it pick nothing.
 pub fn Targets.skip(edit self, at: Size) {
   @pick_count -= @list[at].picks.count_ones()
   @list[at].picks = 0
@@ -97,16 +97,18 @@ fn Alike.of(targets: Targets) -> Alike? {
   var sum_of = List.filled(targets.list.size, u8(0))
   for at, target in targets.list {
     var slot = Int((target.picks *% 0x9e37_79b9_7f4a_7c15) >> (64 - slot_bits))
-    while sums[slots[slot]] != target.picks {
-      if slots[slot] != 0 {
+    if sums[slots[slot]] != target.picks {
+      for _ in 0..sum_count {
+        if slots[slot] == 0 or sums[slots[slot]] == target.picks { break }
         slot = (slot + 1) % slots.size
-        continue
       }
 
-      if sum_count == most_alike_sums { return none }
-      slots[slot] = u8(sum_count)
-      sums[sum_count] = target.picks
-      sum_count += 1
+      if slots[slot] == 0 {
+        if sum_count == most_alike_sums { return none }
+        slots[slot] = u8(sum_count)
+        sums[sum_count] = target.picks
+        sum_count += 1
+      }
     }
 
     sum_of[at] = slots[slot]

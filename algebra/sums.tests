@@ -1,9 +1,11 @@
-import arrays
 import random
+import ../reference/wirings
 
 fn expect_picked_sources(picks: [u64]) {
   var rng = random.new(1)
-  sources = arrays.map([0; 64], _ => arrays.map(blank_line, _ => rng.next()))
+  var sources = [blank_line; 64]
+  for edit source in sources { source = wirings.line(edit rng) }
+
   targets = Targets.among(List.filled_by(picks.size, row => Size(row)), row => picks[row])
 
   var lines = List.filled(picks.size, sources[0])

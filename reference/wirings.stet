@@ -56,6 +56,13 @@ pub fn numbers_below(limit: Size, count: Size, edit rng: Rng) -> List<Int> {
   if limit == 0 { [] } else { List.filled_by(count, _ => rng.below(limit)) }
 }
 
+// Returns 512 random bits.
+pub fn line(edit rng: Rng) -> [u64; 8] {
+  var words = [u64(0); 8]
+  for edit word in words { word = rng.next() }
+  words
+}
+
 fn in_just_one(first: [Int], second: [Int], limit: Size) -> List<Int> {
   var counts = List.filled(limit, 0)
   for number in first + second { counts[number] += 1 }

@@ -2,6 +2,7 @@
 // versions do. This tries that on boards of over a thousand lamps or switches.
 
 import random { Rng }
+import ../boards
 import ../lamps { Board, Difficulty, Impossible }
 import ../reference/plain
 import ../reference/wirings { Style }
@@ -14,6 +15,8 @@ fn check(holds: Bool, what: Str) {
 
 fn check_choices(board: Board, switches: [List<Int>], edit rng: Rng) {
   sums = plain.sums_of_earlier(board.lamp_count, switches)
+  check_redundant(board, sums)
+
   shortcuts = plain.shortcuts(sums)
   for (presses, effort) in [(3, 16), (board.max_presses() / 2, 16), (board.max_presses(), 18)] {
     seed = rng.below(1000)
@@ -22,6 +25,9 @@ fn check_choices(board: Board, switches: [List<Int>], edit rng: Rng) {
     check(lit == plain.deal(board.lamp_count, switches, sums, presses, seed), "the deal")
 
     solution = board.solve(lit) else fail Mismatch { what: "the deal's verdict" }
+    check(board.is_solvable(lit) and solution.size == presses, "the deal's solution")
+    check(plain.after_presses(board.lamp_count, switches, lit, solution).is_empty(), "the presses")
+
     fewest = plain.fewest_with(switches.size, solution, shortcuts.first_items(effort))
     expected: Difficulty = if shortcuts.size <= effort {
       :exactly(fewest)
@@ -35,11 +41,27 @@ fn check_choices(board: Board, switches: [List<Int>], edit rng: Rng) {
   handmade = wirings.subset(board.lamp_count, 0.002, edit rng)
   stuck = plain.stuck_lamps(board.lamp_count, switches, handmade)
   check(stuck_lamps(board, handmade) == stuck, "the choice of stuck lamps")
+  check(board.is_solvable(handmade) == (stuck is none), "the verdict")
 }
 
 fn stuck_lamps(board: Board, lit: [Int]) -> List<Int>? {
   _ = board.start(lit) catch Impossible(reason) { return reason.stuck_lamps }
   none
+}
+
+// Each redundant switch has to change the hints just as the plain sum of earlier ones would.
+fn check_redundant(board: Board, sums: [List<Int>?]) {
+  for switch, sum in sums {
+    expected = sum else continue
+    var game = board.start([])
+    game.press(switch)
+    for hint in expected {
+      check(game.hint() == hint, "a hint after a redundant press")
+      game.press(hint)
+    }
+
+    check(game.is_solved() and game.lit_lamps().is_empty(), "the lamps after a redundant press")
+  }
 }
 
 fn main() {
@@ -50,5 +72,20 @@ fn main() {
       switches = wirings.wiring(style, lamp_count, switch_count, edit rng)
       check_choices(Board.new(lamp_count, switches), switches, edit rng)
     }
+  }
+
+  // A regular pattern leaves lines blank, or has many equations pick the same sums.
+  for board in [
+    boards.grid(39, 39),
+    boards.torus(30, 40),
+    boards.ring(1500),
+    boards.crosses(35, 35),
+  ] {
+    Console.print("a regular board, with {board.lamp_count} lamps")
+    check_choices(
+      board,
+      List.filled_by(board.switch_count(), switch => board.lamps_of(switch)),
+      edit rng,
+    )
   }
 }
