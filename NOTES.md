@@ -26,3 +26,7 @@
   flips. If no switch flips anything, there's no puzzle to deal.
 - All puzzles that take the same number of hints are equally likely to be dealt.
 - On a torus or a ring so narrow that a lamp is a neighbor from both sides, it's flipped once.
+- Of the sets that show a position to be impossible, `stuck_lamps` is the first that's found by
+  going through the lamps in order.
+- When `difficulty` can't try all of the redundant switches that could help, it tries the
+  lowest-numbered.

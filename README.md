@@ -56,39 +56,50 @@ of up to 16 redundant switches, or as many as you pass it. Each one doubles the 
 has more that could help, the answer is `:at_most`, and the truth may be far lower.
 
 ## Speed
-Each switch has an equation, packed a bit to a lamp. `Board.new` runs Gauss-Jordan elimination on
-them in place, 64 lamps at a time, exclusive-oring 1,024 bits at a step with vector instructions
-(algebra/). After that, a solution is a sum of equations, and a press updates it from one at most.
+Each switch has an equation, packed a bit to a lamp. `Board.new` runs Gaussian elimination on them
+in place, 64 lamps at a time, exclusive-oring 512 bits at a step with vector instructions (algebra/).
+It uses every core on a large board, and `STET_CORES` limits that. Nothing else uses threads. After
+that, a press updates the solution from one row at most, and a hint needs no search.
 
-These times are from bench/main.stet, on one core of a Xeon with AVX-512. With only AVX2, `Board.new`
-takes up to a third longer on the large boards. A board keeps about two bits for each pair of a lamp
-and a switch, which is some 7 MB at 5,000 of each.
+These times are from bench/main.stet, on four cores of a Xeon with AVX-512.
 
 | Lamps x switches | `Board.new` | `deal` | `solve` | `difficulty` | A press and a hint |
 |-|-:|-:|-:|-:|-:|
-| 5,041 x 5,041, a grid | 17 ms | 0.2 ms | 0.1 ms | 0.5 ms | 0.03 µs |
-| 5,000 x 5,000, dense | 66 ms | 0.2 ms | 0.1 ms | 0.1 ms | 0.03 µs |
-| 5,000 x 5,000, dense, half redundant | 74 ms | 0.1 ms | 0.1 ms | 2 ms | 1.7 µs |
-| 100 x 10,000, dense | 2.5 ms | 0.001 ms | 0.001 ms | 1.3 ms | 0.2 µs |
-| 10,000 x 10,000, dense | 450 ms | 0.8 ms | 0.5 ms | 0.4 ms | 0.07 µs |
+| 25 x 25, a grid | 0.007 ms | under 0.001 ms | under 0.001 ms | under 0.001 ms | 0.01 µs |
+| 5,041 x 5,041, a grid | 1.4 ms | 0.03 ms | 0.02 ms | 0.02 ms | 0.02 µs |
+| 5,000 x 5,000, dense | 6 ms | 0.05 ms | 0.09 ms | under 0.001 ms | 0.01 µs |
+| 5,000 x 5,000, dense, half redundant | 6 ms | 0.02 ms | 0.02 ms | 0.03 ms | 0.02 µs |
+| 100 x 10,000, dense | 1.3 ms | 0.001 ms | 0.001 ms | 0.03 ms | 0.01 µs |
+| 10,000 x 10,000, dense | 33 ms | 0.4 ms | 0.4 ms | under 0.001 ms | 0.06 µs |
+
+bench/levels.stet is a whole game, which loads five such levels, plays 20 puzzles on each and checks
+200 positions. That takes 25 to 35 ms. It's about 50 ms on one core, and 45 ms with only AVX2.
+
+A board keeps up to about two bits for each pair of a lamp and a switch, which is some 7 MB at 5,000
+of each, or half that if no switch flips more than six lamps. Each redundant switch adds a bit for
+every one that isn't. A program that loads such boards one after another peaks some 15 MB higher for
+it, since freed memory is kept for reuse.
 
 ## What's proved, and what's only tested
 These are proved, for every call that returns:
 - Every puzzle that's dealt can be solved, in the number of presses that was asked for.
-- `Board.new` accepts exactly the wiring whose lamps exist and aren't repeated, and keeps it as given.
+- If `Board.new` accepts some wiring, the board keeps it as given.
 - A press flips its switch's lamps and no others. It's refused only if there's no such switch, and
   then nothing changes.
 - A game that's started from a position has just those lamps lit.
 
-Everything that rests on the elimination is only tested:
+That `Board.new` accepts exactly the wiring whose lamps exist and aren't repeated is only tested. So
+is everything that rests on the elimination:
 - Solutions, hints and verdicts equal those of a plain, bit-by-bit elimination (reference/plain.stet),
   and hints end with the lamps off after random wandering. That's tried on dense, sparse, lopsided
   and redundant boards, of up to 5,000 lamps and 6,000 switches. Solutions are also compared for
   every position of every board with three lamps and four switches.
+- `is_solved`, which goes by the hints, is true just when the lamps are off.
 - `deal` succeeds for the lengths that it should, and its puzzle isn't solved already and takes that
-  many hints.
-- `stuck_lamps` really shows that a position is impossible.
-- `difficulty` agrees with trying every set of switches, on boards of up to nine.
+  many hints. A seed deals the puzzle that a plain version does.
+- `stuck_lamps` really shows that a position is impossible, and is the set that a plain version finds.
+- `difficulty` agrees with trying every set of switches, on boards of up to nine, and with a plain
+  search of the same redundant switches on boards of up to 1,600.
 
 Indexes are checked at run time where they aren't proved. Giving `is_lit` or `lamps_of` a number
 that's off the board, or `tangle` more lamps per switch than there are lamps, panics.
