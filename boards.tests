@@ -28,3 +28,10 @@ test "a tangle has the shape that was asked for, and its seed repeats it" (seed:
 }
 
 expect wiring_of(tangle(20, 7, 3, 1)) != wiring_of(tangle(20, 7, 3, 2))
+
+// A game may save just a seed, so these must never change, even if the random generator does.
+test "a seed always makes the same tangle" {
+  expect wiring_of(tangle(20, 4, 3, 1)) == [[10, 12, 14], [4, 7, 14], [1, 8, 17], [11, 18, 19]]
+  expect wiring_of(tangle(20, 4, 3, -2)) == [[12, 17, 19], [9, 15, 19], [0, 5, 7], [4, 12, 19]]
+  expect tangle(700, 700, 8, 1).lamps_of(699) == [39, 92, 171, 265, 448, 544, 563, 651]
+}

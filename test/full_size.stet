@@ -22,7 +22,10 @@ fn check_game(board: Board, switches: [List<Int>], edit rng: Rng) {
   check(game.lit_lamps() == lit, "the lamps after wandering")
   expected = plain.solve(board.lamp_count, switches, lit) else fail Mismatch { what: "the deal" }
   check(board.solve(lit) == expected, "the solution")
-  for switch in expected {
+  all_lamps = List.filled_by(board.lamp_count, lamp => Int(lamp))
+  check(all_lamps.filter(lamp => game.is_lit(lamp)) == lit, "each lamp by itself")
+  for done, switch in expected {
+    check(game.hints_left() == expected.size - done and not game.is_solved(), "the hints left")
     check(game.hint() == switch, "a hint")
     game.press(switch)
   }

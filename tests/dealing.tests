@@ -51,6 +51,16 @@ test "a seed repeats its puzzle, and other seeds deal all the rest" {
   expect Set.of(List.filled_by(400, seed => board.deal(2, seed).lit_lamps())).size == 36
 }
 
+// A game may save just a seed, so these must never change, even if the random generator does.
+test "a seed always deals the same position" {
+  classic = boards.grid(5, 5)
+  expect classic.deal(6, 7).lit_lamps() == [3, 4, 6, 7, 11, 12, 14, 16, 18, 19, 20, 21, 22, 23, 24]
+  expect classic.deal(6, -1).lit_lamps() == [2, 5, 6, 7, 9, 11, 13, 14, 16, 17, 22, 23]
+  expect classic.deal(6, Int.max_value()).lit_lamps() == [1, 5, 7, 8, 9, 10, 11, 12, 18, 19, 23]
+  expect boards.grid(40, 40).deal(3, 7).lit_lamps()
+    == [406, 445, 446, 447, 486, 1080, 1120, 1121, 1160, 1303, 1342, 1343, 1344, 1383]
+}
+
 // These are sequence A159257 in the OEIS.
 test "square grids have their known numbers of redundant switches" {
   redundant = List.filled_by(19, at => {

@@ -1,7 +1,7 @@
 // Games on random boards, which a plain list of lamps keeps up with.
 
 import random
-import ../lamps { Board }
+import ../lamps { Board, Game }
 import ../reference/plain
 import ../reference/wirings { Style }
 
@@ -10,6 +10,10 @@ type Count = Int where 1 <= it <= 100
 // A number picks a switch, whatever the size of the board.
 type Move = press(u8) | take_hint
 type Moves = List<Move> where it.size <= 20
+
+fn lamps_that_are_lit(game: Game) -> List<Int> {
+  List.filled_by(game.board.lamp_count, lamp => Int(lamp)).filter(lamp => game.is_lit(lamp))
+}
 
 test "hints are the plain ones wherever the player wanders, and they end with the lamps off" (
   style: Style,
@@ -33,6 +37,7 @@ test "hints are the plain ones wherever the player wanders, and they end with th
     game.press(switch)
     lit = plain.after_presses(lamp_count, switches, lit, [switch])
     expect game.lit_lamps() == lit and game.is_solved() == lit.is_empty()
+    expect lamps_that_are_lit(game) == lit
     solution = plain.solve(lamp_count, switches, lit) else panic("a press made it impossible")
     expect game.hint() == solution.first() and game.hints_left() == solution.size
   }
@@ -46,4 +51,19 @@ test "hints are the plain ones wherever the player wanders, and they end with th
 
   expect lit.is_empty() and game.lit_lamps().is_empty()
   expect game.is_solved() and game.hint() is none
+}
+
+test "a game shows every lamp and counts every hint, beyond the first line of 512" {
+  // Each lamp has a switch of its own, so the hints are just the lamps that are lit.
+  var rng = random.new(1)
+  lit = wirings.subset(1100, 0.5, edit rng)
+  var game = Board.new(1100, List.filled_by(1100, lamp => [Int(lamp)])).start(lit)
+  expect lamps_that_are_lit(game) == lit
+  for done, lamp in lit {
+    expect game.hints_left() == lit.size - done and game.hint() == lamp and not game.is_solved()
+    game.press(lamp)
+    expect not game.is_lit(lamp)
+  }
+
+  expect game.hints_left() == 0 and game.is_solved()
 }
