@@ -9,7 +9,7 @@ import random
 import ./algebra/bits
 import ./algebra/solution { Solution }
 import ./algebra/solver { Solver }
-import ./algebra/wires { Wires }
+import ./algebra/wires { Wires, is_wirable }
 
 // Why a description of a board was refused.
 pub type WiringError = unknown_lamp(switch: Int, lamp: Int) | repeated_lamp(switch: Int, lamp: Int)
@@ -68,8 +68,7 @@ const least_lamps_to_share = 10_000
 // Makes a board with a switch for each item of `switches`, which lists the lamps that it flips.
 // This does all of the elimination, so keep the board for as many puzzles as you like.
 pub fn Board.new(lamp_count: Size, switches: [List<Int>]) -> Board fails WiringError {
-  // To prove this takes showing that a repeated lamp is just what makes `Wires.of` count too few.
-  tested claim succeeds == every lamps in switches { is_wirable(lamps, lamp_count) }
+  claim succeeds == every lamps in switches { is_wirable(lamps, lamp_count) }
   claim if succeeds {
     result.lamp_count == lamp_count and result.switch_count() == switches.size
   }
@@ -258,10 +257,6 @@ pub fn Game.lit_lamps(self) -> List<Int> {
 }
 
 // The claims above are written in terms of these definitions, which are never compiled.
-
-spec fn is_wirable(lamps: [Int], lamp_count: Int) -> Bool {
-  every at, lamp in lamps { 0 <= lamp < lamp_count and not lamps[..at].has(lamp) }
-}
 
 spec fn Board.flips(self, switch: Int, lamp: Int) -> Bool {
   0 <= switch < @wiring.size and @wiring[switch].has(lamp)

@@ -14,9 +14,14 @@ pub const blank_line: Line = [0; line_words]
 
 // Returns a row of zeros with room for this many bits. It's a whole number of lines.
 pub fn zeros(bit_count: Size) -> List<u64> {
+  claim result.size == words_for(bit_count)
   claim every bit: Int { not holds(result, bit) }
 
   List.filled(bit_count.ceil_div(line_bits) * line_words, u64(0))
+}
+
+pub spec fn words_for(bit_count: Int) -> Int {
+  (bit_count + line_bits - 1) / line_bits * line_words
 }
 
 // Returns a row like `zeros(bit_count)` with these bits set, or none if one is out of range. They
@@ -25,8 +30,9 @@ pub fn zeros(bit_count: Size) -> List<u64> {
 // Setting a bit has to wait for the last change to its word, but storing a byte waits for nothing.
 // So each number marks a byte, and then the bytes are packed, 64 at a time.
 pub simd fn row_of(numbers: [Int], bit_count: Size) -> List<u64>? {
+  claim (result is not none) == every number in numbers { 0 <= number < bit_count }
   claim if result is some(row) {
-    every bit: Int { holds(row, bit) == numbers.has(bit) }
+    row.size == words_for(bit_count) and every bit: Int { holds(row, bit) == numbers.has(bit) }
   }
 
   simd512.enable()
@@ -52,6 +58,7 @@ const lead = 128
 
 // Returns false if a number is out of range.
 inline fn mark_all(edit marks: [u8], numbers: [Int]) -> Bool {
+  claim result == every number in numbers { 0 <= number < marks.size }
   claim if result {
     every number: Int {
       is_marked(marks, number) == (is_marked(old marks, number) or numbers.has(number))
@@ -100,6 +107,7 @@ spec fn is_marked(marks: [u8], number: Int) -> Bool {
 }
 
 inline fn mark(edit marks: [u8], number: Int) -> Bool {
+  claim result == (0 <= number < marks.size)
   claim every other: Int {
     is_marked(marks, other) == (is_marked(old marks, other) or (result and other == number))
   }
@@ -178,10 +186,66 @@ pub inline fn first_from(row: [u64], word: Size) -> Size? {
 
 // Returns how many bits are set.
 pub simd fn count(row: [u64]) -> Int {
+  claim result == count_below(row, row.size * 64)
+
   simd512.enable()
   var total = 0
-  for word in row { total += word.count_ones() }
+  for at, word in row {
+    invariant total == count_below(row, at * 64)
+
+    proof count_of_word(row, at, 64)
+    total += word.count_ones()
+  }
+
   total
+}
+
+// How many of the bits below `end` are set.
+pub spec fn count_below(row: [u64], end: Int) -> Int {
+  claim result >= 0
+
+  if end <= 0 { 0 } else { count_below(row, end - 1) + Int(holds(row, end - 1)) }
+}
+
+proof fn count_of_word(row: [u64], at: Int, end: Int) {
+  require 0 <= at < row.size, 0 <= end <= 64
+  claim count_below(row, at * 64 + end) == count_below(row, at * 64) + count_ones(row[at], end)
+}
+
+// A row has a bit for each of its numbers, unless some of them are the same.
+pub proof fn count_shows_repeats(row: [u64], numbers: [Int]) {
+  require every bit: Int { holds(row, bit) == numbers.has(bit) }
+  require row.size <= 1 << 56, every number in numbers { holds(row, number) }
+  claim (count_below(row, row.size * 64) == numbers.size) == are_distinct(numbers)
+
+  prove every end in 0..=row.size * 64 { count_below(row, end) == members_below(numbers, end) }
+
+  members_are_distinct(numbers, row.size * 64)
+}
+
+pub spec fn are_distinct(numbers: [Int]) -> Bool {
+  every at, number in numbers { not numbers[..at].has(number) }
+}
+
+spec fn members_below(numbers: [Int], end: Int) -> Int {
+  if end <= 0 { 0 } else { members_below(numbers, end - 1) + Int(numbers.has(end - 1)) }
+}
+
+proof fn members_are_distinct(numbers: [Int], end: Int) {
+  require every number in numbers { 0 <= number < end }
+  claim members_below(numbers, end) <= numbers.size
+  claim (members_below(numbers, end) == numbers.size) == are_distinct(numbers)
+
+  if numbers.last() is some(last) {
+    earlier = numbers[..numbers.size - 1]
+    members_are_distinct(earlier, end)
+    prove every limit in 0..=end {
+      members_below(numbers, limit)
+        == members_below(earlier, limit) + Int(last < limit and not earlier.has(last))
+    }
+  } else {
+    prove every limit in 0..=max(end, 0) { members_below(numbers, limit) == 0 }
+  }
 }
 
 // Returns how many bits are set in both rows.

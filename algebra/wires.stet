@@ -12,12 +12,14 @@ pub type Wires = listed(count: ListSize, lamps: [u32; most_listed]) | packed(Lis
 
 // Returns none if a lamp is repeated, or isn't below `lamp_count`.
 pub fn Wires.of(lamps: [Int], lamp_count: Size) -> Wires? {
+  claim (result is not none) == is_wirable(lamps, lamp_count)
   claim if result is some(wires) {
     every lamp: Int { wires.has(lamp) == lamps.has(lamp) }
   }
 
   if lamps.size > most_listed or lamp_count > u32.max_value() {
     row = try bits.row_of(lamps, lamp_count)
+    proof bits.count_shows_repeats(row, lamps)
     return if bits.count(row) == lamps.size { :packed(row) } else { none }
   }
 
@@ -65,6 +67,10 @@ pub fn Wires.lamps(self) -> List<Int> {
     :listed(count, lamps) => lamps[..count].map(lamp => Int(lamp)).sorted()
     :packed(flipped) => bits.numbers_in(flipped)
   }
+}
+
+pub spec fn is_wirable(lamps: [Int], lamp_count: Int) -> Bool {
+  every at, lamp in lamps { 0 <= lamp < lamp_count and not lamps[..at].has(lamp) }
 }
 
 // `Wires.of` never lists a lamp twice, but counting spares the proofs from knowing that.
