@@ -5,6 +5,7 @@
 
 import masks
 import cpu/simd512
+import ./parity { odd }
 
 // Vector code takes a row in lines of 512 bits, which is a cache line and the widest vector.
 pub const line_words = 8
@@ -122,6 +123,7 @@ inline fn mark(edit marks: [u8], number: Int) -> Bool {
 // Returns the numbers of the bits that are set, in ascending order.
 pub fn numbers_in(row: [u64]) -> List<Int> {
   claim every bit: Int { result.has(bit) == holds(row, bit) }
+  claim is_ascending(result)
 
   var numbers = List<Int>()
   numbers.reserve(count(row))
@@ -137,12 +139,21 @@ pub fn numbers_in(row: [u64]) -> List<Int> {
           == (bit < at * 64 + 64 and holds(row, bit) and not has_bit(left, bit - at * 64))
       }
 
+      invariant is_ascending(numbers)
+      invariant every number in numbers { number < at * 64 + left.trailing_zeros() }
+
       numbers.push(at * 64 + masks.first_set_bit(left))
       left = masks.clear_first_set_bit(left)
     }
   }
 
   numbers
+}
+
+pub spec fn is_ascending(numbers: [Int]) -> Bool {
+  every later in 0..numbers.size {
+    every at in 0..later { numbers[at] < numbers[later] }
+  }
 }
 
 // Like `has`, for claims about any number at all.
@@ -177,6 +188,9 @@ pub simd fn xor_into(edit target: [u64], source: [u64]) {
 
 // Returns the lowest bit that's set in this word of a row or a later one.
 pub inline fn first_from(row: [u64], word: Size) -> Size? {
+  claim if result is some(first) { word * 64 <= first and holds(row, first) }
+  claim every bit in word * 64..(result else row.size * 64) { not holds(row, bit) }
+
   for at in word..row.size {
     if row[at] != 0 { return at * 64 + row[at].trailing_zeros() }
   }
@@ -251,23 +265,52 @@ proof fn members_are_distinct(numbers: [Int], end: Int) {
 // Returns how many bits are set in both rows.
 pub simd fn count_shared(first: [u64], second: [u64]) -> Int {
   require first.size == second.size
+  claim (result % 2 == 1) == odd(first.size * 64, bit => holds(first, bit) and holds(second, bit))
 
   simd512.enable()
   var total = 0
-  for at in 0..first.size { total += (first[at] & second[at]).count_ones() }
+  for at in 0..first.size {
+    invariant total >= 0
+    invariant (total % 2 == 1) == odd(at * 64, bit => holds(first, bit) and holds(second, bit))
+
+    shared = first[at] & second[at]
+    proof parity_of_word(shared)
+    proof parity.split(
+      at * 64,
+      64,
+      bit => holds(first, bit) and holds(second, bit),
+      bit => has_bit(shared, bit),
+    )
+    total += shared.count_ones()
+  }
+
   total
 }
 
+pub proof fn parity_of_word(word: u64) {
+  claim (word.count_ones() % 2 == 1) == odd(64, bit => has_bit(word, bit))
+
+  prove every end in 0..=64 {
+    (count_ones(word, end) % 2 == 1) == odd(end, bit => has_bit(word, bit))
+  }
+}
+
 // Calls `visit` with the number of each bit that's set in a word, from the lowest up.
-pub inline fn each_in_word(word: u64, visit: fn(Size)) {
+pub inline fn each_in_word(word: u64, visit: fn(Int)) {
   var left = word
   while left != 0 {
+    invariant every bit in 0..64 {
+      has_bit(left, bit) == (has_bit(word, bit) and bit >= left.trailing_zeros())
+    }
+
     visit(left.trailing_zeros())
     left &= left - 1
   }
 }
 
 pub inline fn line_at(row: [u64], at: Size) -> Line {
+  claim every bit in 0..line_bits { holds(result, bit) == holds(row, at * line_bits + bit) }
+
   words = row.chunk(at, line_words)
   var line = blank_line
   for k in 0..line_words { line[k] = words[k] }
@@ -275,30 +318,58 @@ pub inline fn line_at(row: [u64], at: Size) -> Line {
 }
 
 pub inline fn xor_line_at(edit row: [u64], at: Size, line: Line) {
+  claim every bit: Int {
+    holds(row, bit) == (holds(old row, bit) != holds(line, bit - at * line_bits))
+  }
+
   edit words = row.chunk(at, line_words)
   for k in 0..line_words { words[k] ^= line[k] }
 }
 
 pub inline fn xor_line(edit target: Line, source: Line) {
+  claim every bit: Int {
+    holds(target, bit) == (holds(old target, bit) != holds(source, bit))
+  }
+
   for k in 0..line_words { target[k] ^= source[k] }
 }
 
 pub inline fn masked(line: Line, mask: Line) -> Line {
+  claim every bit: Int {
+    holds(result, bit) == (holds(line, bit) and holds(mask, bit))
+  }
+
   var kept = line
   for k in 0..line_words { kept[k] &= mask[k] }
   kept
 }
 
 pub inline fn is_blank(line: Line) -> Bool {
+  claim if result {
+    every bit: Int { not holds(line, bit) }
+  }
+
   var seen: u64 = 0
   for word in line { seen |= word }
   seen == 0
 }
 
 pub simd fn are_blank(lines: [Line; 64]) -> Bool {
+  claim if result {
+    every line in lines {
+      every bit: Int { not holds(line, bit) }
+    }
+  }
+
   simd512.enable()
   var seen = blank_line
-  for line in lines {
+  for at, line in lines {
+    invariant every earlier in lines[..at] {
+      every bit: Int {
+        if holds(earlier, bit) { holds(seen, bit) }
+      }
+    }
+
     for k in 0..line_words { seen[k] |= line[k] }
   }
 
@@ -306,8 +377,23 @@ pub simd fn are_blank(lines: [Line; 64]) -> Bool {
 }
 
 // Returns 1 if an odd number of bits are set, and otherwise 0.
-pub inline fn parity(line: Line) -> u64 {
+pub inline fn parity_of(line: Line) -> u64 {
+  claim result == Int(odd(line_bits, bit => holds(line, bit)))
+
   var folded: u64 = 0
-  for word in line { folded ^= word }
+  for at, word in line {
+    invariant odd(64, bit => has_bit(folded, bit)) == odd(at * 64, bit => holds(line, bit))
+
+    proof parity.split(at * 64, 64, bit => holds(line, bit), bit => has_bit(word, bit))
+    proof parity.add(
+      64,
+      bit => has_bit(folded ^ word, bit),
+      bit => has_bit(folded, bit),
+      bit => has_bit(word, bit),
+    )
+    folded ^= word
+  }
+
+  proof parity_of_word(folded)
   u64(folded.count_ones() % 2)
 }

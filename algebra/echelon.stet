@@ -130,7 +130,7 @@ pub simd fn Echelon.parity_set(self, lamp: Size) -> List<u64> {
       })
     }
 
-    bits.each_in_word(pivots, bit => set[word] |= bits.parity(shared[bit]) << bit)
+    bits.each_in_word(pivots, bit => set[word] |= bits.parity_of(shared[bit]) << bit)
   }
 
   set
