@@ -161,6 +161,17 @@ pub spec fn holds(row: [u64], bit: Int) -> Bool {
   0 <= bit < row.size * 64 and has_bit(row[bit / 64], bit % 64)
 }
 
+pub spec fn is_within(word: u64, mask: u64) -> Bool {
+  every bit in 0..64 {
+    if has_bit(word, bit) { has_bit(mask, bit) }
+  }
+}
+
+// The same for one of several lines.
+pub spec fn holds_in(lines: [Line], row: Int, bit: Int) -> Bool {
+  0 <= row < lines.size and holds(lines[row], bit)
+}
+
 pub inline fn has(row: [u64], bit: Size) -> Bool {
   claim result == holds(row, bit)
 
@@ -305,6 +316,15 @@ pub inline fn each_in_word(word: u64, visit: fn(Int)) {
 
     visit(left.trailing_zeros())
     left &= left - 1
+  }
+}
+
+// A sum of lines over a word's bits can go from one that's set to the next, as `each_in_word` does.
+pub proof fn unset_bits_add_nothing(word: u64, from: Int, to: Int, lines: fn(Int, Int) -> Bool) {
+  require 0 <= from <= to, every each in from..to { not has_bit(word, each) }
+  claim every bit in 0..line_bits {
+    odd(to, each => has_bit(word, each) and lines(each, bit))
+      == odd(from, each => has_bit(word, each) and lines(each, bit))
   }
 }
 

@@ -121,6 +121,9 @@ simd fn eliminate_strip(
   // An equation that's blank here stays so, and needn't be looked at for each word.
   var unsolved = List.filled(strip.lines.size, Size(0)), kept: Size = 0
   for row, line in strip.lines {
+    invariant kept <= row and bits.is_ascending(unsolved[..kept])
+    invariant every i in 0..kept { unsolved[i] < row }
+
     unsolved[kept] = row
     kept += Int((not is_solved[row]) & (not bits.is_blank(line)))
   }
@@ -161,6 +164,14 @@ simd fn plan_step(word: Size, take candidates: Targets) -> Step {
   var others = candidates, at: Size = 0
   while at < others.list.size and mask != free {
     decreases others.list.size - at
+    invariant every bit in 0..64 {
+      if has_bit(mask, bit) {
+        tests[bit] == 0 and every target in others.list[at..] { target.row != switches[bit] }
+      }
+    }
+
+    invariant are_apart(mask, switches)
+    invariant at <= others.list.size
 
     Target { row, picks } = others.list[at]
     left = masks.bitmask_x64(bit => (picks & tests[bit]).count_ones() % 2 == 1)
@@ -171,7 +182,14 @@ simd fn plan_step(word: Size, take candidates: Targets) -> Step {
 
     pivot = left.trailing_zeros()
     test_of_pivot = tests[pivot]
+    spec tests_before = tests
     for bit in 0..64 {
+      invariant every each in 0..64 {
+        tests[each]
+          == tests_before[each]
+            ^ (if each < bit and has_bit(left, each) { test_of_pivot } else { 0 })
+      }
+
       tests[bit] ^= if ((left >> bit) & 1) == 1 { test_of_pivot } else { 0 }
     }
 
@@ -198,6 +216,17 @@ simd fn plan_step(word: Size, take candidates: Targets) -> Step {
   })
 
   Step { word, mask, switches, mixing, others: Batch.of(others) }
+}
+
+// No switch is the pivot of two lamps.
+spec fn are_apart(mask: u64, switches: [Size; 64]) -> Bool {
+  every one in 0..64 {
+    every other in 0..64 {
+      if has_bit(mask, one) and has_bit(mask, other) and one != other {
+        switches[one] != switches[other]
+      }
+    }
+  }
 }
 
 // Returns how many candidates in a row have an even number in each test. If some lamp can't be a
