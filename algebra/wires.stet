@@ -69,6 +69,18 @@ pub fn Wires.lamps(self) -> List<Int> {
   }
 }
 
+pub spec fn flips(wiring: [Wires], switch: Int, lamp: Int) -> Bool {
+  0 <= switch < wiring.size and wiring[switch].has(lamp)
+}
+
+pub spec fn are_on_board(wiring: [Wires], lamp_count: Int) -> Bool {
+  every switch in 0..wiring.size {
+    every lamp: Int {
+      if flips(wiring, switch, lamp) { 0 <= lamp < lamp_count }
+    }
+  }
+}
+
 pub spec fn is_wirable(lamps: [Int], lamp_count: Int) -> Bool {
   every at, lamp in lamps { 0 <= lamp < lamp_count and not lamps[..at].has(lamp) }
 }
