@@ -1,10 +1,14 @@
 // One step of the elimination, which finds a word's pivots and cancels their lamps elsewhere.
 
+part proofs/step
+
 import masks
 import cpu/simd512
-import ./bits { blank_line, line_words }
+import ./bits { Line, blank_line, is_within, line_words }
 import ./echelon { Strip }
-import ./sums { Batch, Target, Targets }
+import ./parity { odd }
+import ./plan { Plan }
+import ./sums { Batch, Target, Targets, picks_for }
 
 // What was done to eliminate one word's lamps.
 pub data Step {
@@ -19,10 +23,42 @@ pub data Step {
 
   // The other equations that had any of those lamps.
   others: Batch,
+
+  solved: ProofOnly<[u64; 64]>,
+}
+
+pub spec fn Step.plan(self) -> Plan {
+  Plan { word: @word, mask: @mask, switches: @switches, solved: @solved }
+}
+
+// The step's pivots are solved for their lamps, and leave no candidate with any lamp of its word.
+pub spec fn Step.is_planned_from(self, candidates: [Target]) -> Bool {
+  has_planned(@plan(), candidates, candidates.size) and @mixes_as_planned() and every row: Size {
+    picks_for(@others.targets.list, row)
+      == if @plan().bit_for(row) >= 0 { 0 } else { picks_for(candidates, row) }
+  }
+}
+
+spec fn Step.mixes_as_planned(self) -> Bool {
+  (every bit in 0..64 {
+    if has_bit(@mask, bit) { @mixing.list.has(mixing_of(@plan(), bit)) }
+  })
+    and every target in @mixing.list {
+      any bit in 0..64 { has_bit(@mask, bit) and target == mixing_of(@plan(), bit) }
+    }
+}
+
+spec fn mixing_of(plan: Plan, bit: Int) -> Target {
+  require 0 <= bit < 64
+
+  Target { row: plan.switches[bit], picks: (plan.solved[bit] & plan.mask) ^ (u64(1) << bit) }
 }
 
 // Each candidate is an unsolved equation, whose picks are its lamps in this word.
 pub simd fn Step.of(word: Size, take candidates: Targets) -> Step {
+  proved require sums.are_in_order(candidates.list)
+  claim result.word == word and result.is_planned_from(candidates.list)
+
   simd512.enable()
   var mask: u64 = 0, switches = [Size(0); 64]
 
@@ -33,102 +69,173 @@ pub simd fn Step.of(word: Size, take candidates: Targets) -> Step {
   // Each lamp that's still free has a set of lamps, of which every pivot has an even number. A
   // candidate with an odd number is no sum of the pivots, and would be left with that lamp.
   var tests = [u64(0); 64], free = candidates.picked
-  bits.each_in_word(free, bit => tests[bit] = u64(1) << bit)
+  bits.each_in_word(free, bit => {
+    invariant every each in 0..64 {
+      tests[each] == if each < bit and has_bit(free, each) { u64(1) << each } else { 0 }
+    }
 
+    tests[bit] = u64(1) << bit
+  })
+
+  spec all = candidates.list
+  proof nothing_is_planned(Plan { word, mask, switches, solved }, all)
   var others = candidates, at: Size = 0
   while at < others.list.size and mask != free {
     decreases others.list.size - at
-    invariant every bit in 0..64 {
-      if has_bit(mask, bit) {
-        tests[bit] == 0 and every target in others.list[at..] { target.row != switches[bit] }
-      }
-    }
+    invariant has_planned(Plan { word, mask, switches, solved }, all, at)
+    invariant has_tests(Plan { word, mask, switches, solved }, tests, free)
+    invariant has_skipped(others.list, all, mask, switches, at)
 
-    invariant are_apart(mask, switches)
-    invariant at <= others.list.size
-
+    spec before = Plan { word, mask, switches, solved }
     Target { row, picks } = others.list[at]
-    left = masks.bitmask_x64(bit => (picks & tests[bit]).count_ones() % 2 == 1)
+    prove others.list[at] == all[at]
+    proof tests_find_lamps(before, tests, free, picks)
+    left = failed_tests(picks, tests)
     if left == 0 {
-      at += 1 + count_passing(others.list[at + 1..], tests, free ^ mask)
+      passing = 1 + count_passing(others.list[at + 1..], tests, free ^ mask)
+      prove every each in at + 1..at + passing { others.list[at + 1..][each - at - 1] == all[each] }
+      proof passing_are_planned(before, tests, free, all, at, at + passing)
+      at += passing
       continue
     }
 
     pivot = left.trailing_zeros()
-    test_of_pivot = tests[pivot]
+    prove has_bit(left, pivot)
     spec tests_before = tests
-    for bit in 0..64 {
-      invariant every each in 0..64 {
-        tests[each]
-          == tests_before[each]
-            ^ (if each < bit and has_bit(left, each) { test_of_pivot } else { 0 })
-      }
-
-      tests[bit] ^= if ((left >> bit) & 1) == 1 { test_of_pivot } else { 0 }
-    }
+    test_of_pivot = tests[pivot]
+    add_where(edit tests, left, test_of_pivot)
 
     // Substitute the earlier pivots into this equation, and then this one into them.
-    var equation = picks & ~mask
-    for bit in 0..64 {
-      equation ^= if ((picks >> bit) & 1) == 1 { solved[bit] } else { 0 }
-    }
-
-    rest = equation ^ (u64(1) << pivot)
-    for bit in 0..64 {
-      solved[bit] ^= if ((solved[bit] >> pivot) & 1) == 1 { rest } else { 0 }
-    }
-
-    solved[pivot] = equation
+    equation = substitute(picks, mask, solved, proof_only(before))
+    substitute_into(edit solved, pivot, equation)
     switches[pivot] = row
     mask |= u64(1) << pivot
+
+    spec next = Plan { word, mask, switches, solved }
+    proof pivot_is_added(before, next, pivot, all[at], equation, free)
+    proof tests_follow_pivot(before, next, pivot, all[at], tests_before, tests, free)
+    proof pivot_is_planned(before, next, pivot, all, at)
+    spec others_before = others.list
     others.skip(at)
+    proof pivot_is_skipped(others_before, all, before, next, pivot, at)
     at += 1
   }
 
+  spec last = Plan { word, mask, switches, solved }
+  prove at < all.size or at == all.size
+  prove mask == free or at == all.size
+  proof passing_are_planned(last, tests, free, all, at, all.size)
+  prove are_apart(last)
   mixing = Targets.of_bits(mask, bit => {
     Target { row: switches[bit], picks: (solved[bit] & mask) ^ (u64(1) << bit) }
   })
 
-  Step { word, mask, switches, mixing, others: Batch.of(others) }
+  proof pivots_are_skipped(others.list, all, last, at)
+  Step { word, mask, switches, mixing, others: Batch.of(others), solved: proof_only(solved) }
 }
 
-// No switch is the pivot of two lamps.
-spec fn are_apart(mask: u64, switches: [Size; 64]) -> Bool {
-  every one in 0..64 {
-    every other in 0..64 {
-      if has_bit(mask, one) and has_bit(mask, other) and one != other {
-        switches[one] != switches[other]
-      }
-    }
+inline fn failed_tests(picks: u64, tests: [u64; 64]) -> u64 {
+  claim every bit in 0..64 { has_bit(result, bit) == fails_test(picks, tests[bit]) }
+
+  masks.bitmask_x64(bit => (picks & tests[bit]).count_ones() % 2 == 1)
+}
+
+// Adds one word into each of those that `places` marks.
+inline fn add_where(edit words: [u64; 64], places: u64, added: u64) {
+  claim every bit in 0..64 {
+    words[bit] == (old words)[bit] ^ (if has_bit(places, bit) { added } else { 0 })
   }
+
+  for bit in 0..64 {
+    words[bit] ^= if ((places >> bit) & 1) == 1 { added } else { 0 }
+  }
+}
+
+inline fn substitute(picks: u64, mask: u64, solved: [u64; 64], plan: ProofOnly<Plan>) -> u64 {
+  proved require plan.mask == mask
+    and plan.solved == solved
+    and every bit in 0..64 { has_bit(mask, bit) or solved[bit] == 0 }
+  claim every column in 0..64 { has_bit(result, column) == substituted(plan, picks, column) }
+
+  var equation = picks & ~mask
+  for bit in 0..64 {
+    invariant every column in 0..64 {
+      has_bit(equation, column)
+        == ((column >= bit and has_bit(picks & ~mask, column))
+          != odd(bit, lamp => has_bit(picks, lamp) and solved_bit(plan, lamp, column)))
+    }
+
+    equation ^= if ((picks >> bit) & 1) == 1 { solved[bit] } else { 0 }
+  }
+
+  equation
+}
+
+inline fn substitute_into(edit solved: [u64; 64], pivot: Size, equation: u64) {
+  claim is_substituted_into(solved, old solved, pivot, equation)
+
+  rest = equation ^ (u64(1) << pivot)
+  for bit in 0..64 {
+    invariant every each in 0..64 {
+      solved[each]
+        == (old solved)[each]
+          ^ (if each < bit and has_bit((old solved)[each], pivot) { rest } else { 0 })
+    }
+
+    solved[bit] ^= if ((solved[bit] >> pivot) & 1) == 1 { rest } else { 0 }
+  }
+
+  solved[pivot] = equation
 }
 
 // Returns how many candidates in a row have an even number in each test. If some lamp can't be a
 // pivot, that's all the rest, so this packs the `open` tests together to run only those.
 simd fn count_passing(candidates: [Target], tests: [u64; 64], open: u64) -> Size {
+  claim result <= candidates.size
+    and every at in 0..result { passes(candidates[at].picks, tests, open) }
+
   simd512.enable()
   var packed = [blank_line; 64 / line_words], count: Size = 0
+  spec var places = [0; 64]
   bits.each_in_word(open, bit => {
+    invariant count <= bit and every each in 0..bit {
+      if has_bit(open, each) {
+        0 <= places[each] < count
+          and packed[places[each] / line_words][places[each] % line_words] == tests[each]
+      }
+    }
+
     packed[count / line_words][count % line_words] = tests[bit]
+    spec places[bit] = count
     count += 1
   })
 
   for at, candidate in candidates {
-    for some_tests in packed[..count.ceil_div(line_words)] {
-      var odd: u8 = 0
-      for k in 0..line_words {
-        odd |= if ((candidate.picks & some_tests[k]).count_ones() & 1) == 1 {
-          u8(1) << k
-        } else {
-          0
-        }
+    invariant every done in 0..at { passes(candidates[done].picks, tests, open) }
+
+    for line, some_tests in packed[..count.ceil_div(line_words)] {
+      invariant every place in 0..line * line_words {
+        not fails_test(candidate.picks, packed[place / line_words][place % line_words])
       }
 
-      if odd != 0 { return at }
+      if fails_any(candidate.picks, some_tests) { return at }
     }
   }
 
   candidates.size
+}
+
+inline fn fails_any(picks: u64, tests: Line) -> Bool {
+  claim result == any k in 0..line_words { fails_test(picks, tests[k]) }
+
+  var failed: u8 = 0
+  for k in 0..line_words {
+    invariant (failed != 0) == any done in 0..k { fails_test(picks, tests[done]) }
+
+    failed |= if ((picks & tests[k]).count_ones() & 1) == 1 { u8(1) << k } else { 0 }
+  }
+
+  failed != 0
 }
 
 // Does the step in one strip.

@@ -40,6 +40,12 @@ pub spec fn have_distinct_rows(targets: [Target]) -> Bool {
   }
 }
 
+pub spec fn are_in_order(targets: [Target]) -> Bool {
+  every later in 0..targets.size {
+    every at in 0..later { targets[at].row < targets[later].row }
+  }
+}
+
 // One bit of the sum of the sources that are picked.
 pub spec fn picked_sum(picks: u64, sources: [Line], bit: Int) -> Bool {
   opaque
@@ -70,6 +76,7 @@ pub inline fn Targets.among(
     rows.has(target.row) and target.picks == picks_of(target.row)
   }
 
+  claim are_in_order(result.list)
   claim every row in rows { picks_for(result.list, row) == picks_of(row) }
 
   var list = room
@@ -83,7 +90,7 @@ pub inline fn Targets.among(
         and is_within(list[i].picks, picked)
     }
 
-    invariant have_distinct_rows(list[..kept])
+    invariant are_in_order(list[..kept])
     invariant every earlier in rows[..at] {
       picks_of(earlier) == 0 or any i in 0..kept { list[i].row == earlier }
     }
