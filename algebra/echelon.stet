@@ -10,31 +10,87 @@
 // pivots whose reduced equations add up to its lamps.
 
 import cpu/simd512
-import ./bits { Line, blank_line, line_words }
+import ./bits { Line, blank_line, holds, line_bits, line_words }
+import ./model { Model }
 import ./sums { Targets }
 
 // One line of each switch's row. On a board such as a grid most lines are blank, so this also has
 // a range of words, outside of which no pivot has anything here.
 pub data Strip { lines: List<Line> = [], first_word: Size = 0, end_word: Size = 0 }
 
-// Words have to be marked in ascending order.
 pub fn Strip.mark_used_by(edit self, word: Size) {
-  if @end_word == 0 { @first_word = word }
-  @end_word = word + 1
+  @first_word = if @end_word == 0 { word } else { min(@first_word, word) }
+  @end_word = max(@end_word, word + 1)
 }
 
-fn Strip.is_used_by(self, word: Size) -> Bool { @first_word <= word < @end_word }
+pub fn Strip.is_used_by(self, word: Size) -> Bool { @first_word <= word < @end_word }
 
-pub data Echelon {
+// The strip has the model's bits for its 512 lamps, and its range leaves out no pivot's.
+pub spec fn Strip.shows(self, model: Model, at: Int) -> Bool {
+  0 <= at < model.words / line_words
+    and model.words <= 1 << 56
+    and @lines.size == model.wiring.size
+    and (every switch in 0..@lines.size {
+      every bit in 0..line_bits {
+        bits.holds_in(@lines, switch, bit) == model.cell(switch, at * line_bits + bit)
+      }
+    })
+    and every lamp in 0..model.width() {
+      every bit in 0..line_bits {
+        if model.cell(model.switch_of(lamp), at * line_bits + bit) { @is_used_by(lamp / 64) }
+      }
+    }
+}
+
+pub type Echelon {
   strips: List<Strip>,
 
   // A row that marks the lamps that are pivots, and for each of those lamps, whose row it has.
-  pivot_lamps: List<u64>,
-  pivot_switches: List<Size>,
+  pub readonly pivot_lamps: List<u64>,
+  pub readonly pivot_switches: List<Size>,
+
+  // The same bits as a plain table, which is what the proofs reason about.
+  pub readonly model: ProofOnly<Model>,
+}
+  claim @model.is_finished()
+  claim are_strips_of(@strips, @model) and marks_pivots(@pivot_lamps, @pivot_switches, @model)
+
+pub fn Echelon.of(
+  take strips: List<Strip>,
+  take pivot_lamps: List<u64>,
+  take pivot_switches: List<Size>,
+  model: ProofOnly<Model>,
+) -> Echelon {
+  proved require model.is_finished()
+    and are_strips_of(strips, model)
+    and marks_pivots(pivot_lamps, pivot_switches, model)
+  claim identical(result.model, model)
+
+  Echelon { strips, pivot_lamps, pivot_switches, model }
+}
+
+pub spec fn are_strips_of(strips: [Strip], model: Model) -> Bool {
+  strips.size * line_words == model.words and every at, strip in strips { strip.shows(model, at) }
+}
+
+pub spec fn marks_pivots(lamps: [u64], switches: [Size], model: Model) -> Bool {
+  lamps.size == model.words
+    and switches.size == model.lamp_count
+    and model.words == bits.words_for(model.lamp_count)
+    and every lamp in 0..model.width() {
+      holds(lamps, lamp) == model.is_pivot(lamp)
+        and (not model.is_pivot(lamp)
+          or (lamp < switches.size and switches[lamp] == model.switch_of(lamp)))
+    }
 }
 
 // Returns a mask of the columns in a strip that are ahead of a word's pivots.
 pub inline fn columns_ahead(word: Size, pivots: u64, strip: Size) -> Line {
+  claim every bit in 0..line_bits {
+    lamp = strip * line_bits + bit
+    holds(result, bit) == (lamp >= word * 64 and not has_bit(pivots, lamp - word * 64))
+  }
+
   var ahead = blank_line
   for k in 0..line_words {
     at = strip * line_words + k

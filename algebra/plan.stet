@@ -242,17 +242,14 @@ proof fn pivot_is_cleared(plan: Plan, model: Model, bit: Int, lamp: Int) {
 }
 
 // A lamp that no unsolved switch has stays that way.
-proof fn blank_column_is_kept(plan: Plan, model: Model, lamp: Int) {
-  require every bit in 0..64 { not model.cell(plan.switch_of(bit), lamp) }
-  claim every bit in 0..64 { not plan.mixed(model, bit, lamp) } by {
-    parity.nothing(64, other => plan.takes(bit, other) and model.cell(plan.switch_of(other), lamp))
+pub proof fn Plan.blank_column_is_kept(self, model: Model, lamp: Int) {
+  require every bit in 0..64 { not model.cell(@switch_of(bit), lamp) }
+  claim every bit in 0..64 { not @mixed(model, bit, lamp) } by {
+    parity.nothing(64, other => @takes(bit, other) and model.cell(@switch_of(other), lamp))
   }
 
-  claim every switch in 0..model.wiring.size { not plan.added(model, switch, lamp) } by {
-    parity.nothing(
-      64,
-      bit => model.factor(switch, plan.word * 64 + bit) and plan.mixed(model, bit, lamp),
-    )
+  claim every switch in 0..model.wiring.size { not @added(model, switch, lamp) } by {
+    parity.nothing(64, bit => model.factor(switch, @word * 64 + bit) and @mixed(model, bit, lamp))
   }
 }
 
@@ -284,7 +281,7 @@ proof fn bit_stays_in_place(plan: Plan, model: Model, switch: Int, lamp: Int) {
       if has_bit(plan.mask, bit) { model.is_in_place(plan.switch_of(bit), lamp) }
     }
 
-    blank_column_is_kept(plan, model, lamp)
+    plan.blank_column_is_kept(model, lamp)
   }
 
   if model.is_solved(switch) {

@@ -37,6 +37,8 @@ pub type Solver {
 
 // `wiring` has the lamps that each switch flips.
 pub fn Solver.new(lamp_count: Size, wiring: [Wires]) -> Solver {
+  proved require wires.are_on_board(wiring, lamp_count)
+
   echelon = elimination.eliminate(lamp_count, wiring)
   var pivot_of = List<Size?>.filled(wiring.size, none)
   for lamp in bits.numbers_in(echelon.pivot_lamps) { pivot_of[echelon.pivot_switches[lamp]] = lamp }

@@ -1,11 +1,12 @@
 // One step of the elimination, which finds a word's pivots and cancels their lamps elsewhere.
 
-part proofs/step
+part proofs/step, proofs/apply
 
 import masks
 import cpu/simd512
-import ./bits { Line, blank_line, is_within, line_words }
+import ./bits { Line, blank_line, holds, holds_in, is_within, line_bits, line_words }
 import ./echelon { Strip }
+import ./model { Model }
 import ./parity { odd }
 import ./plan { Plan }
 import ./sums { Batch, Target, Targets, picks_for }
@@ -36,6 +37,18 @@ pub spec fn Step.is_planned_from(self, candidates: [Target]) -> Bool {
   has_planned(@plan(), candidates, candidates.size) and @mixes_as_planned() and every row: Size {
     picks_for(@others.targets.list, row)
       == if @plan().bit_for(row) >= 0 { 0 } else { picks_for(candidates, row) }
+  }
+}
+
+// The step can be the model's next one.
+pub spec fn Step.fits(self, model: Model) -> Bool {
+  @plan().fits(model) and @mixes_as_planned() and every switch: Size {
+    every bit in 0..64 {
+      has_bit(picks_for(@others.targets.list, switch), bit)
+        == (@plan().bit_for(switch) < 0
+          and not model.is_solved(switch)
+          and model.cell(switch, @word * 64 + bit))
+    }
   }
 }
 
@@ -239,30 +252,115 @@ inline fn fails_any(picks: u64, tests: Line) -> Bool {
 }
 
 // Does the step in one strip.
-pub simd fn Step.apply(self, edit strip: Strip, at: Size) {
+pub simd fn Step.apply(self, edit strip: Strip, at: Size, model: ProofOnly<Model>) {
+  proved require @fits(model) and strip.shows(model, at)
+  claim strip.shows(@plan().after(model), at)
+
   simd512.enable()
   var sources = [blank_line; 64]
-  bits.each_in_word(@mask, bit => sources[bit] = strip.lines[@switches[bit]])
+  @gather(edit sources, strip.lines, [u64.max_value(); line_words])
+  prove are_pivot_lines(sources, @plan(), model, at)
 
   // On a board such as a grid, most lines are blank.
-  if bits.are_blank(sources) { return }
+  if bits.are_blank(sources) {
+    prove every pivot in 0..64 {
+      every bit in 0..line_bits { not holds_in(sources, pivot, bit) }
+    }
+
+    proof blank_lines_change_nothing(self, model, strip, at)
+    return
+  }
 
   strip.mark_used_by(@word)
-  edit lines = strip.lines[..]
-  @mixing.add_to(edit lines, sources)
-  if at < @word / line_words { return }
+  @mixing.add_to(edit strip.lines, sources)
+  proof mixing_is_added(self, model, at, (old strip).lines, strip.lines, sources)
+  if at >= @word / line_words {
+    @clear_others(edit strip.lines, edit sources, at, model)
+    if at == @word / line_words { @record_mixing(edit strip.lines, model) }
+  } else {
+    proof earlier_strip_is_done(self, model, at, strip.lines)
+  }
 
-  // The other equations keep their bits in the pivots' columns, as a record of what was added.
-  ahead = echelon.columns_ahead(@word, @mask, at)
-  bits.each_in_word(@mask, bit => sources[bit] = bits.masked(lines[@switches[bit]], ahead))
-  if not bits.are_blank(sources) { @others.add_to(edit lines, sources) }
+  proof marked_strip_shows_step(self, model, old strip, strip, at)
+}
 
-  // In the pivots' own columns, each now has just its own bit. The mixing is recorded there
-  // instead.
-  if at == @word / line_words {
-    for pivot in @mixing.list {
-      edit word = lines[pivot.row][@word % line_words]
-      word = (word & ~@mask) | pivot.picks
+// Copies the columns that are kept of each pivot's line, to that pivot's place.
+inline fn Step.gather(self, edit sources: [Line; 64], lines: [Line], kept: Line) {
+  claim every pivot in 0..64 {
+    every bit in 0..line_bits {
+      holds_in(sources, pivot, bit)
+        == if has_bit(@mask, pivot) {
+          holds_in(lines, @switches[pivot], bit) and holds(kept, bit)
+        } else {
+          holds_in(old sources, pivot, bit)
+        }
     }
+  }
+
+  bits.each_in_word(@mask, next => {
+    invariant every pivot in 0..64 {
+      every bit in 0..line_bits {
+        holds_in(sources, pivot, bit)
+          == if pivot < next and has_bit(@mask, pivot) {
+            holds_in(lines, @switches[pivot], bit) and holds(kept, bit)
+          } else {
+            holds_in(old sources, pivot, bit)
+          }
+      }
+    }
+
+    sources[next] = bits.masked(lines[@switches[next]], kept)
+  })
+}
+
+// The other equations keep their bits in the pivots' columns, as a record of what was added.
+inline fn Step.clear_others(
+  self,
+  edit lines: [Line],
+  edit sources: [Line; 64],
+  at: Size,
+  model: ProofOnly<Model>,
+) {
+  proved require @fits(model)
+    and has_reached(:mixed, lines, @plan(), model, at)
+    and are_pivot_lines(sources, @plan(), model, at)
+    and at < model.words / line_words
+  claim has_reached(:cleared, lines, @plan(), model, at)
+
+  @gather(edit sources, lines, echelon.columns_ahead(@word, @mask, at))
+  prove are_lines_ahead(sources, @plan(), model, at)
+  proof others_get_their_sums(self, model, at, sources)
+  proof blank_sources_add_nothing(sources)
+  if not bits.are_blank(sources) { @others.add_to(edit lines, sources) }
+}
+
+// In the pivots' own columns, each now has just its own bit. The mixing is recorded there instead.
+inline fn Step.record_mixing(self, edit lines: [Line], model: ProofOnly<Model>) {
+  proved require @fits(model) and has_reached(:cleared, lines, @plan(), model, @word / line_words)
+  claim has_reached(:recorded, lines, @plan(), model, @word / line_words)
+
+  for done, pivot in @mixing.list {
+    invariant every switch in 0..lines.size {
+      every bit in 0..line_bits {
+        is_done = any each in 0..done { @mixing.list[each].row == switch }
+        holds_in(lines, switch, bit) == cell_at(
+          if is_done { :recorded } else { :cleared },
+          @plan(),
+          model,
+          switch,
+          @word / line_words * line_bits + bit,
+        )
+      }
+    }
+
+    prove @plan().bit_for(pivot.row) >= 0
+      and pivot == mixing_of(@plan(), @plan().bit_for(pivot.row))
+    prove every bit in 0..64 {
+      has_bit(pivot.picks, bit)
+        == (@plan().takes(@plan().bit_for(pivot.row), bit) != (@plan().bit_for(pivot.row) == bit))
+    }
+
+    edit word = lines[pivot.row][@word % line_words]
+    word = (word & ~@mask) | pivot.picks
   }
 }

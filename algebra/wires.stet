@@ -46,8 +46,18 @@ pub inline fn Wires.flip_in(self, edit row: [u64]) {
 
 // Does the same in just one line of such a row.
 pub inline fn Wires.flip_in_line(self, edit line: Line, at: Size) {
+  claim every bit in 0..line_bits {
+    bits.holds(line, bit) == (bits.holds(old line, bit) != @has(at * line_bits + bit))
+  }
+
   match self {
-    :listed(count, lamps) => for lamp in lamps[..count] {
+    :listed(count, lamps) => for done, lamp in lamps[..count] {
+      invariant every bit in 0..line_bits {
+        bits.holds(line, bit)
+          == (bits.holds(old line, bit)
+            != (lamps[..done].count(listed => listed == at * line_bits + bit) % 2 == 1))
+      }
+
       if lamp / line_bits == at { bits.flip(edit line, lamp % line_bits) }
     }
     :packed(flipped) => bits.xor_line(edit line, bits.line_at(flipped, at))
