@@ -3,6 +3,8 @@
 // A position's *terms* are the columns whose reduced equations add up to it. It has just one set of
 // them, and can be solved if they're all pivots.
 
+part proofs/expansion
+
 import ./bits
 import ./model { Model }
 import ./parity { bit_of, odd }
@@ -13,6 +15,10 @@ pub spec fn row_where(size: Int, is_set: fn(Int) -> Bool) -> List<Bool> {
   claim every at in 0..size { bit_of(result, at) == is_set(at) }
 
   range_list(0, size).map(at => is_set(at))
+}
+
+pub spec fn row_of(model: Model, switch: Int) -> List<Bool> {
+  row_where(model.width(), lamp => model.cell(switch, lamp))
 }
 
 // One bit of the sum of the rows of a word's pivots, for those that `row` marks.
