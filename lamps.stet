@@ -61,6 +61,7 @@ pub type Board {
   wiring: Frozen<List<Wires>>,
   solver: Frozen<Solver>,
 }
+  claim @solver.model().lamp_count == @lamp_count and identical(@solver.model().wiring, @wiring)
 
 // Reading less wiring than this is quicker than waking other cores to help.
 const least_lamps_to_share = 10_000
@@ -188,6 +189,7 @@ pub fn Board.start(self, lit: [Int]) -> Game fails UnknownLamp | Impossible {
 }
 
 fn Board.position(self, lit: [Int]) -> List<u64> fails UnknownLamp {
+  claim if succeeds { result.size == bits.words_for(@lamp_count) }
   claim if succeeds {
     every lamp: Int { bits.holds(result, lamp) == lit.has(lamp) }
   }

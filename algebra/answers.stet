@@ -17,6 +17,18 @@ pub spec fn row_where(size: Int, is_set: fn(Int) -> Bool) -> List<Bool> {
   range_list(0, size).map(at => is_set(at))
 }
 
+pub spec fn unpacked(row: [u64]) -> List<Bool> {
+  opaque
+
+  claim every at in 0..row.size * 64 { bit_of(result, at) == bits.holds(row, at) }
+
+  row_where(row.size * 64, at => bits.holds(row, at))
+}
+
+pub spec fn packs(packed: [u64], row: [Bool]) -> Bool {
+  every at in 0..packed.size * 64 { bits.holds(packed, at) == bit_of(row, at) }
+}
+
 pub spec fn row_of(model: Model, switch: Int) -> List<Bool> {
   row_where(model.width(), lamp => model.cell(switch, lamp))
 }
@@ -84,7 +96,7 @@ pub spec fn pivots_flip(model: Model, pivots: [Bool], lamp: Int) -> Bool {
 }
 
 // Both substitutions add the rows of a word's pivots, in just some of the columns.
-proof fn picked_in_some(
+pub proof fn picked_in_some(
   model: Model,
   row: [Bool],
   word: Int,

@@ -9,9 +9,13 @@
 // A switch is *essential* if it has a pivot. Otherwise it's *redundant*, and its row marks the
 // pivots whose reduced equations add up to its lamps.
 
+part proofs/echelon
+
 import cpu/simd512
+import ./answers { expanded_from, has_only_pivots, packs, picked_rows, reduced_before, unpacked }
 import ./bits { Line, blank_line, holds, line_bits, line_words }
 import ./model { Model }
+import ./parity { bit_of, odd }
 import ./sums { Targets }
 
 // One line of each switch's row. On a board such as a grid most lines are blank, so this also has
@@ -103,37 +107,123 @@ pub inline fn columns_ahead(word: Size, pivots: u64, strip: Size) -> Line {
 // Rewrites a position as a sum of reduced equations, marked by their pivots. If it isn't one, this
 // stops, and returns the lowest lamp that's left over.
 pub simd fn Echelon.reduce(self, edit terms: [u64]) -> Size? {
+  spec lit = unpacked(old terms)
+  proved require terms.size == @model.words
+  claim (result is none) == answers.is_spanned(@model, lit)
+  claim if result is some(lamp) {
+    lamp < @model.width() and not @model.is_pivot(lamp) and answers.has_term(@model, lit, lamp)
+  } else {
+    packs(terms, reduced_before(@model, lit, @model.words))
+  }
+
   simd512.enable()
   for word, pivots in @pivot_lamps {
-    picks = terms[word] & pivots
-    if picks != 0 {
-      for strip in word / line_words..@strips.size {
-        if not @strips[strip].is_used_by(word) { continue }
-
-        sum = bits.masked(@sum_of(word, picks, strip), columns_ahead(word, pivots, strip))
-        bits.xor_line_at(edit terms, strip, sum)
-      }
+    invariant packs(terms, reduced_before(@model, lit, word))
+    invariant every lamp in 0..word * 64 {
+      if holds(terms, lamp) { @model.is_pivot(lamp) }
     }
 
+    @reduce_word(edit terms, word, proof_only(reduced_before(@model, lit, word)))
+    proof unfold reduced_before(@model, lit, word + 1)
+    prove packs(terms, reduced_before(@model, lit, word + 1))
     leftover = terms[word] & ~pivots
-    if leftover != 0 { return word * 64 + leftover.trailing_zeros() }
+    if leftover != 0 {
+      proof answers.terms_are_settled(@model, lit, word + 1)
+      prove has_bit(leftover, leftover.trailing_zeros())
+      prove holds(terms, word * 64 + leftover.trailing_zeros())
+        and not holds(@pivot_lamps, word * 64 + leftover.trailing_zeros())
+      return word * 64 + leftover.trailing_zeros()
+    }
   }
 
   none
 }
 
+// Adds what's ahead of each pivot that's marked in one word.
+inline fn Echelon.reduce_word(self, edit terms: [u64], word: Size, row: ProofOnly<List<Bool>>) {
+  proved require terms.size == @model.words and word < terms.size and packs(terms, row)
+  claim every lamp in 0..@model.width() {
+    holds(terms, lamp)
+      == (bit_of(row, lamp)
+        != (@model.is_ahead(word, lamp) and picked_rows(@model, row, word, lamp)))
+  }
+
+  pivots = @pivot_lamps[word]
+  picks = terms[word] & pivots
+  prove every bit in 0..64 {
+    has_bit(pivots, bit) == holds(@pivot_lamps, word * 64 + bit)
+      and has_bit(terms[word], bit) == holds(terms, word * 64 + bit)
+  }
+
+  prove are_picks(@model, picks, row, word)
+  proof no_picks_add_nothing(@model, picks, row, word)
+  if picks == 0 { return }
+
+  for strip in word / line_words..@strips.size {
+    invariant every lamp in 0..@model.width() {
+      holds(terms, lamp)
+        == (bit_of(row, lamp)
+          != (lamp < strip * line_bits
+            and @model.is_ahead(word, lamp)
+            and picked_rows(@model, row, word, lamp)))
+    }
+
+    proof unused_strip_adds_nothing(@model, @strips[strip], strip, row, word)
+    if not @strips[strip].is_used_by(word) { continue }
+
+    sum = @ahead(@sum_of(word, picks, strip, row), word, strip)
+    bits.xor_line_at(edit terms, strip, sum)
+  }
+}
+
 // Rewrites a sum of reduced equations as a sum of essential switches, marked by their pivots.
-pub simd fn Echelon.expand(self, edit terms: [u64]) {
+pub simd fn Echelon.expand(self, edit terms: [u64], start: ProofOnly<List<Bool>>) {
+  proved require terms.size == @model.words
+    and packs(terms, start)
+    and has_only_pivots(@model, start)
+  claim packs(terms, expanded_from(@model, start, 0))
+
   simd512.enable()
   for word in reverse 0..terms.size {
-    picks = terms[word]
-    if picks == 0 { continue }
+    invariant packs(terms, expanded_from(@model, start, word))
 
-    for strip in 0..=word / line_words {
-      if not @strips[strip].is_used_by(word) { continue }
+    proof answers.expansion_has_only_pivots(@model, start, word + 1)
+    @expand_word(edit terms, word, proof_only(expanded_from(@model, start, word + 1)))
+    proof unfold expanded_from(@model, start, word)
+  }
+}
 
-      bits.xor_line_at(edit terms, strip, @behind(@sum_of(word, picks, strip), word, strip))
+// Adds what's behind each pivot that's marked in one word.
+inline fn Echelon.expand_word(self, edit terms: [u64], word: Size, row: ProofOnly<List<Bool>>) {
+  proved require terms.size == @model.words
+    and word < terms.size
+    and packs(terms, row)
+    and has_only_pivots(@model, row)
+  claim every lamp in 0..@model.width() {
+    holds(terms, lamp)
+      == (bit_of(row, lamp)
+        != (not @model.is_ahead(word, lamp) and picked_rows(@model, row, word, lamp)))
+  }
+
+  picks = terms[word]
+  prove every bit in 0..64 { has_bit(picks, bit) == holds(terms, word * 64 + bit) }
+  prove are_picks(@model, picks, row, word)
+  proof no_picks_add_nothing(@model, picks, row, word)
+  if picks == 0 { return }
+
+  for strip in 0..word / line_words + 1 {
+    invariant every lamp in 0..@model.width() {
+      holds(terms, lamp)
+        == (bit_of(row, lamp)
+          != (lamp < strip * line_bits
+            and not @model.is_ahead(word, lamp)
+            and picked_rows(@model, row, word, lamp)))
     }
+
+    proof unused_strip_adds_nothing(@model, @strips[strip], strip, row, word)
+    if not @strips[strip].is_used_by(word) { continue }
+
+    bits.xor_line_at(edit terms, strip, @behind(@sum_of(word, picks, strip, row), word, strip))
   }
 }
 
@@ -193,19 +283,78 @@ pub simd fn Echelon.parity_set(self, lamp: Size) -> List<u64> {
 }
 
 inline fn Echelon.pivot_line(self, lamp: Size, strip: Size) -> Line {
+  claim if @model.is_pivot(lamp) {
+    every bit in 0..line_bits {
+      holds(result, bit) == @model.cell(@model.switch_of(lamp), strip * line_bits + bit)
+    }
+  }
+
   @strips[strip].lines[@pivot_switches[lamp]]
 }
 
 // Adds up one strip's lines of the pivots that are picked from a word.
-inline fn Echelon.sum_of(self, word: Size, picks: u64, strip: Size) -> Line {
+inline fn Echelon.sum_of(
+  self,
+  word: Size,
+  picks: u64,
+  strip: Size,
+  row: ProofOnly<List<Bool>>,
+) -> Line {
+  proved require are_picks(@model, picks, row, word)
+  claim every bit in 0..line_bits {
+    holds(result, bit) == picked_rows(@model, row, word, strip * line_bits + bit)
+  }
+
   var sum = blank_line
-  bits.each_in_word(picks, bit => bits.xor_line(edit sum, @pivot_line(word * 64 + bit, strip)))
+  spec var done = 0
+  bits.each_in_word(picks, pivot => {
+    invariant 0 <= done <= pivot and every each in done..pivot { not has_bit(picks, each) }
+    invariant every bit in 0..line_bits {
+      holds(sum, bit)
+        == odd(done, each => has_bit(picks, each) and pivot_bit(@model, word, each, strip, bit))
+    }
+
+    proof bits.unset_bits_add_nothing(
+      picks,
+      done,
+      pivot,
+      (each, bit) => pivot_bit(@model, word, each, strip, bit),
+    )
+    bits.xor_line(edit sum, @pivot_line(word * 64 + pivot, strip))
+    spec done = pivot + 1
+  })
+
+  proof bits.unset_bits_add_nothing(
+    picks,
+    done,
+    64,
+    (each, bit) => pivot_bit(@model, word, each, strip, bit),
+  )
+  proof picks_are_rows(@model, picks, row, word, strip)
   sum
 }
 
 // Keeps the part of a strip's line that's behind a word's pivots.
 inline fn Echelon.behind(self, line: Line, word: Size, strip: Size) -> Line {
+  claim every bit in 0..line_bits {
+    holds(result, bit) == (holds(line, bit) and not @model.is_ahead(word, strip * line_bits + bit))
+  }
+
   var kept = line
-  bits.xor_line(edit kept, bits.masked(line, columns_ahead(word, @pivot_lamps[word], strip)))
+  bits.xor_line(edit kept, @ahead(line, word, strip))
   kept
+}
+
+// Keeps the rest of it.
+inline fn Echelon.ahead(self, line: Line, word: Size, strip: Size) -> Line {
+  claim every bit in 0..line_bits {
+    holds(result, bit) == (holds(line, bit) and @model.is_ahead(word, strip * line_bits + bit))
+  }
+
+  pivots = @pivot_lamps[word]
+  prove every lamp in word * 64..word * 64 + 64 {
+    has_bit(pivots, lamp - word * 64) == holds(@pivot_lamps, lamp)
+  }
+
+  bits.masked(line, columns_ahead(word, pivots, strip))
 }

@@ -4,9 +4,11 @@
 // *rank* is its bit in that row, which is how many essential switches come before it.
 
 import parallel
+import ./answers
 import ./bits
 import ./echelon { Echelon }
 import ./elimination
+import ./model { Model }
 import ./reorder
 import ./shortcuts { Shortcuts }
 import ./solution { Solution }
@@ -35,9 +37,12 @@ pub type Solver {
   parity_sets: List<List<u64>>,
 }
 
+pub spec fn Solver.model(self) -> Model { @echelon.model }
+
 // `wiring` has the lamps that each switch flips.
 pub fn Solver.new(lamp_count: Size, wiring: [Wires]) -> Solver {
   proved require wires.are_on_board(wiring, lamp_count)
+  claim result.model().lamp_count == lamp_count and identical(result.model().wiring, wiring)
 
   echelon = elimination.eliminate(lamp_count, wiring)
   var pivot_of = List<Size?>.filled(wiring.size, none)
@@ -95,10 +100,15 @@ fn equivalents(echelon: Echelon, redundant: [Size], pivots: [Size]) -> List<List
 
 // Returns the solution that turns these lamps off, or none if no presses do.
 pub fn Solver.solve(self, lit: [u64]) -> Solution? {
+  proved require lit.size == @model().words
+
   var terms = lit.list()
   if @echelon.reduce(edit terms) is not none { return none }
 
-  @echelon.expand(edit terms)
+  @echelon.expand(
+    edit terms,
+    proof_only(answers.reduced_before(@model(), answers.unpacked(lit), @model().words)),
+  )
   var by_rank = bits.zeros(@pivots.size)
   for word, edit presses in by_rank[..@pivots.size.ceil_div(64)] {
     for bit, lamp in @pivots.chunk_up_to(word, 64) {
@@ -110,6 +120,8 @@ pub fn Solver.solve(self, lit: [u64]) -> Solution? {
 }
 
 pub fn Solver.is_solvable(self, take lit: List<u64>) -> Bool {
+  proved require lit.size == @model().words
+
   if @parity_sets.any(set => bits.count_shared(set, lit) % 2 == 1) { return false }
   if @parity_sets.size == @echelon.pivot_switches.size - @pivots.size { return true }
 
@@ -120,6 +132,8 @@ pub fn Solver.is_solvable(self, take lit: List<u64>) -> Bool {
 // For a position that can't be solved, returns some lamps of which an odd number are lit, though
 // every switch flips an even number. They're in ascending order.
 pub fn Solver.stuck_lamps(self, lit: [u64]) -> List<Int> {
+  proved require lit.size == @model().words
+
   var terms = lit.list()
   leftover = @echelon.reduce(edit terms) else panic("the position can be solved")
   bits.numbers_in(@echelon.parity_set(leftover))
