@@ -12,11 +12,14 @@
 part proofs/echelon
 
 import cpu/simd512
-import ./answers { expanded_from, has_only_pivots, packs, picked_rows, reduced_before, unpacked }
-import ./bits { Line, blank_line, holds, line_bits, line_words }
+import ./answers {
+  expanded_from, has_only_pivots, packs, picked_rows, reduced_before, row_of, unpacked,
+}
+import ./bits { Line, blank_line, holds, holds_in, line_bits, line_words }
 import ./model { Model }
 import ./parity { bit_of, odd }
-import ./sums { Targets }
+import ./reorder { holds_across }
+import ./sums { Targets, picks_for }
 
 // One line of each switch's row. On a board such as a grid most lines are blank, so this also has
 // a range of words, outside of which no pivot has anything here.
@@ -229,57 +232,220 @@ inline fn Echelon.expand_word(self, edit terms: [u64], word: Size, row: ProofOnl
 
 // Does what `expand` does for the rows of many redundant switches, and returns them as strips.
 pub simd fn Echelon.expand_all(self, switches: [Size]) -> List<List<Line>> {
+  proved require every switch in switches {
+    switch < @model.wiring.size and not @model.is_solved(switch)
+  }
+
+  claim are_expanded(result, @model, switches, 0, 0)
+
   simd512.enable()
   var expanded = @strips.map(strip => switches.map(switch => strip.lines[switch]))
+  proof rows_start_unexpanded(expanded, @strips, @model, switches)
   rows = List.filled_by(switches.size, row => Size(row))
+  prove every row in 0..switches.size { rows[row] == row }
   var sources = [blank_line; 64]
   for word in reverse 0..@pivot_lamps.size {
-    if @pivot_lamps[word] == 0 { continue }
+    invariant are_expanded(expanded, @model, switches, word, 0)
 
-    own_lines = expanded[word / line_words]
-    targets = Targets.among(rows, row => own_lines[row][word % line_words])
-    if targets.list.is_empty() { continue }
-
-    for strip in 0..=word / line_words {
-      if not @strips[strip].is_used_by(word) { continue }
-
-      bits.each_in_word(targets.picked, bit => {
-        sources[bit] = @behind(@pivot_line(word * 64 + bit, strip), word, strip)
-      })
-
-      if not bits.are_blank(sources) { targets.add_to(edit expanded[strip], sources) }
+    if @pivot_lamps[word] == 0 {
+      prove every bit in 0..64 { not holds(@pivot_lamps, word * 64 + bit) }
+      proof word_picks_nothing(expanded, @model, switches, word)
+      continue
     }
+
+    targets = targets_in(expanded[word / line_words], word % line_words, rows)
+    proof words_are_picks(expanded, @model, switches, word, targets.list)
+    if targets.list.is_empty() {
+      proof word_picks_nothing(expanded, @model, switches, word)
+      continue
+    }
+
+    for strip in 0..word / line_words + 1 {
+      invariant are_expanded(expanded, @model, switches, word + 1, strip)
+
+      spec before = expanded
+      @add_behind(
+        edit expanded[strip],
+        edit sources,
+        targets,
+        word,
+        strip,
+        proof_only(rows_so_far(@model, switches, word + 1)),
+      )
+      proof strip_is_expanded(before, expanded, @model, switches, word, strip)
+    }
+
+    proof later_strips_are_expanded(expanded, @model, switches, word)
   }
 
   expanded
 }
 
+// The strips have the switches' rows, expanded from a word on, and in the first `ahead` strips from
+// the word before it.
+pub spec fn are_expanded(
+  strips: [List<Line>],
+  model: Model,
+  switches: [Size],
+  word: Int,
+  ahead: Int,
+) -> Bool {
+  opaque
+
+  strips.size * line_words == model.words and every at, strip in strips {
+    holds_rows(strip, rows_so_far(model, switches, if at < ahead { word - 1 } else { word }), at)
+  }
+}
+
+// Each row picks what it has in word `k` of its line.
+inline fn targets_in(lines: [Line], k: Size, rows: [Size]) -> Targets {
+  proved require k < line_words
+    and rows.size == lines.size
+    and every row in 0..rows.size { rows[row] == row }
+  claim every row in 0..lines.size { picks_for(result.list, row) == lines[row][k] }
+
+  targets = Targets.among(rows, row => lines[row][k])
+  prove every row in 0..lines.size { picks_for(targets.list, rows[row]) == lines[row][k] }
+  targets
+}
+
+// Does one word of `expand_all` in one strip. `sources` is only room to work in.
+inline fn Echelon.add_behind(
+  self,
+  edit lines: [Line],
+  edit sources: [Line; 64],
+  targets: Targets,
+  word: Size,
+  strip: Size,
+  rows: ProofOnly<List<List<Bool>>>,
+) {
+  proved require word < @model.words and strip < @strips.size and holds_rows(lines, rows, strip)
+  proved require every at, row in rows { are_picks(@model, picks_for(targets.list, at), row, word) }
+  claim has_added_behind(lines, @model, rows, word, strip)
+
+  prove every row in rows {
+    every bit in 0..line_bits {
+      @strips[strip].is_used_by(word) or not picked_rows(@model, row, word, strip * line_bits + bit)
+    }
+  } by {
+    unused_strip_adds_nothing(@model, @strips[strip], strip, row, word)
+  }
+
+  if not @strips[strip].is_used_by(word) { return }
+
+  bits.each_in_word(targets.picked, pivot => {
+    invariant are_lines_behind(sources, @model, targets.picked, word, strip, pivot)
+
+    sources[pivot] = @behind(@pivot_line(word * 64 + pivot, strip), word, strip)
+  })
+
+  proof sources_add_behind(sources, @model, targets, rows, word, strip)
+  proof sums.blank_sources_add_nothing(sources)
+  if not bits.are_blank(sources) { targets.add_to(edit lines, sources) }
+}
+
 // For a lamp that isn't a pivot, returns a row with it and some lower pivots, of which every switch
 // flips an even number. There's just one such set.
 pub simd fn Echelon.parity_set(self, lamp: Size) -> List<u64> {
+  proved require not @model.is_pivot(lamp)
+  claim lamp < @model.width() and answers.is_parity_set(@model, result, lamp)
+
   simd512.enable()
   var set = List.filled(@pivot_lamps.size, u64(0))
   bits.flip(edit set, lamp)
+  proof lamp_starts_set(@model, set, lamp)
   var shared = [blank_line; 64]
-  for word in reverse 0..=lamp / 64 {
+  for word in reverse 0..lamp / 64 + 1 {
+    invariant is_parity_set_from(@model, set, lamp, word)
+
     // So far the set has only lamps that are ahead of this word's pivots.
-    pivots = @pivot_lamps[word]
-    if pivots == 0 { continue }
-
-    bits.each_in_word(pivots, bit => shared[bit] = blank_line)
-    for strip in word / line_words..=lamp / 64 / line_words {
-      if not @strips[strip].is_used_by(word) { continue }
-
-      members = bits.line_at(set, strip)
-      bits.each_in_word(pivots, bit => {
-        bits.xor_line(edit shared[bit], bits.masked(@pivot_line(word * 64 + bit, strip), members))
-      })
-    }
-
-    bits.each_in_word(pivots, bit => set[word] |= bits.parity_of(shared[bit]) << bit)
+    spec before = set
+    set[word] |= @odd_pivots(word, set, lamp / line_bits, edit shared)
+    proof word_joins_set(@model, before, set, lamp, word)
   }
 
+  proof set_is_complete(@model, set, lamp)
   set
+}
+
+// Returns the pivots of a word whose rows have an odd number of a set's lamps. Those have to be
+// from that word's strip to `last_strip`. `shared` is only room to work in.
+inline fn Echelon.odd_pivots(
+  self,
+  word: Size,
+  set: [u64],
+  last_strip: Size,
+  edit shared: [Line; 64],
+) -> u64 {
+  proved require word < @model.words
+    and set.size == @model.words
+    and word / line_words <= last_strip < @strips.size
+  proved require every lamp in 0..@model.width() {
+    if holds(set, lamp) {
+      word / line_words * line_bits <= lamp < last_strip * line_bits + line_bits
+    }
+  }
+
+  claim every pivot in 0..64 {
+    has_bit(result, pivot) == shares_odd(@model, set, word * 64 + pivot, @model.width())
+  }
+
+  pivots = @pivot_lamps[word]
+  prove every pivot in 0..64 {
+    has_bit(pivots, pivot) == holds(@pivot_lamps, word * 64 + pivot)
+  }
+
+  proof sharing_is_bounded(@model, set, word, last_strip)
+  if pivots == 0 { return 0 }
+
+  bits.each_in_word(pivots, pivot => {
+    invariant every done in 0..pivot {
+      if has_bit(pivots, done) { shared[done] == blank_line }
+    }
+
+    shared[pivot] = blank_line
+  })
+
+  prove not is_odd(blank_line) by { parity.nothing(line_bits, bit => holds(blank_line, bit)) }
+  for strip in word / line_words..last_strip + 1 {
+    invariant every pivot in 0..64 {
+      if has_bit(pivots, pivot) {
+        is_odd(shared[pivot]) == shares_odd(@model, set, word * 64 + pivot, strip * line_bits)
+      }
+    }
+
+    proof unused_strip_shares_nothing(@model, @strips[strip], strip, set, word)
+    if not @strips[strip].is_used_by(word) { continue }
+
+    members = bits.line_at(set, strip)
+    bits.each_in_word(pivots, next => {
+      invariant every pivot in 0..64 {
+        if has_bit(pivots, pivot) {
+          is_odd(shared[pivot]) == shares_odd(
+            @model,
+            set,
+            word * 64 + pivot,
+            (if pivot < next { strip + 1 } else { strip }) * line_bits,
+          )
+        }
+      }
+
+      spec before = shared[next]
+      bits.xor_line(edit shared[next], bits.masked(@pivot_line(word * 64 + next, strip), members))
+      proof strip_is_shared(@model, set, word * 64 + next, strip, before, shared[next])
+    })
+  }
+
+  var found: u64 = 0
+  bits.each_in_word(pivots, next => {
+    invariant every pivot in 0..64 {
+      has_bit(found, pivot) == (pivot < next and has_bit(pivots, pivot) and is_odd(shared[pivot]))
+    }
+
+    found |= bits.parity_of(shared[next]) << next
+  })
+
+  found
 }
 
 inline fn Echelon.pivot_line(self, lamp: Size, strip: Size) -> Line {

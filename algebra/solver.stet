@@ -45,8 +45,7 @@ pub fn Solver.new(lamp_count: Size, wiring: [Wires]) -> Solver {
   claim result.model().lamp_count == lamp_count and identical(result.model().wiring, wiring)
 
   echelon = elimination.eliminate(lamp_count, wiring)
-  var pivot_of = List<Size?>.filled(wiring.size, none)
-  for lamp in bits.numbers_in(echelon.pivot_lamps) { pivot_of[echelon.pivot_switches[lamp]] = lamp }
+  pivot_of = pivots_by_switch(echelon, wiring.size)
 
   var essential = List<Size>(), pivots = List<Size>(), redundant = List<Size>()
   var effects = List<Effect>()
@@ -54,6 +53,8 @@ pub fn Solver.new(lamp_count: Size, wiring: [Wires]) -> Solver {
   pivots.reserve(wiring.size)
   effects.reserve(wiring.size)
   for switch, pivot in pivot_of {
+    invariant every each in redundant { each < switch and not echelon.model.is_solved(each) }
+
     effects.push(:essential(essential.size))  // If it's redundant, this is replaced below.
     if pivot is some(lamp) {
       essential.push(switch)
@@ -74,6 +75,29 @@ pub fn Solver.new(lamp_count: Size, wiring: [Wires]) -> Solver {
   Solver { echelon, essential, pivots, effects, shortcuts, parity_sets }
 }
 
+fn pivots_by_switch(echelon: Echelon, switch_count: Size) -> List<Size?> {
+  proved require switch_count == echelon.model.wiring.size
+  claim result.size == switch_count
+    and every switch, pivot in result { (pivot else -1) == echelon.model.pivot_of(switch) }
+
+  var pivot_of = List<Size?>.filled(switch_count, none)
+  lamps = bits.numbers_in(echelon.pivot_lamps)
+  for done, lamp in lamps {
+    invariant every switch, pivot in pivot_of {
+      (pivot else -1)
+        == if lamps[..done].has(echelon.model.pivot_of(switch)) {
+          echelon.model.pivot_of(switch)
+        } else {
+          -1
+        }
+    }
+
+    pivot_of[echelon.pivot_switches[lamp]] = lamp
+  }
+
+  pivot_of
+}
+
 fn first_parity_sets(echelon: Echelon, lamp_count: Size) -> List<List<u64>> {
   var lamps = List<Size>()
   for lamp in 0..lamp_count {
@@ -86,6 +110,10 @@ fn first_parity_sets(echelon: Echelon, lamp_count: Size) -> List<List<u64>> {
 
 // Returns the essential switches that do the same as each redundant one.
 fn equivalents(echelon: Echelon, redundant: [Size], pivots: [Size]) -> List<List<u64>> {
+  proved require every switch in redundant {
+    switch < echelon.model.wiring.size and not echelon.model.is_solved(switch)
+  }
+
   // A batch shares its tables, so it should be large, but there should be enough to go round.
   batch_size = redundant.size.ceil_div(4).round_up(64).clamp(64, 1024)
   batches = parallel.map(redundant.chunks(batch_size).list(), batch => {

@@ -330,7 +330,7 @@ inline fn Step.clear_others(
   @gather(edit sources, lines, echelon.columns_ahead(@word, @mask, at))
   prove are_lines_ahead(sources, @plan(), model, at)
   proof others_get_their_sums(self, model, at, sources)
-  proof blank_sources_add_nothing(sources)
+  proof sums.blank_sources_add_nothing(sources)
   if not bits.are_blank(sources) { @others.add_to(edit lines, sources) }
 }
 

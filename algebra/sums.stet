@@ -55,6 +55,22 @@ pub spec fn picked_sum(picks: u64, sources: [Line], bit: Int) -> Bool {
   odd(64, source => has_bit(picks, source) and holds_in(sources, source, bit))
 }
 
+pub proof fn blank_sources_add_nothing(sources: [Line]) {
+  claim if every source in 0..64 {
+    every bit in 0..line_bits { not holds_in(sources, source, bit) }
+  } {
+    every picks: u64 {
+      every bit in 0..line_bits { not picked_sum(picks, sources, bit) }
+    }
+  } by {
+    prove every picks: u64 {
+      every bit in 0..line_bits { not picked_sum(picks, sources, bit) }
+    } by {
+      parity.nothing(64, source => has_bit(picks, source) and holds_in(sources, source, bit))
+    }
+  }
+}
+
 // Each line has had the sources that its target picks added to it.
 pub spec fn are_added(lines: [Line], before: [Line], targets: [Target], sources: [Line]) -> Bool {
   every row in 0..lines.size {

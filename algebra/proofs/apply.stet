@@ -319,22 +319,6 @@ proof fn others_get_their_sums(step: Step, model: Model, at: Int, sources: [Line
   }
 }
 
-proof fn blank_sources_add_nothing(sources: [Line]) {
-  claim if every source in 0..64 {
-    every bit in 0..line_bits { not holds_in(sources, source, bit) }
-  } {
-    every picks: u64 {
-      every bit in 0..line_bits { not sums.picked_sum(picks, sources, bit) }
-    }
-  } by {
-    prove every picks: u64 {
-      every bit in 0..line_bits { not sums.picked_sum(picks, sources, bit) }
-    } by {
-      parity.nothing(64, source => has_bit(picks, source) and holds_in(sources, source, bit))
-    }
-  }
-}
-
 proof fn marked_strip_shows_step(step: Step, model: Model, before: Strip, strip: Strip, at: Int) {
   require step.fits(model),
     before.shows(model, at),
