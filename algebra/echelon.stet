@@ -297,6 +297,26 @@ pub spec fn are_expanded(
   }
 }
 
+pub proof fn expanded_rows_are_whole(
+  strips: [List<Line>],
+  model: Model,
+  switches: [Size],
+  at: Int,
+) {
+  require are_expanded(strips, model, switches, 0, 0), 0 <= at < switches.size
+  claim every lamp in 0..model.width() {
+    holds_across(strips, at, lamp)
+      == bit_of(expanded_from(model, row_of(model, switches[at]), 0), lamp)
+  } by {
+    unfold are_expanded(strips, model, switches, 0, 0)
+    prove holds_rows(strips[lamp / line_bits], rows_so_far(model, switches, 0), lamp / line_bits)
+    prove holds_in(strips[lamp / line_bits], at, lamp % line_bits) == bit_of(
+      rows_so_far(model, switches, 0)[at],
+      lamp / line_bits * line_bits + lamp % line_bits,
+    )
+  }
+}
+
 // Each row picks what it has in word `k` of its line.
 inline fn targets_in(lines: [Line], k: Size, rows: [Size]) -> Targets {
   proved require k < line_words

@@ -137,3 +137,55 @@ pub proof fn substitute(
 
 // A row of bits, which is false beyond its ends.
 pub spec fn bit_of(row: [Bool], at: Int) -> Bool { 0 <= at < row.size and row[at] }
+
+// A sum can go through a list of the places where its terms may be true, in any order.
+pub proof fn relist(places: [Int], count: Int, term: fn(Int) -> Bool, listed: fn(Int) -> Bool) {
+  require every at, place in places { 0 <= place < count and listed(at) == term(place) }
+  require every later in 0..places.size {
+    every at in 0..later { places[at] != places[later] }
+  }
+
+  require every place in 0..count {
+    if term(place) { is_among(places, places.size, place) }
+  }
+
+  claim odd(places.size, listed) == odd(count, term)
+
+  relist_some(places, places.size, count, term, listed)
+  same(count, term, place => term(place) and is_among(places, places.size, place))
+}
+
+pub spec fn is_among(places: [Int], end: Int, place: Int) -> Bool {
+  any at in 0..min(end, places.size) { places[at] == place }
+}
+
+proof fn relist_some(
+  places: [Int],
+  end: Int,
+  count: Int,
+  term: fn(Int) -> Bool,
+  listed: fn(Int) -> Bool,
+) {
+  require 0 <= end <= places.size,
+    every at, place in places { 0 <= place < count and listed(at) == term(place) }
+  require every later in 0..places.size {
+    every at in 0..later { places[at] != places[later] }
+  }
+
+  decreases end
+  claim odd(end, listed) == odd(count, place => term(place) and is_among(places, end, place))
+
+  if end == 0 {
+    nothing(count, place => term(place) and is_among(places, end, place))
+  } else {
+    last = places[end - 1]
+    relist_some(places, end - 1, count, term, listed)
+    add(
+      count,
+      place => term(place) and is_among(places, end, place),
+      place => term(place) and is_among(places, end - 1, place),
+      place => place == last and term(place),
+    )
+    only(last, count, place => place == last and term(place))
+  }
+}

@@ -3,12 +3,15 @@
 // A solution uses only essential switches, so it's a row with a bit for each of those. A switch's
 // *rank* is its bit in that row, which is how many essential switches come before it.
 
+part proofs/solver
+
 import parallel
 import ./answers
-import ./bits
+import ./bits { Line, holds }
 import ./echelon { Echelon }
 import ./elimination
 import ./model { Model }
+import ./parity { bit_of, odd }
 import ./reorder
 import ./shortcuts { Shortcuts }
 import ./solution { Solution }
@@ -21,6 +24,9 @@ type Effect = essential(rank: Size) | redundant(List<u64>)
 // one pass over the equations to find.
 const most_parity_sets = 8
 
+// Some lamps of which every switch flips an even number. All but `lamp` are pivots.
+data ParitySet { lamp: Size, members: List<u64> }
+
 pub type Solver {
   echelon: Echelon,
 
@@ -32,12 +38,40 @@ pub type Solver {
   effects: List<Effect>,
   pub readonly shortcuts: Shortcuts,
 
-  // Sets of lamps of which every switch flips an even number, for the first lamps that aren't
-  // pivots. If there's one for every such lamp, they alone tell which positions can be solved.
-  parity_sets: List<List<u64>>,
+  // These are for the first lamps that aren't pivots. If there's one for every such lamp, they
+  // alone tell which positions can be solved.
+  parity_sets: List<ParitySet>,
+  has_all_parity_sets: Bool,
 }
+  claim wires.are_on_board(@echelon.model.wiring, @echelon.model.lamp_count)
+  claim are_ranks(@echelon.model, @essential, @pivots, @echelon.model.wiring.size)
+  claim @effects.size == @echelon.model.wiring.size
+    and every switch, effect in @effects { is_effect(@echelon.model, @essential, effect, switch) }
+  claim are_parity_sets(@echelon.model, @parity_sets)
+  claim if @has_all_parity_sets { cover_all_lamps(@echelon.model, @parity_sets) }
 
 pub spec fn Solver.model(self) -> Model { @echelon.model }
+
+// A row with a bit for each of this many essential switches.
+pub spec fn are_presses(presses: [u64], count: Int) -> Bool {
+  presses.size == bits.words_for(count) and every rank: Int {
+    if holds(presses, rank) { rank < count }
+  }
+}
+
+// Whether the switches of these ranks flip a lamp, between them.
+pub spec fn ranks_flip(wiring: [Wires], essential: [Size], presses: [u64], lamp: Int) -> Bool {
+  opaque
+
+  odd(
+    essential.size,
+    rank => holds(presses, rank) and wires.flips(wiring, switch_at(essential, rank), lamp),
+  )
+}
+
+pub spec fn switch_at(switches: [Int], at: Int) -> Int {
+  if 0 <= at < switches.size { switches[at] } else { -1 }
+}
 
 // `wiring` has the lamps that each switch flips.
 pub fn Solver.new(lamp_count: Size, wiring: [Wires]) -> Solver {
@@ -54,6 +88,14 @@ pub fn Solver.new(lamp_count: Size, wiring: [Wires]) -> Solver {
   effects.reserve(wiring.size)
   for switch, pivot in pivot_of {
     invariant every each in redundant { each < switch and not echelon.model.is_solved(each) }
+    invariant are_ranks(echelon.model, essential, pivots, switch) and effects.size == switch
+    invariant every each, effect in effects {
+      if echelon.model.is_solved(each) {
+        effect is :essential(_) and is_effect(echelon.model, essential, effect, each)
+      } else {
+        redundant.has(each)
+      }
+    }
 
     effects.push(:essential(essential.size))  // If it's redundant, this is replaced below.
     if pivot is some(lamp) {
@@ -64,15 +106,29 @@ pub fn Solver.new(lamp_count: Size, wiring: [Wires]) -> Solver {
     }
   }
 
-  (rows, parity_sets) = parallel.both_complete(
+  (rows, (parity_sets, has_all_parity_sets)) = parallel.both_complete(
     () => equivalents(echelon, redundant, pivots),
     () => first_parity_sets(echelon, lamp_count),
   )
 
   shortcuts = Shortcuts.among(rows)
-  for at, row in take rows { effects[redundant[at]] = :redundant(row) }
+  spec all_rows = rows
+  for at, row in take rows {
+    invariant effects.size == wiring.size
+    invariant every switch, effect in effects {
+      if echelon.model.is_solved(switch) or redundant[..at].has(switch) {
+        is_effect(echelon.model, essential, effect, switch)
+      } else {
+        redundant.has(switch)
+      }
+    }
 
-  Solver { echelon, essential, pivots, effects, shortcuts, parity_sets }
+    prove row == all_rows[at]
+    proof expansion_is_equivalent(echelon.model, essential, pivots, row, redundant[at])
+    effects[redundant[at]] = :redundant(row)
+  }
+
+  Solver { echelon, essential, pivots, effects, shortcuts, parity_sets, has_all_parity_sets }
 }
 
 fn pivots_by_switch(echelon: Echelon, switch_count: Size) -> List<Size?> {
@@ -98,30 +154,75 @@ fn pivots_by_switch(echelon: Echelon, switch_count: Size) -> List<Size?> {
   pivot_of
 }
 
-fn first_parity_sets(echelon: Echelon, lamp_count: Size) -> List<List<u64>> {
-  var lamps = List<Size>()
+// Also says whether those are all that there are.
+fn first_parity_sets(echelon: Echelon, lamp_count: Size) -> (List<ParitySet>, Bool) {
+  proved require lamp_count == echelon.model.lamp_count
+  claim are_parity_sets(echelon.model, result.0)
+  claim if result.1 { cover_all_lamps(echelon.model, result.0) }
+
+  var lamps = List<Size>(), are_all = true
   for lamp in 0..lamp_count {
-    if lamps.size == most_parity_sets { break }
-    if not bits.has(echelon.pivot_lamps, lamp) { lamps.push(lamp) }
+    invariant are_all and every each in lamps { not echelon.model.is_pivot(each) }
+    invariant every each in 0..lamp { echelon.model.is_pivot(each) or lamps.has(each) }
+
+    if bits.has(echelon.pivot_lamps, lamp) { continue }
+    if lamps.size == most_parity_sets {
+      are_all = false
+      break
+    }
+
+    lamps.push(lamp)
   }
 
-  parallel.map(lamps, lamp => echelon.parity_set(lamp))
+  sets = parallel.map(lamps, lamp => ParitySet { lamp, members: echelon.parity_set(lamp) })
+  prove every at, lamp in lamps { sets[at].lamp == lamp }
+  (sets, are_all)
 }
 
 // Returns the essential switches that do the same as each redundant one.
 fn equivalents(echelon: Echelon, redundant: [Size], pivots: [Size]) -> List<List<u64>> {
-  proved require every switch in redundant {
-    switch < echelon.model.wiring.size and not echelon.model.is_solved(switch)
-  }
+  proved require are_redundant(echelon.model, redundant)
+    and every pivot in pivots { pivot < echelon.model.width() }
+  claim are_expansions(echelon.model, pivots, result, redundant)
 
   // A batch shares its tables, so it should be large, but there should be enough to go round.
   batch_size = redundant.size.ceil_div(4).round_up(64).clamp(64, 1024)
-  batches = parallel.map(redundant.chunks(batch_size).list(), batch => {
-    reorder.columns(echelon.expand_all(batch), batch.size, pivots)
+  batches = parallel.filled_by(redundant.size.ceil_div(batch_size), at => {
+    expand_batch(echelon, redundant.chunk_up_to(at, batch_size), pivots)
   })
 
   var rows = List<List<u64>>()
-  for batch in take batches { rows.append(batch) }
+  for at, batch in take batches {
+    invariant are_expansions(
+      echelon.model,
+      pivots,
+      rows,
+      redundant[..min(at * batch_size, redundant.size)],
+    )
+
+    prove at * batch_size < redundant.size
+    prove are_expansions(
+      echelon.model,
+      pivots,
+      batch,
+      redundant[at * batch_size..min(at * batch_size + batch_size, redundant.size)],
+    )
+    rows.append(batch)
+  }
+
+  rows
+}
+
+fn expand_batch(echelon: Echelon, batch: [Size], pivots: [Size]) -> List<List<u64>> {
+  proved require are_redundant(echelon.model, batch)
+    and every pivot in pivots { pivot < echelon.model.width() }
+  claim are_expansions(echelon.model, pivots, result, batch)
+
+  strips = echelon.expand_all(batch)
+  rows = reorder.columns(strips, batch.size, pivots)
+  prove every at, row in rows { is_expansion(echelon.model, pivots, row, batch[at]) } by {
+    reordered_is_expansion(echelon.model, pivots, strips, batch, at, row)
+  }
 
   rows
 }
@@ -150,8 +251,8 @@ pub fn Solver.solve(self, lit: [u64]) -> Solution? {
 pub fn Solver.is_solvable(self, take lit: List<u64>) -> Bool {
   proved require lit.size == @model().words
 
-  if @parity_sets.any(set => bits.count_shared(set, lit) % 2 == 1) { return false }
-  if @parity_sets.size == @echelon.pivot_switches.size - @pivots.size { return true }
+  if @parity_sets.any(set => bits.count_shared(set.members, lit) % 2 == 1) { return false }
+  if @has_all_parity_sets { return true }
 
   var terms = lit
   @echelon.reduce(edit terms) is none
