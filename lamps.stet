@@ -9,7 +9,7 @@ import random
 import ./algebra/bits
 import ./algebra/solution { Solution }
 import ./algebra/solver { Solver }
-import ./algebra/wires { Wires, is_wirable }
+import ./algebra/wires { Wires, can_turn_off, is_wirable, turns_off }
 
 // Why a description of a board was refused.
 pub type WiringError = unknown_lamp(switch: Int, lamp: Int) | repeated_lamp(switch: Int, lamp: Int)
@@ -120,11 +120,19 @@ pub fn Board.lamps_of(self, switch: Int) -> List<Int> {
 // Returns switches that turn these lamps off, in ascending order, or none if that's impossible.
 // They can be pressed in any order.
 pub fn Board.solve(self, lit: [Int]) -> List<Int>? fails UnknownLamp {
-  solution = try @solver.solve(@position(lit))
-  bits.numbers_in(solution.presses).map(rank => Int(@solver.essential[rank]))
+  claim succeeds == @has_lamps(lit)
+  claim if succeeds { (result is not none) == @can_turn_off(lit) }
+  claim if succeeds and result is some(presses) {
+    @turns_off(presses, lit) and bits.is_ascending(presses)
+  }
+
+  @solver.switches_of(try @solver.solve(@position(lit)))
 }
 
 pub fn Board.is_solvable(self, lit: [Int]) -> Bool fails UnknownLamp {
+  claim succeeds == @has_lamps(lit)
+  claim if succeeds { result == @can_turn_off(lit) }
+
   @solver.is_solvable(@position(lit))
 }
 
@@ -150,6 +158,9 @@ pub fn Board.deal(self, presses: Int, seed: Int) -> Game fails NoSuchPuzzle {
   var rng = random.new(seed), ranks = List.filled_by(essential.size, rank => Size(rank))
   var chosen = bits.zeros(essential.size)
   for at in 0..presses {
+    invariant every rank in ranks { rank < essential.size }
+    invariant solver.are_presses(chosen, essential.size)
+
     ranks.swap(at, at + rng.below(essential.size - at))
     bits.flip(edit chosen, ranks[at])
   }
@@ -177,31 +188,46 @@ fn Board.flipped_by(self, switches: [Size]) -> List<u64> {
 
 // Starts a game from a position that was made by hand, or saved from `Game.lit_lamps`.
 pub fn Board.start(self, lit: [Int]) -> Game fails UnknownLamp | Impossible {
+  claim succeeds == (@has_lamps(lit) and @can_turn_off(lit))
+  claim (fails UnknownLamp { .. }) == not @has_lamps(lit)
+  claim if fails Impossible { stuck_lamps } { @are_stuck(stuck_lamps, lit) }
   claim if succeeds { identical(result.board, self) }
   claim if succeeds {
     every lamp: Int { bits.holds(result.lit, lamp) == lit.has(lamp) }
   }
 
   position = @position(lit)
-  solution = @solver.solve(position)
-    else fail Impossible { stuck_lamps: @solver.stuck_lamps(position) }
+  solution = @solver.solve(position) else {
+    stuck_lamps = @solver.stuck_lamps(position)
+    proof count_same(stuck_lamps, lamp => bits.holds(position, lamp), lamp => lit.has(lamp))
+    fail Impossible { stuck_lamps }
+  }
+
   Game { board: self, lit: position, solution }
 }
 
 fn Board.position(self, lit: [Int]) -> List<u64> fails UnknownLamp {
-  claim if succeeds { result.size == bits.words_for(@lamp_count) }
+  claim succeeds == @has_lamps(lit)
+  claim if succeeds {
+    @solver.is_position(result) and can_turn_off(@wiring, result) == @can_turn_off(lit)
+  }
+
   claim if succeeds {
     every lamp: Int { bits.holds(result, lamp) == lit.has(lamp) }
   }
 
-  bits.row_of(lit, @lamp_count) else {
+  row = bits.row_of(lit, @lamp_count) else {
     lamp = lit.first_where(lamp => not (0 <= lamp < @lamp_count)) else panic("all are on the board")
     fail UnknownLamp { lamp }
   }
+
+  prove every presses: [Int] { turns_off(@wiring, presses, row) == @turns_off(presses, lit) }
+  row
 }
 
 // A puzzle that's being played. It keeps its solution up to date, so a hint needs no elimination.
 pub type Game { pub readonly board: Board, lit: List<u64>, solution: Solution }
+  claim solver.are_presses(@solution.presses, @board.solver.essential.size)
 
 // Presses any switch, whether or not it was the hint. A second press undoes the first.
 pub fn Game.press(edit self, switch: Int) fails UnknownSwitch {
@@ -264,8 +290,31 @@ spec fn Board.flips(self, switch: Int, lamp: Int) -> Bool {
   0 <= switch < @wiring.size and @wiring[switch].has(lamp)
 }
 
-spec fn Board.times_flipped(self, lamp: Int, presses: [Size]) -> Int {
-  presses.count(switch => @flips(switch, lamp))
+spec fn Board.has_lamps(self, lamps: [Int]) -> Bool {
+  every lamp in lamps { 0 <= lamp < @lamp_count }
+}
+
+spec fn Board.times_flipped(self, lamp: Int, presses: [Int]) -> Int {
+  wires.times_flipped(@wiring, presses, lamp)
+}
+
+// These presses flip each lit lamp an odd number of times, and each other lamp an even number.
+spec fn Board.turns_off(self, presses: [Int], lit: [Int]) -> Bool {
+  (every switch in presses { 0 <= switch < @wiring.size })
+    and every lamp: Int { lit.has(lamp) == (@times_flipped(lamp, presses) % 2 == 1) }
+}
+
+spec fn Board.can_turn_off(self, lit: [Int]) -> Bool {
+  any presses: [Int] { @turns_off(presses, lit) }
+}
+
+// An odd number of these lamps are lit, though every switch flips an even number of them.
+spec fn Board.are_stuck(self, lamps: [Int], lit: [Int]) -> Bool {
+  bits.is_ascending(lamps)
+    and lamps.count(lamp => lit.has(lamp)) % 2 == 1
+    and every switch in 0..@wiring.size {
+      lamps.count(lamp => wires.flips(@wiring, switch, lamp)) % 2 == 0
+    }
 }
 
 // These presses flip each lit lamp an odd number of times, and each other lamp an even number.

@@ -189,3 +189,15 @@ proof fn relist_some(
     only(last, count, place => place == last and term(place))
   }
 }
+
+// An item of a list, or -1 beyond its ends.
+pub spec fn item_at(items: [Int], at: Int) -> Int {
+  if 0 <= at < items.size { items[at] } else { -1 }
+}
+
+pub proof fn counted(items: [Int], is_counted: fn(Int) -> Bool, term: fn(Int) -> Bool) {
+  require every at, item in items { term(at) == is_counted(item) }
+  claim (items.count(is_counted) % 2 == 1) == odd(items.size, term)
+
+  prove every end in 0..=items.size { (items[..end].count(is_counted) % 2 == 1) == odd(end, term) }
+}

@@ -4,14 +4,23 @@ import ./bits
 
 // `first` is the lowest bit that's set, so that a hint needs no search.
 pub type Solution { pub readonly presses: List<u64>, pub readonly first: Size? }
+  claim if @first is some(first) { bits.holds(@presses, first) }
+  claim every rank in 0..(@first else @presses.size * 64) { not bits.holds(@presses, rank) }
 
 pub fn Solution.of(take presses: List<u64>) -> Solution {
+  claim result.presses == presses
+
   first = bits.first_from(presses, 0)
   Solution { presses, first }
 }
 
 // Adds a press, or cancels it if it's already there.
 pub inline fn Solution.toggle(edit self, rank: Size) {
+  claim @presses.size == old @presses.size
+  claim every each: Int {
+    bits.holds(@presses, each) == (bits.holds(old @presses, each) != (each == rank))
+  }
+
   if @first is some(first) and first == rank {
     // `first` is at hand before `rank` has been looked up, so using it lets hints overlap.
     bits.flip(edit @presses, first)
@@ -23,6 +32,11 @@ pub inline fn Solution.toggle(edit self, rank: Size) {
 }
 
 pub fn Solution.toggle_all(edit self, presses: [u64]) {
+  claim @presses.size == old @presses.size
+  claim every each: Int {
+    bits.holds(@presses, each) == (bits.holds(old @presses, each) != bits.holds(presses, each))
+  }
+
   bits.xor_into(edit @presses, presses)
   @first = bits.first_from(@presses, 0)
 }

@@ -3,15 +3,15 @@
 // A solution uses only essential switches, so it's a row with a bit for each of those. A switch's
 // *rank* is its bit in that row, which is how many essential switches come before it.
 
-part proofs/solver
+part proofs/solver, proofs/verdicts
 
 import parallel
-import ./answers
+import ./answers { unpacked }
 import ./bits { Line, holds }
 import ./echelon { Echelon }
 import ./elimination
 import ./model { Model }
-import ./parity { bit_of, odd }
+import ./parity { bit_of, item_at, odd }
 import ./reorder
 import ./shortcuts { Shortcuts }
 import ./solution { Solution }
@@ -52,6 +52,22 @@ pub type Solver {
 
 pub spec fn Solver.model(self) -> Model { @echelon.model }
 
+pub spec fn Solver.wiring(self) -> [Wires] { @echelon.model.wiring }
+
+// A row with a bit for each lamp of the board.
+pub spec fn Solver.is_position(self, lit: [u64]) -> Bool {
+  lit.size == @echelon.model.words and every lamp: Int {
+    if holds(lit, lamp) { lamp < @echelon.model.lamp_count }
+  }
+}
+
+// The essential switches of these ranks turn these lamps off.
+pub spec fn Solver.solves(self, presses: [u64], lit: [u64]) -> Bool {
+  are_presses(presses, @essential.size) and every lamp: Int {
+    holds(lit, lamp) == ranks_flip(@wiring(), @essential, presses, lamp)
+  }
+}
+
 // A row with a bit for each of this many essential switches.
 pub spec fn are_presses(presses: [u64], count: Int) -> Bool {
   presses.size == bits.words_for(count) and every rank: Int {
@@ -65,12 +81,8 @@ pub spec fn ranks_flip(wiring: [Wires], essential: [Size], presses: [u64], lamp:
 
   odd(
     essential.size,
-    rank => holds(presses, rank) and wires.flips(wiring, switch_at(essential, rank), lamp),
+    rank => holds(presses, rank) and wires.flips(wiring, item_at(essential, rank), lamp),
   )
-}
-
-pub spec fn switch_at(switches: [Int], at: Int) -> Int {
-  if 0 <= at < switches.size { switches[at] } else { -1 }
 }
 
 // `wiring` has the lamps that each switch flips.
@@ -229,29 +241,78 @@ fn expand_batch(echelon: Echelon, batch: [Size], pivots: [Size]) -> List<List<u6
 
 // Returns the solution that turns these lamps off, or none if no presses do.
 pub fn Solver.solve(self, lit: [u64]) -> Solution? {
-  proved require lit.size == @model().words
+  proved require @is_position(lit)
+  claim (result is not none) == wires.can_turn_off(@wiring(), lit)
+  claim if result is some(solution) { @solves(solution.presses, lit) }
 
+  proof spanned_is_solvable(self, lit)
   var terms = lit.list()
   if @echelon.reduce(edit terms) is not none { return none }
 
-  @echelon.expand(
-    edit terms,
-    proof_only(answers.reduced_before(@model(), answers.unpacked(lit), @model().words)),
-  )
-  var by_rank = bits.zeros(@pivots.size)
-  for word, edit presses in by_rank[..@pivots.size.ceil_div(64)] {
-    for bit, lamp in @pivots.chunk_up_to(word, 64) {
-      presses |= u64(Int(bits.has(terms, lamp))) << bit
-    }
+  @echelon.expand(edit terms, proof_only(terms_of(@model(), lit)))
+  presses = by_rank(terms, @pivots)
+  proof expansion_solves(self, lit, presses)
+  Solution.of(presses)
+}
+
+// Takes each pivot's bit from a row that has one for each lamp.
+inline fn by_rank(row: [u64], pivots: [Size]) -> List<u64> {
+  claim result.size == bits.words_for(pivots.size)
+  claim every rank: Int {
+    holds(result, rank) == (pivots.get(rank) is some(pivot) and holds(row, pivot))
   }
 
-  Solution.of(by_rank)
+  var ranks = bits.zeros(pivots.size)
+  for at in 0..pivots.size.ceil_div(64) {
+    invariant every rank: Int {
+      holds(ranks, rank)
+        == (rank < at * 64 and pivots.get(rank) is some(pivot) and holds(row, pivot))
+    }
+
+    var word: u64 = 0
+    for bit, lamp in pivots.chunk_up_to(at, 64) {
+      invariant every each in 0..64 {
+        has_bit(word, each) == (each < bit and holds(row, pivots[at * 64 + each]))
+      }
+
+      word |= u64(Int(bits.has(row, lamp))) << bit
+    }
+
+    ranks[at] = word
+  }
+
+  ranks
+}
+
+// Returns a solution's switches, in ascending order.
+pub fn Solver.switches_of(self, solution: Solution) -> List<Int> {
+  proved require are_presses(solution.presses, @essential.size)
+  claim bits.is_ascending(result) and every switch in result { @essential.has(switch) }
+  claim every lamp: Int {
+    (wires.times_flipped(@wiring(), result, lamp) % 2 == 1)
+      == ranks_flip(@wiring(), @essential, solution.presses, lamp)
+  }
+
+  ranks = bits.numbers_in(solution.presses)
+  switches = ranks.map(rank => Int(@essential[rank]))
+  proof @listed_ranks_flip(solution.presses, ranks, switches)
+  switches
 }
 
 pub fn Solver.is_solvable(self, take lit: List<u64>) -> Bool {
-  proved require lit.size == @model().words
+  proved require @is_position(lit)
+  claim result == wires.can_turn_off(@wiring(), lit)
 
-  if @parity_sets.any(set => bits.count_shared(set.members, lit) % 2 == 1) { return false }
+  proof spanned_is_solvable(self, lit)
+  proof parity_sets_tell(self, lit)
+  for at, set in @parity_sets {
+    invariant every earlier in @parity_sets[..at] {
+      not answers.has_term(@model(), unpacked(lit), earlier.lamp)
+    }
+
+    if bits.count_shared(set.members, lit) % 2 == 1 { return false }
+  }
+
   if @has_all_parity_sets { return true }
 
   var terms = lit
@@ -261,18 +322,53 @@ pub fn Solver.is_solvable(self, take lit: List<u64>) -> Bool {
 // For a position that can't be solved, returns some lamps of which an odd number are lit, though
 // every switch flips an even number. They're in ascending order.
 pub fn Solver.stuck_lamps(self, lit: [u64]) -> List<Int> {
-  proved require lit.size == @model().words
+  proved require @is_position(lit)
+  claim bits.is_ascending(result) and result.count(lamp => holds(lit, lamp)) % 2 == 1
+  claim every switch in 0..@wiring().size {
+    result.count(lamp => wires.flips(@wiring(), switch, lamp)) % 2 == 0
+  }
 
   var terms = lit.list()
   leftover = @echelon.reduce(edit terms) else panic("the position can be solved")
-  bits.numbers_in(@echelon.parity_set(leftover))
+  set = @echelon.parity_set(leftover)
+  lamps = bits.numbers_in(set)
+  proof parity_set_is_stuck(self, lit, set, leftover, lamps)
+  lamps
 }
 
 // Changes a position's solution into that of the position after a press. Solutions add up as
 // positions do, so this gives what `solve` would.
 pub inline fn Solver.follow_press(self, edit solution: Solution, switch: Size) {
+  proved require are_presses(solution.presses, @essential.size)
+  claim are_presses(solution.presses, @essential.size)
+  claim every lamp: Int {
+    ranks_flip(@wiring(), @essential, solution.presses, lamp)
+      == (ranks_flip(@wiring(), @essential, old solution.presses, lamp)
+        != wires.flips(@wiring(), switch, lamp))
+  }
+
+  claim every rank, own in @essential {
+    if own == switch {
+      every each: Int {
+        holds(solution.presses, each) == (holds(old solution.presses, each) != (each == rank))
+      }
+    }
+  }
+
   match @effects[switch] {
-    :essential(rank) => solution.toggle(rank)
-    :redundant(equivalent) => solution.toggle_all(equivalent)
+    :essential(rank) => {
+      solution.toggle(rank)
+      proof one_rank_adds_its_switch(
+        @wiring(),
+        @essential,
+        old solution.presses,
+        solution.presses,
+        rank,
+      )
+    }
+    :redundant(equivalent) => {
+      solution.toggle_all(equivalent)
+      proof ranks_add_up(@wiring(), @essential, solution.presses, old solution.presses, equivalent)
+    }
   }
 }

@@ -83,6 +83,21 @@ pub spec fn flips(wiring: [Wires], switch: Int, lamp: Int) -> Bool {
   0 <= switch < wiring.size and wiring[switch].has(lamp)
 }
 
+pub spec fn times_flipped(wiring: [Wires], presses: [Int], lamp: Int) -> Int {
+  presses.count(switch => flips(wiring, switch, lamp))
+}
+
+// These presses flip each lit lamp an odd number of times, and each other lamp an even number.
+pub spec fn turns_off(wiring: [Wires], presses: [Int], lit: [u64]) -> Bool {
+  (every switch in presses { 0 <= switch < wiring.size }) and every lamp: Int {
+    bits.holds(lit, lamp) == (times_flipped(wiring, presses, lamp) % 2 == 1)
+  }
+}
+
+pub spec fn can_turn_off(wiring: [Wires], lit: [u64]) -> Bool {
+  any presses: [Int] { turns_off(wiring, presses, lit) }
+}
+
 pub spec fn are_on_board(wiring: [Wires], lamp_count: Int) -> Bool {
   every switch in 0..wiring.size {
     every lamp: Int {

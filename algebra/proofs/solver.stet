@@ -51,7 +51,7 @@ proof fn ranks_flip_as_pivots(
       pivots,
       model.width(),
       pivot => bit_of(row, pivot) and model.flips(model.switch_of(pivot), lamp),
-      rank => holds(presses, rank) and wires.flips(model.wiring, switch_at(essential, rank), lamp),
+      rank => holds(presses, rank) and wires.flips(model.wiring, item_at(essential, rank), lamp),
     )
   }
 }
@@ -69,7 +69,7 @@ proof fn nothing_flips_off_board(
     if not (0 <= lamp < lamp_count) {
       parity.nothing(
         essential.size,
-        rank => holds(presses, rank) and wires.flips(wiring, switch_at(essential, rank), lamp),
+        rank => holds(presses, rank) and wires.flips(wiring, item_at(essential, rank), lamp),
       )
     }
   }
