@@ -138,14 +138,26 @@ pub fn Board.is_solvable(self, lit: [Int]) -> Bool fails UnknownLamp {
 
 // Returns the most hints that any position needs. It's the number of switches, less those whose
 // effect earlier switches can produce.
-pub fn Board.max_presses(self) -> Size { @solver.essential.size }
+pub fn Board.max_presses(self) -> Size {
+  claim (result == 0) == every switch in 0..@switch_count() {
+    every lamp: Int { not @flips(switch, lamp) }
+  }
+
+  proof @solver.has_essential_if_wired()
+  @solver.essential.size
+}
 
 // Deals a puzzle that takes exactly `presses` hints to solve, from 1 to `max_presses()`. All such
 // puzzles are equally likely, and the same seed deals the same one again.
 pub fn Board.deal(self, presses: Int, seed: Int) -> Game fails NoSuchPuzzle {
   claim if succeeds { identical(result.board, self) }
+  claim succeeds == (1 <= presses <= @max_presses())
   claim if succeeds {
-    any switches: [Size] { switches.size == presses and result.is_solved_by(switches) }
+    not result.are_lamps_off() and result.hints_left() == presses
+  }
+
+  claim if succeeds {
+    any switches: [Int] { switches.size == presses and result.is_solved_by(switches) }
   }
 
   // No set of essential switches cancels out, so these can't leave the lamps off.
@@ -159,14 +171,29 @@ pub fn Board.deal(self, presses: Int, seed: Int) -> Game fails NoSuchPuzzle {
   var chosen = bits.zeros(essential.size)
   for at in 0..presses {
     invariant every rank in ranks { rank < essential.size }
-    invariant solver.are_presses(chosen, essential.size)
+    invariant ranks.size == essential.size and chosen.size == bits.words_for(essential.size)
+    invariant every later in 0..ranks.size {
+      every each in 0..later { ranks[each] != ranks[later] }
+    }
+
+    invariant every rank: Int {
+      bits.holds(chosen, rank) == any each in 0..at { ranks[each] == rank }
+    }
 
     ranks.swap(at, at + rng.below(essential.size - at))
     bits.flip(edit chosen, ranks[at])
   }
 
   scramble = ranks[..presses].map(rank => essential[rank])
+  prove bits.are_distinct(ranks[..presses]) and bits.holds(chosen, ranks[0])
+  prove every rank: Int {
+    bits.holds(chosen, rank) == has_number(ranks[..presses], rank)
+  }
+
+  proof @solver.listed_ranks_flip(chosen, ranks[..presses], scramble)
+  proof bits.count_shows_repeats(chosen, ranks[..presses])
   game = Game { board: self, lit: @flipped_by(scramble), solution: Solution.of(chosen) }
+  proof @solver.is_empty_when_off(game.solution.presses, game.lit)
   prove game.is_solved_by(scramble)  // The presses that lit the lamps turn them off again.
   game
 }
@@ -227,7 +254,8 @@ fn Board.position(self, lit: [Int]) -> List<u64> fails UnknownLamp {
 
 // A puzzle that's being played. It keeps its solution up to date, so a hint needs no elimination.
 pub type Game { pub readonly board: Board, lit: List<u64>, solution: Solution }
-  claim solver.are_presses(@solution.presses, @board.solver.essential.size)
+  // However the game began, and whatever has been pressed, its solution turns its lamps off.
+  claim @board.solver.solves(@solution.presses, @lit)
 
 // Presses any switch, whether or not it was the hint. A second press undoes the first.
 pub fn Game.press(edit self, switch: Int) fails UnknownSwitch {
@@ -240,17 +268,36 @@ pub fn Game.press(edit self, switch: Int) fails UnknownSwitch {
     }
   }
 
+  // Each hint is a step nearer the end.
+  claim if (old self).hint() == switch { @hints_left() == (old self).hints_left() - 1 }
+
   if not (0 <= switch < @board.switch_count()) { fail UnknownSwitch { switch } }
 
   @board.wiring[switch].flip_in(edit @lit)
   @board.solver.follow_press(edit @solution, switch)
+  proof if old @solution.first is some(rank) and @board.solver.essential[rank] == switch {
+    bits.count_without(old @solution.presses, @solution.presses, rank)
+  }
 }
 
 // Returns the switch to press next, or none if the lamps are all off.
-pub fn Game.hint(self) -> Int? { @board.solver.essential[try @solution.first] }
+pub fn Game.hint(self) -> Int? {
+  claim (result is none) == @are_lamps_off()
+  claim if result is some(switch) { 0 <= switch < @board.switch_count() }
+
+  proof @board.solver.is_empty_when_off(@solution.presses, @lit)
+  @board.solver.essential[try @solution.first]
+}
 
 // Returns how many hints the player would have to follow to finish.
-pub fn Game.hints_left(self) -> Size { bits.count(@solution.presses) }
+pub fn Game.hints_left(self) -> Size {
+  claim never panics
+  claim (result == 0) == @are_lamps_off()
+
+  proof bits.count_of_empty(@solution.presses)
+  proof @board.solver.is_empty_when_off(@solution.presses, @lit)
+  bits.count(@solution.presses)
+}
 
 // The fewest presses that solve a position.
 pub type Difficulty = exactly(Size) | at_most(Size)
@@ -269,10 +316,16 @@ pub fn Game.difficulty(self, effort: Effort = 16) -> Difficulty {
   if shortcuts.are_within(effort) { :exactly(fewest) } else { :at_most(fewest) }
 }
 
-pub fn Game.is_solved(self) -> Bool { @solution.first is none }
+pub fn Game.is_solved(self) -> Bool {
+  claim result == @are_lamps_off()
+
+  proof @board.solver.is_empty_when_off(@solution.presses, @lit)
+  @solution.first is none
+}
 
 pub fn Game.is_lit(self, lamp: Int) -> Bool {
   require 0 <= lamp < @board.lamp_count
+  claim result == bits.holds(@lit, lamp)
 
   bits.has(@lit, lamp)
 }
@@ -280,6 +333,7 @@ pub fn Game.is_lit(self, lamp: Int) -> Bool {
 // Returns the position, in ascending order.
 pub fn Game.lit_lamps(self) -> List<Int> {
   claim every lamp: Int { result.has(lamp) == bits.holds(@lit, lamp) }
+  claim bits.is_ascending(result)
 
   bits.numbers_in(@lit)
 }
@@ -317,9 +371,10 @@ spec fn Board.are_stuck(self, lamps: [Int], lit: [Int]) -> Bool {
     }
 }
 
-// These presses flip each lit lamp an odd number of times, and each other lamp an even number.
-spec fn Game.is_solved_by(self, presses: [Size]) -> Bool {
-  (every switch in presses { switch < @board.wiring.size }) and every lamp: Int {
-    bits.holds(@lit, lamp) == (@board.times_flipped(lamp, presses) % 2 == 1)
-  }
+spec fn Game.is_solved_by(self, presses: [Int]) -> Bool { turns_off(@board.wiring, presses, @lit) }
+
+spec fn Game.are_lamps_off(self) -> Bool {
+  every lamp: Int { not bits.holds(@lit, lamp) }
 }
+
+spec fn has_number(numbers: [Int], number: Int) -> Bool { numbers.has(number) }

@@ -161,6 +161,10 @@ pub spec fn holds(row: [u64], bit: Int) -> Bool {
   0 <= bit < row.size * 64 and has_bit(row[bit / 64], bit % 64)
 }
 
+pub spec fn is_empty(row: [u64]) -> Bool {
+  every bit: Int { not holds(row, bit) }
+}
+
 pub spec fn is_within(word: u64, mask: u64) -> Bool {
   every bit in 0..64 {
     if has_bit(word, bit) { has_bit(mask, bit) }
@@ -211,6 +215,7 @@ pub inline fn first_from(row: [u64], word: Size) -> Size? {
 
 // Returns how many bits are set.
 pub simd fn count(row: [u64]) -> Int {
+  claim never panics
   claim result == count_below(row, row.size * 64)
 
   simd512.enable()
@@ -227,9 +232,31 @@ pub simd fn count(row: [u64]) -> Int {
 
 // How many of the bits below `end` are set.
 pub spec fn count_below(row: [u64], end: Int) -> Int {
-  claim result >= 0
+  claim 0 <= result <= max(end, 0)
 
   if end <= 0 { 0 } else { count_below(row, end - 1) + Int(holds(row, end - 1)) }
+}
+
+pub proof fn count_of_empty(row: [u64]) {
+  require row.size <= 1 << 56
+  claim (count_below(row, row.size * 64) == 0) == is_empty(row)
+
+  prove every end in 0..=row.size * 64 {
+    (count_below(row, end) == 0) == every bit in 0..end { not holds(row, bit) }
+  }
+}
+
+pub proof fn count_without(before: [u64], after: [u64], cleared: Int) {
+  require before.size == after.size, before.size <= 1 << 56, holds(before, cleared)
+  require every bit: Int {
+    holds(after, bit) == (holds(before, bit) != (bit == cleared))
+  }
+
+  claim count_below(after, after.size * 64) == count_below(before, before.size * 64) - 1
+
+  prove every end in 0..=before.size * 64 {
+    count_below(after, end) == count_below(before, end) - Int(cleared < end)
+  }
 }
 
 proof fn count_of_word(row: [u64], at: Int, end: Int) {

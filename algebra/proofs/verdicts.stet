@@ -271,3 +271,67 @@ proof fn ranks_add_up(wiring: [Wires], essential: [Size], sum: [u64], one: [u64]
     )
   }
 }
+
+spec fn by_pivot(solver: Solver, presses: [u64]) -> List<Bool> {
+  answers.row_where(solver.model().width(), pivot => any rank in 0..solver.pivots.size {
+    solver.pivots[rank] == pivot and holds(presses, rank)
+  })
+}
+
+// Essential switches never cancel out, so the lamps are off just when a solution has no presses.
+pub proof fn Solver.is_empty_when_off(self, presses: [u64], lit: [u64]) {
+  require @solves(presses, lit)
+  claim bits.is_empty(presses) == bits.is_empty(lit)
+
+  model = @model()
+  if bits.is_empty(presses) {
+    prove every lamp: Int { not holds(lit, lamp) } by {
+      parity.nothing(
+        @essential.size,
+        rank => holds(presses, rank) and wires.flips(@wiring(), item_at(@essential, rank), lamp),
+      )
+    }
+  }
+
+  if bits.is_empty(lit) {
+    row = by_pivot(self, presses)
+    prove every rank, pivot in @pivots {
+      model.is_solved(@essential[rank]) and model.switch_of(pivot) == @essential[rank]
+    }
+
+    prove every rank, pivot in @pivots { bit_of(row, pivot) == holds(presses, rank) }
+    ranks_flip_as_pivots(model, @essential, @pivots, presses, row)
+    answers.pivots_never_cancel(model, row)
+  }
+}
+
+// A board has essential switches unless none of its switches flips anything.
+pub proof fn Solver.has_essential_if_wired(self) {
+  claim (@essential.size == 0) == every switch in 0..@wiring().size {
+    every lamp: Int { not wires.flips(@wiring(), switch, lamp) }
+  }
+
+  model = @model()
+  if @essential.size == 0 {
+    prove every switch in 0..@wiring().size {
+      every lamp: Int { not wires.flips(@wiring(), switch, lamp) }
+    } by {
+      prove is_effect(model, @essential, @effects[switch], switch)
+    }
+  } else if every switch in 0..@wiring().size {
+    every lamp: Int { not wires.flips(@wiring(), switch, lamp) }
+  } {
+    first = @pivots[0]
+    prove model.is_solved(@essential[0]) and model.is_pivot(first)
+    row = answers.row_where(model.width(), pivot => pivot == first)
+    prove every lamp in 0..model.width() { not answers.pivots_flip(model, row, lamp) } by {
+      parity.nothing(
+        model.width(),
+        pivot => bit_of(row, pivot) and model.flips(model.switch_of(pivot), lamp),
+      )
+    }
+
+    answers.pivots_never_cancel(model, row)
+    prove bit_of(row, first)
+  }
+}
