@@ -62,6 +62,7 @@ pub type Board {
   solver: Frozen<Solver>,
 }
   claim @solver.model().lamp_count == @lamp_count and identical(@solver.model().wiring, @wiring)
+  claim every flipped in @wiring { flipped.fits(@lamp_count) }
 
 // Reading less wiring than this is quicker than waking other cores to help.
 const least_lamps_to_share = 10_000
@@ -70,6 +71,7 @@ const least_lamps_to_share = 10_000
 // This does all of the elimination, so keep the board for as many puzzles as you like.
 pub fn Board.new(lamp_count: Size, switches: [List<Int>]) -> Board fails WiringError {
   claim succeeds == every lamps in switches { is_wirable(lamps, lamp_count) }
+  claim if fails mistake { is_mistake_in(mistake, switches, lamp_count) }
   claim if succeeds {
     result.lamp_count == lamp_count and result.switch_count() == switches.size
   }
@@ -97,8 +99,15 @@ pub fn Board.new(lamp_count: Size, switches: [List<Int>]) -> Board fails WiringE
 }
 
 fn first_mistake(switch: Int, lamps: [Int], lamp_count: Size) -> WiringError {
+  claim match result {
+    :unknown_lamp(own, lamp) => own == switch and lamps.has(lamp) and not (0 <= lamp < lamp_count)
+    :repeated_lamp(own, lamp) => own == switch and lamps.count_of(lamp) > 1
+  }
+
   var seen = Set<Int>()
-  for lamp in lamps {
+  for at, lamp in lamps {
+    invariant every earlier in seen { lamps[..at].count_of(earlier) > 0 }
+
     if not (0 <= lamp < lamp_count) { return :unknown_lamp(switch, lamp) }
 
     // A repeat could mean one flip or two, and the wrong guess would give wrong hints.
@@ -120,6 +129,8 @@ pub fn Board.lamps_of(self, switch: Int) -> List<Int> {
 // Returns switches that turn these lamps off, in ascending order, or none if that's impossible.
 // They can be pressed in any order.
 pub fn Board.solve(self, lit: [Int]) -> List<Int>? fails UnknownLamp {
+  claim never panics
+  claim terminates
   claim succeeds == @has_lamps(lit)
   claim if succeeds { (result is not none) == @can_turn_off(lit) }
   claim if succeeds and result is some(presses) {
@@ -130,6 +141,8 @@ pub fn Board.solve(self, lit: [Int]) -> List<Int>? fails UnknownLamp {
 }
 
 pub fn Board.is_solvable(self, lit: [Int]) -> Bool fails UnknownLamp {
+  claim never panics
+  claim terminates
   claim succeeds == @has_lamps(lit)
   claim if succeeds { result == @can_turn_off(lit) }
 
@@ -150,6 +163,8 @@ pub fn Board.max_presses(self) -> Size {
 // Deals a puzzle that takes exactly `presses` hints to solve, from 1 to `max_presses()`. All such
 // puzzles are equally likely, and the same seed deals the same one again.
 pub fn Board.deal(self, presses: Int, seed: Int) -> Game fails NoSuchPuzzle {
+  claim never panics
+  claim terminates
   claim if succeeds { identical(result.board, self) }
   claim succeeds == (1 <= presses <= @max_presses())
   claim if succeeds {
@@ -199,6 +214,7 @@ pub fn Board.deal(self, presses: Int, seed: Int) -> Game fails NoSuchPuzzle {
 }
 
 fn Board.flipped_by(self, switches: [Size]) -> List<u64> {
+  claim result.size == bits.words_for(@lamp_count)
   claim every switch in switches { switch < @switch_count() }
   claim every lamp: Int {
     bits.holds(result, lamp) == (@times_flipped(lamp, switches) % 2 == 1)
@@ -215,6 +231,8 @@ fn Board.flipped_by(self, switches: [Size]) -> List<u64> {
 
 // Starts a game from a position that was made by hand, or saved from `Game.lit_lamps`.
 pub fn Board.start(self, lit: [Int]) -> Game fails UnknownLamp | Impossible {
+  claim never panics
+  claim terminates
   claim succeeds == (@has_lamps(lit) and @can_turn_off(lit))
   claim (fails UnknownLamp { .. }) == not @has_lamps(lit)
   claim if fails Impossible { stuck_lamps } { @are_stuck(stuck_lamps, lit) }
@@ -256,9 +274,12 @@ fn Board.position(self, lit: [Int]) -> List<u64> fails UnknownLamp {
 pub type Game { pub readonly board: Board, lit: List<u64>, solution: Solution }
   // However the game began, and whatever has been pressed, its solution turns its lamps off.
   claim @board.solver.solves(@solution.presses, @lit)
+    and @lit.size == bits.words_for(@board.lamp_count)
 
 // Presses any switch, whether or not it was the hint. A second press undoes the first.
 pub fn Game.press(edit self, switch: Int) fails UnknownSwitch {
+  claim never panics
+  claim terminates
   claim succeeds == (0 <= switch < @board.switch_count())
   claim if fails { identical(self, old self) }
   claim identical(@board, old @board)
@@ -282,6 +303,8 @@ pub fn Game.press(edit self, switch: Int) fails UnknownSwitch {
 
 // Returns the switch to press next, or none if the lamps are all off.
 pub fn Game.hint(self) -> Int? {
+  claim never panics
+  claim terminates
   claim (result is none) == @are_lamps_off()
   claim if result is some(switch) { 0 <= switch < @board.switch_count() }
 
@@ -292,6 +315,7 @@ pub fn Game.hint(self) -> Int? {
 // Returns how many hints the player would have to follow to finish.
 pub fn Game.hints_left(self) -> Size {
   claim never panics
+  claim terminates
   claim (result == 0) == @are_lamps_off()
 
   proof bits.count_of_empty(@solution.presses)
@@ -339,6 +363,14 @@ pub fn Game.lit_lamps(self) -> List<Int> {
 }
 
 // The claims above are written in terms of these definitions, which are never compiled.
+
+spec fn is_mistake_in(mistake: WiringError, switches: [List<Int>], lamp_count: Int) -> Bool {
+  match mistake {
+    :unknown_lamp(switch, lamp) =>
+      switches.get(switch) is some(lamps) and lamps.has(lamp) and not (0 <= lamp < lamp_count)
+    :repeated_lamp(switch, lamp) => switches.get(switch) is some(lamps) and lamps.count_of(lamp) > 1
+  }
+}
 
 spec fn Board.flips(self, switch: Int, lamp: Int) -> Bool {
   0 <= switch < @wiring.size and @wiring[switch].has(lamp)

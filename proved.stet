@@ -7,6 +7,7 @@ import ./lamps { Game }
 // That's for any game at all, so it doesn't matter how it began or where the player has wandered.
 pub fn follow_hints(edit game: Game) -> Int {
   claim terminates
+  claim never panics
   claim succeeds and result == (old game).hints_left()
   claim game.lit_lamps().is_empty() and game.is_solved()
 

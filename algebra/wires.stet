@@ -13,6 +13,7 @@ pub type Wires = listed(count: ListSize, lamps: [u32; most_listed]) | packed(Lis
 // Returns none if a lamp is repeated, or isn't below `lamp_count`.
 pub fn Wires.of(lamps: [Int], lamp_count: Size) -> Wires? {
   claim (result is not none) == is_wirable(lamps, lamp_count)
+  claim if result is some(wires) { wires.fits(lamp_count) }
   claim if result is some(wires) {
     every lamp: Int { wires.has(lamp) == lamps.has(lamp) }
   }
@@ -108,6 +109,14 @@ pub spec fn are_on_board(wiring: [Wires], lamp_count: Int) -> Bool {
 
 pub spec fn is_wirable(lamps: [Int], lamp_count: Int) -> Bool {
   every at, lamp in lamps { 0 <= lamp < lamp_count and not lamps[..at].has(lamp) }
+}
+
+// Flipping these lamps stays within a row for this many.
+pub spec fn Wires.fits(self, lamp_count: Int) -> Bool {
+  match self {
+    :listed(count, lamps) => every at in 0..count { lamps[at] < lamp_count }
+    :packed(flipped) => flipped.size == bits.words_for(lamp_count)
+  }
 }
 
 // `Wires.of` never lists a lamp twice, but counting spares the proofs from knowing that.
