@@ -21,6 +21,9 @@ pub spec data Model {
   // and the code then writes over it.
   factors: List<List<Bool>>,
 
+  // The switches that add up to what's left of each unsolved one's row.
+  parts: List<List<Bool>>,
+
   // The switch whose pivot each lamp is, and the pivot of each switch, or -1.
   switches: List<Int>,
   pivots: List<Int>,
@@ -46,6 +49,12 @@ pub spec fn Model.factor(self, switch: Int, lamp: Int) -> Bool {
   0 <= switch < min(@wiring.size, @factors.size)
     and lamp < @width()
     and bit_of(@factors[switch], lamp)
+}
+
+pub spec fn Model.has_part(self, switch: Int, part: Int) -> Bool {
+  opaque
+
+  0 <= switch < @parts.size and bit_of(@parts[switch], part)
 }
 
 pub spec fn Model.switch_of(self, lamp: Int) -> Int {
@@ -108,6 +117,7 @@ pub spec fn Model.is_sound_before(self, word: Int) -> Bool {
     and @is_clear_before(word)
     and @has_no_stray_bits()
     and @factors_give_wiring()
+    and @keeps_order()
     and every each in 0..@words { @records_mixing(each) and @can_unmix(each) }
 }
 
@@ -159,6 +169,37 @@ pub spec fn Model.factors_give_wiring(self) -> Bool {
   }
 }
 
+// What's left of an unsolved switch is a sum of itself and earlier, solved ones. So if nothing is
+// left in the end, earlier switches can do what it does.
+pub spec fn Model.keeps_order(self) -> Bool {
+  opaque
+
+  (every switch in 0..@wiring.size {
+    every lamp in 0..@width() {
+      @is_solved(switch) or @is_left(switch, lamp) == @parts_flip(switch, lamp)
+    }
+  })
+    and every switch in 0..@wiring.size {
+      every part in 0..@wiring.size { @is_solved(switch) or @is_in_order(switch, part) }
+    }
+}
+
+pub spec fn Model.is_left(self, switch: Int, lamp: Int) -> Bool {
+  @factor(switch, lamp) and not @is_pivot(lamp)
+}
+
+pub spec fn Model.parts_flip(self, switch: Int, lamp: Int) -> Bool {
+  odd(@wiring.size, part => @has_part(switch, part) and @flips(part, lamp))
+}
+
+pub spec fn Model.is_in_order(self, switch: Int, part: Int) -> Bool {
+  if @has_part(switch, part) {
+    part == switch or (part < switch and @is_solved(part))
+  } else {
+    part != switch
+  }
+}
+
 // The switches that a pivot takes add up to its reduced equation and the earlier ones that it
 // marks.
 pub spec fn Model.records_mixing(self, word: Int) -> Bool {
@@ -207,11 +248,16 @@ pub spec fn Model.start(lamp_count: Int, wiring: [Wires], words: Int) -> Model {
     }
   }
 
+  claim every switch in 0..wiring.size {
+    every part in 0..wiring.size { result.has_part(switch, part) == (part == switch) }
+  }
+
   claim every lamp in 0..words * 64 { not result.is_pivot(lamp) }
   claim every switch in 0..wiring.size { not result.is_solved(switch) }
 
   cells = table_of(wiring.size, words * 64, (switch, lamp) => wires.flips(wiring, switch, lamp))
-  Model { lamp_count, wiring, words, cells, factors: cells, switches: [], pivots: [] }
+  parts = table_of(wiring.size, wiring.size, (switch, part) => part == switch)
+  Model { lamp_count, wiring, words, cells, factors: cells, parts, switches: [], pivots: [] }
 }
 
 pub spec fn table_of(rows: Int, columns: Int, cell: fn(Int, Int) -> Bool) -> List<List<Bool>> {
@@ -245,5 +291,18 @@ pub proof fn start_is_sound(lamp_count: Int, wiring: [Wires], words: Int) {
     )
   }
 
+  prove every switch in 0..wiring.size {
+    every lamp in 0..model.width() {
+      model.is_left(switch, lamp) == model.parts_flip(switch, lamp)
+    }
+  } by {
+    parity.only(
+      switch,
+      model.wiring.size,
+      part => model.has_part(switch, part) and model.flips(part, lamp),
+    )
+  }
+
+  prove model.keeps_order()
   prove every word in 0..words { model.records_mixing(word) and model.can_unmix(word) }
 }

@@ -1,6 +1,8 @@
 // What one step of the elimination does to the model, and why that keeps it sound. This is all for
 // proofs, and is never compiled.
 
+part proofs/order
+
 import ./model { Model, table_of }
 import ./parity { odd }
 
@@ -51,6 +53,23 @@ pub spec fn Plan.added(self, model: Model, switch: Int, lamp: Int) -> Bool {
   odd(64, bit => model.factor(switch, @word * 64 + bit) and @mixed(model, bit, lamp))
 }
 
+// Whether that has the row that a pivot's switch had before the mixing.
+pub spec fn Plan.uses(self, model: Model, switch: Int, other: Int) -> Bool {
+  opaque
+
+  claim if result { has_bit(@mask, other) } by {
+    if not has_bit(@mask, other) {
+      parity.nothing(64, bit => model.factor(switch, @word * 64 + bit) and @takes(bit, other))
+    }
+  }
+
+  odd(64, bit => model.factor(switch, @word * 64 + bit) and @takes(bit, other))
+}
+
+pub spec fn Plan.adds_part(self, model: Model, switch: Int, part: Int) -> Bool {
+  odd(64, other => @uses(model, switch, other) and model.has_part(@switch_of(other), part))
+}
+
 pub spec fn Plan.next_factor(self, model: Model, switch: Int, lamp: Int) -> Bool {
   model.factor(switch, lamp) != (@is_ahead(lamp) and @added(model, switch, lamp))
 }
@@ -87,6 +106,13 @@ pub spec fn Plan.after(self, model: Model) -> Model {
     }
   }
 
+  claim every switch in 0..model.wiring.size {
+    every part in 0..model.wiring.size {
+      result.has_part(switch, part)
+        == (model.has_part(switch, part) != @adds_part(model, switch, part))
+    }
+  }
+
   claim if @is_within(model) {
     every lamp in 0..model.width() { result.switch_of(lamp) == @next_switch(model, lamp) }
   }
@@ -100,6 +126,11 @@ pub spec fn Plan.after(self, model: Model) -> Model {
     ..model,
     cells: table_of(count, model.width(), (switch, lamp) => @next_cell(model, switch, lamp)),
     factors: table_of(count, model.width(), (switch, lamp) => @next_factor(model, switch, lamp)),
+    parts: table_of(
+      count,
+      count,
+      (switch, part) => model.has_part(switch, part) != @adds_part(model, switch, part),
+    ),
     switches: range_list(0, model.width()).map(lamp => @next_switch(model, lamp)),
     pivots: range_list(0, count).map(switch => @next_pivot(model, switch)),
   }
@@ -146,8 +177,17 @@ pub spec fn Plan.eliminates(self, model: Model) -> Bool {
     }
 }
 
+// No switch has a later one added to it.
+pub spec fn Plan.is_in_order(self, model: Model) -> Bool {
+  every switch in 0..model.wiring.size {
+    every other in 0..64 {
+      if @uses(model, switch, other) and not model.is_solved(switch) { @switch_of(other) <= switch }
+    }
+  }
+}
+
 pub spec fn Plan.fits(self, model: Model) -> Bool {
-  model.is_sound_before(@word) and @is_within(model) and @eliminates(model)
+  model.is_sound_before(@word) and @is_within(model) and @eliminates(model) and @is_in_order(model)
 }
 
 pub proof fn step_is_sound(plan: Plan, model: Model) {
@@ -157,6 +197,7 @@ pub proof fn step_is_sound(plan: Plan, model: Model) {
   next = plan.after(model)
   pivots_stay_paired(plan, model)
   bits_stay_in_place(plan, model)
+  order_is_kept(plan, model)
   prove every switch in 0..model.wiring.size {
     every lamp in 0..model.width() {
       next.flips(switch, lamp)

@@ -70,6 +70,51 @@ pub proof fn planned_step_fits(step: Step, candidates: [Target], model: Model) {
   }
 
   prove plan.eliminates(model)
+  prove every switch in 0..model.wiring.size {
+    every other in 0..64 {
+      if plan.uses(model, switch, other) and not model.is_solved(switch) {
+        plan.switch_of(other) <= switch
+      }
+    }
+  } by {
+    if plan.uses(model, switch, other) and not model.is_solved(switch) {
+      only_earlier_are_used(plan, candidates, model, switch, other)
+    }
+  }
+}
+
+proof fn only_earlier_are_used(
+  plan: Plan,
+  candidates: [Target],
+  model: Model,
+  switch: Size,
+  other: Int,
+) {
+  require has_planned(plan, candidates, candidates.size),
+    are_candidates(candidates, model, plan.word),
+    plan.is_within(model),
+    model.has_no_stray_bits()
+  require switch < model.wiring.size, not model.is_solved(switch), plan.uses(model, switch, other)
+  claim plan.switch_of(other) <= switch
+
+  picks = picks_for(candidates, switch)
+  unfold has_planned(plan, candidates, candidates.size)
+  prove every bit in 0..64 {
+    model.factor(switch, plan.word * 64 + bit) == has_bit(picks, bit)
+  } by {
+    prove model.is_in_place(switch, plan.word * 64 + bit)
+  }
+
+  parity.same(
+    64,
+    bit => model.factor(switch, plan.word * 64 + bit) and plan.takes(bit, other),
+    lamp => has_bit(picks, lamp) and solved_bit(plan, lamp, other),
+  )
+  if picks == 0 {
+    parity.nothing(64, lamp => has_bit(picks, lamp) and solved_bit(plan, lamp, other))
+  }
+
+  prove substituted(plan, picks, other) and picks != 0
 }
 
 proof fn mixed_is_solved(plan: Plan, candidates: [Target], model: Model, bit: Int, column: Int) {
