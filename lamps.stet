@@ -122,6 +122,7 @@ pub fn Board.switch_count(self) -> Size { @wiring.size }
 // Returns the lamps that a switch flips, in ascending order.
 pub fn Board.lamps_of(self, switch: Int) -> List<Int> {
   require 0 <= switch < @switch_count()
+  claim every lamp: Int { result.has(lamp) == @flips(switch, lamp) }
 
   @wiring[switch].lamps()
 }
@@ -133,11 +134,23 @@ pub fn Board.solve(self, lit: [Int]) -> List<Int>? fails UnknownLamp {
   claim terminates
   claim succeeds == @has_lamps(lit)
   claim if succeeds { (result is not none) == @can_turn_off(lit) }
+  claim if succeeds and result is some(presses) { @turns_off(presses, lit) }
+
+  // It's the textbook's answer, and there's no other like it.
   claim if succeeds and result is some(presses) {
-    @turns_off(presses, lit) and bits.is_ascending(presses)
+    every other: [Int] { @is_plain_solution(other, lit) == (other == presses) }
   }
 
-  @solver.switches_of(try @solver.solve(@position(lit)))
+  position = @position(lit)
+  presses = @solver.switches_of(try @solver.solve(position))
+  prove every other: [Int] {
+    if @is_plain_solution(other, lit) { other == presses }
+  } by {
+    if @is_plain_solution(other, lit) { @solver.has_one_plain_solution(other, presses, position) }
+  }
+
+  prove @is_plain_solution(presses, lit)
+  presses
 }
 
 pub fn Board.is_solvable(self, lit: [Int]) -> Bool fails UnknownLamp {
@@ -152,11 +165,14 @@ pub fn Board.is_solvable(self, lit: [Int]) -> Bool fails UnknownLamp {
 // Returns the most hints that any position needs. It's the number of switches, less those whose
 // effect earlier switches can produce.
 pub fn Board.max_presses(self) -> Size {
+  claim result
+    == range_list(0, @switch_count()).count(switch => not wires.is_redundant(@wiring, switch))
   claim (result == 0) == every switch in 0..@switch_count() {
     every lamp: Int { not @flips(switch, lamp) }
   }
 
   proof @solver.has_essential_if_wired()
+  proof @solver.count_of_essential()
   @solver.essential.size
 }
 
@@ -308,6 +324,12 @@ pub fn Game.hint(self) -> Int? {
   claim (result is none) == @are_lamps_off()
   claim if result is some(switch) { 0 <= switch < @board.switch_count() }
 
+  // It's the first press of the textbook's answer, so it depends only on the lamps.
+  claim every plain: [Int] {
+    if wires.is_plain_solution(@board.wiring, plain, @lit) { result == plain.first() }
+  }
+
+  proof @board.solver.starts_as_plain(@solution, @lit)
   proof @board.solver.is_empty_when_off(@solution.presses, @lit)
   @board.solver.essential[try @solution.first]
 }
@@ -388,6 +410,12 @@ spec fn Board.times_flipped(self, lamp: Int, presses: [Int]) -> Int {
 spec fn Board.turns_off(self, presses: [Int], lit: [Int]) -> Bool {
   (every switch in presses { 0 <= switch < @wiring.size })
     and every lamp: Int { lit.has(lamp) == (@times_flipped(lamp, presses) % 2 == 1) }
+}
+
+spec fn Board.is_plain_solution(self, presses: [Int], lit: [Int]) -> Bool {
+  @turns_off(presses, lit)
+    and bits.is_ascending(presses)
+    and every switch in presses { not wires.is_redundant(@wiring, switch) }
 }
 
 spec fn Board.can_turn_off(self, lit: [Int]) -> Bool {

@@ -3,7 +3,7 @@
 // A solution uses only essential switches, so it's a row with a bit for each of those. A switch's
 // *rank* is its bit in that row, which is how many essential switches come before it.
 
-part proofs/solver, proofs/verdicts
+part proofs/solver, proofs/verdicts, proofs/choice
 
 import parallel
 import ./answers { unpacked }
@@ -287,7 +287,10 @@ inline fn by_rank(row: [u64], pivots: [Size]) -> List<u64> {
 // Returns a solution's switches, in ascending order.
 pub fn Solver.switches_of(self, solution: Solution) -> List<Int> {
   proved require are_presses(solution.presses, @essential.size)
-  claim bits.is_ascending(result) and every switch in result { @essential.has(switch) }
+  claim bits.is_ascending(result) and every switch in result {
+    0 <= switch < @wiring().size and not wires.is_redundant(@wiring(), switch)
+  }
+
   claim every lamp: Int {
     (wires.times_flipped(@wiring(), result, lamp) % 2 == 1)
       == ranks_flip(@wiring(), @essential, solution.presses, lamp)
@@ -295,6 +298,7 @@ pub fn Solver.switches_of(self, solution: Solution) -> List<Int> {
 
   ranks = bits.numbers_in(solution.presses)
   switches = ranks.map(rank => Int(@essential[rank]))
+  proof @essential_are_not_redundant()
   proof @listed_ranks_flip(solution.presses, ranks, switches)
   switches
 }

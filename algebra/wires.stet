@@ -99,6 +99,24 @@ pub spec fn can_turn_off(wiring: [Wires], lit: [u64]) -> Bool {
   any presses: [Int] { turns_off(wiring, presses, lit) }
 }
 
+// These presses are all of earlier switches, and do just what this one does.
+pub spec fn stand_in_for(wiring: [Wires], presses: [Int], switch: Int) -> Bool {
+  (every earlier in presses { 0 <= earlier < switch }) and every lamp: Int {
+    flips(wiring, switch, lamp) == (times_flipped(wiring, presses, lamp) % 2 == 1)
+  }
+}
+
+pub spec fn is_redundant(wiring: [Wires], switch: Int) -> Bool {
+  any presses: [Int] { stand_in_for(wiring, presses, switch) }
+}
+
+// The textbook's answer, which is in order and has no redundant switch.
+pub spec fn is_plain_solution(wiring: [Wires], presses: [Int], lit: [u64]) -> Bool {
+  turns_off(wiring, presses, lit)
+    and bits.is_ascending(presses)
+    and every switch in presses { not is_redundant(wiring, switch) }
+}
+
 pub spec fn are_on_board(wiring: [Wires], lamp_count: Int) -> Bool {
   every switch in 0..wiring.size {
     every lamp: Int {
@@ -111,15 +129,17 @@ pub spec fn is_wirable(lamps: [Int], lamp_count: Int) -> Bool {
   every at, lamp in lamps { 0 <= lamp < lamp_count and not lamps[..at].has(lamp) }
 }
 
-// Flipping these lamps stays within a row for this many.
+// Flipping these lamps stays within a row for this many, and flips none twice.
 pub spec fn Wires.fits(self, lamp_count: Int) -> Bool {
   match self {
-    :listed(count, lamps) => every at in 0..count { lamps[at] < lamp_count }
+    :listed(count, lamps) => every at in 0..count {
+      lamps[at] < lamp_count and every earlier in 0..at { lamps[earlier] != lamps[at] }
+    }
     :packed(flipped) => flipped.size == bits.words_for(lamp_count)
   }
 }
 
-// `Wires.of` never lists a lamp twice, but counting spares the proofs from knowing that.
+// No lamp is listed twice, but counting spares most proofs from knowing that.
 pub spec fn Wires.has(self, lamp: Int) -> Bool {
   match self {
     :listed(count, lamps) => lamps[..count].count(listed => listed == lamp) % 2 == 1

@@ -20,6 +20,22 @@ spec fn is_by_rank(presses: [u64], pivots: [Size], row: [Bool]) -> Bool {
   }
 }
 
+proof fn pivots_are_listed(model: Model, essential: [Size], pivots: [Size]) {
+  require model.is_finished(), are_ranks(model, essential, pivots, model.wiring.size)
+  claim every rank, pivot in pivots {
+    model.is_solved(essential[rank]) and model.switch_of(pivot) == essential[rank]
+  }
+
+  claim every pivot in 0..model.width() {
+    if model.is_pivot(pivot) { parity.is_among(pivots, pivots.size, pivot) }
+  } by {
+    if model.is_pivot(pivot) {
+      prove model.is_solved(model.switch_of(pivot))
+        and parity.is_among(essential, essential.size, model.switch_of(pivot))
+    }
+  }
+}
+
 proof fn ranks_flip_as_pivots(
   model: Model,
   essential: [Size],
@@ -34,19 +50,7 @@ proof fn ranks_flip_as_pivots(
   claim every lamp in 0..model.width() {
     ranks_flip(model.wiring, essential, presses, lamp) == answers.pivots_flip(model, row, lamp)
   } by {
-    prove every pivot in 0..model.width() {
-      if model.is_pivot(pivot) { parity.is_among(pivots, pivots.size, pivot) }
-    } by {
-      if model.is_pivot(pivot) {
-        prove model.is_solved(model.switch_of(pivot))
-          and parity.is_among(essential, essential.size, model.switch_of(pivot))
-      }
-    }
-
-    prove every rank, pivot in pivots {
-      model.is_solved(essential[rank]) and model.switch_of(pivot) == essential[rank]
-    }
-
+    pivots_are_listed(model, essential, pivots)
     parity.relist(
       pivots,
       model.width(),
