@@ -36,8 +36,32 @@ test "more shortcuts than can be combined are never all tried" {
   expect not Shortcuts.among(List.filled(each(63, 64), pair)).are_within(62)
 }
 
-// Each shortcut stands for five switches of its own, so it saves a press once four are pressed.
+// Each of these shortcuts stands for `size` switches of its own.
+fn separate_sums(count: Size, size: Size) -> List<List<Int>> {
+  List.filled_by(count, shortcut => List.filled_by(size, at => shortcut * size + at))
+}
+
+// A shortcut for four switches saves a press once three are pressed, and one for five needs four.
 test "a search isn't skipped when it could only just save a press" {
-  sums = List.filled_by(8, shortcut => List.filled_by(5, at => shortcut * 5 + at))
+  sums = separate_sums(8, each(4, 5))
   expect_plain_search(600, sums[2].first_items(each(0..=5)), sums, 16)
+}
+
+// The one that helps is also the smallest, so it alone decides whether a search can be skipped.
+test "any one shortcut is found, when it's the only one that helps" {
+  helpful = each(0..30)
+  var sums = separate_sums(30, 7)
+  sums[helpful].truncate(2)
+  shortcuts = Shortcuts.among(sums.map(sum => row_of(sum, 600)))
+  solution = row_of(sums[helpful], 600)
+  expect shortcuts.fewest_presses(solution, helpful) == 2
+  expect shortcuts.fewest_presses(solution, max(helpful + 1, 16)) == 1
+}
+
+// The last shortcut is beyond the transform. It presses the first one's switches, which weren't.
+test "two shortcuts are found that only help together" {
+  var sums = separate_sums(16, 5)
+  sums.push(sums[0] + [100, 101, 102])
+  shortcuts = Shortcuts.among(sums.map(sum => row_of(sum, 600)))
+  expect shortcuts.fewest_presses(row_of([100, 101, 102], 600), 17) == 2
 }

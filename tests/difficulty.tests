@@ -59,6 +59,14 @@ test "a redundant switch can be a shortcut that the hints don't take" {
   expect game.difficulty(62) == :exactly(1)
 }
 
+test "a search combines 16 shortcuts, unless it's asked for more" {
+  count = each(16, 17)
+  var switches: List<List<Int>> = [[0], [1]]
+  switches.grow_by(count, [0, 1])
+  expect Board.new(2, switches).start([0, 1]).difficulty()
+    == if count == 16 { :exactly(1) } else { :at_most(1) }
+}
+
 test "copies of a switch, and switches that do nothing, take no effort" {
   expect Board.new(2, [[0], [0], [], [1], [1]]).start([0, 1]).difficulty(0) == :exactly(2)
 }
