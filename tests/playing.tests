@@ -1,6 +1,8 @@
 // Games on random boards, which a plain list of lamps keeps up with.
 
+import parallel
 import random
+import ../boards
 import ../lamps { Board, Game }
 import ../reference/plain
 import ../reference/wirings { Style }
@@ -66,4 +68,23 @@ test "a game shows every lamp and counts every hint, beyond the first line of 51
   }
 
   expect game.hints_left() == 0 and game.is_solved()
+}
+
+// Returns the hints that a player follows after one wrong press.
+fn hints_after(board: Board, seed: Int) -> List<Int> {
+  var game = board.deal(30, seed), hints = List<Int>()
+  game.press(seed)
+  while game.hint() is some(switch) {
+    hints.push(switch)
+    game.press(switch)
+  }
+
+  hints
+}
+
+test "games that are played on one board at the same time don't affect each other" {
+  board = boards.grid(9, 9)
+  seeds = List.filled_by(16, seed => Int(seed))
+  expect parallel.map(seeds, seed => hints_after(board, seed))
+    == seeds.map(seed => hints_after(boards.grid(9, 9), seed))
 }

@@ -1,0 +1,51 @@
+// Checks that nothing a player waits for has become slow, on the largest boards that we promise.
+//
+// Each limit is at least fifty times what the job takes, so a busy machine passes, but work that
+// has become bit-by-bit, or is redone for each hint, doesn't. bench/ has the real times.
+
+import random
+import ../lamps { Board }
+import ../reference/wirings { Style }
+
+data TooSlow { what: Text, time: Duration }
+
+// Takes the best of a few runs. `work` returns a count so that it can't be optimized away.
+fn check_time<E>(what: Str, limit: Duration, work: fn() -> Int fails E) fails E | TooSlow {
+  var best = 1h
+  for _ in 0..5 {
+    start = Clock.monotonic()
+    if work() < 0 { panic("a count was negative") }
+    best = min(best, Clock.monotonic() - start)
+    if best <= limit { return }
+  }
+
+  fail TooSlow { what, time: best }
+}
+
+fn main() {
+  var rng = random.new(1)
+  for style in Style.all {
+    Console.print("{style}")
+    switches = wirings.wiring(style, 5000, 5000, edit rng)
+    check_time("making a board", 1s, () => Board.new(5000, switches).max_presses())
+
+    board = Board.new(5000, switches)
+    dealt = board.deal(board.max_presses() / 2, 1)
+    lit = dealt.lit_lamps()
+    check_time("dealing", 20ms, () => board.deal(board.max_presses(), 2).hints_left())
+    check_time("solving", 20ms, () => board.start(lit).hints_left() + Int(board.is_solvable(lit)))
+    check_time("gauging", 20ms, () => match dealt.difficulty() {
+      :exactly(presses) | :at_most(presses) => presses
+    })
+
+    check_time("a press and a hint for each switch", 20ms, () => {
+      var game = copy dealt, total = 0
+      for switch in 0..switches.size {
+        game.press(switch)
+        total += game.hint() else 0
+      }
+
+      total
+    })
+  }
+}
