@@ -149,7 +149,6 @@ pub fn Board.solve(self, lit: [Int]) -> List<Int>? fails UnknownLamp {
     if @is_plain_solution(other, lit) { @solver.has_one_plain_solution(other, presses, position) }
   }
 
-  prove @is_plain_solution(presses, lit)
   presses
 }
 
@@ -277,13 +276,10 @@ fn Board.position(self, lit: [Int]) -> List<u64> fails UnknownLamp {
     every lamp: Int { bits.holds(result, lamp) == lit.has(lamp) }
   }
 
-  row = bits.row_of(lit, @lamp_count) else {
+  bits.row_of(lit, @lamp_count) else {
     lamp = lit.first_where(lamp => not (0 <= lamp < @lamp_count)) else panic("all are on the board")
     fail UnknownLamp { lamp }
   }
-
-  prove every presses: [Int] { turns_off(@wiring, presses, row) == @turns_off(presses, lit) }
-  row
 }
 
 // A puzzle that's being played. It keeps its solution up to date, so a hint needs no elimination.
@@ -394,9 +390,7 @@ spec fn is_mistake_in(mistake: WiringError, switches: [List<Int>], lamp_count: I
   }
 }
 
-spec fn Board.flips(self, switch: Int, lamp: Int) -> Bool {
-  0 <= switch < @wiring.size and @wiring[switch].has(lamp)
-}
+spec fn Board.flips(self, switch: Int, lamp: Int) -> Bool { wires.flips(@wiring, switch, lamp) }
 
 spec fn Board.has_lamps(self, lamps: [Int]) -> Bool {
   every lamp in lamps { 0 <= lamp < @lamp_count }
@@ -426,9 +420,7 @@ spec fn Board.can_turn_off(self, lit: [Int]) -> Bool {
 spec fn Board.are_stuck(self, lamps: [Int], lit: [Int]) -> Bool {
   bits.is_ascending(lamps)
     and lamps.count(lamp => lit.has(lamp)) % 2 == 1
-    and every switch in 0..@wiring.size {
-      lamps.count(lamp => wires.flips(@wiring, switch, lamp)) % 2 == 0
-    }
+    and every switch in 0..@wiring.size { lamps.count(lamp => @flips(switch, lamp)) % 2 == 0 }
 }
 
 spec fn Game.is_solved_by(self, presses: [Int]) -> Bool { turns_off(@board.wiring, presses, @lit) }

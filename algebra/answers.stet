@@ -119,8 +119,6 @@ pub proof fn picked_in_some(
       part,
       bit => bit_of(row, word * 64 + bit) and model.cell(model.switch_of(word * 64 + bit), lamp),
     )
-  } else {
-    parity.nothing(64, part)
   }
 }
 
@@ -139,7 +137,6 @@ proof fn reducing_keeps_lamps(model: Model, lit: [Bool], word: Int, lamp: Int) {
   ) == bit_of(lit, lamp)
 
   after = reduced_before(model, lit, word)
-  unfold reduced_before(model, lit, word)
   if word == 0 {
     parity.only(
       lamp,
@@ -215,10 +212,7 @@ pub proof fn terms_are_settled(model: Model, lit: [Bool], word: Int) {
     has_term(model, lit, column) == bit_of(reduced_before(model, lit, word), column)
   }
 
-  if word < model.words {
-    terms_are_settled(model, lit, word + 1)
-    unfold reduced_before(model, lit, word + 1)
-  }
+  if word < model.words { terms_are_settled(model, lit, word + 1) }
 }
 
 // No reduced equations cancel out, since the first of them has a lamp that the others lack.
@@ -239,10 +233,6 @@ proof fn terms_never_cancel(model: Model, terms: fn(Int) -> Bool, word: Int) {
       if model.is_pivot(lamp) {
         parity.only(lamp, model.width(), column => terms(column) and model.reduced(column, lamp))
       }
-    }
-
-    prove every lamp in word * 64 - 64..word * 64 { not terms(lamp) } by {
-      parity.only(lamp, model.width(), column => terms(column) and model.reduced(column, lamp))
     }
   }
 }
@@ -281,14 +271,6 @@ proof fn factors_add_up(model: Model, switch: Int, lamp: Int) {
   require model.is_finished(), 0 <= lamp < model.width()
   claim odd(model.width(), column => model.factor(switch, column) and model.reduced(column, lamp))
     == model.flips(switch, lamp)
-
-  unfold model.factors_give_wiring()
-  if not (0 <= switch < model.wiring.size) {
-    parity.nothing(
-      model.width(),
-      column => model.factor(switch, column) and model.reduced(column, lamp),
-    )
-  }
 }
 
 // A position that any presses make has only pivots for terms.
@@ -309,7 +291,6 @@ pub proof fn pressed_is_spanned(model: Model, lit: [Bool], count: Int, switch_at
     )
   } by {
     pressed_terms_add_up(model, count, switch_at, lamp)
-    prove terms_light(model, reduced_before(model, lit, model.words), lamp) == bit_of(lit, lamp)
     parity.add(
       model.width(),
       column => (has_term(model, lit, column) != pressed_term(model, count, switch_at, column))
@@ -343,11 +324,6 @@ pub proof fn terms_are_on_board(model: Model, lit: [Bool]) {
   } by {
     terms_add_up(model, lit)
     if lamp >= model.lamp_count and not model.is_pivot(lamp) {
-      prove every switch in 0..model.wiring.size { not model.cell(switch, lamp) } by {
-        prove model.is_in_place(switch, lamp)
-      }
-
-      prove terms_light(model, reduced_before(model, lit, model.words), lamp) == bit_of(lit, lamp)
       parity.only(
         lamp,
         model.width(),
@@ -415,7 +391,6 @@ pub proof fn parity_set_tells(model: Model, set: [u64], lamp: Int, lit: [Bool]) 
   claim every switch in 0..model.wiring.size {
     not odd(model.width(), each => bits.holds(set, each) and model.flips(switch, each))
   } by {
-    unfold model.factors_give_wiring()
     parity_set_finds_term(
       model,
       set,

@@ -221,8 +221,6 @@ pub simd fn count(row: [u64]) -> Int {
   simd512.enable()
   var total = 0
   for at, word in row {
-    invariant total == count_below(row, at * 64)
-
     proof count_of_word(row, at, 64)
     total += word.count_ones()
   }
@@ -240,10 +238,6 @@ pub spec fn count_below(row: [u64], end: Int) -> Int {
 pub proof fn count_of_empty(row: [u64]) {
   require row.size <= 1 << 56
   claim (count_below(row, row.size * 64) == 0) == is_empty(row)
-
-  prove every end in 0..=row.size * 64 {
-    (count_below(row, end) == 0) == every bit in 0..end { not holds(row, bit) }
-  }
 }
 
 pub proof fn count_without(before: [u64], after: [u64], cleared: Int) {
@@ -270,8 +264,6 @@ pub proof fn count_shows_repeats(row: [u64], numbers: [Int]) {
   require row.size <= 1 << 56, every number in numbers { holds(row, number) }
   claim (count_below(row, row.size * 64) == numbers.size) == are_distinct(numbers)
 
-  prove every end in 0..=row.size * 64 { count_below(row, end) == members_below(numbers, end) }
-
   members_are_distinct(numbers, row.size * 64)
 }
 
@@ -295,8 +287,6 @@ proof fn members_are_distinct(numbers: [Int], end: Int) {
       members_below(numbers, limit)
         == members_below(earlier, limit) + Int(last < limit and not earlier.has(last))
     }
-  } else {
-    prove every limit in 0..=max(end, 0) { members_below(numbers, limit) == 0 }
   }
 }
 
@@ -327,10 +317,6 @@ pub simd fn count_shared(first: [u64], second: [u64]) -> Int {
 
 pub proof fn parity_of_word(word: u64) {
   claim (word.count_ones() % 2 == 1) == odd(64, bit => has_bit(word, bit))
-
-  prove every end in 0..=64 {
-    (count_ones(word, end) % 2 == 1) == odd(end, bit => has_bit(word, bit))
-  }
 }
 
 // Calls `visit` with the number of each bit that's set in a word, from the lowest up.

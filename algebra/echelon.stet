@@ -121,18 +121,17 @@ pub simd fn Echelon.reduce(self, edit terms: [u64]) -> Size? {
 
   simd512.enable()
   for word, pivots in @pivot_lamps {
+    // The words so far have become terms, and none of those is left over.
     invariant packs(terms, reduced_before(@model, lit, word))
     invariant every lamp in 0..word * 64 {
       if holds(terms, lamp) { @model.is_pivot(lamp) }
     }
 
     @reduce_word(edit terms, word, proof_only(reduced_before(@model, lit, word)))
-    proof unfold reduced_before(@model, lit, word + 1)
     prove packs(terms, reduced_before(@model, lit, word + 1))
     leftover = terms[word] & ~pivots
     if leftover != 0 {
       proof answers.terms_are_settled(@model, lit, word + 1)
-      prove has_bit(leftover, leftover.trailing_zeros())
       prove holds(terms, word * 64 + leftover.trailing_zeros())
         and not holds(@pivot_lamps, word * 64 + leftover.trailing_zeros())
       return word * 64 + leftover.trailing_zeros()
@@ -188,11 +187,11 @@ pub simd fn Echelon.expand(self, edit terms: [u64], start: ProofOnly<List<Bool>>
 
   simd512.enable()
   for word in reverse 0..terms.size {
+    // The later words have become switches, and the earlier ones are still terms.
     invariant packs(terms, expanded_from(@model, start, word))
 
     proof answers.expansion_has_only_pivots(@model, start, word + 1)
     @expand_word(edit terms, word, proof_only(expanded_from(@model, start, word + 1)))
-    proof unfold expanded_from(@model, start, word)
   }
 }
 
@@ -242,27 +241,18 @@ pub simd fn Echelon.expand_all(self, switches: [Size]) -> List<List<Line>> {
   var expanded = @strips.map(strip => switches.map(switch => strip.lines[switch]))
   proof rows_start_unexpanded(expanded, @strips, @model, switches)
   rows = List.filled_by(switches.size, row => Size(row))
-  prove every row in 0..switches.size { rows[row] == row }
   var sources = [blank_line; 64]
   for word in reverse 0..@pivot_lamps.size {
-    invariant are_expanded(expanded, @model, switches, word, 0)
-
     if @pivot_lamps[word] == 0 {
-      prove every bit in 0..64 { not holds(@pivot_lamps, word * 64 + bit) }
       proof word_picks_nothing(expanded, @model, switches, word)
       continue
     }
 
     targets = targets_in(expanded[word / line_words], word % line_words, rows)
     proof words_are_picks(expanded, @model, switches, word, targets.list)
-    if targets.list.is_empty() {
-      proof word_picks_nothing(expanded, @model, switches, word)
-      continue
-    }
+    if targets.list.is_empty() { continue }
 
     for strip in 0..word / line_words + 1 {
-      invariant are_expanded(expanded, @model, switches, word + 1, strip)
-
       spec before = expanded
       @add_behind(
         edit expanded[strip],
@@ -307,13 +297,6 @@ pub proof fn expanded_rows_are_whole(
   claim every lamp in 0..model.width() {
     holds_across(strips, at, lamp)
       == bit_of(expanded_from(model, row_of(model, switches[at]), 0), lamp)
-  } by {
-    unfold are_expanded(strips, model, switches, 0, 0)
-    prove holds_rows(strips[lamp / line_bits], rows_so_far(model, switches, 0), lamp / line_bits)
-    prove holds_in(strips[lamp / line_bits], at, lamp % line_bits) == bit_of(
-      rows_so_far(model, switches, 0)[at],
-      lamp / line_bits * line_bits + lamp % line_bits,
-    )
   }
 }
 
@@ -324,9 +307,7 @@ inline fn targets_in(lines: [Line], k: Size, rows: [Size]) -> Targets {
     and every row in 0..rows.size { rows[row] == row }
   claim every row in 0..lines.size { picks_for(result.list, row) == lines[row][k] }
 
-  targets = Targets.among(rows, row => lines[row][k])
-  prove every row in 0..lines.size { picks_for(targets.list, rows[row]) == lines[row][k] }
-  targets
+  Targets.among(rows, row => lines[row][k])
 }
 
 // Does one word of `expand_all` in one strip. `sources` is only room to work in.
@@ -342,14 +323,6 @@ inline fn Echelon.add_behind(
   proved require word < @model.words and strip < @strips.size and holds_rows(lines, rows, strip)
   proved require every at, row in rows { are_picks(@model, picks_for(targets.list, at), row, word) }
   claim has_added_behind(lines, @model, rows, word, strip)
-
-  prove every row in rows {
-    every bit in 0..line_bits {
-      @strips[strip].is_used_by(word) or not picked_rows(@model, row, word, strip * line_bits + bit)
-    }
-  } by {
-    unused_strip_adds_nothing(@model, @strips[strip], strip, row, word)
-  }
 
   if not @strips[strip].is_used_by(word) { return }
 

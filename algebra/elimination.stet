@@ -47,17 +47,17 @@ pub fn eliminate(lamp_count: Size, wiring: [Wires]) -> Echelon {
   var before: ProofOnly<Model> = proof_only(Model.start(lamp_count, wiring, pivot_lamps.size))
   var steps = List<Step>()
   for leader in 0..count {
-    invariant before.lamp_count == lamp_count and jobs.size == count
-    invariant is_round(leader, before, steps, wiring) and all_await(jobs, leader, before, steps)
-    invariant marks_solved(is_solved, after_steps(before, steps))
-    invariant marks_pivots(pivot_lamps, pivot_switches, after_steps(before, steps))
+    // The last leader is a round ahead of the other strips, and the pivots are marked up to it.
+    invariant is_round(leader, before, steps, wiring)
+      and all_await(jobs, leader, before, steps)
+      and marks_solved(is_solved, after_steps(before, steps))
+      and marks_pivots(pivot_lamps, pivot_switches, after_steps(before, steps))
 
     found = run_round(edit jobs, leader, steps, lamp_count, wiring, is_solved, before)
     before = proof_only(after_steps(before, steps))
     steps = found
     for done, step in steps {
       invariant marks_solved(is_solved, after_steps(before, steps[..done]))
-      invariant marks_pivots(pivot_lamps, pivot_switches, after_steps(before, steps[..done]))
 
       so_far: ProofOnly<Model> = proof_only(after_steps(before, steps[..done]))
       mark_pivots(edit pivot_lamps, edit pivot_switches, step, so_far)
@@ -80,13 +80,7 @@ pub fn eliminate(lamp_count: Size, wiring: [Wires]) -> Echelon {
   })
 
   var strips = List<Strip>()
-  while jobs.pop() is some(job) {
-    invariant strips.size + jobs.size == count
-    invariant every at, strip in strips { strip.shows(finished, at) }
-    invariant every place, each in jobs { each.strip.shows(finished, count - 1 - place) }
-
-    strips.push(job.strip)
-  }
+  while jobs.pop() is some(job) { strips.push(job.strip) }
 
   Echelon.of(strips, pivot_lamps, pivot_switches, finished)
 }
@@ -115,9 +109,6 @@ fn run_round(
     List.filled_by(min(line_words, lamp_count.ceil_div(64)), _ => room_for<Target>(wiring.size))
   busy_count = if leader > 0 and steps.is_empty() { 1 } else { jobs.size }
   spec waiting = jobs
-  prove every place, job in waiting {
-    job.awaits(leader, before, steps) and (job.at == leader) == (place == 0)
-  }
 
   jobs[..busy_count].parallel_each((place, edit job) => {
     invariant every each in 0..waiting.size {
@@ -131,10 +122,6 @@ fn run_round(
 
     job.work(leader, steps, wiring, is_solved, before)
   })
-
-  prove every place, job in jobs {
-    job.at == waiting[place].at and job.has_worked(leader, after_steps(before, steps))
-  }
 
   jobs[0].rooms.clear()
   found = jobs[0].steps.take()
@@ -154,10 +141,7 @@ fn Job.work(
   proved require marks_solved(is_solved, after_steps(before, steps))
   claim @at == old @at and @has_worked(leader, after_steps(before, steps))
 
-  if leader == 0 {
-    fill(edit @strip.lines, wiring, @at)
-    prove @strip.shows(before, @at)
-  }
+  if leader == 0 { fill(edit @strip.lines, wiring, @at) }
 
   @repeat(steps, leader - 1, before)
   if @at == leader {
@@ -191,8 +175,6 @@ fn Job.repeat(edit self, steps: [Step], found_in: Int, before: ProofOnly<Model>)
   if @at == found_in { return }
 
   for done, step in steps {
-    invariant @strip.shows(after_steps(before, steps[..done]), @at)
-
     step.apply(edit @strip, @at, proof_only(after_steps(before, steps[..done])))
   }
 }
@@ -209,16 +191,7 @@ simd fn fill(edit lines: List<Line>, wiring: [Wires], strip: Size) {
 
   simd512.enable()
   lines.grow_to(wiring.size, blank_line)
-  for next, flipped in wiring {
-    invariant every switch in 0..wiring.size {
-      every bit in 0..line_bits {
-        holds_in(lines, switch, bit)
-          == (switch < next and wiring[switch].has(strip * line_bits + bit))
-      }
-    }
-
-    flipped.flip_in_line(edit lines[next], strip)
-  }
+  for next, flipped in wiring { flipped.flip_in_line(edit lines[next], strip) }
 }
 
 // Eliminates a strip's lamps within that strip, and returns the steps that it took.
@@ -289,14 +262,6 @@ inline fn unsolved_in(lines: [Line], is_solved: [Bool]) -> List<Size> {
 
   var unsolved = List.filled(lines.size, Size(0)), kept: Size = 0
   for next, line in lines {
-    invariant kept <= next and bits.is_ascending(unsolved[..kept])
-    invariant every i in 0..kept { unsolved[i] < next }
-    invariant every row in 0..next {
-      every bit in 0..line_bits {
-        if holds_in(lines, row, bit) and is_solved.get(row) == false { unsolved[..kept].has(row) }
-      }
-    }
-
     unsolved[kept] = next
     kept += Int((not is_solved[next]) & (not bits.is_blank(line)))
   }
@@ -361,10 +326,6 @@ inline fn mark_pivots(
 
     switches[first + bit] = found.switches[bit]
   })
-
-  prove every lamp in 0..before.width() {
-    bits.holds(lamps, lamp) == (has_bit(found.mask, lamp - first) or before.is_pivot(lamp))
-  }
 
   prove every lamp in first..first + 64 {
     if has_bit(found.mask, lamp - first) {

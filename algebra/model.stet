@@ -302,7 +302,4 @@ pub proof fn start_is_sound(lamp_count: Int, wiring: [Wires], words: Int) {
       part => model.has_part(switch, part) and model.flips(part, lamp),
     )
   }
-
-  prove model.keeps_order()
-  prove every word in 0..words { model.records_mixing(word) and model.can_unmix(word) }
 }

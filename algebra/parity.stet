@@ -48,7 +48,6 @@ pub proof fn in_word(word: Int, count: Int, term: fn(Int) -> Bool, within: fn(In
 
   nothing(word * 64, term)
   split(word * 64, 64, term, within)
-  ends_at(word * 64 + 64, count, term)
 }
 
 // Weighing a sum of rows gives the sum of their weights.
@@ -175,9 +174,7 @@ proof fn relist_some(
   decreases end
   claim odd(end, listed) == odd(count, place => term(place) and is_among(places, end, place))
 
-  if end == 0 {
-    nothing(count, place => term(place) and is_among(places, end, place))
-  } else {
+  if end > 0 {
     last = places[end - 1]
     relist_some(places, end - 1, count, term, listed)
     add(
@@ -198,6 +195,4 @@ pub spec fn item_at(items: [Int], at: Int) -> Int {
 pub proof fn counted(items: [Int], is_counted: fn(Int) -> Bool, term: fn(Int) -> Bool) {
   require every at, item in items { term(at) == is_counted(item) }
   claim (items.count(is_counted) % 2 == 1) == odd(items.size, term)
-
-  prove every end in 0..=items.size { (items[..end].count(is_counted) % 2 == 1) == odd(end, term) }
 }

@@ -207,7 +207,6 @@ pub proof fn step_is_sound(plan: Plan, model: Model) {
     wiring_is_kept(plan, model, switch, lamp)
   }
 
-  prove next.factors_give_wiring()
   prove every word in 0..model.words { next.records_mixing(word) and next.can_unmix(word) } by {
     if word == plan.word {
       mixing_is_recorded(plan, model)
@@ -238,7 +237,6 @@ proof fn solved_rows_are_kept(plan: Plan, model: Model) {
     }
   } by {
     if model.is_solved(switch) {
-      prove model.pivot_of(switch) < plan.word * 64
       parity.nothing(
         64,
         bit => model.factor(switch, plan.word * 64 + bit) and plan.mixed(model, bit, lamp),
@@ -258,9 +256,6 @@ proof fn pivot_is_cleared(plan: Plan, model: Model, bit: Int, lamp: Int) {
   switch = plan.switch_of(bit)
   first = plan.word * 64
   unfold plan.eliminates(model)
-  prove every each in 0..64 {
-    model.factor(switch, first + each) == model.cell(switch, first + each)
-  }
 
   prove every other in 0..64 {
     odd(64, each => model.cell(switch, first + each) and plan.takes(each, other)) == (bit == other)
@@ -285,20 +280,15 @@ proof fn pivot_is_cleared(plan: Plan, model: Model, bit: Int, lamp: Int) {
 // A lamp that no unsolved switch has stays that way.
 pub proof fn Plan.blank_column_is_kept(self, model: Model, lamp: Int) {
   require every bit in 0..64 { not model.cell(@switch_of(bit), lamp) }
-  claim every bit in 0..64 { not @mixed(model, bit, lamp) } by {
-    parity.nothing(64, other => @takes(bit, other) and model.cell(@switch_of(other), lamp))
-  }
+  claim every bit in 0..64 { not @mixed(model, bit, lamp) }
 
-  claim every switch in 0..model.wiring.size { not @added(model, switch, lamp) } by {
-    parity.nothing(64, bit => model.factor(switch, @word * 64 + bit) and @mixed(model, bit, lamp))
-  }
+  claim every switch in 0..model.wiring.size { not @added(model, switch, lamp) }
 }
 
 proof fn bits_stay_in_place(plan: Plan, model: Model) {
   require plan.fits(model)
   claim plan.after(model).has_no_stray_bits() and plan.after(model).is_clear_before(plan.word + 1)
 
-  pivots_stay_paired(plan, model)
   prove every switch in 0..model.wiring.size {
     every lamp in 0..model.width() { is_in_place(plan.after(model), plan.word + 1, switch, lamp) }
   } by {
@@ -315,25 +305,14 @@ proof fn bit_stays_in_place(plan: Plan, model: Model, switch: Int, lamp: Int) {
   require plan.fits(model), 0 <= switch < model.wiring.size, 0 <= lamp < model.width()
   claim is_in_place(plan.after(model), plan.word + 1, switch, lamp)
 
-  prove model.is_in_place(switch, lamp)
-
   if not model.is_pivot(lamp) and (lamp >= model.lamp_count or lamp < plan.word * 64) {
-    prove every bit in 0..64 {
-      if has_bit(plan.mask, bit) { model.is_in_place(plan.switch_of(bit), lamp) }
-    }
-
     plan.blank_column_is_kept(model, lamp)
   }
 
   if model.is_solved(switch) {
     solved_rows_are_kept(plan, model)
-    prove is_in_place(plan.after(model), plan.word + 1, switch, lamp)
   } else if plan.bit_for(switch) >= 0 {
     pivot_is_cleared(plan, model, plan.bit_for(switch), lamp)
-    prove is_in_place(plan.after(model), plan.word + 1, switch, lamp)
-  } else {
-    unfold plan.eliminates(model)
-    prove is_in_place(plan.after(model), plan.word + 1, switch, lamp)
   }
 }
 
@@ -349,12 +328,6 @@ proof fn wiring_is_kept(plan: Plan, model: Model, switch: Int, lamp: Int) {
     next.reduced(column, lamp)
       == (model.reduced(column, lamp)
         != (plan.is_ahead(lamp) and plan.mixed(model, column - first, lamp)))
-  } by {
-    reduced_after(plan, model, column, lamp)
-  }
-
-  prove every column in 0..model.width() {
-    if not has_bit(plan.mask, column - first) { not plan.mixed(model, column - first, lamp) }
   }
 
   prove every bit in 0..64 {
@@ -405,23 +378,6 @@ proof fn wiring_is_kept(plan: Plan, model: Model, switch: Int, lamp: Int) {
     column => model.reduced(column, lamp),
     column => next.reduced(column, lamp),
   )
-  unfold model.factors_give_wiring()
-}
-
-proof fn reduced_after(plan: Plan, model: Model, column: Int, lamp: Int) {
-  require plan.fits(model), 0 <= column < model.width(), 0 <= lamp < model.width()
-  claim plan.after(model).reduced(column, lamp)
-    == (model.reduced(column, lamp)
-      != (plan.is_ahead(lamp) and plan.mixed(model, column - plan.word * 64, lamp)))
-
-  if has_bit(plan.mask, column - plan.word * 64) {
-    prove column / 64 == plan.word and not model.is_pivot(column)
-    prove plan.after(model).is_ahead(plan.word, lamp) == plan.is_ahead(lamp)
-  } else if model.is_pivot(column) {
-    solved_rows_are_kept(plan, model)
-    prove column / 64 < plan.word and model.is_solved(model.switch_of(column))
-    prove plan.after(model).is_ahead(column / 64, lamp) == model.is_ahead(column / 64, lamp)
-  }
 }
 
 proof fn takes_are_recorded(plan: Plan, model: Model) {
@@ -517,34 +473,14 @@ proof fn other_mixing_is_kept(plan: Plan, model: Model, word: Int) {
   }
 
   prove every bit in 0..64 {
-    every other in 0..64 {
-      next.takes(word, bit, other) == model.takes(word, bit, other)
-    }
-  }
-
-  prove every bit in 0..64 {
     every column in 0..model.width() { next.has_recorded(word, bit, column) }
   } by {
     prove model.has_recorded(word, bit, column)
-    parity.same(
-      64,
-      other => next.takes(word, bit, other)
-        and next.factor(next.switch_of(word * 64 + other), column),
-      other => model.takes(word, bit, other)
-        and model.factor(model.switch_of(word * 64 + other), column),
-    )
   }
 
   prove every bit in 0..64 {
     every other in 0..64 { next.unmixes(word, bit, other) }
   } by {
     prove model.unmixes(word, bit, other)
-    parity.same(
-      64,
-      each => next.factor(next.switch_of(word * 64 + bit), word * 64 + each)
-        and next.takes(word, each, other),
-      each => model.factor(model.switch_of(word * 64 + bit), word * 64 + each)
-        and model.takes(word, each, other),
-    )
   }
 }

@@ -16,11 +16,6 @@ pub simd fn columns(strips: [List<Line>], row_count: Size, sources: [Size]) -> L
   var rows = List.filled_by(row_count, _ => bits.zeros(sources.size))
   var before = List.filled(strips.size, [blank_line; 64])
   for first in 0..row_count by 64 {
-    invariant rows.size == row_count and before.size == strips.size
-    invariant every at, row in rows {
-      is_reordered(row, strips, at, sources, if at < first { sources.size } else { 0 })
-    }
-
     count = min(64, row_count - first)
     for strip, edit square in before {
       invariant every done in 0..strip {
@@ -32,22 +27,6 @@ pub simd fn columns(strips: [List<Line>], row_count: Size, sources: [Size]) -> L
     }
 
     for at in 0..sources.size.ceil_div(line_bits) {
-      invariant every place, row in rows {
-        is_reordered(
-          row,
-          strips,
-          place,
-          sources,
-          if place < first {
-            sources.size
-          } else if place < first + count {
-            at * line_bits
-          } else {
-            0
-          },
-        )
-      }
-
       square = gather(before, sources.chunk_up_to(at, line_bits))
       prove every row in 0..count {
         every bit in 0..line_bits {
@@ -197,7 +176,6 @@ inline fn swap_corners(
     proof pairs_cover_rows(pair, half, low_halves)
     upper = pair / half * half * 2 + pair % half
     var top = lines[upper], bottom = lines[upper + half]
-    prove top == (old lines)[upper] and bottom == (old lines)[upper + half]
     for k in 0..line_words {
       invariant every each in 0..line_words {
         top[each]
@@ -223,6 +201,6 @@ inline fn swap_corners(
     lines[upper + half] = bottom
   }
 
-  prove every row in 0..64 { 0 <= pair_of(row, half) < 32 } by { cases half }
+  prove every row in 0..64 { 0 <= pair_of(row, half) < 32 }
   proof stage_crosses(old lines, lines, original, half, low_halves)
 }

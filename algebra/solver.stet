@@ -99,15 +99,7 @@ pub fn Solver.new(lamp_count: Size, wiring: [Wires]) -> Solver {
   pivots.reserve(wiring.size)
   effects.reserve(wiring.size)
   for switch, pivot in pivot_of {
-    invariant every each in redundant { each < switch and not echelon.model.is_solved(each) }
     invariant are_ranks(echelon.model, essential, pivots, switch) and effects.size == switch
-    invariant every each, effect in effects {
-      if echelon.model.is_solved(each) {
-        effect is :essential(_) and is_effect(echelon.model, essential, effect, each)
-      } else {
-        redundant.has(each)
-      }
-    }
 
     effects.push(:essential(essential.size))  // If it's redundant, this is replaced below.
     if pivot is some(lamp) {
@@ -124,9 +116,7 @@ pub fn Solver.new(lamp_count: Size, wiring: [Wires]) -> Solver {
   )
 
   shortcuts = Shortcuts.among(rows)
-  spec all_rows = rows
   for at, row in take rows {
-    invariant effects.size == wiring.size
     invariant every switch, effect in effects {
       if echelon.model.is_solved(switch) or redundant[..at].has(switch) {
         is_effect(echelon.model, essential, effect, switch)
@@ -135,7 +125,6 @@ pub fn Solver.new(lamp_count: Size, wiring: [Wires]) -> Solver {
       }
     }
 
-    prove row == all_rows[at]
     proof expansion_is_equivalent(echelon.model, essential, pivots, row, redundant[at])
     effects[redundant[at]] = :redundant(row)
   }
@@ -174,7 +163,6 @@ fn first_parity_sets(echelon: Echelon, lamp_count: Size) -> (List<ParitySet>, Bo
 
   var lamps = List<Size>(), are_all = true
   for lamp in 0..lamp_count {
-    invariant are_all and every each in lamps { not echelon.model.is_pivot(each) }
     invariant every each in 0..lamp { echelon.model.is_pivot(each) or lamps.has(each) }
 
     if bits.has(echelon.pivot_lamps, lamp) { continue }
@@ -187,7 +175,6 @@ fn first_parity_sets(echelon: Echelon, lamp_count: Size) -> (List<ParitySet>, Bo
   }
 
   sets = parallel.map(lamps, lamp => ParitySet { lamp, members: echelon.parity_set(lamp) })
-  prove every at, lamp in lamps { sets[at].lamp == lamp }
   (sets, are_all)
 }
 
@@ -212,13 +199,6 @@ fn equivalents(echelon: Echelon, redundant: [Size], pivots: [Size]) -> List<List
       redundant[..min(at * batch_size, redundant.size)],
     )
 
-    prove at * batch_size < redundant.size
-    prove are_expansions(
-      echelon.model,
-      pivots,
-      batch,
-      redundant[at * batch_size..min(at * batch_size + batch_size, redundant.size)],
-    )
     rows.append(batch)
   }
 
@@ -230,13 +210,7 @@ fn expand_batch(echelon: Echelon, batch: [Size], pivots: [Size]) -> List<List<u6
     and every pivot in pivots { pivot < echelon.model.width() }
   claim are_expansions(echelon.model, pivots, result, batch)
 
-  strips = echelon.expand_all(batch)
-  rows = reorder.columns(strips, batch.size, pivots)
-  prove every at, row in rows { is_expansion(echelon.model, pivots, row, batch[at]) } by {
-    reordered_is_expansion(echelon.model, pivots, strips, batch, at, row)
-  }
-
-  rows
+  reorder.columns(echelon.expand_all(batch), batch.size, pivots)
 }
 
 // Returns the solution that turns these lamps off, or none if no presses do.
@@ -264,11 +238,6 @@ inline fn by_rank(row: [u64], pivots: [Size]) -> List<u64> {
 
   var ranks = bits.zeros(pivots.size)
   for at in 0..pivots.size.ceil_div(64) {
-    invariant every rank: Int {
-      holds(ranks, rank)
-        == (rank < at * 64 and pivots.get(rank) is some(pivot) and holds(row, pivot))
-    }
-
     var word: u64 = 0
     for bit, lamp in pivots.chunk_up_to(at, 64) {
       invariant every each in 0..64 {

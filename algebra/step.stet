@@ -95,9 +95,10 @@ pub simd fn Step.of(word: Size, take candidates: Targets) -> Step {
   var others = candidates, at: Size = 0
   while at < others.list.size and mask != free {
     decreases others.list.size - at
+
+    // The pivots so far span every earlier candidate, and the tests tell if they span this one.
     invariant has_planned(Plan { word, mask, switches, solved }, all, at)
-    invariant has_tests(Plan { word, mask, switches, solved }, tests, free)
-    invariant has_skipped(others.list, all, mask, switches, at)
+      and has_tests(Plan { word, mask, switches, solved }, tests, free)
 
     spec before = Plan { word, mask, switches, solved }
     Target { row, picks } = others.list[at]
@@ -106,14 +107,12 @@ pub simd fn Step.of(word: Size, take candidates: Targets) -> Step {
     left = failed_tests(picks, tests)
     if left == 0 {
       passing = 1 + count_passing(others.list[at + 1..], tests, free ^ mask)
-      prove every each in at + 1..at + passing { others.list[at + 1..][each - at - 1] == all[each] }
       proof passing_are_planned(before, tests, free, all, at, at + passing)
       at += passing
       continue
     }
 
     pivot = left.trailing_zeros()
-    prove has_bit(left, pivot)
     spec tests_before = tests
     test_of_pivot = tests[pivot]
     add_where(edit tests, left, test_of_pivot)
@@ -128,17 +127,12 @@ pub simd fn Step.of(word: Size, take candidates: Targets) -> Step {
     proof pivot_is_added(before, next, pivot, all[at], equation, free)
     proof tests_follow_pivot(before, next, pivot, all[at], tests_before, tests, free)
     proof pivot_is_planned(before, next, pivot, all, at)
-    spec others_before = others.list
     others.skip(at)
-    proof pivot_is_skipped(others_before, all, before, next, pivot, at)
     at += 1
   }
 
   spec last = Plan { word, mask, switches, solved }
-  prove at < all.size or at == all.size
-  prove mask == free or at == all.size
   proof passing_are_planned(last, tests, free, all, at, all.size)
-  prove are_apart(last)
   mixing = Targets.of_bits(mask, bit => {
     Target { row: switches[bit], picks: (solved[bit] & mask) ^ (u64(1) << bit) }
   })
@@ -189,12 +183,6 @@ inline fn substitute_into(edit solved: [u64; 64], pivot: Size, equation: u64) {
 
   rest = equation ^ (u64(1) << pivot)
   for bit in 0..64 {
-    invariant every each in 0..64 {
-      solved[each]
-        == (old solved)[each]
-          ^ (if each < bit and has_bit((old solved)[each], pivot) { rest } else { 0 })
-    }
-
     solved[bit] ^= if ((solved[bit] >> pivot) & 1) == 1 { rest } else { 0 }
   }
 
@@ -224,13 +212,7 @@ simd fn count_passing(candidates: [Target], tests: [u64; 64], open: u64) -> Size
   })
 
   for at, candidate in candidates {
-    invariant every done in 0..at { passes(candidates[done].picks, tests, open) }
-
-    for line, some_tests in packed[..count.ceil_div(line_words)] {
-      invariant every place in 0..line * line_words {
-        not fails_test(candidate.picks, packed[place / line_words][place % line_words])
-      }
-
+    for some_tests in packed[..count.ceil_div(line_words)] {
       if fails_any(candidate.picks, some_tests) { return at }
     }
   }
@@ -263,10 +245,6 @@ pub simd fn Step.apply(self, edit strip: Strip, at: Size, model: ProofOnly<Model
 
   // On a board such as a grid, most lines are blank.
   if bits.are_blank(sources) {
-    prove every pivot in 0..64 {
-      every bit in 0..line_bits { not holds_in(sources, pivot, bit) }
-    }
-
     proof blank_lines_change_nothing(self, model, strip, at)
     return
   }
@@ -280,8 +258,6 @@ pub simd fn Step.apply(self, edit strip: Strip, at: Size, model: ProofOnly<Model
   } else {
     proof earlier_strip_is_done(self, model, at, strip.lines)
   }
-
-  proof marked_strip_shows_step(self, model, old strip, strip, at)
 }
 
 // Copies the columns that are kept of each pivot's line, to that pivot's place.

@@ -62,12 +62,6 @@ pub proof fn blank_sources_add_nothing(sources: [Line]) {
     every picks: u64 {
       every bit in 0..line_bits { not picked_sum(picks, sources, bit) }
     }
-  } by {
-    prove every picks: u64 {
-      every bit in 0..line_bits { not picked_sum(picks, sources, bit) }
-    } by {
-      parity.nothing(64, source => has_bit(picks, source) and holds_in(sources, source, bit))
-    }
   }
 }
 
@@ -99,7 +93,6 @@ pub inline fn Targets.among(
   list.grow_to(rows.size, Target { row: 0, picks: 0 })
   var kept: Size = 0, picked: u64 = 0, pick_count = 0
   for at, row in rows {
-    invariant kept <= at
     invariant every i in 0..kept {
       rows[..at].has(list[i].row)
         and list[i].picks == picks_of(list[i].row)
@@ -107,9 +100,6 @@ pub inline fn Targets.among(
     }
 
     invariant are_in_order(list[..kept])
-    invariant every earlier in rows[..at] {
-      picks_of(earlier) == 0 or any i in 0..kept { list[i].row == earlier }
-    }
 
     // A branch here would be hard to predict, so every row is stored, and some are overwritten.
     picks = picks_of(row)
@@ -242,7 +232,6 @@ fn Alike.of(targets: Targets) -> Alike? {
   }
 
   rows = List.filled_by(sum_count, sum => Size(sum))
-  prove every sum in 0..sum_count { rows[sum] == sum }
   made = Targets.among(rows, sum => sums[sum])
   prove every sum in 0..sum_count { picks_for(made.list, rows[sum]) == sums[sum] }
   Alike { sums: made, sum_of }
@@ -268,9 +257,7 @@ simd fn add_one_by_one(edit lines: [Line], targets: [Target], sources: [Line; 64
   claim are_added(lines, old lines, targets, sources)
 
   simd512.enable()
-  for at, target in targets {
-    invariant are_added(lines, old lines, targets[..at], sources)
-
+  for target in targets {
     lines[target.row] = with_picked(lines[target.row], target.picks, sources)
   }
 }
@@ -313,9 +300,7 @@ simd fn add_by_table(edit lines: [Line], targets: [Target], sources: [Line; 64])
   simd512.enable()
   var table = [u64(0); table_words]
   fill_table(edit table, sources)
-  for at, target in targets {
-    invariant are_added(lines, old lines, targets[..at], sources)
-
+  for target in targets {
     lines[target.row] = with_looked_up(lines[target.row], target.picks, table, proof_only(sources))
   }
 }

@@ -20,7 +20,6 @@ pub proof fn planned_step_fits(step: Step, candidates: [Target], model: Model) {
 
   plan = step.plan()
   first = plan.word * 64
-  unfold has_planned(plan, candidates, candidates.size)
   prove every bit in 0..64 {
     if has_bit(plan.mask, bit) {
       plan.switches[bit] < model.wiring.size and not model.is_solved(plan.switches[bit])
@@ -33,7 +32,6 @@ pub proof fn planned_step_fits(step: Step, candidates: [Target], model: Model) {
     }
   }
 
-  prove plan.is_within(model)
   prove every bit in 0..64 {
     every other in 0..64 {
       if has_bit(plan.mask, bit) and has_bit(plan.mask, other) {
@@ -69,7 +67,6 @@ pub proof fn planned_step_fits(step: Step, candidates: [Target], model: Model) {
     }
   }
 
-  prove plan.eliminates(model)
   prove every switch in 0..model.wiring.size {
     every other in 0..64 {
       if plan.uses(model, switch, other) and not model.is_solved(switch) {
@@ -98,12 +95,6 @@ proof fn only_earlier_are_used(
   claim plan.switch_of(other) <= switch
 
   picks = picks_for(candidates, switch)
-  unfold has_planned(plan, candidates, candidates.size)
-  prove every bit in 0..64 {
-    model.factor(switch, plan.word * 64 + bit) == has_bit(picks, bit)
-  } by {
-    prove model.is_in_place(switch, plan.word * 64 + bit)
-  }
 
   parity.same(
     64,
@@ -113,8 +104,6 @@ proof fn only_earlier_are_used(
   if picks == 0 {
     parity.nothing(64, lamp => has_bit(picks, lamp) and solved_bit(plan, lamp, other))
   }
-
-  prove substituted(plan, picks, other) and picks != 0
 }
 
 proof fn mixed_is_solved(plan: Plan, candidates: [Target], model: Model, bit: Int, column: Int) {
@@ -129,8 +118,6 @@ proof fn mixed_is_solved(plan: Plan, candidates: [Target], model: Model, bit: In
   lamp = plan.word * 64 + column
   if has_bit(plan.mask, bit) {
     prove restored(plan, candidates, bit, column) == (bit == column)
-    unfold restored(plan, candidates, bit, column)
-    unfold plan.mixed(model, bit, lamp)
     parity.add(
       64,
       other => solved_bit(plan, bit, other) and first_bit(plan, candidates, other, column),
@@ -164,10 +151,6 @@ proof fn nothing_is_left(
 
   first = plan.word * 64
   picks = picks_for(candidates, switch)
-  unfold has_planned(plan, candidates, candidates.size)
-  prove every bit in 0..64 { model.factor(switch, first + bit) == has_bit(picks, bit) } by {
-    prove model.is_in_place(switch, first + bit)
-  }
 
   prove every bit in 0..64 {
     solved_bit(plan, bit, column) == (plan.mixed(model, bit, first + column) != (bit == column))
@@ -181,8 +164,6 @@ proof fn nothing_is_left(
     }
   }
 
-  unfold substituted(plan, picks, column)
-  unfold plan.added(model, switch, first + column)
   parity.add(
     64,
     lamp => has_bit(picks, lamp) and solved_bit(plan, lamp, column),
@@ -254,12 +235,6 @@ proof fn blank_lines_change_nothing(step: Step, model: Model, strip: Strip, at: 
   } by {
     lamp = at * line_bits + bit
     plan.blank_column_is_kept(model, lamp)
-    prove not has_bit(plan.mask, lamp - plan.word * 64) by {
-      column = lamp - plan.word * 64
-      if has_bit(plan.mask, column) { prove plan.mixed(model, column, plan.word * 64 + column) }
-    }
-
-    prove model.is_in_place(switch, lamp)
   }
 
   prove every switch in 0..model.wiring.size {
@@ -295,12 +270,7 @@ proof fn mixing_is_added(
     lamp = at * line_bits + bit
     if pivot >= 0 {
       prove picks == mixing_of(plan, pivot).picks
-      prove every other in 0..64 {
-        has_bit(picks, other) == (plan.takes(pivot, other) != (other == pivot))
-      }
 
-      unfold sums.picked_sum(picks, sources, bit)
-      unfold plan.mixed(model, pivot, lamp)
       parity.add(
         64,
         source => has_bit(picks, source) and holds_in(sources, source, bit),
@@ -320,10 +290,6 @@ proof fn earlier_strip_is_done(step: Step, model: Model, at: Int, lines: [Line])
     has_reached(:mixed, lines, step.plan(), model, at),
     0 <= at < step.word / line_words
   claim has_reached(:recorded, lines, step.plan(), model, at)
-
-  prove every switch in 0..lines.size {
-    every bit in 0..line_bits { model.is_in_place(switch, at * line_bits + bit) }
-  }
 }
 
 proof fn others_get_their_sums(step: Step, model: Model, at: Int, sources: [Line]) {
@@ -343,16 +309,7 @@ proof fn others_get_their_sums(step: Step, model: Model, at: Int, sources: [Line
   } by {
     lamp = at * line_bits + bit
     picks = picks_for(step.others.targets.list, switch)
-    unfold sums.picked_sum(picks, sources, bit)
-    prove model.is_in_place(switch, lamp)
     if plan.bit_for(switch) < 0 and not model.is_solved(switch) and plan.is_ahead(lamp) {
-      prove every pivot in 0..64 {
-        model.factor(switch, plan.word * 64 + pivot) == has_bit(picks, pivot)
-      } by {
-        prove model.is_in_place(switch, plan.word * 64 + pivot)
-      }
-
-      unfold plan.added(model, switch, lamp)
       parity.same(
         64,
         source => has_bit(picks, source) and holds_in(sources, source, bit),
@@ -360,30 +317,6 @@ proof fn others_get_their_sums(step: Step, model: Model, at: Int, sources: [Line
       )
     } else {
       parity.nothing(64, source => has_bit(picks, source) and holds_in(sources, source, bit))
-    }
-  }
-}
-
-proof fn marked_strip_shows_step(step: Step, model: Model, before: Strip, strip: Strip, at: Int) {
-  require step.fits(model),
-    before.shows(model, at),
-    has_reached(:recorded, strip.lines, step.plan(), model, at)
-  require strip.is_used_by(step.word),
-    every word in 0..model.words {
-      if before.is_used_by(word) { strip.is_used_by(word) }
-    }
-
-  claim strip.shows(step.plan().after(model), at)
-
-  plan = step.plan()
-  next = plan.after(model)
-  prove every lamp in 0..model.width() {
-    every bit in 0..line_bits {
-      if next.cell(next.switch_of(lamp), at * line_bits + bit) { strip.is_used_by(lamp / 64) }
-    }
-  } by {
-    if not has_bit(plan.mask, lamp - plan.word * 64) and model.is_pivot(lamp) {
-      prove model.is_solved(model.switch_of(lamp)) and plan.bit_for(model.switch_of(lamp)) < 0
     }
   }
 }

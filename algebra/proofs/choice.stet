@@ -67,9 +67,6 @@ proof fn switches_never_cancel(solver: Solver, is_pressed: fn(Int) -> Bool) {
   }
 
   answers.pivots_never_cancel(model, row)
-  prove every switch in 0..model.wiring.size { not is_pressed(switch) } by {
-    prove not bit_of(row, model.pivot_of(switch)) or not model.is_solved(switch)
-  }
 }
 
 // Two sets of essential switches that flip the same lamps are the same.
@@ -130,7 +127,6 @@ proof fn parts_stand_in(model: Model, switch: Int) {
         part => stands_on(model, switch, part) and model.flips(part, lamp),
       )
     } else {
-      prove model.is_in_order(switch, switch) and not model.parts_flip(switch, lamp)
       parity.add(
         model.wiring.size,
         part => stands_on(model, switch, part) and model.flips(part, lamp),
@@ -140,8 +136,6 @@ proof fn parts_stand_in(model: Model, switch: Int) {
       parity.only(switch, model.wiring.size, part => part == switch and model.flips(part, lamp))
     }
   }
-
-  unfold model.keeps_order()
 }
 
 spec fn parts_below(model: Model, switch: Int, end: Int) -> List<Int> {
@@ -180,20 +174,7 @@ proof fn unsolved_is_redundant(solver: Solver, switch: Int) {
       model.wiring.size,
       part => stands_on(model, switch, part) and model.flips(part, lamp),
     )
-    if not (0 <= lamp < model.width()) {
-      parity.nothing(
-        model.wiring.size,
-        part => stands_on(model, switch, part) and model.flips(part, lamp),
-      )
-    }
   }
-
-  presses_show_redundant(model.wiring, presses, switch)
-}
-
-proof fn presses_show_redundant(wiring: [Wires], presses: [Int], switch: Int) {
-  require wires.stand_in_for(wiring, presses, switch), presses.size <= 1 << 48, switch <= 1 << 48
-  claim wires.is_redundant(wiring, switch)
 }
 
 proof fn none_stand_in_for_solved(solver: Solver, switch: Int, presses: [Int]) {
@@ -231,7 +212,6 @@ proof fn none_stand_in_for_solved(solver: Solver, switch: Int, presses: [Int]) {
     }
 
     lamps_tell_switches(solver, part => stand_on(model, presses, part), part => part == switch)
-    prove stand_on(model, presses, switch)
   }
 }
 
@@ -253,17 +233,6 @@ proof fn their_parts_flip_the_same(model: Model, presses: [Int], lamp: Int) {
     ) == model.flips(item_at(presses, at), lamp)
   } by {
     parts_stand_in(model, item_at(presses, at))
-  }
-
-  prove every part in 0..model.wiring.size {
-    stand_on(model, presses, part)
-      == odd(presses.size, at => at < presses.size and stands_on(model, item_at(presses, at), part))
-  } by {
-    parity.same(
-      presses.size,
-      at => stands_on(model, item_at(presses, at), part),
-      at => at < presses.size and stands_on(model, item_at(presses, at), part),
-    )
   }
 
   parity.weigh_sum(
@@ -315,7 +284,6 @@ proof fn ascending_is_counted(members: [Int], end: Int, is_member: fn(Int) -> Bo
 
   if end > 0 {
     earlier = if is_member(end - 1) { members[..members.size - 1] } else { members }
-    prove if is_member(end - 1) { members[members.size - 1] == end - 1 }
     ascending_is_counted(earlier, end - 1, is_member)
   }
 }
@@ -449,10 +417,5 @@ proof fn Solver.starts_as(self, solution: Solution, plain: [Int], lit: [u64]) {
   )
   if plain.size > 0 {
     prove parity.is_among(plain, plain.size, plain[0]) and has_switch(@essential, presses, plain[0])
-  }
-
-  if solution.first is some(rank) {
-    prove has_switch(@essential, presses, @essential[rank])
-      and parity.is_among(plain, plain.size, @essential[rank])
   }
 }

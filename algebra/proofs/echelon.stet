@@ -32,33 +32,13 @@ proof fn picks_are_rows(model: Model, picks: u64, row: [Bool], word: Int, strip:
 
 proof fn no_picks_add_nothing(model: Model, picks: u64, row: [Bool], word: Int) {
   require are_picks(model, picks, row, word)
-  claim every lamp in 0..model.width() {
-    picks != 0 or not picked_rows(model, row, word, lamp)
-  } by {
-    if picks == 0 {
-      parity.nothing(
-        64,
-        bit => bit_of(row, word * 64 + bit) and model.cell(model.switch_of(word * 64 + bit), lamp),
-      )
-    }
-  }
+  claim every lamp in 0..model.width() { picks != 0 or not picked_rows(model, row, word, lamp) }
 }
 
 proof fn unused_strip_adds_nothing(model: Model, strip: Strip, at: Int, row: [Bool], word: Size) {
   require strip.shows(model, at), word < model.words
   claim every lamp in at * line_bits..at * line_bits + line_bits {
     strip.is_used_by(word) or not picked_rows(model, row, word, lamp)
-  } by {
-    if not strip.is_used_by(word) {
-      prove every bit in 0..64 {
-        not model.cell(model.switch_of(word * 64 + bit), at * line_bits + (lamp - at * line_bits))
-      }
-
-      parity.nothing(
-        64,
-        bit => bit_of(row, word * 64 + bit) and model.cell(model.switch_of(word * 64 + bit), lamp),
-      )
-    }
   }
 }
 
@@ -133,7 +113,6 @@ proof fn sources_add_behind(
     }
   } by {
     picks = picks_for(targets.list, at)
-    prove bits.is_within(picks, targets.picked)
     lamp = strip * line_bits + bit
     answers.picked_in_some(
       model,
@@ -161,20 +140,6 @@ proof fn rows_start_unexpanded(
   }
 
   claim are_expanded(expanded, model, switches, model.words, 0)
-
-  prove every row, switch in switches {
-    rows_so_far(model, switches, model.words)[row] == row_of(model, switch)
-  }
-
-  prove every at, strip in expanded {
-    holds_rows(strip, rows_so_far(model, switches, model.words), at)
-  } by {
-    prove every row, switch in switches {
-      every bit in 0..line_bits {
-        holds_in(strip, row, bit) == holds_in(strips[at].lines, switch, bit)
-      }
-    }
-  }
 }
 
 proof fn words_are_picks(
@@ -195,30 +160,7 @@ proof fn words_are_picks(
   claim every at, row in rows_so_far(model, switches, word + 1) {
     are_picks(model, picks_for(targets, at), row, word)
   } by {
-    unfold are_expanded(expanded, model, switches, word + 1, 0)
-    answers.redundant_row_has_terms(model, switches[at])
     answers.expansion_has_only_pivots(model, row_of(model, switches[at]), word + 1)
-    strip = word / line_words
-    prove every bit in 0..64 {
-      has_bit(picks_for(targets, at), bit) == bit_of(row, word * 64 + bit)
-    } by {
-      prove holds_in(expanded[strip], at, word % line_words * 64 + bit)
-        == bit_of(row, strip * line_bits + (word % line_words * 64 + bit))
-    }
-  }
-}
-
-proof fn next_rows(model: Model, switches: [Size], word: Int) {
-  require 0 <= word < model.words
-  claim every at in 0..switches.size {
-    every lamp in 0..model.width() {
-      row = rows_so_far(model, switches, word + 1)[at]
-      bit_of(rows_so_far(model, switches, word)[at], lamp)
-        == (bit_of(row, lamp)
-          != (not model.is_ahead(word, lamp) and picked_rows(model, row, word, lamp)))
-    }
-  } by {
-    unfold expanded_from(model, row_of(model, switches[at]), word)
   }
 }
 
@@ -227,7 +169,6 @@ proof fn word_picks_nothing(expanded: [List<Line>], model: Model, switches: [Siz
   require every row in rows_so_far(model, switches, word + 1) { are_picks(model, 0, row, word) }
   claim are_expanded(expanded, model, switches, word, 0)
 
-  next_rows(model, switches, word)
   prove every at in 0..switches.size {
     every lamp in 0..model.width() {
       bit_of(rows_so_far(model, switches, word)[at], lamp)
@@ -236,8 +177,6 @@ proof fn word_picks_nothing(expanded: [List<Line>], model: Model, switches: [Siz
   } by {
     no_picks_add_nothing(model, 0, rows_so_far(model, switches, word + 1)[at], word)
   }
-
-  unfold are_expanded(expanded, model, switches, word + 1, 0)
 }
 
 proof fn strip_is_expanded(
@@ -255,10 +194,6 @@ proof fn strip_is_expanded(
   require every at in 0..after.size { at == strip or after[at] == before[at] }
   require has_added_behind(after[strip], model, rows_so_far(model, switches, word + 1), word, strip)
   claim are_expanded(after, model, switches, word + 1, strip + 1)
-
-  next_rows(model, switches, word)
-  unfold are_expanded(before, model, switches, word + 1, strip)
-  prove holds_rows(after[strip], rows_so_far(model, switches, word), strip)
 }
 
 proof fn later_strips_are_expanded(
@@ -270,10 +205,6 @@ proof fn later_strips_are_expanded(
   require 0 <= word < model.words,
     are_expanded(expanded, model, switches, word + 1, word / line_words + 1)
   claim are_expanded(expanded, model, switches, word, 0)
-
-  next_rows(model, switches, word)
-  unfold are_expanded(expanded, model, switches, word + 1, word / line_words + 1)
-  prove every at, strip in expanded { holds_rows(strip, rows_so_far(model, switches, word), at) }
 }
 
 spec fn is_odd(line: Line) -> Bool { odd(line_bits, bit => holds(line, bit)) }
@@ -298,22 +229,6 @@ proof fn sharing_is_bounded(model: Model, set: [u64], word: Int, last_strip: Int
       and shares_odd(model, set, pivot, (last_strip + 1) * line_bits)
         == shares_odd(model, set, pivot, model.width())
       and (model.is_pivot(pivot) or not shares_odd(model, set, pivot, model.width()))
-  } by {
-    parity.nothing(
-      word / line_words * line_bits,
-      lamp => holds(set, lamp) and model.cell(model.switch_of(pivot), lamp),
-    )
-    parity.ends_at(
-      (last_strip + 1) * line_bits,
-      model.width(),
-      lamp => holds(set, lamp) and model.cell(model.switch_of(pivot), lamp),
-    )
-    if not model.is_pivot(pivot) {
-      parity.nothing(
-        model.width(),
-        lamp => holds(set, lamp) and model.cell(model.switch_of(pivot), lamp),
-      )
-    }
   }
 }
 
@@ -325,10 +240,6 @@ proof fn unused_strip_shares_nothing(model: Model, strip: Strip, at: Int, set: [
         == shares_odd(model, set, pivot, at * line_bits)
   } by {
     if not strip.is_used_by(word) {
-      prove every lamp in at * line_bits..at * line_bits + line_bits {
-        not model.cell(model.switch_of(pivot), at * line_bits + (lamp - at * line_bits))
-      }
-
       parity.ends_at(
         at * line_bits,
         (at + 1) * line_bits,
@@ -404,17 +315,6 @@ proof fn lamp_starts_set(model: Model, set: [u64], lamp: Int) {
     not model.is_pivot(lamp),
     every each in 0..model.width() { holds(set, each) == (each == lamp) }
   claim is_parity_set_from(model, set, lamp, lamp / 64 + 1)
-
-  prove every pivot in lamp / 64 * 64 + 64..model.width() {
-    not has_odd_ahead(model, set, pivot)
-  } by {
-    parity.nothing(
-      model.width(),
-      each => holds(set, each)
-        and model.is_ahead(pivot / 64, each)
-        and model.cell(model.switch_of(pivot), each),
-    )
-  }
 }
 
 proof fn word_joins_set(model: Model, before: [u64], after: [u64], lamp: Int, word: Int) {
@@ -431,19 +331,11 @@ proof fn word_joins_set(model: Model, before: [u64], after: [u64], lamp: Int, wo
 
   prove every each in 0..model.width() {
     model.is_pivot(each) or not shares_odd(model, before, each, model.width())
-  } by {
-    if not model.is_pivot(each) {
-      parity.nothing(
-        model.width(),
-        other => holds(before, other) and model.cell(model.switch_of(each), other),
-      )
-    }
   }
 
   prove every pivot in word * 64..model.width() {
     if model.is_pivot(pivot) { holds(after, pivot) == has_odd_ahead(model, after, pivot) }
   } by {
-    unfold has_odd_ahead(model, after, pivot)
     if pivot < word * 64 + 64 {
       parity.same(
         model.width(),
@@ -451,16 +343,6 @@ proof fn word_joins_set(model: Model, before: [u64], after: [u64], lamp: Int, wo
           and model.is_ahead(pivot / 64, each)
           and model.cell(model.switch_of(pivot), each),
         each => holds(before, each) and model.cell(model.switch_of(pivot), each),
-      )
-    } else {
-      parity.same(
-        model.width(),
-        each => holds(after, each)
-          and model.is_ahead(pivot / 64, each)
-          and model.cell(model.switch_of(pivot), each),
-        each => holds(before, each)
-          and model.is_ahead(pivot / 64, each)
-          and model.cell(model.switch_of(pivot), each),
       )
     }
   }
@@ -474,7 +356,6 @@ proof fn set_is_complete(model: Model, set: [u64], lamp: Int) {
     odd(model.width(), each => holds(set, each) and model.reduced(column, each)) == (column == lamp)
   } by {
     if model.is_pivot(column) {
-      unfold has_odd_ahead(model, set, column)
       parity.add(
         model.width(),
         each => holds(set, each) and model.reduced(column, each),

@@ -53,14 +53,7 @@ proof fn candidates_stay_listed(step: Step, model: Model, unsolved: [Size], stri
   } by {
     lamp = strip * line_bits + bit
     if not unsolved.has(switch) and not next.is_solved(switch) {
-      prove not model.is_solved(switch) and plan.bit_for(switch) < 0
-      prove every each in 0..line_bits { not model.factor(switch, strip * line_bits + each) } by {
-        prove model.is_in_place(switch, strip * line_bits + each)
-      }
-
-      prove every each in 0..64 { not model.factor(switch, plan.word * 64 + each) } by {
-        prove not model.factor(switch, strip * line_bits + (plan.word % line_words * 64 + each))
-      }
+      prove every each in 0..line_bits { not model.factor(switch, strip * line_bits + each) }
 
       parity.nothing(
         64,
@@ -77,15 +70,6 @@ proof fn blank_word_is_done(model: Model, word: Int) {
     model.wiring.size <= 1 << 56,
     step.are_candidates([], model, word)
   claim model.is_sound_before(word + 1)
-
-  prove every switch in 0..model.wiring.size {
-    every lamp in word * 64..word * 64 + 64 {
-      if model.factor(switch, lamp) { model.is_pivot(lamp) }
-    }
-  } by {
-    prove model.is_in_place(switch, lamp)
-    prove not has_bit(sums.picks_for([], switch), lamp - word * 64)
-  }
 }
 
 proof fn one_more_can_follow(model: Model, steps: [Step], last: Step, strip: Int) {
@@ -94,8 +78,6 @@ proof fn one_more_can_follow(model: Model, steps: [Step], last: Step, strip: Int
     last.fits(after_steps(model, steps))
   claim can_follow(model, steps + [last], strip)
   claim identical(after_steps(model, steps + [last]), last.plan().after(after_steps(model, steps)))
-
-  prove every at in 0..=steps.size { identical((steps + [last])[..at], steps[..at]) }
 }
 
 // The last round found these steps for the model `before`, and they've finished its leader's strip.

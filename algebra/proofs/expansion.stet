@@ -7,7 +7,6 @@ pub proof fn expansion_has_only_pivots(model: Model, terms: [Bool], word: Int) {
   decreases model.words - word
   claim has_only_pivots(model, expanded_from(model, terms, word))
 
-  unfold expanded_from(model, terms, word)
   if word < model.words {
     expansion_has_only_pivots(model, terms, word + 1)
     row = expanded_from(model, terms, word + 1)
@@ -15,17 +14,7 @@ pub proof fn expansion_has_only_pivots(model: Model, terms: [Bool], word: Int) {
       model.is_pivot(lamp) or not picked_rows(model, row, word, lamp)
     } by {
       if not model.is_pivot(lamp) {
-        prove every bit in 0..64 { not model.cell(model.switch_of(word * 64 + bit), lamp) } by {
-          if model.is_pivot(word * 64 + bit) {
-            prove model.is_in_place(model.switch_of(word * 64 + bit), lamp)
-          }
-        }
-
-        parity.nothing(
-          64,
-          bit => bit_of(row, word * 64 + bit)
-            and model.cell(model.switch_of(word * 64 + bit), lamp),
-        )
+        prove every bit in 0..64 { not model.cell(model.switch_of(word * 64 + bit), lamp) }
       }
     }
   }
@@ -61,24 +50,12 @@ proof fn taken_switches_add_up(model: Model, word: Int, bit: Int, lamp: Int) {
         and model.reduced(column, lamp),
     ))
 
-  prove every other in 0..64 {
-    odd(
-      model.width(),
-      column => model.factor(model.switch_of(word * 64 + other), column)
-        and model.reduced(column, lamp),
-    ) == model.flips(model.switch_of(word * 64 + other), lamp)
-  } by {
-    factors_add_up(model, model.switch_of(word * 64 + other), lamp)
-  }
-
   prove every column in 0..model.width() {
     odd(
       64,
       other => model.takes(word, bit, other)
         and model.factor(model.switch_of(word * 64 + other), column),
     ) == (column == pivot or (column < word * 64 and model.cell(model.switch_of(pivot), column)))
-  } by {
-    prove model.has_recorded(word, bit, column)
   }
 
   parity.weigh_sum(
@@ -165,7 +142,6 @@ proof fn expanding_keeps_lamps(model: Model, terms: [Bool], word: Int, lamp: Int
   ) == terms_light(model, terms, lamp)
 
   after = expanded_from(model, terms, word)
-  unfold expanded_from(model, terms, word)
   if word == model.words {
     parity.same(
       model.width(),
@@ -238,18 +214,11 @@ pub proof fn redundant_row_has_terms(model: Model, switch: Int) {
   claim every lamp in 0..model.width() {
     terms_light(model, row_of(model, switch), lamp) == model.flips(switch, lamp)
   } by {
-    factors_add_up(model, switch, lamp)
     parity.same(
       model.width(),
       column => bit_of(row_of(model, switch), column) and model.reduced(column, lamp),
       column => model.factor(switch, column) and model.reduced(column, lamp),
     )
-  }
-
-  prove every column in 0..model.width() {
-    model.factor(switch, column) == model.cell(switch, column)
-  } by {
-    prove model.is_in_place(switch, column)
   }
 }
 
@@ -272,7 +241,6 @@ pub proof fn pivots_never_cancel(model: Model, pivots: [Bool]) {
     )
   } by {
     pressed_terms_add_up(model, model.width(), pivot => switch_if_set(model, pivots, pivot), lamp)
-    prove not pivots_flip(model, pivots, lamp)
     parity.same(
       model.width(),
       pivot => model.flips(switch_if_set(model, pivots, pivot), lamp),
@@ -316,9 +284,6 @@ proof fn factors_never_cancel(model: Model, pivots: [Bool], word: Int) {
       )
     } by {
       column = word * 64 + each
-      prove every pivot in 0..word * 64 { not model.factor(model.switch_of(pivot), column) } by {
-        if model.is_pivot(pivot) { prove model.is_in_place(model.switch_of(pivot), column) }
-      }
 
       parity.in_word(
         word,
@@ -339,8 +304,6 @@ proof fn factors_never_cancel(model: Model, pivots: [Bool], word: Int) {
               and model.takes(word, each, other),
           ) == (bit == other)
         }
-      } by {
-        prove model.unmixes(word, bit, other)
       }
 
       parity.weigh_sum(
@@ -352,7 +315,6 @@ proof fn factors_never_cancel(model: Model, pivots: [Bool], word: Int) {
         _ => false,
         bit => bit == other and bit_of(pivots, pivot),
       )
-      parity.nothing(64, _ => false)
       parity.only(other, 64, bit => bit == other and bit_of(pivots, pivot))
     }
   }

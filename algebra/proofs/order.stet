@@ -35,12 +35,6 @@ proof fn what_is_left(plan: Plan, model: Model, switch: Int, lamp: Int) {
       other => plan.uses(model, switch, other) and model.is_left(plan.switch_of(other), lamp),
     )
   } else {
-    prove every other in 0..64 {
-      model.is_left(plan.switch_of(other), lamp) == model.cell(plan.switch_of(other), lamp)
-    } by {
-      if has_bit(plan.mask, other) { prove model.is_in_place(plan.switch_of(other), lamp) }
-    }
-
     parity.same(
       64,
       other => plan.uses(model, switch, other) and model.is_left(plan.switch_of(other), lamp),
@@ -48,17 +42,11 @@ proof fn what_is_left(plan: Plan, model: Model, switch: Int, lamp: Int) {
     )
     added_is_used(plan, model, switch, lamp)
     if not plan.is_ahead(lamp) {
-      unfold plan.eliminates(model)
-      prove every bit in 0..64 {
-        plan.mixed(model, bit, first + (lamp - first)) == (bit == lamp - first)
-      }
-
       parity.only(
         lamp - first,
         64,
         bit => model.factor(switch, plan.word * 64 + bit) and plan.mixed(model, bit, lamp),
       )
-      prove plan.added(model, switch, lamp) == model.factor(switch, lamp)
     }
   }
 }
@@ -75,19 +63,6 @@ proof fn parts_still_add_up(plan: Plan, model: Model, switch: Int, lamp: Int) {
   count = model.wiring.size
   what_is_left(plan, model, switch, lamp)
   unfold model.keeps_order()
-  prove every other in 0..64 {
-    if plan.uses(model, switch, other) {
-      model.is_left(plan.switch_of(other), lamp) == odd(
-        count,
-        part => model.has_part(plan.switch_of(other), part) and model.flips(part, lamp),
-      )
-    }
-  } by {
-    if plan.uses(model, switch, other) {
-      prove model.is_left(plan.switch_of(other), lamp)
-        == model.parts_flip(plan.switch_of(other), lamp)
-    }
-  }
 
   parity.weigh_sum(
     64,
@@ -104,7 +79,6 @@ proof fn parts_still_add_up(plan: Plan, model: Model, switch: Int, lamp: Int) {
     part => model.has_part(switch, part) and model.flips(part, lamp),
     part => plan.adds_part(model, switch, part) and model.flips(part, lamp),
   )
-  prove model.is_left(switch, lamp) == model.parts_flip(switch, lamp)
 }
 
 proof fn parts_stay_earlier(plan: Plan, model: Model, switch: Int, part: Int) {
@@ -114,17 +88,7 @@ proof fn parts_stay_earlier(plan: Plan, model: Model, switch: Int, part: Int) {
     not plan.after(model).is_solved(switch)
   claim plan.after(model).is_in_order(switch, part)
 
-  unfold model.keeps_order()
-  prove not model.is_solved(switch) and plan.bit_for(switch) < 0 and model.is_in_order(switch, part)
   if part >= switch or not plan.after(model).is_solved(part) {
-    prove every other in 0..64 {
-      not (plan.uses(model, switch, other) and model.has_part(plan.switch_of(other), part))
-    } by {
-      if plan.uses(model, switch, other) {
-        prove plan.switch_of(other) < switch and model.is_in_order(plan.switch_of(other), part)
-      }
-    }
-
     parity.nothing(
       64,
       other => plan.uses(model, switch, other) and model.has_part(plan.switch_of(other), part),

@@ -60,15 +60,11 @@ proof fn pairs_cover_rows(pair: Int, half: Int, low_halves: u64) {
   require 0 <= pair < 32, is_stage(half, low_halves)
 
   upper = pair / half * half * 2 + pair % half
-  claim 0 <= upper and upper + half < 64 and upper & half == 0 and (upper + half) & half != 0 by {
-    cases half
-  }
+  claim 0 <= upper and upper + half < 64 and upper & half == 0 and (upper + half) & half != 0
 
-  claim every row in 0..64 { 0 <= pair_of(row, half) } by { cases half }
+  claim every row in 0..64 { 0 <= pair_of(row, half) }
   claim every row in 0..64 {
     (pair_of(row, half) == pair) == (row == upper or row == upper + half)
-  } by {
-    cases half
   }
 }
 
@@ -85,7 +81,6 @@ proof fn corners_are_swapped(lines: [Line; 64], half: Int, low_halves: u64) {
     stage_moves_bits(lines[row][k], lines[(row + half) % 64][k], bit, half, low_halves)
     stage_moves_bits(lines[(row + 64 - half) % 64][k], lines[row][k], bit, half, low_halves)
     crossing(row, bit, half, low_halves)
-    crossing(bit, row, half, low_halves)
   }
 }
 

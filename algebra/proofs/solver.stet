@@ -28,11 +28,6 @@ proof fn pivots_are_listed(model: Model, essential: [Size], pivots: [Size]) {
 
   claim every pivot in 0..model.width() {
     if model.is_pivot(pivot) { parity.is_among(pivots, pivots.size, pivot) }
-  } by {
-    if model.is_pivot(pivot) {
-      prove model.is_solved(model.switch_of(pivot))
-        and parity.is_among(essential, essential.size, model.switch_of(pivot))
-    }
   }
 }
 
@@ -50,7 +45,6 @@ proof fn ranks_flip_as_pivots(
   claim every lamp in 0..model.width() {
     ranks_flip(model.wiring, essential, presses, lamp) == answers.pivots_flip(model, row, lamp)
   } by {
-    pivots_are_listed(model, essential, pivots)
     parity.relist(
       pivots,
       model.width(),
@@ -69,13 +63,6 @@ proof fn nothing_flips_off_board(
   require wires.are_on_board(wiring, lamp_count)
   claim every lamp: Int {
     0 <= lamp < lamp_count or not ranks_flip(wiring, essential, presses, lamp)
-  } by {
-    if not (0 <= lamp < lamp_count) {
-      parity.nothing(
-        essential.size,
-        rank => holds(presses, rank) and wires.flips(wiring, item_at(essential, rank), lamp),
-      )
-    }
   }
 }
 
@@ -118,28 +105,10 @@ proof fn expansion_is_equivalent(
   claim is_equivalent(model, essential, presses, switch)
 
   terms = answers.row_of(model, switch)
-  unfold is_expansion(model, pivots, presses, switch)
   answers.redundant_row_has_terms(model, switch)
   answers.expansion_lights_terms(model, terms)
   ranks_flip_as_pivots(model, essential, pivots, presses, answers.expanded_from(model, terms, 0))
   nothing_flips_off_board(model.wiring, model.lamp_count, essential, presses)
-}
-
-proof fn reordered_is_expansion(
-  model: Model,
-  pivots: [Size],
-  strips: [List<Line>],
-  switches: [Size],
-  at: Int,
-  presses: [u64],
-) {
-  require echelon.are_expanded(strips, model, switches, 0, 0),
-    0 <= at < switches.size,
-    reorder.is_reordered(presses, strips, at, pivots, pivots.size)
-  require every pivot in pivots { pivot < model.width() }
-  claim is_expansion(model, pivots, presses, switches[at])
-
-  echelon.expanded_rows_are_whole(strips, model, switches, at)
 }
 
 spec fn is_effect(model: Model, essential: [Size], effect: Effect, switch: Int) -> Bool {

@@ -97,7 +97,6 @@ proof fn tests_find_lamps(plan: Plan, tests: [u64; 64], free: u64, picks: u64) {
   } by {
     test = tests[bit]
     bits.parity_of_word(picks & test)
-    unfold fails_test(picks, test)
     if not has_bit(free, bit) {
       parity.nothing(64, lamp => has_bit(picks, lamp) and solved_bit(plan, lamp, bit))
     }
@@ -150,12 +149,6 @@ proof fn substitution_after(plan: Plan, next: Plan, pivot: Int, target: Target, 
         lamp => has_bit(picks, lamp) and solved_bit(plan, lamp, column),
         lamp => has_bit(picks, lamp) and solved_bit(plan, lamp, pivot),
       )
-    } else {
-      parity.same(
-        64,
-        lamp => has_bit(picks, lamp) and solved_bit(next, lamp, column),
-        lamp => has_bit(picks, lamp) and solved_bit(plan, lamp, column),
-      )
     }
   }
 }
@@ -171,8 +164,6 @@ proof fn substitution_is_undone(plan: Plan, candidates: [Target], picks: u64, la
   prove every each in 0..64 {
     odd(64, column => solved_bit(plan, each, column) and first_bit(plan, candidates, column, lamp))
       == (each == lamp)
-  } by {
-    unfold restored(plan, candidates, each, lamp)
   }
 
   parity.weigh_sum(
@@ -220,12 +211,6 @@ proof fn restored_after(
       column => column == pivot and has_bit(target.picks, other),
     )
     parity.only(pivot, 64, column => column == pivot and has_bit(target.picks, other))
-  } else {
-    parity.same(
-      64,
-      column => solved_bit(next, lamp, column) and first_bit(next, candidates, column, other),
-      column => solved_bit(plan, lamp, column) and first_bit(plan, candidates, column, other),
-    )
   }
 }
 
@@ -265,8 +250,6 @@ proof fn pivot_is_planned(plan: Plan, next: Plan, pivot: Int, candidates: [Targe
   claim has_planned(next, candidates, at + 1)
 
   target = candidates[at]
-  unfold has_planned(plan, candidates, at)
-  prove sums.have_distinct_rows(candidates) and picks_for(candidates, target.row) == target.picks
   prove every bit in 0..64 {
     every other in 0..64 { restored(next, candidates, bit, other) == (bit == other) }
   } by {
@@ -286,8 +269,6 @@ proof fn pivot_is_planned(plan: Plan, next: Plan, pivot: Int, candidates: [Targe
   prove every done in 0..at + 1 { is_spanned(next, candidates[done]) } by {
     substitution_after(plan, next, pivot, target, candidates[done].picks)
   }
-
-  prove are_apart(next)
 }
 
 // Candidates that fail no test are sums of the pivots so far.
@@ -306,7 +287,6 @@ proof fn passing_are_planned(
   require every each in at..end { passes(candidates[each].picks, tests, free ^ plan.mask) }
   claim has_planned(plan, candidates, end)
 
-  unfold has_planned(plan, candidates, at)
   prove every each in at..end { is_spanned(plan, candidates[each]) } by {
     tests_find_lamps(plan, tests, free, candidates[each].picks)
   }
@@ -352,23 +332,6 @@ proof fn pivot_is_added(
 
   require keeps_to(plan, free)
   claim adds_pivot(plan, next, pivot, target) and keeps_to(next, free)
-
-  prove every bit in 0..64 { has_bit(u64(1) << pivot, bit) == (bit == pivot) }
-  prove every bit in 0..64 {
-    has_bit(next.mask, bit) == (bit == pivot or has_bit(plan.mask, bit))
-  }
-
-  prove every bit in 0..64 {
-    every column in 0..64 {
-      has_bit(next.solved[bit], column)
-        == if bit == pivot {
-          has_bit(equation, column)
-        } else {
-          has_bit(plan.solved[bit], column)
-            != (has_bit(plan.solved[bit], pivot) and column != pivot and has_bit(equation, column))
-        }
-    }
-  }
 }
 
 proof fn tests_follow_pivot(
@@ -393,13 +356,6 @@ proof fn tests_follow_pivot(
   claim has_tests(next, next_tests, free)
 
   tests_find_lamps(plan, tests, free, target.picks)
-  prove every bit in 0..64 {
-    every lamp in 0..64 {
-      has_bit(next_tests[bit], lamp)
-        == (has_bit(tests[bit], lamp)
-          != (fails_test(target.picks, tests[bit]) and has_bit(tests[pivot], lamp)))
-    }
-  }
 }
 
 // The candidates that have become pivots pick nothing now, and the rest are as they were.
@@ -418,33 +374,11 @@ spec fn has_skipped(
   }
 }
 
-proof fn pivot_is_skipped(
-  others: [Target],
-  all: [Target],
-  plan: Plan,
-  next: Plan,
-  pivot: Int,
-  at: Int,
-) {
-  require 0 <= at < all.size,
-    has_skipped(others, all, plan.mask, plan.switches, at),
-    adds_pivot(plan, next, pivot, all[at]),
-    sums.are_in_order(all)
-  claim has_skipped(
-    others.with_item_at(at, Target { row: all[at].row, picks: 0 }),
-    all,
-    next.mask,
-    next.switches,
-    at + 1,
-  )
-}
-
 proof fn pivots_are_skipped(others: [Target], all: [Target], plan: Plan, at: Int) {
   require has_skipped(others, all, plan.mask, plan.switches, at), sums.are_in_order(all)
   claim every row: Size {
     picks_for(others, row) == if plan.bit_for(row) >= 0 { 0 } else { picks_for(all, row) }
   } by {
-    prove sums.have_distinct_rows(all) and sums.have_distinct_rows(others)
     if all.find_where(target => target.row == row) is some(place) {
       prove picks_for(all, row) == all[place].picks
         and picks_for(others, row) == others[place].picks

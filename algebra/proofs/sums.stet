@@ -79,8 +79,6 @@ proof fn group_is_picked(sources: [Line; 64], picks: u64, group: Int, offset: In
   } by {
     group_adds_five(sources, picks, group, offset / line_words, bit)
   }
-
-  prove are_members(picks, group, offset / line_words) by { cases group }
 }
 
 // `members` has the bits of `picks` that are in a group.
@@ -101,15 +99,4 @@ proof fn group_adds_five(sources: [Line; 64], picks: u64, group: Int, members: I
   )
     == (odd(group * group_size, each => has_bit(picks, each) and holds_in(sources, each, bit))
       != has_bit(group_sum(sources, group, members, bit / 64), bit % 64))
-
-  first = group * group_size
-  prove every source in first..first + group_size {
-    every flag: Int {
-      has_bit(member(sources, source, flag, bit / 64), bit % 64)
-        == (flag != 0 and holds_in(sources, source, bit))
-    }
-  }
-
-  unfold odd(first + group_size, each => has_bit(picks, each) and holds_in(sources, each, bit)) 5
-  unfold group_sum(sources, group, members, bit / 64)
 }

@@ -96,12 +96,6 @@ proof fn spanned_is_solvable(solver: Solver, lit: [u64]) {
         model.width(),
         pivot => bit_of(row, pivot) and model.flips(model.switch_of(pivot), lamp),
       )
-      if not (0 <= lamp < model.width()) {
-        parity.nothing(
-          model.width(),
-          pivot => bit_of(row, pivot) and model.flips(model.switch_of(pivot), lamp),
-        )
-      }
     }
 
     presses_show_solvable(model.wiring, presses, lit)
@@ -154,9 +148,6 @@ proof fn count_of_members(
   claim (numbers.count(is_counted) % 2 == 1) == odd(count, term)
 
   parity.counted(numbers, is_counted, at => is_counted(item_at(numbers, at)))
-  prove every later in 0..numbers.size {
-    every at in 0..later { numbers[..later][at] != numbers[later] }
-  }
 
   parity.relist(numbers, count, term, at => is_counted(item_at(numbers, at)))
 }
@@ -184,7 +175,6 @@ proof fn parity_set_is_stuck(solver: Solver, lit: [u64], set: [u64], leftover: I
     )
   }
 
-  prove bits.are_distinct(lamps)
   answers.parity_set_tells(model, set, leftover, unpacked(lit))
   count_of_members(
     set,
@@ -299,7 +289,6 @@ pub proof fn Solver.is_empty_when_off(self, presses: [u64], lit: [u64]) {
       model.is_solved(@essential[rank]) and model.switch_of(pivot) == @essential[rank]
     }
 
-    prove every rank, pivot in @pivots { bit_of(row, pivot) == holds(presses, rank) }
     ranks_flip_as_pivots(model, @essential, @pivots, presses, row)
     answers.pivots_never_cancel(model, row)
   }
@@ -322,7 +311,6 @@ pub proof fn Solver.has_essential_if_wired(self) {
     every lamp: Int { not wires.flips(@wiring(), switch, lamp) }
   } {
     first = @pivots[0]
-    prove model.is_solved(@essential[0]) and model.is_pivot(first)
     row = answers.row_where(model.width(), pivot => pivot == first)
     prove every lamp in 0..model.width() { not answers.pivots_flip(model, row, lamp) } by {
       parity.nothing(
