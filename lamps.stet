@@ -4,12 +4,11 @@
 
 pub module
 
-import parallel
 import random
 import ./algebra/bits
 import ./algebra/solution { Solution }
 import ./algebra/solver { Solver }
-import ./algebra/wires { Wires, can_turn_off, is_wirable, turns_off }
+import ./algebra/wires { Miswired, Wiring, can_turn_off, is_wirable, turns_off }
 
 // Why a description of a board was refused.
 pub type WiringError = unknown_lamp(switch: Int, lamp: Int) | repeated_lamp(switch: Int, lamp: Int)
@@ -56,16 +55,10 @@ NoSuchPuzzle is Shown {
 }
 
 // Which switches flip which lamps. A board never changes, and its copies share their memory.
-pub type Board {
-  pub readonly lamp_count: Size,
-  wiring: Frozen<List<Wires>>,
-  solver: Frozen<Solver>,
-}
-  claim @solver.model().lamp_count == @lamp_count and identical(@solver.model().wiring, @wiring)
-  claim every flipped in @wiring { flipped.fits(@lamp_count) }
-
-// Reading less wiring than this is quicker than waking other cores to help.
-const least_lamps_to_share = 10_000
+pub type Board { pub readonly lamp_count: Size, wiring: Frozen<Wiring>, solver: Frozen<Solver> }
+  claim @wiring.lamp_count == @lamp_count
+  claim @solver.model().lamp_count == @lamp_count
+    and identical(@solver.model().wiring, @wiring.switches)
 
 // Makes a board with a switch for each item of `switches`, which lists the lamps that it flips.
 // This does all of the elimination, so keep the board for as many puzzles as you like.
@@ -82,19 +75,11 @@ pub fn Board.new(lamp_count: Size, switches: [List<Int>]) -> Board fails WiringE
     }
   }
 
-  accepted = if switches.sum(lamps => lamps.size + 1) < least_lamps_to_share {
-    switches.map(lamps => Wires.of(lamps, lamp_count))
-  } else {
-    parallel.map(switches, lamps => Wires.of(lamps, lamp_count))
+  wiring = Wiring.of(lamp_count, switches) catch Miswired { switch } {
+    fail first_mistake(switch, switches[switch], lamp_count)
   }
 
-  var wiring = List<Wires>()
-  wiring.reserve_exact(switches.size)
-  for switch, wires in take accepted {
-    wiring.push(wires else fail first_mistake(switch, switches[switch], lamp_count))
-  }
-
-  solver = Solver.new(lamp_count, wiring)
+  solver = Solver.new(wiring)
   Board { lamp_count, wiring: Frozen.of(wiring), solver: Frozen.of(solver) }
 }
 
@@ -117,14 +102,14 @@ fn first_mistake(switch: Int, lamps: [Int], lamp_count: Size) -> WiringError {
   panic("wiring with no mistake was refused")
 }
 
-pub fn Board.switch_count(self) -> Size { @wiring.size }
+pub fn Board.switch_count(self) -> Size { @wiring.switches.size }
 
 // Returns the lamps that a switch flips, in ascending order.
 pub fn Board.lamps_of(self, switch: Int) -> List<Int> {
   require 0 <= switch < @switch_count()
   claim every lamp: Int { result.has(lamp) == @flips(switch, lamp) }
 
-  @wiring[switch].lamps()
+  @wiring.switches[switch].lamps()
 }
 
 // Returns switches that turn these lamps off, in ascending order, or none if that's impossible.
@@ -164,8 +149,8 @@ pub fn Board.is_solvable(self, lit: [Int]) -> Bool fails UnknownLamp {
 // Returns the most hints that any position needs. It's the number of switches, less those whose
 // effect earlier switches can produce.
 pub fn Board.max_presses(self) -> Size {
-  claim result
-    == range_list(0, @switch_count()).count(switch => not wires.is_redundant(@wiring, switch))
+  claim result == range_list(0, @switch_count())
+    .count(switch => not wires.is_redundant(@wiring.switches, switch))
   claim (result == 0) == every switch in 0..@switch_count() {
     every lamp: Int { not @flips(switch, lamp) }
   }
@@ -237,8 +222,8 @@ fn Board.flipped_by(self, switches: [Size]) -> List<u64> {
 
   var flipped = bits.zeros(@lamp_count)
   for at, switch in switches {
-    if switches.get(at + 6) is some(later) { @wiring[later].prefetch() }
-    @wiring[switch].flip_in(edit flipped)
+    if switches.get(at + 6) is some(later) { @wiring.switches[later].prefetch() }
+    @wiring.switches[switch].flip_in(edit flipped)
   }
 
   flipped
@@ -269,7 +254,7 @@ pub fn Board.start(self, lit: [Int]) -> Game fails UnknownLamp | Impossible {
 fn Board.position(self, lit: [Int]) -> List<u64> fails UnknownLamp {
   claim succeeds == @has_lamps(lit)
   claim if succeeds {
-    @solver.is_position(result) and can_turn_off(@wiring, result) == @can_turn_off(lit)
+    @solver.is_position(result) and can_turn_off(@wiring.switches, result) == @can_turn_off(lit)
   }
 
   claim if succeeds {
@@ -306,7 +291,7 @@ pub fn Game.press(edit self, switch: Int) fails UnknownSwitch {
 
   if not (0 <= switch < @board.switch_count()) { fail UnknownSwitch { switch } }
 
-  @board.wiring[switch].flip_in(edit @lit)
+  @board.wiring.switches[switch].flip_in(edit @lit)
   @board.solver.follow_press(edit @solution, switch)
   proof if old @solution.first is some(rank) and @board.solver.essential[rank] == switch {
     bits.count_without(old @solution.presses, @solution.presses, rank)
@@ -322,7 +307,7 @@ pub fn Game.hint(self) -> Int? {
 
   // It's the first press of the textbook's answer, so it depends only on the lamps.
   claim every plain: [Int] {
-    if wires.is_plain_solution(@board.wiring, plain, @lit) { result == plain.first() }
+    if wires.is_plain_solution(@board.wiring.switches, plain, @lit) { result == plain.first() }
   }
 
   proof @board.solver.starts_as_plain(@solution, @lit)
@@ -390,26 +375,28 @@ spec fn is_mistake_in(mistake: WiringError, switches: [List<Int>], lamp_count: I
   }
 }
 
-spec fn Board.flips(self, switch: Int, lamp: Int) -> Bool { wires.flips(@wiring, switch, lamp) }
+spec fn Board.flips(self, switch: Int, lamp: Int) -> Bool {
+  wires.flips(@wiring.switches, switch, lamp)
+}
 
 spec fn Board.has_lamps(self, lamps: [Int]) -> Bool {
   every lamp in lamps { 0 <= lamp < @lamp_count }
 }
 
 spec fn Board.times_flipped(self, lamp: Int, presses: [Int]) -> Int {
-  wires.times_flipped(@wiring, presses, lamp)
+  wires.times_flipped(@wiring.switches, presses, lamp)
 }
 
 // These presses flip each lit lamp an odd number of times, and each other lamp an even number.
 spec fn Board.turns_off(self, presses: [Int], lit: [Int]) -> Bool {
-  (every switch in presses { 0 <= switch < @wiring.size })
+  (every switch in presses { 0 <= switch < @wiring.switches.size })
     and every lamp: Int { lit.has(lamp) == (@times_flipped(lamp, presses) % 2 == 1) }
 }
 
 spec fn Board.is_plain_solution(self, presses: [Int], lit: [Int]) -> Bool {
   @turns_off(presses, lit)
     and bits.is_ascending(presses)
-    and every switch in presses { not wires.is_redundant(@wiring, switch) }
+    and every switch in presses { not wires.is_redundant(@wiring.switches, switch) }
 }
 
 spec fn Board.can_turn_off(self, lit: [Int]) -> Bool {
@@ -420,10 +407,14 @@ spec fn Board.can_turn_off(self, lit: [Int]) -> Bool {
 spec fn Board.are_stuck(self, lamps: [Int], lit: [Int]) -> Bool {
   bits.is_ascending(lamps)
     and lamps.count(lamp => lit.has(lamp)) % 2 == 1
-    and every switch in 0..@wiring.size { lamps.count(lamp => @flips(switch, lamp)) % 2 == 0 }
+    and every switch in 0..@wiring.switches.size {
+      lamps.count(lamp => @flips(switch, lamp)) % 2 == 0
+    }
 }
 
-spec fn Game.is_solved_by(self, presses: [Int]) -> Bool { turns_off(@board.wiring, presses, @lit) }
+spec fn Game.is_solved_by(self, presses: [Int]) -> Bool {
+  turns_off(@board.wiring.switches, presses, @lit)
+}
 
 spec fn Game.are_lamps_off(self) -> Bool {
   every lamp: Int { not bits.holds(@lit, lamp) }

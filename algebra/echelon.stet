@@ -62,7 +62,7 @@ pub type Echelon {
   claim @model.is_finished()
   claim are_strips_of(@strips, @model) and marks_pivots(@pivot_lamps, @pivot_switches, @model)
 
-pub fn Echelon.of(
+internal fn Echelon.of(
   take strips: List<Strip>,
   take pivot_lamps: List<u64>,
   take pivot_switches: List<Size>,
@@ -109,7 +109,7 @@ pub inline fn columns_ahead(word: Size, pivots: u64, strip: Size) -> Line {
 
 // Rewrites a position as a sum of reduced equations, marked by their pivots. If it isn't one, this
 // stops, and returns the lowest lamp that's left over.
-pub simd fn Echelon.reduce(self, edit terms: [u64]) -> Size? {
+internal simd fn Echelon.reduce(self, edit terms: [u64]) -> Size? {
   spec lit = unpacked(old terms)
   proved require terms.size == @model.words
   claim (result is none) == answers.is_spanned(@model, lit)
@@ -179,7 +179,7 @@ inline fn Echelon.reduce_word(self, edit terms: [u64], word: Size, row: ProofOnl
 }
 
 // Rewrites a sum of reduced equations as a sum of essential switches, marked by their pivots.
-pub simd fn Echelon.expand(self, edit terms: [u64], start: ProofOnly<List<Bool>>) {
+internal simd fn Echelon.expand(self, edit terms: [u64], start: ProofOnly<List<Bool>>) {
   proved require terms.size == @model.words
     and packs(terms, start)
     and has_only_pivots(@model, start)
@@ -230,7 +230,7 @@ inline fn Echelon.expand_word(self, edit terms: [u64], word: Size, row: ProofOnl
 }
 
 // Does what `expand` does for the rows of many redundant switches, and returns them as strips.
-pub simd fn Echelon.expand_all(self, switches: [Size]) -> List<List<Line>> {
+internal simd fn Echelon.expand_all(self, switches: [Size]) -> List<List<Line>> {
   proved require every switch in switches {
     switch < @model.wiring.size and not @model.is_solved(switch)
   }
@@ -339,7 +339,7 @@ inline fn Echelon.add_behind(
 
 // For a lamp that isn't a pivot, returns a row with it and some lower pivots, of which every switch
 // flips an even number. There's just one such set.
-pub simd fn Echelon.parity_set(self, lamp: Size) -> List<u64> {
+internal simd fn Echelon.parity_set(self, lamp: Size) -> List<u64> {
   proved require not @model.is_pivot(lamp)
   claim lamp < @model.width() and answers.is_parity_set(@model, result, lamp)
 

@@ -28,7 +28,7 @@ data Job { at: Size, strip: Strip, steps: List<Step> = [], rooms: List<List<Targ
 // A pivot always comes from the first equation that has one to give, and is its lowest lamp. That
 // makes a switch redundant exactly when earlier ones can do what it does, as in a plain
 // elimination.
-pub fn eliminate(lamp_count: Size, wiring: [Wires]) -> Echelon {
+internal fn eliminate(lamp_count: Size, wiring: [Wires]) -> Echelon {
   proved require wires.are_on_board(wiring, lamp_count)
   claim result.model.lamp_count == lamp_count and identical(result.model.wiring, wiring)
 

@@ -2,6 +2,9 @@
 //
 // A solution uses only essential switches, so it's a row with a bit for each of those. A switch's
 // *rank* is its bit in that row, which is how many essential switches come before it.
+//
+// No `pub` function in this folder has a `proved require`, since every game's release would then
+// have to prove the whole elimination again. Those that need one are `internal`.
 
 part proofs/solver, proofs/verdicts, proofs/choice
 
@@ -15,7 +18,7 @@ import ./parity { bit_of, item_at, odd }
 import ./reorder
 import ./shortcuts { Shortcuts }
 import ./solution { Solution }
-import ./wires { Wires }
+import ./wires { Wires, Wiring }
 
 // What a press does to a solution. A redundant switch has the essential ones that do the same.
 type Effect = essential(rank: Size) | redundant(List<u64>)
@@ -85,11 +88,12 @@ pub spec fn ranks_flip(wiring: [Wires], essential: [Size], presses: [u64], lamp:
   )
 }
 
-// `wiring` has the lamps that each switch flips.
-pub fn Solver.new(lamp_count: Size, wiring: [Wires]) -> Solver {
-  proved require wires.are_on_board(wiring, lamp_count)
-  claim result.model().lamp_count == lamp_count and identical(result.model().wiring, wiring)
+pub fn Solver.new(board: Wiring) -> Solver {
+  claim result.model().lamp_count == board.lamp_count
+    and identical(result.model().wiring, board.switches)
 
+  lamp_count = board.lamp_count
+  wiring = board.switches[..]
   echelon = elimination.eliminate(lamp_count, wiring)
   pivot_of = pivots_by_switch(echelon, wiring.size)
 
@@ -215,17 +219,17 @@ fn expand_batch(echelon: Echelon, batch: [Size], pivots: [Size]) -> List<List<u6
 
 // Returns the solution that turns these lamps off, or none if no presses do.
 pub fn Solver.solve(self, lit: [u64]) -> Solution? {
-  proved require @is_position(lit)
-  claim (result is not none) == wires.can_turn_off(@wiring(), lit)
-  claim if result is some(solution) { @solves(solution.presses, lit) }
+  require lit.size == @echelon.pivot_lamps.size
+  claim if @is_position(lit) { (result is not none) == wires.can_turn_off(@wiring(), lit) }
+  claim if @is_position(lit) and result is some(solution) { @solves(solution.presses, lit) }
 
-  proof spanned_is_solvable(self, lit)
+  proof if @is_position(lit) { spanned_is_solvable(self, lit) }
   var terms = lit.list()
   if @echelon.reduce(edit terms) is not none { return none }
 
   @echelon.expand(edit terms, proof_only(terms_of(@model(), lit)))
   presses = by_rank(terms, @pivots)
-  proof expansion_solves(self, lit, presses)
+  proof if @is_position(lit) { expansion_solves(self, lit, presses) }
   Solution.of(presses)
 }
 
@@ -255,7 +259,6 @@ inline fn by_rank(row: [u64], pivots: [Size]) -> List<u64> {
 
 // Returns a solution's switches, in ascending order.
 pub fn Solver.switches_of(self, solution: Solution) -> List<Int> {
-  proved require are_presses(solution.presses, @essential.size)
   claim bits.is_ascending(result) and every switch in result {
     0 <= switch < @wiring().size and not wires.is_redundant(@wiring(), switch)
   }
@@ -273,19 +276,15 @@ pub fn Solver.switches_of(self, solution: Solution) -> List<Int> {
 }
 
 pub fn Solver.is_solvable(self, take lit: List<u64>) -> Bool {
-  proved require @is_position(lit)
-  claim result == wires.can_turn_off(@wiring(), lit)
+  require lit.size == @echelon.pivot_lamps.size
+  claim if @is_position(lit) { result == wires.can_turn_off(@wiring(), lit) }
 
-  proof spanned_is_solvable(self, lit)
-  proof parity_sets_tell(self, lit)
-  for at, set in @parity_sets {
-    invariant every earlier in @parity_sets[..at] {
-      not answers.has_term(@model(), unpacked(lit), earlier.lamp)
-    }
-
-    if bits.count_shared(set.members, lit) % 2 == 1 { return false }
+  proof if @is_position(lit) {
+    spanned_is_solvable(self, lit)
+    parity_sets_tell(self, lit)
   }
 
+  if @parity_sets.any(set => bits.count_shared(set.members, lit) % 2 == 1) { return false }
   if @has_all_parity_sets { return true }
 
   var terms = lit
@@ -295,7 +294,7 @@ pub fn Solver.is_solvable(self, take lit: List<u64>) -> Bool {
 // For a position that can't be solved, returns some lamps of which an odd number are lit, though
 // every switch flips an even number. They're in ascending order.
 pub fn Solver.stuck_lamps(self, lit: [u64]) -> List<Int> {
-  proved require @is_position(lit)
+  require lit.size == @echelon.pivot_lamps.size
   claim bits.is_ascending(result) and result.count(lamp => holds(lit, lamp)) % 2 == 1
   claim every switch in 0..@wiring().size {
     result.count(lamp => wires.flips(@wiring(), switch, lamp)) % 2 == 0
@@ -312,8 +311,10 @@ pub fn Solver.stuck_lamps(self, lit: [u64]) -> List<Int> {
 // Changes a position's solution into that of the position after a press. Solutions add up as
 // positions do, so this gives what `solve` would.
 pub inline fn Solver.follow_press(self, edit solution: Solution, switch: Size) {
-  proved require are_presses(solution.presses, @essential.size)
-  claim are_presses(solution.presses, @essential.size)
+  claim if are_presses(old solution.presses, @essential.size) {
+    are_presses(solution.presses, @essential.size)
+  }
+
   claim every lamp: Int {
     ranks_flip(@wiring(), @essential, solution.presses, lamp)
       == (ranks_flip(@wiring(), @essential, old solution.presses, lamp)

@@ -68,7 +68,7 @@ spec fn mixing_of(plan: Plan, bit: Int) -> Target {
 }
 
 // Each candidate is an unsolved equation, whose picks are its lamps in this word.
-pub simd fn Step.of(word: Size, take candidates: Targets) -> Step {
+internal simd fn Step.of(word: Size, take candidates: Targets) -> Step {
   proved require sums.are_in_order(candidates.list)
   claim result.word == word and result.is_planned_from(candidates.list)
 
@@ -234,7 +234,7 @@ inline fn fails_any(picks: u64, tests: Line) -> Bool {
 }
 
 // Does the step in one strip.
-pub simd fn Step.apply(self, edit strip: Strip, at: Size, model: ProofOnly<Model>) {
+internal simd fn Step.apply(self, edit strip: Strip, at: Size, model: ProofOnly<Model>) {
   proved require @fits(model) and strip.shows(model, at)
   claim strip.shows(@plan().after(model), at)
 

@@ -76,7 +76,7 @@ pub spec fn are_added(lines: [Line], before: [Line], targets: [Target], sources:
 }
 
 // Returns those of `rows` that pick anything. They're put in `room`'s memory, if it's enough.
-pub inline fn Targets.among(
+internal inline fn Targets.among(
   rows: [Size],
   picks_of: fn(Size) -> u64,
   take room: List<Target> = [],
@@ -114,7 +114,7 @@ pub inline fn Targets.among(
 }
 
 // Returns a target for each bit that's set in a word, even if it picks nothing.
-pub inline fn Targets.of_bits(word: u64, target_of: fn(Size) -> Target) -> Targets {
+internal inline fn Targets.of_bits(word: u64, target_of: fn(Size) -> Target) -> Targets {
   proved require every later in 0..64 {
     every bit in 0..later {
       if has_bit(word, bit) and has_bit(word, later) { target_of(bit).row != target_of(later).row }

@@ -1,6 +1,43 @@
-// The lamps that one switch flips.
+// The lamps that each switch flips.
 
+import parallel
 import ./bits { Line, line_bits, line_words }
+
+// A board's switches, none of which has a lamp twice or one that isn't there.
+pub type Wiring { pub readonly lamp_count: Size, pub readonly switches: List<Wires> }
+  claim are_on_board(@switches, @lamp_count)
+    and every wires in @switches { wires.fits(@lamp_count) }
+
+// The first switch whose lamps were refused.
+pub data Miswired { switch: Size }
+
+// Reading less wiring than this is quicker than waking other cores to help.
+const least_lamps_to_share = 10_000
+
+pub fn Wiring.of(lamp_count: Size, lists: [List<Int>]) -> Wiring fails Miswired {
+  claim succeeds == every lamps in lists { is_wirable(lamps, lamp_count) }
+  claim if succeeds {
+    result.lamp_count == lamp_count and result.switches.size == lists.size
+  }
+
+  claim if succeeds {
+    every switch, lamps in lists {
+      every lamp: Int { flips(result.switches, switch, lamp) == lamps.has(lamp) }
+    }
+  }
+
+  accepted = if lists.sum(lamps => lamps.size + 1) < least_lamps_to_share {
+    lists.map(lamps => Wires.of(lamps, lamp_count))
+  } else {
+    parallel.map(lists, lamps => Wires.of(lamps, lamp_count))
+  }
+
+  var switches = List<Wires>()
+  switches.reserve_exact(lists.size)
+  for switch, wires in take accepted { switches.push(wires else fail Miswired { switch }) }
+
+  Wiring { lamp_count, switches }
+}
 
 // With its count and its tag, a list of this many takes 32 bytes.
 const most_listed = 6

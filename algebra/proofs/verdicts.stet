@@ -155,7 +155,7 @@ proof fn count_of_members(
 proof fn parity_set_is_stuck(solver: Solver, lit: [u64], set: [u64], leftover: Int, lamps: [Int]) {
   model = solver.model()
 
-  require solver.is_position(lit), 0 <= leftover < model.width(), not model.is_pivot(leftover)
+  require lit.size == model.words, 0 <= leftover < model.width(), not model.is_pivot(leftover)
   require answers.is_parity_set(model, set, leftover),
     answers.has_term(model, unpacked(lit), leftover)
   require bits.is_ascending(lamps),
