@@ -24,6 +24,8 @@
   on the board is refused with `UnknownLamp`.
 - A board may have no lamps or no switches, a switch that flips nothing, or a lamp that no switch
   flips. If no switch flips anything, there's no puzzle to deal.
+- A seed deals the same puzzle, and makes the same tangle, in every version of the package, so a game
+  may save just the seed.
 - All puzzles that take the same number of hints are equally likely to be dealt.
 - On a torus or a ring so narrow that a lamp is a neighbor from both sides, it's flipped once.
 - Of the sets that show a position to be impossible, `stuck_lamps` is the first that's found by

@@ -81,25 +81,48 @@ every one that isn't. A program that loads such boards one after another peaks s
 it, since freed memory is kept for reuse.
 
 ## What's proved, and what's only tested
-These are proved, for every call that returns:
-- Every puzzle that's dealt can be solved, in the number of presses that was asked for.
-- If `Board.new` accepts some wiring, the board keeps it as given.
+**Proved,** for every board and position, and for the tuned code itself:
+- `Board.new` accepts exactly the wiring whose lamps exist and aren't repeated, and keeps it as given.
+  A mistake that it reports is really there.
+- `solve`, `is_solvable` and `start` each call a position impossible just when no presses turn its
+  lamps off. An odd number of the `stuck_lamps` are then lit, and every switch flips an even number.
+  They refuse a position with `UnknownLamp` just when it has a lamp that isn't on the board.
+- The presses that `solve` returns turn the lamps off. They're in order, none is of a redundant
+  switch, and no other solution is like that. A hint is the first of them, however the player got
+  there.
+- From any game, following the hints ends with every lamp off, after just `hints_left()` presses.
+- `is_solved` is true, `hint` is none and `hints_left` is 0 just when the lamps are off. `is_lit` and
+  `lit_lamps` show the same lamps, and a game that's started from a position has just those lit.
 - A press flips its switch's lamps and no others. It's refused only if there's no such switch, and
   then nothing changes.
-- A game that's started from a position has just those lamps lit.
+- `deal` succeeds for just the lengths from 1 to `max_presses()`, which is the number of switches that
+  aren't redundant. Its puzzle isn't solved already, and takes exactly that many hints.
+- `deal`, `start`, `solve`, `is_solvable`, `press`, `hint` and `hints_left` always come to an end, and
+  never panic.
 
-That `Board.new` accepts exactly the wiring whose lamps exist and aren't repeated is only tested. So
-is everything that rests on the elimination:
-- Solutions, hints and verdicts equal those of a plain, bit-by-bit elimination (reference/plain.stet),
-  and hints end with the lamps off after random wandering. That's tried on dense, sparse, lopsided
-  and redundant boards, of up to 5,000 lamps and 6,000 switches. Solutions are also compared for
-  every position of every board with three lamps and four switches.
-- `is_solved`, which goes by the hints, is true just when the lamps are off.
-- `deal` succeeds for the lengths that it should, and its puzzle isn't solved already and takes that
-  many hints. A seed deals the puzzle that a plain version does.
-- `stuck_lamps` really shows that a position is impossible, and is the set that a plain version finds.
-- `difficulty` agrees with trying every set of switches, on boards of up to nine, and with a plain
-  search of the same redundant switches on boards of up to 1,600.
+**Where the proofs stop.** What's said of the other calls, including `Board.new`, holds if they return:
+that they do is only tested, and their indexes are checked at run time where they aren't proved.
+Giving `is_lit` or `lamps_of` a number that's off the board, or `tangle` more lamps per switch than
+there are lamps, panics. The proofs assume that memory doesn't run out, that Stet's `std` and `random`
+keep their claims, and that work on several cores has a plain loop's result.
 
-Indexes are checked at run time where they aren't proved. Giving `is_lit` or `lamps_of` a number
-that's off the board, or `tangle` more lamps per switch than there are lamps, panics.
+**Only tested:**
+- All of `difficulty`. It agrees with trying every set of switches, on boards of up to nine, and with a
+  plain search of the same redundant switches on boards of up to 1,600.
+- That the bit-by-bit elimination in reference/plain.stet gives the same solutions, hints and
+  verdicts. Nothing is proved about that code. They're compared on dense, sparse, lopsided and
+  redundant boards, of up to 5,000 lamps and 6,000 switches, and solutions are also compared for every
+  position of every board with three lamps and four switches.
+- Which puzzle a seed deals, and which `tangle` it makes. The tests hold some as literal numbers, and
+  compare deals with a plain version. That puzzles are equally likely is tested only in that seeds
+  reach every two-press puzzle of a small board.
+- Which set of lamps `stuck_lamps` is, when several would do. It's the one that a plain version finds.
+- The sample boards' wiring, the order of `lamps_of`, which of several mistakes is reported, and the
+  other details and the words of a refusal.
+- Speed. test/speed.stet only catches a call that has become some fifty times slower, or worse.
+
+**How the proof goes.** The claims are on the calls in lamps.stet, and in proved.stet. Behind them,
+algebra/model.stet describes the equations as a plain table of Bools, plan.stet shows that a step of
+the elimination keeps that table sound, and answers.stet shows what a finished one says about a
+position. The rest of algebra/ is proved to hold just that table's bits, with its lemmas in
+algebra/proofs/. None of this is compiled. A first `stet prove` takes a few minutes.
