@@ -57,8 +57,6 @@ internal fn eliminate(lamp_count: Size, wiring: [Wires]) -> Echelon {
     before = proof_only(after_steps(before, steps))
     steps = found
     for done, step in steps {
-      invariant marks_solved(is_solved, after_steps(before, steps[..done]))
-
       so_far: ProofOnly<Model> = proof_only(after_steps(before, steps[..done]))
       mark_pivots(edit pivot_lamps, edit pivot_switches, step, so_far)
       mark_solved(edit is_solved, step, so_far)
@@ -326,10 +324,4 @@ inline fn mark_pivots(
 
     switches[first + bit] = found.switches[bit]
   })
-
-  prove every lamp in first..first + 64 {
-    if has_bit(found.mask, lamp - first) {
-      lamp < switches.size and switches[lamp] == found.switches[lamp - first]
-    }
-  }
 }

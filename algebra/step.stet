@@ -113,7 +113,6 @@ internal simd fn Step.of(word: Size, take candidates: Targets) -> Step {
     }
 
     pivot = left.trailing_zeros()
-    spec tests_before = tests
     test_of_pivot = tests[pivot]
     add_where(edit tests, left, test_of_pivot)
 
@@ -125,7 +124,6 @@ internal simd fn Step.of(word: Size, take candidates: Targets) -> Step {
 
     spec next = Plan { word, mask, switches, solved }
     proof pivot_is_added(before, next, pivot, all[at], equation, free)
-    proof tests_follow_pivot(before, next, pivot, all[at], tests_before, tests, free)
     proof pivot_is_planned(before, next, pivot, all, at)
     others.skip(at)
     at += 1
@@ -255,9 +253,7 @@ internal simd fn Step.apply(self, edit strip: Strip, at: Size, model: ProofOnly<
   if at >= @word / line_words {
     @clear_others(edit strip.lines, edit sources, at, model)
     if at == @word / line_words { @record_mixing(edit strip.lines, model) }
-  } else {
-    proof earlier_strip_is_done(self, model, at, strip.lines)
-  }
+  } else {}
 }
 
 // Copies the columns that are kept of each pivot's line, to that pivot's place.

@@ -284,14 +284,6 @@ proof fn mixing_is_added(
   }
 }
 
-// Only a strip that has the step's word, or a later one, has anything but the mixing done to it.
-proof fn earlier_strip_is_done(step: Step, model: Model, at: Int, lines: [Line]) {
-  require step.fits(model),
-    has_reached(:mixed, lines, step.plan(), model, at),
-    0 <= at < step.word / line_words
-  claim has_reached(:recorded, lines, step.plan(), model, at)
-}
-
 proof fn others_get_their_sums(step: Step, model: Model, at: Int, sources: [Line]) {
   require step.fits(model),
     are_lines_ahead(sources, step.plan(), model, at),

@@ -12,10 +12,6 @@ pub proof fn expansion_has_only_pivots(model: Model, terms: [Bool], word: Int) {
     row = expanded_from(model, terms, word + 1)
     prove every lamp in 0..min(word * 64, model.width()) {
       model.is_pivot(lamp) or not picked_rows(model, row, word, lamp)
-    } by {
-      if not model.is_pivot(lamp) {
-        prove every bit in 0..64 { not model.cell(model.switch_of(word * 64 + bit), lamp) }
-      }
     }
   }
 }

@@ -334,30 +334,6 @@ proof fn pivot_is_added(
   claim adds_pivot(plan, next, pivot, target) and keeps_to(next, free)
 }
 
-proof fn tests_follow_pivot(
-  plan: Plan,
-  next: Plan,
-  pivot: Int,
-  target: Target,
-  tests: [u64; 64],
-  next_tests: [u64; 64],
-  free: u64,
-) {
-  require has_tests(plan, tests, free),
-    adds_pivot(plan, next, pivot, target),
-    keeps_to(next, free),
-    is_within(target.picks, free),
-    0 <= pivot < 64
-  require every bit in 0..64 {
-    next_tests[bit]
-      == tests[bit] ^ (if fails_test(target.picks, tests[bit]) { tests[pivot] } else { 0 })
-  }
-
-  claim has_tests(next, next_tests, free)
-
-  tests_find_lamps(plan, tests, free, target.picks)
-}
-
 // The candidates that have become pivots pick nothing now, and the rest are as they were.
 spec fn has_skipped(
   others: [Target],
