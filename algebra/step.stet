@@ -253,7 +253,7 @@ internal simd fn Step.apply(self, edit strip: Strip, at: Size, model: ProofOnly<
   if at >= @word / line_words {
     @clear_others(edit strip.lines, edit sources, at, model)
     if at == @word / line_words { @record_mixing(edit strip.lines, model) }
-  } else {}
+  }
 }
 
 // Copies the columns that are kept of each pivot's line, to that pivot's place.
