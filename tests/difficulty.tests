@@ -67,6 +67,12 @@ test "a search combines 16 shortcuts, unless it's asked for more" {
     == if count == 16 { :exactly(1) } else { :at_most(1) }
 }
 
+// Only two of this ring's 99 switches are redundant.
+test "a game can ask for all of its switches to be tried" {
+  board = boards.ring(99)
+  expect board.deal(6, 7).difficulty(board.switch_count()) == :exactly(6)
+}
+
 test "copies of a switch, and switches that do nothing, take no effort" {
   expect Board.new(2, [[0], [0], [], [1], [1]]).start([0, 1]).difficulty(0) == :exactly(2)
 }
