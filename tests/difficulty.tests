@@ -10,6 +10,7 @@ test "difficulty is the length of the shortest solution, or an honest limit on i
   style: Style,
   lamp_count: Count,
   switch_count: Count,
+  any_effort: Size,
   seed: Int,
 ) {
   var rng = random.new(seed)
@@ -19,10 +20,16 @@ test "difficulty is the length of the shortest solution, or an honest limit on i
   game = Board.new(lamp_count, switches).start(lit)
 
   expect game.difficulty() == :exactly(fewest)
-  for effort in 0..=9 {
+
+  // Every effort gets an answer, and one that covers all of the redundant switches gets the truth.
+  redundant_count = switch_count - game.board.max_presses()
+  for effort in List.filled_by(10, effort => Size(effort)) + [any_effort] {
     match game.difficulty(effort) {
       :exactly(presses) => expect presses == fewest
-      :at_most(presses) => expect fewest <= presses <= game.hints_left()
+      :at_most(presses) => {
+        expect fewest <= presses <= game.hints_left()
+        expect effort < redundant_count
+      }
     }
   }
 }
