@@ -31,4 +31,4 @@
 - Of the sets that show a position to be impossible, `stuck_lamps` is the first that's found by
   going through the lamps in order.
 - When `difficulty` can't try all of the redundant switches that could help, it tries the
-  lowest-numbered.
+  lowest-numbered. It accepts any effort, but never combines more than 62.

@@ -52,8 +52,10 @@ Lamps and switches are numbered from 0, and a position is a list of the lamps th
 **Redundant switches.** A switch is redundant if lower-numbered ones can do what it does. Players can
 press it, but hints never do, so the hints may be longer than the shortest solution, and a dealt
 puzzle may be easier than its `presses`. `difficulty` finds the shortest by trying every combination
-of up to 16 redundant switches, or as many as you pass it. Each one doubles the time. If the board
-has more that could help, the answer is `:at_most`, and the truth may be far lower.
+of up to 16 redundant switches, or as many as you pass it. If the board has more that could help, the
+answer is `:at_most`, and the truth may be far lower. Each one that could help doubles the time: 32
+take seconds, 40 take minutes and 50 take days. So pass a large number only if the board has few,
+which `board.switch_count() - board.max_presses()` tells you.
 
 ## Speed
 Each switch has an equation, packed a bit to a lamp. `Board.new` runs Gaussian elimination on them

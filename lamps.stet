@@ -329,9 +329,9 @@ pub fn Game.hints_left(self) -> Size {
 // The fewest presses that solve a position.
 pub type Difficulty = exactly(Size) | at_most(Size)
 
-// How many redundant switches a search may combine. Each one doubles its time, and an Int can't
-// count the combinations of more than 62.
-pub type Effort = Int where 0 <= it <= 62
+// How many redundant switches a search may combine. Each one that could save a press doubles its
+// time, so 32 of those take seconds, and 40 take minutes.
+pub type Effort = Size
 
 // Searches for the shortest solution, which may be shorter than the hints if some switches are
 // redundant. If more than `effort` of those could save a press, the answer is only an upper limit.

@@ -9,7 +9,7 @@ import cpu/simd512
 import ./bits
 
 // No search combines more, since an Int couldn't count their sets.
-pub const most_combined = 62
+const most_combined = 62
 
 // One transform covers this many shortcuts. With too few, it's quicker to count each set's presses.
 const most_transformed = 16
@@ -101,14 +101,18 @@ simd fn patterns_of(equivalents: [List<u64>], word_count: Size) -> List<u16> {
 }
 
 // Says whether a search that combines `effort` shortcuts tries all that there are.
-pub fn Shortcuts.are_within(self, effort: Size) -> Bool { @equivalents.size <= effort }
+pub fn Shortcuts.are_within(self, effort: Size) -> Bool {
+  @combined(effort).size == @equivalents.size
+}
+
+fn Shortcuts.combined(self, effort: Size) -> [List<u64>] {
+  @equivalents.first_items(min(effort, most_combined))
+}
 
 // Returns the length of the shortest solution that adds any of the first `effort` shortcuts.
 pub simd fn Shortcuts.fewest_presses(self, solution: [u64], effort: Size) -> Size {
-  require effort <= most_combined
-
   simd512.enable()
-  combined = @equivalents.first_items(effort)
+  combined = @combined(effort)
   inner_count = if combined.size >= least_transformed {
     min(combined.size, most_transformed)
   } else {

@@ -32,8 +32,9 @@ test "scores are exact on a very large board" {
 
 test "more shortcuts than can be combined are never all tried" {
   pair = row_of([0, 1], 2)
-  expect Shortcuts.among(List.filled(62, pair)).are_within(62)
-  expect not Shortcuts.among(List.filled(each(63, 64), pair)).are_within(62)
+  effort = each(62, 63, 1000)
+  expect Shortcuts.among(List.filled(62, pair)).are_within(effort)
+  expect not Shortcuts.among(List.filled(each(63, 64), pair)).are_within(effort)
 }
 
 // Each of these shortcuts stands for `size` switches of its own.
