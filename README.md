@@ -99,14 +99,14 @@ it, since freed memory is kept for reuse.
   then nothing changes.
 - `deal` succeeds for just the lengths from 1 to `max_presses()`, which is the number of switches that
   aren't redundant. Its puzzle isn't solved already, and takes exactly that many hints.
-- `deal`, `start`, `solve`, `is_solvable`, `press`, `hint` and `hints_left` always come to an end, and
-  never panic.
+- Once you have a board, every call but `difficulty` comes to an end, and doesn't panic unless you give
+  `is_lit` or `lamps_of` a number that's off the board.
 
-**Where the proofs stop.** What's said of the other calls, including `Board.new`, holds if they return:
-that they do is only tested, and their indexes are checked at run time where they aren't proved.
-Giving `is_lit` or `lamps_of` a number that's off the board, or `tangle` more lamps per switch than
-there are lamps, panics. The proofs assume that memory doesn't run out, that Stet's `std` and `random`
-keep their claims, and that work on several cores has a plain loop's result.
+**Where the proofs stop.** That `Board.new`, the sample boards and `difficulty` return at all is only
+tested, and their indexes are checked at run time where they aren't proved. They panic if you give them
+a negative count, size or effort, or give `tangle` more lamps per switch than there are lamps. The
+proofs assume that memory doesn't run out, that Stet's `std` and `random` keep their claims, and that
+work on several cores has a plain loop's result.
 
 **Only tested:**
 - All of `difficulty`. It agrees with trying every set of switches, on boards of up to nine, and with a

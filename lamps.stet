@@ -107,6 +107,8 @@ pub fn Board.switch_count(self) -> Size { @wiring.switches.size }
 // Returns the lamps that a switch flips, in ascending order.
 pub fn Board.lamps_of(self, switch: Int) -> List<Int> {
   require 0 <= switch < @switch_count()
+  claim never panics
+  claim terminates
   claim every lamp: Int { result.has(lamp) == @flips(switch, lamp) }
 
   @wiring.switches[switch].lamps()
@@ -149,6 +151,8 @@ pub fn Board.is_solvable(self, lit: [Int]) -> Bool fails UnknownLamp {
 // Returns the most hints that any position needs. It's the number of switches, less those whose
 // effect earlier switches can produce.
 pub fn Board.max_presses(self) -> Size {
+  claim never panics
+  claim terminates
   claim result == range_list(0, @switch_count())
     .count(switch => not wires.is_redundant(@wiring.switches, switch))
   claim (result == 0) == every switch in 0..@switch_count() {
@@ -344,6 +348,8 @@ pub fn Game.difficulty(self, effort: Effort = 16) -> Difficulty {
 }
 
 pub fn Game.is_solved(self) -> Bool {
+  claim never panics
+  claim terminates
   claim result == @are_lamps_off()
 
   proof @board.solver.is_empty_when_off(@solution.presses, @lit)
@@ -352,6 +358,8 @@ pub fn Game.is_solved(self) -> Bool {
 
 pub fn Game.is_lit(self, lamp: Int) -> Bool {
   require 0 <= lamp < @board.lamp_count
+  claim never panics
+  claim terminates
   claim result == bits.holds(@lit, lamp)
 
   bits.has(@lit, lamp)
@@ -359,6 +367,8 @@ pub fn Game.is_lit(self, lamp: Int) -> Bool {
 
 // Returns the position, in ascending order.
 pub fn Game.lit_lamps(self) -> List<Int> {
+  claim never panics
+  claim terminates
   claim every lamp: Int { result.has(lamp) == bits.holds(@lit, lamp) }
   claim bits.is_ascending(result)
 
