@@ -99,6 +99,7 @@ it, since freed memory is kept for reuse.
   then nothing changes.
 - `deal` succeeds for just the lengths from 1 to `max_presses()`, which is the number of switches that
   aren't redundant. Its puzzle isn't solved already, and takes exactly that many hints.
+- The numbers in an `UnknownLamp`, an `UnknownSwitch` or a `NoSuchPuzzle` are the right ones.
 - Once you have a board, every call but `difficulty` comes to an end, and doesn't panic unless you give
   `is_lit` or `lamps_of` a number that's off the board.
 
@@ -120,7 +121,7 @@ work on several cores has a plain loop's result.
   reach every two-press puzzle of a small board.
 - Which set of lamps `stuck_lamps` is, when several would do. It's the one that a plain version finds.
 - The sample boards' wiring, the order of `lamps_of`, which of several mistakes is reported, and the
-  other details and the words of a refusal.
+  words of a refusal.
 - Speed. test/speed.stet only catches a call that has become some fifty times slower, or worse.
 
 **How the proof goes.** The claims are on the calls in lamps.stet, and in proved.stet. Behind them,

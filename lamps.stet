@@ -120,6 +120,7 @@ pub fn Board.solve(self, lit: [Int]) -> List<Int>? fails UnknownLamp {
   claim never panics
   claim terminates
   claim succeeds == @has_lamps(lit)
+  claim if fails UnknownLamp { lamp } { @is_unknown_in(lamp, lit) }
   claim if succeeds { (result is not none) == @can_turn_off(lit) }
   claim if succeeds and result is some(presses) { @turns_off(presses, lit) }
 
@@ -143,6 +144,7 @@ pub fn Board.is_solvable(self, lit: [Int]) -> Bool fails UnknownLamp {
   claim never panics
   claim terminates
   claim succeeds == @has_lamps(lit)
+  claim if fails UnknownLamp { lamp } { @is_unknown_in(lamp, lit) }
   claim if succeeds { result == @can_turn_off(lit) }
 
   @solver.is_solvable(@position(lit))
@@ -171,6 +173,10 @@ pub fn Board.deal(self, presses: Int, seed: Int) -> Game fails NoSuchPuzzle {
   claim terminates
   claim if succeeds { identical(result.board, self) }
   claim succeeds == (1 <= presses <= @max_presses())
+  claim if fails refusal {
+    refusal.presses == presses and refusal.max_presses == @max_presses()
+  }
+
   claim if succeeds {
     not result.are_lamps_off() and result.hints_left() == presses
   }
@@ -239,6 +245,7 @@ pub fn Board.start(self, lit: [Int]) -> Game fails UnknownLamp | Impossible {
   claim terminates
   claim succeeds == (@has_lamps(lit) and @can_turn_off(lit))
   claim (fails UnknownLamp { .. }) == not @has_lamps(lit)
+  claim if fails UnknownLamp { lamp } { @is_unknown_in(lamp, lit) }
   claim if fails Impossible { stuck_lamps } { @are_stuck(stuck_lamps, lit) }
   claim if succeeds { identical(result.board, self) }
   claim if succeeds {
@@ -257,6 +264,7 @@ pub fn Board.start(self, lit: [Int]) -> Game fails UnknownLamp | Impossible {
 
 fn Board.position(self, lit: [Int]) -> List<u64> fails UnknownLamp {
   claim succeeds == @has_lamps(lit)
+  claim if fails UnknownLamp { lamp } { @is_unknown_in(lamp, lit) }
   claim if succeeds {
     @solver.is_position(result) and can_turn_off(@wiring.switches, result) == @can_turn_off(lit)
   }
@@ -282,7 +290,7 @@ pub fn Game.press(edit self, switch: Int) fails UnknownSwitch {
   claim never panics
   claim terminates
   claim succeeds == (0 <= switch < @board.switch_count())
-  claim if fails { identical(self, old self) }
+  claim if fails refusal { refusal.switch == switch and identical(self, old self) }
   claim identical(@board, old @board)
   claim if succeeds {
     every lamp: Int {
@@ -391,6 +399,10 @@ spec fn Board.flips(self, switch: Int, lamp: Int) -> Bool {
 
 spec fn Board.has_lamps(self, lamps: [Int]) -> Bool {
   every lamp in lamps { 0 <= lamp < @lamp_count }
+}
+
+spec fn Board.is_unknown_in(self, lamp: Int, lit: [Int]) -> Bool {
+  lit.has(lamp) and not (0 <= lamp < @lamp_count)
 }
 
 spec fn Board.times_flipped(self, lamp: Int, presses: [Int]) -> Int {
