@@ -6,6 +6,16 @@
   switches in order, and never press one whose effect the earlier switches can produce.
 - **What if a switch lists a lamp twice?** It could mean one flip or two, and a wrong guess would
   give wrong hints, so the board is refused.
+- **Is a loose `:at_most` good enough?** One press of `grid(79, 79)`'s last switch makes a position
+  that `difficulty` rates `:at_most(1811)`. That's true, but no use for ranking levels. Also trying
+  each of the other redundant switches by itself would tighten it, but would change today's ratings.
+- **Should `deal`'s `presses` be the fewest that solve the puzzle?** It counts hints, and
+  `crosses(5, 5)` dealt with 17 can be solved in 3. Dealing by the fewest would need a search, and
+  would change what saved seeds deal.
+- **Should hints lead a player back the short way?** On `ring(9000)`, one press of the last switch
+  adds up to 5,999 hints. SPEC.md allows that, and shorter hints wouldn't match the plain elimination.
+- **Should a search that would take days be refused?** `difficulty` tries as many redundant switches
+  as it's asked to, and can't be stopped. Any limit would be one that we made up.
 
 ## Rules that must always hold
 1. Every puzzle that is dealt can be solved, and isn't solved already.

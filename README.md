@@ -50,12 +50,14 @@ Lamps and switches are numbered from 0, and a position is a list of the lamps th
 `tangle(lamp_count, switch_count, lamps_per_switch, seed)`.
 
 **Redundant switches.** A switch is redundant if lower-numbered ones can do what it does. Players can
-press it, but hints never do, so the hints may be longer than the shortest solution, and a dealt
-puzzle may be easier than its `presses`. `difficulty` finds the shortest by trying every combination
-of up to 16 redundant switches, or as many as you pass it. If the board has more that could help, the
-answer is `:at_most`, and the truth may be far lower. Each one that could help doubles the time: 32
-take seconds, 40 take minutes and 50 take days. So pass a large number only if the board has few,
-which `board.switch_count() - board.max_presses()` tells you.
+press it, but hints never do, so the hints may be far longer than the shortest solution, and a dealt
+puzzle far easier than its `presses`. On the classic board, a deal of 23 can be solved in 9.
+
+**Difficulty.** `difficulty` finds the shortest solution by trying every combination of up to 16
+redundant switches, or as many as you pass it. If the board has more that could help, the answer is
+`:at_most`, and the truth may be far lower. Each one that could help doubles the time: 32 take
+seconds, 40 take minutes and 50 take days. So pass a large number only if the board has few, which
+`board.switch_count() - board.max_presses()` tells you.
 
 ## Speed
 Each switch has an equation, packed a bit to a lamp. `Board.new` runs Gaussian elimination on them
@@ -119,7 +121,8 @@ work on several cores has a plain loop's result.
 - Which puzzle a seed deals, and which `tangle` it makes. The tests hold some as literal numbers, and
   compare deals with a plain version. That puzzles are equally likely is tested only in that seeds
   reach every two-press puzzle of a small board.
-- Which set of lamps `stuck_lamps` is, when several would do. It's the one that a plain version finds.
+- That `stuck_lamps` has only lamps of the board, and which set it is when several would do. It's the
+  one that a plain version finds.
 - The sample boards' wiring, the order of `lamps_of`, which of several mistakes is reported, and the
   words of a refusal.
 - Speed. test/speed.stet only catches a call that has become some fifty times slower, or worse.
