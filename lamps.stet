@@ -6,6 +6,8 @@ pub module
 
 import random
 import ./algebra/bits
+import ./algebra/routes
+import ./algebra/shortcuts { are_covered }
 import ./algebra/solution { Solution }
 import ./algebra/solver { Solver }
 import ./algebra/wires { Miswired, Wiring, can_turn_off, is_wirable, turns_off }
@@ -345,14 +347,37 @@ pub type Difficulty = exactly(Size) | at_most(Size)
 // time, so 32 of those take seconds, and 40 take minutes.
 pub type Effort = Size
 
+const default_effort = 16
+
 // Searches for the shortest solution, which may be shorter than the hints if some switches are
 // redundant. If more than `effort` of those could save a press, the answer is only an upper limit.
-pub fn Game.difficulty(self, effort: Effort = 16) -> Difficulty {
+pub fn Game.difficulty(self, effort: Effort = default_effort) -> Difficulty {
   if @is_solved() { return :exactly(0) }
 
   shortcuts = @board.solver.shortcuts
   fewest = shortcuts.fewest_presses(@solution.presses, effort)
   if shortcuts.are_within(effort) { :exactly(fewest) } else { :at_most(fewest) }
+}
+
+// Switches that turn a game's lamps off, in ascending order. If `is_shortest` is false, the route
+// may still be a shortest one, but that isn't known.
+pub data Route { switches: List<Int>, is_shortest: Bool }
+
+// Returns a short way home, which may press redundant switches. It's never longer than
+// `difficulty(effort)`, and if that's exact, it's the first of the shortest in dictionary order.
+pub fn Game.route(self, effort: Effort = default_effort) -> Route {
+  if @is_solved() { return Route { switches: [], is_shortest: true } }
+
+  solver = @board.solver
+  shortcuts = solver.shortcut_switches()
+  is_exact = are_covered(shortcuts.size, effort)
+  row = if is_exact {
+    routes.shortest(solver, @solution, shortcuts)
+  } else {
+    routes.as_rated(solver, @solution, shortcuts, effort)
+  }
+
+  Route { switches: bits.numbers_in(row), is_shortest: is_exact }
 }
 
 pub fn Game.is_solved(self) -> Bool {

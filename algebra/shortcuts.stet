@@ -53,12 +53,15 @@ pub type Shortcuts {
   least_changed: Int = 0,
 }
 
+// Says whether the redundant switch that stands for these essential ones is a shortcut.
+pub fn could_help(equivalent: [u64]) -> Bool { bits.count(equivalent) >= 2 }
+
 // Takes what each redundant switch stands for, in order.
 pub fn Shortcuts.among(equivalents: [List<u64>]) -> Shortcuts {
   var useful = List<List<u64>>()
   for equivalent in equivalents {
     if useful.size > most_combined { break }
-    if bits.count(equivalent) >= 2 { useful.push(equivalent) }
+    if could_help(equivalent) { useful.push(equivalent) }
   }
 
   if useful.size < least_transformed { return Shortcuts { equivalents: useful } }
@@ -101,9 +104,9 @@ simd fn patterns_of(equivalents: [List<u64>], word_count: Size) -> List<u16> {
 }
 
 // Says whether a search that combines `effort` shortcuts tries all that there are.
-pub fn Shortcuts.are_within(self, effort: Size) -> Bool {
-  @combined(effort).size == @equivalents.size
-}
+pub fn Shortcuts.are_within(self, effort: Size) -> Bool { are_covered(@equivalents.size, effort) }
+
+pub fn are_covered(count: Size, effort: Size) -> Bool { count <= min(effort, most_combined) }
 
 fn Shortcuts.combined(self, effort: Size) -> [List<u64>] {
   @equivalents.first_items(min(effort, most_combined))
@@ -136,6 +139,25 @@ pub simd fn Shortcuts.fewest_presses(self, solution: [u64], effort: Size) -> Siz
   }
 
   fewest
+}
+
+// Returns the shortcuts that `fewest_presses` adds, by their positions. Of several such sets, it's
+// the one with the lowest number.
+//
+// A shortcut is needed if those before it can't do as well. Each of these searches is half the size
+// of the last, so together they take about as long as the first.
+pub fn Shortcuts.best_set(self, solution: [u64], effort: Size) -> List<Int> {
+  var presses = solution.list(), fewest = @fewest_presses(solution, effort), chosen = List<Int>()
+  for at, equivalent in reverse @combined(effort) {
+    if bits.count(presses) == fewest { break }
+    if @fewest_presses(presses, at) > fewest {
+      chosen.push(at)
+      bits.xor_into(edit presses, equivalent)
+      fewest -= 1
+    }
+  }
+
+  chosen
 }
 
 // Returns the least that a solution's length changes by, when one or more of the first `count`

@@ -10,8 +10,12 @@ fn expect_plain_search(essential_count: Size, solution: [Int], sums: [List<Int>]
   shortcuts = Shortcuts.among(sums.map(sum => row_of(sum, essential_count)))
   useful = sums.filter(sum => sum.size >= 2)
   expect shortcuts.are_within(effort) == (useful.size <= effort)
-  expect shortcuts.fewest_presses(row_of(solution, essential_count), effort)
-    == plain.fewest_with(essential_count, solution, useful.first_items(effort))
+  fewest = plain.fewest_with(essential_count, solution, useful.first_items(effort))
+  expect shortcuts.fewest_presses(row_of(solution, essential_count), effort) == fewest
+
+  chosen = shortcuts.best_set(row_of(solution, essential_count), effort)
+  rest = plain.without_pairs(essential_count, solution.list() + chosen.flat_map(at => useful[at]))
+  expect chosen.all(at => at < effort) and chosen.size + rest.size == fewest
 }
 
 fn small_sums(essential_count: Size, count: Size, edit rng: Rng) -> List<List<Int>> {

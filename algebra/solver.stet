@@ -16,7 +16,7 @@ import ./elimination
 import ./model { Model }
 import ./parity { bit_of, item_at, odd }
 import ./reorder
-import ./shortcuts { Shortcuts }
+import ./shortcuts { Shortcuts, could_help }
 import ./solution { Solution }
 import ./wires { Wires, Wiring }
 
@@ -272,6 +272,18 @@ pub fn Solver.switches_of(self, solution: Solution) -> List<Int> {
   switches = ranks.map(rank => Int(@essential[rank]))
   proof @essential_are_not_redundant()
   proof @listed_ranks_flip(solution.presses, ranks, switches)
+  switches
+}
+
+pub fn Solver.switch_count(self) -> Size { @effects.size }
+
+// Returns all of the redundant switches that could save a press, in ascending order.
+pub fn Solver.shortcut_switches(self) -> List<Int> {
+  var switches = List<Int>()
+  for switch, effect in @effects {
+    if effect is :redundant(equivalent) and could_help(equivalent) { switches.push(switch) }
+  }
+
   switches
 }
 

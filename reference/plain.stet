@@ -79,11 +79,36 @@ pub fn shows_impossible(stuck_lamps: [Int], switches: [List<Int>], lit: [Int]) -
 pub fn fewest_presses(lamp_count: Size, switches: [List<Int>], lit: [Int]) -> Int? {
   var lengths = List<Int>()
   for choice in 0..1 << switches.size {
-    presses = true_positions(List.filled_by(switches.size, switch => ((choice >> switch) & 1) == 1))
+    presses = members_of(choice, switches.size)
     if after_presses(lamp_count, switches, lit, presses).is_empty() { lengths.push(presses.size) }
   }
 
   lengths.min()
+}
+
+// Returns the shortest solution that's first in dictionary order, by trying every set of switches.
+pub fn shortest(lamp_count: Size, switches: [List<Int>], lit: [Int]) -> List<Int>? {
+  List
+    .filled_by(1 << switches.size, choice => members_of(choice, switches.size))
+    .filter(presses => after_presses(lamp_count, switches, lit, presses).is_empty())
+    .min_by(presses => (presses.size, presses[..]))
+}
+
+// Returns every solution that adds some of the `redundant` switches to the plain one, in the order
+// of binary counting. `sums` is `sums_of_earlier` for the switches.
+pub fn solutions_with(solution: [Int], redundant: [Int], sums: [List<Int>?]) -> List<List<Int>> {
+  List.filled_by(1 << redundant.size, choice => {
+    added = members_of(choice, redundant.size).map(at => redundant[at])
+    undone = added.flat_map(switch => sums[switch] else panic("it isn't redundant"))
+    without_pairs(sums.size, solution.list() + added + undone)
+  })
+}
+
+// Returns the switches that are pressed an odd number of times, in ascending order.
+pub fn without_pairs(switch_count: Size, presses: [Int]) -> List<Int> {
+  var is_pressed = List.filled(switch_count, false)
+  for switch in presses { is_pressed[switch] = not is_pressed[switch] }
+  true_positions(is_pressed)
 }
 
 // Returns the length of the shortest solution that adds some of `shortcuts` to the plain one. Each
@@ -135,6 +160,11 @@ pub fn shortcuts(sums: [List<Int>?]) -> List<List<Int>> {
   sums.filter_map(sum => sum).filter(sum => sum.size >= 2)
 }
 
+// Returns the numbers of the same switches.
+pub fn shortcut_switches(sums: [List<Int>?]) -> List<Int> {
+  true_positions(sums.map(sum => sum is some(parts) and parts.size >= 2))
+}
+
 // Returns the lamps that a seed's puzzle lights. `sums` is `sums_of_earlier` for the switches.
 pub fn deal(
   lamp_count: Size,
@@ -164,6 +194,11 @@ pub fn stuck_lamps(lamp_count: Size, switches: [List<Int>], lit: [Int]) -> List<
   }
 
   none
+}
+
+// Returns the numbers below `limit` whose bits are set in `choice`.
+fn members_of(choice: Int, limit: Size) -> List<Int> {
+  true_positions(List.filled_by(limit, at => ((choice >> at) & 1) == 1))
 }
 
 fn true_positions(flags: [Bool]) -> List<Int> {

@@ -8,6 +8,8 @@ test "a redundant switch is a sum of the earliest ones" {
   expect sums_of_earlier(2, [[0], [0], [], [1], [0, 1]]) == [none, [0], [], none, [0, 3]]
 }
 
+expect shortest(3, [[0], [1], [2], [1, 2], [0, 1]], [0, 1, 2]) == [0, 3]
+expect solutions_with([0], [2], [none, none, [0, 1]]) == [[0], [1, 2]]
 expect fewest_with(4, [0, 1, 2], [[0, 1]]) == 2
 expect stuck_lamps(4, [[0, 1], [2, 3]], [1, 2]) == [0, 1]
 expect stuck_lamps(4, [[0, 1], [2, 3]], [2, 3]) is none
