@@ -6,6 +6,7 @@ pub module
 
 import random
 import ./algebra/bits
+import ./algebra/near
 import ./algebra/routes
 import ./algebra/shortcuts { are_covered }
 import ./algebra/solution { Solution }
@@ -364,9 +365,12 @@ pub fn Game.difficulty(self, effort: Effort = default_effort) -> Difficulty {
 pub data Route { switches: List<Int>, is_shortest: Bool }
 
 // Returns a short way home, which may press redundant switches. It's never longer than
-// `difficulty(effort)`, and if that's exact, it's the first of the shortest in dictionary order.
+// `difficulty(effort)`. If that's exact, or two presses would do, it's the shortest solution that's
+// first in dictionary order.
 pub fn Game.route(self, effort: Effort = default_effort) -> Route {
-  if @is_solved() { return Route { switches: [], is_shortest: true } }
+  if near.solve(@board.wiring, @lit) is some(switches) {
+    return Route { switches, is_shortest: true }
+  }
 
   solver = @board.solver
   shortcuts = solver.shortcut_switches()
@@ -377,7 +381,9 @@ pub fn Game.route(self, effort: Effort = default_effort) -> Route {
     routes.as_rated(solver, @solution, shortcuts, effort)
   }
 
-  Route { switches: bits.numbers_in(row), is_shortest: is_exact }
+  // Two presses won't do, so three can't be beaten.
+  switches = bits.numbers_in(row)
+  Route { switches, is_shortest: is_exact or switches.size <= 3 }
 }
 
 pub fn Game.is_solved(self) -> Bool {

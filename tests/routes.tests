@@ -21,11 +21,11 @@ fn expect_sound(route: Route, game: Game, switches: [List<Int>], effort: Size) {
   expect plain.after_presses(game.board.lamp_count, switches, game.lit_lamps(), presses).is_empty()
   match game.difficulty(effort) {
     :exactly(fewest) => expect presses.size == fewest and route.is_shortest
-    :at_most(limit) => expect presses.size <= limit and not route.is_shortest
+    :at_most(limit) => expect presses.size <= limit and route.is_shortest == (presses.size <= 3)
   }
 }
 
-test "where the rating is exact, the route is the first of the shortest solutions" (
+test "the route is the first shortest solution, if the rating is exact or two presses do" (
   style: Style,
   lamp_count: Count,
   switch_count: Count,
@@ -40,7 +40,10 @@ test "where the rating is exact, the route is the first of the shortest solution
   for effort in List.filled_by(10, effort => Size(effort)) + [any_effort] {
     route = started.route(effort)
     expect_sound(route, started, switches, effort)
-    if started.difficulty(effort) is :exactly(_) { expect route == shortest(best) }
+    if route.is_shortest { expect route.switches.size == best.size }
+    if started.difficulty(effort) is :exactly(_) or best.size <= 2 {
+      expect route == shortest(best)
+    }
   }
 }
 
@@ -96,4 +99,38 @@ test "the first of 65,536 tied solutions is found, beyond the first line of 512"
   switches.append(firsts.map(first => [first, first + 1, first + 2]))
   game = Board.new(648, switches).start(firsts.flat_map(first => [first + 1, first + 2]))
   expect game.route() == shortest(firsts + List.filled_by(16, group => 648 + group))
+}
+
+test "one or two presses are found on a board that's too redundant to search" {
+  board = boards.grid(79, 79)
+  one = board.start([6161, 6239, 6240])
+  two = board.start([6121, 6161, 6199, 6200, 6201, 6239, 6240])
+  expect one.route() == shortest([6240]) and two.route() == shortest([6200, 6240])
+  for effort in [0, 1000] {
+    expect one.route(effort) == shortest([6240]) and two.route(effort) == shortest([6200, 6240])
+  }
+
+  expect one.difficulty() == :at_most(1811)
+}
+
+type Few = Int where 0 <= it <= 2
+
+test "two presses are found at no effort, among many that do the same" (
+  style: Style,
+  lamp_count: Count,
+  count: Few,
+  seed: Int,
+) {
+  var rng = random.new(seed)
+  switches = wirings.wiring(style, lamp_count, 40, edit rng)
+  lit = plain.after_presses(lamp_count, switches, [], wirings.numbers_below(40, count, edit rng))
+  tries = List.filled_by(40 * 40, at => plain.without_pairs(40, [at / 40, at % 40]))
+    + List.filled_by(40, switch => plain.without_pairs(40, [switch]))
+  first = tries
+      .filter(presses => plain.after_presses(lamp_count, switches, lit, presses).is_empty())
+      .min_by(presses => (presses.size, presses[..]))
+    else panic("it was made by presses")
+
+  game = Board.new(lamp_count, switches).start(lit)
+  expect game.route(0) == shortest(first)
 }
