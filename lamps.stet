@@ -220,7 +220,7 @@ pub fn Board.deal(self, presses: Int, seed: Int) -> Game fails NoSuchPuzzle {
 
   proof @solver.listed_ranks_flip(chosen, ranks[..presses], scramble)
   proof bits.count_shows_repeats(chosen, ranks[..presses])
-  game = Game { board: self, lit: @flipped_by(scramble), solution: Solution.of(chosen) }
+  game = @game(@flipped_by(scramble), Solution.of(chosen))
   proof @solver.is_empty_when_off(game.solution.presses, game.lit)
   prove game.is_solved_by(scramble)  // The presses that lit the lamps turn them off again.
   game
@@ -262,7 +262,7 @@ pub fn Board.start(self, lit: [Int]) -> Game fails UnknownLamp | Impossible {
     fail Impossible { stuck_lamps }
   }
 
-  Game { board: self, lit: position, solution }
+  @game(position, solution)
 }
 
 fn Board.position(self, lit: [Int]) -> List<u64> fails UnknownLamp {
@@ -283,10 +283,23 @@ fn Board.position(self, lit: [Int]) -> List<u64> fails UnknownLamp {
 }
 
 // A puzzle that's being played. It keeps its solution up to date, so a hint needs no elimination.
-pub type Game { pub readonly board: Board, lit: List<u64>, solution: Solution }
+pub type Game {
+  pub readonly board: Board,
+  lit: List<u64>,
+  solution: Solution,
+
+  // The way home that it remembers, with a bit for each switch. Only the redundant switches are
+  // kept up to date, since they decide the rest. So a row of zeros stands for the hints.
+  way: List<u64>,
+}
   // However the game began, and whatever has been pressed, its solution turns its lamps off.
   claim @board.solver.solves(@solution.presses, @lit)
     and @lit.size == bits.words_for(@board.lamp_count)
+
+// Makes a game that remembers its hints as the way home.
+inline fn Board.game(self, take lit: List<u64>, take solution: Solution) -> Game {
+  Game { board: self, lit, solution, way: bits.zeros(@switch_count()) }
+}
 
 // Presses any switch, whether or not it was the hint. A second press undoes the first.
 pub fn Game.press(edit self, switch: Int) fails UnknownSwitch {
@@ -307,6 +320,7 @@ pub fn Game.press(edit self, switch: Int) fails UnknownSwitch {
   if not (0 <= switch < @board.switch_count()) { fail UnknownSwitch { switch } }
 
   @board.wiring.switches[switch].flip_in(edit @lit)
+  if @board.solver.is_redundant(switch) { bits.flip(edit @way, switch) }
   @board.solver.follow_press(edit @solution, switch)
   proof if old @solution.first is some(rank) and @board.solver.essential[rank] == switch {
     bits.count_without(old @solution.presses, @solution.presses, rank)
@@ -367,23 +381,40 @@ pub data Route { switches: List<Int>, is_shortest: Bool }
 // Returns a short way home, which may press redundant switches. It's never longer than
 // `difficulty(effort)`. If that's exact, or two presses would do, it's the shortest solution that's
 // first in dictionary order.
-pub fn Game.route(self, effort: Effort = default_effort) -> Route {
+//
+// The game remembers it, so the next one is no longer than this is, once each press since has been
+// added to it or struck off it.
+pub fn Game.route(edit self, effort: Effort = default_effort) -> Route {
+  route = @best_route(effort)
+  @remember(route.switches)
+  route
+}
+
+fn Game.best_route(self, effort: Effort) -> Route {
   if near.solve(@board.wiring, @lit) is some(switches) {
     return Route { switches, is_shortest: true }
   }
 
   solver = @board.solver
   shortcuts = solver.shortcut_switches()
-  is_exact = are_covered(shortcuts.size, effort)
-  row = if is_exact {
-    routes.shortest(solver, @solution, shortcuts)
-  } else {
-    routes.as_rated(solver, @solution, shortcuts, effort)
+  if are_covered(shortcuts.size, effort) {
+    shortest = routes.shortest(solver, @solution, shortcuts)
+    return Route { switches: bits.numbers_in(shortest), is_shortest: true }
   }
 
+  remembered = routes.by_way_of(solver, @solution, bits.numbers_in(@way))
+  rated = routes.as_rated(solver, @solution, shortcuts, effort)
+  switches =
+    bits.numbers_in(if bits.count(rated) < bits.count(remembered) { rated } else { remembered })
+
   // Two presses won't do, so three can't be beaten.
-  switches = bits.numbers_in(row)
-  Route { switches, is_shortest: is_exact or switches.size <= 3 }
+  Route { switches, is_shortest: switches.size <= 3 }
+}
+
+// Takes presses that turn the lamps off as the way home.
+fn Game.remember(edit self, presses: [Int]) {
+  @way = bits.zeros(@board.switch_count())
+  for switch in presses { bits.flip(edit @way, switch) }
 }
 
 pub fn Game.is_solved(self) -> Bool {

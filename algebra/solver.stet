@@ -277,6 +277,8 @@ pub fn Solver.switches_of(self, solution: Solution) -> List<Int> {
 
 pub fn Solver.switch_count(self) -> Size { @effects.size }
 
+pub inline fn Solver.is_redundant(self, switch: Size) -> Bool { @effects[switch] is :redundant(_) }
+
 // Returns all of the redundant switches that could save a press, in ascending order.
 pub fn Solver.shortcut_switches(self) -> List<Int> {
   var switches = List<Int>()

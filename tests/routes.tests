@@ -1,6 +1,6 @@
 import random
 import ../boards
-import ../lamps { Board, Game, Route }
+import ../lamps { Board, Game, Route, UnknownSwitch }
 import ../reference/plain
 import ../reference/wirings { Style }
 
@@ -14,7 +14,7 @@ fn all_lit(board: Board) -> Game {
   board.start(List.filled_by(board.lamp_count, lamp => Int(lamp)))
 }
 
-// Checks all that holds of any route, given the game as it was before it was asked.
+// Checks what holds of every route.
 fn expect_sound(route: Route, game: Game, switches: [List<Int>], effort: Size) {
   presses = route.switches
   expect presses == plain.without_pairs(switches.size, presses)
@@ -38,12 +38,11 @@ test "the route is the first shortest solution, if the rating is exact or two pr
   best = plain.shortest(lamp_count, switches, lit) else panic("it was made by presses")
   started = Board.new(lamp_count, switches).start(lit)
   for effort in List.filled_by(10, effort => Size(effort)) + [any_effort] {
-    route = started.route(effort)
-    expect_sound(route, started, switches, effort)
+    var game = copy started
+    route = game.route(effort)
+    expect_sound(route, game, switches, effort)
     if route.is_shortest { expect route.switches.size == best.size }
-    if started.difficulty(effort) is :exactly(_) or best.size <= 2 {
-      expect route == shortest(best)
-    }
+    if game.difficulty(effort) is :exactly(_) or best.size <= 2 { expect route == shortest(best) }
   }
 }
 
@@ -64,9 +63,9 @@ test "on a larger board, the route is as good as any that uses the same shortcut
   solutions = plain.solutions_with(solution, shortcuts.first_items(effort), sums)
   best = solutions.min_by(each => (each.size, each[..])) else panic("the plain one is among them")
 
-  started = Board.new(lamp_count, switches).start(lit)
-  route = started.route(effort)
-  expect_sound(route, started, switches, effort)
+  var game = Board.new(lamp_count, switches).start(lit)
+  route = game.route(effort)
+  expect_sound(route, game, switches, effort)
   expect route.switches.size <= best.size
   if shortcuts.size <= effort { expect route == shortest(best) }
 }
@@ -84,11 +83,11 @@ test "the route takes a redundant switch that the hints go round" {
 }
 
 test "a tie goes to the solution that's first in dictionary order" {
-  game = all_lit(boards.grid(5, 5))
+  var game = all_lit(boards.grid(5, 5))
   expect game.route() == shortest([0, 1, 5, 6, 8, 9, 12, 13, 14, 16, 17, 18, 21, 22, 24])
   expect game.hint() == 1
 
-  smaller = all_lit(boards.grid(4, 4))
+  var smaller = all_lit(boards.grid(4, 4))
   expect smaller.route() == shortest([1, 7, 8, 14])
 }
 
@@ -97,14 +96,14 @@ test "the first of 65,536 tied solutions is found, beyond the first line of 512"
   var switches: List<List<Int>> = List.filled_by(648, lamp => [Int(lamp)])
   firsts = List.filled_by(16, group => 600 + group * 3)
   switches.append(firsts.map(first => [first, first + 1, first + 2]))
-  game = Board.new(648, switches).start(firsts.flat_map(first => [first + 1, first + 2]))
+  var game = Board.new(648, switches).start(firsts.flat_map(first => [first + 1, first + 2]))
   expect game.route() == shortest(firsts + List.filled_by(16, group => 648 + group))
 }
 
 test "one or two presses are found on a board that's too redundant to search" {
   board = boards.grid(79, 79)
-  one = board.start([6161, 6239, 6240])
-  two = board.start([6121, 6161, 6199, 6200, 6201, 6239, 6240])
+  var one = board.start([6161, 6239, 6240])
+  var two = board.start([6121, 6161, 6199, 6200, 6201, 6239, 6240])
   expect one.route() == shortest([6240]) and two.route() == shortest([6200, 6240])
   for effort in [0, 1000] {
     expect one.route(effort) == shortest([6240]) and two.route(effort) == shortest([6200, 6240])
@@ -131,6 +130,78 @@ test "two presses are found at no effort, among many that do the same" (
       .min_by(presses => (presses.size, presses[..]))
     else panic("it was made by presses")
 
-  game = Board.new(lamp_count, switches).start(lit)
+  var game = Board.new(lamp_count, switches).start(lit)
   expect game.route(0) == shortest(first)
+}
+
+// A number picks a switch, whatever the size of the board or the route.
+type Move = press(u8) | follow(u8) | ask(Effort) | press_unknown
+type Moves = List<Move> where it.size <= 30
+
+test "a route is never longer than the last, with the presses since, and following it gets home" (
+  style: Style,
+  lamp_count: Larger,
+  switch_count: Larger,
+  moves: Moves,
+  seed: Int,
+) {
+  var rng = random.new(seed)
+  switches = wirings.wiring(style, lamp_count, switch_count, edit rng)
+  scramble = wirings.numbers_below(switch_count, 6, edit rng)
+  lit = plain.after_presses(lamp_count, switches, [], scramble)
+  var game = Board.new(lamp_count, switches).start(lit)
+  var way = plain.solve(lamp_count, switches, lit) else panic("it was made by presses")
+
+  for move in moves {
+    switch = match move {
+      :press(pick) => Int(pick) % switch_count
+      :follow(pick) => way.get(Int(pick) % max(way.size, 1)) else continue
+      :ask(effort) => {
+        route = game.route(effort)
+        expect_sound(route, game, switches, effort)
+        expect route.switches.size <= way.size
+        way = route.switches
+        continue
+      }
+      :press_unknown => {
+        expect game.press(switch_count) fails UnknownSwitch { .. }
+        continue
+      }
+    }
+
+    game.press(switch)
+    way = plain.without_pairs(switch_count, way + [switch])
+  }
+
+  expect game.hint() == plain.solve(lamp_count, switches, game.lit_lamps())?.first()
+  for left in reverse 0..=way.size {
+    route = game.route(rng.below(4))
+    expect route.switches.size <= left
+    game.press(rng.choice(route.switches) else break)
+  }
+
+  expect game.lit_lamps().is_empty()
+}
+
+test "a route that took more effort is remembered at less" {
+  var game = boards.grid(9, 9).deal(60, 1), fresh = copy game
+  best = game.route()
+  expect fresh.route(0).switches.size == 60 and best.switches.size < 50
+  expect game.route(0) == Route { switches: best.switches, is_shortest: false }
+}
+
+test "a route of two presses is remembered too" {
+  var game = boards.grid(79, 79).start([6121, 6161, 6199, 6200, 6201, 6239, 6240])
+  expect game.route(0) == shortest([6200, 6240])
+  game.press(7)
+  expect game.route(0) == shortest([7, 6200, 6240])
+  game.press(6230)
+  expect game.route(0) == Route { switches: [7, 6200, 6230, 6240], is_shortest: false }
+}
+
+test "a wrong press costs one at most, though it adds hundreds of hints" {
+  var game = boards.tangle(3000, 5000, 5, 1).deal(50, 1)
+  for switch in [4997, 4998, 4999] { game.press(switch) }
+  expect game.hints_left() == 1441
+  expect game.route().switches.size <= 53
 }
