@@ -47,6 +47,13 @@ Impossible is Shown {
   fn text(self) -> Text { "no presses turn off all of the lamps {@stuck_lamps}" }
 }
 
+// The presses that a game was to start with don't turn its lamps off.
+pub data NotASolution {}
+
+NotASolution is Shown {
+  fn text(self) -> Text { "those presses don't turn the lamps off" }
+}
+
 // The board has no unsolved puzzle of the length that was asked for.
 pub data NoSuchPuzzle { presses: Int, max_presses: Size }
 
@@ -263,6 +270,23 @@ pub fn Board.start(self, lit: [Int]) -> Game fails UnknownLamp | Impossible {
   }
 
   @game(position, solution)
+}
+
+// Starts a game that remembers `presses` as its way home, so that a saved game or a handmade level
+// keeps its short route. They may be in any order, and two presses of a switch cancel.
+pub fn Board.start_with(self, lit: [Int], presses: [Int]) -> Game
+    fails UnknownLamp | UnknownSwitch | Impossible | NotASolution {
+  position = @position(lit)
+  switches = presses.map(switch => {
+    if not (0 <= switch < @switch_count()) { fail UnknownSwitch { switch } }
+    Size(switch)
+  })
+
+  var game = @start(lit)
+  if @flipped_by(switches) != position { fail NotASolution {} }
+
+  game.remember(presses)
+  game
 }
 
 fn Board.position(self, lit: [Int]) -> List<u64> fails UnknownLamp {

@@ -1,6 +1,6 @@
 import random
 import ../boards
-import ../lamps { Board, Game, Route, UnknownSwitch }
+import ../lamps { Board, Game, Impossible, NotASolution, Route, UnknownLamp, UnknownSwitch }
 import ../reference/plain
 import ../reference/wirings { Style }
 
@@ -203,5 +203,60 @@ test "a wrong press costs one at most, though it adds hundreds of hints" {
   var game = boards.tangle(3000, 5000, 5, 1).deal(50, 1)
   for switch in [4997, 4998, 4999] { game.press(switch) }
   expect game.hints_left() == 1441
-  expect game.route().switches.size <= 53
+  route = game.route().switches
+  expect route.size <= 53
+
+  // A saved game keeps its short way.
+  var restored = game.board.start_with(game.lit_lamps(), route)
+  for left in reverse 0..=route.size {
+    switches = restored.route().switches
+    expect switches.size <= left
+    restored.press(switches.last() else break)
+  }
+
+  expect restored.lit_lamps().is_empty()
+}
+
+fn triangle() -> Board { Board.new(3, [[0, 1], [1, 2], [0, 2]]) }
+
+test "a game starts with presses in any order, and a repeat cancels" {
+  presses: List<Int> = each([1, 0], [0, 2, 0])
+  var game = triangle().start_with([0, 2], presses)
+  expect game.route() == shortest([2])
+}
+
+test "starting with presses is refused for the first of four reasons" {
+  board = triangle()
+  expect board.start_with([0, 2], [0]) fails NotASolution {}
+  expect board.start_with([0, 2], [0, 3]) fails UnknownSwitch { switch: 3 }
+  expect board.start_with([0, 2], [2, -1, -1]) fails UnknownSwitch { switch: -1 }
+  expect board.start_with([1], [0]) fails Impossible { stuck_lamps: [0, 1, 2] }
+  expect board.start_with([1], [3]) fails UnknownSwitch { switch: 3 }
+  expect board.start_with([7], [3]) fails UnknownLamp { lamp: 7 }
+}
+
+expect "{NotASolution {}}" == "those presses don't turn the lamps off"
+
+test "a game starts with just the presses that solve it, and its route is no longer" (
+  style: Style,
+  lamp_count: Larger,
+  switch_count: Larger,
+  count: Larger,
+  seed: Int,
+) {
+  var rng = random.new(seed)
+  switches = wirings.wiring(style, lamp_count, switch_count, edit rng)
+  presses = wirings.numbers_below(switch_count, count, edit rng)
+  lit = plain.after_presses(lamp_count, switches, [], presses)
+  board = Board.new(lamp_count, switches)
+
+  var game = board.start_with(lit, presses)
+  expect game.lit_lamps() == lit and game.hint() == board.start(lit).hint()
+  route = game.route(0)
+  expect_sound(route, game, switches, 0)
+  expect route.switches.size <= plain.without_pairs(switch_count, presses).size
+
+  if not switches[presses[0]].is_empty() {
+    expect board.start_with(lit, presses[1..]) fails NotASolution {}
+  }
 }
