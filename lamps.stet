@@ -7,6 +7,7 @@ pub module
 import random
 import ./algebra/bits
 import ./algebra/near
+import ./algebra/pars
 import ./algebra/routes
 import ./algebra/shortcuts { are_covered }
 import ./algebra/solution { Solution }
@@ -61,6 +62,26 @@ NoSuchPuzzle is Shown {
   fn text(self) -> Text {
     if @max_presses == 0 { return "can't deal a puzzle, since no switch flips a lamp" }
     "can't deal a puzzle of {@presses} presses: this board's take from 1 to {@max_presses}"
+  }
+}
+
+// A par can't be vouched for, since the board has `shortcuts` redundant switches that could save a
+// press, and the effort doesn't cover that many.
+pub data TooManyShortcuts { shortcuts: Size }
+
+TooManyShortcuts is Shown {
+  fn text(self) -> Text {
+    "can't deal by par: the effort doesn't cover the redundant switches that could help, "
+      + "of which this board has {@shortcuts}"
+  }
+}
+
+// The search for a puzzle gave up. There may still be one, and another seed may find it.
+pub data NoPuzzleFound { par: Int }
+
+NoPuzzleFound is Shown {
+  fn text(self) -> Text {
+    "didn't find a puzzle of par {@par}, though there may be one"
   }
 }
 
@@ -230,6 +251,26 @@ pub fn Board.deal(self, presses: Int, seed: Int) -> Game fails NoSuchPuzzle {
   game = @game(@flipped_by(scramble), Solution.of(chosen))
   proof @solver.is_empty_when_off(game.solution.presses, game.lit)
   prove game.is_solved_by(scramble)  // The presses that lit the lamps turn them off again.
+  game
+}
+
+// Deals a puzzle whose shortest solution has exactly `par` presses, and whose game remembers such a
+// solution. Any such puzzle can come up, and the same seed gives the same puzzle or refusal again.
+pub fn Board.deal_par(self, par: Int, seed: Int, effort: Effort = default_effort) -> Game
+    fails NoSuchPuzzle | TooManyShortcuts | NoPuzzleFound {
+  max_presses = @max_presses()
+  if not (1 <= par <= max_presses) { fail NoSuchPuzzle { presses: par, max_presses } }
+
+  shortcuts = @solver.shortcut_switches()
+  if not are_covered(shortcuts.size, effort) { fail TooManyShortcuts { shortcuts: shortcuts.size } }
+
+  presses = pars.find(@solver, shortcuts, par, seed) else fail NoPuzzleFound { par }
+  lit = @flipped_by(presses.map(switch => Size(switch)))
+  solution = @solver.solve(lit) else panic("presses made an impossible position")
+  var game = @game(lit, solution)
+
+  // The search trusts the rating, which isn't proved, so the route has the last word.
+  if game.route(effort).switches.size != par { panic("a puzzle's route isn't as long as its par") }
   game
 }
 

@@ -178,6 +178,31 @@ pub fn deal(
   after_presses(lamp_count, switches, [], rng.sample(essential, presses))
 }
 
+// Returns the lamps that a seed's puzzle of this par lights, or none if the search gives up.
+pub fn deal_par(
+  lamp_count: Size,
+  switches: [List<Int>],
+  sums: [List<Int>?],
+  par: Size,
+  seed: Int,
+) -> List<Int>? {
+  var rng = random.new(seed)
+  useful = true_positions(sums.map(sum => sum is none or (sum is some(parts) and parts.size >= 2)))
+  for _climb in 0..16 {
+    var kept = List<Int>()
+    for _try in 0..64 {
+      presses = kept + rng.sample(useful.filter(switch => not kept.has(switch)), par - kept.size)
+      solution = without_pairs(sums.size, presses.flat_map(switch => sums[switch] else [switch]))
+      best = solutions_with(solution, shortcut_switches(sums), sums).min_by(each => each.size)
+        else panic("the plain one is among them")
+      if best.size == par { return after_presses(lamp_count, switches, [], presses) }
+      if best.size >= kept.size { kept = best }
+    }
+  }
+
+  none
+}
+
 // Finds the first lamp whose equation contradicts earlier ones, and returns it after those. Returns
 // none if there's no contradiction.
 pub fn stuck_lamps(lamp_count: Size, switches: [List<Int>], lit: [Int]) -> List<Int>? {
@@ -197,7 +222,7 @@ pub fn stuck_lamps(lamp_count: Size, switches: [List<Int>], lit: [Int]) -> List<
 }
 
 // Returns the numbers below `limit` whose bits are set in `choice`.
-fn members_of(choice: Int, limit: Size) -> List<Int> {
+pub fn members_of(choice: Int, limit: Size) -> List<Int> {
   true_positions(List.filled_by(limit, at => ((choice >> at) & 1) == 1))
 }
 
