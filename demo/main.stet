@@ -20,7 +20,7 @@ fn main() -> u8 {
   draw(game)
 
   var presses = 0
-  while game.hint() is some(hint) {
+  while game.route().switches.first() is some(hint) {
     line = io.read_stdin_line(1000) else return 0
     word = line.trim().lower_ascii()
     if word == "?".bytes {

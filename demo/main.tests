@@ -12,6 +12,15 @@ test "a puzzle is played to its end, with a hint, a typo and a wrong press" with
   })
 }
 
+// The last switch is redundant, so `Game.hint` would never suggest pressing it again.
+test "a hint leads back the short way" with scenarios {
+  with_demo(() => {
+    played = run_command("7", input: "e5\nd1\nc2\nb4\ne4\na5\nc5\n?\ne5\n")
+    expect played.stdout.contains("Try e5.\n")
+    expect played.stdout.ends_with("Lights out, in 8 presses!\n")
+  })
+}
+
 test "the player can leave at any time" with scenarios {
   with_demo(() => expect run_command("", input: "?\n").exit_code == 0)
 }
