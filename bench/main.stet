@@ -2,7 +2,7 @@
 
 import random
 import ../boards
-import ../lamps { Board }
+import ../lamps { Board, NoPuzzleFound }
 import ../reference/wirings { Style }
 
 // Returns the best time of five. `work` returns a number so that it can't be optimized away.
@@ -35,6 +35,7 @@ fn time_board(name: Str, lamp_count: Size, switches: [List<Int>]) {
     best_time(() => match game.difficulty() {
       :exactly(presses) | :at_most(presses) => presses
     }),
+    best_time(() => game.route().switches.size),
     best_time(() => {
       var total = 0
       for switch in moves {
@@ -49,8 +50,19 @@ fn time_board(name: Str, lamp_count: Size, switches: [List<Int>]) {
   print_row("{name} {lamp_count} x {switches.size}", times.map(time => "{time}"))
 }
 
+// This board has as many shortcuts as the default effort covers. Its highest pars are out of reach.
+fn time_pars(size: Size, edit rng: random.Rng) {
+  board = Board.new(size, wirings.wiring(:dense, size, size + 16, edit rng))
+  times = [size / 10, size * 47 / 100, size / 2, board.max_presses()].map(par => best_time(() => {
+    game = board.deal_par(par, 1) catch NoPuzzleFound(_) { return 0 }
+    game.hints_left()
+  }))
+
+  print_row("dense {size} x {board.switch_count()}", times.map(time => "{time}"))
+}
+
 fn main() {
-  print_row("lamps x switches", ["Board.new", "deal", "solve", "difficulty", "1000 moves"])
+  print_row("lamps x switches", ["Board.new", "deal", "solve", "difficulty", "route", "1000 moves"])
   for side in [5, 71] {
     grid = boards.grid(side, side)
     time_board("grid", grid.lamp_count, List.filled_by(side * side, at => grid.lamps_of(at)))
@@ -64,4 +76,7 @@ fn main() {
   for (lamp_count, switch_count) in [(10_000, 100), (100, 10_000), (10_000, 10_000)] {
     time_board("dense", lamp_count, wirings.wiring(:dense, lamp_count, switch_count, edit rng))
   }
+
+  print_row("deal_par, for a par of", ["10%", "47%", "50%", "100%"])
+  for size in [5000, 10_000] { time_pars(size, edit rng) }
 }

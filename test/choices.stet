@@ -3,7 +3,7 @@
 
 import random { Rng }
 import ../boards
-import ../lamps { Board, Difficulty, Impossible }
+import ../lamps { Board, Difficulty, Impossible, NoPuzzleFound }
 import ../reference/plain
 import ../reference/wirings { Style }
 
@@ -20,7 +20,7 @@ fn check_choices(board: Board, switches: [List<Int>], edit rng: Rng) {
   shortcuts = plain.shortcuts(sums)
   for (presses, effort) in [(3, 16), (board.max_presses() / 2, 16), (board.max_presses(), 18)] {
     seed = rng.below(1000)
-    game = board.deal(presses, seed)
+    var game = board.deal(presses, seed)
     lit = game.lit_lamps()
     check(lit == plain.deal(board.lamp_count, switches, sums, presses, seed), "the deal")
 
@@ -36,6 +36,10 @@ fn check_choices(board: Board, switches: [List<Int>], edit rng: Rng) {
     }
 
     check(game.difficulty(effort) == expected, "the difficulty")
+
+    route = game.route(effort).switches
+    check(plain.after_presses(board.lamp_count, switches, lit, route).is_empty(), "the route")
+    check(route.size <= fewest, "the route's length")
   }
 
   handmade = wirings.subset(board.lamp_count, 0.002, edit rng)
@@ -64,7 +68,29 @@ fn check_redundant(board: Board, sums: [List<Int>?]) {
   }
 }
 
+fn check_pars(board: Board, pars: [Size]) {
+  switches = List.filled_by(board.switch_count(), switch => board.lamps_of(switch))
+  sums = plain.sums_of_earlier(board.lamp_count, switches)
+  for seed, par in pars {
+    lit = plain.deal_par(board.lamp_count, switches, sums, par, seed)
+    var game = board.deal_par(par, seed) catch NoPuzzleFound(_) {
+      check(lit is none, "giving up on a par")
+      continue
+    }
+
+    check(game.lit_lamps() == lit, "the deal by par")
+    solution = board.solve(game.lit_lamps()) else fail Mismatch { what: "the deal's verdict" }
+    best = plain.solutions_with(solution, plain.shortcut_switches(sums), sums)
+      .min_by(each => (each.size, each[..]))
+    check(game.route().switches == best, "the shortest route")
+  }
+}
+
 fn main() {
+  // The first board has enough shortcuts for the transform, and the second has rows of two lines.
+  check_pars(boards.grid(9, 9), [20, 33, 35, 36, 36])
+  check_pars(boards.grid(24, 24), [100, 280, 300])
+
   var rng = random.new(2)
   for style in Style.all {
     for (lamp_count, switch_count) in [(1100, 1100), (1100, 1120), (1600, 600), (600, 1600)] {

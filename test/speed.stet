@@ -4,7 +4,7 @@
 // has become bit-by-bit, or is redone for each hint, doesn't. bench/ has the real times.
 
 import random
-import ../lamps { Board }
+import ../lamps { Board, NoPuzzleFound }
 import ../reference/wirings { Style }
 
 data TooSlow { what: Text, time: Duration }
@@ -22,6 +22,20 @@ fn check_time<E>(what: Str, limit: Duration, work: fn() -> Int fails E) fails E 
   fail TooSlow { what, time: best }
 }
 
+// This board has as many shortcuts as the default effort covers, and each has thousands of parts.
+fn check_hardest_search(edit rng: random.Rng) {
+  board = Board.new(5000, wirings.wiring(:dense, 5000, 5016, edit rng))
+  var dealt = board.deal(2500, 1)
+  check_time("a shortest route", 500ms, () => dealt.route().switches.size)
+  check_time("dealing by par", 500ms, () => board.deal_par(2000, 1).hints_left())
+  for par in [2450, board.max_presses()] {
+    check_time("giving up on a par", 10s, () => {
+      _ = board.deal_par(par, 1) catch NoPuzzleFound(_) { return 0 }
+      panic("a par that's out of reach was dealt")
+    })
+  }
+}
+
 fn main() {
   var rng = random.new(1)
   for style in Style.all {
@@ -30,13 +44,15 @@ fn main() {
     check_time("making a board", 1s, () => Board.new(5000, switches).max_presses())
 
     board = Board.new(5000, switches)
-    dealt = board.deal(board.max_presses() / 2, 1)
+    var dealt = board.deal(board.max_presses() / 2, 1)
     lit = dealt.lit_lamps()
     check_time("dealing", 20ms, () => board.deal(board.max_presses(), 2).hints_left())
     check_time("solving", 20ms, () => board.start(lit).hints_left() + Int(board.is_solvable(lit)))
     check_time("gauging", 20ms, () => match dealt.difficulty() {
       :exactly(presses) | :at_most(presses) => presses
     })
+
+    check_time("a route", 200ms, () => dealt.route().switches.size)
 
     check_time("a press and a hint for each switch", 20ms, () => {
       var game = copy dealt, total = 0
@@ -48,4 +64,6 @@ fn main() {
       total
     })
   }
+
+  check_hardest_search(edit rng)
 }
