@@ -202,7 +202,7 @@ pub fn Board.max_presses(self) -> Size {
 pub fn Board.deal(self, presses: Int, seed: Int) -> Game fails NoSuchPuzzle {
   claim never panics
   claim terminates
-  claim if succeeds { identical(result.board, self) }
+  claim if succeeds { identical(result.board, self) and result.remembers_hints() }
   claim succeeds == (1 <= presses <= @max_presses())
   claim if fails refusal {
     refusal.presses == presses and refusal.max_presses == @max_presses()
@@ -258,6 +258,18 @@ pub fn Board.deal(self, presses: Int, seed: Int) -> Game fails NoSuchPuzzle {
 // solution. Any such puzzle can come up, and the same seed gives the same puzzle or refusal again.
 pub fn Board.deal_par(self, par: Int, seed: Int, effort: Effort = default_effort) -> Game
     fails NoSuchPuzzle | TooManyShortcuts | NoPuzzleFound {
+  claim terminates
+  claim (fails NoSuchPuzzle { .. }) == not (1 <= par <= @max_presses())
+  claim if fails NoSuchPuzzle { presses, max_presses } {
+    presses == par and max_presses == @max_presses()
+  }
+
+  claim if succeeds { identical(result.board, self) and not result.are_lamps_off() }
+  claim if succeeds { result.needs_at_least(par) }
+  claim if succeeds {
+    any way: [Int] { way.size == par and result.remembers(way) }
+  }
+
   max_presses = @max_presses()
   if not (1 <= par <= max_presses) { fail NoSuchPuzzle { presses: par, max_presses } }
 
@@ -270,7 +282,9 @@ pub fn Board.deal_par(self, par: Int, seed: Int, effort: Effort = default_effort
   var game = @game(lit, solution)
 
   // The search trusts the rating, which isn't proved, so the route has the last word.
-  if game.route(effort).switches.size != par { panic("a puzzle's route isn't as long as its par") }
+  route = game.route(effort)
+  if not (route.is_shortest and route.switches.size == par) { panic("a puzzle has the wrong par") }
+  prove game.is_solved_by([]) == game.are_lamps_off()
   game
 }
 
@@ -298,7 +312,7 @@ pub fn Board.start(self, lit: [Int]) -> Game fails UnknownLamp | Impossible {
   claim (fails UnknownLamp { .. }) == not @has_lamps(lit)
   claim if fails UnknownLamp { lamp } { @is_unknown_in(lamp, lit) }
   claim if fails Impossible { stuck_lamps } { @are_stuck(stuck_lamps, lit) }
-  claim if succeeds { identical(result.board, self) }
+  claim if succeeds { identical(result.board, self) and result.remembers_hints() }
   claim if succeeds {
     every lamp: Int { bits.holds(result.lit, lamp) == lit.has(lamp) }
   }
@@ -317,6 +331,25 @@ pub fn Board.start(self, lit: [Int]) -> Game fails UnknownLamp | Impossible {
 // keeps its short route. They may be in any order, and two presses of a switch cancel.
 pub fn Board.start_with(self, lit: [Int], presses: [Int]) -> Game
     fails UnknownLamp | UnknownSwitch | Impossible | NotASolution {
+  spec has_switches = every switch in presses { 0 <= switch < @switch_count() }
+
+  claim never panics
+  claim terminates
+  claim succeeds == (@has_lamps(lit) and @turns_off(presses, lit))
+  claim (fails UnknownLamp { .. }) == not @has_lamps(lit)
+  claim (fails UnknownSwitch { .. }) == (@has_lamps(lit) and not has_switches)
+  claim (fails Impossible { .. }) == (@has_lamps(lit) and has_switches and not @can_turn_off(lit))
+  claim if fails UnknownLamp { lamp } { @is_unknown_in(lamp, lit) }
+  claim if fails UnknownSwitch { switch } {
+    presses.has(switch) and not (0 <= switch < @switch_count())
+  }
+
+  claim if fails Impossible { stuck_lamps } { @are_stuck(stuck_lamps, lit) }
+  claim if succeeds { identical(result.board, self) and result.remembers(presses) }
+  claim if succeeds {
+    every lamp: Int { bits.holds(result.lit, lamp) == lit.has(lamp) }
+  }
+
   position = @position(lit)
   switches = presses.map(switch => {
     if not (0 <= switch < @switch_count()) { fail UnknownSwitch { switch } }
@@ -324,7 +357,9 @@ pub fn Board.start_with(self, lit: [Int], presses: [Int]) -> Game
   })
 
   var game = @start(lit)
-  if @flipped_by(switches) != position { fail NotASolution {} }
+  flipped = @flipped_by(switches)
+  proof if @turns_off(presses, lit) { bits.same_bits_are_equal(flipped, position) }
+  if flipped != position { fail NotASolution {} }
 
   game.remember(presses)
   game
@@ -360,9 +395,12 @@ pub type Game {
   // However the game began, and whatever has been pressed, its solution turns its lamps off.
   claim @board.solver.solves(@solution.presses, @lit)
     and @lit.size == bits.words_for(@board.lamp_count)
+  claim @way.size == bits.words_for(@board.switch_count())
 
 // Makes a game that remembers its hints as the way home.
 inline fn Board.game(self, take lit: List<u64>, take solution: Solution) -> Game {
+  proved require @solver.solves(solution.presses, lit) and lit.size == bits.words_for(@lamp_count)
+
   Game { board: self, lit, solution, way: bits.zeros(@switch_count()) }
 }
 
@@ -376,6 +414,15 @@ pub fn Game.press(edit self, switch: Int) fails UnknownSwitch {
   claim if succeeds {
     every lamp: Int {
       bits.holds(@lit, lamp) == (bits.holds(old @lit, lamp) != @board.flips(switch, lamp))
+    }
+  }
+
+  // The switch is added to the way that the game remembers, or struck off it.
+  claim every way: [Int] {
+    if succeeds and (old self).remembers(way) {
+      @remembers(way + [switch]) and every at in 0..way.size {
+        if way[at] == switch { @remembers(way.without(at)) }
+      }
     }
   }
 
@@ -450,12 +497,31 @@ pub data Route { switches: List<Int>, is_shortest: Bool }
 // The game remembers it, so the next one is no longer than this is, once each press since has been
 // added to it or struck off it.
 pub fn Game.route(edit self, effort: Effort = default_effort) -> Route {
+  claim terminates
+  claim identical(self, Game { ..old self, way: @way })
+  claim @is_solved_by(result.switches) and bits.is_ascending(result.switches)
+  claim if result.is_shortest { @needs_at_least(result.switches.size) }
+  claim if result.switches.size <= 3 { result.is_shortest }
+  claim result.is_shortest or @needs_at_least(3)
+  claim @remembers(result.switches)
+  claim every way: [Int] {
+    if (old self).remembers(way) { result.switches.size <= way.size }
+  }
+
   route = @best_route(effort)
   @remember(route.switches)
   route
 }
 
 fn Game.best_route(self, effort: Effort) -> Route {
+  claim @is_solved_by(result.switches) and bits.is_ascending(result.switches)
+  claim if result.is_shortest { @needs_at_least(result.switches.size) }
+  claim if result.switches.size <= 3 { result.is_shortest }
+  claim result.is_shortest or @needs_at_least(3)
+  claim every way: [Int] {
+    if @remembers(way) { result.switches.size <= way.size }
+  }
+
   if near.solve(@board.wiring, @lit) is some(switches) {
     return Route { switches, is_shortest: true }
   }
@@ -464,22 +530,39 @@ fn Game.best_route(self, effort: Effort) -> Route {
   shortcuts = solver.shortcut_switches()
   if are_covered(shortcuts.size, effort) {
     shortest = routes.shortest(solver, @solution, shortcuts)
-    return Route { switches: bits.numbers_in(shortest), is_shortest: true }
+    return Route { switches: @switches_in(shortest), is_shortest: true }
   }
 
-  remembered = routes.by_way_of(solver, @solution, bits.numbers_in(@way))
+  marked = bits.numbers_in(@way)
+  remembered = routes.by_way_of(solver, @solution, marked)
+  proof routes.ascending_are_pressed(marked)
+  prove every way: [Int] {
+    if @remembers(way) { routes.length_of(remembered) <= way.size }
+  } by {
+    if @remembers(way) { routes.is_no_longer(solver, @solution, remembered, way) }
+  }
+
   rated = routes.as_rated(solver, @solution, shortcuts, effort)
   switches =
-    bits.numbers_in(if bits.count(rated) < bits.count(remembered) { rated } else { remembered })
+    @switches_in(if bits.count(rated) < bits.count(remembered) { rated } else { remembered })
 
   // Two presses won't do, so three can't be beaten.
   Route { switches, is_shortest: switches.size <= 3 }
 }
 
+fn Game.switches_in(self, row: [u64]) -> List<Int> {
+  proved require routes.does_as(@board.solver, row, @solution)
+  claim @is_solved_by(result) and bits.is_ascending(result)
+  claim result.size == routes.length_of(row)
+
+  switches = bits.numbers_in(row)
+  proof routes.list_is_like_row(@board.solver, @solution, row, switches)
+  switches
+}
+
 // Takes presses that turn the lamps off as the way home.
 fn Game.remember(edit self, presses: [Int]) {
-  @way = bits.zeros(@board.switch_count())
-  for switch in presses { bits.flip(edit @way, switch) }
+  @way = routes.without_pairs(presses, @board.switch_count())
 }
 
 pub fn Game.is_solved(self) -> Bool {
@@ -563,6 +646,28 @@ spec fn Board.are_stuck(self, lamps: [Int], lit: [Int]) -> Bool {
 
 spec fn Game.is_solved_by(self, presses: [Int]) -> Bool {
   turns_off(@board.wiring.switches, presses, @lit)
+}
+
+// No fewer presses turn the lamps off.
+spec fn Game.needs_at_least(self, count: Int) -> Bool {
+  every presses: [Int] {
+    if @is_solved_by(presses) { count <= presses.size }
+  }
+}
+
+// These presses are the way home that the game has in mind, in any order and perhaps with repeats.
+pub spec fn Game.remembers(self, way: [Int]) -> Bool {
+  @is_solved_by(way) and every switch in 0..@board.switch_count() {
+    if wires.is_redundant(@board.wiring.switches, switch) {
+      bits.holds(@way, switch) == wires.is_pressed(way, switch)
+    }
+  }
+}
+
+spec fn Game.remembers_hints(self) -> Bool {
+  every plain: [Int] {
+    if wires.is_plain_solution(@board.wiring.switches, plain, @lit) { @remembers(plain) }
+  }
 }
 
 spec fn Game.are_lamps_off(self) -> Bool {

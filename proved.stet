@@ -1,7 +1,7 @@
 // Rules that take more than one call to state. Nothing runs this: it's here to be proved, and it
 // uses only what a game can.
 
-import ./lamps { Game }
+import ./lamps { Effort, Game }
 
 // Following the hints ends with every lamp off, after just as many presses as `hints_left` said.
 // That's for any game at all, so it doesn't matter how it began or where the player has wandered.
@@ -21,4 +21,27 @@ pub fn follow_hints(edit game: Game) -> Int {
   }
 
   presses
+}
+
+// Pressing any switch of the current route, again and again, turns the lamps off within the length
+// that was first shown, which this returns. Each of `turns` says which switch the player picks, and
+// at what effort they ask again.
+pub fn follow_routes(edit game: Game, first_effort: Effort, turns: [(Size, Effort)]) -> Size {
+  claim terminates
+  claim succeeds and if turns.size >= result { game.lit_lamps().is_empty() and game.is_solved() }
+
+  var route = game.route(first_effort).switches
+  first_length = route.size
+  for done, (pick, effort) in turns {
+    invariant game.remembers(route) and route.size <= first_length - done
+
+    if route.is_empty() { break }
+
+    game.press(route[pick % route.size])
+    prove game.remembers(route.without(pick % route.size))
+    route = game.route(effort).switches
+  }
+
+  prove if turns.size >= first_length { route.is_empty() and game.is_solved() }
+  first_length
 }

@@ -3,6 +3,7 @@
 // Here and in the other modules, `simd512.enable()` gives a function a version for AVX-512. The
 // versions for other processors do just the same.
 
+import lemmas
 import masks
 import cpu/simd512
 import ./parity { odd }
@@ -165,6 +166,19 @@ pub spec fn is_empty(row: [u64]) -> Bool {
   every bit: Int { not holds(row, bit) }
 }
 
+pub proof fn same_bits_are_equal(one: [u64], other: [u64]) {
+  require one.size == other.size <= 1 << 56, every bit: Int { holds(one, bit) == holds(other, bit) }
+  claim one == other
+
+  prove every at in 0..one.size { one[at] == other[at] } by {
+    prove every bit in 0..64 { has_bit(one[at], bit) == has_bit(other[at], bit) } by {
+      prove holds(one, at * 64 + bit) == holds(other, at * 64 + bit)
+    }
+
+    lemmas.same_bits_are_equal(one[at], other[at])
+  }
+}
+
 pub spec fn is_within(word: u64, mask: u64) -> Bool {
   every bit in 0..64 {
     if has_bit(word, bit) { has_bit(mask, bit) }
@@ -265,6 +279,22 @@ pub proof fn count_shows_repeats(row: [u64], numbers: [Int]) {
   claim (count_below(row, row.size * 64) == numbers.size) == are_distinct(numbers)
 
   members_are_distinct(numbers, row.size * 64)
+}
+
+// A row has no more bits than any list that has them all.
+pub proof fn count_is_within(row: [u64], numbers: [Int], end: Int) {
+  require every bit in 0..end {
+    if holds(row, bit) { numbers.has(bit) }
+  }
+
+  decreases end
+  claim count_below(row, end) <= numbers.count(number => number < end)
+
+  if end > 0 {
+    count_is_within(row, numbers, end - 1)
+    prove numbers.count(number => number < end)
+      == numbers.count(number => number < end - 1) + numbers.count_of(end - 1)
+  }
 }
 
 pub spec fn are_distinct(numbers: [Int]) -> Bool {

@@ -3,26 +3,67 @@
 // Here a solution is a row with a bit for each switch. There's just one for each set of redundant
 // switches, since the essential ones then have only one way to finish the job.
 
+part proofs/routes
+
 import cpu/simd512
-import ./bits
+import ./bits { holds }
+import ./parity { odd }
 import ./solution { Solution }
-import ./solver { Solver }
+import ./solver { Solver, are_presses, ranks_flip }
+import ./wires { Wires, is_pressed, row_flips }
 
 // Returns the solution that makes these presses, and then follows the hints.
 pub fn by_way_of(solver: Solver, solution: Solution, presses: [Int]) -> List<u64> {
-  var row = bits.zeros(solver.switch_count()), rest = copy solution
-  for switch in presses {
+  claim does_as(solver, result, solution)
+  claim every switch in 0..solver.wiring().size {
+    if wires.is_redundant(solver.wiring(), switch) {
+      holds(result, switch) == is_pressed(presses, switch)
+    }
+  }
+
+  var rest = copy solution
+  for at, switch in presses {
+    invariant every earlier in presses[..at] { 0 <= earlier < solver.wiring().size }
+    invariant every lamp: Int {
+      ranks_flip(solver.wiring(), solver.essential, rest.presses, lamp)
+        == (ranks_flip(solver.wiring(), solver.essential, solution.presses, lamp)
+          != (wires.times_flipped(solver.wiring(), presses[..at], lamp) % 2 == 1))
+    }
+
     solver.follow_press(edit rest, switch)
+  }
+
+  all = presses.list() + solver.switches_of(rest)
+  row = without_pairs(all, solver.switch_count())
+  proof solver.row_flips_as_listed(row, all)
+  row
+}
+
+// Returns a row of the switches that are pressed an odd number of times.
+pub fn without_pairs(presses: [Int], switch_count: Size) -> List<u64> {
+  claim result.size == bits.words_for(switch_count)
+  claim every switch: Int { holds(result, switch) == is_pressed(presses, switch) }
+
+  var row = bits.zeros(switch_count)
+  for at, switch in presses {
+    invariant every each: Int { holds(row, each) == is_pressed(presses[..at], each) }
+
     bits.flip(edit row, switch)
   }
 
-  for switch in solver.switches_of(rest) { bits.flip(edit row, switch) }
   row
 }
 
 // Returns the shortest solution, by trying every set of shortcuts. Of several, it's the first in
 // dictionary order. That one has no copy of an essential switch, since the original comes earlier.
 pub simd fn shortest(solver: Solver, solution: Solution, shortcuts: [Int]) -> List<u64> {
+  claim does_as(solver, result, solution)
+  claim if solver.are_shortcuts(shortcuts) {
+    every other: [Int] {
+      if solver.list_does_as(other, solution) { length_of(result) <= other.size }
+    }
+  }
+
   simd512.enable()
 
   // Each of these is a shortcut and the essential switches that undo it.
@@ -31,8 +72,25 @@ pub simd fn shortest(solver: Solver, solution: Solution, shortcuts: [Int]) -> Li
 
   // In a Gray code's order, each set of shortcuts differs from the last by a single one.
   var row = by_way_of(solver, solution, []), best = copy row, fewest = bits.count(row)
+  proof if solver.are_shortcuts(shortcuts) { set_is_matched(solver, solution, shortcuts, row, 0) }
   for step in 1..1 << shortcuts.size {
+    invariant does_as(solver, row, solution) and does_as(solver, best, solution)
+    invariant fewest == length_of(best)
+    invariant if solver.are_shortcuts(shortcuts) { has_set(solver, shortcuts, row, gray(step - 1)) }
+    invariant if solver.are_shortcuts(shortcuts) {
+      every earlier in 0..step {
+        needs_at_least(solver, solution, shortcuts, gray(earlier), fewest)
+      }
+    }
+
+    spec before = row
     bits.xor_into(edit row, detours[step.trailing_zeros()])
+    proof detour_does_nothing(solver, solution, solved, before, detours[step.trailing_zeros()], row)
+    proof if solver.are_shortcuts(shortcuts) {
+      gray_step(step, shortcuts.size)
+      set_is_matched(solver, solution, shortcuts, row, gray(step))
+    }
+
     length = bits.count(row)
     if length < fewest or (length == fewest and comes_before(row, best)) {
       best = copy row
@@ -40,6 +98,7 @@ pub simd fn shortest(solver: Solver, solution: Solution, shortcuts: [Int]) -> Li
     }
   }
 
+  proof if solver.are_shortcuts(shortcuts) { no_set_is_missed(solver, solution, shortcuts, fewest) }
   best
 }
 
@@ -55,6 +114,8 @@ fn comes_before(row: [u64], other: [u64]) -> Bool {
 
 // Returns a solution that's as short as the rating at this effort.
 pub fn as_rated(solver: Solver, solution: Solution, shortcuts: [Int], effort: Size) -> List<u64> {
+  claim does_as(solver, result, solution)
+
   chosen = solver.shortcuts.best_set(solution.presses, effort)
   by_way_of(solver, solution, chosen.map(at => shortcuts[at]))
 }

@@ -6,7 +6,7 @@
 // No `pub` function in this folder has a `proved require`, since every game's release would then
 // have to prove the whole elimination again. Those that need one are `internal`.
 
-part proofs/solver, proofs/verdicts, proofs/choice
+part proofs/solver, proofs/verdicts, proofs/choice, proofs/redundant
 
 import parallel
 import ./answers { unpacked }
@@ -275,14 +275,28 @@ pub fn Solver.switches_of(self, solution: Solution) -> List<Int> {
   switches
 }
 
-pub fn Solver.switch_count(self) -> Size { @effects.size }
+pub fn Solver.switch_count(self) -> Size {
+  claim result == @wiring().size
 
-pub inline fn Solver.is_redundant(self, switch: Size) -> Bool { @effects[switch] is :redundant(_) }
+  @effects.size
+}
+
+pub inline fn Solver.is_redundant(self, switch: Size) -> Bool {
+  claim result == wires.is_redundant(@wiring(), switch)
+
+  proof @essential_are_not_redundant()
+  @effects[switch] is :redundant(_)
+}
 
 // Returns all of the redundant switches that could save a press, in ascending order.
 pub fn Solver.shortcut_switches(self) -> List<Int> {
+  claim @are_shortcuts(result)
+
   var switches = List<Int>()
   for switch, effect in @effects {
+    invariant bits.is_ascending(switches) and every each in switches { each < switch }
+    invariant every each: Int { switches.has(each) == (each < switch and @is_shortcut(each)) }
+
     if effect is :redundant(equivalent) and could_help(equivalent) { switches.push(switch) }
   }
 

@@ -2,6 +2,7 @@
 
 import parallel
 import ./bits { Line, line_bits, line_words }
+import ./parity { odd }
 
 // A board's switches, none of which has a lamp twice or one that isn't there.
 pub type Wiring { pub readonly lamp_count: Size, pub readonly switches: List<Wires> }
@@ -123,6 +124,16 @@ pub spec fn flips(wiring: [Wires], switch: Int, lamp: Int) -> Bool {
 
 pub spec fn times_flipped(wiring: [Wires], presses: [Int], lamp: Int) -> Int {
   presses.count(switch => flips(wiring, switch, lamp))
+}
+
+// Whether a switch is still pressed, once its repeats have canceled.
+pub spec fn is_pressed(presses: [Int], switch: Int) -> Bool { presses.count_of(switch) % 2 == 1 }
+
+// Whether the switches of a row, which has a bit for each, flip a lamp between them.
+pub spec fn row_flips(wiring: [Wires], row: [u64], lamp: Int) -> Bool {
+  opaque
+
+  odd(wiring.size, switch => bits.holds(row, switch) and flips(wiring, switch, lamp))
 }
 
 // These presses flip each lit lamp an odd number of times, and each other lamp an even number.

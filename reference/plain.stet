@@ -191,7 +191,8 @@ pub fn deal_par(
   for _climb in 0..16 {
     var kept = List<Int>()
     for _try in 0..64 {
-      presses = kept + rng.sample(useful.filter(switch => not kept.has(switch)), par - kept.size)
+      var presses = rng.sample(useful.filter(switch => not kept.has(switch)), par - kept.size)
+      presses.extend(kept)
       solution = without_pairs(sums.size, presses.flat_map(switch => sums[switch] else [switch]))
       best = solutions_with(solution, shortcut_switches(sums), sums).min_by(each => each.size)
         else panic("the plain one is among them")

@@ -81,7 +81,8 @@ fn check_pars(board: Board, pars: [Size]) {
     check(game.lit_lamps() == lit, "the deal by par")
     solution = board.solve(game.lit_lamps()) else fail Mismatch { what: "the deal's verdict" }
     best = plain.solutions_with(solution, plain.shortcut_switches(sums), sums)
-      .min_by(each => (each.size, each[..]))
+        .min_by(each => (each.size, each[..]))
+      else panic("the plain one is among them")
     check(game.route().switches == best, "the shortest route")
   }
 }
