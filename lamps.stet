@@ -282,8 +282,10 @@ pub fn Board.deal_par(self, par: Int, seed: Int, effort: Effort = default_effort
   var game = @game(lit, solution)
 
   // The search trusts the rating, which isn't proved, so the route has the last word.
-  route = game.route(effort)
+  route = game.best_route(effort)
   if not (route.is_shortest and route.switches.size == par) { panic("a puzzle has the wrong par") }
+
+  game.remember(route.switches)
   prove game.is_solved_by([]) == game.are_lamps_off()
   game
 }
