@@ -590,7 +590,7 @@ pub fn Game.lit_lamps(self) -> List<Int> {
   claim never panics
   claim terminates
   claim every lamp: Int { result.has(lamp) == bits.holds(@lit, lamp) }
-  claim bits.is_ascending(result)
+  claim bits.is_ascending(result) and result.is_empty() == @are_lamps_off()
 
   bits.numbers_in(@lit)
 }

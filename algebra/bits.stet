@@ -171,10 +171,6 @@ pub proof fn same_bits_are_equal(one: [u64], other: [u64]) {
   claim one == other
 
   prove every at in 0..one.size { one[at] == other[at] } by {
-    prove every bit in 0..64 { has_bit(one[at], bit) == has_bit(other[at], bit) } by {
-      prove holds(one, at * 64 + bit) == holds(other, at * 64 + bit)
-    }
-
     lemmas.same_bits_are_equal(one[at], other[at])
   }
 }
@@ -290,11 +286,7 @@ pub proof fn count_is_within(row: [u64], numbers: [Int], end: Int) {
   decreases end
   claim count_below(row, end) <= numbers.count(number => number < end)
 
-  if end > 0 {
-    count_is_within(row, numbers, end - 1)
-    prove numbers.count(number => number < end)
-      == numbers.count(number => number < end - 1) + numbers.count_of(end - 1)
-  }
+  if end > 0 { count_is_within(row, numbers, end - 1) }
 }
 
 pub spec fn are_distinct(numbers: [Int]) -> Bool {

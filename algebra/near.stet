@@ -43,14 +43,6 @@ pub fn solve(wiring: Wiring, lit: [u64]) -> List<Int>? {
     if switch_for.get(left) is some(second) { return [first, second] }
   }
 
-  prove every other: [Int] {
-    if is_position and turns_off(wiring.switches, other, lit) { other.size >= 3 }
-  } by {
-    if is_position and turns_off(wiring.switches, other, lit) {
-      short_solution_is(wiring, other, lit)
-    }
-  }
-
   none
 }
 
@@ -65,7 +57,6 @@ fn switches_by_lamps(wiring: Wiring) -> Map<List<u64>, Int> {
 
   var switch_for = Map<List<u64>, Int>()
   for switch, wires in reverse wiring.switches {
-    invariant every row, later in switch_for { flips_just(wiring, later, row) }
     invariant every row: List<u64> {
       every later in switch..wiring.switches.size {
         if flips_just(wiring, later, row) { switch_for.has(row) }

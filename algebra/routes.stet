@@ -45,12 +45,7 @@ pub fn without_pairs(presses: [Int], switch_count: Size) -> List<u64> {
   claim every switch: Int { holds(result, switch) == is_pressed(presses, switch) }
 
   var row = bits.zeros(switch_count)
-  for at, switch in presses {
-    invariant every each: Int { holds(row, each) == is_pressed(presses[..at], each) }
-
-    bits.flip(edit row, switch)
-  }
-
+  for switch in presses { bits.flip(edit row, switch) }
   row
 }
 

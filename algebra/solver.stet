@@ -294,9 +294,6 @@ pub fn Solver.shortcut_switches(self) -> List<Int> {
 
   var switches = List<Int>()
   for switch, effect in @effects {
-    invariant bits.is_ascending(switches) and every each in switches { each < switch }
-    invariant every each: Int { switches.has(each) == (each < switch and @is_shortcut(each)) }
-
     if effect is :redundant(equivalent) and could_help(equivalent) { switches.push(switch) }
   }
 

@@ -27,11 +27,6 @@ proof fn repeats_cancel(wiring: [Wires], presses: [Int], lamp: Int) {
       switch => switch == last and wires.flips(wiring, switch, lamp),
     )
     parity.only(last, wiring.size, switch => switch == last and wires.flips(wiring, switch, lamp))
-  } else {
-    parity.nothing(
-      wiring.size,
-      switch => wires.is_pressed(presses, switch) and wires.flips(wiring, switch, lamp),
-    )
   }
 }
 
@@ -50,7 +45,6 @@ pub proof fn Solver.row_flips_as_listed(self, row: [u64], presses: [Int]) {
       switch => holds(row, switch) and wires.flips(@wiring(), switch, lamp),
       switch => wires.is_pressed(presses, switch) and wires.flips(@wiring(), switch, lamp),
     )
-    unfold wires.row_flips(@wiring(), row, lamp)
   }
 }
 
@@ -88,7 +82,6 @@ pub proof fn Solver.redundant_decide_rest(self, row: [u64], presses: [Int]) {
       switch => holds(row, switch) and wires.flips(@wiring(), switch, lamp),
       switch => wires.is_pressed(presses, switch) and wires.flips(@wiring(), switch, lamp),
     )
-    unfold wires.row_flips(@wiring(), row, lamp)
   }
 
   switches_never_cancel(self, switch => holds(row, switch) != wires.is_pressed(presses, switch))

@@ -21,7 +21,6 @@ pub proof fn list_is_like_row(solver: Solver, solution: Solution, row: [u64], sw
   claim every switch in switches { 0 <= switch < solver.wiring().size }
 
   bits.count_shows_repeats(row, switches)
-  ascending_are_pressed(switches)
   solver.row_flips_as_listed(row, switches)
 }
 
@@ -197,9 +196,7 @@ proof fn no_set_is_missed(solver: Solver, solution: Solution, shortcuts: [Int], 
       solver.useful_are_enough(other)
       set_has_pressed(shortcuts, useful, shortcuts.size)
       every_set_has_a_step(set, shortcuts.size)
-      prove needs_at_least(solver, solution, shortcuts, gray(step_of(set)), length)
       prove solver.list_does_as(useful, solution) and presses_set(solver, shortcuts, useful, set)
-      prove length <= useful.size
     }
   }
 }
