@@ -2,7 +2,8 @@
 
 Solvable lamp puzzles, in the style of Lights Out, for games written in Stet. Each switch flips some
 lamps, and the player has to turn them all off. You say which switches touch which lamps, and the
-package deals puzzles, checks handmade positions and gives hints, on boards of thousands of lamps.
+package deals puzzles, checks handmade positions and gives hints and short routes, on boards of
+thousands of lamps.
 
 ## Start here
 Add it to your project with `stet add PATH/TO/THIS/FOLDER games/lamps`, and then:
@@ -12,10 +13,10 @@ import games/lamps { Board }
 import games/lamps/boards
 
 fn main() {
-  // Deal a puzzle on the classic board, make a wrong move, and follow the hints home.
-  var game = boards.grid(5, 5).deal(presses: 6, seed: 7)
+  // Deal a puzzle on the classic board, make a wrong move, and follow the route home.
+  var game = boards.grid(5, 5).deal_par(par: 6, seed: 7)
   game.press(12)
-  while game.hint() is some(switch) {
+  while game.route().switches.first() is some(switch) {
     Console.print("press {switch}")
     game.press(switch)
   }
@@ -36,13 +37,16 @@ Lamps and switches are numbered from 0, and a position is a list of the lamps th
 |-|-|
 | `Board.new(lamp_count, switches)` | Makes a board, and does all of its elimination. Keep it for many puzzles: copies are cheap. It fails if a switch lists a lamp that isn't there, or lists one twice. |
 | `board.deal(presses, seed)` | Returns a game that takes exactly that many hints, from 1 to `board.max_presses()`. A seed always deals the same puzzle. |
+| `board.deal_par(par, seed)` | Returns a game whose shortest solution has exactly that many presses. It can be refused, as below. |
 | `board.start(lit)` | Returns a game from a handmade or saved position. If that can't be solved, it fails with `Impossible`, whose `stuck_lamps` can never all be off. |
+| `board.start_with(lit, presses)` | Does the same, and has the game remember those presses as its way home. It fails with the first of `UnknownLamp`, `UnknownSwitch`, `Impossible` and `NotASolution` that applies. |
 | `board.solve(lit)` | Returns the switches to press, in any order, or none if that's impossible. |
 | `board.is_solvable(lit)` | Gives just the verdict. |
 | `board.lamp_count`, `board.switch_count()`, `board.lamps_of(switch)` | Describe the board. A game has its own as `game.board`. |
 | `game.press(switch)` | Presses any switch. Pressing it again undoes that. |
 | `game.hint()`, `game.hints_left()` | Give the next switch to press, or none once the lamps are off, and how many hints remain. |
-| `game.is_lit(lamp)`, `game.lit_lamps()`, `game.is_solved()` | Show the position. To save a game, save `lit_lamps()`. |
+| `game.route()` | Gives a short way home: `switches`, in ascending order, and `is_shortest`, which is true if it's known that they can't be beaten. The game remembers it, so it has to be a `var`. |
+| `game.is_lit(lamp)`, `game.lit_lamps()`, `game.is_solved()` | Show the position. To save a game, save `lit_lamps()`, and `route().switches` too if you'll restore it by `start_with`. |
 | `game.difficulty()` | Gives the fewest presses that solve the position, as `:exactly(n)` or `:at_most(n)`. |
 
 `boards` has samples: `grid(width, height)`, `torus(width, height)`, `ring(size)`,
@@ -57,7 +61,28 @@ puzzle far easier than its `presses`. On the classic board, a deal of 23 can be 
 redundant switches, or as many as you pass it. If the board has more that could help, the answer is
 `:at_most`, and the truth may be far lower. Each one that could help doubles the time: 32 take
 seconds, 40 take minutes and 50 take days. So pass a large number only if the board has few, which
-`board.switch_count() - board.max_presses()` tells you.
+`board.switch_count() - board.max_presses()` tells you. `route` and `deal_par` take the same `effort`.
+
+**Routes or hints?** Use routes to guide a player on any board that has redundant switches. One press
+from home on `grid(79, 79)`, the route is that press, while 1,811 hints may be left. Use hints if you
+need one every frame, or the same advice however the player reached a position. On a board without
+redundant switches, they're the same presses.
+- A route is never longer than `difficulty` at the same effort. If that's exact, or two presses would
+  do, it's the shortest solution that's first in dictionary order. Three presses or fewer are always
+  known to be shortest.
+- Otherwise it may be far from the shortest, but the game remembers the way. Pressing any switch of
+  the route shortens it, and a wrong press adds one at most. A game begins with the presses that it
+  was started with, a shortest solution if it was dealt by par, or else its hints.
+
+**Par.** Use `deal_par` for a level that shows how few presses solve it. Any puzzle of that par can
+come up, though not equally often, and a seed always gives the same puzzle or refusal. It fails with
+the first of these that applies:
+1. `NoSuchPuzzle`, if the par isn't from 1 to `max_presses()`.
+2. `TooManyShortcuts`, if the effort doesn't cover the redundant switches that could help. Its
+   `shortcuts` says how many there are. No effort covers more than 62.
+3. `NoPuzzleFound`, if 1,024 tries didn't find one. The board may have no such puzzle, as the classic
+   one has none above 15, or so few that it takes another seed. This never happens on a board without
+   redundant switches.
 
 ## Speed
 Each switch has an equation, packed a bit to a lamp. `Board.new` runs Gaussian elimination on them
@@ -75,6 +100,13 @@ These times are from bench/main.stet, on four cores of a Xeon with AVX-512.
 | 5,000 x 5,000, dense, half redundant | 6 ms | 0.02 ms | 0.02 ms | 0.03 ms | 0.02 µs |
 | 100 x 10,000, dense | 1.3 ms | 0.001 ms | 0.001 ms | 0.03 ms | 0.01 µs |
 | 10,000 x 10,000, dense | 33 ms | 0.4 ms | 0.4 ms | under 0.001 ms | 0.06 µs |
+
+A route takes 2 to 4 ms with 5,000 lamps and switches, and about 10 ms with 10,000, so ask once for
+each move. `deal_par` usually takes as long, and at worst some 0.2 s and 0.4 s, when it gives up. That's
+at the default effort, and in an optimized build: a development build is over ten times slower. At a
+high effort, an exact route or a deal is slower than `difficulty`, since it visits every solution. On
+`grid(39, 39)`, which needs an effort of 32, each takes about 40 s. Giving up takes as long as one to
+three thousand ratings.
 
 bench/levels.stet is a whole game, which loads five such levels, plays 20 puzzles on each and checks
 200 positions. That takes 25 to 35 ms. It's about 50 ms on one core, and 45 ms with only AVX2.
@@ -101,19 +133,39 @@ it, since freed memory is kept for reuse.
   then nothing changes.
 - `deal` succeeds for just the lengths from 1 to `max_presses()`, which is the number of switches that
   aren't redundant. Its puzzle isn't solved already, and takes exactly that many hints.
+- A route turns the lamps off, is in ascending order and has no switch twice. Asking for one changes
+  nothing but the way that the game remembers.
+- A route that's called shortest can't be beaten. It's called that whenever two presses would do, or
+  it has three or fewer.
+- A route is no longer than the way that the game remembers, and then becomes that way. A press adds
+  its switch to the way, or strikes it off. `deal` and `start` begin with the hints.
+- From any game, pressing any switch of the current route, again and again and at any efforts, turns
+  the lamps off within the length first shown.
+- `start_with` accepts just the presses that turn the lamps off, and remembers them. Its refusals come
+  in the order above.
+- A puzzle that's dealt by par can't be solved in fewer presses, and its game remembers a solution of
+  just that many. This is checked on every call, by the proved search for a route, and a puzzle that
+  failed would be a panic. `NoSuchPuzzle` is for just the pars outside 1 to `max_presses()`.
 - The numbers in an `UnknownLamp`, an `UnknownSwitch` or a `NoSuchPuzzle` are the right ones.
-- Once you have a board, every call but `difficulty` comes to an end, and doesn't panic unless you give
-  `is_lit` or `lamps_of` a number that's off the board.
+- Once you have a board, every call but `difficulty` comes to an end. Apart from that, `route` and
+  `deal_par`, none panics unless you give `is_lit` or `lamps_of` a number that's off the board.
 
 **Where the proofs stop.** That `Board.new`, the sample boards and `difficulty` return at all is only
-tested, and their indexes are checked at run time where they aren't proved. They panic if you give them
-a negative count, size or effort, or give `tangle` more lamps per switch than there are lamps. The
-proofs assume that memory doesn't run out, that Stet's `std` and `random` keep their claims, and that
-work on several cores has a plain loop's result.
+tested, and so is that `route` and `deal_par` don't panic. Their indexes are checked at run time where
+they aren't proved. They panic if you give them a negative count, size or effort, or give `tangle` more
+lamps per switch than there are lamps. The proofs assume that memory doesn't run out, that Stet's `std`
+and `random` keep their claims, and that work on several cores has a plain loop's result.
 
 **Only tested:**
 - All of `difficulty`. It agrees with trying every set of switches, on boards of up to nine, and with a
   plain search of the same redundant switches on boards of up to 1,600.
+- That a route is no longer than the rating, that it's called shortest wherever the rating is exact,
+  and which of several shortest solutions it is. It's compared with trying every set of switches, on
+  boards of up to ten, and with plain searches on larger ones.
+- That `deal_par` finds a puzzle at all, which one it is, and when it gives `TooManyShortcuts` or
+  `NoPuzzleFound`, and with what number. Boards of up to seven switches deal every par that they have,
+  and deals and refusals are compared with literal numbers and a plain version. That any puzzle can
+  come up is tested on two pars of small grids.
 - That the bit-by-bit elimination in reference/plain.stet gives the same solutions, hints and
   verdicts. Nothing is proved about that code. They're compared on dense, sparse, lopsided and
   redundant boards, of up to 5,000 lamps and 6,000 switches, and solutions are also compared for every
@@ -131,4 +183,5 @@ work on several cores has a plain loop's result.
 algebra/model.stet describes the equations as a plain table of Bools, plan.stet shows that a step of
 the elimination keeps that table sound, and answers.stet shows what a finished one says about a
 position. The rest of algebra/ is proved to hold just that table's bits, with its lemmas in
-algebra/proofs/. None of this is compiled. A first `stet prove` takes a few minutes.
+algebra/proofs/. There, redundant.stet and routes.stet show why a shortest route can't be beaten. None
+of this is compiled. A first `stet prove` takes a few minutes.

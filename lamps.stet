@@ -473,7 +473,7 @@ pub fn Game.hints_left(self) -> Size {
 pub type Difficulty = exactly(Size) | at_most(Size)
 
 // How many redundant switches a search may combine. Each one that could save a press doubles its
-// time, so 32 of those take seconds, and 40 take minutes.
+// time, so a rating with 32 of those takes seconds, and with 40 takes minutes.
 pub type Effort = Size
 
 const default_effort = 16
