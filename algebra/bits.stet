@@ -3,7 +3,6 @@
 // Here and in the other modules, `simd512.enable()` gives a function a version for AVX-512. The
 // versions for other processors do just the same.
 
-import lemmas
 import masks
 import cpu/simd512
 import ./parity { odd }
@@ -170,9 +169,12 @@ pub proof fn same_bits_are_equal(one: [u64], other: [u64]) {
   require one.size == other.size <= 1 << 56, every bit: Int { holds(one, bit) == holds(other, bit) }
   claim one == other
 
-  prove every at in 0..one.size { one[at] == other[at] } by {
-    lemmas.same_bits_are_equal(one[at], other[at])
-  }
+  prove every at in 0..one.size { one[at] == other[at] } by { words_are_equal(one[at], other[at]) }
+}
+
+proof fn words_are_equal(one: u64, other: u64) {
+  require every bit in 0..64 { has_bit(one, bit) == has_bit(other, bit) }
+  claim one == other
 }
 
 pub spec fn is_within(word: u64, mask: u64) -> Bool {
