@@ -50,4 +50,4 @@ None.
   than the effort covers, or because no puzzle was found, in that order. The last never happens on a
   board without redundant switches. Any puzzle of the par can come up, though not equally often.
 - The effort only decides whether a deal by par is refused, and not which puzzle it deals.
-- Where a search that isn't exact only ties with the way that a game remembers, the route keeps that way.
+- Where a search that isn't exact only ties with the remembered way, the route keeps to that way.
