@@ -102,11 +102,11 @@ These times are from bench/main.stet, on four cores of a Xeon with AVX-512.
 | 10,000 x 10,000, dense | 33 ms | 0.4 ms | 0.4 ms | under 0.001 ms | 0.06 µs |
 
 A route takes 2 to 5 ms with 5,000 lamps and switches, and 10 to 15 ms with 10,000, so ask once for
-each move. `deal_par` usually takes as long, and at worst some 0.2 s and 0.4 s, when it gives up. That's
-at the default effort, and in an optimized build: a development build is over ten times slower. At a
-high effort, an exact route or a deal is slower than `difficulty`, since it visits every solution. On
-`grid(39, 39)`, which needs an effort of 32, each takes about 40 s. Giving up takes as long as a few
-thousand ratings.
+each move. `deal_par` usually takes little longer. Giving up takes some 0.2 s and 0.4 s on a dense
+board, and 0.5 s and 1 s on the slowest that was tried. That's at the default effort, and in an
+optimized build: a development build is over ten times slower. At a high effort, an exact route or a
+deal is slower than `difficulty`, since it visits every solution. On `grid(39, 39)`, which needs an
+effort of 32, each takes about 40 s. Giving up takes as long as a few thousand ratings.
 
 bench/levels.stet is a whole game, which loads five such levels, plays 20 puzzles on each and checks
 200 positions. That takes 25 to 35 ms. It's about 50 ms on one core, and 45 ms with only AVX2.

@@ -12,7 +12,7 @@ import ./solution { Solution }
 import ./solver { Solver }
 
 // A climb can get stuck where no press makes the puzzle harder, so there are several. On a board of
-// 5,000 switches and 16 shortcuts, they take about a third of a second in all.
+// 5,000 switches and 16 shortcuts, they take up to about half a second in all.
 const climb_count = 16
 const tries_per_climb = 64
 

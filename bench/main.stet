@@ -50,15 +50,27 @@ fn time_board(name: Str, lamp_count: Size, switches: [List<Int>]) {
   print_row("{name} {lamp_count} x {switches.size}", times.map(time => "{time}"))
 }
 
-// This board has as many shortcuts as the default effort covers. Its highest pars are out of reach.
-fn time_pars(size: Size, edit rng: random.Rng) {
-  board = Board.new(size, wirings.wiring(:dense, size, size + 16, edit rng))
-  times = [size / 10, size * 47 / 100, size / 2, board.max_presses()].map(par => best_time(() => {
+// Each lamp has a switch of its own, and each sixteenth of the lamps has another. Of the boards
+// that were tried, this is the slowest to give up on a par.
+fn grouped(size: Size) -> List<List<Int>> {
+  width = size / 16
+  var switches: List<List<Int>> = List.filled_by(size, lamp => [Int(lamp)])
+  for group in 0..16 {
+    switches.push(List.filled_by(width, at => group * width + at))
+  }
+
+  switches
+}
+
+fn time_pars(name: Str, lamp_count: Size, switches: [List<Int>]) {
+  board = Board.new(lamp_count, switches)
+  times = [10, 47, 50, 90, 100].map(percent => best_time(() => {
+    par = board.max_presses() * percent / 100
     game = board.deal_par(par, 1) catch NoPuzzleFound(_) { return 0 }
     game.hints_left()
   }))
 
-  print_row("dense {size} x {board.switch_count()}", times.map(time => "{time}"))
+  print_row("{name} {lamp_count} x {switches.size}", times.map(time => "{time}"))
 }
 
 fn main() {
@@ -77,6 +89,10 @@ fn main() {
     time_board("dense", lamp_count, wirings.wiring(:dense, lamp_count, switch_count, edit rng))
   }
 
-  print_row("deal_par, for a par of", ["10%", "47%", "50%", "100%"])
-  for size in [5000, 10_000] { time_pars(size, edit rng) }
+  // These have as many shortcuts as the default effort covers. Their highest pars are out of reach.
+  print_row("deal_par, for a par of", ["10%", "47%", "50%", "90%", "100%"])
+  for size in [5000, 10_000] {
+    time_pars("dense", size, wirings.wiring(:dense, size, size + 16, edit rng))
+    time_pars("grouped", size, grouped(size))
+  }
 }
