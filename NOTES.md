@@ -1,7 +1,10 @@
 # Notes
 
 ## Open questions
-None.
+- Is it right for the wand to refuse a lamp that would leave the game impossible? The ticket names only
+  an unknown lamp as a refusal, but on many boards no presses can undo a change to one lamp. That's so
+  for 20 of the classic board's 25. Setting it would break rule 2, so the wand refuses. Allowing it
+  would take a new state for a game, which is unsolved and has no hint, route or rating.
 
 ## Rules that must always hold
 1. Every puzzle that is dealt can be solved, and isn't solved already.
@@ -11,11 +14,13 @@ None.
 4. A press flips the lamps that its switch is wired to, and no others.
 5. A puzzle is never said to need more presses, or to be solvable in fewer, than is true.
 6. Wherever the player has wandered, pressing any switch of the current route, again and again, turns
-   the lamps off within the length first shown.
-7. A route that's called shortest, and a par, can never be beaten.
-8. All of this holds, without a wait that a player would notice, for several thousand lamps and
-   switches, however lopsided or redundant the wiring is. That's at the default effort, and a deal by
-   par, or its refusal, may take about a second.
+   the lamps off within the length first shown. Using the wand is wandering, so it may lengthen the way.
+7. A route that's called shortest, and a par, can never be beaten by presses.
+8. The wand changes no lamp but the one that it's pointed at.
+9. A use of the wand that's refused changes nothing.
+10. All of this holds, without a wait that a player would notice, for several thousand lamps and
+    switches, however lopsided or redundant the wiring is. That's at the default effort, and a deal by
+    par, or its refusal, may take about a second.
 
 ## Other rules
 - The plain elimination is the textbook's: it goes through the switches in order, and never presses
@@ -44,6 +49,12 @@ None.
 - A game remembers its last route, or else the solution that it began with, and each press adds its
   switch to that or strikes it off. The next route is never longer. A game begins with its hints,
   unless it was given presses or dealt by par.
+- The wand is refused for an unknown lamp, even to put it out, or for leaving an impossible position.
+  That refusal is the one that `start` gives for the position. Setting a lamp to what it already is
+  always succeeds, and changes nothing.
+- When the wand changes a lamp, the hints for that lamp alone are added to the remembered way, or struck
+  off it. So setting the lamp straight back succeeds, and leaves the game as it was. A route that's
+  asked for in between is remembered as usual, so the next one may differ from the first.
 - Starting with presses is refused for an unknown lamp, an unknown switch, an impossible position or
   presses that leave a lamp lit, in that order. Two presses of a switch cancel.
 - A deal by par is refused for a par outside 1 to `max_presses()`, for more helpful redundant switches
