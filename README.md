@@ -44,6 +44,7 @@ Lamps and switches are numbered from 0, and a position is a list of the lamps th
 | `board.is_solvable(lit)` | Gives just the verdict. |
 | `board.lamp_count`, `board.switch_count()`, `board.lamps_of(switch)` | Describe the board. A game has its own as `game.board`. |
 | `game.press(switch)` | Presses any switch. Pressing it again undoes that. |
+| `game.set_lamp(lamp, lit)` | The wand: lights one lamp or puts it out, without a press. It fails with `UnknownLamp`, or with `Impossible` if the game could then no longer be solved, and a refusal changes nothing. |
 | `game.hint()`, `game.hints_left()` | Give the next switch to press, or none once the lamps are off, and how many hints remain. |
 | `game.route()` | Gives a short way home: `switches`, in ascending order, and `is_shortest`, which is true if it's known that they can't be beaten. The game remembers it, so it has to be a `var`. |
 | `game.is_lit(lamp)`, `game.lit_lamps()`, `game.is_solved()` | Show the position. To save a game, save `lit_lamps()`, and `route().switches` too if you'll restore it by `start_with`. |
@@ -83,6 +84,16 @@ the first of these that applies:
 3. `NoPuzzleFound`, if 1,024 tries didn't find one. The board may have no such puzzle, as the classic
    one has none above 15, or so few that it takes another seed. This never happens on a board without
    redundant switches.
+
+**The wand.** On many boards, some lamps can't be changed alone without leaving a position that no
+presses solve, so `set_lamp` refuses. On the classic board it can only change lamps 6, 8, 12, 16 and 18,
+and on `ring(6)` none. That depends on the board and not on the position, so
+`board.is_solvable([lamp])` tells you which lamps to offer. Charge the player only if the call succeeds.
+- Setting a lamp to what it already is succeeds and changes nothing, even if the wand couldn't change it.
+- Hints, routes and ratings go on from the new position, and the way home may be much longer. A par is
+  for the puzzle as it was dealt.
+- Setting a lamp and straight away setting it back leaves the game as it was, with the same route.
+  If you ask for a route in between, the game remembers that one, so keep a copy of the game to undo to.
 
 ## Speed
 Each switch has an equation, packed a bit to a lamp. `Board.new` runs Gaussian elimination on them

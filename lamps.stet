@@ -26,7 +26,7 @@ WiringError is Shown {
   }
 }
 
-// A position listed a lamp that isn't on the board.
+// A position, or a use of the wand, named a lamp that isn't on the board.
 pub data UnknownLamp { lamp: Int }
 
 UnknownLamp is Shown {
@@ -439,6 +439,22 @@ pub fn Game.press(edit self, switch: Int) fails UnknownSwitch {
   proof if old @solution.first is some(rank) and @board.solver.essential[rank] == switch {
     bits.count_without(old @solution.presses, @solution.presses, rank)
   }
+}
+
+// The wand, which lights one lamp or puts it out without a press. It's refused if no presses could
+// then turn the lamps off, and `Impossible` is about the position that it would have left.
+pub fn Game.set_lamp(edit self, lamp: Int, lit: Bool) fails UnknownLamp | Impossible {
+  if not (0 <= lamp < @board.lamp_count) { fail UnknownLamp { lamp } }
+  if @is_lit(lamp) == lit { return }
+
+  var position = copy @lit
+  bits.flip(edit position, lamp)
+  solution = @board.solver.solve(position)
+    else fail Impossible { stuck_lamps: @board.solver.stuck_lamps(position) }
+
+  // The way keeps its redundant switches, so setting the lamp back restores it.
+  @solution = solution
+  @lit = position
 }
 
 // Returns the switch to press next, or none if the lamps are all off.

@@ -1,0 +1,99 @@
+import ../boards
+import ../lamps { Game, Impossible, Route, UnknownLamp }
+
+fn shortest(take switches: List<Int>) -> Route { Route { switches, is_shortest: true } }
+
+fn follow_hints(edit game: Game) {
+  for _ in 0..game.hints_left() { game.press(game.hint() else panic("the hints ran out")) }
+}
+
+test "play goes on from the wand's position, and setting a lamp as it is changes nothing" {
+  var game = boards.grid(3, 3).start([0, 1, 3, 4])
+  expect game.hints_left() == 6
+  for (lamp, lit) in [(4, false), (4, false), (0, true)] {
+    game.set_lamp(lamp, lit)
+    expect game.lit_lamps() == [0, 1, 3] and game.hint() == 0 and game.hints_left() == 1
+    expect game.route() == shortest([0]) and game.difficulty() == :exactly(1)
+  }
+}
+
+test "putting out the last lamp solves the game, and lighting one starts play again" {
+  var game = boards.grid(3, 3).start([4])
+  game.set_lamp(4, lit: false)
+  expect game.is_solved() and game.hint() is none and game.route() == shortest([])
+
+  game.set_lamp(4, lit: true)
+  expect not game.is_solved() and game.hint() == 1 and game.hints_left() == 5
+  expect game.route() == shortest([1, 3, 4, 5, 7])
+}
+
+test "the wand can shorten the way home" {
+  var game = boards.grid(5, 5).start([12, 19, 23, 24])
+  expect game.difficulty() == :exactly(10)
+  game.set_lamp(12, lit: false)
+  expect game.route() == shortest([24]) and game.hint() == 0 and game.hints_left() == 11
+  game.press(24)
+  expect game.is_solved()
+}
+
+test "the wand can lengthen the way home" {
+  var game = boards.grid(5, 5).start([7, 11, 12, 13, 17])
+  expect game.route() == shortest([12])
+  game.set_lamp(12, lit: false)
+  expect game.difficulty() == :exactly(10) and game.hint() == 1
+  expect game.route() == shortest([0, 1, 7, 10, 13, 15, 19, 21, 22, 24])
+}
+
+test "a lamp that isn't there is refused, and nothing changes" {
+  lamp = each(9, -1, Int.max_value(), Int.min_value())
+  var game = boards.grid(3, 3).start([0, 1, 3])
+  expect game.set_lamp(lamp, lit: each(true, false)) fails UnknownLamp { lamp }
+  expect game.lit_lamps() == [0, 1, 3] and game.route() == shortest([0])
+}
+
+test "a lamp that would leave the game impossible is refused, and nothing changes" {
+  stuck_lamps: List<Int> = [1, 2, 3, 5, 7, 9, 10, 11, 13, 14, 15, 17, 19, 21, 22, 23]
+  var game = boards.grid(5, 5).start([0, 1, 5])
+  expect game.set_lamp(1, lit: false) fails Impossible { stuck_lamps }
+  expect game.set_lamp(2, lit: true) fails Impossible { stuck_lamps }
+
+  // Such a lamp can still be set to what it is.
+  game.set_lamp(1, lit: true)
+  game.set_lamp(2, lit: false)
+  expect game.lit_lamps() == [0, 1, 5] and game.hint() == 0 and game.route() == shortest([0])
+}
+
+test "the wand can change five lamps of the classic board, however the game began" {
+  board = boards.grid(5, 5)
+  began = each(board.deal(9, 1), board.deal_par(6, 7), board.start([]))
+  var changed = List<Int>()
+  for lamp in 0..25 {
+    var game = copy began
+    game.set_lamp(lamp, lit: not game.is_lit(lamp)) catch Impossible(_) { continue }
+    changed.push(lamp)
+    follow_hints(edit game)
+    expect game.lit_lamps().is_empty()
+  }
+
+  expect changed == [6, 8, 12, 16, 18]
+}
+
+test "setting a lamp and setting it back keeps the short way home" {
+  board = boards.tangle(200, 400, 5, 1)
+  way: List<Int> = [395, 396, 397, 398, 399]
+  lit = way.flat_map(switch => board.lamps_of(switch))
+  var game = board.start_with(lit, way)
+  expect game.lit_lamps().size == 25 and game.hints_left() == 105
+  game.set_lamp(0, lit: false)
+  expect game.hints_left() == 104
+  game.set_lamp(0, lit: true)
+  expect game.hints_left() == 105 and game.route().switches == way
+}
+
+test "the hints lead home from a lamp that's lit on a large board" {
+  var game = boards.grid(70, 70).start([0, 1, 70])
+  game.set_lamp(2485, lit: true)
+  expect game.hints_left() == 1802
+  follow_hints(edit game)
+  expect game.is_solved() and game.lit_lamps().is_empty()
+}
