@@ -19,6 +19,15 @@ pub fn after_presses(
   true_positions(is_lit)
 }
 
+// Returns the lamps that are lit once one of them has been set, in ascending order.
+pub fn with_lamp(lamp_count: Size, lit: [Int], lamp: Int, is_lit: Bool) -> List<Int> {
+  true_positions(List.filled_by(lamp_count, each => if each == lamp {
+    is_lit
+  } else {
+    lit.has(each)
+  }))
+}
+
 // Returns the switches that turn every lamp off, in ascending order, or none if no presses do.
 //
 // This is the textbook's Gaussian elimination. Each lamp has an equation, with a column for each

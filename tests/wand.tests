@@ -1,5 +1,9 @@
+import parallel
+import random
 import ../boards
-import ../lamps { Game, Impossible, Route, UnknownLamp }
+import ../lamps { Board, Game, Impossible, Route, UnknownLamp }
+import ../reference/plain
+import ../reference/wirings { Style }
 
 fn shortest(take switches: List<Int>) -> Route { Route { switches, is_shortest: true } }
 
@@ -96,4 +100,96 @@ test "the hints lead home from a lamp that's lit on a large board" {
   expect game.hints_left() == 1802
   follow_hints(edit game)
   expect game.is_solved() and game.lit_lamps().is_empty()
+}
+
+test "the wand can change no lamp of a ring of six" {
+  var game = boards.ring(6).start([])
+  expect game.set_lamp(each(0..6), lit: true) fails Impossible { .. }
+}
+
+type Count = Int where 1 <= it <= 80
+
+// A number picks a switch or a lamp, whatever the size of the board.
+type Move = press(u8) | set(u8, Bool) | flip_and_undo(u8) | ask
+type Moves = List<Move> where it.size <= 20
+
+// At no effort, a route shows the way that the game remembers wherever that beats the hints.
+fn route_of(game: Game) -> Route {
+  var asked = copy game
+  asked.route(0)
+}
+
+test "among presses and routes, the wand does as a plain list of lamps says" (
+  style: Style,
+  lamp_count: Count,
+  switch_count: Count,
+  moves: Moves,
+  seed: Int,
+) {
+  var rng = random.new(seed)
+  switches = wirings.wiring(style, lamp_count, switch_count, edit rng)
+  board = Board.new(lamp_count, switches)
+  var way = wirings.numbers_below(switch_count, 6, edit rng)
+  var lit = plain.after_presses(lamp_count, switches, [], way)
+  var game = board.start_with(lit, way)
+
+  for move in moves {
+    before = route_of(game)
+    match move {
+      :press(pick) => {
+        switch = Int(pick) % switch_count
+        game.press(switch)
+        lit = plain.after_presses(lamp_count, switches, lit, [switch])
+        way.push(switch)
+      }
+      :set(pick, is_lit) => {
+        lamp = Int(pick) % lamp_count
+        wanted = plain.with_lamp(lamp_count, lit, lamp, is_lit)
+        if plain.stuck_lamps(lamp_count, switches, wanted) is some(stuck_lamps) {
+          expect game.set_lamp(lamp, is_lit) fails Impossible { stuck_lamps }
+        } else {
+          game.set_lamp(lamp, is_lit)
+          if wanted != lit {
+            way.append(plain.solve(lamp_count, switches, [lamp]) else panic("it can't be alone"))
+            lit = wanted
+          }
+        }
+      }
+      :flip_and_undo(pick) => {
+        lamp = Int(pick) % lamp_count
+        if not board.is_solvable([lamp]) { continue }
+        game.set_lamp(lamp, not lit.has(lamp))
+        game.set_lamp(lamp, lit.has(lamp))
+        expect route_of(game) == before
+      }
+      :ask => way = game.route(3).switches
+    }
+
+    solution = plain.solve(lamp_count, switches, lit) else panic("a move made it impossible")
+    expect game.lit_lamps() == lit and game.is_solved() == lit.is_empty()
+    expect game.hint() == solution.first() and game.hints_left() == solution.size
+    expect game.difficulty(3) == board.start(lit).difficulty(3)
+    expect route_of(game) == route_of(board.start_with(lit, way))
+  }
+
+  follow_hints(edit game)
+  expect game.lit_lamps().is_empty()
+}
+
+// Returns the route after the wand has been tried on some lamps of a game.
+fn route_after_wand(began: Game, seed: Int) -> Route {
+  var game = copy began, rng = random.new(seed)
+  for lamp in wirings.numbers_below(game.board.lamp_count, 20, edit rng) {
+    game.set_lamp(lamp, lit: rng.chance(0.5)) catch Impossible(_) {}
+  }
+
+  game.route()
+}
+
+test "wands that are used at the same time affect neither the board nor its other games" {
+  shared_game = boards.grid(11, 11).deal(30, 1)
+  seeds = List.filled_by(16, seed => Int(seed))
+  expect parallel.map(seeds, seed => route_after_wand(shared_game, seed))
+    == seeds.map(seed => route_after_wand(boards.grid(11, 11).deal(30, 1), seed))
+  expect shared_game.lit_lamps() == shared_game.board.deal(30, 1).lit_lamps()
 }
