@@ -2,7 +2,7 @@
 
 import random
 import ../boards
-import ../lamps { Board, NoPuzzleFound }
+import ../lamps { Board, Impossible, NoPuzzleFound }
 import ../reference/wirings { Style }
 
 // Returns the best time of five. `work` returns a number so that it can't be optimized away.
@@ -45,6 +45,11 @@ fn time_board(name: Str, lamp_count: Size, switches: [List<Int>]) {
 
       total
     }),
+    best_time(() => {
+      lamp = lamp_count - 1
+      game.set_lamp(lamp, not game.is_lit(lamp)) catch Impossible(_) {}
+      game.hints_left()
+    }),
   ]
 
   print_row("{name} {lamp_count} x {switches.size}", times.map(time => "{time}"))
@@ -74,7 +79,9 @@ fn time_pars(name: Str, lamp_count: Size, switches: [List<Int>]) {
 }
 
 fn main() {
-  print_row("lamps x switches", ["Board.new", "deal", "solve", "difficulty", "route", "1000 moves"])
+  print_row("lamps x switches", [
+    "Board.new", "deal", "solve", "difficulty", "route", "1000 moves", "set_lamp",
+  ])
   for side in [5, 71] {
     grid = boards.grid(side, side)
     time_board("grid", grid.lamp_count, List.filled_by(side * side, at => grid.lamps_of(at)))

@@ -46,12 +46,35 @@ fn check_verdict(board: Board, switches: [List<Int>], lit: [Int]) {
   check(plain.after_presses(board.lamp_count, switches, lit, presses).is_empty(), "the presses")
 }
 
+// As with a verdict, the stuck lamps or the end of the hints show that the wand was right.
+fn check_wand(board: Board, switches: [List<Int>]) {
+  dealt = board.deal(board.max_presses() / 2, 1)
+  lit = dealt.lit_lamps()
+  for lamp in List.filled_by(5, at => at * (board.lamp_count - 1) / 4) {
+    var game = copy dealt
+    wanted = plain.with_lamp(board.lamp_count, lit, lamp, not lit.has(lamp))
+    game.set_lamp(lamp, not lit.has(lamp)) catch Impossible(reason) {
+      check(plain.shows_impossible(reason.stuck_lamps, switches, wanted), "the wand's refusal")
+      check(game.lit_lamps() == lit, "the lamps after the wand's refusal")
+      continue
+    }
+
+    check(game.lit_lamps() == wanted, "the lamps after the wand")
+    for _ in 0..game.hints_left() {
+      game.press(game.hint() else fail Mismatch { what: "the hints left after the wand" })
+    }
+
+    check(game.lit_lamps().is_empty(), "the lamps after the wand and the hints")
+  }
+}
+
 fn check_board(style: Style, lamp_count: Size, switch_count: Size, edit rng: Rng) {
   Console.print("{style}, with {lamp_count} lamps and {switch_count} switches")
   switches = wirings.wiring(style, lamp_count, switch_count, edit rng)
   board = Board.new(lamp_count, switches)
   check_game(board, switches, edit rng)
   check_verdict(board, switches, wirings.subset(lamp_count, 0.5, edit rng))
+  check_wand(board, switches)
 }
 
 fn main() {

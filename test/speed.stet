@@ -4,7 +4,7 @@
 // has become bit-by-bit, or is redone for each hint, doesn't. bench/ has the real times.
 
 import random
-import ../lamps { Board, NoPuzzleFound }
+import ../lamps { Board, Impossible, NoPuzzleFound }
 import ../reference/wirings { Style }
 
 data TooSlow { what: Text, time: Duration }
@@ -53,6 +53,11 @@ fn main() {
     })
 
     check_time("a route", 200ms, () => dealt.route().switches.size)
+    check_time("the wand", 20ms, () => {
+      var game = copy dealt
+      game.set_lamp(4999, not game.is_lit(4999)) catch Impossible(_) {}
+      game.hints_left()
+    })
 
     check_time("a press and a hint for each switch", 20ms, () => {
       var game = copy dealt, total = 0
