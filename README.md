@@ -119,6 +119,9 @@ optimized build: a development build is over ten times slower. At a high effort,
 deal is slower than `difficulty`, since it visits every solution. On `grid(39, 39)`, which needs an
 effort of 32, each takes about 40 s. Giving up takes as long as a few thousand ratings.
 
+The wand takes about as long as `solve`, or a few times that when it's refused as impossible. That's
+under 0.2 ms with 5,000 lamps and switches.
+
 bench/levels.stet is a whole game, which loads five such levels, plays 20 puzzles on each and checks
 200 positions. That takes 25 to 35 ms. It's about 50 ms on one core, and 45 ms with only AVX2.
 
@@ -142,6 +145,12 @@ it, since freed memory is kept for reuse.
   `lit_lamps` show the same lamps, and a game that's started from a position has just those lit.
 - A press flips its switch's lamps and no others. It's refused only if there's no such switch, and
   then nothing changes.
+- The wand sets its lamp, and changes no other lamp, nor the board. What's proved here of any game
+  still holds afterward. If it's refused, or the lamp was already so, nothing changes at all.
+- The wand is refused just when its lamp isn't on the board, or has to change and couldn't be turned
+  off if it were lit alone. In that case it's one of the `stuck_lamps`, of which every switch flips an
+  even number.
+- If the wand sets a lamp, it can set it straight back, and the game is then just as it was.
 - `deal` succeeds for just the lengths from 1 to `max_presses()`, which is the number of switches that
   aren't redundant. Its puzzle isn't solved already, and takes exactly that many hints.
 - A route turns the lamps off, is in ascending order and has no switch twice. Asking for one changes
@@ -177,6 +186,9 @@ and `random` keep their claims, and that work on several cores has a plain loop'
   `NoPuzzleFound`, and with what number. Boards of up to seven switches deal every par that they have,
   and deals and refusals are compared with literal numbers and a plain version. That any puzzle can
   come up is tested on two pars of small grids.
+- That the wand's `Impossible` is the one that `start` gives for the position that it would have left,
+  and which way home a game remembers once a lamp has changed. They're compared with plain versions,
+  on boards of up to 80 lamps and switches.
 - That the bit-by-bit elimination in reference/plain.stet gives the same solutions, hints and
   verdicts. Nothing is proved about that code. They're compared on dense, sparse, lopsided and
   redundant boards, of up to 5,000 lamps and 6,000 switches, and solutions are also compared for every

@@ -11,7 +11,7 @@ import ./algebra/pars
 import ./algebra/routes
 import ./algebra/shortcuts { are_covered }
 import ./algebra/solution { Solution }
-import ./algebra/solver { Solver }
+import ./algebra/solver { Solver, ranks_add_up }
 import ./algebra/wires { Miswired, Wiring, can_turn_off, is_wirable, turns_off }
 
 // Why a description of a board was refused.
@@ -444,17 +444,37 @@ pub fn Game.press(edit self, switch: Int) fails UnknownSwitch {
 // The wand, which lights one lamp or puts it out without a press. It's refused if no presses could
 // then turn the lamps off, and `Impossible` is about the position that it would have left.
 pub fn Game.set_lamp(edit self, lamp: Int, lit: Bool) fails UnknownLamp | Impossible {
+  spec is_on_board = 0 <= lamp < (old @board).lamp_count
+  spec is_already_so = bits.holds(old @lit, lamp) == lit
+
+  claim never panics
+  claim terminates
+  claim succeeds == (is_on_board and (is_already_so or @board.can_turn_off([lamp])))
+  claim (fails UnknownLamp { .. }) == not is_on_board
+  claim if fails UnknownLamp { lamp: unknown } { unknown == lamp }
+  claim if fails Impossible { stuck_lamps } { @board.are_stuck(stuck_lamps, [lamp]) }
+  claim if fails or is_already_so { identical(self, old self) }
+  claim identical(self, Game { ..old self, lit: @lit, solution: @solution })
+  claim if succeeds { bits.holds(@lit, lamp) == lit }
+  claim every other: Int {
+    other == lamp or bits.holds(@lit, other) == bits.holds(old @lit, other)
+  }
+
   if not (0 <= lamp < @board.lamp_count) { fail UnknownLamp { lamp } }
   if @is_lit(lamp) == lit { return }
 
-  var position = copy @lit
-  bits.flip(edit position, lamp)
-  solution = @board.solver.solve(position)
-    else fail Impossible { stuck_lamps: @board.solver.stuck_lamps(position) }
-
-  // The way keeps its redundant switches, so setting the lamp back restores it.
-  @solution = solution
-  @lit = position
+  // Solutions add up as positions do, so the change can be solved just if this lamp alone can. The
+  // way keeps its redundant switches, so setting the lamp back restores it.
+  change = @board.start([lamp]).solution.presses
+  bits.flip(edit @lit, lamp)
+  @solution.toggle_all(change)
+  proof ranks_add_up(
+    @board.solver.wiring(),
+    @board.solver.essential,
+    @solution.presses,
+    old @solution.presses,
+    change,
+  )
 }
 
 // Returns the switch to press next, or none if the lamps are all off.
@@ -693,3 +713,13 @@ spec fn Game.are_lamps_off(self) -> Bool {
 }
 
 spec fn has_number(numbers: [Int], number: Int) -> Bool { numbers.has(number) }
+
+// Games that remember the same redundant switches are the same if their lamps are.
+internal proof fn Game.is_told_by_lamps(self, other: Game) {
+  require identical(self, Game { ..other, lit: @lit, solution: @solution })
+  require every lamp: Int { bits.holds(@lit, lamp) == bits.holds(other.lit, lamp) }
+  claim identical(self, other)
+
+  bits.same_bits_are_equal(@lit, other.lit)
+  @board.solver.has_one_solution(@solution.presses, other.solution.presses, @lit)
+}

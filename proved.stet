@@ -46,3 +46,17 @@ pub fn follow_routes(edit game: Game, first_effort: Effort, turns: [(Size, Effor
 
   first_length
 }
+
+// If the wand sets a lamp, it can set it straight back, and then the game is just as it was. That
+// includes the way that it remembers, so its next route is the same too.
+pub fn set_lamp_and_undo(edit game: Game, lamp: Int, lit: Bool) {
+  require 0 <= lamp < game.board.lamp_count
+  claim terminates
+  claim never panics
+  claim succeeds and identical(game, old game)
+
+  was_lit = game.is_lit(lamp)
+  game.set_lamp(lamp, lit) catch _ { return }
+  game.set_lamp(lamp, was_lit)
+  proof game.is_told_by_lamps(old game)
+}

@@ -364,6 +364,47 @@ spec fn has_switch(essential: [Size], presses: [u64], switch: Int) -> Bool {
   any rank in 0..essential.size { essential[rank] == switch and holds(presses, rank) }
 }
 
+// A solution is a set of essential switches that flips the lamps that are lit.
+proof fn solution_as_set(solver: Solver, presses: [u64], lit: [u64]) {
+  model = solver.model()
+  essential = solver.essential[..]
+
+  require solver.solves(presses, lit)
+
+  claim every rank, switch in essential {
+    has_switch(essential, presses, switch) == holds(presses, rank)
+  }
+
+  claim every lamp in 0..model.width() {
+    odd(
+      model.wiring.size,
+      switch => has_switch(essential, presses, switch) and model.flips(switch, lamp),
+    ) == holds(lit, lamp)
+  } by {
+    switches_by_rank(
+      solver,
+      switch => has_switch(essential, presses, switch),
+      lamp,
+      rank => holds(presses, rank) and wires.flips(model.wiring, item_at(essential, rank), lamp),
+    )
+    unfold ranks_flip(model.wiring, essential, presses, lamp)
+  }
+}
+
+pub proof fn Solver.has_one_solution(self, one: [u64], other: [u64], lit: [u64]) {
+  require @solves(one, lit), @solves(other, lit)
+  claim one == other
+
+  solution_as_set(self, one, lit)
+  solution_as_set(self, other, lit)
+  lamps_tell_switches(
+    self,
+    switch => has_switch(@essential, one, switch),
+    switch => has_switch(@essential, other, switch),
+  )
+  bits.same_bits_are_equal(one, other)
+}
+
 // So a solution's first press is that of the plain one, however it was arrived at.
 pub proof fn Solver.starts_as_plain(self, solution: Solution, lit: [u64]) {
   require @solves(solution.presses, lit)
@@ -388,28 +429,9 @@ proof fn Solver.starts_as(self, solution: Solution, plain: [Int], lit: [u64]) {
   require @solves(solution.presses, lit), wires.is_plain_solution(@wiring(), plain, lit)
   claim have_same_start(@essential, solution, plain)
 
-  model = @model()
   presses = solution.presses
   plain_solution_as_set(self, plain, lit)
-  prove every rank, switch in @essential {
-    has_switch(@essential, presses, switch) == holds(presses, rank)
-  }
-
-  prove every lamp in 0..model.width() {
-    odd(
-      model.wiring.size,
-      switch => has_switch(@essential, presses, switch) and model.flips(switch, lamp),
-    ) == holds(lit, lamp)
-  } by {
-    switches_by_rank(
-      self,
-      switch => has_switch(@essential, presses, switch),
-      lamp,
-      rank => holds(presses, rank) and wires.flips(model.wiring, item_at(@essential, rank), lamp),
-    )
-    unfold ranks_flip(model.wiring, @essential, presses, lamp)
-  }
-
+  solution_as_set(self, presses, lit)
   lamps_tell_switches(
     self,
     switch => has_switch(@essential, presses, switch),

@@ -244,7 +244,13 @@ proof fn one_rank_adds_its_switch(
   }
 }
 
-proof fn ranks_add_up(wiring: [Wires], essential: [Size], sum: [u64], one: [u64], other: [u64]) {
+pub proof fn ranks_add_up(
+  wiring: [Wires],
+  essential: [Size],
+  sum: [u64],
+  one: [u64],
+  other: [u64],
+) {
   require every rank in 0..essential.size {
     holds(sum, rank) == (holds(one, rank) != holds(other, rank))
   }
