@@ -135,8 +135,8 @@ it, since freed memory is kept for reuse.
 - `Board.new` accepts exactly the wiring whose lamps exist and aren't repeated, and keeps it as given.
   A mistake that it reports is really there.
 - `solve`, `is_solvable` and `start` each call a position impossible just when no presses turn its
-  lamps off. An odd number of the `stuck_lamps` are then lit, and every switch flips an even number.
-  They refuse a position with `UnknownLamp` just when it has a lamp that isn't on the board.
+  lamps off. They refuse it with `UnknownLamp` just when it has a lamp that isn't on the board. Of the
+  `stuck_lamps` that `start` reports, an odd number are lit, and every switch flips an even number.
 - The presses that `solve` returns turn the lamps off. They're in order, none is of a redundant
   switch, and no other solution is like that. A hint is the first of them, however the player got
   there.
@@ -147,16 +147,16 @@ it, since freed memory is kept for reuse.
   then nothing changes.
 - The wand sets its lamp, and changes no other lamp, nor the board. What's proved here of any game
   still holds afterward. If it's refused, or the lamp was already so, nothing changes at all.
-- The wand is refused just when its lamp isn't on the board, or has to change and couldn't be turned
-  off if it were lit alone. In that case it's one of the `stuck_lamps`, of which every switch flips an
-  even number.
+- The wand fails with `UnknownLamp` just when its lamp isn't on the board. It fails with `Impossible`
+  just when the lamp has to change, and no presses flip that lamp alone. The `stuck_lamps` then include
+  that lamp, and every switch flips an even number of them.
 - If the wand sets a lamp, it can set it straight back, and the game is then just as it was.
 - `deal` succeeds for just the lengths from 1 to `max_presses()`, which is the number of switches that
   aren't redundant. Its puzzle isn't solved already, and takes exactly that many hints.
 - A route turns the lamps off, is in ascending order and has no switch twice. Asking for one changes
   nothing but the way that the game remembers.
-- A route that's called shortest can't be beaten. It's called that whenever two presses would do, or
-  it has three or fewer.
+- A route that's called shortest can't be beaten. If one or two presses solve the position, the route
+  is a shortest one. Any route of three presses or fewer is called shortest.
 - A route is no longer than the way that the game remembers, and then becomes that way. A press adds
   its switch to the way, or strikes it off. `deal` and `start` begin with the hints.
 - From any game, pressing any switch of the current route, again and again and at any efforts, turns
@@ -167,8 +167,10 @@ it, since freed memory is kept for reuse.
   just that many. This is checked on every call, by the proved search for a route, and a puzzle that
   failed would be a panic. `NoSuchPuzzle` is for just the pars outside 1 to `max_presses()`.
 - The numbers in an `UnknownLamp`, an `UnknownSwitch` or a `NoSuchPuzzle` are the right ones.
-- Once you have a board, every call but `difficulty` comes to an end. Apart from that, `route` and
-  `deal_par`, none panics unless you give `is_lit` or `lamps_of` a number that's off the board.
+- Once you have a board, every call but `difficulty` comes to an end, though at a high effort that may
+  take days.
+- No call on a board or a game panics, unless you give `is_lit` or `lamps_of` a number that's off the
+  board. This isn't proved of `difficulty`, `route` or `deal_par`.
 
 **Where the proofs stop.** That `Board.new`, the sample boards and `difficulty` return at all is only
 tested, and so is that `route` and `deal_par` don't panic. Their indexes are checked at run time where
