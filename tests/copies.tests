@@ -1,5 +1,8 @@
+import random
 import ../boards
-import ../lamps { Board, Route, TooManyShortcuts }
+import ../lamps { Board, NoPuzzleFound, NoSuchPuzzle, Route, TooManyShortcuts }
+import ../reference/plain
+import ../reference/wirings { Style }
 
 fn shortest(take switches: List<Int>) -> Route { Route { switches, is_shortest: true } }
 
@@ -35,4 +38,50 @@ test "a board with copies deals the puzzle that it always has, at any effort tha
   expect game.lit_lamps() == [2, 4, 7, 9, 21]
   expect game.route() == shortest([6, 16, 36, 44, 46, 48])
   expect board.deal_par(6, 7, 1) fails TooManyShortcuts { shortcuts: 2 }
+}
+
+// Returns the number in a refusal for too many shortcuts, or none for any other answer.
+fn shortcuts_refused(board: Board, effort: Size) -> Size? {
+  _ = board.deal_par(1, 1, effort) catch e {
+    return match e {
+      TooManyShortcuts { shortcuts } => shortcuts
+      NoSuchPuzzle(_) | NoPuzzleFound(_) => none
+    }
+  }
+
+  none
+}
+
+type Count = Int where 1 <= it <= 40
+type Effort = Int where 0 <= it <= 10
+
+test "wherever copies are listed, they change no rating, route or refusal" (
+  style: Style,
+  lamp_count: Count,
+  switch_count: Count,
+  effort: Effort,
+  seed: Int,
+) {
+  var rng = random.new(seed)
+  switches = wirings.wiring(style, lamp_count, switch_count, edit rng)
+
+  // A copy may list its lamps in another order. `places` has the originals' new numbers.
+  var padded = List<List<Int>>(), places = List<Int>()
+  for switch, lamps in switches {
+    places.push(padded.size)
+    padded.push(lamps)
+    for earlier in wirings.numbers_below(switch + 1, rng.below(5), edit rng) {
+      padded.push(switches[earlier].reversed())
+    }
+  }
+
+  lit = plain.after_presses(lamp_count, switches, [], wirings.subset(switch_count, 0.5, edit rng))
+  var game = Board.new(lamp_count, switches).start(lit)
+  var with_copies = Board.new(lamp_count, padded).start(lit)
+  expect with_copies.difficulty(effort) == game.difficulty(effort)
+  expect shortcuts_refused(with_copies.board, effort) == shortcuts_refused(game.board, effort)
+
+  route = game.route(effort)
+  expect with_copies.route(effort)
+    == Route { ..route, switches: route.switches.map(switch => places[switch]) }
 }
