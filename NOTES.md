@@ -60,5 +60,6 @@
 - A deal by par is refused for a par outside 1 to `max_presses()`, for more helpful redundant switches
   than the effort covers, or because no puzzle was found, in that order. The last never happens on a
   board without redundant switches. Any puzzle of the par can come up, though not equally often.
-- The effort only decides whether a deal by par is refused, and not which puzzle it deals.
+- The effort only decides whether a deal by par is refused, and not which puzzle it deals. Copies of a
+  switch that could help take no effort, but they do affect which puzzle a seed deals.
 - Where a search that isn't exact only ties with the remembered way, the route keeps to that way.

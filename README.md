@@ -64,6 +64,10 @@ redundant switches, or as many as you pass it. If the board has more that could 
 seconds, 40 take minutes and 50 take days. So pass a large number only if the board has few, which
 `board.switch_count() - board.max_presses()` tells you. `route` and `deal_par` take the same `effort`.
 
+**Which switches count.** A redundant switch *could help* unless it flips no lamps, or flips just the
+same lamps as a lower-numbered switch. Only those that could help count against the effort, or in a
+refusal's number. So copies of a switch cost no effort, though players can still press them.
+
 **Routes or hints?** Use routes to guide a player on any board that has redundant switches. One press
 from home on `grid(79, 79)`, the route is that press, while 1,811 hints may be left. Use hints if you
 need one every frame, or the same advice however the player reached a position. On a board without

@@ -9,7 +9,7 @@ import ./algebra/bits
 import ./algebra/near
 import ./algebra/pars
 import ./algebra/routes
-import ./algebra/shortcuts { are_covered }
+import ./algebra/shortcuts { are_covered, most_needed }
 import ./algebra/solution { Solution }
 import ./algebra/solver { Solver, ranks_add_up }
 import ./algebra/wires { Miswired, Wiring, can_turn_off, is_wirable, turns_off }
@@ -273,7 +273,7 @@ pub fn Board.deal_par(self, par: Int, seed: Int, effort: Effort = default_effort
   max_presses = @max_presses()
   if not (1 <= par <= max_presses) { fail NoSuchPuzzle { presses: par, max_presses } }
 
-  shortcuts = @solver.shortcut_switches()
+  shortcuts = @solver.shortcut_switches(@switch_count())
   if not are_covered(shortcuts.size, effort) { fail TooManyShortcuts { shortcuts: shortcuts.size } }
 
   presses = pars.find(@solver, shortcuts, par, seed) else fail NoPuzzleFound { par }
@@ -565,7 +565,7 @@ fn Game.best_route(self, effort: Effort) -> Route {
   }
 
   solver = @board.solver
-  shortcuts = solver.shortcut_switches()
+  shortcuts = solver.shortcut_switches(most_needed)
   if are_covered(shortcuts.size, effort) {
     shortest = routes.shortest(solver, @solution, shortcuts)
     return Route { switches: @switches_in(shortest), is_shortest: true }

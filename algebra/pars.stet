@@ -21,7 +21,8 @@ const tries_per_climb = 64
 pub fn find(solver: Solver, shortcuts: [Int], par: Size, seed: Int) -> List<Int>? {
   require par <= solver.essential.size
 
-  useful = (solver.essential.map(switch => Int(switch)) + shortcuts).sorted()
+  // A copy of a shortcut is no help, but leaving it out would change what a seed draws.
+  useful = solver.switches_to_deal()
   var rng = random.new(seed)
   for _ in 0..climb_count {
     var kept = bits.zeros(solver.switch_count())

@@ -50,7 +50,7 @@ pub fn without_pairs(presses: [Int], switch_count: Size) -> List<u64> {
 }
 
 // Returns the shortest solution, by trying every set of shortcuts. Of several, it's the first in
-// dictionary order. That one has no copy of an essential switch, since the original comes earlier.
+// dictionary order. That one has no copy of a switch, since the original comes earlier.
 pub simd fn shortest(solver: Solver, solution: Solution, shortcuts: [Int]) -> List<u64> {
   claim does_as(solver, result, solution)
   claim if solver.are_shortcuts(shortcuts) {

@@ -11,6 +11,9 @@ import ./bits
 // No search combines more, since an Int couldn't count their sets.
 const most_combined = 62
 
+// To tell when a search is incomplete, it's enough to know of one more than can be combined.
+pub const most_needed = most_combined + 1
+
 // One transform covers this many shortcuts. With too few, it's quicker to count each set's presses.
 const most_transformed = 16
 const least_transformed = 8
@@ -36,11 +39,10 @@ fn all_signs() -> [Scores; 2 * lanes] {
   all
 }
 
-// The first redundant switches that do the work of two or more essential ones. The others do
-// nothing, or are copies of one, so they never save a press.
+// The first redundant switches that could save a press. The others do nothing, or are copies of an
+// earlier switch.
 pub type Shortcuts {
-  // The essential switches that each one stands for. To tell when a search is incomplete, this may
-  // have one more than can be combined.
+  // The essential switches that each one stands for.
   equivalents: List<List<u64>>,
 
   // The patterns of the essential switches, and a row that marks those that aren't empty. Both are
@@ -53,15 +55,21 @@ pub type Shortcuts {
   least_changed: Int = 0,
 }
 
-// Says whether the redundant switch that stands for these essential ones is a shortcut.
-pub fn could_help(equivalent: [u64]) -> Bool { bits.count(equivalent) >= 2 }
+// Says whether a redundant switch does the work of two or more essential ones.
+pub fn is_compound(equivalent: [u64]) -> Bool { bits.count(equivalent) >= 2 }
+
+// Says whether the next redundant switch is a shortcut, and if so adds it to the earlier ones. Two
+// switches flip the same lamps just if they stand for the same essential ones.
+pub fn could_help(equivalent: [u64], edit earlier: Set<List<u64>>) -> Bool {
+  is_compound(equivalent) and earlier.add(equivalent)
+}
 
 // Takes what each redundant switch stands for, in order.
 pub fn Shortcuts.among(equivalents: [List<u64>]) -> Shortcuts {
-  var useful = List<List<u64>>()
+  var useful = List<List<u64>>(), earlier = Set<List<u64>>()
   for equivalent in equivalents {
-    if useful.size > most_combined { break }
-    if could_help(equivalent) { useful.push(equivalent) }
+    if useful.size == most_needed { break }
+    if could_help(equivalent, edit earlier) { useful.push(equivalent) }
   }
 
   if useful.size < least_transformed { return Shortcuts { equivalents: useful } }

@@ -8,7 +8,7 @@ fn row_of(ranks: [Int], essential_count: Size) -> List<u64> {
 
 fn expect_plain_search(essential_count: Size, solution: [Int], sums: [List<Int>], effort: Size) {
   shortcuts = Shortcuts.among(sums.map(sum => row_of(sum, essential_count)))
-  useful = sums.filter(sum => sum.size >= 2)
+  useful = plain.shortcuts(sums.map(sum => some(sum.sorted())))
   expect shortcuts.are_within(effort) == (useful.size <= effort)
   fewest = plain.fewest_with(essential_count, solution, useful.first_items(effort))
   expect shortcuts.fewest_presses(row_of(solution, essential_count), effort) == fewest
@@ -35,10 +35,10 @@ test "scores are exact on a very large board" {
 }
 
 test "more shortcuts than can be combined are never all tried" {
-  pair = row_of([0, 1], 2)
+  pairs = separate_sums(64, 2).map(sum => row_of(sum, 128))
   effort = each(62, 63, 1000)
-  expect Shortcuts.among(List.filled(62, pair)).are_within(effort)
-  expect not Shortcuts.among(List.filled(each(63, 64), pair)).are_within(effort)
+  expect Shortcuts.among(pairs[..62] + pairs[..62]).are_within(effort)
+  expect not Shortcuts.among(pairs[..each(63, 64)]).are_within(effort)
 }
 
 // Each of these shortcuts stands for `size` switches of its own.

@@ -16,7 +16,7 @@ import ./elimination
 import ./model { Model }
 import ./parity { bit_of, item_at, odd }
 import ./reorder
-import ./shortcuts { Shortcuts, could_help }
+import ./shortcuts { Shortcuts, could_help, is_compound }
 import ./solution { Solution }
 import ./wires { Wires, Wiring }
 
@@ -288,13 +288,27 @@ pub inline fn Solver.is_redundant(self, switch: Size) -> Bool {
   @effects[switch] is :redundant(_)
 }
 
-// Returns all of the redundant switches that could save a press, in ascending order.
-pub fn Solver.shortcut_switches(self) -> List<Int> {
-  claim @are_shortcuts(result)
+// Returns the first `limit` redundant switches that could save a press, in ascending order.
+pub fn Solver.shortcut_switches(self, limit: Size) -> List<Int> {
+  claim result.size == limit or @are_shortcuts(result)
 
+  var switches = List<Int>(), earlier = Set<List<u64>>()
+  for switch, effect in @effects {
+    if switches.size == limit { break }
+    if effect is :redundant(equivalent) and could_help(equivalent, edit earlier) {
+      switches.push(switch)
+    }
+  }
+
+  switches
+}
+
+// Returns the essential switches, the shortcuts and the copies of shortcuts, in ascending order.
+pub fn Solver.switches_to_deal(self) -> List<Int> {
   var switches = List<Int>()
   for switch, effect in @effects {
-    if effect is :redundant(equivalent) and could_help(equivalent) { switches.push(switch) }
+    if effect is :redundant(equivalent) and not is_compound(equivalent) { continue }
+    switches.push(switch)
   }
 
   switches

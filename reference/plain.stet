@@ -166,12 +166,14 @@ pub fn sums_of_earlier(limit: Size, sets: [List<Int>]) -> List<List<Int>?> {
 
 // Picks out the redundant switches that could save a press, from `sums_of_earlier`.
 pub fn shortcuts(sums: [List<Int>?]) -> List<List<Int>> {
-  sums.filter_map(sum => sum).filter(sum => sum.size >= 2)
+  shortcut_switches(sums).filter_map(switch => sums[switch])
 }
 
-// Returns the numbers of the same switches.
+// Returns the numbers of the same switches. None does just what a lower-numbered one does.
 pub fn shortcut_switches(sums: [List<Int>?]) -> List<Int> {
-  true_positions(sums.map(sum => sum is some(parts) and parts.size >= 2))
+  true_positions(List.filled_by(sums.size, switch => {
+    sums[switch] is some(parts) and parts.size >= 2 and not sums[..switch].has(sums[switch])
+  }))
 }
 
 // Returns the lamps that a seed's puzzle lights. `sums` is `sums_of_earlier` for the switches.

@@ -46,6 +46,13 @@ pub fn wiring(
   switches
 }
 
+// Each of `shortcut_count + 1` lamps has a switch of its own. Then come the shortcuts, which each
+// flip lamp 0 and one other.
+pub fn fan(shortcut_count: Size) -> List<List<Int>> {
+  alone: List<List<Int>> = List.filled_by(shortcut_count + 1, lamp => [Int(lamp)])
+  alone + alone[1..].map(lamps => [0] + lamps)
+}
+
 // Returns each number below `limit` with this probability.
 pub fn subset(limit: Size, probability: F64, edit rng: Rng) -> List<Int> {
   numbers_where(limit, _ => rng.chance(probability))

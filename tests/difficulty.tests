@@ -68,9 +68,7 @@ test "a redundant switch can be a shortcut that the hints don't take" {
 
 test "a search combines 16 shortcuts, unless it's asked for more" {
   count = each(16, 17)
-  var switches: List<List<Int>> = [[0], [1]]
-  switches.grow_by(count, [0, 1])
-  expect Board.new(2, switches).start([0, 1]).difficulty()
+  expect Board.new(count + 1, wirings.fan(count)).start([0, 1]).difficulty()
     == if count == 16 { :exactly(1) } else { :at_most(1) }
 }
 

@@ -107,9 +107,8 @@ test "a par needs an effort that covers the board's shortcuts" {
 
 test "a refusal counts every shortcut, even beyond what any effort covers" {
   count = each(63, 64, 500)
-  var switches: List<List<Int>> = [[0], [1], [0], []]
-  switches.grow_by(count, [0, 1])
-  expect Board.new(2, switches).deal_par(1, 1, 1000) fails TooManyShortcuts { shortcuts: count }
+  board = Board.new(count + 1, wirings.fan(count) + [[]] + wirings.fan(count))
+  expect board.deal_par(1, 1, 1000) fails TooManyShortcuts { shortcuts: count }
 }
 
 test "a board without redundant switches deals its highest par at no effort" (seed: Int) {
