@@ -82,16 +82,41 @@ test "the wand can change five lamps of the classic board, however the game bega
   expect changed == [6, 8, 12, 16, 18]
 }
 
-test "setting a lamp and setting it back keeps the short way home" {
+const short_way: List<Int> = [395, 396, 397, 398, 399]
+
+// No search of this board finds `short_way`, so the game has to remember it.
+fn game_with_short_way() -> Game {
   board = boards.tangle(200, 400, 5, 1)
-  way: List<Int> = [395, 396, 397, 398, 399]
-  lit = way.flat_map(switch => board.lamps_of(switch))
-  var game = board.start_with(lit, way)
+  board.start_with(short_way.flat_map(switch => board.lamps_of(switch)), short_way)
+}
+
+test "setting a lamp and setting it back keeps the short way home" {
+  var game = game_with_short_way()
   expect game.lit_lamps().size == 25 and game.hints_left() == 105
   game.set_lamp(0, lit: false)
   expect game.hints_left() == 104
   game.set_lamp(0, lit: true)
-  expect game.hints_left() == 105 and game.route().switches == way
+  expect game.hints_left() == 105 and game.route().switches == short_way
+}
+
+test "the short way home outlasts a route that's shown before the lamp is set back" {
+  var game = game_with_short_way()
+  game.set_lamp(0, lit: false)
+  _ = game.route()
+  game.set_lamp(0, lit: true)
+  expect game.route().switches == short_way
+}
+
+test "the short way home outlasts several lamps, with a route after each" {
+  var game = game_with_short_way()
+  for (lamp, lit) in [(0, false), (1, true), (1, false), (0, true)] {
+    game.set_lamp(lamp, lit)
+    var followed = copy game
+    for switch in game.route().switches { followed.press(switch) }
+    expect followed.lit_lamps().is_empty()
+  }
+
+  expect game.route().switches == short_way
 }
 
 test "the hints lead home from a lamp that's lit on a large board" {
