@@ -201,6 +201,41 @@ test "among presses and routes, the wand does as a plain list of lamps says" (
   expect game.lit_lamps().is_empty()
 }
 
+type Few = Int where 1 <= it <= 4
+
+// With so few lamps to set, positions keep coming back: in reverse order, by redoing what was
+// undone, and in other orders too.
+test "when the wand brings a position back, its route is no longer than it was" (
+  style: Style,
+  lamp_count: Count,
+  wand_count: Few,
+  seed: Int,
+) {
+  var rng = random.new(seed)
+  switches = wirings.wiring(style, lamp_count, lamp_count * 3, edit rng)
+  way = wirings.numbers_below(switches.size, rng.below(8), edit rng)
+  board = Board.new(lamp_count, switches)
+  var game = board.start_with(plain.after_presses(lamp_count, switches, [], way), way)
+  lamps = wirings.numbers_below(lamp_count, wand_count, edit rng)
+
+  var length_at = Map<List<Int>, Int>()
+  for _ in 0..30 {
+    if rng.chance(0.6) { _ = game.route(rng.below(9)) }
+    before = route_of(game)
+    length_at[game.lit_lamps()] = before.switches.size
+
+    lamp = lamps[rng.below(wand_count)]
+    game.set_lamp(lamp, not game.is_lit(lamp)) catch Impossible(_) { continue }
+    route = route_of(game).switches
+    expect plain.after_presses(lamp_count, switches, game.lit_lamps(), route).is_empty()
+    if length_at.get(game.lit_lamps()) is some(length) { expect route.size <= length }
+
+    var undone = copy game
+    undone.set_lamp(lamp, not undone.is_lit(lamp))
+    expect route_of(undone) == before
+  }
+}
+
 // Returns the route after the wand has been tried on some lamps of a game.
 fn route_after_wand(began: Game, seed: Int) -> Route {
   var game = copy began, rng = random.new(seed)
