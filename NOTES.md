@@ -1,10 +1,9 @@
 # Notes
 
 ## Open questions
-- Is it right for the wand to refuse a lamp that would leave the game impossible? The ticket names only
-  an unknown lamp as a refusal, but on many boards no presses can undo a change to one lamp. That's so
-  for 20 of the classic board's 25. Setting it would break rule 2, so the wand refuses. Allowing it
-  would take a new state for a game, which is unsolved and has no hint, route or rating.
+- Setting a lamp back must leave a route no longer than "without the wand". Does that count the routes
+  that were asked for in between, as if they'd been asked of the first position? It's taken not to. That
+  only matters if one had more effort than any before or after, and it would take a second search.
 
 ## Rules that must always hold
 1. Every puzzle that is dealt can be solved, and isn't solved already.
@@ -53,8 +52,8 @@
   That refusal is the one that `start` gives for the position. Setting a lamp to what it already is
   always succeeds, and changes nothing.
 - When the wand changes a lamp, the hints for that lamp alone are added to the remembered way, or struck
-  off it. So setting the lamp straight back succeeds, and leaves the game as it was. A route that's
-  asked for in between is remembered as usual, so the next one may differ from the first.
+  off it. But if that brings back a position that the game has had since the last press, it goes back
+  to the way that it had then, unless a route that was asked for since gives a shorter one.
 - Starting with presses is refused for an unknown lamp, an unknown switch, an impossible position or
   presses that leave a lamp lit, in that order. Two presses of a switch cancel.
 - A deal by par is refused for a par outside 1 to `max_presses()`, for more helpful redundant switches

@@ -96,8 +96,12 @@ and on `ring(6)` none. That depends on the board and not on the position, so
 - Setting a lamp to what it already is succeeds and changes nothing, even if the wand couldn't change it.
 - Hints, routes and ratings go on from the new position, and the way home may be much longer. A par is
   for the puzzle as it was dealt.
-- Setting a lamp and straight away setting it back leaves the game as it was, with the same route.
-  If you ask for a route in between, the game remembers that one, so keep a copy of the game to undo to.
+- Setting a lamp and straight away setting it back leaves the same lamps, hints and route.
+- You can show routes, hints and ratings in between, and the route is then no longer than it would have
+  been if the wand had never been picked up. That goes for several lamps too, set back in reverse order
+  or any other. **A press in between ends that promise,** so keep a copy of the game to undo past one.
+- For that, a game on a board with redundant switches keeps a bit for each lamp and each switch, for
+  every position that the wand has left. The next press frees them.
 
 ## Speed
 Each switch has an equation, packed a bit to a lamp. `Board.new` runs Gaussian elimination on them

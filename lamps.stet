@@ -393,11 +393,19 @@ pub type Game {
   // The way home that it remembers, with a bit for each switch. Only the redundant switches are
   // kept up to date, since they decide the rest. So a row of zeros stands for the hints.
   way: List<u64>,
+
+  // The positions that the wand has left since the last press, by their lamps. A stack wouldn't do,
+  // since setting a lamp back can itself be taken back.
+  visits: Map<List<u64>, Visit> = Map(),
+  routes_asked: Int = 0,
 }
   // However the game began, and whatever has been pressed, its solution turns its lamps off.
   claim @board.solver.solves(@solution.presses, @lit)
     and @lit.size == bits.words_for(@board.lamp_count)
   claim @way.size == bits.words_for(@board.switch_count())
+
+// What a game's fields were when the wand left a position.
+data Visit { way: List<u64>, routes_asked: Int }
 
 // Makes a game that remembers its hints as the way home.
 inline fn Board.game(self, take lit: List<u64>, take solution: Solution) -> Game {
@@ -436,6 +444,7 @@ pub fn Game.press(edit self, switch: Int) fails UnknownSwitch {
   @board.wiring.switches[switch].flip_in(edit @lit)
   if @board.solver.is_redundant(switch) { bits.flip(edit @way, switch) }
   @board.solver.follow_press(edit @solution, switch)
+  if not @visits.is_empty() { @visits = Map() }
   proof if old @solution.first is some(rank) and @board.solver.essential[rank] == switch {
     bits.count_without(old @solution.presses, @solution.presses, rank)
   }
@@ -443,6 +452,9 @@ pub fn Game.press(edit self, switch: Int) fails UnknownSwitch {
 
 // The wand, which lights one lamp or puts it out without a press. It's refused if no presses could
 // then turn the lamps off, and `Impossible` is about the position that it would have left.
+//
+// If it brings back a position that the game has had since the last press, the way home is no
+// longer than it was then.
 pub fn Game.set_lamp(edit self, lamp: Int, lit: Bool) fails UnknownLamp | Impossible {
   spec is_on_board = 0 <= lamp < (old @board).lamp_count
   spec is_already_so = bits.holds(old @lit, lamp) == lit
@@ -454,7 +466,7 @@ pub fn Game.set_lamp(edit self, lamp: Int, lit: Bool) fails UnknownLamp | Imposs
   claim if fails UnknownLamp { lamp: unknown } { unknown == lamp }
   claim if fails Impossible { stuck_lamps } { @board.are_stuck(stuck_lamps, [lamp]) }
   claim if fails or is_already_so { identical(self, old self) }
-  claim identical(self, Game { ..old self, lit: @lit, solution: @solution })
+  claim identical(@board, old @board)
   claim if succeeds { bits.holds(@lit, lamp) == lit }
   claim every other: Int {
     other == lamp or bits.holds(@lit, other) == bits.holds(old @lit, other)
@@ -463,9 +475,14 @@ pub fn Game.set_lamp(edit self, lamp: Int, lit: Bool) fails UnknownLamp | Imposs
   if not (0 <= lamp < @board.lamp_count) { fail UnknownLamp { lamp } }
   if @is_lit(lamp) == lit { return }
 
-  // Solutions add up as positions do, so the change can be solved just if this lamp alone can. The
-  // way keeps its redundant switches, so setting the lamp back restores it.
+  // Solutions add up as positions do, so the change can be solved just if this lamp alone can.
   change = @board.start([lamp]).solution.presses
+
+  // Without redundant switches, a position has only one way home.
+  if @board.max_presses() < @board.switch_count() {
+    @visits[@lit] = Visit { way: @way, routes_asked: @routes_asked }
+  }
+
   bits.flip(edit @lit, lamp)
   @solution.toggle_all(change)
   proof ranks_add_up(
@@ -475,6 +492,22 @@ pub fn Game.set_lamp(edit self, lamp: Int, lit: Bool) fails UnknownLamp | Imposs
     old @solution.presses,
     change,
   )
+  @recall_way()
+}
+
+// Goes back to the way that the game had when it left this position, unless a route has been asked
+// for since, and the way that it has now is shorter.
+fn Game.recall_way(edit self) {
+  visit = @visits.get(@lit) else return
+  if visit.routes_asked == @routes_asked
+      or bits.count(@presses_of(visit.way)) <= bits.count(@presses_of(@way)) {
+    @way = visit.way
+  }
+}
+
+// Returns all of a way's presses, with a bit for each switch.
+fn Game.presses_of(self, way: [u64]) -> List<u64> {
+  routes.by_way_of(@board.solver, @solution, bits.numbers_in(way))
 }
 
 // Returns the switch to press next, or none if the lamps are all off.
@@ -536,7 +569,7 @@ pub data Route { switches: List<Int>, is_shortest: Bool }
 // added to it or struck off it.
 pub fn Game.route(edit self, effort: Effort = default_effort) -> Route {
   claim terminates
-  claim identical(self, Game { ..old self, way: @way })
+  claim identical(self, Game { ..old self, way: @way, routes_asked: @routes_asked })
   claim @is_solved_by(result.switches) and bits.is_ascending(result.switches)
   claim if result.is_shortest { @needs_at_least(result.switches.size) }
   claim if result.switches.size <= 3 { result.is_shortest }
@@ -548,6 +581,7 @@ pub fn Game.route(edit self, effort: Effort = default_effort) -> Route {
 
   route = @best_route(effort)
   @remember(route.switches)
+  @routes_asked += 1
   route
 }
 
@@ -571,9 +605,7 @@ fn Game.best_route(self, effort: Effort) -> Route {
     return Route { switches: @switches_in(shortest), is_shortest: true }
   }
 
-  marked = bits.numbers_in(@way)
-  remembered = routes.by_way_of(solver, @solution, marked)
-  proof routes.ascending_are_pressed(marked)
+  remembered = @presses_of(@way)
   prove every way: [Int] {
     if @remembers(way) { routes.length_of(remembered) <= way.size }
   } by {

@@ -119,6 +119,25 @@ test "the short way home outlasts several lamps, with a route after each" {
   expect game.route().switches == short_way
 }
 
+test "the way that the wand brings back outlasts a later press" {
+  var game = game_with_short_way()
+  game.set_lamp(0, lit: false)
+  _ = game.route()
+  game.set_lamp(0, lit: true)
+  game.press(395)
+  expect game.route().switches == short_way[1..]
+}
+
+test "a better way that's found while a lamp is changed is kept" {
+  alone: List<List<Int>> = List.filled_by(9, lamp => [Int(lamp)])
+  var game = Board.new(9, alone + [[0, 1, 2, 3], [4, 5, 6, 7]]).start([0, 1, 2, 3, 4, 5, 6, 7, 8])
+  expect route_of(game).switches.size == 9
+  game.set_lamp(8, lit: false)
+  expect game.route(0) == shortest([9, 10])
+  game.set_lamp(8, lit: true)
+  expect game.route(0) == shortest([8, 9, 10])
+}
+
 test "the hints lead home from a lamp that's lit on a large board" {
   var game = boards.grid(70, 70).start([0, 1, 70])
   game.set_lamp(2485, lit: true)
@@ -144,6 +163,22 @@ fn route_of(game: Game) -> Route {
   asked.route(0)
 }
 
+// The way home that a game should remember, and the one that it had at each position that the wand
+// has left since the last press.
+data Memory { way: List<Int>, left: Map<List<Int>, Left> = Map() }
+data Left { way: List<Int>, is_before_a_route: Bool = false }
+
+fn Memory.follow_wand(edit self, board: Board, from: [Int], lamp: Int) {
+  switches = List.filled_by(board.switch_count(), switch => board.lamps_of(switch))
+  hints = plain.solve(board.lamp_count, switches, [lamp]) else panic("it can't change alone")
+  @left[from.list()] = Left { way: plain.without_pairs(switches.size, @way) }
+  @way = plain.without_pairs(switches.size, @way + hints)
+
+  to = plain.with_lamp(board.lamp_count, from, lamp, not from.has(lamp))
+  earlier = @left.get(to) else return
+  if not (earlier.is_before_a_route and @way.size < earlier.way.size) { @way = earlier.way }
+}
+
 test "among presses and routes, the wand does as a plain list of lamps says" (
   style: Style,
   lamp_count: Count,
@@ -154,9 +189,9 @@ test "among presses and routes, the wand does as a plain list of lamps says" (
   var rng = random.new(seed)
   switches = wirings.wiring(style, lamp_count, switch_count, edit rng)
   board = Board.new(lamp_count, switches)
-  var way = wirings.numbers_below(switch_count, 6, edit rng)
-  var lit = plain.after_presses(lamp_count, switches, [], way)
-  var game = board.start_with(lit, way)
+  var memory = Memory { way: wirings.numbers_below(switch_count, 6, edit rng) }
+  var lit = plain.after_presses(lamp_count, switches, [], memory.way)
+  var game = board.start_with(lit, memory.way)
 
   for move in moves {
     before = route_of(game)
@@ -165,7 +200,7 @@ test "among presses and routes, the wand does as a plain list of lamps says" (
         switch = Int(pick) % switch_count
         game.press(switch)
         lit = plain.after_presses(lamp_count, switches, lit, [switch])
-        way.push(switch)
+        memory = Memory { way: memory.way + [switch] }
       }
       :set(pick, is_lit) => {
         lamp = Int(pick) % lamp_count
@@ -175,7 +210,7 @@ test "among presses and routes, the wand does as a plain list of lamps says" (
         } else {
           game.set_lamp(lamp, is_lit)
           if wanted != lit {
-            way.append(plain.solve(lamp_count, switches, [lamp]) else panic("it can't be alone"))
+            memory.follow_wand(board, lit, lamp)
             lit = wanted
           }
         }
@@ -183,18 +218,24 @@ test "among presses and routes, the wand does as a plain list of lamps says" (
       :flip_and_undo(pick) => {
         lamp = Int(pick) % lamp_count
         if not board.is_solvable([lamp]) { continue }
-        game.set_lamp(lamp, not lit.has(lamp))
-        game.set_lamp(lamp, lit.has(lamp))
+        for is_lit in [not lit.has(lamp), lit.has(lamp)] {
+          memory.follow_wand(board, game.lit_lamps(), lamp)
+          game.set_lamp(lamp, is_lit)
+        }
+
         expect route_of(game) == before
       }
-      :ask => way = game.route(3).switches
+      :ask => {
+        memory.way = game.route(3).switches
+        for _, edit earlier in memory.left { earlier.is_before_a_route = true }
+      }
     }
 
     solution = plain.solve(lamp_count, switches, lit) else panic("a move made it impossible")
     expect game.lit_lamps() == lit and game.is_solved() == lit.is_empty()
     expect game.hint() == solution.first() and game.hints_left() == solution.size
     expect game.difficulty(3) == board.start(lit).difficulty(3)
-    expect route_of(game) == route_of(board.start_with(lit, way))
+    expect route_of(game) == route_of(board.start_with(lit, memory.way))
   }
 
   follow_hints(edit game)
