@@ -1,0 +1,32 @@
+// Boards with few positions, however many switches they have.
+
+import ../boards
+import ../lamps { NoPuzzleFound, Route, TooManyShortcuts }
+
+fn shortest(take switches: List<Int>) -> Route { Route { switches, is_shortest: true } }
+
+test "an effort that reaches a tiny board's most presses deals by par" {
+  board = boards.tangle(10, 50, 3, 1)
+  expect board.max_presses() == 10
+  for effort in [16, 10, 35] {
+    var game = board.deal_par(3, 1, effort)
+    expect game.lit_lamps() == [0, 2, 3, 5, 7, 8, 9]
+    expect game.difficulty(effort) == :exactly(3) and game.route(effort) == shortest([1, 27, 33])
+  }
+
+  expect board.deal_par(3, 1, 9) fails TooManyShortcuts { shortcuts: 31 }
+}
+
+test "a tiny board's route is the first shortest one, and a par that it lacks isn't found" {
+  board = boards.tangle(10, 50, 3, 1)
+  var game = board.start([0])
+  expect game.difficulty() == :exactly(3) and game.route() == shortest([0, 11, 30])
+  expect board.deal_par(5, 1) fails NoPuzzleFound { par: 5 }
+}
+
+test "16 lamps are rated exactly, among thousands of switches" {
+  board = boards.tangle(16, 5000, 5, 1)
+  var one = board.start([0]), all = board.start(List.filled_by(16, lamp => Int(lamp)))
+  expect one.difficulty() == :exactly(3) and one.route() == shortest([0, 6, 4416])
+  expect all.difficulty() == :exactly(4) and all.route() == shortest([0, 1, 5, 3684])
+}
