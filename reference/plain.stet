@@ -103,6 +103,29 @@ pub fn shortest(lamp_count: Size, switches: [List<Int>], lit: [Int]) -> List<Int
     .min_by(presses => (presses.size, presses[..]))
 }
 
+// Returns the same for every position that can be solved, by going outward from the lamps being off
+// a press at a time. Each round meets its solutions in dictionary order, since the last one did.
+pub fn all_shortest(lamp_count: Size, switches: [List<Int>]) -> Map<List<Int>, List<Int>> {
+  var solution_of = Map<List<Int>, List<Int>>(), round: List<List<Int>> = [[]]
+  solution_of[[]] = []
+  while not round.is_empty() {
+    var next = List<List<Int>>()
+    for presses in round {
+      before = after_presses(lamp_count, switches, [], presses)
+      for switch in (presses.last() else 0)..switches.size {
+        lit = after_presses(lamp_count, switches, before, [switch])
+        if solution_of.has(lit) { continue }
+        solution_of[lit] = presses + [switch]
+        next.push(presses + [switch])
+      }
+    }
+
+    round = next
+  }
+
+  solution_of
+}
+
 // Returns every solution that adds some of the `redundant` switches to the plain one, in the order
 // of binary counting. `sums` is `sums_of_earlier` for the switches.
 pub fn solutions_with(solution: [Int], redundant: [Int], sums: [List<Int>?]) -> List<List<Int>> {

@@ -1,7 +1,10 @@
 // Boards with few positions, however many switches they have.
 
+import random
 import ../boards
-import ../lamps { NoPuzzleFound, Route, TooManyShortcuts }
+import ../lamps { Board, NoPuzzleFound, Route, TooManyShortcuts }
+import ../reference/plain
+import ../reference/wirings { Style }
 
 fn shortest(take switches: List<Int>) -> Route { Route { switches, is_shortest: true } }
 
@@ -29,4 +32,30 @@ test "16 lamps are rated exactly, among thousands of switches" {
   var one = board.start([0]), all = board.start(List.filled_by(16, lamp => Int(lamp)))
   expect one.difficulty() == :exactly(3) and one.route() == shortest([0, 6, 4416])
   expect all.difficulty() == :exactly(4) and all.route() == shortest([0, 1, 5, 3684])
+}
+
+type Count = Int where 1 <= it <= 8
+type Many = Int where 1 <= it <= 90
+
+test "at an effort of its most presses, every position of a tiny board gets the true answers" (
+  style: Style,
+  lamp_count: Count,
+  switch_count: Many,
+  seed: Int,
+) {
+  var rng = random.new(seed)
+  switches = wirings.wiring(style, lamp_count, switch_count, edit rng)
+  board = Board.new(lamp_count, switches)
+  effort = board.max_presses()
+  solution_of = plain.all_shortest(lamp_count, switches)
+  for lit, best in solution_of {
+    var game = board.start(lit)
+    expect game.difficulty(effort) == :exactly(best.size) and game.route(effort) == shortest(best)
+  }
+
+  // The search may give up on a par, but it's never refused for its shortcuts.
+  if effort == 0 { return }
+  par = rng.between(1, effort)
+  dealt = board.deal_par(par, seed, effort) catch NoPuzzleFound(_) { return }
+  expect solution_of.get(dealt.lit_lamps())?.size == par
 }
