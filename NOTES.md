@@ -37,8 +37,8 @@
 - On a torus or a ring so narrow that a lamp is a neighbor from both sides, it's flipped once.
 - Of the sets that show a position to be impossible, `stuck_lamps` is the first that's found by
   going through the lamps in order.
-- When `difficulty` can't try all of the redundant switches that could help, it tries the
-  lowest-numbered. It accepts any effort, but never combines more than 62.
+- When the effort doesn't cover the board, `difficulty` tries the lowest-numbered of the redundant
+  switches that could help. It accepts any effort, but never combines more than 62.
 - No search is refused for being long, and none can be stopped.
 - A route is in ascending order, has no switch twice, and is never longer than the rating at its
   effort. Asking for one changes no hint or rating.
@@ -56,8 +56,8 @@
   to the way that it had then, unless a route that was asked for since gives a shorter one.
 - Starting with presses is refused for an unknown lamp, an unknown switch, an impossible position or
   presses that leave a lamp lit, in that order. Two presses of a switch cancel.
-- A deal by par is refused for a par outside 1 to `max_presses()`, for more helpful redundant switches
-  than the effort covers, or because no puzzle was found, in that order. The last never happens on a
+- A deal by par is refused for a par outside 1 to `max_presses()`, for an effort that doesn't
+  cover the board, or because no puzzle was found, in that order. The last never happens on a
   board without redundant switches. Any puzzle of the par can come up, though not equally often.
 - The effort only decides whether a deal by par is refused, and not which puzzle it deals. Copies of a
   switch that could help take no effort, but they do affect which puzzle a seed deals.

@@ -59,14 +59,19 @@ press it, but hints never do, so the hints may be far longer than the shortest s
 puzzle far easier than its `presses`. On the classic board, a deal of 23 can be solved in 9.
 
 **Difficulty.** `difficulty` finds the shortest solution by trying every combination of up to 16
-redundant switches, or as many as you pass it. If the board has more that could help, the answer is
-`:at_most`, and the truth may be far lower. Each one that could help doubles the time: 32 take
-seconds, 40 take minutes and 50 take days. So pass a large number only if the board has few, which
-`board.switch_count() - board.max_presses()` tells you. `route` and `deal_par` take the same `effort`.
+redundant switches, or as many as you pass it. If the board has more that could help, and isn't tiny
+(below), the answer is `:at_most`, and the truth may be far lower. Each one that could help doubles the
+time: 32 take seconds, 40 take minutes and 50 take days. So pass a large number only if the board has
+few. It has `board.switch_count() - board.max_presses()` at most. `route` and `deal_par` take the same
+`effort`.
 
 **Which switches count.** A redundant switch *could help* unless it flips no lamps, or flips just the
 same lamps as a lower-numbered switch. Only those that could help count against the effort, or in a
 refusal's number. So copies of a switch cost no effort, though players can still press them.
+
+**Tiny boards.** An effort also covers any board whose `max_presses()` is no more than 16, and no more
+than that effort, however many switches it has. So at the default effort, a board of up to 16 lamps is
+always rated exactly, has shortest routes, and is never refused a par for `TooManyShortcuts`.
 
 **Routes or hints?** Use routes to guide a player on any board that has redundant switches. One press
 from home on `grid(79, 79)`, the route is that press, while 1,811 hints may be left. Use hints if you
@@ -83,8 +88,8 @@ redundant switches, they're the same presses.
 come up, though not equally often, and a seed always gives the same puzzle or refusal. It fails with
 the first of these that applies:
 1. `NoSuchPuzzle`, if the par isn't from 1 to `max_presses()`.
-2. `TooManyShortcuts`, if the effort doesn't cover the redundant switches that could help. Its
-   `shortcuts` says how many there are. No effort covers more than 62.
+2. `TooManyShortcuts`, if the effort doesn't cover the board. Its `shortcuts` says how many redundant
+   switches could help. No effort covers more than 62, except on a tiny board.
 3. `NoPuzzleFound`, if 1,024 tries didn't find one. The board may have no such puzzle, as the classic
    one has none above 15, or so few that it takes another seed. This never happens on a board without
    redundant switches.

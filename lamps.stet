@@ -274,7 +274,7 @@ pub fn Board.deal_par(self, par: Int, seed: Int, effort: Effort = default_effort
   if not (1 <= par <= max_presses) { fail NoSuchPuzzle { presses: par, max_presses } }
 
   shortcuts = @solver.shortcut_switches(@switch_count())
-  if not are_covered(shortcuts.size, effort) { fail TooManyShortcuts { shortcuts: shortcuts.size } }
+  if not @solver.is_covered_by(effort) { fail TooManyShortcuts { shortcuts: shortcuts.size } }
 
   presses = pars.find(@solver, shortcuts, par, seed) else fail NoPuzzleFound { par }
   lit = @flipped_by(presses.map(switch => Size(switch)))
@@ -543,18 +543,20 @@ pub type Difficulty = exactly(Size) | at_most(Size)
 
 // How many redundant switches a search may combine. Each one that could save a press doubles its
 // time, so a rating with 32 of those takes seconds, and with 40 takes minutes.
+//
+// An effort *covers* a board that has no more than that. It also covers one whose `max_presses()`
+// is no more than the effort, nor than 16, and there it's quick however many switches there are.
 pub type Effort = Size
 
 const default_effort = 16
 
 // Searches for the shortest solution, which may be shorter than the hints if some switches are
-// redundant. If more than `effort` of those could save a press, the answer is only an upper limit.
+// redundant. If the effort doesn't cover the board, the answer is only an upper limit.
 pub fn Game.difficulty(self, effort: Effort = default_effort) -> Difficulty {
   if @is_solved() { return :exactly(0) }
 
-  shortcuts = @board.solver.shortcuts
-  fewest = shortcuts.fewest_presses(@solution.presses, effort)
-  if shortcuts.are_within(effort) { :exactly(fewest) } else { :at_most(fewest) }
+  fewest = @board.solver.fewest_presses(@solution, effort)
+  if @board.solver.is_covered_by(effort) { :exactly(fewest) } else { :at_most(fewest) }
 }
 
 // Switches that turn a game's lamps off, in ascending order. If `is_shortest` is false, the route
@@ -599,6 +601,10 @@ fn Game.best_route(self, effort: Effort) -> Route {
   }
 
   solver = @board.solver
+  if solver.distances_at(effort) is some(known) {
+    return Route { switches: known.shortest(@solution.presses), is_shortest: true }
+  }
+
   shortcuts = solver.shortcut_switches(most_needed)
   if are_covered(shortcuts.size, effort) {
     shortest = routes.shortest(solver, @solution, shortcuts)

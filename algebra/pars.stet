@@ -33,7 +33,7 @@ pub fn find(solver: Solver, shortcuts: [Int], par: Size, seed: Int) -> List<Int>
       var solution = copy kept_solution
       for switch in added { solver.follow_press(edit solution, switch) }
 
-      fewest = solver.shortcuts.fewest_presses(solution.presses, shortcuts.size)
+      fewest = solver.fewest_presses(solution, shortcuts.size)
       if fewest == par { return bits.numbers_in(kept) + added }
       if fewest >= kept_count {
         kept = routes.as_rated(solver, solution, shortcuts, shortcuts.size)

@@ -111,6 +111,10 @@ fn comes_before(row: [u64], other: [u64]) -> Bool {
 pub fn as_rated(solver: Solver, solution: Solution, shortcuts: [Int], effort: Size) -> List<u64> {
   claim does_as(solver, result, solution)
 
+  if solver.distances_at(effort) is some(known) {
+    return by_way_of(solver, solution, known.best_set(solution.presses))
+  }
+
   chosen = solver.shortcuts.best_set(solution.presses, effort)
   by_way_of(solver, solution, chosen.map(at => shortcuts[at]))
 }

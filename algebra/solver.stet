@@ -11,6 +11,7 @@ part proofs/solver, proofs/verdicts, proofs/choice, proofs/redundant
 import parallel
 import ./answers { unpacked }
 import ./bits { Line, holds }
+import ./distances { Distances, Position, position_of }
 import ./echelon { Echelon }
 import ./elimination
 import ./model { Model }
@@ -40,6 +41,9 @@ pub type Solver {
   // One for each switch.
   effects: List<Effect>,
   pub readonly shortcuts: Shortcuts,
+
+  // Only a board with few essential switches, and more shortcuts than that, has these.
+  distances: Distances?,
 
   // These are for the first lamps that aren't pivots. If there's one for every such lamp, they
   // alone tell which positions can be solved.
@@ -133,7 +137,27 @@ pub fn Solver.new(board: Wiring) -> Solver {
     effects[redundant[at]] = :redundant(row)
   }
 
-  Solver { echelon, essential, pivots, effects, shortcuts, parity_sets, has_all_parity_sets }
+  Solver {
+    echelon,
+    essential,
+    pivots,
+    distances: distances_if_needed(essential.size, effects, shortcuts),
+    effects,
+    shortcuts,
+    parity_sets,
+    has_all_parity_sets,
+  }
+}
+
+fn distances_if_needed(count: Size, effects: [Effect], shortcuts: Shortcuts) -> Distances? {
+  if count > distances.most_essential or shortcuts.are_within(count) { return none }
+
+  steps = effects.map(effect => match effect {
+    :essential(rank) => Position(1) << rank
+    :redundant(equivalent) => position_of(equivalent)
+  })
+
+  Distances.new(count, steps)
 }
 
 fn pivots_by_switch(echelon: Echelon, switch_count: Size) -> List<Size?> {
@@ -286,6 +310,23 @@ pub inline fn Solver.is_redundant(self, switch: Size) -> Bool {
 
   proof @essential_are_not_redundant()
   @effects[switch] is :redundant(_)
+}
+
+// Returns the board's distances, if it has them and the effort allows for them.
+pub fn Solver.distances_at(self, effort: Size) -> read Distances? {
+  if effort < @essential.size { return none }
+  @distances
+}
+
+// Says whether this effort is sure to find a shortest solution.
+pub fn Solver.is_covered_by(self, effort: Size) -> Bool {
+  @distances_at(effort) is not none or @shortcuts.are_within(effort)
+}
+
+// Returns the length of the shortest solution that this effort finds.
+pub fn Solver.fewest_presses(self, solution: Solution, effort: Size) -> Size {
+  if @distances_at(effort) is some(known) { return known.fewest_presses(solution.presses) }
+  @shortcuts.fewest_presses(solution.presses, effort)
 }
 
 // Returns the first `limit` redundant switches that could save a press, in ascending order.

@@ -49,10 +49,16 @@ test "a limited search finds what a plain one does with the same shortcuts" (
   presses = wirings.subset(switch_count, rng.float(), edit rng)
   lit = plain.after_presses(lamp_count, switches, [], presses)
   solution = plain.solve(lamp_count, switches, lit) else panic("it was made by presses")
-  shortcuts = plain.shortcuts(plain.sums_of_earlier(lamp_count, switches))
-  fewest = plain.fewest_with(switch_count, solution, shortcuts.first_items(effort))
+  sums = plain.sums_of_earlier(lamp_count, switches)
+  shortcuts = plain.shortcuts(sums)
+  is_tiny = sums.count(sum => sum is none) <= min(effort, 16)
+  fewest = if is_tiny {
+    (plain.all_shortest(lamp_count, switches).get(lit) else panic("it was made by presses")).size
+  } else {
+    plain.fewest_with(switch_count, solution, shortcuts.first_items(effort))
+  }
 
-  is_exact = shortcuts.size <= effort or lit.is_empty()
+  is_exact = is_tiny or shortcuts.size <= effort or lit.is_empty()
   expect Board.new(lamp_count, switches).start(lit).difficulty(effort)
     == if is_exact { :exactly(fewest) } else { :at_most(fewest) }
 }

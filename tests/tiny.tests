@@ -59,3 +59,37 @@ test "at an effort of its most presses, every position of a tiny board gets the 
   dealt = board.deal_par(par, seed, effort) catch NoPuzzleFound(_) { return }
   expect solution_of.get(dealt.lit_lamps())?.size == par
 }
+
+// Only a few of these boards' 2,000 lamps are wired.
+test "it's the most presses that count, and no more than 16 of them" {
+  most = each(15, 16, 17)
+  tangle = boards.tangle(most, 200, 3, 1)
+  board = Board.new(2000, List.filled_by(200, at => tangle.lamps_of(at).map(lamp => lamp * 100)))
+  expect board.max_presses() == most
+
+  game = board.deal(9, 1)
+  expect game.difficulty(most - 1) is :at_most(_)
+  expect (game.difficulty(most) is :exactly(_)) == (most <= 16)
+  expect board.deal_par(3, 1, most - 1) fails TooManyShortcuts { .. }
+  if most > 16 {
+    expect board.deal_par(3, 1, 1000) fails TooManyShortcuts { .. }
+  }
+}
+
+fn dealt_by_four_seeds(board: Board, par: Int) -> List<List<Int>> {
+  List.filled_by(4, seed => board.deal_par(par, seed).lit_lamps() catch NoPuzzleFound(_) { [] })
+}
+
+// These were first dealt by combining shortcuts, at an effort of 62. An empty list is a refusal.
+test "a tiny board's seeds deal the puzzles that they always have" {
+  expect dealt_by_four_seeds(boards.tangle(16, 36, 5, 1), 6) == [
+    [4, 7, 9, 11, 12, 13, 14, 15],
+    [1, 2, 3, 6, 7, 8, 12, 15],
+    [0, 1, 3, 5, 6, 9, 10, 11, 12, 13],
+    [4, 5, 6, 10],
+  ]
+  expect dealt_by_four_seeds(boards.tangle(12, 30, 3, 2), 6)
+    == [[], [], [], [0, 1, 2, 4, 5, 6, 7, 9, 10, 11]]
+  expect dealt_by_four_seeds(boards.tangle(6, 40, 3, 2), 3)
+    == [[1, 2, 3, 4, 5], [3, 4, 5], [1, 3, 4], [0]]
+}

@@ -1,0 +1,31 @@
+import random
+import ./shortcuts { Shortcuts }
+import ../reference/plain
+
+type Count = Int where 2 <= it <= 16
+type Extra = Int where 0 <= it <= 18
+
+fn row_of(position: Position) -> List<u64> {
+  bits.row_of(plain.members_of(position, most_essential), most_essential) else panic("it fits")
+}
+
+// A deal by par climbs from this set, so a seed's puzzle depends on how ties are broken.
+test "the best set of shortcuts is the one that combining them picks" (
+  essential_count: Count,
+  redundant_count: Extra,
+  seed: Int,
+) {
+  var rng = random.new(seed)
+  redundant = List.filled_by(redundant_count, _ => Position(rng.below(1 << essential_count)))
+  steps = List.filled_by(essential_count, rank => Position(1) << rank) + redundant
+  known = Distances.new(essential_count, steps)
+  combined = Shortcuts.among(redundant.map(step => row_of(step)))
+  useful = Set.of(redundant).keys().filter(step => step.count_ones() >= 2)
+
+  for _ in 0..10 {
+    solution = row_of(Position(rng.below(1 << essential_count)))
+    expect known.fewest_presses(solution) == combined.fewest_presses(solution, redundant_count)
+    expect known.best_set(solution).map(switch => steps[switch])
+      == combined.best_set(solution, redundant_count).map(at => useful[at])
+  }
+}
