@@ -92,7 +92,7 @@ fn main() {
     time_board(style.name, 5000, wirings.wiring(style, 5000, 5000, edit rng))
   }
 
-  for (lamp_count, switch_count) in [(10_000, 100), (100, 10_000), (10_000, 10_000)] {
+  for (lamp_count, switch_count) in [(10_000, 100), (100, 10_000), (10_000, 10_000), (16, 5000)] {
     time_board("dense", lamp_count, wirings.wiring(:dense, lamp_count, switch_count, edit rng))
   }
 
@@ -102,4 +102,6 @@ fn main() {
     time_pars("dense", size, wirings.wiring(:dense, size, size + 16, edit rng))
     time_pars("grouped", size, grouped(size))
   }
+
+  time_pars("dense", 16, wirings.wiring(:dense, 16, 5000, edit rng))
 }

@@ -36,6 +36,20 @@ fn check_hardest_search(edit rng: random.Rng) {
   }
 }
 
+// This board has as many positions as a tiny one can, and thousands of shortcuts.
+fn check_tiny_board(edit rng: random.Rng) {
+  switches = wirings.wiring(:dense, 16, 5000, edit rng)
+  check_time("making a tiny board", 2s, () => Board.new(16, switches).max_presses())
+
+  board = Board.new(16, switches)
+  var dealt = board.deal(16, 1)
+  check_time("a tiny board's route", 100ms, () => dealt.route().switches.size)
+  check_time("giving up on a tiny board's par", 2s, () => {
+    _ = board.deal_par(16, 1) catch NoPuzzleFound(_) { return 0 }
+    panic("a par that's out of reach was dealt")
+  })
+}
+
 fn main() {
   var rng = random.new(1)
   for style in Style.all {
@@ -71,4 +85,5 @@ fn main() {
   }
 
   check_hardest_search(edit rng)
+  check_tiny_board(edit rng)
 }
