@@ -19,7 +19,8 @@
 9. A use of the wand that's refused changes nothing.
 10. All of this holds, without a wait that a player would notice, for several thousand lamps and
     switches, however lopsided or redundant the wiring is. That's at the default effort, and a deal by
-    par, or its refusal, may take about a second.
+    par, or its refusal, may take about a second. That time, and the promise of no wait, are for native
+    builds.
 
 ## Other rules
 - The plain elimination is the textbook's: it goes through the switches in order, and never presses

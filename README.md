@@ -114,6 +114,12 @@ in place, 64 lamps at a time, exclusive-oring 512 bits at a step with vector ins
 It uses every core on a large board, and `STET_CORES` limits that. Nothing else uses threads. After
 that, a press updates the solution from one row at most, and a hint needs no search.
 
+**Every time on this page is for a native build, and so is the promise that a player notices no wait.**
+Built as a script for the web, the package is often 40 to 250 times slower. Giving up on par 200 of
+`grid(19, 19)` takes 0.05 s natively, and about 10 s as a script, which is some 200 times as long. In a
+script, a route on 5,000 lamps takes 0.1 s, and making a dense board of that size takes 1.5 s. Making one
+of 16 lamps and 5,000 switches takes 2 s.
+
 These times are from bench/main.stet, on four cores of a Xeon with AVX-512.
 
 | Lamps x switches | `Board.new` | `deal` | `solve` | `difficulty` | A press and a hint |
@@ -124,6 +130,7 @@ These times are from bench/main.stet, on four cores of a Xeon with AVX-512.
 | 5,000 x 5,000, dense, half redundant | 6 ms | 0.02 ms | 0.02 ms | 0.03 ms | 0.02 µs |
 | 100 x 10,000, dense | 1.3 ms | 0.001 ms | 0.001 ms | 0.03 ms | 0.01 µs |
 | 10,000 x 10,000, dense | 33 ms | 0.4 ms | 0.4 ms | under 0.001 ms | 0.06 µs |
+| 16 x 5,000, dense | 25 ms | under 0.001 ms | under 0.001 ms | under 0.001 ms | 0.01 µs |
 
 A route takes 2 to 5 ms with 5,000 lamps and switches, and 10 to 15 ms with 10,000, so ask once for
 each move. `deal_par` usually takes little longer. Giving up takes some 0.2 s and 0.4 s on a dense
@@ -132,8 +139,12 @@ optimized build: a development build is over ten times slower. At a high effort,
 deal is slower than `difficulty`, since it visits every solution. On `grid(39, 39)`, which needs an
 effort of 32, each takes about 40 s. Giving up takes as long as a few thousand ratings.
 
-The wand takes about as long as `solve`, or a few times that when it's refused as impossible. That's
-under 0.2 ms with 5,000 lamps and switches.
+If a tiny board has more switches that could help than its `max_presses()`, `Board.new` also works out
+how far each position is from home, and keeps that in 1 MB at most. With 16 lamps and 5,000 switches, a
+route then takes 0.5 ms, and a deal by par or its refusal under 20 ms.
+
+The wand takes about as long as `solve`, or a few times that when it's refused as impossible or has two
+ways home to compare. That's about 0.2 ms at most with 5,000 lamps and switches.
 
 bench/levels.stet is a whole game, which loads five such levels, plays 20 puzzles on each and checks
 200 positions. That takes 25 to 35 ms. It's about 50 ms on one core, and 45 ms with only AVX2.
