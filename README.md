@@ -91,8 +91,11 @@ the first of these that applies:
 2. `TooManyShortcuts`, if the effort doesn't cover the board. Its `shortcuts` says how many redundant
    switches could help. No effort covers more than 62, except on a tiny board.
 3. `NoPuzzleFound`, if 1,024 tries didn't find one. The board may have no such puzzle, as the classic
-   one has none above 15, or so few that it takes another seed. This never happens on a board without
-   redundant switches.
+   one has none above 15. This never happens on a board without redundant switches.
+
+After `NoPuzzleFound`, try a lower par. A board's hardest pars may be out of reach of any seed that you
+try. `grid(19, 19)` has puzzles of par 160, but of 100 seeds, all deal par 150, one deals 154, and none
+deals 156 or 160.
 
 **The wand.** On many boards, some lamps can't be changed alone without leaving a position that no
 presses solve, so `set_lamp` refuses. On the classic board it can only change lamps 6, 8, 12, 16 and 18,

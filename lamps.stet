@@ -76,7 +76,8 @@ TooManyShortcuts is Shown {
   }
 }
 
-// The search for a puzzle gave up. There may still be one, and another seed may find it.
+// The search for a puzzle gave up. There may still be one, but a board's hardest pars may be out of
+// reach of any seed that's tried, so try a lower par.
 pub data NoPuzzleFound { par: Int }
 
 NoPuzzleFound is Shown {
