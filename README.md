@@ -143,7 +143,7 @@ deal is slower than `difficulty`, since it visits every solution. On `grid(39, 3
 effort of 32, each takes about 40 s. Giving up takes as long as a few thousand ratings.
 
 If a tiny board has more switches that could help than its `max_presses()`, `Board.new` also works out
-how far each position is from home, and keeps that in 1 MB at most. With 16 lamps and 5,000 switches, a
+how far each position is from home, and keeps that in up to about 1 MB. With 16 lamps and 5,000 switches, a
 route then takes 0.5 ms, and a deal by par or its refusal under 20 ms.
 
 The wand takes about as long as `solve`, or a few times that when it's refused as impossible or has two
@@ -177,11 +177,15 @@ it, since freed memory is kept for reuse.
 - The wand fails with `UnknownLamp` just when its lamp isn't on the board. It fails with `Impossible`
   just when the lamp has to change, and no presses flip that lamp alone. The `stuck_lamps` then include
   that lamp, and every switch flips an even number of them.
-- If the wand sets a lamp, it can set it straight back, and the game is then just as it was.
+- If the wand sets a lamp, it can set it straight back, and the game then has the lamps, the hints and
+  the way home that it had.
+- If any uses of the wand, with any routes between them, leave the lamps as they were, the next route
+  is no longer than the way that the game remembered at first.
 - `deal` succeeds for just the lengths from 1 to `max_presses()`, which is the number of switches that
   aren't redundant. Its puzzle isn't solved already, and takes exactly that many hints.
 - A route turns the lamps off, is in ascending order and has no switch twice. Asking for one changes
-  nothing but the way that the game remembers.
+  nothing but the way that the game remembers, and its count of routes. That a route from a tiny
+  board's table reaches home is checked on every call, and one that didn't would be a panic.
 - A route that's called shortest can't be beaten. If one or two presses solve the position, the route
   is a shortest one. Any route of three presses or fewer is called shortest.
 - A route is no longer than the way that the game remembers, and then becomes that way. A press adds
@@ -207,7 +211,10 @@ and `random` keep their claims, and that work on several cores has a plain loop'
 
 **Only tested:**
 - All of `difficulty`. It agrees with trying every set of switches, on boards of up to nine, and with a
-  plain search of the same redundant switches on boards of up to 1,600.
+  plain search of the same redundant switches on boards of up to 1,600. On boards of up to 8 lamps and
+  90 switches, every position's rating and route are compared with a plain search of all positions.
+- That copies of a switch change no rating, route or refusal for too many shortcuts, on boards of up
+  to 40 lamps, and which boards an effort covers.
 - That a route is no longer than the rating, that it's called shortest wherever the rating is exact,
   and which of several shortest solutions it is. It's compared with trying every set of switches, on
   boards of up to ten, and with plain searches on larger ones.
@@ -235,5 +242,6 @@ and `random` keep their claims, and that work on several cores has a plain loop'
 algebra/model.stet describes the equations as a plain table of Bools, plan.stet shows that a step of
 the elimination keeps that table sound, and answers.stet shows what a finished one says about a
 position. The rest of algebra/ is proved to hold just that table's bits, with its lemmas in
-algebra/proofs/. There, redundant.stet and routes.stet show why a shortest route can't be beaten. None
-of this is compiled. A first `stet prove` takes a few minutes.
+algebra/proofs/. There, redundant.stet and routes.stet show why a shortest route can't be beaten, and
+distances.stet and positions.stet do the same for a tiny board. None of this is compiled. A first
+`stet prove` takes a few minutes.

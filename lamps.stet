@@ -11,7 +11,7 @@ import ./algebra/pars
 import ./algebra/routes
 import ./algebra/shortcuts { are_covered, most_needed }
 import ./algebra/solution { Solution }
-import ./algebra/solver { Solver, ranks_add_up }
+import ./algebra/solver { Solver, are_presses, ranks_add_up, ranks_flip }
 import ./algebra/wires { Miswired, Wiring, can_turn_off, is_wirable, turns_off }
 
 // Why a description of a board was refused.
@@ -196,6 +196,14 @@ pub fn Board.max_presses(self) -> Size {
   proof @solver.has_essential_if_wired()
   proof @solver.count_of_essential()
   @solver.essential.size
+}
+
+// Without redundant switches, a position has only one way home.
+fn Board.has_redundant(self) -> Bool {
+  claim result
+    or every switch in 0..@switch_count() { not wires.is_redundant(@wiring.switches, switch) }
+
+  @max_presses() < @switch_count()
 }
 
 // Deals a puzzle that takes exactly `presses` hints to solve, from 1 to `max_presses()`. All such
@@ -403,7 +411,9 @@ pub type Game {
   // However the game began, and whatever has been pressed, its solution turns its lamps off.
   claim @board.solver.solves(@solution.presses, @lit)
     and @lit.size == bits.words_for(@board.lamp_count)
-  claim @way.size == bits.words_for(@board.switch_count())
+  claim are_presses(@way, @board.switch_count())
+  claim @visits.is_empty() or @board.has_redundant()
+  claim every _, visit in @visits { are_presses(visit.way, @board.switch_count()) }
 
 // What a game's fields were when the wand left a position.
 data Visit { way: List<u64>, routes_asked: Int }
@@ -467,10 +477,19 @@ pub fn Game.set_lamp(edit self, lamp: Int, lit: Bool) fails UnknownLamp | Imposs
   claim if fails UnknownLamp { lamp: unknown } { unknown == lamp }
   claim if fails Impossible { stuck_lamps } { @board.are_stuck(stuck_lamps, [lamp]) }
   claim if fails or is_already_so { identical(self, old self) }
-  claim identical(@board, old @board)
+  claim identical(@board, old @board) and @routes_asked == old @routes_asked
   claim if succeeds { bits.holds(@lit, lamp) == lit }
   claim every other: Int {
     other == lamp or bits.holds(@lit, other) == bits.holds(old @lit, other)
+  }
+
+  claim @knows_as_much_as(old self)
+  claim (old @visits).has(@lit) or @way == old @way
+
+  // So setting the lamp straight back restores the way.
+  claim if @lit != old @lit and @board.has_redundant() { @has_just_left(old @lit, old @way) }
+  claim every way: List<u64> {
+    if @lit != old @lit and (old self).has_just_left(@lit, way) { @way == way }
   }
 
   if not (0 <= lamp < @board.lamp_count) { fail UnknownLamp { lamp } }
@@ -478,10 +497,32 @@ pub fn Game.set_lamp(edit self, lamp: Int, lit: Bool) fails UnknownLamp | Imposs
 
   // Solutions add up as positions do, so the change can be solved just if this lamp alone can.
   change = @board.start([lamp]).solution.presses
+  @note_way()
+  @flip_lamp(lamp, change)
+  @recall_way()
+}
 
-  // Without redundant switches, a position has only one way home.
-  if @board.max_presses() < @board.switch_count() {
+// Keeps the way home of a position that the wand is about to leave.
+fn Game.note_way(edit self) {
+  claim never panics
+  claim @is_like(old self) and @knows_as_much_as(old self)
+
+  if @board.has_redundant() {
     @visits[@lit] = Visit { way: @way, routes_asked: @routes_asked }
+  }
+}
+
+// Takes the solution for that lamp alone.
+fn Game.flip_lamp(edit self, lamp: Size, change: [u64]) {
+  proved require lamp < @board.lamp_count and are_presses(change, @board.solver.essential.size)
+  proved require every each: Int {
+    ranks_flip(@board.solver.wiring(), @board.solver.essential, change, each) == (each == lamp)
+  }
+
+  claim never panics
+  claim identical(self, Game { ..old self, lit: @lit, solution: @solution })
+  claim every each: Int {
+    bits.holds(@lit, each) == (bits.holds(old @lit, each) != (each == lamp))
   }
 
   bits.flip(edit @lit, lamp)
@@ -493,22 +534,66 @@ pub fn Game.set_lamp(edit self, lamp: Int, lit: Bool) fails UnknownLamp | Imposs
     old @solution.presses,
     change,
   )
-  @recall_way()
 }
 
 // Goes back to the way that the game had when it left this position, unless a route has been asked
 // for since, and the way that it has now is shorter.
 fn Game.recall_way(edit self) {
+  claim never panics
+  claim identical(self, Game { ..old self, way: @way })
+  claim @visits.has(@lit) or @way == old @way
+  claim if @visits.get(@lit) is some(visit) and visit.routes_asked == @routes_asked {
+    @way == visit.way
+  }
+
+  claim every earlier: [Int] {
+    if @visits.get(@lit) is some(visit) and @is_marked_by(visit.way, earlier) {
+      any way: [Int] { way.size <= earlier.size and @remembers(way) }
+    }
+  }
+
   visit = @visits.get(@lit) else return
-  if visit.routes_asked == @routes_asked
-      or bits.count(@presses_of(visit.way)) <= bits.count(@presses_of(@way)) {
+  if visit.routes_asked == @routes_asked or @presses_of(visit.way).size <= @presses_of(@way).size {
     @way = visit.way
   }
 }
 
-// Returns all of a way's presses, with a bit for each switch.
-fn Game.presses_of(self, way: [u64]) -> List<u64> {
-  routes.by_way_of(@board.solver, @solution, bits.numbers_in(way))
+// Returns all of a way's presses, in ascending order.
+fn Game.presses_of(self, way: [u64]) -> List<Int> {
+  proved require are_presses(way, @board.switch_count())
+  claim never panics
+  claim @is_marked_by(way, result) and bits.is_ascending(result)
+  claim every other: [Int] {
+    if @is_marked_by(way, other) { result.size <= other.size }
+  }
+
+  row = completed(@board.solver, @solution, way)
+  presses = @switches_in(row)
+  proof routes.ascending_are_pressed(presses)
+  prove every other: [Int] {
+    if @is_marked_by(way, other) { routes.length_of(row) <= other.size }
+  } by {
+    if @is_marked_by(way, other) { routes.is_no_longer(@board.solver, @solution, row, other) }
+  }
+
+  presses
+}
+
+// Returns the solution that has a way's redundant switches, with a bit for each switch.
+fn completed(solver: Solver, solution: Solution, way: [u64]) -> List<u64> {
+  proved require are_presses(solution.presses, solver.essential.size)
+    and are_presses(way, solver.wiring().size)
+  claim never panics
+  claim routes.does_as(solver, result, solution)
+  claim every switch in 0..solver.wiring().size {
+    if wires.is_redundant(solver.wiring(), switch) {
+      bits.holds(result, switch) == bits.holds(way, switch)
+    }
+  }
+
+  marked = bits.numbers_in(way)
+  proof routes.ascending_are_pressed(marked)
+  routes.by_way_of(solver, solution, marked)
 }
 
 // Returns the switch to press next, or none if the lamps are all off.
@@ -582,6 +667,8 @@ pub fn Game.route(edit self, effort: Effort = default_effort) -> Route {
     if (old self).remembers(way) { result.switches.size <= way.size }
   }
 
+  claim @knows_as_much_as(old self)
+
   route = @best_route(effort)
   @remember(route.switches)
   @routes_asked += 1
@@ -603,6 +690,7 @@ fn Game.best_route(self, effort: Effort) -> Route {
 
   solver = @board.solver
   if solver.distances_at(effort) is some(known) {
+    proof solver.sums_tell_solutions(known.all_steps(), @solution.presses, @lit)
     return Route { switches: known.shortest(@solution.presses), is_shortest: true }
   }
 
@@ -613,15 +701,8 @@ fn Game.best_route(self, effort: Effort) -> Route {
   }
 
   remembered = @presses_of(@way)
-  prove every way: [Int] {
-    if @remembers(way) { routes.length_of(remembered) <= way.size }
-  } by {
-    if @remembers(way) { routes.is_no_longer(solver, @solution, remembered, way) }
-  }
-
   rated = routes.as_rated(solver, @solution, shortcuts, effort)
-  switches =
-    @switches_in(if bits.count(rated) < bits.count(remembered) { rated } else { remembered })
+  switches = if bits.count(rated) < remembered.size { @switches_in(rated) } else { remembered }
 
   // Two presses won't do, so three can't be beaten.
   Route { switches, is_shortest: switches.size <= 3 }
@@ -631,6 +712,7 @@ fn Game.switches_in(self, row: [u64]) -> List<Int> {
   proved require routes.does_as(@board.solver, row, @solution)
   claim @is_solved_by(result) and bits.is_ascending(result)
   claim result.size == routes.length_of(row)
+  claim every switch: Int { result.has(switch) == bits.holds(row, switch) }
 
   switches = bits.numbers_in(row)
   proof routes.list_is_like_row(@board.solver, @solution, row, switches)
@@ -639,6 +721,8 @@ fn Game.switches_in(self, row: [u64]) -> List<Int> {
 
 // Takes presses that turn the lamps off as the way home.
 fn Game.remember(edit self, presses: [Int]) {
+  proved require every switch in presses { 0 <= switch < @board.switch_count() }
+
   @way = routes.without_pairs(presses, @board.switch_count())
 }
 
@@ -733,12 +817,51 @@ spec fn Game.needs_at_least(self, count: Int) -> Bool {
 }
 
 // These presses are the way home that the game has in mind, in any order and perhaps with repeats.
-pub spec fn Game.remembers(self, way: [Int]) -> Bool {
-  @is_solved_by(way) and every switch in 0..@board.switch_count() {
-    if wires.is_redundant(@board.wiring.switches, switch) {
-      bits.holds(@way, switch) == wires.is_pressed(way, switch)
+pub spec fn Game.remembers(self, way: [Int]) -> Bool { @is_marked_by(@way, way) }
+
+// These presses turn the lamps off, and their redundant switches are those of the row.
+spec fn Game.is_marked_by(self, row: [u64], presses: [Int]) -> Bool {
+  @is_solved_by(presses) and @board.have_same_redundant(row, presses)
+}
+
+spec fn Board.have_same_redundant(self, row: [u64], presses: [Int]) -> Bool {
+  every switch in 0..@switch_count() {
+    if wires.is_redundant(@wiring.switches, switch) {
+      bits.holds(row, switch) == wires.is_pressed(presses, switch)
     }
   }
+}
+
+pub spec fn Game.position(self) -> List<u64> { @lit }
+
+// The game has this way home in mind, for its own position or one that the wand has left.
+pub spec fn Game.knows(self, position: List<u64>, way: [Int]) -> Bool {
+  if position == @lit { return @remembers(way) }
+
+  turns_off(@board.wiring.switches, way, position)
+    and (not @board.has_redundant()
+      or (@visits.get(position) is some(visit) and @board.have_same_redundant(visit.way, way)))
+}
+
+// The wand left this position with this way, and no route has been asked for since.
+spec fn Game.has_just_left(self, position: List<u64>, way: List<u64>) -> Bool {
+  @visits.get(position) is some(visit) and visit.way == way and visit.routes_asked == @routes_asked
+}
+
+// For every way that the earlier game knew, this one knows one that's no longer.
+spec fn Game.knows_as_much_as(self, earlier: Game) -> Bool {
+  every position: List<u64> {
+    every known: [Int] {
+      if earlier.knows(position, known) {
+        any way: [Int] { way.size <= known.size and @knows(position, way) }
+      }
+    }
+  }
+}
+
+// The games differ only in what they know of other positions.
+pub spec fn Game.is_like(self, other: Game) -> Bool {
+  identical(self, Game { ..other, visits: @visits })
 }
 
 spec fn Game.remembers_hints(self) -> Bool {
@@ -753,11 +876,11 @@ spec fn Game.are_lamps_off(self) -> Bool {
 
 spec fn has_number(numbers: [Int], number: Int) -> Bool { numbers.has(number) }
 
-// Games that remember the same redundant switches are the same if their lamps are.
+// On one board, a game's lamps decide its position and its solution.
 internal proof fn Game.is_told_by_lamps(self, other: Game) {
-  require identical(self, Game { ..other, lit: @lit, solution: @solution })
+  require identical(@board, other.board)
   require every lamp: Int { bits.holds(@lit, lamp) == bits.holds(other.lit, lamp) }
-  claim identical(self, other)
+  claim @lit == other.lit and identical(@solution, other.solution)
 
   bits.same_bits_are_equal(@lit, other.lit)
   @board.solver.has_one_solution(@solution.presses, other.solution.presses, @lit)

@@ -47,16 +47,47 @@ pub fn follow_routes(edit game: Game, first_effort: Effort, turns: [(Size, Effor
   first_length
 }
 
-// If the wand sets a lamp, it can set it straight back, and then the game is just as it was. That
-// includes the way that it remembers, so its next route is the same too.
+// If the wand sets a lamp, it can set it straight back, and then the game has the lamps and hints
+// that it had. It remembers the same way home, so its next route is the same too.
 pub fn set_lamp_and_undo(edit game: Game, lamp: Int, lit: Bool) {
   require 0 <= lamp < game.board.lamp_count
   claim terminates
   claim never panics
-  claim succeeds and identical(game, old game)
+  claim succeeds and game.is_like(old game)
 
   was_lit = game.is_lit(lamp)
   game.set_lamp(lamp, lit) catch _ { return }
   game.set_lamp(lamp, was_lit)
   proof game.is_told_by_lamps(old game)
+}
+
+pub type Move = set_lamp(lamp: Int, lit: Bool) | route(Effort)
+
+// If uses of the wand, with any routes between them, end with the lamps as they were, then the next
+// route is no longer than the way that the game remembered at first. This returns its length.
+pub fn route_after_wand(edit game: Game, moves: [Move], effort: Effort) -> Size {
+  claim terminates
+  claim every first: [Int] {
+    if (old game).remembers(first) and game.position() == (old game).position() {
+      result <= first.size
+    }
+  }
+
+  for move in moves {
+    invariant identical(game.board, (old game).board)
+    invariant every first: [Int] {
+      if (old game).remembers(first) {
+        any way: [Int] {
+          way.size <= first.size and game.knows((old game).position(), way)
+        }
+      }
+    }
+
+    match move {
+      :set_lamp(lamp, lit) => game.set_lamp(lamp, lit) catch _ {}
+      :route(any_effort) => { _ = game.route(any_effort) }
+    }
+  }
+
+  game.route(effort).switches.size
 }

@@ -24,6 +24,10 @@ pub fn by_way_of(solver: Solver, solution: Solution, presses: [Int]) -> List<u64
   var rest = copy solution
   for at, switch in presses {
     invariant every earlier in presses[..at] { 0 <= earlier < solver.wiring().size }
+    invariant if are_presses(solution.presses, solver.essential.size) {
+      are_presses(rest.presses, solver.essential.size)
+    }
+
     invariant every lamp: Int {
       ranks_flip(solver.wiring(), solver.essential, rest.presses, lamp)
         == (ranks_flip(solver.wiring(), solver.essential, solution.presses, lamp)

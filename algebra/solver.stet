@@ -6,7 +6,7 @@
 // No `pub` function in this folder has a `proved require`, since every game's release would then
 // have to prove the whole elimination again. Those that need one are `internal`.
 
-part proofs/solver, proofs/verdicts, proofs/choice, proofs/redundant
+part proofs/solver, proofs/verdicts, proofs/choice, proofs/redundant, proofs/positions
 
 import parallel
 import ./answers { unpacked }
@@ -54,6 +54,7 @@ pub type Solver {
   claim are_ranks(@echelon.model, @essential, @pivots, @echelon.model.wiring.size)
   claim @effects.size == @echelon.model.wiring.size
     and every switch, effect in @effects { is_effect(@echelon.model, @essential, effect, switch) }
+  claim if @distances is some(known) { are_steps(known.all_steps(), @effects, @essential.size) }
   claim are_parity_sets(@echelon.model, @parity_sets)
   claim if @has_all_parity_sets { cover_all_lamps(@echelon.model, @parity_sets) }
 
@@ -150,7 +151,9 @@ pub fn Solver.new(board: Wiring) -> Solver {
 }
 
 fn distances_if_needed(count: Size, effects: [Effect], shortcuts: Shortcuts) -> Distances? {
-  if count > distances.most_essential or shortcuts.are_within(count) { return none }
+  claim if result is some(known) { are_steps(known.all_steps(), effects, count) }
+
+  if not (1 <= count <= distances.most_essential) or shortcuts.are_within(count) { return none }
 
   steps = effects.map(effect => match effect {
     :essential(rank) => Position(1) << rank
@@ -314,6 +317,8 @@ pub inline fn Solver.is_redundant(self, switch: Size) -> Bool {
 
 // Returns the board's distances, if it has them and the effort allows for them.
 pub fn Solver.distances_at(self, effort: Size) -> read Distances? {
+  claim if result is some(known) { @has_steps(known.all_steps()) }
+
   if effort < @essential.size { return none }
   @distances
 }
@@ -335,6 +340,13 @@ pub fn Solver.shortcut_switches(self, limit: Size) -> List<Int> {
 
   var switches = List<Int>(), earlier = Set<List<u64>>()
   for switch, effect in @effects {
+    invariant bits.is_ascending(switches)
+      and every each: Int { switches.has(each) == (each < switch and @is_shortcut(each)) }
+
+    invariant every parts: List<u64> {
+      earlier.has(parts) == any each in 0..switch { @is_compound_of(each, parts) }
+    }
+
     if switches.size == limit { break }
     if effect is :redundant(equivalent) and could_help(equivalent, edit earlier) {
       switches.push(switch)
