@@ -569,7 +569,6 @@ fn Game.presses_of(self, way: [u64]) -> List<Int> {
 
   row = completed(@board.solver, @solution, way)
   presses = @switches_in(row)
-  proof routes.ascending_are_pressed(presses)
   prove every other: [Int] {
     if @is_marked_by(way, other) { routes.length_of(row) <= other.size }
   } by {

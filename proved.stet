@@ -74,7 +74,6 @@ pub fn route_after_wand(edit game: Game, moves: [Move], effort: Effort) -> Size 
   }
 
   for move in moves {
-    invariant identical(game.board, (old game).board)
     invariant every first: [Int] {
       if (old game).remembers(first) {
         any way: [Int] {

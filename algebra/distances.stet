@@ -41,8 +41,8 @@ pub fn Distances.new(essential_count: Size, take steps: List<Position>) -> Dista
   var last_shortcut = List<Size?>.filled(size, none)
   proof hints_obey_triangle(fewest)
   for switch, step in steps {
-    invariant fewest.size == size and entry(fewest, 0) == 0 and obeys_triangle(fewest)
-    invariant are_single_presses(fewest, steps[..switch])
+    // The table can't be beaten by presses of the switches so far.
+    invariant obeys_triangle(fewest) and are_single_presses(fewest, steps[..switch])
 
     if fewest[step] > 1 { allow(switch, step, edit fewest, edit last_shortcut) }
   }
@@ -55,8 +55,6 @@ simd fn allow(switch: Size, step: Position, edit fewest: [u8], edit last_shortcu
   claim is_allowed_below(fewest, old fewest, step, fewest.size) and obeys_triangle(fewest)
 
   for block in 0..fewest.size / block_size {
-    invariant is_allowed_below(fewest, old fewest, step, block * block_size)
-
     helped = helped_in(block, step, fewest)
     proof helped_as_before(fewest, old fewest, step, block, helped)
     bits.each_in_word(helped, lane => {

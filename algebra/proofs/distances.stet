@@ -84,9 +84,6 @@ proof fn source_is_as_before(
   claim if is_helped(before, step, position) {
     entry(now, position ^ step) == entry(before, position ^ step)
   }
-
-  sum_is_in_table(before.size, position, step)
-  prove (position ^ step) ^ step == position by bits
 }
 
 proof fn helped_as_before(now: [u8], before: [u8], step: Position, block: Int, mask: u64) {
@@ -97,28 +94,12 @@ proof fn helped_as_before(now: [u8], before: [u8], step: Position, block: Int, m
     if position / block_size == block {
       has_bit(mask, position - block * block_size) == is_helped(before, step, position)
     }
-  } by {
-    if position / block_size == block {
-      prove in_block(block, position - block * block_size) == position
-      source_is_as_before(now, before, step, position, block * block_size)
-    }
   }
 }
 
 proof fn sum_is_in_table(size: Int, one: Position, other: Position) {
   require is_table_size(size), one < size, other < size
   claim one ^ other < size
-}
-
-proof fn triangle(fewest: [u8], one: Position, other: Position) {
-  require obeys_triangle(fewest), one < fewest.size, other < fewest.size
-  claim entry(fewest, one ^ other) <= entry(fewest, one) + entry(fewest, other)
-
-  unfold obeys_triangle(fewest)
-}
-
-proof fn ones_obey_triangle(one: Position, other: Position) {
-  claim (one ^ other).count_ones() <= one.count_ones() + other.count_ones() by bits
 }
 
 proof fn hints_obey_triangle(fewest: [u8]) {
@@ -128,21 +109,6 @@ proof fn hints_obey_triangle(fewest: [u8]) {
   }
 
   claim obeys_triangle(fewest)
-
-  prove every one: Position {
-    every other: Position {
-      if one < fewest.size and other < fewest.size {
-        entry(fewest, one ^ other) <= entry(fewest, one) + entry(fewest, other)
-      }
-    }
-  } by {
-    if one < fewest.size and other < fewest.size {
-      sum_is_in_table(fewest.size, one, other)
-      ones_obey_triangle(one, other)
-    }
-  }
-
-  unfold obeys_triangle(fewest)
 }
 
 proof fn step_keeps_one_triangle(fewest: [u8], step: Position, one: Position, other: Position) {
@@ -156,10 +122,6 @@ proof fn step_keeps_one_triangle(fewest: [u8], step: Position, one: Position, ot
   prove (one ^ step) ^ other == (one ^ other) ^ step by bits
   prove one ^ (other ^ step) == (one ^ other) ^ step by bits
   prove (one ^ step) ^ (other ^ step) == one ^ other by bits
-  triangle(fewest, one, other)
-  triangle(fewest, one ^ step, other)
-  triangle(fewest, one, other ^ step)
-  triangle(fewest, one ^ step, other ^ step)
 }
 
 proof fn step_keeps_triangle(after: [u8], before: [u8], step: Position) {
@@ -174,13 +136,8 @@ proof fn step_keeps_triangle(after: [u8], before: [u8], step: Position) {
       }
     }
   } by {
-    if one < after.size and other < after.size {
-      sum_is_in_table(before.size, one, other)
-      step_keeps_one_triangle(before, step, one, other)
-    }
+    if one < after.size and other < after.size { step_keeps_one_triangle(before, step, one, other) }
   }
-
-  unfold obeys_triangle(after)
 }
 
 proof fn Distances.cannot_be_beaten(self, presses: [Int]) {
@@ -192,6 +149,5 @@ proof fn Distances.cannot_be_beaten(self, presses: [Int]) {
     earlier = presses[..presses.size - 1]
     @cannot_be_beaten(earlier)
     sum_is_in_table(@fewest.size, sum_of(@steps, earlier), @steps.get(last) else 0)
-    triangle(@fewest, sum_of(@steps, earlier), @steps.get(last) else 0)
   }
 }

@@ -43,9 +43,6 @@ proof fn Solver.sum_flips_as_listed(self, steps: [Position], presses: [Int]) {
     earlier = presses[..presses.size - 1]
     before = row_for(distances.sum_of(steps, earlier))
     @sum_flips_as_listed(steps, earlier)
-    prove every rank: Int {
-      holds(row, rank) == (holds(before, rank) != has_bit(steps[last], rank))
-    }
 
     match @effects[last] {
       :essential(rank) => one_rank_adds_its_switch(@wiring(), @essential, before, row, rank)
@@ -57,7 +54,6 @@ proof fn Solver.sum_flips_as_listed(self, steps: [Position], presses: [Int]) {
         @essential.size,
         rank => holds(row, rank) and wires.flips(@wiring(), item_at(@essential, rank), lamp),
       )
-      unfold ranks_flip(@wiring(), @essential, row, lamp)
     }
   }
 }
