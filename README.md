@@ -106,8 +106,9 @@ and on `ring(6)` none. That depends on the board and not on the position, so
   for the puzzle as it was dealt.
 - Setting a lamp and straight away setting it back leaves the same lamps, hints and route.
 - You can show routes, hints and ratings in between, and the route is then no longer than it would have
-  been if the wand had never been picked up. That goes for several lamps too, set back in reverse order
-  or any other. **A press in between ends that promise,** so keep a copy of the game to undo past one.
+  been without the wand, which means without the routes in between too. That goes for several lamps as
+  well, set back in reverse order or any other. **A press in between ends that promise,** so keep a copy
+  of the game to undo past one.
 - For that, a game on a board with redundant switches keeps a bit for each lamp and each switch, for
   every position that the wand has left. The next press frees them.
 
