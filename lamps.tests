@@ -81,5 +81,16 @@ test "a copy of a game is played separately" {
   expect game.is_solved() and not saved.is_solved()
 }
 
+test "a board with no lamps is always solved, and has no lamp to set and no par to deal" {
+  board = Board.new(0, [[], []])
+  var game = board.start([])
+  expect game.is_solved()
+  game.press(1)
+  expect game.is_solved() and game.difficulty(0) == :exactly(0)
+  expect game.route(0) == Route { switches: [], is_shortest: true }
+  expect game.set_lamp(0, lit: each(true, false)) fails UnknownLamp { lamp: 0 }
+  expect board.deal_par(1, 1) fails NoSuchPuzzle { presses: 1, max_presses: 0 }
+}
+
 expect "{UnknownSwitch { switch: 7 }}" == "switch 7 isn't on the board"
 expect "{Impossible { stuck_lamps: [0, 1] }}" == "no presses turn off all of the lamps [0, 1]"

@@ -40,6 +40,16 @@ test "a board with copies deals the puzzle that it always has, at any effort tha
   expect board.deal_par(6, 7, 1) fails TooManyShortcuts { shortcuts: 2 }
 }
 
+test "a copy can be pressed, and the hint and the route are then its original" {
+  var game = doubled_grid(5).start([])
+  game.press(13)
+  expect game.lit_lamps() == [1, 5, 6, 7, 11] and game.hint() == 12
+  expect game.route() == shortest([12])
+  expect game.difficulty(0) == :at_most(1) and game.difficulty(2) == :exactly(1)
+  game.press(13)
+  expect game.is_solved()
+}
+
 // Returns the number in a refusal for too many shortcuts, or none for any other answer.
 fn shortcuts_refused(board: Board, effort: Size) -> Size? {
   _ = board.deal_par(1, 1, effort) catch e {

@@ -34,6 +34,35 @@ test "16 lamps are rated exactly, among thousands of switches" {
   expect all.difficulty() == :exactly(4) and all.route() == shortest([0, 1, 5, 3684])
 }
 
+test "16 lamps are dealt by par from an effort of 16, and the way is remembered at none" {
+  board = boards.tangle(16, 5000, 5, 1)
+  expect board.deal_par(3, 1, 15) fails TooManyShortcuts { shortcuts: 2976 }
+
+  var game = board.deal_par(3, 1, 16)
+  expect game.lit_lamps() == [0, 3, 4, 6, 7, 8, 15]
+  expect game.route(0) == shortest([0, 40, 2139])
+}
+
+test "a tiny board's shortest route is remembered at less effort, but isn't known to be shortest" {
+  var game = boards.tangle(10, 50, 3, 1).start([0, 1, 2, 3, 4, 5, 6, 7, 8, 9])
+  expect game.difficulty(0) == :at_most(8) and game.difficulty(9) == :at_most(4)
+  expect game.difficulty(10) == :exactly(4)
+  expect game.route(0) == Route { switches: [1, 2, 3, 5, 6, 7, 8, 10], is_shortest: false }
+  expect game.route(10) == shortest([0, 1, 9, 13])
+  expect game.route(0) == Route { switches: [0, 1, 9, 13], is_shortest: false }
+}
+
+// With four shortcuts they're combined, and with five the board has a table.
+test "the same effort covers a board of four lamps, with four shortcuts or with five" {
+  (shortcuts, route) = each((4, shortest([4, 6])), (5, shortest([3, 8])))
+  switches: List<List<Int>> = [[0], [1], [2], [3], [0, 1], [1, 2], [2, 3], [0, 3], [0, 1, 2]]
+  board = Board.new(4, switches[..4 + shortcuts])
+  var game = board.start([0, 1, 2, 3])
+  expect game.difficulty(3) == :at_most(2) and game.difficulty(4) == :exactly(2)
+  expect game.route(4) == route
+  expect board.deal_par(2, 1, 3) fails TooManyShortcuts { shortcuts }
+}
+
 type Count = Int where 1 <= it <= 8
 type Many = Int where 1 <= it <= 90
 

@@ -1,7 +1,7 @@
 import parallel
 import random
 import ../boards
-import ../lamps { Board, Game, Impossible, Route, UnknownLamp }
+import ../lamps { Board, Game, Impossible, Route, UnknownLamp, UnknownSwitch }
 import ../reference/plain
 import ../reference/wirings { Style }
 
@@ -126,6 +126,25 @@ test "the way that the wand brings back outlasts a later press" {
   game.set_lamp(0, lit: true)
   game.press(395)
   expect game.route().switches == short_way[1..]
+}
+
+test "the short way home outlasts refusals, and setting a lamp as it is" {
+  var game = game_with_short_way()
+  game.set_lamp(0, lit: false)
+  _ = game.route()
+  expect game.press(400) fails UnknownSwitch { switch: 400 }
+  expect game.set_lamp(200, lit: true) fails UnknownLamp { lamp: 200 }
+  game.set_lamp(0, lit: false)
+  game.set_lamp(0, lit: true)
+  expect game.route().switches == short_way
+}
+
+test "a press between two uses of the wand is added to the way, if no route is asked for" {
+  var game = game_with_short_way()
+  game.set_lamp(0, lit: false)
+  game.press(7)
+  game.set_lamp(0, lit: true)
+  expect game.route() == Route { switches: [7, 395, 396, 397, 398, 399], is_shortest: false }
 }
 
 test "a better way that's found while a lamp is changed is kept" {
