@@ -1,6 +1,4 @@
-fn wiring_of(board: Board) -> List<List<Int>> {
-  List.filled_by(board.switch_count(), switch => board.lamps_of(switch))
-}
+import ./support/readback { wiring_of }
 
 test "a grid's switches stop at its edges" {
   expect wiring_of(grid(3, 2))

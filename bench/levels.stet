@@ -8,6 +8,7 @@ import random { Rng }
 import ../boards
 import ../lamps { Board }
 import ../reference/wirings
+import ../support/readback { wiring_of }
 
 const puzzle_count = 20
 const wander_count = 500
@@ -26,10 +27,6 @@ data Times {
 fn level(name: Str, lamp_count: Size, take switches: List<List<Int>>, edit rng: Rng) -> Level {
   positions = List.filled_by(position_count, _ => wirings.subset(lamp_count, 0.5, edit rng))
   Level { name, lamp_count, switches, positions }
-}
-
-fn wiring_of(board: Board) -> List<List<Int>> {
-  List.filled_by(board.switch_count(), switch => board.lamps_of(switch))
 }
 
 fn levels(edit rng: Rng) -> List<Level> {

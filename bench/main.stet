@@ -4,18 +4,8 @@ import random
 import ../boards
 import ../lamps { Board, Impossible, NoPuzzleFound }
 import ../reference/wirings { Style }
-
-// Returns the best time of five. `work` returns a number so that it can't be optimized away.
-fn best_time<E>(work: fn() -> Int fails E) -> Duration fails E {
-  var best = 1h
-  for _ in 0..5 {
-    start = Clock.monotonic()
-    if work() < 0 { panic("a count was negative") }
-    best = min(best, Clock.monotonic() - start)
-  }
-
-  best
-}
+import ../support/readback { wiring_of }
+import ../support/timing { best_time }
 
 fn print_row(name: Str, cells: [Text]) {
   Console.print(name.pad_end(32) + cells.map(cell => cell.pad_start(12)).join(""))
@@ -84,7 +74,7 @@ fn main() {
   ])
   for side in [5, 71] {
     grid = boards.grid(side, side)
-    time_board("grid", grid.lamp_count, List.filled_by(side * side, at => grid.lamps_of(at)))
+    time_board("grid", grid.lamp_count, wiring_of(grid))
   }
 
   var rng = random.new(1)

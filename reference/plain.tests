@@ -1,3 +1,5 @@
+import ./wirings { lamps_in }
+
 expect after_presses(3, [[0, 1], [1, 2]], [0], [0, 1, 0]) == [0, 1, 2]
 
 test "the earliest switches are the ones that get pressed" {
@@ -13,8 +15,6 @@ expect solutions_with([0], [2], [none, none, [0, 1]]) == [[0], [1, 2]]
 expect fewest_with(4, [0, 1, 2], [[0, 1]]) == 2
 expect stuck_lamps(4, [[0, 1], [2, 3]], [1, 2]) == [0, 1]
 expect stuck_lamps(4, [[0, 1], [2, 3]], [2, 3]) is none
-
-fn lamps_in(bits: Int) -> List<Int> { [0, 1, 2].filter(lamp => ((bits >> lamp) & 1) == 1) }
 
 test "elimination agrees with trying everything, on every board of three lamps and switches" {
   for wiring in 0..512 {

@@ -53,6 +53,9 @@ pub fn fan(shortcut_count: Size) -> List<List<Int>> {
   alone + alone[1..].map(lamps => [0] + lamps)
 }
 
+// Returns those of the first three lamps whose bits are set, so that counting tries every set.
+pub fn lamps_in(bits: Int) -> List<Int> { [0, 1, 2].filter(lamp => ((bits >> lamp) & 1) == 1) }
+
 // Returns each number below `limit` with this probability.
 pub fn subset(limit: Size, probability: F64, edit rng: Rng) -> List<Int> {
   numbers_where(limit, _ => rng.chance(probability))

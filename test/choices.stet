@@ -3,15 +3,11 @@
 
 import random { Rng }
 import ../boards
-import ../lamps { Board, Difficulty, Impossible, NoPuzzleFound }
+import ../lamps { Board, Difficulty, NoPuzzleFound }
 import ../reference/plain
 import ../reference/wirings { Style }
-
-data Mismatch { what: Text }
-
-fn check(holds: Bool, what: Str) {
-  if not holds { fail Mismatch { what } }
-}
+import ../support/checks { Mismatch, check }
+import ../support/readback { stuck_lamps, wiring_of }
 
 fn check_choices(board: Board, switches: [List<Int>], edit rng: Rng) {
   sums = plain.sums_of_earlier(board.lamp_count, switches)
@@ -48,11 +44,6 @@ fn check_choices(board: Board, switches: [List<Int>], edit rng: Rng) {
   check(board.is_solvable(handmade) == (stuck is none), "the verdict")
 }
 
-fn stuck_lamps(board: Board, lit: [Int]) -> List<Int>? {
-  _ = board.start(lit) catch Impossible(reason) { return reason.stuck_lamps }
-  none
-}
-
 // Each redundant switch has to change the hints just as the plain sum of earlier ones would.
 fn check_redundant(board: Board, sums: [List<Int>?]) {
   for switch, sum in sums {
@@ -69,7 +60,7 @@ fn check_redundant(board: Board, sums: [List<Int>?]) {
 }
 
 fn check_pars(board: Board, pars: [Size]) {
-  switches = List.filled_by(board.switch_count(), switch => board.lamps_of(switch))
+  switches = wiring_of(board)
   sums = plain.sums_of_earlier(board.lamp_count, switches)
   for seed, par in pars {
     lit = plain.deal_par(board.lamp_count, switches, sums, par, seed)
@@ -109,10 +100,6 @@ fn main() {
     boards.crosses(35, 35),
   ] {
     Console.print("a regular board, with {board.lamp_count} lamps")
-    check_choices(
-      board,
-      List.filled_by(board.switch_count(), switch => board.lamps_of(switch)),
-      edit rng,
-    )
+    check_choices(board, wiring_of(board), edit rng)
   }
 }

@@ -5,12 +5,7 @@ import random { Rng }
 import ../lamps { Board, Impossible }
 import ../reference/plain
 import ../reference/wirings { Style }
-
-data Mismatch { what: Text }
-
-fn check(holds: Bool, what: Str) {
-  if not holds { fail Mismatch { what } }
-}
+import ../support/checks { Mismatch, check }
 
 fn check_game(board: Board, switches: [List<Int>], edit rng: Rng) {
   var game = board.deal(board.max_presses() / 2, rng.below(1000))

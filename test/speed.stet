@@ -6,20 +6,13 @@
 import random
 import ../lamps { Board, Impossible, NoPuzzleFound }
 import ../reference/wirings { Style }
+import ../support/timing { best_time }
 
 data TooSlow { what: Text, time: Duration }
 
-// Takes the best of a few runs. `work` returns a count so that it can't be optimized away.
 fn check_time<E>(what: Str, limit: Duration, work: fn() -> Int fails E) fails E | TooSlow {
-  var best = 1h
-  for _ in 0..5 {
-    start = Clock.monotonic()
-    if work() < 0 { panic("a count was negative") }
-    best = min(best, Clock.monotonic() - start)
-    if best <= limit { return }
-  }
-
-  fail TooSlow { what, time: best }
+  time = best_time(work, good_enough: limit)
+  if time > limit { fail TooSlow { what, time } }
 }
 
 // This board has as many shortcuts as the default effort covers, and each has thousands of parts.

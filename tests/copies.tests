@@ -3,13 +3,14 @@ import ../boards
 import ../lamps { Board, NoPuzzleFound, NoSuchPuzzle, Route, TooManyShortcuts }
 import ../reference/plain
 import ../reference/wirings { Style }
+import ../support/readback { wiring_of }
 
 fn shortest(take switches: List<Int>) -> Route { Route { switches, is_shortest: true } }
 
 // A square grid whose switch n has become 2n and 2n + 1.
 fn doubled_grid(side: Size) -> Board {
   grid = boards.grid(side, side)
-  Board.new(grid.lamp_count, List.filled_by(grid.switch_count() * 2, at => grid.lamps_of(at / 2)))
+  Board.new(grid.lamp_count, wiring_of(grid).flat_map(lamps => List.filled(2, lamps)))
 }
 
 test "copies of switches don't spoil a rating or a route" {

@@ -2,9 +2,10 @@
 
 import random
 import ../boards
-import ../lamps { Board, Impossible }
+import ../lamps { Board }
 import ../reference/plain
-import ../reference/wirings { Style }
+import ../reference/wirings { Style, lamps_in }
+import ../support/readback { stuck_lamps }
 
 type Count = Int where 0 <= it <= 140
 
@@ -23,16 +24,11 @@ fn expect_plain_answers(style: Style, lamp_count: Size, switch_count: Size, seed
     expect board.solve(lit) == expected
     expect board.is_solvable(lit) == (expected is not none)
     if expected is none {
-      stuck = stuck_lamps(board, lit)
+      stuck = stuck_lamps(board, lit) else panic("an impossible game was started")
       expect plain.shows_impossible(stuck, switches, lit)
       expect stuck == plain.stuck_lamps(lamp_count, switches, lit)
     }
   }
-}
-
-fn stuck_lamps(board: Board, lit: [Int]) -> List<Int> {
-  _ = board.start(lit) catch Impossible(reason) { return reason.stuck_lamps }
-  panic("an impossible game was started")
 }
 
 test "random boards get the plain answers" (
@@ -59,8 +55,6 @@ test "a lamp that no switch flips is impossible to turn off, however many there 
   board = Board.new(lamp_count, [[0]])
   for lamp in 0..lamp_count { expect board.is_solvable([lamp]) == (lamp == 0) }
 }
-
-fn lamps_in(bits: Int) -> List<Int> { [0, 1, 2].filter(lamp => ((bits >> lamp) & 1) == 1) }
 
 test "every board of three lamps and four switches gets the plain answers" {
   for wiring in 0..4096 {

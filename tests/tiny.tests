@@ -5,6 +5,7 @@ import ../boards
 import ../lamps { Board, NoPuzzleFound, Route, TooManyShortcuts }
 import ../reference/plain
 import ../reference/wirings { Style }
+import ../support/readback { wiring_of }
 
 fn shortest(take switches: List<Int>) -> Route { Route { switches, is_shortest: true } }
 
@@ -93,7 +94,7 @@ test "at an effort of its most presses, every position of a tiny board gets the 
 test "it's the most presses that count, and no more than 16 of them" {
   most = each(15, 16, 17)
   tangle = boards.tangle(most, 200, 3, 1)
-  board = Board.new(2000, List.filled_by(200, at => tangle.lamps_of(at).map(lamp => lamp * 100)))
+  board = Board.new(2000, wiring_of(tangle).map(lamps => lamps.map(lamp => lamp * 100)))
   expect board.max_presses() == most
 
   game = board.deal(9, 1)

@@ -4,6 +4,7 @@ import ../boards
 import ../lamps { Board, Game, Impossible, Route, UnknownLamp, UnknownSwitch }
 import ../reference/plain
 import ../reference/wirings { Style }
+import ../support/readback { wiring_of }
 
 fn shortest(take switches: List<Int>) -> Route { Route { switches, is_shortest: true } }
 
@@ -188,7 +189,7 @@ data Memory { way: List<Int>, left: Map<List<Int>, Left> = Map() }
 data Left { way: List<Int>, is_before_a_route: Bool = false }
 
 fn Memory.follow_wand(edit self, board: Board, from: [Int], lamp: Int) {
-  switches = List.filled_by(board.switch_count(), switch => board.lamps_of(switch))
+  switches = wiring_of(board)
   hints = plain.solve(board.lamp_count, switches, [lamp]) else panic("it can't change alone")
   @left[from.list()] = Left { way: plain.without_pairs(switches.size, @way) }
   @way = plain.without_pairs(switches.size, @way + hints)
