@@ -1,16 +1,18 @@
 import random
+import ./helpers { LowEffort, Puzzle, shortest }
 import ../boards
 import ../lamps { Board, NoPuzzleFound, NoSuchPuzzle, Route, TooManyShortcuts }
-import ../reference/plain
 import ../reference/wirings { Style }
 import ../support/readback { wiring_of }
-
-fn shortest(take switches: List<Int>) -> Route { Route { switches, is_shortest: true } }
 
 // A square grid whose switch n has become 2n and 2n + 1.
 fn doubled_grid(side: Size) -> Board {
   grid = boards.grid(side, side)
   Board.new(grid.lamp_count, wiring_of(grid).flat_map(lamps => List.filled(2, lamps)))
+}
+
+test "copies of a switch, and switches that do nothing, take no effort" {
+  expect Board.new(2, [[0], [0], [], [1], [1]]).start([0, 1]).difficulty(0) == :exactly(2)
 }
 
 test "copies of switches don't spoil a rating or a route" {
@@ -64,31 +66,29 @@ fn shortcuts_refused(board: Board, effort: Size) -> Size? {
 }
 
 type Count = Int where 1 <= it <= 40
-type Effort = Int where 0 <= it <= 10
 
 test "wherever copies are listed, they change no rating, route or refusal" (
   style: Style,
   lamp_count: Count,
   switch_count: Count,
-  effort: Effort,
+  effort: LowEffort,
   seed: Int,
 ) {
   var rng = random.new(seed)
-  switches = wirings.wiring(style, lamp_count, switch_count, edit rng)
+  puzzle = Puzzle.draw(style, lamp_count, switch_count, :about_half, edit rng)
 
   // A copy may list its lamps in another order. `places` has the originals' new numbers.
   var padded = List<List<Int>>(), places = List<Int>()
-  for switch, lamps in switches {
+  for switch, lamps in puzzle.switches {
     places.push(padded.size)
     padded.push(lamps)
     for earlier in wirings.numbers_below(switch + 1, rng.below(5), edit rng) {
-      padded.push(switches[earlier].reversed())
+      padded.push(puzzle.switches[earlier].reversed())
     }
   }
 
-  lit = plain.after_presses(lamp_count, switches, [], wirings.subset(switch_count, 0.5, edit rng))
-  var game = Board.new(lamp_count, switches).start(lit)
-  var with_copies = Board.new(lamp_count, padded).start(lit)
+  var game = puzzle.start()
+  var with_copies = Board.new(lamp_count, padded).start(puzzle.lit)
   expect with_copies.difficulty(effort) == game.difficulty(effort)
   expect shortcuts_refused(with_copies.board, effort) == shortcuts_refused(game.board, effort)
 

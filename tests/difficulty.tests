@@ -1,4 +1,5 @@
 import random
+import ./helpers { LowEffort, Puzzle }
 import ../boards
 import ../lamps { Board }
 import ../reference/plain
@@ -14,10 +15,10 @@ test "difficulty is the length of the shortest solution, or an honest limit on i
   seed: Int,
 ) {
   var rng = random.new(seed)
-  switches = wirings.wiring(style, lamp_count, switch_count, edit rng)
-  lit = plain.after_presses(lamp_count, switches, [], wirings.subset(switch_count, 0.5, edit rng))
-  fewest = plain.fewest_presses(lamp_count, switches, lit) else panic("it was made by presses")
-  game = Board.new(lamp_count, switches).start(lit)
+  puzzle = Puzzle.draw(style, lamp_count, switch_count, :about_half, edit rng)
+  fewest = plain.fewest_presses(lamp_count, puzzle.switches, puzzle.lit)
+    else panic("it was made by presses")
+  game = puzzle.start()
 
   expect game.difficulty() == :exactly(fewest)
 
@@ -35,31 +36,28 @@ test "difficulty is the length of the shortest solution, or an honest limit on i
 }
 
 type Larger = Int where 1 <= it <= 80
-type Effort = Int where 0 <= it <= 12
 
 test "a limited search finds what a plain one does with the same shortcuts" (
   style: Style,
   lamp_count: Larger,
   switch_count: Larger,
-  effort: Effort,
+  effort: LowEffort,
   seed: Int,
 ) {
   var rng = random.new(seed)
-  switches = wirings.wiring(style, lamp_count, switch_count, edit rng)
-  presses = wirings.subset(switch_count, rng.float(), edit rng)
-  lit = plain.after_presses(lamp_count, switches, [], presses)
-  solution = plain.solve(lamp_count, switches, lit) else panic("it was made by presses")
-  sums = plain.sums_of_earlier(lamp_count, switches)
+  puzzle = Puzzle.draw(style, lamp_count, switch_count, :any_share, edit rng)
+  sums = plain.sums_of_earlier(lamp_count, puzzle.switches)
   shortcuts = plain.shortcuts(sums)
   is_tiny = sums.count(sum => sum is none) <= min(effort, 16)
   fewest = if is_tiny {
-    (plain.all_shortest(lamp_count, switches).get(lit) else panic("it was made by presses")).size
+    solution_of = plain.all_shortest(lamp_count, puzzle.switches)
+    (solution_of.get(puzzle.lit) else panic("it was made by presses")).size
   } else {
-    plain.fewest_with(switch_count, solution, shortcuts.first_items(effort))
+    plain.fewest_with(switch_count, puzzle.plain_solution(), shortcuts.first_items(effort))
   }
 
-  is_exact = is_tiny or shortcuts.size <= effort or lit.is_empty()
-  expect Board.new(lamp_count, switches).start(lit).difficulty(effort)
+  is_exact = is_tiny or shortcuts.size <= effort or puzzle.lit.is_empty()
+  expect puzzle.start().difficulty(effort)
     == if is_exact { :exactly(fewest) } else { :at_most(fewest) }
 }
 
@@ -82,10 +80,6 @@ test "a search combines 16 shortcuts, unless it's asked for more" {
 test "a game can ask for all of its switches to be tried" {
   board = boards.ring(99)
   expect board.deal(6, 7).difficulty(board.switch_count()) == :exactly(6)
-}
-
-test "copies of a switch, and switches that do nothing, take no effort" {
-  expect Board.new(2, [[0], [0], [], [1], [1]]).start([0, 1]).difficulty(0) == :exactly(2)
 }
 
 test "no puzzle on the classic board takes more than 15 presses" (seed: Int) {

@@ -1,6 +1,7 @@
 import random
+import ./helpers { shortest }
 import ../boards
-import ../lamps { Board, NoPuzzleFound, NoSuchPuzzle, Route, TooManyShortcuts }
+import ../lamps { Board, NoPuzzleFound, NoSuchPuzzle, TooManyShortcuts }
 import ../reference/plain
 import ../reference/wirings { Style }
 
@@ -114,7 +115,7 @@ test "a refusal counts every shortcut, even beyond what any effort covers" {
 test "a board without redundant switches deals its highest par at no effort" (seed: Int) {
   var game = boards.grid(3, 3).deal_par(9, seed, 0)
   expect game.lit_lamps() == [0, 2, 4, 6, 8]
-  expect game.route() == Route { switches: [0, 1, 2, 3, 4, 5, 6, 7, 8], is_shortest: true }
+  expect game.route() == shortest([0, 1, 2, 3, 4, 5, 6, 7, 8])
 }
 
 test "copies of switches, and switches that do nothing, don't make a par hard to find" {

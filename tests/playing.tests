@@ -2,9 +2,9 @@
 
 import parallel
 import random
+import ./helpers { Puzzle }
 import ../boards
 import ../lamps { Board, Game }
-import ../reference/plain
 import ../reference/wirings { Style }
 
 type Count = Int where 1 <= it <= 100
@@ -25,10 +25,8 @@ test "hints are the plain ones wherever the player wanders, and they end with th
   seed: Int,
 ) {
   var rng = random.new(seed)
-  switches = wirings.wiring(style, lamp_count, switch_count, edit rng)
-  scramble = wirings.subset(switch_count, 0.5, edit rng)
-  var lit = plain.after_presses(lamp_count, switches, [], scramble)
-  var game = Board.new(lamp_count, switches).start(lit)
+  var puzzle = Puzzle.draw(style, lamp_count, switch_count, :about_half, edit rng)
+  var game = puzzle.start()
 
   for move in moves {
     switch = match move {
@@ -37,10 +35,10 @@ test "hints are the plain ones wherever the player wanders, and they end with th
     }
 
     game.press(switch)
-    lit = plain.after_presses(lamp_count, switches, lit, [switch])
-    expect game.lit_lamps() == lit and game.is_solved() == lit.is_empty()
-    expect lamps_that_are_lit(game) == lit
-    solution = plain.solve(lamp_count, switches, lit) else panic("a press made it impossible")
+    puzzle.press(switch)
+    expect game.lit_lamps() == puzzle.lit and game.is_solved() == puzzle.lit.is_empty()
+    expect lamps_that_are_lit(game) == puzzle.lit
+    solution = puzzle.plain_solution()
     expect game.hint() == solution.first() and game.hints_left() == solution.size
   }
 
@@ -48,10 +46,10 @@ test "hints are the plain ones wherever the player wanders, and they end with th
     expect not game.is_solved()
     switch = game.hint() else panic("the hints ran out")
     game.press(switch)
-    lit = plain.after_presses(lamp_count, switches, lit, [switch])
+    puzzle.press(switch)
   }
 
-  expect lit.is_empty() and game.lit_lamps().is_empty()
+  expect puzzle.lit.is_empty() and game.lit_lamps().is_empty()
   expect game.is_solved() and game.hint() is none
 }
 

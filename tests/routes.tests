@@ -1,4 +1,5 @@
 import random
+import ./helpers { LowEffort, Puzzle, shortest }
 import ../boards
 import ../lamps { Board, Game, Impossible, NotASolution, Route, UnknownLamp, UnknownSwitch }
 import ../reference/plain
@@ -6,9 +7,6 @@ import ../reference/wirings { Style }
 
 type Count = Int where 0 <= it <= 10
 type Larger = Int where 1 <= it <= 150
-type Effort = Int where 0 <= it <= 10
-
-fn shortest(take switches: List<Int>) -> Route { Route { switches, is_shortest: true } }
 
 fn all_lit(board: Board) -> Game {
   board.start(List.filled_by(board.lamp_count, lamp => Int(lamp)))
@@ -33,14 +31,14 @@ test "the route is the first shortest solution, if the rating is exact or two pr
   seed: Int,
 ) {
   var rng = random.new(seed)
-  switches = wirings.wiring(style, lamp_count, switch_count, edit rng)
-  lit = plain.after_presses(lamp_count, switches, [], wirings.subset(switch_count, 0.5, edit rng))
-  best = plain.shortest(lamp_count, switches, lit) else panic("it was made by presses")
-  started = Board.new(lamp_count, switches).start(lit)
+  puzzle = Puzzle.draw(style, lamp_count, switch_count, :about_half, edit rng)
+  best =
+    plain.shortest(lamp_count, puzzle.switches, puzzle.lit) else panic("it was made by presses")
+  started = puzzle.start()
   for effort in List.filled_by(10, effort => Size(effort)) + [any_effort] {
     var game = copy started
     route = game.route(effort)
-    expect_sound(route, game, switches, effort)
+    expect_sound(route, game, puzzle.switches, effort)
     if route.is_shortest { expect route.switches.size == best.size }
     if game.difficulty(effort) is :exactly(_) or best.size <= 2 { expect route == shortest(best) }
   }
@@ -50,22 +48,19 @@ test "on a larger board, the route is as good as any that uses the same shortcut
   style: Style,
   lamp_count: Larger,
   extra_switches: Count,
-  effort: Effort,
+  effort: LowEffort,
   seed: Int,
 ) {
   var rng = random.new(seed)
-  switches = wirings.wiring(style, lamp_count, lamp_count + extra_switches, edit rng)
-  presses = wirings.subset(switches.size, rng.float(), edit rng)
-  lit = plain.after_presses(lamp_count, switches, [], presses)
-  solution = plain.solve(lamp_count, switches, lit) else panic("it was made by presses")
-  sums = plain.sums_of_earlier(lamp_count, switches)
+  puzzle = Puzzle.draw(style, lamp_count, lamp_count + extra_switches, :any_share, edit rng)
+  sums = plain.sums_of_earlier(lamp_count, puzzle.switches)
   shortcuts = plain.shortcut_switches(sums)
-  solutions = plain.solutions_with(solution, shortcuts.first_items(effort), sums)
+  solutions = plain.solutions_with(puzzle.plain_solution(), shortcuts.first_items(effort), sums)
   best = solutions.min_by(each => (each.size, each[..])) else panic("the plain one is among them")
 
-  var game = Board.new(lamp_count, switches).start(lit)
+  var game = puzzle.start()
   route = game.route(effort)
-  expect_sound(route, game, switches, effort)
+  expect_sound(route, game, puzzle.switches, effort)
   expect route.switches.size <= best.size
   if shortcuts.size <= effort { expect route == shortest(best) }
 }
@@ -121,21 +116,20 @@ test "two presses are found at no effort, among many that do the same" (
   seed: Int,
 ) {
   var rng = random.new(seed)
-  switches = wirings.wiring(style, lamp_count, 40, edit rng)
-  lit = plain.after_presses(lamp_count, switches, [], wirings.numbers_below(40, count, edit rng))
+  puzzle = Puzzle.draw(style, lamp_count, 40, :count(count), edit rng)
   tries = List.filled_by(40 * 40, at => plain.without_pairs(40, [at / 40, at % 40]))
     + List.filled_by(40, switch => plain.without_pairs(40, [switch]))
   first = tries
-      .filter(presses => plain.after_presses(lamp_count, switches, lit, presses).is_empty())
+      .filter(presses => puzzle.is_solved_by(presses))
       .min_by(presses => (presses.size, presses[..]))
     else panic("it was made by presses")
 
-  var game = Board.new(lamp_count, switches).start(lit)
+  var game = puzzle.start()
   expect game.route(0) == shortest(first)
 }
 
 // A number picks a switch, whatever the size of the board or the route.
-type Move = press(u8) | follow(u8) | ask(Effort) | press_unknown
+type Move = press(u8) | follow(u8) | ask(LowEffort) | press_unknown
 type Moves = List<Move> where it.size <= 30
 
 test "a route is never longer than the last, with the presses since, and following it gets home" (
@@ -146,11 +140,8 @@ test "a route is never longer than the last, with the presses since, and followi
   seed: Int,
 ) {
   var rng = random.new(seed)
-  switches = wirings.wiring(style, lamp_count, switch_count, edit rng)
-  scramble = wirings.numbers_below(switch_count, 6, edit rng)
-  lit = plain.after_presses(lamp_count, switches, [], scramble)
-  var game = Board.new(lamp_count, switches).start(lit)
-  var way = plain.solve(lamp_count, switches, lit) else panic("it was made by presses")
+  puzzle = Puzzle.draw(style, lamp_count, switch_count, :count(6), edit rng)
+  var game = puzzle.start(), way = puzzle.plain_solution()
 
   for move in moves {
     switch = match move {
@@ -158,7 +149,7 @@ test "a route is never longer than the last, with the presses since, and followi
       :follow(pick) => way.get(Int(pick) % max(way.size, 1)) else continue
       :ask(effort) => {
         route = game.route(effort)
-        expect_sound(route, game, switches, effort)
+        expect_sound(route, game, puzzle.switches, effort)
         expect route.switches.size <= way.size
         way = route.switches
         continue
@@ -173,7 +164,7 @@ test "a route is never longer than the last, with the presses since, and followi
     way = plain.without_pairs(switch_count, way + [switch])
   }
 
-  expect game.hint() == plain.solve(lamp_count, switches, game.lit_lamps())?.first()
+  expect game.hint() == plain.solve(lamp_count, puzzle.switches, game.lit_lamps())?.first()
   for left in reverse 0..=way.size {
     route = game.route(rng.below(4))
     expect route.switches.size <= left
@@ -245,18 +236,14 @@ test "a game starts with just the presses that solve it, and its route is no lon
   seed: Int,
 ) {
   var rng = random.new(seed)
-  switches = wirings.wiring(style, lamp_count, switch_count, edit rng)
-  presses = wirings.numbers_below(switch_count, count, edit rng)
-  lit = plain.after_presses(lamp_count, switches, [], presses)
-  board = Board.new(lamp_count, switches)
-
-  var game = board.start_with(lit, presses)
-  expect game.lit_lamps() == lit and game.hint() == board.start(lit).hint()
+  puzzle = Puzzle.draw(style, lamp_count, switch_count, :count(count), edit rng)
+  var game = puzzle.start_with_presses()
+  expect game.lit_lamps() == puzzle.lit and game.hint() == puzzle.start().hint()
   route = game.route(0)
-  expect_sound(route, game, switches, 0)
-  expect route.switches.size <= plain.without_pairs(switch_count, presses).size
+  expect_sound(route, game, puzzle.switches, 0)
+  expect route.switches.size <= plain.without_pairs(switch_count, puzzle.presses).size
 
-  if not switches[presses[0]].is_empty() {
-    expect board.start_with(lit, presses[1..]) fails NotASolution {}
+  if not puzzle.switches[puzzle.presses[0]].is_empty() {
+    expect game.board.start_with(puzzle.lit, puzzle.presses[1..]) fails NotASolution {}
   }
 }

@@ -1,6 +1,7 @@
 // The package's solutions and verdicts, against those of a plain elimination.
 
 import random
+import ./helpers { Puzzle }
 import ../boards
 import ../lamps { Board }
 import ../reference/plain
@@ -11,22 +12,20 @@ type Count = Int where 0 <= it <= 140
 
 fn expect_plain_answers(style: Style, lamp_count: Size, switch_count: Size, seed: Int) {
   var rng = random.new(seed)
-  switches = wirings.wiring(style, lamp_count, switch_count, edit rng)
-  board = Board.new(lamp_count, switches)
+  puzzle = Puzzle.draw(style, lamp_count, switch_count, :about_half, edit rng)
+  board = puzzle.board()
 
   // One position can be solved, one differs from it by a lamp or so, and one is anything at all.
-  presses = wirings.subset(switch_count, 0.5, edit rng)
-  reachable = plain.after_presses(lamp_count, switches, [], presses)
-  nearly = reachable + wirings.numbers_below(lamp_count, 1, edit rng)
-  expect board.is_solvable(reachable)
-  for lit in [reachable, nearly, wirings.subset(lamp_count, 0.5, edit rng)] {
-    expected = plain.solve(lamp_count, switches, lit)
+  nearly = puzzle.lit + wirings.numbers_below(lamp_count, 1, edit rng)
+  expect board.is_solvable(puzzle.lit)
+  for lit in [puzzle.lit, nearly, wirings.subset(lamp_count, 0.5, edit rng)] {
+    expected = plain.solve(lamp_count, puzzle.switches, lit)
     expect board.solve(lit) == expected
     expect board.is_solvable(lit) == (expected is not none)
     if expected is none {
       stuck = stuck_lamps(board, lit) else panic("an impossible game was started")
-      expect plain.shows_impossible(stuck, switches, lit)
-      expect stuck == plain.stuck_lamps(lamp_count, switches, lit)
+      expect plain.shows_impossible(stuck, puzzle.switches, lit)
+      expect stuck == plain.stuck_lamps(lamp_count, puzzle.switches, lit)
     }
   }
 }

@@ -1,13 +1,12 @@
 // Boards with few positions, however many switches they have.
 
 import random
+import ./helpers { shortest }
 import ../boards
 import ../lamps { Board, NoPuzzleFound, Route, TooManyShortcuts }
 import ../reference/plain
 import ../reference/wirings { Style }
 import ../support/readback { wiring_of }
-
-fn shortest(take switches: List<Int>) -> Route { Route { switches, is_shortest: true } }
 
 test "an effort that reaches a tiny board's most presses deals by par" {
   board = boards.tangle(10, 50, 3, 1)

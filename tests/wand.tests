@@ -1,12 +1,11 @@
 import parallel
 import random
+import ./helpers { Puzzle, shortest }
 import ../boards
 import ../lamps { Board, Game, Impossible, Route, UnknownLamp, UnknownSwitch }
 import ../reference/plain
 import ../reference/wirings { Style }
 import ../support/readback { wiring_of }
-
-fn shortest(take switches: List<Int>) -> Route { Route { switches, is_shortest: true } }
 
 fn follow_hints(edit game: Game) {
   for _ in 0..game.hints_left() { game.press(game.hint() else panic("the hints ran out")) }
@@ -207,11 +206,9 @@ test "among presses and routes, the wand does as a plain list of lamps says" (
   seed: Int,
 ) {
   var rng = random.new(seed)
-  switches = wirings.wiring(style, lamp_count, switch_count, edit rng)
-  board = Board.new(lamp_count, switches)
-  var memory = Memory { way: wirings.numbers_below(switch_count, 6, edit rng) }
-  var lit = plain.after_presses(lamp_count, switches, [], memory.way)
-  var game = board.start_with(lit, memory.way)
+  var puzzle = Puzzle.draw(style, lamp_count, switch_count, :count(6), edit rng)
+  var game = puzzle.start_with_presses(), memory = Memory { way: puzzle.presses }
+  board = game.board
 
   for move in moves {
     before = route_of(game)
@@ -219,26 +216,26 @@ test "among presses and routes, the wand does as a plain list of lamps says" (
       :press(pick) => {
         switch = Int(pick) % switch_count
         game.press(switch)
-        lit = plain.after_presses(lamp_count, switches, lit, [switch])
+        puzzle.press(switch)
         memory = Memory { way: memory.way + [switch] }
       }
       :set(pick, is_lit) => {
         lamp = Int(pick) % lamp_count
-        wanted = plain.with_lamp(lamp_count, lit, lamp, is_lit)
-        if plain.stuck_lamps(lamp_count, switches, wanted) is some(stuck_lamps) {
+        wanted = plain.with_lamp(lamp_count, puzzle.lit, lamp, is_lit)
+        if plain.stuck_lamps(lamp_count, puzzle.switches, wanted) is some(stuck_lamps) {
           expect game.set_lamp(lamp, is_lit) fails Impossible { stuck_lamps }
         } else {
           game.set_lamp(lamp, is_lit)
-          if wanted != lit {
-            memory.follow_wand(board, lit, lamp)
-            lit = wanted
+          if wanted != puzzle.lit {
+            memory.follow_wand(board, puzzle.lit, lamp)
+            puzzle.lit = wanted
           }
         }
       }
       :flip_and_undo(pick) => {
         lamp = Int(pick) % lamp_count
         if not board.is_solvable([lamp]) { continue }
-        for is_lit in [not lit.has(lamp), lit.has(lamp)] {
+        for is_lit in [not puzzle.lit.has(lamp), puzzle.lit.has(lamp)] {
           memory.follow_wand(board, game.lit_lamps(), lamp)
           game.set_lamp(lamp, is_lit)
         }
@@ -251,11 +248,11 @@ test "among presses and routes, the wand does as a plain list of lamps says" (
       }
     }
 
-    solution = plain.solve(lamp_count, switches, lit) else panic("a move made it impossible")
-    expect game.lit_lamps() == lit and game.is_solved() == lit.is_empty()
+    solution = puzzle.plain_solution()
+    expect game.lit_lamps() == puzzle.lit and game.is_solved() == puzzle.lit.is_empty()
     expect game.hint() == solution.first() and game.hints_left() == solution.size
-    expect game.difficulty(3) == board.start(lit).difficulty(3)
-    expect route_of(game) == route_of(board.start_with(lit, memory.way))
+    expect game.difficulty(3) == board.start(puzzle.lit).difficulty(3)
+    expect route_of(game) == route_of(board.start_with(puzzle.lit, memory.way))
   }
 
   follow_hints(edit game)
@@ -273,10 +270,8 @@ test "when the wand brings a position back, its route is no longer than it was" 
   seed: Int,
 ) {
   var rng = random.new(seed)
-  switches = wirings.wiring(style, lamp_count, lamp_count * 3, edit rng)
-  way = wirings.numbers_below(switches.size, rng.below(8), edit rng)
-  board = Board.new(lamp_count, switches)
-  var game = board.start_with(plain.after_presses(lamp_count, switches, [], way), way)
+  puzzle = Puzzle.draw(style, lamp_count, lamp_count * 3, :count(rng.below(8)), edit rng)
+  var game = puzzle.start_with_presses()
   lamps = wirings.numbers_below(lamp_count, wand_count, edit rng)
 
   var length_at = Map<List<Int>, Int>()
@@ -288,7 +283,7 @@ test "when the wand brings a position back, its route is no longer than it was" 
     lamp = lamps[rng.below(wand_count)]
     game.set_lamp(lamp, not game.is_lit(lamp)) catch Impossible(_) { continue }
     route = route_of(game).switches
-    expect plain.after_presses(lamp_count, switches, game.lit_lamps(), route).is_empty()
+    expect plain.after_presses(lamp_count, puzzle.switches, game.lit_lamps(), route).is_empty()
     if length_at.get(game.lit_lamps()) is some(length) { expect route.size <= length }
 
     var undone = copy game
@@ -298,7 +293,7 @@ test "when the wand brings a position back, its route is no longer than it was" 
 }
 
 // Returns the route after the wand has been tried on some lamps of a game.
-fn route_after_wand(began: Game, seed: Int) -> Route {
+fn route_after_random_settings(began: Game, seed: Int) -> Route {
   var game = copy began, rng = random.new(seed)
   for lamp in wirings.numbers_below(game.board.lamp_count, 20, edit rng) {
     game.set_lamp(lamp, lit: rng.chance(0.5)) catch Impossible(_) {}
@@ -310,7 +305,7 @@ fn route_after_wand(began: Game, seed: Int) -> Route {
 test "wands that are used at the same time affect neither the board nor its other games" {
   shared_game = boards.grid(11, 11).deal(30, 1)
   seeds = List.filled_by(16, seed => Int(seed))
-  expect parallel.map(seeds, seed => route_after_wand(shared_game, seed))
-    == seeds.map(seed => route_after_wand(boards.grid(11, 11).deal(30, 1), seed))
+  expect parallel.map(seeds, seed => route_after_random_settings(shared_game, seed))
+    == seeds.map(seed => route_after_random_settings(boards.grid(11, 11).deal(30, 1), seed))
   expect shared_game.lit_lamps() == shared_game.board.deal(30, 1).lit_lamps()
 }
