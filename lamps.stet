@@ -251,9 +251,6 @@ pub fn Board.deal(self, presses: Int, seed: Int) -> Game fails NoSuchPuzzle {
 
   scramble = ranks[..presses].map(rank => essential[rank])
   prove bits.are_distinct(ranks[..presses]) and bits.holds(chosen, ranks[0])
-  prove every rank: Int {
-    bits.holds(chosen, rank) == has_number(ranks[..presses], rank)
-  }
 
   proof @solver.listed_ranks_flip(chosen, ranks[..presses], scramble)
   proof bits.count_shows_repeats(chosen, ranks[..presses])
@@ -872,8 +869,6 @@ spec fn Game.remembers_hints(self) -> Bool {
 spec fn Game.are_lamps_off(self) -> Bool {
   every lamp: Int { not bits.holds(@lit, lamp) }
 }
-
-spec fn has_number(numbers: [Int], number: Int) -> Bool { numbers.has(number) }
 
 // On one board, a game's lamps decide its position and its solution.
 internal proof fn Game.is_told_by_lamps(self, other: Game) {

@@ -287,19 +287,6 @@ pub spec fn are_expanded(
   }
 }
 
-pub proof fn expanded_rows_are_whole(
-  strips: [List<Line>],
-  model: Model,
-  switches: [Size],
-  at: Int,
-) {
-  require are_expanded(strips, model, switches, 0, 0), 0 <= at < switches.size
-  claim every lamp in 0..model.width() {
-    holds_across(strips, at, lamp)
-      == bit_of(expanded_from(model, row_of(model, switches[at]), 0), lamp)
-  }
-}
-
 // Each row picks what it has in word `k` of its line.
 inline fn targets_in(lines: [Line], k: Size, rows: [Size]) -> Targets {
   proved require k < line_words

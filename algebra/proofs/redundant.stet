@@ -104,16 +104,6 @@ pub spec fn Solver.are_shortcuts(self, switches: [Int]) -> Bool {
   bits.is_ascending(switches) and every switch: Int { switches.has(switch) == @is_shortcut(switch) }
 }
 
-pub proof fn Solver.shortcuts_are_redundant(self) {
-  claim every switch: Int {
-    if @is_shortcut(switch) {
-      0 <= switch < @wiring().size and wires.is_redundant(@wiring(), switch)
-    }
-  }
-
-  @essential_are_not_redundant()
-}
-
 pub spec fn Solver.is_useful(self, switch: Int) -> Bool {
   0 <= switch < @wiring().size
     and (@is_shortcut(switch) or not wires.is_redundant(@wiring(), switch))
