@@ -10,7 +10,7 @@ import ./algebra/near
 import ./algebra/pars
 import ./algebra/routes
 import ./algebra/shortcuts { are_covered, most_needed }
-import ./algebra/solution { Solution }
+import ./algebra/hints { Hints }
 import ./algebra/solver { Solver, are_presses, ranks_add_up, ranks_flip }
 import ./algebra/wires { Miswired, Wiring, can_turn_off, is_wirable, turns_off }
 
@@ -254,8 +254,8 @@ pub fn Board.deal(self, presses: Int, seed: Int) -> Game fails NoSuchPuzzle {
 
   proof @solver.listed_ranks_flip(chosen, ranks[..presses], scramble)
   proof bits.count_shows_repeats(chosen, ranks[..presses])
-  game = @game(@flipped_by(scramble), Solution.of(chosen))
-  proof @solver.is_empty_when_off(game.solution.presses, game.lit)
+  game = @game(@flipped_by(scramble), Hints.of(chosen))
+  proof @solver.is_empty_when_off(game.hints.presses, game.lit)
   prove game.is_solved_by(scramble)  // The presses that lit the lamps turn them off again.
   game
 }
@@ -284,8 +284,8 @@ pub fn Board.deal_par(self, par: Int, seed: Int, effort: Effort = default_effort
 
   presses = pars.find(@solver, shortcuts, par, seed) else fail NoPuzzleFound { par }
   lit = @flipped_by(presses.map(switch => Size(switch)))
-  solution = @solver.solve(lit) else panic("presses made an impossible position")
-  var game = @game(lit, solution)
+  hints = @solver.solve(lit) else panic("presses made an impossible position")
+  var game = @game(lit, hints)
 
   // The search trusts the rating, which isn't proved, so the route has the last word.
   route = game.best_route(effort)
@@ -326,13 +326,13 @@ pub fn Board.start(self, lit: [Int]) -> Game fails UnknownLamp | Impossible {
   }
 
   position = @position(lit)
-  solution = @solver.solve(position) else {
+  hints = @solver.solve(position) else {
     stuck_lamps = @solver.stuck_lamps(position)
     proof count_same(stuck_lamps, lamp => bits.holds(position, lamp), lamp => lit.has(lamp))
     fail Impossible { stuck_lamps }
   }
 
-  @game(position, solution)
+  @game(position, hints)
 }
 
 // Starts a game that remembers `presses` as its way home, so that a saved game or a handmade level
@@ -390,11 +390,11 @@ fn Board.position(self, lit: [Int]) -> List<u64> fails UnknownLamp {
   }
 }
 
-// A puzzle that's being played. It keeps its solution up to date, so a hint needs no elimination.
+// A puzzle that's being played. It keeps its hints up to date, so they need no elimination.
 pub type Game {
   pub readonly board: Board,
   lit: List<u64>,
-  solution: Solution,
+  hints: Hints,
 
   // The way home that it remembers, with a bit for each switch. Only the redundant switches are
   // kept up to date, since they decide the rest. So a row of zeros stands for the hints.
@@ -405,8 +405,8 @@ pub type Game {
   visits: Map<List<u64>, Visit> = Map(),
   routes_asked: Int = 0,
 }
-  // However the game began, and whatever has been pressed, its solution turns its lamps off.
-  claim @board.solver.solves(@solution.presses, @lit)
+  // However the game began, and whatever has been pressed, its hints turn its lamps off.
+  claim @board.solver.solves(@hints.presses, @lit)
     and @lit.size == bits.words_for(@board.lamp_count)
   claim are_presses(@way, @board.switch_count())
   claim @visits.is_empty() or @board.has_redundant()
@@ -416,10 +416,10 @@ pub type Game {
 data Visit { way: List<u64>, routes_asked: Int }
 
 // Makes a game that remembers its hints as the way home.
-inline fn Board.game(self, take lit: List<u64>, take solution: Solution) -> Game {
-  proved require @solver.solves(solution.presses, lit) and lit.size == bits.words_for(@lamp_count)
+inline fn Board.game(self, take lit: List<u64>, take hints: Hints) -> Game {
+  proved require @solver.solves(hints.presses, lit) and lit.size == bits.words_for(@lamp_count)
 
-  Game { board: self, lit, solution, way: bits.zeros(@switch_count()) }
+  Game { board: self, lit, hints, way: bits.zeros(@switch_count()) }
 }
 
 // Presses any switch, whether or not it was the hint. A second press undoes the first.
@@ -451,10 +451,10 @@ pub fn Game.press(edit self, switch: Int) fails UnknownSwitch {
 
   @board.wiring.switches[switch].flip_in(edit @lit)
   if @board.solver.is_redundant(switch) { bits.flip(edit @way, switch) }
-  @board.solver.follow_press(edit @solution, switch)
+  @board.solver.follow_press(edit @hints, switch)
   if not @visits.is_empty() { @visits = Map() }
-  proof if old @solution.first is some(rank) and @board.solver.essential[rank] == switch {
-    bits.count_without(old @solution.presses, @solution.presses, rank)
+  proof if old @hints.first is some(rank) and @board.solver.essential[rank] == switch {
+    bits.count_without(old @hints.presses, @hints.presses, rank)
   }
 }
 
@@ -492,8 +492,8 @@ pub fn Game.set_lamp(edit self, lamp: Int, lit: Bool) fails UnknownLamp | Imposs
   if not (0 <= lamp < @board.lamp_count) { fail UnknownLamp { lamp } }
   if @is_lit(lamp) == lit { return }
 
-  // Solutions add up as positions do, so the change can be solved just if this lamp alone can.
-  change = @board.start([lamp]).solution.presses
+  // Hints add up as positions do, so the change can be solved just if this lamp alone can.
+  change = @board.start([lamp]).hints.presses
   @note_way()
   @flip_lamp(lamp, change)
   @recall_way()
@@ -509,7 +509,7 @@ fn Game.note_way(edit self) {
   }
 }
 
-// Takes the solution for that lamp alone.
+// Takes the hints for that lamp alone.
 fn Game.flip_lamp(edit self, lamp: Size, change: [u64]) {
   proved require lamp < @board.lamp_count and are_presses(change, @board.solver.essential.size)
   proved require every each: Int {
@@ -517,18 +517,18 @@ fn Game.flip_lamp(edit self, lamp: Size, change: [u64]) {
   }
 
   claim never panics
-  claim identical(self, Game { ..old self, lit: @lit, solution: @solution })
+  claim identical(self, Game { ..old self, lit: @lit, hints: @hints })
   claim every each: Int {
     bits.holds(@lit, each) == (bits.holds(old @lit, each) != (each == lamp))
   }
 
   bits.flip(edit @lit, lamp)
-  @solution.toggle_all(change)
+  @hints.toggle_all(change)
   proof ranks_add_up(
     @board.solver.wiring(),
     @board.solver.essential,
-    @solution.presses,
-    old @solution.presses,
+    @hints.presses,
+    old @hints.presses,
     change,
   )
 }
@@ -564,23 +564,23 @@ fn Game.presses_of(self, way: [u64]) -> List<Int> {
     if @is_marked_by(way, other) { result.size <= other.size }
   }
 
-  row = completed(@board.solver, @solution, way)
+  row = completed(@board.solver, @hints, way)
   presses = @switches_in(row)
   prove every other: [Int] {
     if @is_marked_by(way, other) { routes.length_of(row) <= other.size }
   } by {
-    if @is_marked_by(way, other) { routes.is_no_longer(@board.solver, @solution, row, other) }
+    if @is_marked_by(way, other) { routes.is_no_longer(@board.solver, @hints, row, other) }
   }
 
   presses
 }
 
 // Returns the solution that has a way's redundant switches, with a bit for each switch.
-fn completed(solver: Solver, solution: Solution, way: [u64]) -> List<u64> {
-  proved require are_presses(solution.presses, solver.essential.size)
+fn completed(solver: Solver, hints: Hints, way: [u64]) -> List<u64> {
+  proved require are_presses(hints.presses, solver.essential.size)
     and are_presses(way, solver.wiring().size)
   claim never panics
-  claim routes.does_as(solver, result, solution)
+  claim routes.does_as(solver, result, hints)
   claim every switch in 0..solver.wiring().size {
     if wires.is_redundant(solver.wiring(), switch) {
       bits.holds(result, switch) == bits.holds(way, switch)
@@ -589,7 +589,7 @@ fn completed(solver: Solver, solution: Solution, way: [u64]) -> List<u64> {
 
   marked = bits.numbers_in(way)
   proof routes.ascending_are_pressed(marked)
-  routes.by_way_of(solver, solution, marked)
+  routes.by_way_of(solver, hints, marked)
 }
 
 // Returns the switch to press next, or none if the lamps are all off.
@@ -604,9 +604,9 @@ pub fn Game.hint(self) -> Int? {
     if wires.is_plain_solution(@board.wiring.switches, plain, @lit) { result == plain.first() }
   }
 
-  proof @board.solver.starts_as_plain(@solution, @lit)
-  proof @board.solver.is_empty_when_off(@solution.presses, @lit)
-  @board.solver.essential[try @solution.first]
+  proof @board.solver.starts_as_plain(@hints, @lit)
+  proof @board.solver.is_empty_when_off(@hints.presses, @lit)
+  @board.solver.essential[try @hints.first]
 }
 
 // Returns how many hints the player would have to follow to finish.
@@ -615,9 +615,9 @@ pub fn Game.hints_left(self) -> Size {
   claim terminates
   claim (result == 0) == @are_lamps_off()
 
-  proof bits.count_of_empty(@solution.presses)
-  proof @board.solver.is_empty_when_off(@solution.presses, @lit)
-  bits.count(@solution.presses)
+  proof bits.count_of_empty(@hints.presses)
+  proof @board.solver.is_empty_when_off(@hints.presses, @lit)
+  bits.count(@hints.presses)
 }
 
 // The fewest presses that solve a position.
@@ -637,7 +637,7 @@ const default_effort = 16
 pub fn Game.difficulty(self, effort: Effort = default_effort) -> Difficulty {
   if @is_solved() { return :exactly(0) }
 
-  fewest = @board.solver.fewest_presses(@solution, effort)
+  fewest = @board.solver.fewest_presses(@hints, effort)
   if @board.solver.is_covered_by(effort) { :exactly(fewest) } else { :at_most(fewest) }
 }
 
@@ -686,18 +686,18 @@ fn Game.best_route(self, effort: Effort) -> Route {
 
   solver = @board.solver
   if solver.distances_at(effort) is some(known) {
-    proof solver.sums_tell_solutions(known.all_steps(), @solution.presses, @lit)
-    return Route { switches: known.shortest(@solution.presses), is_shortest: true }
+    proof solver.sums_tell_solutions(known.all_steps(), @hints.presses, @lit)
+    return Route { switches: known.shortest(@hints.presses), is_shortest: true }
   }
 
   shortcuts = solver.shortcut_switches(most_needed)
   if are_covered(shortcuts.size, effort) {
-    shortest = routes.shortest(solver, @solution, shortcuts)
+    shortest = routes.shortest(solver, @hints, shortcuts)
     return Route { switches: @switches_in(shortest), is_shortest: true }
   }
 
   remembered = @presses_of(@way)
-  rated = routes.as_rated(solver, @solution, shortcuts, effort)
+  rated = routes.as_rated(solver, @hints, shortcuts, effort)
   switches = if bits.count(rated) < remembered.size { @switches_in(rated) } else { remembered }
 
   // Two presses won't do, so three can't be beaten.
@@ -705,13 +705,13 @@ fn Game.best_route(self, effort: Effort) -> Route {
 }
 
 fn Game.switches_in(self, row: [u64]) -> List<Int> {
-  proved require routes.does_as(@board.solver, row, @solution)
+  proved require routes.does_as(@board.solver, row, @hints)
   claim @is_solved_by(result) and bits.is_ascending(result)
   claim result.size == routes.length_of(row)
   claim every switch: Int { result.has(switch) == bits.holds(row, switch) }
 
   switches = bits.numbers_in(row)
-  proof routes.list_is_like_row(@board.solver, @solution, row, switches)
+  proof routes.list_is_like_row(@board.solver, @hints, row, switches)
   switches
 }
 
@@ -727,8 +727,8 @@ pub fn Game.is_solved(self) -> Bool {
   claim terminates
   claim result == @are_lamps_off()
 
-  proof @board.solver.is_empty_when_off(@solution.presses, @lit)
-  @solution.first is none
+  proof @board.solver.is_empty_when_off(@hints.presses, @lit)
+  @hints.first is none
 }
 
 pub fn Game.is_lit(self, lamp: Int) -> Bool {
@@ -870,12 +870,12 @@ spec fn Game.are_lamps_off(self) -> Bool {
   every lamp: Int { not bits.holds(@lit, lamp) }
 }
 
-// On one board, a game's lamps decide its position and its solution.
+// On one board, a game's lamps decide its position and its hints.
 internal proof fn Game.is_told_by_lamps(self, other: Game) {
   require identical(@board, other.board)
   require every lamp: Int { bits.holds(@lit, lamp) == bits.holds(other.lit, lamp) }
-  claim @lit == other.lit and identical(@solution, other.solution)
+  claim @lit == other.lit and identical(@hints, other.hints)
 
   bits.same_bits_are_equal(@lit, other.lit)
-  @board.solver.has_one_solution(@solution.presses, other.solution.presses, @lit)
+  @board.solver.has_one_set_of_hints(@hints.presses, other.hints.presses, @lit)
 }

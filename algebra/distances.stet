@@ -1,6 +1,6 @@
 // Knows how far every position is from home, on a board with few essential switches.
 //
-// Here a *position* is the number whose bits are those of its solution. A switch's *step* is the
+// Here a *position* is the number whose bits are those of its hints. A switch's *step* is the
 // position that it lights, so a press exclusive-ors that in.
 
 part proofs/distances
@@ -27,7 +27,7 @@ pub type Distances {
   claim is_table_size(@fewest.size) and entry(@fewest, 0) == 0 and obeys_triangle(@fewest)
   claim are_single_presses(@fewest, @steps)
 
-// Takes a solution, or the essential switches that a redundant one stands for.
+// Takes some hints, or the essential switches that a redundant one stands for.
 pub fn position_of(presses: [u64]) -> Position { Position(presses[0]) }
 
 // Begins with the hints, and then allows one more switch at a time. A shortest solution either
@@ -97,24 +97,24 @@ inline fn helped_in(block: Size, step: Position, fewest: [u8]) -> u32 {
   masks.bitmask_x32(lane => after[lane].saturating_add(1) < before[lane])
 }
 
-pub fn Distances.fewest_presses(self, solution: [u64]) -> Size { @fewest[position_of(solution)] }
+pub fn Distances.fewest_presses(self, hints: [u64]) -> Size { @fewest[position_of(hints)] }
 
 // Returns the shortest solution that's first in dictionary order. A switch that doesn't lead nearer
 // home won't do so later on either, so one pass is enough.
-pub fn Distances.shortest(self, solution: [u64]) -> List<Int> {
+pub fn Distances.shortest(self, hints: [u64]) -> List<Int> {
   claim bits.is_ascending(result) and every switch in result { 0 <= switch < @steps.size }
-  claim sum_of(@steps, result) == position_of(solution)
+  claim sum_of(@steps, result) == position_of(hints)
   claim every other: [Int] {
-    if sum_of(@steps, other) == position_of(solution) { result.size <= other.size }
+    if sum_of(@steps, other) == position_of(hints) { result.size <= other.size }
   } by {
     @cannot_be_beaten(other)
   }
 
-  var position = position_of(solution), presses = List<Int>()
+  var position = position_of(hints), presses = List<Int>()
   for switch, step in @steps {
     invariant bits.is_ascending(presses) and every earlier in presses { 0 <= earlier < switch }
-    invariant sum_of(@steps, presses) == position ^ position_of(solution)
-    invariant presses.size + entry(@fewest, position) <= entry(@fewest, position_of(solution))
+    invariant sum_of(@steps, presses) == position ^ position_of(hints)
+    invariant presses.size + entry(@fewest, position) <= entry(@fewest, position_of(hints))
 
     if @fewest[position ^ step] < @fewest[position] {
       presses.push(switch)
@@ -128,8 +128,8 @@ pub fn Distances.shortest(self, solution: [u64]) -> List<Int> {
 
 // Returns the shortcuts of a shortest solution. A deal by par depends on which, so it's the set
 // that `Shortcuts.best_set` would pick, with the lowest last switch, and so on backward.
-pub fn Distances.best_set(self, solution: [u64]) -> List<Int> {
-  var position = position_of(solution), chosen = List<Int>()
+pub fn Distances.best_set(self, hints: [u64]) -> List<Int> {
+  var position = position_of(hints), chosen = List<Int>()
   for _ in 0..@fewest[position] {
     switch = @last_shortcut[position] else break
     chosen.push(switch)

@@ -23,9 +23,9 @@ test "the best set of shortcuts is the one that combining them picks" (
   useful = Set.of(redundant).keys().filter(step => step.count_ones() >= 2)
 
   for _ in 0..10 {
-    solution = row_of(Position(rng.below(1 << essential_count)))
-    expect known.fewest_presses(solution) == combined.fewest_presses(solution, redundant_count)
-    expect known.best_set(solution).map(switch => steps[switch])
-      == combined.best_set(solution, redundant_count).map(at => useful[at])
+    hints = row_of(Position(rng.below(1 << essential_count)))
+    expect known.fewest_presses(hints) == combined.fewest_presses(hints, redundant_count)
+    expect known.best_set(hints).map(switch => steps[switch])
+      == combined.best_set(hints, redundant_count).map(at => useful[at])
   }
 }

@@ -8,7 +8,7 @@
 import random
 import ./bits
 import ./routes
-import ./solution { Solution }
+import ./hints { Hints }
 import ./solver { Solver }
 
 // A climb can get stuck where no press makes the puzzle harder, so there are several. On a board of
@@ -26,18 +26,18 @@ pub fn find(solver: Solver, shortcuts: [Int], par: Size, seed: Int) -> List<Int>
   var rng = random.new(seed)
   for _ in 0..climb_count {
     var kept = bits.zeros(solver.switch_count())
-    var kept_solution = Solution.of(bits.zeros(solver.essential.size))
+    var kept_hints = Hints.of(bits.zeros(solver.essential.size))
     for _ in 0..tries_per_climb {
       kept_count = bits.count(kept)
       added = rng.sample(useful.filter(switch => not bits.has(kept, switch)), par - kept_count)
-      var solution = copy kept_solution
-      for switch in added { solver.follow_press(edit solution, switch) }
+      var hints = copy kept_hints
+      for switch in added { solver.follow_press(edit hints, switch) }
 
-      fewest = solver.fewest_presses(solution, shortcuts.size)
+      fewest = solver.fewest_presses(hints, shortcuts.size)
       if fewest == par { return bits.numbers_in(kept) + added }
       if fewest >= kept_count {
-        kept = routes.as_rated(solver, solution, shortcuts, shortcuts.size)
-        kept_solution = solution
+        kept = routes.as_rated(solver, hints, shortcuts, shortcuts.size)
+        kept_hints = hints
       }
     }
   }

@@ -1,36 +1,36 @@
 // Finds short solutions, which may press redundant switches.
 //
-// Here a solution is a row with a bit for each switch. There's just one for each set of redundant
-// switches, since the essential ones then have only one way to finish the job.
+// They're kept as rows with a bit for each switch. A position has just one solution for each set of
+// redundant switches, since the hints are then the only essential ones that finish the job.
 
 part proofs/routes
 
 import cpu/simd512
 import ./bits { holds }
 import ./parity { odd }
-import ./solution { Solution }
+import ./hints { Hints }
 import ./solver { Solver, are_presses, ranks_flip }
 import ./wires { Wires, is_pressed, row_flips }
 
 // Returns the solution that makes these presses, and then follows the hints.
-pub fn by_way_of(solver: Solver, solution: Solution, presses: [Int]) -> List<u64> {
-  claim does_as(solver, result, solution)
+pub fn by_way_of(solver: Solver, hints: Hints, presses: [Int]) -> List<u64> {
+  claim does_as(solver, result, hints)
   claim every switch in 0..solver.wiring().size {
     if wires.is_redundant(solver.wiring(), switch) {
       holds(result, switch) == is_pressed(presses, switch)
     }
   }
 
-  var rest = copy solution
+  var rest = copy hints
   for at, switch in presses {
     invariant every earlier in presses[..at] { 0 <= earlier < solver.wiring().size }
-    invariant if are_presses(solution.presses, solver.essential.size) {
+    invariant if are_presses(hints.presses, solver.essential.size) {
       are_presses(rest.presses, solver.essential.size)
     }
 
     invariant every lamp: Int {
       ranks_flip(solver.wiring(), solver.essential, rest.presses, lamp)
-        == (ranks_flip(solver.wiring(), solver.essential, solution.presses, lamp)
+        == (ranks_flip(solver.wiring(), solver.essential, hints.presses, lamp)
           != (wires.times_flipped(solver.wiring(), presses[..at], lamp) % 2 == 1))
     }
 
@@ -55,39 +55,39 @@ pub fn without_pairs(presses: [Int], switch_count: Size) -> List<u64> {
 
 // Returns the shortest solution, by trying every set of shortcuts. Of several, it's the first in
 // dictionary order. That one has no copy of a switch, since the original comes earlier.
-pub simd fn shortest(solver: Solver, solution: Solution, shortcuts: [Int]) -> List<u64> {
-  claim does_as(solver, result, solution)
+pub simd fn shortest(solver: Solver, hints: Hints, shortcuts: [Int]) -> List<u64> {
+  claim does_as(solver, result, hints)
   claim if solver.are_shortcuts(shortcuts) {
     every other: [Int] {
-      if solver.list_does_as(other, solution) { length_of(result) <= other.size }
+      if solver.list_does_as(other, hints) { length_of(result) <= other.size }
     }
   }
 
   simd512.enable()
 
   // Each of these is a shortcut and the essential switches that undo it.
-  solved = Solution.of(bits.zeros(solver.essential.size))
+  solved = Hints.of(bits.zeros(solver.essential.size))
   detours = shortcuts.map(shortcut => by_way_of(solver, solved, [shortcut]))
 
   // In a Gray code's order, each set of shortcuts differs from the last by a single one.
-  var row = by_way_of(solver, solution, []), best = copy row, fewest = bits.count(row)
-  proof if solver.are_shortcuts(shortcuts) { set_is_matched(solver, solution, shortcuts, row, 0) }
+  var row = by_way_of(solver, hints, []), best = copy row, fewest = bits.count(row)
+  proof if solver.are_shortcuts(shortcuts) { set_is_matched(solver, hints, shortcuts, row, 0) }
   for step in 1..1 << shortcuts.size {
-    invariant does_as(solver, row, solution) and does_as(solver, best, solution)
+    invariant does_as(solver, row, hints) and does_as(solver, best, hints)
     invariant fewest == length_of(best)
     invariant if solver.are_shortcuts(shortcuts) { has_set(solver, shortcuts, row, gray(step - 1)) }
     invariant if solver.are_shortcuts(shortcuts) {
       every earlier in 0..step {
-        needs_at_least(solver, solution, shortcuts, gray(earlier), fewest)
+        needs_at_least(solver, hints, shortcuts, gray(earlier), fewest)
       }
     }
 
     spec before = row
     bits.xor_into(edit row, detours[step.trailing_zeros()])
-    proof detour_does_nothing(solver, solution, solved, before, detours[step.trailing_zeros()], row)
+    proof detour_does_nothing(solver, hints, solved, before, detours[step.trailing_zeros()], row)
     proof if solver.are_shortcuts(shortcuts) {
       gray_step(step, shortcuts.size)
-      set_is_matched(solver, solution, shortcuts, row, gray(step))
+      set_is_matched(solver, hints, shortcuts, row, gray(step))
     }
 
     length = bits.count(row)
@@ -97,7 +97,7 @@ pub simd fn shortest(solver: Solver, solution: Solution, shortcuts: [Int]) -> Li
     }
   }
 
-  proof if solver.are_shortcuts(shortcuts) { no_set_is_missed(solver, solution, shortcuts, fewest) }
+  proof if solver.are_shortcuts(shortcuts) { no_set_is_missed(solver, hints, shortcuts, fewest) }
   best
 }
 
@@ -112,13 +112,13 @@ fn comes_before(row: [u64], other: [u64]) -> Bool {
 }
 
 // Returns a solution that's as short as the rating at this effort.
-pub fn as_rated(solver: Solver, solution: Solution, shortcuts: [Int], effort: Size) -> List<u64> {
-  claim does_as(solver, result, solution)
+pub fn as_rated(solver: Solver, hints: Hints, shortcuts: [Int], effort: Size) -> List<u64> {
+  claim does_as(solver, result, hints)
 
   if solver.distances_at(effort) is some(known) {
-    return by_way_of(solver, solution, known.best_set(solution.presses))
+    return by_way_of(solver, hints, known.best_set(hints.presses))
   }
 
-  chosen = solver.shortcuts.best_set(solution.presses, effort)
-  by_way_of(solver, solution, chosen.map(at => shortcuts[at]))
+  chosen = solver.shortcuts.best_set(hints.presses, effort)
+  by_way_of(solver, hints, chosen.map(at => shortcuts[at]))
 }

@@ -1,4 +1,4 @@
-// Finds how short a solution gets with the best set of some redundant switches.
+// Finds how short a solution can be, with the best set of some redundant switches.
 //
 // A set of them is a number, with a bit for each. Every essential switch has a *pattern*, which is
 // the set of those that it's part of, and choosing a set toggles it if the two share an odd number.
@@ -121,7 +121,7 @@ fn Shortcuts.combined(self, effort: Size) -> [List<u64>] {
 }
 
 // Returns the length of the shortest solution that adds any of the first `effort` shortcuts.
-pub simd fn Shortcuts.fewest_presses(self, solution: [u64], effort: Size) -> Size {
+pub simd fn Shortcuts.fewest_presses(self, hints: [u64], effort: Size) -> Size {
   simd512.enable()
   combined = @combined(effort)
   inner_count = if combined.size >= least_transformed {
@@ -133,7 +133,7 @@ pub simd fn Shortcuts.fewest_presses(self, solution: [u64], effort: Size) -> Siz
   outer = combined[inner_count..]
 
   // In a Gray code's order, each set of the outer shortcuts differs from the last by a single one.
-  var presses = solution.list(), fewest = Int.max_value()
+  var presses = hints.list(), fewest = Int.max_value()
   for step in 0..1 << outer.size {
     if step > 0 { bits.xor_into(edit presses, outer[step.trailing_zeros()]) }
 
@@ -154,8 +154,8 @@ pub simd fn Shortcuts.fewest_presses(self, solution: [u64], effort: Size) -> Siz
 //
 // A shortcut is needed if those before it can't do as well. Each of these searches is half the size
 // of the last, so together they take about as long as the first.
-pub fn Shortcuts.best_set(self, solution: [u64], effort: Size) -> List<Int> {
-  var presses = solution.list(), fewest = @fewest_presses(solution, effort), chosen = List<Int>()
+pub fn Shortcuts.best_set(self, hints: [u64], effort: Size) -> List<Int> {
+  var presses = hints.list(), fewest = @fewest_presses(hints, effort), chosen = List<Int>()
   for at, equivalent in reverse @combined(effort) {
     if bits.count(presses) == fewest { break }
     if @fewest_presses(presses, at) > fewest {
@@ -168,17 +168,17 @@ pub fn Shortcuts.best_set(self, solution: [u64], effort: Size) -> List<Int> {
   chosen
 }
 
-// Returns the least that a solution's length changes by, when one or more of the first `count`
-// shortcuts are added to it. It's negative if that saves presses.
+// Returns the least that the number of presses changes by, when one or more of the first `count`
+// shortcuts are added to the hints. It's negative if that saves presses.
 //
 // A set's score is the number of switches that end up not pressed, less the number that are.
-simd fn Shortcuts.best_change(self, solution: [u64], count: Size) -> Int {
+simd fn Shortcuts.best_change(self, hints: [u64], count: Size) -> Int {
   require least_transformed <= count <= most_transformed
 
   simd512.enable()
   var scores = List.filled((1 << count) / lanes, no_scores)
   for word, touched in @touched {
-    (patterns, pressed) = (@patterns.chunk(word, 64), solution[word])
+    (patterns, pressed) = (@patterns.chunk(word, 64), hints[word])
     bits.each_in_word(touched, bit => add_switch(edit scores, patterns[bit], (pressed >> bit) & 1))
   }
 
@@ -200,7 +200,7 @@ simd fn Shortcuts.best_change(self, solution: [u64], count: Size) -> Int {
     }
   }
 
-  empty_score = bits.count(@touched) + count - 2 * bits.count_shared(solution, @touched)
+  empty_score = bits.count(@touched) + count - 2 * bits.count_shared(hints, @touched)
   (empty_score - best_after_last_pass(scores)) / 2
 }
 

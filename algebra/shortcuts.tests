@@ -6,15 +6,15 @@ fn row_of(ranks: [Int], essential_count: Size) -> List<u64> {
   bits.row_of(ranks, essential_count) else panic("a rank is too large")
 }
 
-fn expect_plain_search(essential_count: Size, solution: [Int], sums: [List<Int>], effort: Size) {
+fn expect_plain_search(essential_count: Size, hints: [Int], sums: [List<Int>], effort: Size) {
   shortcuts = Shortcuts.among(sums.map(sum => row_of(sum, essential_count)))
   useful = plain.shortcuts(sums.map(sum => some(sum.sorted())))
   expect shortcuts.are_within(effort) == (useful.size <= effort)
-  fewest = plain.fewest_with(essential_count, solution, useful.first_items(effort))
-  expect shortcuts.fewest_presses(row_of(solution, essential_count), effort) == fewest
+  fewest = plain.fewest_with(essential_count, hints, useful.first_items(effort))
+  expect shortcuts.fewest_presses(row_of(hints, essential_count), effort) == fewest
 
-  chosen = shortcuts.best_set(row_of(solution, essential_count), effort)
-  rest = plain.without_pairs(essential_count, solution.list() + chosen.flat_map(at => useful[at]))
+  chosen = shortcuts.best_set(row_of(hints, essential_count), effort)
+  rest = plain.without_pairs(essential_count, hints.list() + chosen.flat_map(at => useful[at]))
   expect chosen.all(at => at < effort) and chosen.size + rest.size == fewest
 }
 
@@ -30,8 +30,8 @@ test "every size of transform agrees with trying each set" {
 
 test "scores are exact on a very large board" {
   var rng = random.new(2)
-  solution = wirings.subset(70_001, each(0.0, 1.0), edit rng)
-  expect_plain_search(70_001, solution, small_sums(70_001, 9, edit rng), 9)
+  hints = wirings.subset(70_001, each(0.0, 1.0), edit rng)
+  expect_plain_search(70_001, hints, small_sums(70_001, 9, edit rng), 9)
 }
 
 test "more shortcuts than can be combined are never all tried" {
@@ -58,9 +58,9 @@ test "any one shortcut is found, when it's the only one that helps" {
   var sums = separate_sums(30, 7)
   sums[helpful].truncate(2)
   shortcuts = Shortcuts.among(sums.map(sum => row_of(sum, 600)))
-  solution = row_of(sums[helpful], 600)
-  expect shortcuts.fewest_presses(solution, helpful) == 2
-  expect shortcuts.fewest_presses(solution, max(helpful + 1, 16)) == 1
+  hints = row_of(sums[helpful], 600)
+  expect shortcuts.fewest_presses(hints, helpful) == 2
+  expect shortcuts.fewest_presses(hints, max(helpful + 1, 16)) == 1
 }
 
 // The last shortcut is beyond the transform. It presses the first one's switches, which weren't.

@@ -1,6 +1,6 @@
 // Answers questions about a board from its equations, which are eliminated only once.
 //
-// A solution uses only essential switches, so it's a row with a bit for each of those. A switch's
+// Hints use only essential switches, so they're a row with a bit for each of those. A switch's
 // *rank* is its bit in that row, which is how many essential switches come before it.
 //
 // No `pub` function in this folder has a `proved require`, since every game's release would then
@@ -18,10 +18,10 @@ import ./model { Model }
 import ./parity { bit_of, item_at, odd }
 import ./reorder
 import ./shortcuts { Shortcuts, could_help, is_compound }
-import ./solution { Solution }
+import ./hints { Hints }
 import ./wires { Wires, Wiring }
 
-// What a press does to a solution. A redundant switch has the essential ones that do the same.
+// What a press does to the hints. A redundant switch has the essential ones that do the same.
 type Effect = essential(rank: Size) | redundant(List<u64>)
 
 // Each parity set catches about half of the impossible positions that the others miss, and takes
@@ -244,11 +244,11 @@ fn expand_batch(echelon: Echelon, batch: [Size], pivots: [Size]) -> List<List<u6
   reorder.columns(echelon.expand_all(batch), batch.size, pivots)
 }
 
-// Returns the solution that turns these lamps off, or none if no presses do.
-pub fn Solver.solve(self, lit: [u64]) -> Solution? {
+// Returns the hints that turn these lamps off, or none if no presses do.
+pub fn Solver.solve(self, lit: [u64]) -> Hints? {
   require lit.size == @echelon.pivot_lamps.size
   claim if @is_position(lit) { (result is not none) == wires.can_turn_off(@wiring(), lit) }
-  claim if @is_position(lit) and result is some(solution) { @solves(solution.presses, lit) }
+  claim if @is_position(lit) and result is some(hints) { @solves(hints.presses, lit) }
 
   proof if @is_position(lit) { spanned_is_solvable(self, lit) }
   var terms = lit.list()
@@ -257,7 +257,7 @@ pub fn Solver.solve(self, lit: [u64]) -> Solution? {
   @echelon.expand(edit terms, proof_only(terms_of(@model(), lit)))
   presses = by_rank(terms, @pivots)
   proof if @is_position(lit) { expansion_solves(self, lit, presses) }
-  Solution.of(presses)
+  Hints.of(presses)
 }
 
 // Takes each pivot's bit from a row that has one for each lamp.
@@ -284,21 +284,21 @@ inline fn by_rank(row: [u64], pivots: [Size]) -> List<u64> {
   ranks
 }
 
-// Returns a solution's switches, in ascending order.
-pub fn Solver.switches_of(self, solution: Solution) -> List<Int> {
+// Returns the hints' switches, in ascending order.
+pub fn Solver.switches_of(self, hints: Hints) -> List<Int> {
   claim bits.is_ascending(result) and every switch in result {
     0 <= switch < @wiring().size and not wires.is_redundant(@wiring(), switch)
   }
 
   claim every lamp: Int {
     (wires.times_flipped(@wiring(), result, lamp) % 2 == 1)
-      == ranks_flip(@wiring(), @essential, solution.presses, lamp)
+      == ranks_flip(@wiring(), @essential, hints.presses, lamp)
   }
 
-  ranks = bits.numbers_in(solution.presses)
+  ranks = bits.numbers_in(hints.presses)
   switches = ranks.map(rank => Int(@essential[rank]))
   proof @essential_are_not_redundant()
-  proof @listed_ranks_flip(solution.presses, ranks, switches)
+  proof @listed_ranks_flip(hints.presses, ranks, switches)
   switches
 }
 
@@ -329,9 +329,9 @@ pub fn Solver.is_covered_by(self, effort: Size) -> Bool {
 }
 
 // Returns the length of the shortest solution that this effort finds.
-pub fn Solver.fewest_presses(self, solution: Solution, effort: Size) -> Size {
-  if @distances_at(effort) is some(known) { return known.fewest_presses(solution.presses) }
-  @shortcuts.fewest_presses(solution.presses, effort)
+pub fn Solver.fewest_presses(self, hints: Hints, effort: Size) -> Size {
+  if @distances_at(effort) is some(known) { return known.fewest_presses(hints.presses) }
+  @shortcuts.fewest_presses(hints.presses, effort)
 }
 
 // Returns the first `limit` redundant switches that could save a press, in ascending order.
@@ -400,41 +400,35 @@ pub fn Solver.stuck_lamps(self, lit: [u64]) -> List<Int> {
   lamps
 }
 
-// Changes a position's solution into that of the position after a press. Solutions add up as
-// positions do, so this gives what `solve` would.
-pub inline fn Solver.follow_press(self, edit solution: Solution, switch: Size) {
-  claim if are_presses(old solution.presses, @essential.size) {
-    are_presses(solution.presses, @essential.size)
+// Changes a position's hints into those of the position after a press. Hints add up as positions
+// do, so this gives what `solve` would.
+pub inline fn Solver.follow_press(self, edit hints: Hints, switch: Size) {
+  claim if are_presses(old hints.presses, @essential.size) {
+    are_presses(hints.presses, @essential.size)
   }
 
   claim every lamp: Int {
-    ranks_flip(@wiring(), @essential, solution.presses, lamp)
-      == (ranks_flip(@wiring(), @essential, old solution.presses, lamp)
+    ranks_flip(@wiring(), @essential, hints.presses, lamp)
+      == (ranks_flip(@wiring(), @essential, old hints.presses, lamp)
         != wires.flips(@wiring(), switch, lamp))
   }
 
   claim every rank, own in @essential {
     if own == switch {
       every each: Int {
-        holds(solution.presses, each) == (holds(old solution.presses, each) != (each == rank))
+        holds(hints.presses, each) == (holds(old hints.presses, each) != (each == rank))
       }
     }
   }
 
   match @effects[switch] {
     :essential(rank) => {
-      solution.toggle(rank)
-      proof one_rank_adds_its_switch(
-        @wiring(),
-        @essential,
-        old solution.presses,
-        solution.presses,
-        rank,
-      )
+      hints.toggle(rank)
+      proof one_rank_adds_its_switch(@wiring(), @essential, old hints.presses, hints.presses, rank)
     }
     :redundant(equivalent) => {
-      solution.toggle_all(equivalent)
-      proof ranks_add_up(@wiring(), @essential, solution.presses, old solution.presses, equivalent)
+      hints.toggle_all(equivalent)
+      proof ranks_add_up(@wiring(), @essential, hints.presses, old hints.presses, equivalent)
     }
   }
 }

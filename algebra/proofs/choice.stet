@@ -364,8 +364,8 @@ spec fn has_switch(essential: [Size], presses: [u64], switch: Int) -> Bool {
   any rank in 0..essential.size { essential[rank] == switch and holds(presses, rank) }
 }
 
-// A solution is a set of essential switches that flips the lamps that are lit.
-proof fn solution_as_set(solver: Solver, presses: [u64], lit: [u64]) {
+// Hints are a set of essential switches that flips the lamps that are lit.
+proof fn hints_as_set(solver: Solver, presses: [u64], lit: [u64]) {
   model = solver.model()
   essential = solver.essential[..]
 
@@ -391,12 +391,12 @@ proof fn solution_as_set(solver: Solver, presses: [u64], lit: [u64]) {
   }
 }
 
-pub proof fn Solver.has_one_solution(self, one: [u64], other: [u64], lit: [u64]) {
+pub proof fn Solver.has_one_set_of_hints(self, one: [u64], other: [u64], lit: [u64]) {
   require @solves(one, lit), @solves(other, lit)
   claim one == other
 
-  solution_as_set(self, one, lit)
-  solution_as_set(self, other, lit)
+  hints_as_set(self, one, lit)
+  hints_as_set(self, other, lit)
   lamps_tell_switches(
     self,
     switch => has_switch(@essential, one, switch),
@@ -405,33 +405,31 @@ pub proof fn Solver.has_one_solution(self, one: [u64], other: [u64], lit: [u64])
   bits.same_bits_are_equal(one, other)
 }
 
-// So a solution's first press is that of the plain one, however it was arrived at.
-pub proof fn Solver.starts_as_plain(self, solution: Solution, lit: [u64]) {
-  require @solves(solution.presses, lit)
+// So the first hint is the plain solution's first press, however it was arrived at.
+pub proof fn Solver.starts_as_plain(self, hints: Hints, lit: [u64]) {
+  require @solves(hints.presses, lit)
   claim every plain: [Int] {
-    if wires.is_plain_solution(@wiring(), plain, lit) {
-      have_same_start(@essential, solution, plain)
-    }
+    if wires.is_plain_solution(@wiring(), plain, lit) { have_same_start(@essential, hints, plain) }
   } by {
-    if wires.is_plain_solution(@wiring(), plain, lit) { @starts_as(solution, plain, lit) }
+    if wires.is_plain_solution(@wiring(), plain, lit) { @starts_as(hints, plain, lit) }
   }
 }
 
-pub spec fn have_same_start(essential: [Size], solution: Solution, plain: [Int]) -> Bool {
-  if solution.first is some(rank) {
+pub spec fn have_same_start(essential: [Size], hints: Hints, plain: [Int]) -> Bool {
+  if hints.first is some(rank) {
     plain.size > 0 and plain[0] == item_at(essential, rank)
   } else {
     plain.size == 0
   }
 }
 
-proof fn Solver.starts_as(self, solution: Solution, plain: [Int], lit: [u64]) {
-  require @solves(solution.presses, lit), wires.is_plain_solution(@wiring(), plain, lit)
-  claim have_same_start(@essential, solution, plain)
+proof fn Solver.starts_as(self, hints: Hints, plain: [Int], lit: [u64]) {
+  require @solves(hints.presses, lit), wires.is_plain_solution(@wiring(), plain, lit)
+  claim have_same_start(@essential, hints, plain)
 
-  presses = solution.presses
+  presses = hints.presses
   plain_solution_as_set(self, plain, lit)
-  solution_as_set(self, presses, lit)
+  hints_as_set(self, presses, lit)
   lamps_tell_switches(
     self,
     switch => has_switch(@essential, presses, switch),

@@ -61,30 +61,29 @@ proof fn Solver.sum_flips_as_listed(self, steps: [Position], presses: [Int]) {
 proof fn Solver.sum_tells_solution(
   self,
   steps: [Position],
-  solution: [u64],
+  hints: [u64],
   lit: [u64],
   presses: [Int],
 ) {
-  require @has_steps(steps), @solves(solution, lit)
+  require @has_steps(steps), @solves(hints, lit)
   require every switch in presses { 0 <= switch < steps.size }
-  claim wires.turns_off(@wiring(), presses, lit)
-    == (distances.sum_of(steps, presses) == solution[0])
+  claim wires.turns_off(@wiring(), presses, lit) == (distances.sum_of(steps, presses) == hints[0])
 
   row = row_for(distances.sum_of(steps, presses))
   @sum_flips_as_listed(steps, presses)
-  if wires.turns_off(@wiring(), presses, lit) { @has_one_solution(row, solution, lit) }
-  if row[0] == solution[0] { bits.same_bits_are_equal(row, solution) }
+  if wires.turns_off(@wiring(), presses, lit) { @has_one_set_of_hints(row, hints, lit) }
+  if row[0] == hints[0] { bits.same_bits_are_equal(row, hints) }
 }
 
-pub proof fn Solver.sums_tell_solutions(self, steps: [Position], solution: [u64], lit: [u64]) {
-  require @has_steps(steps), @solves(solution, lit)
+pub proof fn Solver.sums_tell_solutions(self, steps: [Position], hints: [u64], lit: [u64]) {
+  require @has_steps(steps), @solves(hints, lit)
   claim every presses: [Int] {
     if every switch in presses { 0 <= switch < steps.size } {
-      wires.turns_off(@wiring(), presses, lit) == (distances.sum_of(steps, presses) == solution[0])
+      wires.turns_off(@wiring(), presses, lit) == (distances.sum_of(steps, presses) == hints[0])
     }
   } by {
     if every switch in presses { 0 <= switch < steps.size } {
-      @sum_tells_solution(steps, solution, lit, presses)
+      @sum_tells_solution(steps, hints, lit, presses)
     }
   }
 }

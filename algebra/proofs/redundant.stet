@@ -2,11 +2,11 @@
 
 part of solver
 
-// These presses flip the same lamps as a solution's.
-pub spec fn Solver.list_does_as(self, presses: [Int], solution: Solution) -> Bool {
+// These presses flip the same lamps as the hints.
+pub spec fn Solver.list_does_as(self, presses: [Int], hints: Hints) -> Bool {
   every lamp: Int {
     (wires.times_flipped(@wiring(), presses, lamp) % 2 == 1)
-      == ranks_flip(@wiring(), @essential, solution.presses, lamp)
+      == ranks_flip(@wiring(), @essential, hints.presses, lamp)
   }
 }
 

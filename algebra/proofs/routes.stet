@@ -2,22 +2,22 @@
 
 part of routes
 
-// The switches of this row are on the board, and flip the same lamps as a solution's.
-pub spec fn does_as(solver: Solver, row: [u64], solution: Solution) -> Bool {
+// The switches of this row are on the board, and flip the same lamps as the hints.
+pub spec fn does_as(solver: Solver, row: [u64], hints: Hints) -> Bool {
   are_presses(row, solver.wiring().size) and every lamp: Int {
     row_flips(solver.wiring(), row, lamp)
-      == ranks_flip(solver.wiring(), solver.essential, solution.presses, lamp)
+      == ranks_flip(solver.wiring(), solver.essential, hints.presses, lamp)
   }
 }
 
 pub spec fn length_of(row: [u64]) -> Int { bits.count_below(row, row.size * 64) }
 
 // A row's list of switches does the same as the row, and is just as long.
-pub proof fn list_is_like_row(solver: Solver, solution: Solution, row: [u64], switches: [Int]) {
-  require does_as(solver, row, solution), bits.is_ascending(switches), row.size <= 1 << 56
+pub proof fn list_is_like_row(solver: Solver, hints: Hints, row: [u64], switches: [Int]) {
+  require does_as(solver, row, hints), bits.is_ascending(switches), row.size <= 1 << 56
   require every switch: Int { switches.has(switch) == holds(row, switch) }
   require every switch in switches { holds(row, switch) }
-  claim solver.list_does_as(switches, solution) and switches.size == length_of(row)
+  claim solver.list_does_as(switches, hints) and switches.size == length_of(row)
   claim every switch in switches { 0 <= switch < solver.wiring().size }
 
   bits.count_shows_repeats(row, switches)
@@ -33,8 +33,8 @@ pub proof fn ascending_are_pressed(switches: [Int]) {
 }
 
 // A row is no longer than any list that does the same, with the same redundant switches.
-pub proof fn is_no_longer(solver: Solver, solution: Solution, row: [u64], other: [Int]) {
-  require does_as(solver, row, solution), solver.list_does_as(other, solution)
+pub proof fn is_no_longer(solver: Solver, hints: Hints, row: [u64], other: [Int]) {
+  require does_as(solver, row, hints), solver.list_does_as(other, hints)
   require every switch in 0..solver.wiring().size {
     if wires.is_redundant(solver.wiring(), switch) {
       holds(row, switch) == is_pressed(other, switch)
@@ -49,20 +49,20 @@ pub proof fn is_no_longer(solver: Solver, solution: Solution, row: [u64], other:
 
 proof fn detour_does_nothing(
   solver: Solver,
-  solution: Solution,
-  solved: Solution,
+  hints: Hints,
+  solved: Hints,
   before: [u64],
   detour: [u64],
   after: [u64],
 ) {
-  require does_as(solver, before, solution), does_as(solver, detour, solved)
+  require does_as(solver, before, hints), does_as(solver, detour, solved)
   require bits.is_empty(solved.presses), after.size == before.size
   require every bit: Int {
     holds(after, bit) == (holds(before, bit) != holds(detour, bit))
   }
 
   wiring = solver.wiring()
-  claim does_as(solver, after, solution)
+  claim does_as(solver, after, hints)
 
   prove every lamp: Int {
     row_flips(wiring, after, lamp) == row_flips(wiring, before, lamp)
@@ -106,33 +106,27 @@ spec fn presses_set(solver: Solver, shortcuts: [Int], presses: [Int], set: u64) 
 // Every solution with this set of redundant switches is at least this long.
 spec fn needs_at_least(
   solver: Solver,
-  solution: Solution,
+  hints: Hints,
   shortcuts: [Int],
   set: u64,
   length: Int,
 ) -> Bool {
   every other: [Int] {
-    if solver.list_does_as(other, solution) and presses_set(solver, shortcuts, other, set) {
+    if solver.list_does_as(other, hints) and presses_set(solver, shortcuts, other, set) {
       length <= other.size
     }
   }
 }
 
-proof fn set_is_matched(
-  solver: Solver,
-  solution: Solution,
-  shortcuts: [Int],
-  row: [u64],
-  set: u64,
-) {
-  require does_as(solver, row, solution), has_set(solver, shortcuts, row, set)
+proof fn set_is_matched(solver: Solver, hints: Hints, shortcuts: [Int], row: [u64], set: u64) {
+  require does_as(solver, row, hints), has_set(solver, shortcuts, row, set)
   claim every other: [Int] {
-    if solver.list_does_as(other, solution) and presses_set(solver, shortcuts, other, set) {
+    if solver.list_does_as(other, hints) and presses_set(solver, shortcuts, other, set) {
       length_of(row) <= other.size
     }
   } by {
-    if solver.list_does_as(other, solution) and presses_set(solver, shortcuts, other, set) {
-      is_no_longer(solver, solution, row, other)
+    if solver.list_does_as(other, hints) and presses_set(solver, shortcuts, other, set) {
+      is_no_longer(solver, hints, row, other)
     }
   }
 }
@@ -181,22 +175,22 @@ proof fn set_has_pressed(shortcuts: [Int], presses: [Int], count: Int) {
   if count > 0 { set_has_pressed(shortcuts, presses, count - 1) }
 }
 
-proof fn no_set_is_missed(solver: Solver, solution: Solution, shortcuts: [Int], length: Int) {
+proof fn no_set_is_missed(solver: Solver, hints: Hints, shortcuts: [Int], length: Int) {
   require solver.are_shortcuts(shortcuts), shortcuts.size <= 62
   require every step in 0..1 << shortcuts.size {
-    needs_at_least(solver, solution, shortcuts, gray(step), length)
+    needs_at_least(solver, hints, shortcuts, gray(step), length)
   }
 
   claim every other: [Int] {
-    if solver.list_does_as(other, solution) { length <= other.size }
+    if solver.list_does_as(other, hints) { length <= other.size }
   } by {
-    if solver.list_does_as(other, solution) {
+    if solver.list_does_as(other, hints) {
       useful = solver.made_useful(other)
       set = set_of(shortcuts, useful, shortcuts.size)
       solver.useful_are_enough(other)
       set_has_pressed(shortcuts, useful, shortcuts.size)
       every_set_has_a_step(set, shortcuts.size)
-      prove solver.list_does_as(useful, solution) and presses_set(solver, shortcuts, useful, set)
+      prove solver.list_does_as(useful, hints) and presses_set(solver, shortcuts, useful, set)
     }
   }
 }

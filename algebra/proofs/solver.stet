@@ -1,4 +1,4 @@
-// How a solution's bits, which go by rank, match the model's, which go by pivot.
+// How the hints' bits, which go by rank, match the model's, which go by pivot.
 
 part of solver
 

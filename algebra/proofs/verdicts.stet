@@ -274,7 +274,7 @@ spec fn by_pivot(solver: Solver, presses: [u64]) -> List<Bool> {
   })
 }
 
-// Essential switches never cancel out, so the lamps are off just when a solution has no presses.
+// Essential switches never cancel out, so the lamps are off just when there are no hints.
 pub proof fn Solver.is_empty_when_off(self, presses: [u64], lit: [u64]) {
   require @solves(presses, lit)
   claim bits.is_empty(presses) == bits.is_empty(lit)

@@ -1,21 +1,23 @@
-// The presses that turn a position's lamps off. It has a bit for each essential switch, by rank.
+// A *solution* is any presses that turn a position's lamps off. Just one has only essential
+// switches, and those are the position's *hints*. They're a row with a bit for each essential
+// switch, by rank.
 
 import ./bits
 
 // `first` is the lowest bit that's set, so that a hint needs no search.
-pub type Solution { pub readonly presses: List<u64>, pub readonly first: Size? }
+pub type Hints { pub readonly presses: List<u64>, pub readonly first: Size? }
   claim if @first is some(first) { bits.holds(@presses, first) }
   claim every rank in 0..(@first else @presses.size * 64) { not bits.holds(@presses, rank) }
 
-pub fn Solution.of(take presses: List<u64>) -> Solution {
+pub fn Hints.of(take presses: List<u64>) -> Hints {
   claim result.presses == presses
 
   first = bits.first_from(presses, 0)
-  Solution { presses, first }
+  Hints { presses, first }
 }
 
 // Adds a press, or cancels it if it's already there.
-pub inline fn Solution.toggle(edit self, rank: Size) {
+pub inline fn Hints.toggle(edit self, rank: Size) {
   claim @presses.size == old @presses.size
   claim every each: Int {
     bits.holds(@presses, each) == (bits.holds(old @presses, each) != (each == rank))
@@ -31,7 +33,7 @@ pub inline fn Solution.toggle(edit self, rank: Size) {
   }
 }
 
-pub fn Solution.toggle_all(edit self, presses: [u64]) {
+pub fn Hints.toggle_all(edit self, presses: [u64]) {
   claim @presses.size == old @presses.size
   claim every each: Int {
     bits.holds(@presses, each) == (bits.holds(old @presses, each) != bits.holds(presses, each))

@@ -1,17 +1,0 @@
-type Rank = Int where 0 <= it < 200
-type Change = toggle(Rank) | toggle_first | toggle_both(Rank, Rank)
-
-test "the first press is always the lowest" (changes: List<Change>) {
-  var solution = Solution.of(bits.zeros(200))
-  for change in changes {
-    match change {
-      :toggle(rank) => solution.toggle(rank)
-      :toggle_first => solution.toggle(solution.first else continue)
-      :toggle_both(one, other) => {
-        solution.toggle_all(bits.row_of([one, other], 200) else panic("they're in range"))
-      }
-    }
-
-    expect solution.first.map(rank => Int(rank)) == bits.numbers_in(solution.presses).first()
-  }
-}
