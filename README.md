@@ -244,5 +244,5 @@ algebra/model.stet describes the equations as a plain table of Bools, plan.stet 
 the elimination keeps that table sound, and answers.stet shows what a finished one says about a
 position. The rest of algebra/ is proved to hold just that table's bits, with its lemmas in
 algebra/proofs/. There, redundant.stet and routes.stet show why a shortest route can't be beaten, and
-distances.stet and positions.stet do the same for a tiny board. None of this is compiled. A first
+distances.stet and addresses.stet do the same for a tiny board. None of this is compiled. A first
 `stet prove` takes a few minutes.

@@ -444,7 +444,7 @@ pub fn Game.press(edit self, switch: Int) fails UnknownSwitch {
     }
   }
 
-  // Each hint is a step nearer the end.
+  // Each hint is a press nearer the end.
   claim if (old self).hint() == switch { @hints_left() == (old self).hints_left() - 1 }
 
   if not (0 <= switch < @board.switch_count()) { fail UnknownSwitch { switch } }
@@ -686,7 +686,7 @@ fn Game.best_route(self, effort: Effort) -> Route {
 
   solver = @board.solver
   if solver.distances_at(effort) is some(known) {
-    proof solver.sums_tell_solutions(known.all_steps(), @hints.presses, @lit)
+    proof solver.sums_tell_solutions(known.all_jumps(), @hints.presses, @lit)
     return Route { switches: known.shortest(@hints.presses), is_shortest: true }
   }
 

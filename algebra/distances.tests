@@ -5,8 +5,8 @@ import ../reference/plain
 type Count = Int where 2 <= it <= 16
 type Extra = Int where 0 <= it <= 18
 
-fn row_of(position: Position) -> List<u64> {
-  bits.row_of(plain.members_of(position, most_essential), most_essential) else panic("it fits")
+fn row_of(address: Address) -> List<u64> {
+  bits.row_of(plain.members_of(address, most_essential), most_essential) else panic("it fits")
 }
 
 // A deal by par climbs from this set, so a seed's puzzle depends on how ties are broken.
@@ -16,16 +16,16 @@ test "the best set of shortcuts is the one that combining them picks" (
   seed: Int,
 ) {
   var rng = random.new(seed)
-  redundant = List.filled_by(redundant_count, _ => Position(rng.below(1 << essential_count)))
-  steps = List.filled_by(essential_count, rank => Position(1) << rank) + redundant
-  known = Distances.new(essential_count, steps)
-  combined = Shortcuts.among(redundant.map(step => row_of(step)))
-  useful = Set.of(redundant).keys().filter(step => step.count_ones() >= 2)
+  redundant = List.filled_by(redundant_count, _ => Address(rng.below(1 << essential_count)))
+  jumps = List.filled_by(essential_count, rank => Address(1) << rank) + redundant
+  known = Distances.new(essential_count, jumps)
+  combined = Shortcuts.among(redundant.map(jump => row_of(jump)))
+  useful = Set.of(redundant).keys().filter(jump => jump.count_ones() >= 2)
 
   for _ in 0..10 {
-    hints = row_of(Position(rng.below(1 << essential_count)))
+    hints = row_of(Address(rng.below(1 << essential_count)))
     expect known.fewest_presses(hints) == combined.fewest_presses(hints, redundant_count)
-    expect known.best_set(hints).map(switch => steps[switch])
+    expect known.best_set(hints).map(switch => jumps[switch])
       == combined.best_set(hints, redundant_count).map(at => useful[at])
   }
 }

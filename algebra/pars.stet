@@ -22,14 +22,14 @@ pub fn find(solver: Solver, shortcuts: [Int], par: Size, seed: Int) -> List<Int>
   require par <= solver.essential.size
 
   // A copy of a shortcut is no help, but leaving it out would change what a seed draws.
-  useful = solver.switches_to_deal()
+  pool = solver.switches_to_deal()
   var rng = random.new(seed)
   for _ in 0..climb_count {
     var kept = bits.zeros(solver.switch_count())
     var kept_hints = Hints.of(bits.zeros(solver.essential.size))
     for _ in 0..tries_per_climb {
       kept_count = bits.count(kept)
-      added = rng.sample(useful.filter(switch => not bits.has(kept, switch)), par - kept_count)
+      added = rng.sample(pool.filter(switch => not bits.has(kept, switch)), par - kept_count)
       var hints = copy kept_hints
       for switch in added { solver.follow_press(edit hints, switch) }
 

@@ -72,22 +72,25 @@ pub simd fn shortest(solver: Solver, hints: Hints, shortcuts: [Int]) -> List<u64
   // In a Gray code's order, each set of shortcuts differs from the last by a single one.
   var row = by_way_of(solver, hints, []), best = copy row, fewest = bits.count(row)
   proof if solver.are_shortcuts(shortcuts) { set_is_matched(solver, hints, shortcuts, row, 0) }
-  for step in 1..1 << shortcuts.size {
+  for index in 1..1 << shortcuts.size {
     invariant does_as(solver, row, hints) and does_as(solver, best, hints)
     invariant fewest == length_of(best)
-    invariant if solver.are_shortcuts(shortcuts) { has_set(solver, shortcuts, row, gray(step - 1)) }
     invariant if solver.are_shortcuts(shortcuts) {
-      every earlier in 0..step {
+      has_set(solver, shortcuts, row, gray(index - 1))
+    }
+
+    invariant if solver.are_shortcuts(shortcuts) {
+      every earlier in 0..index {
         needs_at_least(solver, hints, shortcuts, gray(earlier), fewest)
       }
     }
 
     spec before = row
-    bits.xor_into(edit row, detours[step.trailing_zeros()])
-    proof detour_does_nothing(solver, hints, solved, before, detours[step.trailing_zeros()], row)
+    bits.xor_into(edit row, detours[index.trailing_zeros()])
+    proof detour_does_nothing(solver, hints, solved, before, detours[index.trailing_zeros()], row)
     proof if solver.are_shortcuts(shortcuts) {
-      gray_step(step, shortcuts.size)
-      set_is_matched(solver, hints, shortcuts, row, gray(step))
+      gray_flips_one_bit(index, shortcuts.size)
+      set_is_matched(solver, hints, shortcuts, row, gray(index))
     }
 
     length = bits.count(row)

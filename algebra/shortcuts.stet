@@ -134,10 +134,10 @@ pub simd fn Shortcuts.fewest_presses(self, hints: [u64], effort: Size) -> Size {
 
   // In a Gray code's order, each set of the outer shortcuts differs from the last by a single one.
   var presses = hints.list(), fewest = Int.max_value()
-  for step in 0..1 << outer.size {
-    if step > 0 { bits.xor_into(edit presses, outer[step.trailing_zeros()]) }
+  for index in 0..1 << outer.size {
+    if index > 0 { bits.xor_into(edit presses, outer[index.trailing_zeros()]) }
 
-    length = bits.count(presses) + (step ^ (step >> 1)).count_ones()
+    length = bits.count(presses) + (index ^ (index >> 1)).count_ones()
     fewest = min(fewest, length)
 
     // To save a press, most of the switches that a set changes have to be pressed already.
@@ -149,8 +149,8 @@ pub simd fn Shortcuts.fewest_presses(self, hints: [u64], effort: Size) -> Size {
   fewest
 }
 
-// Returns the shortcuts that `fewest_presses` adds, by their positions. Of several such sets, it's
-// the one with the lowest number.
+// Returns the shortcuts that `fewest_presses` adds, by their places in the list. Of several such
+// sets, it's the one with the lowest number.
 //
 // A shortcut is needed if those before it can't do as well. Each of these searches is half the size
 // of the last, so together they take about as long as the first.

@@ -8,13 +8,13 @@ fn row_of(ranks: [Int], essential_count: Size) -> List<u64> {
 
 fn expect_plain_search(essential_count: Size, hints: [Int], sums: [List<Int>], effort: Size) {
   shortcuts = Shortcuts.among(sums.map(sum => row_of(sum, essential_count)))
-  useful = plain.shortcuts(sums.map(sum => some(sum.sorted())))
-  expect shortcuts.are_within(effort) == (useful.size <= effort)
-  fewest = plain.fewest_with(essential_count, hints, useful.first_items(effort))
+  expected = plain.shortcuts(sums.map(sum => some(sum.sorted())))
+  expect shortcuts.are_within(effort) == (expected.size <= effort)
+  fewest = plain.fewest_with(essential_count, hints, expected.first_items(effort))
   expect shortcuts.fewest_presses(row_of(hints, essential_count), effort) == fewest
 
   chosen = shortcuts.best_set(row_of(hints, essential_count), effort)
-  rest = plain.without_pairs(essential_count, hints.list() + chosen.flat_map(at => useful[at]))
+  rest = plain.without_pairs(essential_count, hints.list() + chosen.flat_map(at => expected[at]))
   expect chosen.all(at => at < effort) and chosen.size + rest.size == fewest
 }
 

@@ -6,12 +6,12 @@
 // No `pub` function in this folder has a `proved require`, since every game's release would then
 // have to prove the whole elimination again. Those that need one are `internal`.
 
-part proofs/solver, proofs/verdicts, proofs/choice, proofs/redundant, proofs/positions
+part proofs/solver, proofs/verdicts, proofs/choice, proofs/redundant, proofs/addresses
 
 import parallel
 import ./answers { unpacked }
 import ./bits { Line, holds }
-import ./distances { Distances, Position, position_of }
+import ./distances { Distances, Address, address_of }
 import ./echelon { Echelon }
 import ./elimination
 import ./model { Model }
@@ -54,7 +54,7 @@ pub type Solver {
   claim are_ranks(@echelon.model, @essential, @pivots, @echelon.model.wiring.size)
   claim @effects.size == @echelon.model.wiring.size
     and every switch, effect in @effects { is_effect(@echelon.model, @essential, effect, switch) }
-  claim if @distances is some(known) { are_steps(known.all_steps(), @effects, @essential.size) }
+  claim if @distances is some(known) { are_jumps(known.all_jumps(), @effects, @essential.size) }
   claim are_parity_sets(@echelon.model, @parity_sets)
   claim if @has_all_parity_sets { cover_all_lamps(@echelon.model, @parity_sets) }
 
@@ -151,16 +151,16 @@ pub fn Solver.new(board: Wiring) -> Solver {
 }
 
 fn distances_if_needed(count: Size, effects: [Effect], shortcuts: Shortcuts) -> Distances? {
-  claim if result is some(known) { are_steps(known.all_steps(), effects, count) }
+  claim if result is some(known) { are_jumps(known.all_jumps(), effects, count) }
 
   if not (1 <= count <= distances.most_essential) or shortcuts.are_within(count) { return none }
 
-  steps = effects.map(effect => match effect {
-    :essential(rank) => Position(1) << rank
-    :redundant(equivalent) => position_of(equivalent)
+  jumps = effects.map(effect => match effect {
+    :essential(rank) => Address(1) << rank
+    :redundant(equivalent) => address_of(equivalent)
   })
 
-  Distances.new(count, steps)
+  Distances.new(count, jumps)
 }
 
 fn pivots_by_switch(echelon: Echelon, switch_count: Size) -> List<Size?> {
@@ -317,7 +317,7 @@ pub inline fn Solver.is_redundant(self, switch: Size) -> Bool {
 
 // Returns the board's distances, if it has them and the effort allows for them.
 pub fn Solver.distances_at(self, effort: Size) -> read Distances? {
-  claim if result is some(known) { @has_steps(known.all_steps()) }
+  claim if result is some(known) { @has_jumps(known.all_jumps()) }
 
   if effort < @essential.size { return none }
   @distances

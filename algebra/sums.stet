@@ -151,7 +151,7 @@ internal inline fn Targets.of_bits(word: u64, target_of: fn(Size) -> Target) -> 
   Targets { list, picked, pick_count }
 }
 
-// Leaves out the target at this position in the list, by having it pick nothing.
+// Leaves out the target at this place in the list, by having it pick nothing.
 pub fn Targets.skip(edit self, at: Size) {
   claim @list == (old @list).with_item_at(at, Target { row: old @list[at].row, picks: 0 })
   claim @picked == old @picked
@@ -317,15 +317,15 @@ inline fn fill_table(edit table: Table, sources: [Line; 64]) {
 
     // In a Gray code's order, each sum differs from the one before by a single source.
     var sum = blank_line
-    for step in 1..sums_per_group {
-      invariant is_filled(table, sources, group, step)
-      invariant every k in 0..line_words { sum[k] == group_sum(sources, group, gray(step - 1), k) }
+    for index in 1..sums_per_group {
+      invariant is_filled(table, sources, group, index)
+      invariant every k in 0..line_words { sum[k] == group_sum(sources, group, gray(index - 1), k) }
 
-      proof gray_steps(sources, group, step)
-      source = group * group_size + step.trailing_zeros()
+      proof gray_adds_one_source(sources, group, index)
+      source = group * group_size + index.trailing_zeros()
       if source < 64 { bits.xor_line(edit sum, sources[source]) }
-      prove every k in 0..line_words { sum[k] == group_sum(sources, group, gray(step), k) }
-      start = (group * sums_per_group + (step ^ (step >> 1))) * line_words
+      prove every k in 0..line_words { sum[k] == group_sum(sources, group, gray(index), k) }
+      start = (group * sums_per_group + (index ^ (index >> 1))) * line_words
       for k in 0..line_words { table[start + k] = sum[k] }
     }
   }

@@ -16,16 +16,12 @@ pub fn after_presses(
     for lamp in switches[switch] { is_lit[lamp] = not is_lit[lamp] }
   }
 
-  true_positions(is_lit)
+  true_places(is_lit)
 }
 
 // Returns the lamps that are lit once one of them has been set, in ascending order.
 pub fn with_lamp(lamp_count: Size, lit: [Int], lamp: Int, is_lit: Bool) -> List<Int> {
-  true_positions(List.filled_by(lamp_count, each => if each == lamp {
-    is_lit
-  } else {
-    lit.has(each)
-  }))
+  true_places(List.filled_by(lamp_count, each => if each == lamp { is_lit } else { lit.has(each) }))
 }
 
 // Returns the switches that turn every lamp off, in ascending order, or none if no presses do.
@@ -68,7 +64,7 @@ pub fn solve(lamp_count: Size, switches: [List<Int>], lit: [Int]) -> List<Int>? 
     is_pressed[column] = is_needed
   }
 
-  true_positions(is_pressed)
+  true_places(is_pressed)
 }
 
 fn subtract(edit equation: [Bool], other: [Bool]) {
@@ -140,7 +136,7 @@ pub fn solutions_with(solution: [Int], redundant: [Int], sums: [List<Int>?]) -> 
 pub fn without_pairs(switch_count: Size, presses: [Int]) -> List<Int> {
   var is_pressed = List.filled(switch_count, false)
   for switch in presses { is_pressed[switch] = not is_pressed[switch] }
-  true_positions(is_pressed)
+  true_places(is_pressed)
 }
 
 // Returns the length of the shortest solution that adds some of `shortcuts` to the plain one. Each
@@ -151,13 +147,13 @@ pub fn fewest_with(switch_count: Size, solution: [Int], shortcuts: [List<Int>]) 
 
   // In a Gray code's order, each set of shortcuts differs from the one before by a single one.
   var presses = solution.size, fewest = solution.size
-  for step in 1..1 << shortcuts.size {
-    for switch in shortcuts[step.trailing_zeros()] {
+  for index in 1..1 << shortcuts.size {
+    for switch in shortcuts[index.trailing_zeros()] {
       is_pressed[switch] = not is_pressed[switch]
       presses += if is_pressed[switch] { 1 } else { -1 }
     }
 
-    fewest = min(fewest, presses + (step ^ (step >> 1)).count_ones())
+    fewest = min(fewest, presses + (index ^ (index >> 1)).count_ones())
   }
 
   fewest
@@ -180,7 +176,7 @@ pub fn sums_of_earlier(limit: Size, sets: [List<Int>]) -> List<List<Int>?> {
       pivots.push((column, row))
       sums.push(none)
     } else {
-      sums.push(true_positions(row[limit..]))
+      sums.push(true_places(row[limit..]))
     }
   }
 
@@ -194,7 +190,7 @@ pub fn shortcuts(sums: [List<Int>?]) -> List<List<Int>> {
 
 // Returns the numbers of the same switches. None does just what a lower-numbered one does.
 pub fn shortcut_switches(sums: [List<Int>?]) -> List<Int> {
-  true_positions(List.filled_by(sums.size, switch => {
+  true_places(List.filled_by(sums.size, switch => {
     sums[switch] is some(parts) and parts.size >= 2 and not sums[..switch].has(sums[switch])
   }))
 }
@@ -208,7 +204,7 @@ pub fn deal(
   seed: Int,
 ) -> List<Int> {
   var rng = random.new(seed)
-  essential = true_positions(sums.map(sum => sum is none))
+  essential = true_places(sums.map(sum => sum is none))
   after_presses(lamp_count, switches, [], rng.sample(essential, presses))
 }
 
@@ -221,11 +217,11 @@ pub fn deal_par(
   seed: Int,
 ) -> List<Int>? {
   var rng = random.new(seed)
-  useful = true_positions(sums.map(sum => sum is none or (sum is some(parts) and parts.size >= 2)))
+  pool = true_places(sums.map(sum => sum is none or (sum is some(parts) and parts.size >= 2)))
   for _climb in 0..16 {
     var kept = List<Int>()
     for _try in 0..64 {
-      var presses = rng.sample(useful.filter(switch => not kept.has(switch)), par - kept.size)
+      var presses = rng.sample(pool.filter(switch => not kept.has(switch)), par - kept.size)
       presses.extend(kept)
       solution = without_pairs(sums.size, presses.flat_map(switch => sums[switch] else [switch]))
       best = solutions_with(solution, shortcut_switches(sums), sums).min_by(each => each.size)
@@ -258,14 +254,14 @@ pub fn stuck_lamps(lamp_count: Size, switches: [List<Int>], lit: [Int]) -> List<
 
 // Returns the numbers below `limit` whose bits are set in `choice`.
 pub fn members_of(choice: Int, limit: Size) -> List<Int> {
-  true_positions(List.filled_by(limit, at => ((choice >> at) & 1) == 1))
+  true_places(List.filled_by(limit, at => ((choice >> at) & 1) == 1))
 }
 
-fn true_positions(flags: [Bool]) -> List<Int> {
-  var positions = List<Int>()
+fn true_places(flags: [Bool]) -> List<Int> {
+  var places = List<Int>()
   for at, flag in flags {
-    if flag { positions.push(at) }
+    if flag { places.push(at) }
   }
 
-  positions
+  places
 }

@@ -81,7 +81,7 @@ proof fn detour_does_nothing(
   }
 }
 
-// A set has a bit for each shortcut, by its position in the list.
+// A set has a bit for each shortcut, by its place in the list.
 spec fn is_in_set(shortcuts: [Int], set: u64, switch: Int) -> Bool {
   shortcuts.find(switch) is some(at) and has_bit(set, at)
 }
@@ -131,18 +131,18 @@ proof fn set_is_matched(solver: Solver, hints: Hints, shortcuts: [Int], row: [u6
   }
 }
 
-spec fn gray(step: Int) -> u64 { u64.wrap(step) ^ (u64.wrap(step) >> 1) }
+spec fn gray(index: Int) -> u64 { u64.wrap(index) ^ (u64.wrap(index) >> 1) }
 
-proof fn gray_step(step: Int, count: Int) {
-  require 0 <= count <= 62, 1 <= step < 1 << count
-  claim step.trailing_zeros() < count
+proof fn gray_flips_one_bit(index: Int, count: Int) {
+  require 0 <= count <= 62, 1 <= index < 1 << count
+  claim index.trailing_zeros() < count
   claim every at in 0..64 {
-    has_bit(gray(step), at) == (has_bit(gray(step - 1), at) != (at == step.trailing_zeros()))
+    has_bit(gray(index), at) == (has_bit(gray(index - 1), at) != (at == index.trailing_zeros()))
   } by bits
 }
 
 // Undoes `gray`.
-spec fn step_of(set: u64) -> u64 {
+spec fn index_of(set: u64) -> u64 {
   a = set ^ (set >> 1)
   b = a ^ (a >> 2)
   c = b ^ (b >> 4)
@@ -151,9 +151,9 @@ spec fn step_of(set: u64) -> u64 {
   e ^ (e >> 32)
 }
 
-proof fn every_set_has_a_step(set: u64, count: Int) {
+proof fn every_set_has_an_index(set: u64, count: Int) {
   require 0 <= count <= 62, set < 1 << count
-  claim step_of(set) < 1 << count and gray(step_of(set)) == set by bits
+  claim index_of(set) < 1 << count and gray(index_of(set)) == set by bits
 }
 
 // The set of the first `count` shortcuts that a list presses.
@@ -177,8 +177,8 @@ proof fn set_has_pressed(shortcuts: [Int], presses: [Int], count: Int) {
 
 proof fn no_set_is_missed(solver: Solver, hints: Hints, shortcuts: [Int], length: Int) {
   require solver.are_shortcuts(shortcuts), shortcuts.size <= 62
-  require every step in 0..1 << shortcuts.size {
-    needs_at_least(solver, hints, shortcuts, gray(step), length)
+  require every index in 0..1 << shortcuts.size {
+    needs_at_least(solver, hints, shortcuts, gray(index), length)
   }
 
   claim every other: [Int] {
@@ -189,7 +189,7 @@ proof fn no_set_is_missed(solver: Solver, hints: Hints, shortcuts: [Int], length
       set = set_of(shortcuts, useful, shortcuts.size)
       solver.useful_are_enough(other)
       set_has_pressed(shortcuts, useful, shortcuts.size)
-      every_set_has_a_step(set, shortcuts.size)
+      every_set_has_an_index(set, shortcuts.size)
       prove solver.list_does_as(useful, hints) and presses_set(solver, shortcuts, useful, set)
     }
   }

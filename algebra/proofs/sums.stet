@@ -2,12 +2,12 @@
 
 part of sums
 
-// The table has the sums of the groups before this one, and this one's before a step of its code.
-spec fn is_filled(table: Table, sources: [Line], group: Int, step: Int) -> Bool {
+// The table has the sums of the groups before this one, and this one's before an index of its code.
+spec fn is_filled(table: Table, sources: [Line], group: Int, index: Int) -> Bool {
   every at in 0..table_words {
     members = at / line_words % sums_per_group
     its_group = at / line_words / sums_per_group
-    if its_group < group or members == 0 or (its_group == group and step_of(members) < step) {
+    if its_group < group or members == 0 or (its_group == group and index_of(members) < index) {
       table[at] == group_sum(sources, its_group, members, at % line_words)
     }
   }
@@ -37,30 +37,30 @@ spec fn member(sources: [Line], source: Int, flag: Int, k: Int) -> u64 {
   }
 }
 
-spec fn gray(step: Int) -> Int { step ^ (step >> 1) }
+spec fn gray(index: Int) -> Int { index ^ (index >> 1) }
 
 // Undoes `gray`.
-spec fn step_of(members: Int) -> Int {
+spec fn index_of(members: Int) -> Int {
   opaque
 
   members ^ (members >> 1) ^ (members >> 2) ^ (members >> 3) ^ (members >> 4)
 }
 
-proof fn gray_steps(sources: [Line; 64], group: Int, step: Int) {
-  require 0 <= group < group_count, 1 <= step < sums_per_group
-  claim 0 < gray(step) < sums_per_group
+proof fn gray_adds_one_source(sources: [Line; 64], group: Int, index: Int) {
+  require 0 <= group < group_count, 1 <= index < sums_per_group
+  claim 0 < gray(index) < sums_per_group
   claim every members in 0..sums_per_group {
-    0 <= step_of(members) < sums_per_group
-      and (step_of(members) == step) == (members == gray(step))
-      and (step_of(members) == 0) == (members == 0)
+    0 <= index_of(members) < sums_per_group
+      and (index_of(members) == index) == (members == gray(index))
+      and (index_of(members) == 0) == (members == 0)
   }
 
   claim every k in 0..line_words {
-    group_sum(sources, group, gray(step), k)
-      == group_sum(sources, group, gray(step - 1), k)
-        ^ member(sources, group * group_size + step.trailing_zeros(), 1, k)
+    group_sum(sources, group, gray(index), k)
+      == group_sum(sources, group, gray(index - 1), k)
+        ^ member(sources, group * group_size + index.trailing_zeros(), 1, k)
   } by {
-    cases step
+    cases index
   }
 }
 
