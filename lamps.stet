@@ -6,11 +6,10 @@ pub module
 
 import random
 import ./algebra/bits
+import ./algebra/hints { Hints }
 import ./algebra/near
 import ./algebra/pars
 import ./algebra/routes
-import ./algebra/shortcuts { are_covered, most_needed }
-import ./algebra/hints { Hints }
 import ./algebra/solver { Solver, are_presses, ranks_add_up, ranks_flip }
 import ./algebra/wires { Miswired, Wiring, can_turn_off, is_wirable, turns_off }
 
@@ -279,10 +278,11 @@ pub fn Board.deal_par(self, par: Int, seed: Int, effort: Effort = default_effort
   max_presses = @max_presses()
   if not (1 <= par <= max_presses) { fail NoSuchPuzzle { presses: par, max_presses } }
 
-  shortcuts = @solver.shortcut_switches(@switch_count())
-  if not @solver.is_covered_by(effort) { fail TooManyShortcuts { shortcuts: shortcuts.size } }
+  if not @solver.is_covered_by(effort) {
+    fail TooManyShortcuts { shortcuts: @solver.shortcut_count() }
+  }
 
-  presses = pars.find(@solver, shortcuts, par, seed) else fail NoPuzzleFound { par }
+  presses = pars.find(@solver, effort, par, seed) else fail NoPuzzleFound { par }
   lit = @flipped_by(presses.map(switch => Size(switch)))
   hints = @solver.solve(lit) else panic("presses made an impossible position")
   var game = @game(lit, hints)
@@ -690,14 +690,13 @@ fn Game.best_route(self, effort: Effort) -> Route {
     return Route { switches: known.shortest(@hints.presses), is_shortest: true }
   }
 
-  shortcuts = solver.shortcut_switches(most_needed)
-  if are_covered(shortcuts.size, effort) {
-    shortest = routes.shortest(solver, @hints, shortcuts)
+  if solver.shortcuts.are_within(effort) {
+    shortest = routes.shortest(solver, @hints, solver.shortcuts.switches())
     return Route { switches: @switches_in(shortest), is_shortest: true }
   }
 
   remembered = @presses_of(@way)
-  rated = routes.as_rated(solver, @hints, shortcuts, effort)
+  rated = routes.as_rated(solver, @hints, effort)
   switches = if bits.count(rated) < remembered.size { @switches_in(rated) } else { remembered }
 
   // Two presses won't do, so three can't be beaten.

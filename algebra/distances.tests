@@ -1,4 +1,5 @@
 import random
+import ./hints { Effect }
 import ./shortcuts { Shortcuts }
 import ../reference/plain
 
@@ -19,13 +20,12 @@ test "the best set of shortcuts is the one that combining them picks" (
   redundant = List.filled_by(redundant_count, _ => Address(rng.below(1 << essential_count)))
   jumps = List.filled_by(essential_count, rank => Address(1) << rank) + redundant
   known = Distances.new(essential_count, jumps)
-  combined = Shortcuts.among(redundant.map(jump => row_of(jump)))
-  useful = Set.of(redundant).keys().filter(jump => jump.count_ones() >= 2)
+  essential = List.filled_by(essential_count, rank => Effect.essential(rank))
+  combined = Shortcuts.among(essential + redundant.map(jump => Effect.redundant(row_of(jump))))
 
   for _ in 0..10 {
     hints = row_of(Address(rng.below(1 << essential_count)))
     expect known.fewest_presses(hints) == combined.fewest_presses(hints, redundant_count)
-    expect known.best_set(hints).map(switch => jumps[switch])
-      == combined.best_set(hints, redundant_count).map(at => useful[at])
+    expect known.best_set(hints) == combined.best_set(hints, redundant_count)
   }
 }

@@ -4,6 +4,9 @@
 
 import ./bits
 
+// What a press does to the hints. A redundant switch has the essential ones that do the same.
+pub type Effect = essential(rank: Size) | redundant(List<u64>)
+
 // `first` is the lowest bit that's set, so that a hint needs no search.
 pub type Hints { pub readonly presses: List<u64>, pub readonly first: Size? }
   claim if @first is some(first) { bits.holds(@presses, first) }

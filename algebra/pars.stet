@@ -17,8 +17,9 @@ const climb_count = 16
 const tries_per_climb = 64
 
 // Returns `par` presses that can't be beaten, or none if it gives up. The first try can be any
-// switches that a shortest solution needs, so every puzzle of that par can come up.
-pub fn find(solver: Solver, shortcuts: [Int], par: Size, seed: Int) -> List<Int>? {
+// switches that a shortest solution needs, so every puzzle of that par can come up. The effort has
+// to cover the board, and all that do find the same.
+pub fn find(solver: Solver, effort: Size, par: Size, seed: Int) -> List<Int>? {
   require par <= solver.essential.size
 
   // A copy of a shortcut is no help, but leaving it out would change what a seed draws.
@@ -33,10 +34,10 @@ pub fn find(solver: Solver, shortcuts: [Int], par: Size, seed: Int) -> List<Int>
       var hints = copy kept_hints
       for switch in added { solver.follow_press(edit hints, switch) }
 
-      fewest = solver.fewest_presses(hints, shortcuts.size)
+      fewest = solver.fewest_presses(hints, effort)
       if fewest == par { return bits.numbers_in(kept) + added }
       if fewest >= kept_count {
-        kept = routes.as_rated(solver, hints, shortcuts, shortcuts.size)
+        kept = routes.as_rated(solver, hints, effort)
         kept_hints = hints
       }
     }

@@ -115,13 +115,12 @@ fn comes_before(row: [u64], other: [u64]) -> Bool {
 }
 
 // Returns a solution that's as short as the rating at this effort.
-pub fn as_rated(solver: Solver, hints: Hints, shortcuts: [Int], effort: Size) -> List<u64> {
+pub fn as_rated(solver: Solver, hints: Hints, effort: Size) -> List<u64> {
   claim does_as(solver, result, hints)
 
   if solver.distances_at(effort) is some(known) {
     return by_way_of(solver, hints, known.best_set(hints.presses))
   }
 
-  chosen = solver.shortcuts.best_set(hints.presses, effort)
-  by_way_of(solver, hints, chosen.map(at => shortcuts[at]))
+  by_way_of(solver, hints, solver.shortcuts.best_set(hints.presses, effort))
 }

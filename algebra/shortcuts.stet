@@ -1,18 +1,23 @@
-// Finds how short a solution can be, with the best set of some redundant switches.
+// Says which switches are shortcuts, and finds how short a solution can be with the best set of
+// them.
 //
-// A set of them is a number, with a bit for each. Every essential switch has a *pattern*, which is
-// the set of those that it's part of, and choosing a set toggles it if the two share an odd number.
-// So the lengths for all of the sets are the Walsh-Hadamard transform of the patterns, which takes
-// 16 additions for each, however large the board is.
+// A *shortcut* is a redundant switch that could save a press. The other redundant switches do
+// nothing, or are copies of an earlier switch.
+//
+// A set of shortcuts is a number, with a bit for each. Every essential switch has a *pattern*,
+// which is the set of those that it's part of, and choosing a set toggles it if the two share an
+// odd number. So the lengths for all of the sets are the Walsh-Hadamard transform of the patterns,
+// which takes 16 additions for each, however large the board is.
 
 import cpu/simd512
 import ./bits
+import ./hints { Effect }
 
 // No search combines more, since an Int couldn't count their sets.
 const most_combined = 62
 
 // To tell when a search is incomplete, it's enough to know of one more than can be combined.
-pub const most_needed = most_combined + 1
+const most_needed = most_combined + 1
 
 // One transform covers this many shortcuts. With too few, it's quicker to count each set's presses.
 const most_transformed = 16
@@ -39,11 +44,12 @@ fn all_signs() -> [Scores; 2 * lanes] {
   all
 }
 
-// The first redundant switches that could save a press. The others do nothing, or are copies of an
-// earlier switch.
+// A switch, and the essential switches that it stands for.
+data Shortcut { switch: Int, equivalent: List<u64> }
+
+// A board's first shortcuts, up to as many as a search needs to know of.
 pub type Shortcuts {
-  // The essential switches that each one stands for.
-  equivalents: List<List<u64>>,
+  list: List<Shortcut>,
 
   // The patterns of the essential switches, and a row that marks those that aren't empty. Both are
   // left out if there are too few shortcuts for the transform.
@@ -58,31 +64,52 @@ pub type Shortcuts {
 // Says whether a redundant switch does the work of two or more essential ones.
 pub fn is_compound(equivalent: [u64]) -> Bool { bits.count(equivalent) >= 2 }
 
-// Says whether the next redundant switch is a shortcut, and if so adds it to the earlier ones. Two
-// switches flip the same lamps just if they stand for the same essential ones.
-pub fn could_help(equivalent: [u64], edit earlier: Set<List<u64>>) -> Bool {
-  is_compound(equivalent) and earlier.add(equivalent)
+// Returns the first `limit` shortcuts' switches, in ascending order. Two switches flip the same
+// lamps just if they stand for the same essential ones.
+fn first_among(effects: [Effect], limit: Size) -> List<Int> {
+  claim result.size == limit or are_all(effects, result)
+
+  var switches = List<Int>(), earlier = Set<List<u64>>()
+  for switch, effect in effects {
+    invariant bits.is_ascending(switches) and every each: Int {
+      switches.has(each) == (each < switch and is_shortcut(effects, each))
+    }
+
+    invariant every parts: List<u64> {
+      earlier.has(parts) == any each in 0..switch { is_compound_of(effects, each, parts) }
+    }
+
+    if switches.size == limit { break }
+    if effect is :redundant(equivalent) and is_compound(equivalent) and earlier.add(equivalent) {
+      switches.push(switch)
+    }
+  }
+
+  switches
 }
 
-// Takes what each redundant switch stands for, in order.
-pub fn Shortcuts.among(equivalents: [List<u64>]) -> Shortcuts {
-  var useful = List<List<u64>>(), earlier = Set<List<u64>>()
-  for equivalent in equivalents {
-    if useful.size == most_needed { break }
-    if could_help(equivalent, edit earlier) { useful.push(equivalent) }
-  }
+pub fn count_among(effects: [Effect]) -> Size { first_among(effects, effects.size).size }
 
-  if useful.size < least_transformed { return Shortcuts { equivalents: useful } }
+// Takes the effect of each of a board's switches.
+pub fn Shortcuts.among(effects: [Effect]) -> Shortcuts {
+  claim result.are_first_of(effects)
 
-  count = min(useful.size, most_transformed)
-  no_presses = List.filled(useful[0].size, u64(0))
+  list = first_among(effects, most_needed).map(switch => {
+    :redundant(equivalent) = effects[switch] else panic("a shortcut is essential")
+    Shortcut { switch, equivalent }
+  })
+
+  if list.size < least_transformed { return Shortcuts { list } }
+
+  count = min(list.size, most_transformed)
+  no_presses = List.filled(list[0].equivalent.size, u64(0))
   var touched = copy no_presses
-  for equivalent in useful[..count] {
-    for word, parts in equivalent { touched[word] |= parts }
+  for shortcut in list[..count] {
+    for word, parts in shortcut.equivalent { touched[word] |= parts }
   }
 
-  patterns = patterns_of(useful[..count], touched.size)
-  var shortcuts = Shortcuts { equivalents: useful, patterns, touched }
+  patterns = patterns_of(list[..count], touched.size)
+  var shortcuts = Shortcuts { list, patterns, touched }
 
   // This takes as long as a search, which on a small board is longer than all the rest of loading.
   if no_presses.size > bits.line_words {
@@ -92,16 +119,16 @@ pub fn Shortcuts.among(equivalents: [List<u64>]) -> Shortcuts {
   shortcuts
 }
 
-simd fn patterns_of(equivalents: [List<u64>], word_count: Size) -> List<u16> {
-  require equivalents.size <= most_transformed
+simd fn patterns_of(shortcuts: [Shortcut], word_count: Size) -> List<u16> {
+  require shortcuts.size <= most_transformed
 
   simd512.enable()
   var patterns = List.filled(word_count * 64, u16(0))
-  for shortcut, equivalent in equivalents {
-    own_bit = u16(1) << shortcut
+  for at, shortcut in shortcuts {
+    own_bit = u16(1) << at
     for word in 0..word_count {
       edit some_patterns = patterns.chunk(word, 64)
-      parts = equivalent[word]
+      parts = shortcut.equivalent[word]
       for bit in 0..64 {
         some_patterns[bit] |= if ((parts >> bit) & 1) == 1 { own_bit } else { 0 }
       }
@@ -111,13 +138,13 @@ simd fn patterns_of(equivalents: [List<u64>], word_count: Size) -> List<u16> {
   patterns
 }
 
+pub fn Shortcuts.switches(self) -> List<Int> { @list.map(shortcut => shortcut.switch) }
+
 // Says whether a search that combines `effort` shortcuts tries all that there are.
-pub fn Shortcuts.are_within(self, effort: Size) -> Bool { are_covered(@equivalents.size, effort) }
+pub fn Shortcuts.are_within(self, effort: Size) -> Bool { @list.size <= min(effort, most_combined) }
 
-pub fn are_covered(count: Size, effort: Size) -> Bool { count <= min(effort, most_combined) }
-
-fn Shortcuts.combined(self, effort: Size) -> [List<u64>] {
-  @equivalents.first_items(min(effort, most_combined))
+fn Shortcuts.combined(self, effort: Size) -> [Shortcut] {
+  @list.first_items(min(effort, most_combined))
 }
 
 // Returns the length of the shortest solution that adds any of the first `effort` shortcuts.
@@ -135,7 +162,9 @@ pub simd fn Shortcuts.fewest_presses(self, hints: [u64], effort: Size) -> Size {
   // In a Gray code's order, each set of the outer shortcuts differs from the last by a single one.
   var presses = hints.list(), fewest = Int.max_value()
   for index in 0..1 << outer.size {
-    if index > 0 { bits.xor_into(edit presses, outer[index.trailing_zeros()]) }
+    if index > 0 {
+      bits.xor_into(edit presses, outer[index.trailing_zeros()].equivalent)
+    }
 
     length = bits.count(presses) + (index ^ (index >> 1)).count_ones()
     fewest = min(fewest, length)
@@ -149,18 +178,18 @@ pub simd fn Shortcuts.fewest_presses(self, hints: [u64], effort: Size) -> Size {
   fewest
 }
 
-// Returns the shortcuts that `fewest_presses` adds, by their places in the list. Of several such
-// sets, it's the one with the lowest number.
+// Returns the switches that `fewest_presses` adds. Of several such sets, it's the one with the
+// lowest number.
 //
 // A shortcut is needed if those before it can't do as well. Each of these searches is half the size
 // of the last, so together they take about as long as the first.
 pub fn Shortcuts.best_set(self, hints: [u64], effort: Size) -> List<Int> {
   var presses = hints.list(), fewest = @fewest_presses(hints, effort), chosen = List<Int>()
-  for at, equivalent in reverse @combined(effort) {
+  for at, shortcut in reverse @combined(effort) {
     if bits.count(presses) == fewest { break }
     if @fewest_presses(presses, at) > fewest {
-      chosen.push(at)
-      bits.xor_into(edit presses, equivalent)
+      chosen.push(shortcut.switch)
+      bits.xor_into(edit presses, shortcut.equivalent)
       fewest -= 1
     }
   }
@@ -183,7 +212,7 @@ simd fn Shortcuts.best_change(self, hints: [u64], count: Size) -> Int {
   }
 
   // A shortcut's own press counts too.
-  for shortcut in 0..count { add_switch(edit scores, u16(1) << shortcut, 0) }
+  for at in 0..count { add_switch(edit scores, u16(1) << at, 0) }
 
   // `signs` has done four of the stages. Each pass does up to four more, and the last does four.
   var span: Size = 1
@@ -268,4 +297,28 @@ inline fn transformed<n>(scores: [Scores], first: Size, span: Size) -> [Scores; 
   }
 
   group
+}
+
+// A switch stands for these essential ones, of which there are two or more.
+pub spec fn is_compound_of(effects: [Effect], switch: Int, parts: [u64]) -> Bool {
+  effects.get(switch) is some(:redundant(own))
+    and own == parts
+    and bits.count_below(own, own.size * 64) >= 2
+}
+
+pub spec fn is_shortcut(effects: [Effect], switch: Int) -> Bool {
+  effects.get(switch) is some(:redundant(parts))
+    and is_compound_of(effects, switch, parts)
+    and every earlier in 0..switch { not is_compound_of(effects, earlier, parts) }
+}
+
+// These are all of the shortcuts, in ascending order.
+pub spec fn are_all(effects: [Effect], switches: [Int]) -> Bool {
+  bits.is_ascending(switches)
+    and every switch: Int { switches.has(switch) == is_shortcut(effects, switch) }
+}
+
+// None is left out, unless there are too many for any search to combine.
+pub spec fn Shortcuts.are_first_of(self, effects: [Effect]) -> Bool {
+  @list.size == most_needed or are_all(effects, @list.map(shortcut => shortcut.switch))
 }

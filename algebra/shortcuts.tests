@@ -6,16 +6,24 @@ fn row_of(ranks: [Int], essential_count: Size) -> List<u64> {
   bits.row_of(ranks, essential_count) else panic("a rank is too large")
 }
 
+// Takes what each of some redundant switches stands for.
+fn shortcuts_among(sums: [List<Int>], essential_count: Size) -> Shortcuts {
+  Shortcuts.among(sums.map(sum => Effect.redundant(row_of(sum, essential_count))))
+}
+
 fn expect_plain_search(essential_count: Size, hints: [Int], sums: [List<Int>], effort: Size) {
-  shortcuts = Shortcuts.among(sums.map(sum => row_of(sum, essential_count)))
-  expected = plain.shortcuts(sums.map(sum => some(sum.sorted())))
+  shortcuts = shortcuts_among(sums, essential_count)
+  sorted_sums = sums.map(sum => some(sum.sorted()))
+  expected = plain.shortcuts(sorted_sums)
   expect shortcuts.are_within(effort) == (expected.size <= effort)
   fewest = plain.fewest_with(essential_count, hints, expected.first_items(effort))
   expect shortcuts.fewest_presses(row_of(hints, essential_count), effort) == fewest
 
   chosen = shortcuts.best_set(row_of(hints, essential_count), effort)
-  rest = plain.without_pairs(essential_count, hints.list() + chosen.flat_map(at => expected[at]))
-  expect chosen.all(at => at < effort) and chosen.size + rest.size == fewest
+  rest =
+    plain.without_pairs(essential_count, hints.list() + chosen.flat_map(switch => sums[switch]))
+  allowed = plain.shortcut_switches(sorted_sums).first_items(effort)
+  expect chosen.all(switch => allowed.has(switch)) and chosen.size + rest.size == fewest
 }
 
 fn small_sums(essential_count: Size, count: Size, edit rng: Rng) -> List<List<Int>> {
@@ -35,10 +43,10 @@ test "scores are exact on a very large board" {
 }
 
 test "more shortcuts than can be combined are never all tried" {
-  pairs = separate_sums(64, 2).map(sum => row_of(sum, 128))
+  pairs = separate_sums(64, 2)
   effort = each(62, 63, 1000)
-  expect Shortcuts.among(pairs[..62] + pairs[..62]).are_within(effort)
-  expect not Shortcuts.among(pairs[..each(63, 64)]).are_within(effort)
+  expect shortcuts_among(pairs[..62] + pairs[..62], 128).are_within(effort)
+  expect not shortcuts_among(pairs[..each(63, 64)], 128).are_within(effort)
 }
 
 // Each of these shortcuts stands for `size` switches of its own.
@@ -57,7 +65,7 @@ test "any one shortcut is found, when it's the only one that helps" {
   helpful = each(0..30)
   var sums = separate_sums(30, 7)
   sums[helpful].truncate(2)
-  shortcuts = Shortcuts.among(sums.map(sum => row_of(sum, 600)))
+  shortcuts = shortcuts_among(sums, 600)
   hints = row_of(sums[helpful], 600)
   expect shortcuts.fewest_presses(hints, helpful) == 2
   expect shortcuts.fewest_presses(hints, max(helpful + 1, 16)) == 1
@@ -67,6 +75,6 @@ test "any one shortcut is found, when it's the only one that helps" {
 test "two shortcuts are found that only help together" {
   var sums = separate_sums(16, 5)
   sums.push(sums[0] + [100, 101, 102])
-  shortcuts = Shortcuts.among(sums.map(sum => row_of(sum, 600)))
+  shortcuts = shortcuts_among(sums, 600)
   expect shortcuts.fewest_presses(row_of([100, 101, 102], 600), 17) == 2
 }

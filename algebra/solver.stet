@@ -11,18 +11,15 @@ part proofs/solver, proofs/verdicts, proofs/choice, proofs/redundant, proofs/add
 import parallel
 import ./answers { unpacked }
 import ./bits { Line, holds }
-import ./distances { Distances, Address, address_of }
+import ./distances { Address, Distances, address_of }
 import ./echelon { Echelon }
 import ./elimination
+import ./hints { Effect, Hints }
 import ./model { Model }
 import ./parity { bit_of, item_at, odd }
 import ./reorder
-import ./shortcuts { Shortcuts, could_help, is_compound }
-import ./hints { Hints }
+import ./shortcuts { Shortcuts, is_compound, is_compound_of, is_shortcut }
 import ./wires { Wires, Wiring }
-
-// What a press does to the hints. A redundant switch has the essential ones that do the same.
-type Effect = essential(rank: Size) | redundant(List<u64>)
 
 // Each parity set catches about half of the impossible positions that the others miss, and takes
 // one pass over the equations to find.
@@ -54,6 +51,7 @@ pub type Solver {
   claim are_ranks(@echelon.model, @essential, @pivots, @echelon.model.wiring.size)
   claim @effects.size == @echelon.model.wiring.size
     and every switch, effect in @effects { is_effect(@echelon.model, @essential, effect, switch) }
+  claim @shortcuts.are_first_of(@effects)
   claim if @distances is some(known) { are_jumps(known.all_jumps(), @effects, @essential.size) }
   claim are_parity_sets(@echelon.model, @parity_sets)
   claim if @has_all_parity_sets { cover_all_lamps(@echelon.model, @parity_sets) }
@@ -124,7 +122,6 @@ pub fn Solver.new(board: Wiring) -> Solver {
     () => first_parity_sets(echelon, lamp_count),
   )
 
-  shortcuts = Shortcuts.among(rows)
   for at, row in take rows {
     invariant every switch, effect in effects {
       if echelon.model.is_solved(switch) or redundant[..at].has(switch) {
@@ -138,6 +135,7 @@ pub fn Solver.new(board: Wiring) -> Solver {
     effects[redundant[at]] = :redundant(row)
   }
 
+  shortcuts = Shortcuts.among(effects)
   Solver {
     echelon,
     essential,
@@ -334,27 +332,8 @@ pub fn Solver.fewest_presses(self, hints: Hints, effort: Size) -> Size {
   @shortcuts.fewest_presses(hints.presses, effort)
 }
 
-// Returns the first `limit` redundant switches that could save a press, in ascending order.
-pub fn Solver.shortcut_switches(self, limit: Size) -> List<Int> {
-  claim result.size == limit or @are_shortcuts(result)
-
-  var switches = List<Int>(), earlier = Set<List<u64>>()
-  for switch, effect in @effects {
-    invariant bits.is_ascending(switches)
-      and every each: Int { switches.has(each) == (each < switch and @is_shortcut(each)) }
-
-    invariant every parts: List<u64> {
-      earlier.has(parts) == any each in 0..switch { @is_compound_of(each, parts) }
-    }
-
-    if switches.size == limit { break }
-    if effect is :redundant(equivalent) and could_help(equivalent, edit earlier) {
-      switches.push(switch)
-    }
-  }
-
-  switches
-}
+// Counts all of the board's shortcuts, of which `shortcuts` keeps only the first.
+pub fn Solver.shortcut_count(self) -> Size { shortcuts.count_among(@effects) }
 
 // Returns the essential switches, the shortcuts and the copies of shortcuts, in ascending order.
 pub fn Solver.switches_to_deal(self) -> List<Int> {

@@ -87,35 +87,24 @@ pub proof fn Solver.redundant_decide_rest(self, row: [u64], presses: [Int]) {
   switches_never_cancel(self, switch => holds(row, switch) != wires.is_pressed(presses, switch))
 }
 
-// A switch stands for these essential ones, of which there are two or more.
-spec fn Solver.is_compound_of(self, switch: Int, parts: [u64]) -> Bool {
-  @effects.get(switch) is some(:redundant(own))
-    and own == parts
-    and bits.count_below(own, own.size * 64) >= 2
-}
-
-pub spec fn Solver.is_shortcut(self, switch: Int) -> Bool {
-  @effects.get(switch) is some(:redundant(parts))
-    and @is_compound_of(switch, parts)
-    and every earlier in 0..switch { not @is_compound_of(earlier, parts) }
-}
-
 pub spec fn Solver.are_shortcuts(self, switches: [Int]) -> Bool {
-  bits.is_ascending(switches) and every switch: Int { switches.has(switch) == @is_shortcut(switch) }
+  shortcuts.are_all(@effects, switches)
 }
 
+// A shortest solution needs no others: the switch is essential or a shortcut.
 pub spec fn Solver.is_useful(self, switch: Int) -> Bool {
   0 <= switch < @wiring().size
-    and (@is_shortcut(switch) or not wires.is_redundant(@wiring(), switch))
+    and (is_shortcut(@effects, switch) or not wires.is_redundant(@wiring(), switch))
 }
 
 // A copy of a switch becomes the original, and a switch that does nothing is left out.
 spec fn Solver.useful_for(self, switch: Int) -> List<Int> {
   if not (0 <= switch < @effects.size) { return [] }
   :redundant(parts) = @effects[switch] else return [switch]
-  if @is_compound_of(switch, parts) {
+  if is_compound_of(@effects, switch, parts) {
     return [
-      range_list(0, switch).find_where(earlier => @is_compound_of(earlier, parts)) else switch,
+      range_list(0, switch).find_where(earlier => is_compound_of(@effects, earlier, parts))
+        else switch,
     ]
   }
 
@@ -129,7 +118,8 @@ proof fn Solver.useful_does_the_same(self, switch: Int) {
     (wires.times_flipped(@wiring(), @useful_for(switch), lamp) % 2 == 1)
       == wires.flips(@wiring(), switch, lamp)
   } by {
-    if @effects.get(switch) is some(:redundant(parts)) and not @is_compound_of(switch, parts) {
+    if @effects.get(switch) is some(:redundant(parts))
+        and not is_compound_of(@effects, switch, parts) {
       only = range_list(0, @essential.size).find_where(rank => holds(parts, rank)) else -1
       prove every rank in 0..@essential.size { rank == only or not holds(parts, rank) } by {
         two_bits_count(parts, only, rank, parts.size * 64)
