@@ -10,6 +10,7 @@ import ./algebra/hints { Hints }
 import ./algebra/near
 import ./algebra/pars
 import ./algebra/routes
+import ./algebra/search { Search }
 import ./algebra/solver { Solver, are_presses, ranks_add_up, ranks_flip }
 import ./algebra/wires { Miswired, Wiring, can_turn_off, is_wirable, turns_off }
 
@@ -278,11 +279,12 @@ pub fn Board.deal_par(self, par: Int, seed: Int, effort: Effort = default_effort
   max_presses = @max_presses()
   if not (1 <= par <= max_presses) { fail NoSuchPuzzle { presses: par, max_presses } }
 
-  if not @solver.is_covered_by(effort) {
+  search = Search.new(@solver, effort)
+  if not search.is_exact() {
     fail TooManyShortcuts { shortcuts: @solver.shortcut_count() }
   }
 
-  presses = pars.find(@solver, effort, par, seed) else fail NoPuzzleFound { par }
+  presses = pars.find(search, par, seed) else fail NoPuzzleFound { par }
   lit = @flipped_by(presses.map(switch => Size(switch)))
   hints = @solver.solve(lit) else panic("presses made an impossible position")
   var game = @game(lit, hints)
@@ -589,7 +591,7 @@ fn completed(solver: Solver, hints: Hints, way: [u64]) -> List<u64> {
 
   marked = bits.numbers_in(way)
   proof routes.ascending_are_pressed(marked)
-  routes.by_way_of(solver, hints, marked)
+  routes.beginning_with(solver, hints, marked)
 }
 
 // Returns the switch to press next, or none if the lamps are all off.
@@ -637,8 +639,9 @@ const default_effort = 16
 pub fn Game.difficulty(self, effort: Effort = default_effort) -> Difficulty {
   if @is_solved() { return :exactly(0) }
 
-  fewest = @board.solver.fewest_presses(@hints, effort)
-  if @board.solver.is_covered_by(effort) { :exactly(fewest) } else { :at_most(fewest) }
+  search = Search.new(@board.solver, effort)
+  fewest = search.fewest_presses(@hints)
+  if search.is_exact() { :exactly(fewest) } else { :at_most(fewest) }
 }
 
 // Switches that turn a game's lamps off, in ascending order. If `is_shortest` is false, the route
@@ -684,19 +687,13 @@ fn Game.best_route(self, effort: Effort) -> Route {
     return Route { switches, is_shortest: true }
   }
 
-  solver = @board.solver
-  if solver.distances_at(effort) is some(known) {
-    proof solver.sums_tell_solutions(known.all_jumps(), @hints.presses, @lit)
-    return Route { switches: known.shortest(@hints.presses), is_shortest: true }
-  }
-
-  if solver.shortcuts.are_within(effort) {
-    shortest = routes.shortest(solver, @hints, solver.shortcuts.switches())
-    return Route { switches: @switches_in(shortest), is_shortest: true }
+  search = Search.new(@board.solver, effort)
+  if search.shortest(@hints, proof_only(@lit)) is some(switches) {
+    return Route { switches, is_shortest: true }
   }
 
   remembered = @presses_of(@way)
-  rated = routes.as_rated(solver, @hints, effort)
+  rated = search.as_rated(@hints)
   switches = if bits.count(rated) < remembered.size { @switches_in(rated) } else { remembered }
 
   // Two presses won't do, so three can't be beaten.

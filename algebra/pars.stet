@@ -7,9 +7,8 @@
 
 import random
 import ./bits
-import ./routes
 import ./hints { Hints }
-import ./solver { Solver }
+import ./search { Search }
 
 // A climb can get stuck where no press makes the puzzle harder, so there are several. On a board of
 // 5,000 switches and 16 shortcuts, they take up to about half a second in all.
@@ -17,10 +16,11 @@ const climb_count = 16
 const tries_per_climb = 64
 
 // Returns `par` presses that can't be beaten, or none if it gives up. The first try can be any
-// switches that a shortest solution needs, so every puzzle of that par can come up. The effort has
-// to cover the board, and all that do find the same.
-pub fn find(solver: Solver, effort: Size, par: Size, seed: Int) -> List<Int>? {
-  require par <= solver.essential.size
+// switches that a shortest solution needs, so every puzzle of that par can come up.
+pub fn find(search: Search, par: Size, seed: Int) -> List<Int>? {
+  require search.is_exact() and par <= search.solver.essential.size
+
+  solver = search.solver
 
   // A copy of a shortcut is no help, but leaving it out would change what a seed draws.
   pool = solver.switches_to_deal()
@@ -34,10 +34,10 @@ pub fn find(solver: Solver, effort: Size, par: Size, seed: Int) -> List<Int>? {
       var hints = copy kept_hints
       for switch in added { solver.follow_press(edit hints, switch) }
 
-      fewest = solver.fewest_presses(hints, effort)
+      fewest = search.fewest_presses(hints)
       if fewest == par { return bits.numbers_in(kept) + added }
       if fewest >= kept_count {
-        kept = routes.as_rated(solver, hints, effort)
+        kept = search.as_rated(hints)
         kept_hints = hints
       }
     }

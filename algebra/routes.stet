@@ -13,7 +13,7 @@ import ./solver { Solver, are_presses, ranks_flip }
 import ./wires { Wires, is_pressed, row_flips }
 
 // Returns the solution that makes these presses, and then follows the hints.
-pub fn by_way_of(solver: Solver, hints: Hints, presses: [Int]) -> List<u64> {
+pub fn beginning_with(solver: Solver, hints: Hints, presses: [Int]) -> List<u64> {
   claim does_as(solver, result, hints)
   claim every switch in 0..solver.wiring().size {
     if wires.is_redundant(solver.wiring(), switch) {
@@ -67,10 +67,10 @@ pub simd fn shortest(solver: Solver, hints: Hints, shortcuts: [Int]) -> List<u64
 
   // Each of these is a shortcut and the essential switches that undo it.
   solved = Hints.of(bits.zeros(solver.essential.size))
-  detours = shortcuts.map(shortcut => by_way_of(solver, solved, [shortcut]))
+  detours = shortcuts.map(shortcut => beginning_with(solver, solved, [shortcut]))
 
   // In a Gray code's order, each set of shortcuts differs from the last by a single one.
-  var row = by_way_of(solver, hints, []), best = copy row, fewest = bits.count(row)
+  var row = beginning_with(solver, hints, []), best = copy row, fewest = bits.count(row)
   proof if solver.are_shortcuts(shortcuts) { set_is_matched(solver, hints, shortcuts, row, 0) }
   for index in 1..1 << shortcuts.size {
     invariant does_as(solver, row, hints) and does_as(solver, best, hints)
@@ -112,15 +112,4 @@ fn comes_before(row: [u64], other: [u64]) -> Bool {
   }
 
   false
-}
-
-// Returns a solution that's as short as the rating at this effort.
-pub fn as_rated(solver: Solver, hints: Hints, effort: Size) -> List<u64> {
-  claim does_as(solver, result, hints)
-
-  if solver.distances_at(effort) is some(known) {
-    return by_way_of(solver, hints, known.best_set(hints.presses))
-  }
-
-  by_way_of(solver, hints, solver.shortcuts.best_set(hints.presses, effort))
 }

@@ -40,7 +40,7 @@ pub type Solver {
   pub readonly shortcuts: Shortcuts,
 
   // Only a board with few essential switches, and more shortcuts than that, has these.
-  distances: Distances?,
+  pub readonly distances: Distances?,
 
   // These are for the first lamps that aren't pivots. If there's one for every such lamp, they
   // alone tell which positions can be solved.
@@ -311,25 +311,6 @@ pub inline fn Solver.is_redundant(self, switch: Size) -> Bool {
 
   proof @essential_are_not_redundant()
   @effects[switch] is :redundant(_)
-}
-
-// Returns the board's distances, if it has them and the effort allows for them.
-pub fn Solver.distances_at(self, effort: Size) -> read Distances? {
-  claim if result is some(known) { @has_jumps(known.all_jumps()) }
-
-  if effort < @essential.size { return none }
-  @distances
-}
-
-// Says whether this effort is sure to find a shortest solution.
-pub fn Solver.is_covered_by(self, effort: Size) -> Bool {
-  @distances_at(effort) is not none or @shortcuts.are_within(effort)
-}
-
-// Returns the length of the shortest solution that this effort finds.
-pub fn Solver.fewest_presses(self, hints: Hints, effort: Size) -> Size {
-  if @distances_at(effort) is some(known) { return known.fewest_presses(hints.presses) }
-  @shortcuts.fewest_presses(hints.presses, effort)
 }
 
 // Counts all of the board's shortcuts, of which `shortcuts` keeps only the first.
