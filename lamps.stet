@@ -4,13 +4,13 @@
 
 pub module
 
-import random
 import ./algebra/bits
 import ./algebra/hints { Hints }
 import ./algebra/near
 import ./algebra/pars
 import ./algebra/routes
 import ./algebra/search { Search }
+import ./algebra/shuffle
 import ./algebra/solver { Solver, are_presses, ranks_add_up, ranks_flip }
 import ./algebra/wires { Miswired, Wiring, can_turn_off, is_wirable, turns_off }
 
@@ -231,29 +231,11 @@ pub fn Board.deal(self, presses: Int, seed: Int) -> Game fails NoSuchPuzzle {
     fail NoSuchPuzzle { presses, max_presses: essential.size }
   }
 
-  // This is the start of a Fisher-Yates shuffle, which picks what `Rng.sample` would, but faster.
-  var rng = random.new(seed), ranks = List.filled_by(essential.size, rank => Size(rank))
-  var chosen = bits.zeros(essential.size)
-  for at in 0..presses {
-    invariant every rank in ranks { rank < essential.size }
-    invariant ranks.size == essential.size and chosen.size == bits.words_for(essential.size)
-    invariant every later in 0..ranks.size {
-      every each in 0..later { ranks[each] != ranks[later] }
-    }
-
-    invariant every rank: Int {
-      bits.holds(chosen, rank) == any each in 0..at { ranks[each] == rank }
-    }
-
-    ranks.swap(at, at + rng.below(essential.size - at))
-    bits.flip(edit chosen, ranks[at])
-  }
-
-  scramble = ranks[..presses].map(rank => essential[rank])
-  prove bits.are_distinct(ranks[..presses]) and bits.holds(chosen, ranks[0])
-
-  proof @solver.listed_ranks_flip(chosen, ranks[..presses], scramble)
-  proof bits.count_shows_repeats(chosen, ranks[..presses])
+  (ranks, chosen) = shuffle.pick(presses, essential.size, seed)
+  scramble = ranks.map(rank => essential[rank])
+  prove bits.holds(chosen, ranks[0])
+  proof @solver.listed_ranks_flip(chosen, ranks, scramble)
+  proof bits.count_shows_repeats(chosen, ranks)
   game = @game(@flipped_by(scramble), Hints.of(chosen))
   proof @solver.is_empty_when_off(game.hints.presses, game.lit)
   prove game.is_solved_by(scramble)  // The presses that lit the lamps turn them off again.
