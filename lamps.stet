@@ -13,6 +13,7 @@ import ./algebra/search { Search }
 import ./algebra/shuffle
 import ./algebra/solver { Solver, are_presses, ranks_add_up, ranks_flip }
 import ./algebra/wires { Miswired, Wiring, can_turn_off, is_wirable, turns_off }
+import ./way_home { WayHome, is_marked_way }
 
 // Why a description of a board was refused.
 pub type WiringError = unknown_lamp(switch: Int, lamp: Int) | repeated_lamp(switch: Int, lamp: Int)
@@ -198,14 +199,6 @@ pub fn Board.max_presses(self) -> Size {
   @solver.essential.size
 }
 
-// Without redundant switches, a position has only one way home.
-fn Board.has_redundant(self) -> Bool {
-  claim result
-    or every switch in 0..@switch_count() { not wires.is_redundant(@wiring.switches, switch) }
-
-  @max_presses() < @switch_count()
-}
-
 // Deals a puzzle that takes exactly `presses` hints to solve, from 1 to `max_presses()`. All such
 // puzzles are equally likely, and the same seed deals the same one again.
 pub fn Board.deal(self, presses: Int, seed: Int) -> Game fails NoSuchPuzzle {
@@ -275,7 +268,7 @@ pub fn Board.deal_par(self, par: Int, seed: Int, effort: Effort = default_effort
   route = game.best_route(effort)
   if not (route.is_shortest and route.switches.size == par) { panic("a puzzle has the wrong par") }
 
-  game.remember(route.switches)
+  game.way_home.replace(route.switches, @switch_count())
   prove game.is_solved_by([]) == game.are_lamps_off()
   game
 }
@@ -353,7 +346,7 @@ pub fn Board.start_with(self, lit: [Int], presses: [Int]) -> Game
   proof if @turns_off(presses, lit) { bits.same_bits_are_equal(flipped, position) }
   if flipped != position { fail NotASolution {} }
 
-  game.remember(presses)
+  game.way_home.replace(presses, @switch_count())
   game
 }
 
@@ -375,35 +368,17 @@ fn Board.position(self, lit: [Int]) -> List<u64> fails UnknownLamp {
 }
 
 // A puzzle that's being played. It keeps its hints up to date, so they need no elimination.
-pub type Game {
-  pub readonly board: Board,
-  lit: List<u64>,
-  hints: Hints,
-
-  // The way home that it remembers, with a bit for each switch. Only the redundant switches are
-  // kept up to date, since they decide the rest. So a row of zeros stands for the hints.
-  way: List<u64>,
-
-  // The positions that the wand has left since the last press, by their lamps. A stack wouldn't do,
-  // since setting a lamp back can itself be taken back.
-  visits: Map<List<u64>, Visit> = Map(),
-  routes_asked: Int = 0,
-}
+pub type Game { pub readonly board: Board, lit: List<u64>, hints: Hints, way_home: WayHome }
   // However the game began, and whatever has been pressed, its hints turn its lamps off.
   claim @board.solver.solves(@hints.presses, @lit)
     and @lit.size == bits.words_for(@board.lamp_count)
-  claim are_presses(@way, @board.switch_count())
-  claim @visits.is_empty() or @board.has_redundant()
-  claim every _, visit in @visits { are_presses(visit.way, @board.switch_count()) }
-
-// What a game's fields were when the wand left a position.
-data Visit { way: List<u64>, routes_asked: Int }
+  claim @way_home.fits(@board.solver)
 
 // Makes a game that remembers its hints as the way home.
 inline fn Board.game(self, take lit: List<u64>, take hints: Hints) -> Game {
   proved require @solver.solves(hints.presses, lit) and lit.size == bits.words_for(@lamp_count)
 
-  Game { board: self, lit, hints, way: bits.zeros(@switch_count()) }
+  Game { board: self, lit, hints, way_home: WayHome.by_hints(@switch_count()) }
 }
 
 // Presses any switch, whether or not it was the hint. A second press undoes the first.
@@ -434,9 +409,8 @@ pub fn Game.press(edit self, switch: Int) fails UnknownSwitch {
   if not (0 <= switch < @board.switch_count()) { fail UnknownSwitch { switch } }
 
   @board.wiring.switches[switch].flip_in(edit @lit)
-  if @board.solver.is_redundant(switch) { bits.flip(edit @way, switch) }
   @board.solver.follow_press(edit @hints, switch)
-  if not @visits.is_empty() { @visits = Map() }
+  @way_home.follow_press(@board.solver, switch)
   proof if old @hints.first is some(rank) and @board.solver.essential[rank] == switch {
     bits.count_without(old @hints.presses, @hints.presses, rank)
   }
@@ -458,19 +432,22 @@ pub fn Game.set_lamp(edit self, lamp: Int, lit: Bool) fails UnknownLamp | Imposs
   claim if fails UnknownLamp { lamp: unknown } { unknown == lamp }
   claim if fails Impossible { stuck_lamps } { @board.are_stuck(stuck_lamps, [lamp]) }
   claim if fails or is_already_so { identical(self, old self) }
-  claim identical(@board, old @board) and @routes_asked == old @routes_asked
+  claim identical(@board, old @board) and @way_home.revision == old @way_home.revision
   claim if succeeds { bits.holds(@lit, lamp) == lit }
   claim every other: Int {
     other == lamp or bits.holds(@lit, other) == bits.holds(old @lit, other)
   }
 
   claim @knows_as_much_as(old self)
-  claim (old @visits).has(@lit) or @way == old @way
+  claim (old @way_home.visits).has(@lit) or @way_home.marks == old @way_home.marks
 
   // So setting the lamp straight back restores the way.
-  claim if @lit != old @lit and @board.has_redundant() { @has_just_left(old @lit, old @way) }
-  claim every way: List<u64> {
-    if @lit != old @lit and (old self).has_just_left(@lit, way) { @way == way }
+  claim if @lit != old @lit and @board.solver.has_redundant() {
+    @way_home.has_just_left(old @lit, old @way_home.marks)
+  }
+
+  claim every marks: List<u64> {
+    if @lit != old @lit and (old @way_home).has_just_left(@lit, marks) { @way_home.marks == marks }
   }
 
   if not (0 <= lamp < @board.lamp_count) { fail UnknownLamp { lamp } }
@@ -478,19 +455,9 @@ pub fn Game.set_lamp(edit self, lamp: Int, lit: Bool) fails UnknownLamp | Imposs
 
   // Hints add up as positions do, so the change can be solved just if this lamp alone can.
   change = @board.start([lamp]).hints.presses
-  @note_way()
+  @way_home.leave(@board.solver, @lit)
   @flip_lamp(lamp, change)
-  @recall_way()
-}
-
-// Keeps the way home of a position that the wand is about to leave.
-fn Game.note_way(edit self) {
-  claim never panics
-  claim @is_like(old self) and @knows_as_much_as(old self)
-
-  if @board.has_redundant() {
-    @visits[@lit] = Visit { way: @way, routes_asked: @routes_asked }
-  }
+  @way_home.arrive(@board.solver, @lit, @hints)
 }
 
 // Takes the hints for that lamp alone.
@@ -515,65 +482,6 @@ fn Game.flip_lamp(edit self, lamp: Size, change: [u64]) {
     old @hints.presses,
     change,
   )
-}
-
-// Goes back to the way that the game had when it left this position, unless a route has been asked
-// for since, and the way that it has now is shorter.
-fn Game.recall_way(edit self) {
-  claim never panics
-  claim identical(self, Game { ..old self, way: @way })
-  claim @visits.has(@lit) or @way == old @way
-  claim if @visits.get(@lit) is some(visit) and visit.routes_asked == @routes_asked {
-    @way == visit.way
-  }
-
-  claim every earlier: [Int] {
-    if @visits.get(@lit) is some(visit) and @is_marked_by(visit.way, earlier) {
-      any way: [Int] { way.size <= earlier.size and @remembers(way) }
-    }
-  }
-
-  visit = @visits.get(@lit) else return
-  if visit.routes_asked == @routes_asked or @presses_of(visit.way).size <= @presses_of(@way).size {
-    @way = visit.way
-  }
-}
-
-// Returns all of a way's presses, in ascending order.
-fn Game.presses_of(self, way: [u64]) -> List<Int> {
-  proved require are_presses(way, @board.switch_count())
-  claim never panics
-  claim @is_marked_by(way, result) and bits.is_ascending(result)
-  claim every other: [Int] {
-    if @is_marked_by(way, other) { result.size <= other.size }
-  }
-
-  row = completed(@board.solver, @hints, way)
-  presses = @switches_in(row)
-  prove every other: [Int] {
-    if @is_marked_by(way, other) { routes.length_of(row) <= other.size }
-  } by {
-    if @is_marked_by(way, other) { routes.is_no_longer(@board.solver, @hints, row, other) }
-  }
-
-  presses
-}
-
-// Returns the solution that has a way's redundant switches, with a bit for each switch.
-fn completed(solver: Solver, hints: Hints, way: [u64]) -> List<u64> {
-  proved require are_presses(hints.presses, solver.essential.size)
-    and are_presses(way, solver.wiring().size)
-  claim never panics
-  claim routes.does_as(solver, result, hints)
-  claim every switch in 0..solver.wiring().size {
-    if wires.is_redundant(solver.wiring(), switch) {
-      bits.holds(result, switch) == bits.holds(way, switch)
-    }
-  }
-
-  marked = bits.numbers_in(way)
-  proof routes.ascending_are_pressed(marked)
-  routes.beginning_with(solver, hints, marked)
 }
 
 // Returns the switch to press next, or none if the lamps are all off.
@@ -638,7 +546,8 @@ pub data Route { switches: List<Int>, is_shortest: Bool }
 // added to it or struck off it.
 pub fn Game.route(edit self, effort: Effort = default_effort) -> Route {
   claim terminates
-  claim identical(self, Game { ..old self, way: @way, routes_asked: @routes_asked })
+  claim identical(self, Game { ..old self, way_home: @way_home })
+  claim identical(@way_home.visits, old @way_home.visits)
   claim @is_solved_by(result.switches) and bits.is_ascending(result.switches)
   claim if result.is_shortest { @needs_at_least(result.switches.size) }
   claim if result.switches.size <= 3 { result.is_shortest }
@@ -651,8 +560,7 @@ pub fn Game.route(edit self, effort: Effort = default_effort) -> Route {
   claim @knows_as_much_as(old self)
 
   route = @best_route(effort)
-  @remember(route.switches)
-  @routes_asked += 1
+  @way_home.replace(route.switches, @board.switch_count())
   route
 }
 
@@ -674,30 +582,14 @@ fn Game.best_route(self, effort: Effort) -> Route {
     return Route { switches, is_shortest: true }
   }
 
-  remembered = @presses_of(@way)
-  rated = search.as_rated(@hints)
-  switches = if bits.count(rated) < remembered.size { @switches_in(rated) } else { remembered }
+  remembered = @way_home.presses(@board.solver, proof_only(@lit), @hints)
+  row = search.as_rated(@hints)
+  rated = bits.numbers_in(row)
+  proof routes.list_is_like_row(@board.solver, @hints, row, rated)
+  switches = if rated.size < remembered.size { rated } else { remembered }
 
   // Two presses won't do, so three can't be beaten.
   Route { switches, is_shortest: switches.size <= 3 }
-}
-
-fn Game.switches_in(self, row: [u64]) -> List<Int> {
-  proved require routes.does_as(@board.solver, row, @hints)
-  claim @is_solved_by(result) and bits.is_ascending(result)
-  claim result.size == routes.length_of(row)
-  claim every switch: Int { result.has(switch) == bits.holds(row, switch) }
-
-  switches = bits.numbers_in(row)
-  proof routes.list_is_like_row(@board.solver, @hints, row, switches)
-  switches
-}
-
-// Takes presses that turn the lamps off as the way home.
-fn Game.remember(edit self, presses: [Int]) {
-  proved require every switch in presses { 0 <= switch < @board.switch_count() }
-
-  @way = routes.without_pairs(presses, @board.switch_count())
 }
 
 pub fn Game.is_solved(self) -> Bool {
@@ -791,35 +683,15 @@ spec fn Game.needs_at_least(self, count: Int) -> Bool {
 }
 
 // These presses are the way home that the game has in mind, in any order and perhaps with repeats.
-pub spec fn Game.remembers(self, way: [Int]) -> Bool { @is_marked_by(@way, way) }
-
-// These presses turn the lamps off, and their redundant switches are those of the row.
-spec fn Game.is_marked_by(self, row: [u64], presses: [Int]) -> Bool {
-  @is_solved_by(presses) and @board.have_same_redundant(row, presses)
-}
-
-spec fn Board.have_same_redundant(self, row: [u64], presses: [Int]) -> Bool {
-  every switch in 0..@switch_count() {
-    if wires.is_redundant(@wiring.switches, switch) {
-      bits.holds(row, switch) == wires.is_pressed(presses, switch)
-    }
-  }
+pub spec fn Game.remembers(self, way: [Int]) -> Bool {
+  is_marked_way(@way_home.marks, @board.solver, @lit, way)
 }
 
 pub spec fn Game.position(self) -> List<u64> { @lit }
 
 // The game has this way home in mind, for its own position or one that the wand has left.
 pub spec fn Game.knows(self, position: List<u64>, way: [Int]) -> Bool {
-  if position == @lit { return @remembers(way) }
-
-  turns_off(@board.wiring.switches, way, position)
-    and (not @board.has_redundant()
-      or (@visits.get(position) is some(visit) and @board.have_same_redundant(visit.way, way)))
-}
-
-// The wand left this position with this way, and no route has been asked for since.
-spec fn Game.has_just_left(self, position: List<u64>, way: List<u64>) -> Bool {
-  @visits.get(position) is some(visit) and visit.way == way and visit.routes_asked == @routes_asked
+  if position == @lit { @remembers(way) } else { @way_home.keeps(@board.solver, position, way) }
 }
 
 // For every way that the earlier game knew, this one knows one that's no longer.
@@ -835,7 +707,9 @@ spec fn Game.knows_as_much_as(self, earlier: Game) -> Bool {
 
 // The games differ only in what they know of other positions.
 pub spec fn Game.is_like(self, other: Game) -> Bool {
-  identical(self, Game { ..other, visits: @visits })
+  identical(self, Game { ..other, way_home: @way_home })
+    and @way_home.marks == other.way_home.marks
+    and @way_home.revision == other.way_home.revision
 }
 
 spec fn Game.remembers_hints(self) -> Bool {

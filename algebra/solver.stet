@@ -306,6 +306,13 @@ pub fn Solver.switch_count(self) -> Size {
   @effects.size
 }
 
+pub fn Solver.has_redundant(self) -> Bool {
+  claim result or every switch in 0..@wiring().size { not wires.is_redundant(@wiring(), switch) }
+
+  proof @count_of_essential()
+  @essential.size < @switch_count()
+}
+
 pub inline fn Solver.is_redundant(self, switch: Size) -> Bool {
   claim result == wires.is_redundant(@wiring(), switch)
 

@@ -184,17 +184,17 @@ fn route_of(game: Game) -> Route {
 
 // The way home that a game should remember, and the one that it had at each position that the wand
 // has left since the last press.
-data Memory { way: List<Int>, left: Map<List<Int>, Left> = Map() }
-data Left { way: List<Int>, is_before_a_route: Bool = false }
+data PlainWayHome { way: List<Int>, visits: Map<List<Int>, PlainVisit> = Map() }
+data PlainVisit { way: List<Int>, is_before_a_route: Bool = false }
 
-fn Memory.follow_wand(edit self, board: Board, from: [Int], lamp: Int) {
+fn PlainWayHome.follow_wand(edit self, board: Board, from: [Int], lamp: Int) {
   switches = wiring_of(board)
   hints = plain.solve(board.lamp_count, switches, [lamp]) else panic("it can't change alone")
-  @left[from.list()] = Left { way: plain.without_pairs(switches.size, @way) }
+  @visits[from.list()] = PlainVisit { way: plain.without_pairs(switches.size, @way) }
   @way = plain.without_pairs(switches.size, @way + hints)
 
   to = plain.with_lamp(board.lamp_count, from, lamp, not from.has(lamp))
-  earlier = @left.get(to) else return
+  earlier = @visits.get(to) else return
   if not (earlier.is_before_a_route and @way.size < earlier.way.size) { @way = earlier.way }
 }
 
@@ -207,7 +207,7 @@ test "among presses and routes, the wand does as a plain list of lamps says" (
 ) {
   var rng = random.new(seed)
   var puzzle = Puzzle.draw(style, lamp_count, switch_count, :count(6), edit rng)
-  var game = puzzle.start_with_presses(), memory = Memory { way: puzzle.presses }
+  var game = puzzle.start_with_presses(), way_home = PlainWayHome { way: puzzle.presses }
   board = game.board
 
   for move in moves {
@@ -217,7 +217,7 @@ test "among presses and routes, the wand does as a plain list of lamps says" (
         switch = Int(pick) % switch_count
         game.press(switch)
         puzzle.press(switch)
-        memory = Memory { way: memory.way + [switch] }
+        way_home = PlainWayHome { way: way_home.way + [switch] }
       }
       :set(pick, is_lit) => {
         lamp = Int(pick) % lamp_count
@@ -227,7 +227,7 @@ test "among presses and routes, the wand does as a plain list of lamps says" (
         } else {
           game.set_lamp(lamp, is_lit)
           if wanted != puzzle.lit {
-            memory.follow_wand(board, puzzle.lit, lamp)
+            way_home.follow_wand(board, puzzle.lit, lamp)
             puzzle.lit = wanted
           }
         }
@@ -236,15 +236,15 @@ test "among presses and routes, the wand does as a plain list of lamps says" (
         lamp = Int(pick) % lamp_count
         if not board.is_solvable([lamp]) { continue }
         for is_lit in [not puzzle.lit.has(lamp), puzzle.lit.has(lamp)] {
-          memory.follow_wand(board, game.lit_lamps(), lamp)
+          way_home.follow_wand(board, game.lit_lamps(), lamp)
           game.set_lamp(lamp, is_lit)
         }
 
         expect route_of(game) == before
       }
       :ask => {
-        memory.way = game.route(3).switches
-        for _, edit earlier in memory.left { earlier.is_before_a_route = true }
+        way_home.way = game.route(3).switches
+        for _, edit earlier in way_home.visits { earlier.is_before_a_route = true }
       }
     }
 
@@ -252,7 +252,7 @@ test "among presses and routes, the wand does as a plain list of lamps says" (
     expect game.lit_lamps() == puzzle.lit and game.is_solved() == puzzle.lit.is_empty()
     expect game.hint() == solution.first() and game.hints_left() == solution.size
     expect game.difficulty(3) == board.start(puzzle.lit).difficulty(3)
-    expect route_of(game) == route_of(board.start_with(puzzle.lit, memory.way))
+    expect route_of(game) == route_of(board.start_with(puzzle.lit, way_home.way))
   }
 
   follow_hints(edit game)
