@@ -53,8 +53,8 @@ internal fn WayHome.replace(edit self, way: [Int], switch_count: Size) {
 }
 
 internal inline fn WayHome.follow_press(edit self, solver: Solver, switch: Size) {
-  if solver.is_redundant(switch) { bits.flip(edit @marks, switch) }
   if not @visits.is_empty() { @visits = Map() }
+  if solver.is_redundant(switch) { bits.flip(edit @marks, switch) }
 }
 
 // The wand is about to leave this position. Without redundant switches, a position has only one way

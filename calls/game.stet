@@ -65,8 +65,8 @@ pub fn Game.press(edit self, switch: Int) fails UnknownSwitch {
   if not (0 <= switch < @board.switch_count()) { fail UnknownSwitch { switch } }
 
   @board.wiring.switches[switch].flip_in(edit @lit)
-  @board.solver.follow_press(edit @hints, switch)
   @way_home.follow_press(@board.solver, switch)
+  @board.solver.follow_press(edit @hints, switch)
   proof if old @hints.first is some(rank) and @board.solver.essential[rank] == switch {
     bits.count_without(old @hints.presses, @hints.presses, rank)
   }

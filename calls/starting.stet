@@ -28,7 +28,7 @@ pub fn Board.deal(self, presses: Int, seed: Int) -> Game fails NoSuchPuzzle {
   }
 
   (ranks, chosen) = shuffle.pick(presses, essential.size, seed)
-  scramble = ranks.map(rank => essential[rank])
+  scramble = ranks[..presses].map(rank => essential[rank])  // The slice makes this loop tighter.
   prove bits.holds(chosen, ranks[0])
   proof @solver.listed_ranks_flip(chosen, ranks, scramble)
   proof bits.count_shows_repeats(chosen, ranks)
