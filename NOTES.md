@@ -20,14 +20,11 @@
 - A position may list its lamps in any order, and one that's listed twice is just lit.
 - A board may have no lamps or no switches, a switch that flips nothing, or a lamp that no switch
   flips. If no switch flips anything, there's no puzzle to deal.
-- A seed deals the same puzzle, and makes the same tangle, on every machine and in every version of
-  the package, so a game may save just the seed. That goes for a deal by par too, and its refusal.
-- All puzzles that take the same number of hints are equally likely to come from `deal`.
 - On a torus or a ring so narrow that a lamp is a neighbor from both sides, it's flipped once.
 - Of the sets that show a position to be impossible, `stuck_lamps` is the first that's found by
   going through the lamps in order.
-- When the effort doesn't cover the board, a search tries the lowest-numbered of the redundant
-  switches that could help. It accepts any effort, but never combines more than 62.
+- When the effort doesn't cover the board, a search tries the lowest-numbered shortcuts. It accepts
+  any effort, but never combines more than 62.
 - No search is refused for being long, or gives up after a time. A native game can stop one by running
   it in `tasks.isolated`, with a limit on CPU time.
 - A route is called shortest only if the rating is exact or it has three presses or fewer. Where a
@@ -37,4 +34,4 @@
   to the way that it had then, unless a route that was asked for since gives a shorter one.
 - The presses that a game starts with may be in any order, and two presses of a switch cancel.
 - The effort only decides whether a deal by par is refused, and not which puzzle it deals. Copies of a
-  switch that could help take no effort, but they do affect which puzzle a seed deals.
+  shortcut take no effort, but they do affect which puzzle a seed deals.

@@ -5,8 +5,8 @@ part of lamps
 // The fewest presses that solve a position.
 pub type Difficulty = exactly(Size) | at_most(Size)
 
-// How many redundant switches a search may combine. Each one that could save a press doubles its
-// time, so a rating with 32 of those takes seconds, and with 40 takes minutes.
+// How many shortcuts a search may combine, which are the redundant switches that could save a
+// press. Each one doubles its time, so a rating with 32 takes seconds, and with 40 takes minutes.
 //
 // An effort *covers* a board that has no more than that. It also covers one whose `max_presses()`
 // is no more than the effort, nor than 16, and there it's quick however many switches there are.
