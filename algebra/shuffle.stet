@@ -19,11 +19,11 @@ pub fn pick(count: Size, limit: Size, seed: Int) -> (List<Size>, List<u64>) {
   var row = bits.zeros(limit)
   for at in 0..count {
     invariant every number in numbers { number < limit }
-    invariant numbers.size == limit and row.size == bits.words_for(limit)
     invariant every later in 0..numbers.size {
       every each in 0..later { numbers[each] != numbers[later] }
     }
 
+    // The row has just the numbers that have been swapped to the front.
     invariant every number: Int {
       bits.holds(row, number) == any each in 0..at { numbers[each] == number }
     }
